@@ -1,0 +1,171 @@
+// The arithmetic of one motion: whose vote stands, who makes the quorum, and the result.
+//
+// Nicknames and connections don't exist here. A member is their position in the membership list.
+
+pub table Choice | heading: Str {
+  yes            | "For"
+  no             | "Against"
+  abstain        | "Abstained"
+}
+
+pub data Ballot { member: Size, choice: Choice }
+
+// The members who were with the chair at one moment, and so on one side of any split.
+pub type Room = Set<Int>
+
+// A share of a whole, such as "more than 1/2" or "at least 2/3".
+pub data Share { numerator: u32, denominator: u32, is_strict: Bool }
+  where 0 < numerator <= denominator
+
+spec fn reaches(share: Share, part: Int, whole: Int) -> Bool {
+  if share.is_strict {
+    part * share.denominator > whole * share.numerator
+  } else {
+    part * share.denominator >= whole * share.numerator
+  }
+}
+
+// The fewest out of `whole` that make up this share.
+pub fn Share.of_whole(self, whole: Int) -> Int {
+  require whole >= 0
+  claim reaches(self, result, whole) and not reaches(self, result - 1, whole)
+
+  scaled = whole * Int(@numerator)
+  if @is_strict { scaled / Int(@denominator) + 1 } else { scaled.ceil_div(Int(@denominator)) }
+}
+
+// The choice on the member's last ballot.
+fn standing_vote(ballots: [Ballot], member: Int) -> Choice? {
+  claim (result is none) == every ballot in ballots { ballot.member != member }
+  claim if result is some(choice) {
+    any at in 0..ballots.size {
+      ballots[at].member == member
+        and ballots[at].choice == choice
+        and every later in at + 1..ballots.size { ballots[later].member != member }
+    }
+  }
+
+  ballots[try ballots.find_last_where(ballot => ballot.member == member)].choice
+}
+
+// One place for each member, so that nobody can hold two votes.
+pub data Votes { by_member: List<Choice?> }
+
+pub fn Votes.of(member_count: Size, ballots: [Ballot]) -> Votes {
+  claim result.by_member.size == member_count
+  claim every member in 0..member_count {
+    result.by_member[member] == standing_vote(ballots, member)
+  }
+
+  Votes { by_member: List.filled_by(member_count, member => standing_vote(ballots, member)) }
+}
+
+pub fn Votes.total(self, choice: Choice) -> Size { @by_member.count(vote => vote == choice) }
+
+pub proof fn totals_count_each_voter_once(votes: Votes) {
+  claim votes.total(:yes) + votes.total(:no) + votes.total(:abstain)
+    == votes.by_member.count(vote => vote is not none)
+}
+
+// Abstentions don't count toward the whole, and a motion that nobody supports has no majority.
+pub fn Votes.has_majority(self, majority: Share) -> Bool {
+  claim result == (@total(:yes) > 0 and reaches(majority, @total(:yes), @total(:yes) + @total(:no)))
+
+  yes = @total(:yes)
+  yes > 0 and yes >= majority.of_whole(yes + @total(:no))
+}
+
+// For each member, whether they voted or were there from the first moment to the last.
+fn participants(votes: Votes, rooms: [Room]) -> List<Bool> {
+  claim result.size == votes.by_member.size
+  claim every member in 0..result.size {
+    result[member]
+      == (votes.by_member[member] is not none or every room in rooms { room.has(member) })
+  }
+
+  List.filled_by(
+    votes.by_member.size,
+    member => votes.by_member[member] is not none or rooms.all(room => room.has(member)),
+  )
+}
+
+// The participants who are in this room, in the order of the membership list.
+fn gathered(took_part: [Bool], room: Room) -> List<Int> {
+  claim every member in result {
+    0 <= member < took_part.size and took_part[member] and room.has(member)
+  }
+
+  claim every member in 0..took_part.size {
+    if took_part[member] and room.has(member) { result.has(member) }
+  }
+
+  claim every at in 1..result.size { result[at - 1] < result[at] }
+
+  var members = List<Int>()
+  for member in 0..took_part.size {
+    invariant every earlier in members { earlier < member }
+
+    if took_part[member] and room.has(member) { members.push(member) }
+  }
+
+  members
+}
+
+pub type Verdict = carried | defeated | no_quorum
+
+pub data Tally {
+  votes: Votes,
+  together: List<Int>,  // The members who count toward the quorum.
+  verdict: Verdict,
+}
+
+// Counts one motion. `rooms` has the chair's room at each moment of the vote, and `ballots` has the
+// votes that the chair saw, in order.
+pub fn count(
+  member_count: Size,
+  rooms: [Room],
+  ballots: [Ballot],
+  quorum: Int,
+  majority: Share,
+) -> Tally {
+  require rooms.size > 0
+
+  // Each member has one vote, which only their own ballots decide.
+  claim result.votes.by_member.size == member_count
+  claim every member in 0..member_count {
+    result.votes.by_member[member] == standing_vote(ballots, member)
+  }
+
+  // Nobody is in the quorum twice, and all who are in it were in one room at one moment.
+  claim every at in 1..result.together.size { result.together[at - 1] < result.together[at] }
+  claim any room in rooms {
+    every member in result.together { room.has(member) }
+  }
+
+  // Only those who took part are in it, and no other moment had more of them.
+  claim every member in result.together {
+    0 <= member < member_count and participants(result.votes, rooms)[member]
+  }
+
+  claim every room in rooms {
+    gathered(participants(result.votes, rooms), room).size <= result.together.size
+  }
+
+  claim (result.verdict == :no_quorum) == (result.together.size < quorum)
+  claim (result.verdict == :carried)
+    == (result.together.size >= quorum and result.votes.has_majority(majority))
+
+  votes = Votes.of(member_count, ballots)
+  took_part = participants(votes, rooms)
+  fullest = rooms.max_by(room => gathered(took_part, room).size) else panic("there is a room")
+  together = gathered(took_part, fullest)
+  verdict: Verdict = if together.size < quorum {
+    :no_quorum
+  } else if votes.has_majority(majority) {
+    :carried
+  } else {
+    :defeated
+  }
+
+  Tally { votes, together, verdict }
+}

@@ -1,0 +1,34 @@
+const over_half = Share { numerator: 1, denominator: 2, is_strict: true }
+const two_thirds = Share { numerator: 2, denominator: 3, is_strict: false }
+
+fn ballots_of(cast: [(Size, Choice)]) -> List<Ballot> {
+  cast.map(((member, choice)) => Ballot { member, choice })
+}
+
+test "a share is rounded up to whole people" {
+  expect over_half.of_whole(8) == 5 and over_half.of_whole(9) == 5
+  expect two_thirds.of_whole(9) == 6 and two_thirds.of_whole(10) == 7
+}
+
+test "a member's last vote stands, and counts once" {
+  votes = Votes.of(3, ballots_of([(0, :yes), (1, :yes), (0, :yes), (1, :no)]))
+  expect votes.total(:yes) == 1 and votes.total(:no) == 1 and votes.by_member[2] is none
+}
+
+test "a tie is defeated, and so is a motion that nobody votes for" {
+  rooms = [Set.of([0, 1])]
+  expect count(2, rooms, ballots_of([(0, :yes), (1, :no)]), 2, over_half).verdict == :defeated
+  expect count(2, rooms, ballots_of([(0, :abstain)]), 2, two_thirds).verdict == :defeated
+  expect count(2, rooms, ballots_of([(0, :yes), (1, :abstain)]), 2, over_half).verdict == :carried
+}
+
+test "two sides that each meet the chair in turn aren't added together" {
+  rooms = [Set.of([0, 1, 2]), Set.of([0]), Set.of([0, 3, 4])]
+  tally = count(5, rooms, ballots_of([(1, :yes), (2, :yes), (3, :yes), (4, :yes)]), 4, over_half)
+  expect tally.together == [0, 1, 2] and tally.verdict == :no_quorum
+}
+
+test "a member who leaves counts toward the quorum only if they voted first" {
+  rooms = [Set.of([0, 1, 2, 3]), Set.of([0, 1])]
+  expect count(4, rooms, ballots_of([(2, :yes)]), 3, over_half).together == [0, 1, 2]
+}
