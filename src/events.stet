@@ -1,0 +1,39 @@
+// What a line of a chat log can say, whichever client wrote it.
+import ./nicks
+
+pub type Event =
+  | said(nick: Text, message: Text)
+  | joined(nick: Text, address: Text)
+  | left(nick: Text, address: Text?)       // quit, parted or was kicked
+  | split_off(nick: Text, address: Text?)  // vanished in a network split
+  | rejoined(nick: Text)                   // came back from a split, with the address they had
+  | renamed(from: Text?, to: Text)         // `from` is none for "You are now known as"
+  | listed(List<Text>)                     // everyone who is in the room
+  | unnamed_split                          // a split took more people than the log names
+  | interrupted                            // the log's keeper was disconnected, or stopped logging
+
+// Every log that records an event gives it the same key, even if the clients word it differently.
+// It's none for what only the log's keeper is told.
+pub fn Event.key(self) -> Text? {
+  match self {
+    :said(nick, message) => "{nicks.key(nick)} said {message}"
+    :joined(nick, _) | :rejoined(nick) => "{nicks.key(nick)} joined"
+    :left(nick, _) | :split_off(nick, _) => "{nicks.key(nick)} left"
+    :renamed(_, to) => "{nicks.key(to)} renamed"
+    :listed(_) | :unnamed_split | :interrupted => none
+  }
+}
+
+pub fn Event.describe(self) -> Text {
+  match self {
+    :said(nick, message) => "<{nick}> {message}"
+    :joined(nick, address) => "{nick} ({address}) joins"
+    :left(nick, _) => "{nick} leaves"
+    :split_off(nick, _) => "{nick} is split off"
+    :rejoined(nick) => "{nick} returns from a split"
+    :renamed(from, to) => "{from else "the log's keeper"} is now {to}"
+    :listed(present) => "in the room: {present.join(", ")}"
+    :unnamed_split => "others are split off, whom the log doesn't name"
+    :interrupted => "the log is interrupted"
+  }
+}

@@ -1,0 +1,28 @@
+// IRC nicknames.
+
+const punctuation = ascii_set("[]\\`_^\{|}-")
+const rank_marks = ascii_set("~&@%+!")
+
+// The form in which nicknames are compared. IRC ignores case, and takes {}| as the lower case
+// of []\.
+pub fn key(nick: Str) -> Text {
+  nick.lower_ascii().replace("[", "\{").replace("]", "}").replace("\\", "|")
+}
+
+pub fn is_valid(nick: Str) -> Bool {
+  not nick.is_empty()
+    and nick.bytes.all(
+      byte => byte.is_letter() or byte.is_digit() or punctuation.has(byte) or byte > 127
+    )
+}
+
+// Reads a nickname as a log shows it, with any padding and marks of rank, such as the @ of a
+// channel operator.
+pub fn parse(shown: Str) -> Text? {
+  nick = shown.trim().trim_start_chars(rank_marks)
+  if is_valid(nick) { nick } else { none }
+}
+
+expect key("Bob[Away]") == key("bob\{away}")
+expect parse(" @ada") == "ada"
+expect parse("Irssi:") is none
