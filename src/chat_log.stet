@@ -1,0 +1,110 @@
+// One member's log of the meeting.
+import time
+import ./clients { Stamp }
+import ./events { Event }
+import ./nicks
+import ./problem { Problem }
+
+pub const seconds_per_day = 86_400
+
+// How far apart, in seconds, two records of one event can be. This allows for lag, and for logs
+// that only show minutes.
+pub const max_lag = 120
+
+pub data Entry {
+  line_number: Int,
+  time: Int,  // Seconds since the start of the log's first day, by the log's own clock.
+  event: Event,
+}
+
+pub data ChatLog {
+  name: Text,
+  keeper: Text,  // The nickname that the log's keeper had when it begins.
+  entries: List<Entry>,
+  unreadable: List<Int>,  // The numbers of the lines that are in no known format.
+}
+
+// An entry of one of the logs.
+pub data Place { log: Size, entry: Size }
+
+// Says where an entry is for a person to look up, as in "ada.log:57".
+pub fn cite(logs: [ChatLog], place: Place) -> Text {
+  log = logs[place.log]
+  "{log.name}:{log.entries[place.entry].line_number}"
+}
+
+pub fn clock_time(seconds: Int) -> Text {
+  of_day = seconds.floor_mod(seconds_per_day)
+  "{(of_day / 3600).zero_pad(2)}:{(of_day / 60 % 60).zero_pad(2)}:{(of_day % 60).zero_pad(2)}"
+}
+
+// `name` is the file's name without its folder. Up to its first dot, it's the keeper's nickname.
+pub fn parse(name: Str, text: Str) -> ChatLog {
+  keeper = name.cut('.').0
+  if not nicks.is_valid(keeper) {
+    fail Problem { file: name, message: "name a log after its keeper's nickname, as in ada.log" }
+  }
+
+  var log = ChatLog { name, keeper, entries: [], unreadable: [] }, clock = Clock {}
+  for index, row in text.lines() {
+    if row.is_blank() { continue }
+    line_number = index + 1
+    line = clients.parse_line(row) else {
+      log.unreadable.push(line_number)
+      continue
+    }
+
+    if line.stamp is some(stamp) and not clock.advance(stamp) {
+      message = "the time goes backward. If the clock was changed, cut the log into two files here"
+      fail Problem { file: name, line_number, message }
+    }
+
+    // The "Log opened" line that comes before any time interrupts nothing.
+    time = clock.now else continue
+    for event in line.events { log.add(Entry { line_number, time, event }) }
+  }
+
+  if log.entries.all(entry => entry.event is :interrupted) {
+    fail Problem { file: name, message: "found no chat in the format of irssi, WeeChat or ZNC" }
+  }
+
+  log
+}
+
+// A long list of names takes several lines, which become one entry.
+fn ChatLog.add(edit self, take entry: Entry) {
+  if entry.event is :listed(more) and not @entries.is_empty() {
+    edit previous = @entries[@entries.size - 1]
+    if previous.time == entry.time and previous.event is :listed(present) {
+      previous.event = :listed(present + more)
+      return
+    }
+  }
+
+  @entries.push(entry)
+}
+
+// Turns a log's stamps into times that never go backward, and that carry on past midnight.
+type Clock { now: Int? = none, first_date: time.Date? = none }
+
+// Returns false if the stamp is earlier than lag can explain.
+fn Clock.advance(edit self, stamp: Stamp) -> Bool {
+  previous = @now else stamp.second_of_day
+  var next = 0
+  if stamp.date is some(date) {
+    first_date = @first_date else date
+    @first_date = first_date
+    next = time.days_between(first_date, date) * seconds_per_day + stamp.second_of_day
+  } else {
+    next = nearest_time(stamp.second_of_day, previous)
+  }
+
+  @now = max(next, previous)
+  next >= previous - max_lag
+}
+
+// The time with this time of day that's closest to `near`.
+pub fn nearest_time(second_of_day: Int, near: Int) -> Int {
+  half_day = seconds_per_day / 2
+  near + (second_of_day - near + half_day).floor_mod(seconds_per_day) - half_day
+}
