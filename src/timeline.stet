@@ -1,0 +1,185 @@
+// Aligns the logs: corrects their clocks, and finds the lines that they share.
+//
+// Each log keeps its own order too, since lag can give two logs the same lines in different orders.
+import ./chat_log { ChatLog, Place, max_lag }
+
+// One event, and each log's record of it. Its time is by the first log's clock.
+pub data Line { time: Int, places: List<Place> }
+
+pub data Fit {
+  offset: Int = 0,               // What to add to the log's times to get the first log's.
+  is_guess: Bool = false,        // The log shares no sentence with those aligned before it.
+  disagrees_from: Size? = none,  // An entry from which several sentences don't fit the offset.
+}
+
+pub data Timeline {
+  logs: List<ChatLog>,
+  fits: List<Fit>,
+  lines: List<Line>,           // In the order in which they happened.
+  positions: List<List<Int>>,  // For each entry of each log, its index in `lines`.
+}
+
+pub fn Timeline.position(self, place: Place) -> Int { @positions[place.log][place.entry] }
+
+// The entry that a log has for a line, if it saw that line.
+pub fn Timeline.entry_in(self, log: Int, position: Int) -> Size? {
+  @lines[position].places.first_where(place => place.log == log)?.entry
+}
+
+pub fn Timeline.entry(self, place: Place) -> read chat_log.Entry {
+  @logs[place.log].entries[place.entry]
+}
+
+// When an entry was logged, by the first log's clock.
+pub fn Timeline.time(self, place: Place) -> Int { @entry(place).time + @fits[place.log].offset }
+
+pub fn Timeline.cite(self, place: Place) -> Text { chat_log.cite(@logs, place) }
+
+pub fn align(take logs: List<ChatLog>) -> Timeline {
+  require logs.size > 0
+
+  indexes = logs.map(log => entries_by_key(log))
+  var draft = Draft { line_of: logs.map(log => List.filled(log.entries.size, 0)) }
+  var fits = List.filled(logs.size, Fit {}), waiting = List.filled_by(logs.size - 1, at => at + 1)
+  draft.add(0, logs[0], indexes[0], 0)
+
+  // A log may only overlap one that's given after it, so take whichever can be anchored next.
+  while not waiting.is_empty() {
+    anchored = waiting.find_where(log => not draft.anchors(logs[log], indexes[log]).is_empty())
+    next = waiting.remove(anchored else 0)
+    fits[next] = fit(draft.anchors(logs[next], indexes[next]), logs[next], logs[0])
+    draft.add(next, logs[next], indexes[next], fits[next].offset)
+  }
+
+  order = draft.order()
+  var position_of = List.filled(order.size, 0)
+  for position, line in order { position_of[line] = position }
+  Timeline {
+    logs,
+    fits,
+    lines: order.map(line => draft.lines[line]),
+    positions: draft.line_of.map(lines => lines.map(line => position_of[line])),
+  }
+}
+
+type ByKey = Map<Text, List<Int>>
+
+fn entries_by_key(log: ChatLog) -> ByKey {
+  var by_key = ByKey()
+  for at, entry in log.entries {
+    if entry.event.key() is some(key) { by_key.get_or_insert(key, []).push(at) }
+  }
+
+  by_key
+}
+
+// The lines of the logs that have been aligned so far, in no order.
+type Draft { lines: List<Line> = [], by_key: ByKey = Map(), line_of: List<List<Int>> }
+
+// A sentence that occurs once in a log and once in the draft, and the gap between its two times. A
+// single word won't do, since each side of a split may have seen a different "+1" from one person.
+data Anchor { entry: Size, offset: Int }
+
+fn Draft.anchors(self, log: ChatLog, index: ByKey) -> List<Anchor> {
+  index.filter_map((key, entries) => {
+    [at] = entries else return none
+    [line] = try @by_key.get(key) else return none
+    :said(_, message) = log.entries[at].event else return none
+    if not message.has(' ') { return none }
+    Anchor { entry: at, offset: @lines[line].time - log.entries[at].time }
+  })
+}
+
+// One or two sentences that don't fit are probably repeats. More in a row mean a clock has jumped.
+const misfits_in_a_row = 3
+
+fn fit(anchors: [Anchor], log: ChatLog, first_log: ChatLog) -> Fit {
+  if anchors.is_empty() {
+    start = log.entries[0].time
+    offset = chat_log.nearest_time(start, first_log.entries[0].time) - start
+    return Fit { offset, is_guess: true }
+  }
+
+  offset = anchors.map(anchor => anchor.offset).sorted()[anchors.size / 2]
+  for at in 0..=anchors.size - misfits_in_a_row {
+    if anchors[at..at + misfits_in_a_row].all(anchor => (anchor.offset - offset).abs() > max_lag) {
+      return Fit { offset, disagrees_from: anchors[at].entry }
+    }
+  }
+
+  Fit { offset }
+}
+
+fn Draft.add(edit self, number: Size, log: ChatLog, index: ByKey, offset: Int) {
+  var shared = List<Int?>.filled(log.entries.size, none)
+  for key, entries in index {
+    edit known = @by_key.get(key) else continue
+    known.sort_by_int(line => @lines[line].time)
+    times = entries.map(at => log.entries[at].time + offset)
+    for (ours, theirs) in pair_up(times, known.map(line => @lines[line].time)) {
+      shared[entries[ours]] = known[theirs]
+    }
+  }
+
+  for at, entry in log.entries {
+    line = shared[at] else @lines.size
+    if shared[at] is none {
+      @lines.push(Line { time: entry.time + offset, places: [] })
+      if entry.event.key() is some(key) { @by_key.get_or_insert(key, []).push(line) }
+    }
+
+    @lines[line].places.push(Place { log: number, entry: at })
+    @line_of[number][at] = line
+  }
+}
+
+// Given the times at which two records show the same words, in order, pairs the indexes of those
+// that are one event.
+fn pair_up(ours: [Int], theirs: [Int]) -> List<(Int, Int)> {
+  var pairs = List<(Int, Int)>(), our = 0, their = 0
+  while our < ours.size and their < theirs.size {
+    if ours[our] < theirs[their] - max_lag or next_fits_better(ours[our..], theirs[their..]) {
+      our += 1
+    } else if theirs[their] < ours[our] - max_lag
+        or next_fits_better(theirs[their..], ours[our..]) {
+      their += 1
+    } else {
+      pairs.push((our, their))
+      our += 1
+      their += 1
+    }
+  }
+
+  pairs
+}
+
+// Whether the second of `times` is the real partner of the first of `others`.
+fn next_fits_better(times: [Int], others: [Int]) -> Bool {
+  next = times.get(1) else return false
+  gap = (next - others[0]).abs()
+  gap < (times[0] - others[0]).abs() and (others.size < 2 or gap < (next - others[1]).abs())
+}
+
+// Lists the lines by time, except that none comes before a line that precedes it in some log.
+fn Draft.order(self) -> List<Int> {
+  var order = List<Int>(), is_done = List.filled(@lines.size, false)
+  var cursors = List.filled(@line_of.size, 0)
+  loop {
+    for log, lines in @line_of {
+      while cursors[log] < lines.size and is_done[lines[cursors[log]]] { cursors[log] += 1 }
+    }
+
+    heads = List.filled_by(cursors.size, log => @line_of[log].get(cursors[log]))
+    var next = heads.filter_map(head => head).min_by(line => @lines[line].time) else return order
+
+    // Where logs disagree on the order, this would go round in a circle, and any line on it will
+    // do.
+    for _ in 0..heads.size {
+      behind = @lines[next].places.first_where(place => heads[place.log] != next) else break
+      next = heads[behind.log] else panic("a log with an unlisted line has a head")
+    }
+
+    order.push(next)
+    is_done[next] = true
+  }
+}

@@ -1,0 +1,78 @@
+fn aligned(texts: [Str]) -> Timeline { align(texts.map(text => chat_log.parse("ada.log", text))) }
+
+// Each line, and then the numbers of the logs that saw it.
+fn outline(timeline: Timeline) -> List<Text> {
+  timeline.lines.map(line => {
+    seen_by = line.places.map(place => "{place.log}").sorted().join("")
+    "{timeline.entry(line.places[0]).event.describe()} {seen_by}"
+  })
+}
+
+test "logs in different time zones align, across midnight" {
+  timeline = aligned([
+    "[23:59:00] <a> good evening\n[00:01:00] <b> +1\n[00:02:00] <a> the end",
+    "[08:59:30] <a> good evening\n[09:00:30] <c> hello?\n[09:02:30] <a> the end",
+  ])
+  expect chat_log.clock_time(timeline.fits[1].offset) == "14:59:30"
+  expect outline(timeline) == ["<a> good evening 01", "<c> hello? 1", "<b> +1 0", "<a> the end 01"]
+}
+
+test "a repeated line is paired with the one at the same time" {
+  both = "[19:00:00] <a> good evening\n[19:01:00] <b> +1\n[19:01:40] <b> +1"
+  second = "[19:00:00] <a> good evening\n[19:01:41] <b> +1"
+  expect outline(aligned([both, second]))[1..] == ["<b> +1 0", "<b> +1 01"]
+  expect outline(aligned([second, both]))[1..] == ["<b> +1 1", "<b> +1 01"]
+}
+
+test "the same word at different times is two lines, and sets no clock" {
+  timeline = aligned(["19:00 <b> +1", "19:30 <b> +1"])
+  expect timeline.fits[1] == Fit { is_guess: true }
+  expect outline(timeline) == ["<b> +1 0", "<b> +1 1"]
+}
+
+test "lines that lag has swapped are still shared" {
+  timeline = aligned([
+    "19:00 <a> good evening\n19:01 <a> #close\n19:01 <b> +1",
+    "19:00 <a> good evening\n19:01 <b> +1\n19:01 <a> #close",
+  ])
+  expect timeline.lines.size == 3 and timeline.lines.all(line => line.places.size == 2)
+}
+
+test "a log is aligned through one that's given after it" {
+  timeline =
+    aligned(["19:00 <a> part one", "23:00 <a> part two", "09:00 <a> part one\n10:00 <a> part two"])
+  expect timeline.fits[1] == Fit { offset: -3 * 3600 }
+}
+
+test "a clock that jumps is noticed" {
+  var steady = "", jumping = ""
+  for minute in 10..18 {
+    steady.add("01:{minute} <a> point {minute}\n")
+    jumping.add("0{if minute < 15 { 1 } else { 2 }}:{minute} <a> point {minute}\n")
+  }
+
+  expect aligned([steady, jumping]).fits[1] == Fit { disagrees_from: 5 }
+}
+
+type Word = yes | no | maybe_so
+data Remark { word: Word, pause: u8, in_first: Bool, in_second: Bool }
+
+test "every entry is in exactly one line, with the same words" (remarks: List<Remark>) {
+  var texts: List<Text> = ["00:00 <a> good evening\n", "00:00 <a> good evening\n"], now = 0
+  for remark in remarks {
+    now += remark.pause
+    row = "[{chat_log.clock_time(now)}] <b> {remark.word.name.replace("_", " ")}\n"
+    if remark.in_first { texts[0].add(row) }
+    if remark.in_second { texts[1].add(row) }
+  }
+
+  timeline = aligned([texts[0], texts[1]])
+  expect timeline.lines.sum(line => line.places.size) == timeline.logs.sum(log => log.entries.size)
+  for position, line in timeline.lines {
+    for place in line.places {
+      expect timeline.position(place) == position
+      expect timeline.entry_in(place.log, position) == place.entry
+      expect timeline.entry(place).event == timeline.entry(line.places[0]).event
+    }
+  }
+}
