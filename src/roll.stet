@@ -12,7 +12,7 @@ pub data Member {
 }
 
 // The secretary's word that whoever speaks or arrives on a line of a log is this member.
-pub data Voucher { member: Size, log_name: Text, log_line: Int, roll_line: Int }
+pub data Voucher { member: Size, log_name: Text, log_line: Int, roll_line: Int? }
 
 pub type Roll {
   pub readonly file: Text,

@@ -1,7 +1,7 @@
 // The layout that the membership list and the rules share: lines of "label: value".
 import ./problem { Problem }
 
-pub data Row { file: Str, line_number: Int, label: Str, value: Str }
+pub data Row { file: Str, line_number: Int?, label: Str, value: Str }
 
 // Blank lines and those that begin with # are skipped.
 pub fn rows(file: Str, text: Str) -> List<Row> {
