@@ -23,6 +23,14 @@ pub fn parse(shown: Str) -> Text? {
   if is_valid(nick) { nick } else { none }
 }
 
+const fallback_marks = ascii_set("_`0123456789")
+
+// Whether they differ only by what a client adds when its usual nickname is taken.
+pub fn is_variant(nick: Str, other: Str) -> Bool {
+  key(nick.trim_end_chars(fallback_marks)) == key(other.trim_end_chars(fallback_marks))
+}
+
+expect is_variant("Ada_1", "ada") and not is_variant("adam", "ada")
 expect key("Bob[Away]") == key("bob\{away}")
 expect parse(" @ada") == "ada"
 expect parse("Irssi:") is none

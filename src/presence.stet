@@ -1,0 +1,212 @@
+// Replays one log, to find who was in the room at each of its entries, as its keeper saw it.
+import ./chat_log { ChatLog }
+import ./events { Event }
+import ./nicks
+
+pub type Arrival =
+  | joined  // The log shows them join.
+  | renamed
+  | found  // They were already there: they're in a list of names, or just spoke.
+
+pub type Ending =
+  | left
+  | renamed
+  | split
+  | lost  // The log lost sight of them, and they may well have stayed.
+
+// The time for which one connection held one nickname, in entries of the log.
+pub data Stay {
+  nick: Text,
+  connection: Size,
+  is_keeper: Bool,
+  arrival: Arrival,
+  from: Size,
+  last_heard: Size,  // The last entry that they caused, or else `from`.
+  until: Size,       // The entry that ends the stay, or the size of the log.
+  ending: Ending = :lost,
+}
+
+pub data Presence {
+  stays: List<Stay> = [],  // In the order in which they begin.
+  by_nick: Map<Text, List<Size>> = Map(),
+  addresses: List<List<Text>> = [],  // What the log shows for each connection.
+  actors: List<Size?> = [],          // For each entry, the stay of the person whom it's about.
+  keepers: List<Size?> = [],         // For each entry, the keeper's stay.
+  gaps: List<Size> = [],             // The entries at which the log may have missed something.
+}
+
+// The last stay under this nickname to begin by this entry. It may have ended since.
+pub fn Presence.latest_stay(self, nick: Str, entry: Int) -> Size? {
+  held = try @by_nick.get(nicks.key(nick))
+  held.get(held.partition_point(stay => @stays[stay].from <= entry) - 1)
+}
+
+pub fn replay(log: ChatLog) -> Presence {
+  var room = Room { entry_count: log.entries.size, keeper_nick: log.keeper }
+  room.keeper_connection = room.new_connection()
+  for at, entry in log.entries {
+    room.now = at
+    if entry.event is :joined(nick, _) and room.is_keeper_joining(nick, log) {
+      room.interrupt()
+      room.keeper_nick = nick
+    }
+
+    if entry.event is not :interrupted { room.admit_keeper() }
+    actor = room.apply(entry.event)
+    if actor is some(stay) and room.seen.stays[stay].until > at {
+      room.seen.stays[stay].last_heard = at
+    }
+
+    room.seen.actors.push(actor)
+    room.seen.keepers.push(room.holder(room.keeper_nick))
+  }
+
+  room.seen
+}
+
+// The state of a replay.
+type Room {
+  seen: Presence = Presence {},
+  entry_count: Size,
+  now: Size = 0,
+  holders: Map<Text, Size> = Map(),  // The stay of everyone in the room, by nickname.
+  keeper_nick: Text,
+  keeper_connection: Size = 0,  // The keeper is one person, however often they reconnect.
+}
+
+// Returns the stay of the person whom the event is about.
+fn Room.apply(edit self, event: Event) -> Size? {
+  match event {
+    :said(nick, _) => @find(nick)
+    :joined(nick, address) => @join(nick, address)
+    :left(nick, address) => @depart(nick, address, :left)
+    :split_off(nick, address) => @depart(nick, address, :split)
+    :rejoined(nick) => @rejoin(nick)
+    :renamed(from, to) => @rename(from else @keeper_nick, to)
+    :listed(present) => {
+      @take_names(present)
+      none
+    }
+    // Anyone might be among those who went, so each has to be seen again to count as present.
+    :unnamed_split => {
+      @end_others(Set(), :lost)
+      none
+    }
+    :interrupted => {
+      @interrupt()
+      none
+    }
+  }
+}
+
+// A log shows its keeper's own join when they reconnect, which may be under another nickname.
+fn Room.is_keeper_joining(self, nick: Str, log: ChatLog) -> Bool {
+  keeper = nicks.key(@keeper_nick)
+  if nicks.key(nick) == keeper { return true }
+  if log.entries.get(@now + 1)?.event is some(:listed(present)) {
+    if not present.any(name => nicks.key(name) == keeper) { return true }
+  }
+
+  @holders.is_empty() and nicks.is_variant(nick, @keeper_nick)
+}
+
+// Whoever keeps a log is in the room while it runs.
+fn Room.admit_keeper(edit self) {
+  if @holder(@keeper_nick) is none { _ = @begin(@keeper_nick, @keeper_connection, :found) }
+}
+
+fn Room.holder(self, nick: Str) -> Size? { @holders.get(nicks.key(nick)) }
+
+fn Room.find(edit self, nick: Str) -> Size {
+  @holder(nick) else @begin(nick, @new_connection(), :found)
+}
+
+fn Room.join(edit self, nick: Str, address: Str) -> Size {
+  is_keeper = nicks.key(nick) == nicks.key(@keeper_nick)
+  stay = if is_keeper { @find(nick) } else { @begin(nick, @new_connection(), :joined) }
+  @seen.stays[stay].arrival = :joined
+  @note_address(stay, address)
+  stay
+}
+
+fn Room.rejoin(edit self, nick: Str) -> Size {
+  if @seen.by_nick.get(nicks.key(nick)) is some(held)
+      and held.last_where(stay => @seen.stays[stay].ending is :split | :lost) is some(before) {
+    return @begin(nick, @seen.stays[before].connection, :found)
+  }
+
+  @find(nick)
+}
+
+fn Room.depart(edit self, nick: Str, address: Text?, ending: Ending) -> Size {
+  stay = @find(nick)
+  if address is some(shown) { @note_address(stay, shown) }
+  @end(stay, ending)
+  if @seen.stays[stay].is_keeper { @interrupt() }
+  stay
+}
+
+fn Room.rename(edit self, from: Str, to: Str) -> Size {
+  before = @find(from)
+  connection = @seen.stays[before].connection
+  if @seen.stays[before].is_keeper { @keeper_nick = to }
+  @end(before, :renamed)
+  @begin(to, connection, :renamed)
+}
+
+fn Room.take_names(edit self, present: [Text]) {
+  @end_others(Set.of(present.map(nick => nicks.key(nick))), :left)
+  for nick in present { _ = @find(nick) }
+}
+
+fn Room.interrupt(edit self) {
+  for stay in @holders.values() { @end(stay, :lost) }
+  @seen.gaps.push(@now)
+}
+
+fn Room.end_others(edit self, kept: Set<Text>, ending: Ending) {
+  gone = @holders.filter_map((nick, stay) => {
+    if kept.has(nick) or @seen.stays[stay].is_keeper { none } else { stay }
+  })
+
+  for stay in gone { @end(stay, ending) }
+}
+
+fn Room.new_connection(edit self) -> Size {
+  @seen.addresses.push([])
+  @seen.addresses.size - 1
+}
+
+fn Room.note_address(edit self, stay: Size, address: Str) {
+  _ = @seen.addresses[@seen.stays[stay].connection].push_unique(address)
+}
+
+fn Room.begin(edit self, nick: Str, connection: Size, arrival: Arrival) -> Size {
+  // A nickname has one holder, so if it still seems taken, the log has missed a departure.
+  if @holder(nick) is some(previous) { @end(previous, :left) }
+
+  key = nicks.key(nick)
+  is_keeper = key == nicks.key(@keeper_nick)
+  if is_keeper { @keeper_connection = connection }
+  stay = @seen.stays.size
+  @seen.stays.push(Stay {
+    nick,
+    connection,
+    is_keeper,
+    arrival,
+    from: @now,
+    last_heard: @now,
+    until: @entry_count,
+  })
+
+  @seen.by_nick.get_or_insert(key, []).push(stay)
+  @holders[key] = stay
+  stay
+}
+
+fn Room.end(edit self, stay: Size, ending: Ending) {
+  edit ended = @seen.stays[stay]
+  ended.until = @now
+  ended.ending = ending
+  _ = @holders.swap_remove(nicks.key(ended.nick))
+}

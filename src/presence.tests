@@ -1,0 +1,67 @@
+// Each stay in ada's log, as its nickname, its connection, its entries and how it ends.
+fn stays_in(rows: [Str]) -> List<Text> {
+  log = chat_log.parse("ada.log", rows.map(row => "19:00 {row}").join("\n"))
+  replay(log).stays.map(stay => {
+    "{stay.nick} #{stay.connection} {stay.from}..{stay.until} {stay.ending}"
+  })
+}
+
+test "a connection is followed through renames, and whoever takes its nickname is another" {
+  rows = [
+    "[ ada] [ bob] [ eve]",
+    "-!- bob is now known as rob",
+    "-!- eve is now known as BOB",
+    "-!- rob [b@h] has quit [bye]",
+    "-!- rob [r@h] has joined #fork",
+  ]
+  expect stays_in(rows) == [
+    "ada #0 0..5 lost",
+    "bob #1 0..1 renamed",
+    "eve #2 0..2 renamed",
+    "rob #1 1..3 left",
+    "BOB #2 2..5 lost",
+    "rob #3 4..5 lost",
+  ]
+}
+
+test "someone whom irssi shows returning from a split is the same connection" {
+  rows = ["<bob> hi", "-!- Netsplit a.net <-> b.net quits: bob", "-!- Netsplit over, joins: bob"]
+  expect stays_in(rows)[1..] == ["bob #1 0..1 split", "bob #1 2..3 lost"]
+}
+
+test "after a split that doesn't name everyone, only those who are seen again are present" {
+  rows = ["[ ada] [ bob] [ cy] [ dee]", "-!- Netsplit a.b <-> c.d quits: bob, (+1 more)", "<cy> hi"]
+  expect stays_in(rows) == [
+    "ada #0 0..4 lost",
+    "bob #1 0..1 split",
+    "cy #2 0..2 lost",
+    "dee #3 0..2 lost",
+    "cy #4 3..4 lost",
+  ]
+}
+
+test "a list of names corrects the room" {
+  expect stays_in(["<bob> hi", "[ ada] [ cy]"])[1..] == ["bob #1 0..1 left", "cy #2 1..2 lost"]
+}
+
+test "the keeper stays one connection through renames and reconnections" {
+  rows = [
+    "-!- ada_ [a@h] has joined #fork",
+    "-!- You're now known as chair",
+    "<bob> hi",
+    "-!- okafor [a@elsewhere] has joined #fork",
+    "[ okafor]",
+  ]
+  expect stays_in(rows)
+    == ["ada_ #0 0..1 renamed", "chair #0 1..3 lost", "bob #1 2..3 lost", "okafor #0 3..5 lost"]
+}
+
+test "someone who joins just before the keeper asks for names isn't the keeper" {
+  rows = ["<ada> hi", "-!- ada_ [e@h] has joined #fork", "[ ada] [ ada_]"]
+  expect stays_in(rows) == ["ada #0 0..3 lost", "ada_ #1 1..3 lost"]
+}
+
+test "a keeper who is kicked loses sight of everyone" {
+  expect stays_in(["<bob> out!", "-!- ada was kicked from #fork by bob [out]"])
+    == ["ada #0 0..1 left", "bob #1 0..1 lost"]
+}
