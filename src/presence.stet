@@ -41,6 +41,25 @@ pub fn Presence.latest_stay(self, nick: Str, entry: Int) -> Size? {
   held.get(held.partition_point(stay => @stays[stay].from <= entry) - 1)
 }
 
+pub fn Presence.holder(self, nick: Str, entry: Int) -> Size? {
+  stay = try @latest_stay(nick, entry)
+  if entry < @stays[stay].until { stay } else { none }
+}
+
+// Whether the log may have missed something between these two entries.
+pub fn Presence.has_gap(self, after: Int, through: Int) -> Bool {
+  @gaps.get(@gaps.partition_point(gap => gap <= after)) is some(gap) and gap <= through
+}
+
+// Someone who is found in the room was there at an earlier entry too, if nothing that's happened
+// since could have brought them in.
+pub fn Presence.was_there_unnoticed(self, stay: Stay, earlier: Int) -> Bool {
+  stay.arrival is :found
+    and not @has_gap(earlier, stay.from)
+    and not (@latest_stay(stay.nick, stay.from - 1) is some(before)
+      and @stays[before].until > earlier)
+}
+
 pub fn replay(log: ChatLog) -> Presence {
   var room = Room { entry_count: log.entries.size, keeper_nick: log.keeper }
   room.keeper_connection = room.new_connection()

@@ -1,0 +1,179 @@
+// Recognizes one person across logs, so that a rename that only one log saw is known to all.
+//
+// A visitor is a person as far as the logs can follow them. Someone who quits and comes back is two
+// visitors, and it's for the identity module to say whether they're the same member.
+import graph { UnionFind }
+import ./chat_log { Place }
+import ./nicks
+import ./presence { Presence, Stay }
+import ./timeline { Timeline }
+
+// The first time that a visitor is seen with a nickname.
+pub data NickUse { nick: Text, place: Place }
+
+pub data Visitor {
+  nick_uses: List<NickUse>,  // In order, so the first is what they arrived as.
+  addresses: List<Text>,
+}
+
+pub data Visitors {
+  all: List<Visitor>,               // In order of arrival.
+  by_connection: List<List<Size>>,  // For each connection of each log.
+}
+
+// `views` has the replay of each log.
+pub fn trace_visitors(timeline: Timeline, views: [Presence]) -> Visitors {
+  var links = Links.new(views)
+  for log in 0..views.size { link_by_shared_lines(edit links, timeline, views, log) }
+  spans = spans_in_order(timeline, views)
+  link_across_gaps(edit links, spans)
+
+  var all = List<Visitor>(), by_root = Map<Size, Size>()
+  var by_connection = views.map(view => List<Size>.filled(view.addresses.size, 0))
+  for span in spans {
+    root = links.root(span.log, span.stay)
+    if not by_root.has(root) {
+      by_root[root] = all.size
+      all.push(Visitor { nick_uses: [], addresses: links.addresses[root] })
+    }
+
+    by_connection[span.log][span.stay.connection] = by_root[root]
+    edit visitor = all[by_root[root]]
+    key = nicks.key(span.stay.nick)
+    if not visitor.nick_uses.any(known => nicks.key(known.nick) == key) {
+      place = Place { log: span.log, entry: span.stay.from }
+      visitor.nick_uses.push(NickUse { nick: span.stay.nick, place })
+    }
+  }
+
+  Visitors { all, by_connection }
+}
+
+// Which connections, of all the logs, are known to be one person.
+type Links {
+  sets: UnionFind = UnionFind.new(),
+  first_of_log: List<Size> = [],
+  addresses: List<List<Text>> = [],  // The root of each set has those of the whole set.
+}
+
+fn Links.new(views: [Presence]) -> Links {
+  var links = Links {}
+  for view in views {
+    links.first_of_log.push(links.addresses.size)
+    links.addresses.extend(view.addresses)
+  }
+
+  links
+}
+
+fn Links.root(edit self, log: Size, stay: Stay) -> Size {
+  @sets.find(@first_of_log[log] + stay.connection)
+}
+
+// Does nothing if their addresses show them to be different people.
+fn Links.link(edit self, log: Size, stay: Stay, other_log: Size, other_stay: Stay) {
+  ours = @root(log, stay)
+  theirs = @root(other_log, other_stay)
+  if ours == theirs { return }
+
+  var merged = @addresses[ours]
+  for address in @addresses[theirs] { _ = merged.push_unique(address) }
+  have_one_in_common = merged.size < @addresses[ours].size + @addresses[theirs].size
+  if have_one_in_common or @addresses[ours].is_empty() or @addresses[theirs].is_empty() {
+    _ = @sets.union(ours, theirs)
+    @addresses[@sets.find(ours)] = merged
+  }
+}
+
+// Two logs that saw the same line were on the same side, where a nickname has just one holder.
+fn link_by_shared_lines(edit links: Links, timeline: Timeline, views: [Presence], log: Size) {
+  view = views[log]
+  for other, shared in shared_entries(timeline, log) {
+    if other == log { continue }
+    other_view = views[other]
+    for number, stay in view.stays {
+      next = shared.partition_point(pair => pair.0 < stay.from)
+      if shared.get(next - 1) is some((ours, theirs))
+          and view.was_there_unnoticed(stay, ours)
+          and not are_apart(view, ours, other_view, theirs)
+          and other_view.holder(stay.nick, theirs) is some(twin) {
+        links.link(log, stay, other, other_view.stays[twin])
+      }
+
+      for (ours, theirs) in shared[next..] {
+        is_actor = view.actors[ours] == number
+        if ours >= stay.until and not is_actor { break }
+        if are_apart(view, ours, other_view, theirs) { continue }
+        twin = if is_actor {
+          other_view.actors[theirs]
+        } else {
+          other_view.holder(stay.nick, theirs)
+        }
+
+        if twin is some(found) { links.link(log, stay, other, other_view.stays[found]) }
+        break
+      }
+    }
+  }
+}
+
+// For each log, the entries that this one shares with it, and its own entries for them.
+fn shared_entries(timeline: Timeline, log: Size) -> List<List<(Size, Size)>> {
+  var shared = List.filled(timeline.logs.size, List<(Size, Size)>())
+  for entry, position in timeline.positions[log] {
+    for place in timeline.lines[position].places { shared[place.log].push((entry, place.entry)) }
+  }
+
+  shared
+}
+
+// During a split, each side can have its own "bob", and both may say "+1". That line only looks
+// shared.
+fn are_apart(view: Presence, entry: Size, other: Presence, other_entry: Size) -> Bool {
+  has_lost_keeper(view, entry, other, other_entry)
+    or has_lost_keeper(other, other_entry, view, entry)
+}
+
+fn has_lost_keeper(view: Presence, entry: Size, other: Presence, other_entry: Size) -> Bool {
+  keeper = other.stays[other.keepers[other_entry] else return false]
+  stay = view.stays[view.latest_stay(keeper.nick, entry) else return false]
+  stay.ending is :split and stay.until <= entry and not view.has_gap(stay.until, entry)
+}
+
+// A stay, and where it begins and ends in the timeline.
+data Span { log: Size, stay: read Stay, start: Int, end: Int }
+
+fn spans_in_order(timeline: Timeline, views: [Presence]) -> List<Span> {
+  var spans = List<Span>()
+  for log, view in views {
+    positions = timeline.positions[log]
+    for stay in view.stays {
+      end = positions[min(stay.until, positions.size - 1)]
+      spans.push(Span { log, stay, start: positions[stay.from], end })
+    }
+  }
+
+  spans.sort_by_int(span => span.start)
+  spans
+}
+
+// Someone who is found in the room, with no history in any log, is taken to be whoever last had
+// that nickname, provided that the logs only lost sight of that person and none saw them give it
+// up.
+fn link_across_gaps(edit links: Links, spans: [Span]) {
+  roots = spans.map(span => links.root(span.log, span.stay))
+  var met = Set<Size>(), last_holders = Map<Text, Size>()
+  for at, span in spans {
+    is_new = met.add(roots[at])
+    edit last = last_holders.get_or_insert(nicks.key(span.stay.nick), at)
+    before = spans[last]
+    if is_new
+        and span.stay.arrival is :found
+        and before.end <= span.start
+        and before.stay.ending is :split | :lost {
+      links.link(span.log, span.stay, before.log, before.stay)
+    }
+
+    if span.end >= before.end { last = at }
+  }
+}

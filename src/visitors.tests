@@ -1,0 +1,76 @@
+import ./samples
+
+// Each visitor's nicknames.
+fn visitors_in(logs: [(Str, Str)]) -> List<Text> {
+  merged = samples.timeline_of(logs)
+  views = merged.logs.map(log => presence.replay(log))
+  trace_visitors(merged, views).all
+    .map(visitor => visitor.nick_uses.map(used => used.nick).join(">"))
+}
+
+test "a log that starts late learns from another who is behind a nickname" {
+  ada = """
+    00 [ ada] [ bob] [ eve]
+    01 *** Quits: bob (b@h) (bye)
+    02 *** eve is now known as bob
+    03 *** Joins: cy (c@h)
+    04 <ada> welcome, cy
+    """
+  cy = """
+    03 *** Joins: cy (c@h)
+    03 [ ada] [ bob] [ cy]
+    04 <ada> welcome, cy
+    """
+  expect visitors_in([("ada", ada), ("cy", cy)]) == ["ada", "bob", "eve>bob", "cy"]
+}
+
+test "a rename on the far side of a split is followed back" {
+  ada = """
+    00 <bob> good evening
+    01 *** Quits: bob (b@h) (a.net b.net)
+    05 *** Joins: rob (b@h)
+    06 <ada> welcome back
+    """
+  bob = """
+    00 <bob> good evening
+    01 *** Quits: ada (a@h) (b.net a.net)
+    02 *** bob is now known as rob
+    05 *** Joins: ada (a@h)
+    06 <ada> welcome back
+    """
+  expect visitors_in([("ada", ada), ("bob", bob)]) == ["ada", "bob>rob"]
+}
+
+test "the holders of one nickname on two sides stay apart, though they say the same" {
+  ada = """
+    00 [ ada] [ bob] [ cy] [ eve]
+    00 <ada> good evening
+    01 -!- Netsplit a.net <-> b.net quits: bob, cy
+    02 *** eve is now known as bob
+    03 <bob> +1
+    """
+  cy = """
+    00 [ ada] [ bob] [ cy] [ eve]
+    00 <ada> good evening
+    01 -!- Netsplit b.net <-> a.net quits: ada, eve
+    03 <bob> +1
+    """
+  expect visitors_in([("ada", ada), ("cy", cy)]) == ["ada", "bob", "cy", "eve>bob"]
+}
+
+test "after a gap in the only log, a nickname is its last holder, unless there's a sign that it isn't" {
+  ada = """
+    00 [ ada] [ bob] [ cy]
+    01 *** Joins: dee (d@h)
+    02 *** Quits: cy (c@h) (bye)
+    05 *** Joins: ada (a@h)
+    05 [ ada] [ bob] [ cy] [ dee]
+    06 *** Quits: dee (stranger@h) (bye)
+    """
+  expect visitors_in([("ada", ada)]) == ["ada", "bob", "cy", "dee", "cy", "dee"]
+}
+
+test "a log that takes over from another carries on with the same people" {
+  first = "00 [ ada] [ eve]\n01 *** eve is now known as bob"
+  expect visitors_in([("ada", first), ("cy", "10 [ ada] [ bob] [ cy]")]) == ["ada", "eve>bob", "cy"]
+}
