@@ -53,8 +53,16 @@ pub fn Roll.named(self, name: Str) -> Size? { @by_name.get(unicode.name_key(name
 
 pub fn Roll.nick_owner(self, nick: Str) -> Size? { @by_nick.get(nicks.key(nick)) }
 
-pub fn Member.connects_from(self, address: Str) -> Bool {
-  @addresses.any(pattern => matches(pattern, address))
+// The members for whom any of these addresses is listed.
+pub fn Roll.members_at(self, addresses: [Text]) -> List<Size> {
+  var found = List<Size>()
+  for number, member in @members {
+    if member.addresses.any(pattern => addresses.any(address => matches(pattern, address))) {
+      found.push(number)
+    }
+  }
+
+  found
 }
 
 // A * stands for any run of characters.

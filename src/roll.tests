@@ -4,7 +4,7 @@ test "a member has nicknames, addresses and vouched lines" {
   expect roll.members.map(member => member.name) == ["Ada Okafor", "Bob", "Cy"]
   expect roll.nick_owner("ADA\{m}") == 0 and roll.nick_owner("bob") is none
   expect roll.named("ada okafor") == 0
-  expect roll.members[0].connects_from("ada@2001:db8::1")
+  expect roll.members_at(["ada@2001:db8::1"]) == [0]
   expect roll.vouchers == [Voucher { member: 1, log_name: "cy.log", log_line: 57, roll_line: 4 }]
 }
 

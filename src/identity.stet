@@ -1,0 +1,104 @@
+// Decides which member, if any, each visitor is. That's settled by how they arrive, and so no
+// rename can change it.
+import ./chat_log { ChatLog }
+import ./nicks
+import ./presence { Presence }
+import ./problem { Problem }
+import ./roll { Roll, Voucher }
+import ./timeline { Timeline }
+import ./visitors { Visitor, Visitors }
+
+// Returns the member for each visitor.
+pub fn identify(
+  timeline: Timeline,
+  views: [Presence],
+  visitors: Visitors,
+  roll: Roll,
+) -> List<Size?> {
+  vouched = vouched_visitors(timeline, views, visitors, roll)
+  var history = History {}, members = List<Size?>()
+  for number, visitor in visitors.all {
+    member: Size? = vouched.get(number) else history.recognize(visitor, timeline, roll)
+    if member is some(known) { history.record(visitor, known, timeline, roll) }
+    members.push(member)
+  }
+
+  members
+}
+
+// What the members who have arrived so far have shown of themselves.
+type History {
+  address_users: Map<Text, Size> = Map(),
+  first_uses: Map<Text, Int> = Map(),  // When each listed nickname was first held by its member.
+}
+
+fn History.recognize(self, visitor: Visitor, timeline: Timeline, roll: Roll) -> Size? {
+  arrival = visitor.nick_uses[0]
+  owner = roll.nick_owner(arrival.nick)
+
+  // An address that's listed for several members, such as a web gateway's, needs the nickname too.
+  listed = roll.members_at(visitor.addresses)
+  if listed is [only] { return only }
+  if not listed.is_empty() { return listed.first_where(member => member == owner) }
+
+  if visitor.addresses.filter_map(address => @address_users.get(address)).first() is some(user) {
+    return user
+  }
+
+  // A nickname alone is believed once. After that, it may have been taken over.
+  is_used = @first_uses.get(nicks.key(arrival.nick)) is some(first)
+    and first <= timeline.position(arrival.place)
+  member = try owner
+  is_elsewhere = not visitor.addresses.is_empty() and not roll.members[member].addresses.is_empty()
+  if is_used or is_elsewhere { none } else { member }
+}
+
+fn History.record(edit self, visitor: Visitor, member: Size, timeline: Timeline, roll: Roll) {
+  for address in visitor.addresses { _ = @address_users.get_or_insert(address, member) }
+  for used in visitor.nick_uses {
+    if roll.nick_owner(used.nick) != member { continue }
+    position = timeline.position(used.place)
+    edit first = @first_uses.get_or_insert(nicks.key(used.nick), position)
+    first = min(first, position)
+  }
+}
+
+fn vouched_visitors(
+  timeline: Timeline,
+  views: [Presence],
+  visitors: Visitors,
+  roll: Roll,
+) -> Map<Int, Size> {
+  var vouched = Map<Int, Size>()
+  for voucher in roll.vouchers {
+    log = timeline.logs.find_where(log => log.name == voucher.log_name)
+      else fail refusal(roll, voucher, "is in a log that wasn't given")
+
+    stay = vouched_stay(timeline.logs[log], views[log], voucher, roll)
+      else fail refusal(roll, voucher, "isn't a line about one person")
+
+    visitor = visitors.by_connection[log][views[log].stays[stay].connection]
+    if vouched.get_or_insert(visitor, voucher.member) != voucher.member {
+      fail refusal(roll, voucher, "is already vouched for as {roll.members[vouched[visitor]].name}")
+    }
+  }
+
+  vouched
+}
+
+// If the line names several people, it's the one with the member's nickname.
+fn vouched_stay(log: ChatLog, view: Presence, voucher: Voucher, roll: Roll) -> Size? {
+  from = log.entries.partition_point(entry => entry.line_number < voucher.log_line)
+  until = log.entries.partition_point(entry => entry.line_number <= voucher.log_line)
+  actors = view.actors[from..until].filter_map(actor => actor)
+  if actors is [only] { return only }
+  view.stays.find_where(stay => {
+    (from <= stay.from < until or from <= stay.until < until)
+      and roll.nick_owner(stay.nick) == voucher.member
+  })
+}
+
+fn refusal(roll: Roll, voucher: Voucher, reason: Str) -> Problem {
+  message = "{voucher.log_name}:{voucher.log_line} {reason}"
+  Problem { file: roll.file, line_number: voucher.roll_line, message }
+}
