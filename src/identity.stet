@@ -77,7 +77,7 @@ fn vouched_visitors(
     stay = vouched_stay(timeline.logs[log], views[log], voucher, roll)
       else fail refusal(roll, voucher, "isn't a line about one person")
 
-    visitor = visitors.by_connection[log][views[log].stays[stay].connection]
+    visitor = visitors.of(log, views[log].stays[stay])
     if vouched.get_or_insert(visitor, voucher.member) != voucher.member {
       fail refusal(roll, voucher, "is already vouched for as {roll.members[vouched[visitor]].name}")
     }

@@ -1,10 +1,22 @@
 // Short logs for tests, in ZNC's format with irssi's lists of names.
-import ./chat_log
+import ./chat_log { ChatLog }
+import ./meeting { Meeting }
+import ./roll
+import ./rules
 import ./timeline { Timeline }
 
 // Each log is its keeper's nickname and its rows. A row begins with its minute after 19:00.
-pub fn timeline_of(logs: [(Str, Str)]) -> Timeline {
-  timeline.align(logs.map(((keeper, rows)) => {
+fn parsed(logs: [(Str, Str)]) -> List<ChatLog> {
+  logs.map(((keeper, rows)) => {
     chat_log.parse("{keeper}.log", rows.lines().map(row => "19:{row}").join("\n"))
-  }))
+  })
+}
+
+pub fn timeline_of(logs: [(Str, Str)]) -> Timeline { timeline.align(parsed(logs)) }
+
+// A meeting of five members, with Ada in the chair and a quorum of three.
+pub fn meeting_of(logs: [(Str, Str)]) -> Meeting {
+  members =
+    roll.parse("members", "Ada: ada, ada_phone\nBob: bob, bob_phone\nCy: cy\nDee: dee\nEve: eve")
+  meeting.rebuild(members, rules.parse("rules", "chair: Ada\nquorum: 3", members), parsed(logs))
 }

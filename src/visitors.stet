@@ -21,6 +21,8 @@ pub data Visitors {
   by_connection: List<List<Size>>,  // For each connection of each log.
 }
 
+pub fn Visitors.of(self, log: Size, stay: Stay) -> Size { @by_connection[log][stay.connection] }
+
 // `views` has the replay of each log.
 pub fn trace_visitors(timeline: Timeline, views: [Presence]) -> Visitors {
   var links = Links.new(views)

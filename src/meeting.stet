@@ -1,0 +1,59 @@
+// Everything that's known of the meeting: the aligned logs, who was in each, and who they are.
+import ./chat_log { ChatLog, Place }
+import ./identity
+import ./presence { Presence, Stay }
+import ./roll { Roll }
+import ./rules { Meaning, Rules }
+import ./timeline { Timeline }
+import ./visitors { Visitors }
+
+pub data Meeting {
+  roll: Roll,
+  rules: Rules,
+  timeline: Timeline,
+  views: List<Presence>,  // For each log.
+  visitors: Visitors,
+  identities: List<Size?>,  // For each visitor, the member that they are.
+}
+
+pub fn rebuild(take roll: Roll, take rules: Rules, take logs: List<ChatLog>) -> Meeting {
+  merged = timeline.align(logs)
+  views = merged.logs.map(log => presence.replay(log))
+  traced = visitors.trace_visitors(merged, views)
+  identities = identity.identify(merged, views, traced, roll)
+  Meeting { roll, rules, timeline: merged, views, visitors: traced, identities }
+}
+
+pub fn Meeting.name(self, member: Int) -> Str { @roll.members[member].name }
+
+pub fn Meeting.member_in(self, log: Size, stay: Stay) -> Size? {
+  @identities[@visitors.of(log, stay)]
+}
+
+pub fn Meeting.keeper_at(self, place: Place) -> Size? {
+  view = @views[place.log]
+  @member_in(place.log, view.stays[try view.keepers[place.entry]])
+}
+
+// A message that means something under the rules.
+pub data Remark { place: Place, nick: Text, member: Size?, meaning: Meaning }
+
+// The speaker is looked up in this log's own room, so it's whoever held the nickname on its side.
+pub fn Meeting.remarks(self, log: Size) -> List<Remark> {
+  var remarks = List<Remark>()
+  view = @views[log]
+  for at, entry in @timeline.logs[log].entries {
+    :said(nick, message) = entry.event else continue
+    meaning = @rules.meaning(message)
+    if meaning is :talk { continue }
+    speaker = view.stays[view.actors[at] else panic("a message has a speaker")]
+    remarks.push(Remark {
+      place: Place { log, entry: at },
+      nick,
+      member: @member_in(log, speaker),
+      meaning,
+    })
+  }
+
+  remarks
+}

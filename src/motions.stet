@@ -1,0 +1,108 @@
+// Finds the chair's motions, and for each, the one log that best shows what the chair saw.
+//
+// A vote is followed in a single log, since a log is always on one side of any split.
+import ./chat_log { Place }
+import ./meeting { Meeting, Remark }
+import ./presence { Stay }
+
+pub type End =
+  | closed
+  | left_open     // The chair put another motion, or the log ends.
+  | out_of_sight  // The log was cut off from the chair, so it can't say how the vote ended.
+
+// One log's account of a vote.
+pub data Witness {
+  log: Size,
+  from: Size,     // The entry that puts the motion.
+  through: Size,  // The entry that closes it, or else the last that's known to belong to it.
+  end: End,
+  is_chairs: Bool,
+  is_unbroken: Bool,      // The log had the chair in the room the whole time.
+  remarks: List<Remark>,  // Those that are made during the vote.
+}
+
+pub fn Witness.opening(self) -> Place { Place { log: @log, entry: @from } }
+
+pub fn Witness.ending(self) -> Place { Place { log: @log, entry: @through } }
+
+pub data Motion {
+  wording: Text,
+  witness: Witness,
+  others: List<Witness>,  // The other logs that saw it put.
+}
+
+pub fn find(meeting: Meeting) -> List<Motion> {
+  remarks = List.filled_by(meeting.views.size, log => meeting.remarks(log))
+  var wordings = Map<Int, Text>()  // By position in the timeline.
+  for remark in remarks.flat_map(of_log => of_log) {
+    if remark.meaning is :motion(wording) and remark.member == meeting.rules.chair {
+      wordings[meeting.timeline.position(remark.place)] = wording
+    }
+  }
+
+  positions = wordings.keys().sorted()
+  var accounts = List.filled(positions.size, List<Witness>())
+  for log, of_log in remarks {
+    chairs_stays =
+      meeting.views[log].stays.filter(stay => meeting.member_in(log, stay) == meeting.rules.chair)
+    for at, remark in of_log {
+      if remark.meaning is not :motion(_) or remark.member != meeting.rules.chair { continue }
+      number =
+        positions.partition_point(position => position < meeting.timeline.position(remark.place))
+      accounts[number].push(follow(meeting, of_log[at..], chairs_stays, positions.get(number + 1)))
+    }
+  }
+
+  List.filled_by(positions.size, number => {
+    var others = copy accounts[number]
+    best = others.find_max_by(account => merit(meeting, account)) else panic("a log saw the motion")
+    witness = others.remove(best)
+    Motion { wording: wordings[positions[number]], witness, others }
+  })
+}
+
+// Among equals, the log that was given first is used.
+fn merit(meeting: Meeting, witness: Witness) -> (Bool, Bool, Bool, Int, Int) {
+  is_closed = witness.end is :closed
+  reach = if is_closed { 0 } else { meeting.timeline.position(witness.ending()) }
+  (is_closed, is_closed and witness.is_unbroken, witness.is_chairs, reach, -witness.log)
+}
+
+// Follows the motion in the first of a log's remarks. `next_motion` is a position in the timeline.
+fn follow(meeting: Meeting, remarks: [Remark], chairs_stays: [Stay], next_motion: Int?) -> Witness {
+  Place { log, entry: from } = remarks[0].place
+  ending = remarks[1..].first_where(remark => {
+    remark.member == meeting.rules.chair and remark.meaning is :motion(_) | :close
+  })
+
+  var (through, end) = match ending {
+    some(remark) if remark.meaning is :close => (remark.place.entry, End.closed)
+    some(remark) => (remark.place.entry - 1, End.left_open)
+    none => (meeting.timeline.logs[log].entries.size - 1, End.left_open)
+  }
+
+  lost_at = in_sight_until(chairs_stays, meeting.views[log].gaps, from)
+  is_unbroken = through < lost_at
+  is_chairs = meeting.keeper_at(remarks[0].place) == meeting.rules.chair
+
+  // The chair's own log can resume after a gap, unless the meeting has moved on meanwhile.
+  has_moved_on =
+    next_motion is some(next) and next < meeting.timeline.position(Place { log, entry: through })
+  if not is_unbroken and (not is_chairs or has_moved_on) {
+    through = lost_at - 1
+    end = :out_of_sight
+  }
+
+  during = remarks[1..remarks.partition_point(remark => remark.place.entry <= through)]
+  Witness { log, from, through, end, is_chairs, is_unbroken, remarks: during }
+}
+
+// The first entry after `from` at which the chair isn't in the room, or the log has a gap.
+fn in_sight_until(chairs_stays: [Stay], gaps: [Size], from: Size) -> Int {
+  var until = from + 1
+  for stay in chairs_stays {
+    if stay.from <= until { until = max(until, stay.until) }
+  }
+
+  if gaps.first_where(gap => gap > from) is some(gap) { min(gap, until) } else { until }
+}

@@ -1,0 +1,66 @@
+import ./samples
+
+// Each motion's wording, its witness, the entries that it spans there, and how it ends.
+fn motions_in(logs: [(Str, Str)]) -> List<Text> {
+  found = samples.meeting_of(logs)
+  find(found).map(motion => {
+    witness = motion.witness
+    "{motion.wording}: {found.timeline.logs[witness.log].name} {witness.from}-{witness.through} {witness.end}"
+  })
+}
+
+const plain_vote = "00 <ada> #motion A\n01 <bob> +1\n02 <ada> #close"
+
+test "a motion that several logs saw is one motion, and the chair's own log is preferred" {
+  expect motions_in([("bob", plain_vote), ("ada", plain_vote)]) == ["A: ada.log 0-2 closed"]
+  expect motions_in([("bob", plain_vote), ("cy", plain_vote)]) == ["A: bob.log 0-2 closed"]
+}
+
+test "only the chair puts and closes motions, under whatever nickname" {
+  rows = """
+    00 <bob> #motion B
+    01 *** ada is now known as chair
+    02 <chair> #motion A
+    03 *** bob is now known as ada
+    04 <ada> #close
+    05 *** chair is now known as okafor
+    06 <okafor> #close
+    """
+  expect motions_in([("cy", rows)]) == ["A: cy.log 2-6 closed"]
+}
+
+test "a motion that isn't closed is left open" {
+  rows = "00 <ada> #motion A\n01 <bob> +1\n02 <ada> #motion B\n03 <bob> -1"
+  expect motions_in([("ada", rows)]) == ["A: ada.log 0-1 left_open", "B: ada.log 2-3 left_open"]
+}
+
+const split_from_chair = """
+  00 <ada> #motion A
+  01 *** Quits: ada (a@h) (a.net b.net)
+  02 <bob> +1
+  08 *** Joins: ada (a@h)
+  09 <ada> #close
+  """
+
+test "a log that's split from the chair can't say how the vote ended" {
+  expect motions_in([("bob", split_from_chair)]) == ["A: bob.log 0-0 out_of_sight"]
+  expect motions_in([("bob", split_from_chair), ("cy", plain_vote)]) == ["A: cy.log 0-2 closed"]
+}
+
+const chair_reconnects = "00 <ada> #motion A\n08 *** Joins: ada (a@h)\n09 <ada> #close"
+
+test "the chair's log resumes after a gap" {
+  expect motions_in([("ada", chair_reconnects)]) == ["A: ada.log 0-2 closed"]
+}
+
+test "a close after a gap isn't for a motion that another has replaced" {
+  phone = """
+    00 <ada> #motion A
+    01 *** Quits: ada (a@h) (Ping timeout)
+    02 <ada_phone> #motion B
+    08 *** Joins: ada (a@h)
+    09 <ada> #close
+    """
+  expect motions_in([("ada", chair_reconnects), ("bob", phone)])
+    == ["A: ada.log 0-0 out_of_sight", "B: bob.log 2-4 closed"]
+}
