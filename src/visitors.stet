@@ -78,7 +78,7 @@ fn Links.link(edit self, log: Size, stay: Stay, other_log: Size, other_stay: Sta
   theirs = @root(other_log, other_stay)
   if ours == theirs { return }
 
-  var merged = @addresses[ours]
+  var merged = copy @addresses[ours]
   for address in @addresses[theirs] { _ = merged.push_unique(address) }
   have_one_in_common = merged.size < @addresses[ours].size + @addresses[theirs].size
   if have_one_in_common or @addresses[ours].is_empty() or @addresses[theirs].is_empty() {

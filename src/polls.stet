@@ -1,0 +1,69 @@
+// Reads the attendance and the votes for a motion out of its witness's log, and counts them.
+import ./meeting { Meeting, Remark }
+import ./motions { Motion, Witness }
+import ./tally { Ballot, Room, Tally }
+
+pub type Outcome = decided(tally.Verdict) | left_open | out_of_sight
+
+pub data Poll { motion: Motion, saw_it_put: Room, tally: Tally, outcome: Outcome }
+
+pub fn take_all(meeting: Meeting) -> List<Poll> {
+  motions.find(meeting).map(motion => take_poll(meeting, motion))
+}
+
+fn take_poll(meeting: Meeting, take motion: Motion) -> Poll {
+  // A motion is only carried if it was closed, and had both its quorum and its majority.
+  claim if result.outcome is :decided(:carried) {
+    result.motion.witness.end is :closed
+      and result.tally.together.size >= meeting.rules.quorum
+      and result.tally.votes.has_majority(meeting.rules.majority)
+  }
+
+  rooms = rooms_during(meeting, motion.witness)
+  counted = tally.count(
+    meeting.roll.members.size,
+    rooms,
+    ballots(motion.witness.remarks),
+    meeting.rules.quorum,
+    meeting.rules.majority,
+  )
+  outcome: Outcome = match motion.witness.end {
+    :closed => :decided(counted.verdict)
+    :left_open => :left_open
+    :out_of_sight => :out_of_sight
+  }
+
+  Poll { motion, saw_it_put: rooms[0], tally: counted, outcome }
+}
+
+// The members' votes among these remarks.
+pub fn ballots(remarks: [Remark]) -> List<Ballot> {
+  remarks.filter_map(remark => {
+    :vote(choice) = remark.meaning else return none
+    Ballot { member: try remark.member, choice }
+  })
+}
+
+// The members in the witness's room when the motion is put, and after each change until it ends.
+fn rooms_during(meeting: Meeting, witness: Witness) -> List<Room> {
+  var changes = List<(Int, Int, Int)>()  // An entry, a member, and one connection more or fewer.
+  for stay in meeting.views[witness.log].stays {
+    if stay.from > witness.through or stay.until <= witness.from { continue }
+    member = meeting.member_in(witness.log, stay) else continue
+    changes.push((max(stay.from, witness.from), member, 1))
+    if stay.until <= witness.through { changes.push((stay.until, member, -1)) }
+  }
+
+  changes.sort()
+  var rooms = List<Room>(), connections = Map<Int, Int>()
+  for at_one_entry in changes.chunks_by(change => change.0) {
+    for (_, member, step) in at_one_entry { connections.get_or_insert(member, 0) += step }
+    rooms.push(Set.of(connections.filter_map((member, count) => if count > 0 {
+      member
+    } else {
+      none
+    })))
+  }
+
+  rooms
+}

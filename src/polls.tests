@@ -1,0 +1,82 @@
+import ./samples
+
+// The one motion in these logs: its outcome, who made its quorum, and each member's vote.
+fn result_in(logs: [(Str, Str)]) -> Text {
+  found = samples.meeting_of(logs)
+  [poll] = take_all(found) else panic("expected one motion")
+  votes = poll.tally.votes.by_member.map(vote => vote?.name else "-")
+  "{poll.outcome} with {poll.tally.together.map(member => found.name(member)).join(" ")}: {votes.join(" ")}"
+}
+
+test "a member with two connections is one member, with one vote" {
+  rows = """
+    00 [ ada] [ bob] [ bob_phone] [ guest]
+    01 <ada> #motion A
+    02 <bob> +1
+    02 <bob_phone> +1
+    02 <guest> +1
+    03 <ada> #close
+    """
+  expect result_in([("ada", rows)]) == "decided(no_quorum) with Ada Bob: - yes - - -"
+}
+
+test "a member stays present while any of their connections does, and through a rename" {
+  rows = """
+    00 [ ada] [ bob] [ bob_phone] [ cy]
+    01 <ada> #motion A
+    02 *** Quits: bob (b@h) (bye)
+    02 *** cy is now known as cy_tea
+    02 <ada> +1
+    03 <ada> #close
+    """
+  expect result_in([("ada", rows)]) == "decided(carried) with Ada Bob Cy: yes - - - -"
+}
+
+test "a vote stays with its member when another takes their nickname" {
+  rows = """
+    00 [ ada] [ bob] [ cy] [ eve]
+    01 <ada> #motion A
+    02 <bob> +1
+    02 <cy> +1
+    03 *** Quits: bob (b@h) (bye)
+    03 *** Quits: cy (c@h) (bye)
+    04 *** eve is now known as bob
+    04 *** Joins: cy (stranger@h)
+    05 <bob> -1
+    05 <cy> -1
+    06 <ada> #close
+    """
+  expect result_in([("ada", rows)]) == "decided(carried) with Ada Bob Cy Eve: - yes yes - no"
+}
+
+test "those who vote in turn from two sides of a split make no quorum" {
+  rows = """
+    00 [ ada] [ bob]
+    01 <ada> #motion A
+    02 <bob> +1
+    03 *** Quits: bob (b@h) (a.net b.net)
+    04 *** Joins: cy (c@h)
+    05 <cy> +1
+    06 <ada> #close
+    """
+  expect result_in([("ada", rows)]) == "decided(no_quorum) with Ada Bob: - yes yes - -"
+}
+
+test "those who return just before the close count only if they vote" {
+  rows = """
+    00 <ada> #motion A
+    01 <ada> +1
+    02 *** Joins: bob (b@h)
+    02 *** Joins: cy (c@h)
+    02 *** Joins: dee (d@h)
+    03 <bob> +1
+    04 <ada> #close
+    05 <cy> +1
+    """
+  expect result_in([("ada", rows)]) == "decided(no_quorum) with Ada Bob: yes yes - - -"
+}
+
+test "a motion that's never closed isn't carried" {
+  rows = "00 [ ada] [ bob] [ cy]\n01 <ada> #motion A\n02 <bob> +1"
+  expect result_in([("ada", rows)]) == "left_open with Ada Bob Cy: - yes - - -"
+}
