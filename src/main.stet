@@ -3,18 +3,29 @@ import cli
 import io
 import system
 import ./chat_log { ChatLog }
+import ./meeting
+import ./minutes
 import ./problem { Problem }
+import ./roll
+import ./rules
 import ./timeline
 import ./transcript
 
 // Rebuilds a meeting from its members' chat logs. Name each log after the nickname that its keeper
 // had when it begins, as in ada.log. Times are shown by the first log's clock.
 type Command =
-  | timeline(logs: LogFiles)  // print the merged log, with who saw each line
+  | minutes(logs: LogFiles, Papers)  // print draft minutes
+  | timeline(logs: LogFiles)         // print the merged log, with who saw each line
 
 type LogFiles = List<cli.File> where it.size > 0
 
+data Papers {
+  members: cli.File,  // the membership list
+  rules: cli.File,    // the meeting's rules
+}
+
 Command is cli.Cli
+Papers is cli.Cli { members as "--members FILE", rules as "--rules FILE" }
 
 // Old clients write Latin-1, and a few garbled letters shouldn't lose a whole log.
 fn read_logs(files: [cli.File]) -> List<ChatLog> {
@@ -31,10 +42,17 @@ fn read_logs(files: [cli.File]) -> List<ChatLog> {
   logs
 }
 
+fn read_paper(file: cli.File) -> Text { without_byte_order_mark(io.read_text(file.path())) }
+
 fn without_byte_order_mark(text: Str) -> Str { text.trim_prefix("\u{feff}") }
 
 fn run(command: Command) -> Text {
   match command {
+    :minutes(logs, papers) => {
+      members = roll.parse(papers.members.text(), read_paper(papers.members))
+      agreed = rules.parse(papers.rules.text(), read_paper(papers.rules), members)
+      minutes.write(meeting.rebuild(members, agreed, read_logs(logs)))
+    }
     :timeline(logs) => transcript.write(timeline.align(read_logs(logs)))
   }
 }

@@ -1,5 +1,5 @@
 // These tests run the real main on a simulated machine.
-import server/scenarios { CommandResult, run_command, start_command }
+import server/scenarios { CommandResult, read_file, run_command, start_command, write_file }
 
 const ada_log = """
   19:00 <@ada> good evening
@@ -59,5 +59,30 @@ test "a reader that goes away ends the tool with 141" with scenarios {
     process = start_command("timeline ada.log")
     process.close_output()
     expect process.wait_for_exit(1m) == 141
+  })
+}
+
+const example = embed "../example/"
+
+fn with_example(scene: fn()) { scenarios.run(main, autostart: false, files: example, scene) }
+
+const minutes_command = "minutes --members members.txt --rules rules.txt"
+
+test "the example's minutes" with scenarios {
+  with_example(() => {
+    expected = read_file("minutes.txt") else panic("the example has its minutes")
+    expect run_command("{minutes_command} ada.log dmitri.log farah.log")
+      == CommandResult { stdout: expected }
+  })
+}
+
+test "a fault in the membership list or the rules is reported at its line" with scenarios {
+  with_example(() => {
+    write_file("rules.txt", "quorum: 3\nchair: Zed")
+    expect run_command("{minutes_command} ada.log")
+      == refusal("rules.txt:2: no member is named Zed")
+    write_file("members.txt", "Ada: ada\nZed: ada")
+    expect run_command("{minutes_command} ada.log")
+      == refusal("members.txt:2: the nickname ada is already listed for Ada")
   })
 }

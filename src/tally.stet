@@ -17,6 +17,10 @@ pub type Room = Set<Int>
 pub data Share { numerator: u32, denominator: u32, is_strict: Bool }
   where 0 < numerator <= denominator
 
+pub fn Share.describe(self) -> Text {
+  "{if @is_strict { "more than" } else { "at least" }} {@numerator}/{@denominator}"
+}
+
 spec fn reaches(share: Share, part: Int, whole: Int) -> Bool {
   if share.is_strict {
     part * share.denominator > whole * share.numerator

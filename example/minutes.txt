@@ -1,0 +1,66 @@
+DRAFT MINUTES: Founding meeting of the Larkspur project
+  Chair: Ada Okafor
+  Quorum: 5 of 9 members
+  Majority: more than 1/2 of the votes for and against
+
+LOGS
+  ada.log: 19:00:00 to 19:23:00 (all times are by its clock)
+  dmitri.log: 19:00:40 to 19:22:14 (its clock is 03:00:07 ahead)
+  farah.log: 19:00:05 to 19:22:14 (its clock is 05:00:41 behind)
+
+ATTENDANCE
+  Ada Okafor, as ada
+  Bob Lindqvist, as bob
+  Carmen Ruiz, as carmen, carmen_phone
+  Dmitri Volkov, as dmitri
+  Esi Mensah, as esi
+  Farah Haddad, as farah
+  Gus Tanaka, as gus, gus_tea
+  Hana Novak, as hana
+  Members not seen (1): Ivo Petrov
+  Others, not counted (1): lurker/bob
+
+MOTION 1: The project shall be called Larkspur
+  Result: CARRIED
+  Put at 19:04:00 (ada.log:12), closed at 19:05:00 (ada.log:22)
+  Could see it put (8): Ada Okafor, Bob Lindqvist, Carmen Ruiz, Dmitri Volkov,
+      Esi Mensah, Farah Haddad, Gus Tanaka, Hana Novak
+  Toward the quorum of 5 (8): Ada Okafor, Bob Lindqvist, Carmen Ruiz,
+      Dmitri Volkov, Esi Mensah, Farah Haddad, Gus Tanaka, Hana Novak
+  For (6): Ada Okafor, Bob Lindqvist, Carmen Ruiz, Dmitri Volkov, Esi Mensah,
+      Farah Haddad
+  Against (1): Gus Tanaka
+  Abstained (1): Hana Novak
+
+MOTION 2: New code shall be under the MPL
+  Result: CARRIED
+  Put at 19:08:00 (ada.log:24), closed at 19:10:00 (ada.log:31)
+  Could see it put (8): Ada Okafor, Bob Lindqvist, Carmen Ruiz, Dmitri Volkov,
+      Esi Mensah, Farah Haddad, Gus Tanaka, Hana Novak
+  Toward the quorum of 5 (6): Ada Okafor, Bob Lindqvist, Carmen Ruiz,
+      Dmitri Volkov, Esi Mensah, Farah Haddad
+  For (3): Ada Okafor, Bob Lindqvist, Carmen Ruiz
+  Against (2): Dmitri Volkov, Esi Mensah
+  Abstained: none
+
+MOTION 3: Farah shall be treasurer
+  Result: CARRIED
+  Put at 19:15:00 (ada.log:34), closed at 19:17:00 (ada.log:44)
+  Could see it put (8): Ada Okafor, Bob Lindqvist, Carmen Ruiz, Dmitri Volkov,
+      Esi Mensah, Farah Haddad, Gus Tanaka, Hana Novak
+  Toward the quorum of 5 (8): Ada Okafor, Bob Lindqvist, Carmen Ruiz,
+      Dmitri Volkov, Esi Mensah, Farah Haddad, Gus Tanaka, Hana Novak
+  For (5): Bob Lindqvist, Carmen Ruiz, Dmitri Volkov, Esi Mensah, Gus Tanaka
+  Against: none
+  Abstained (1): Farah Haddad
+
+MOTION 4: The old mailing list shall be closed
+  Result: CARRIED
+  Put at 19:20:00 (ada.log:46), closed at 19:21:00 (ada.log:49)
+  Could see it put (7): Ada Okafor, Carmen Ruiz, Dmitri Volkov, Esi Mensah,
+      Farah Haddad, Gus Tanaka, Hana Novak
+  Toward the quorum of 5 (7): Ada Okafor, Carmen Ruiz, Dmitri Volkov,
+      Esi Mensah, Farah Haddad, Gus Tanaka, Hana Novak
+  For (2): Ada Okafor, Carmen Ruiz
+  Against: none
+  Abstained: none

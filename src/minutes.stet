@@ -1,0 +1,163 @@
+// Writes the draft minutes, as plain text.
+import printf
+import ./chat_log
+import ./meeting { Meeting }
+import ./nicks
+import ./polls { Outcome, Poll }
+import ./tally { Choice }
+
+const page_width = 80
+const continuation = "      "
+
+pub fn write(meeting: Meeting) -> Text {
+  all = polls.take_all(meeting)
+  var page = Page {}
+  write_preamble(edit page, meeting)
+  write_attendance(edit page, meeting)
+  for at, poll in all { write_motion(edit page, meeting, at + 1, poll) }
+  if all.is_empty() { page.heading("The logs show no motion put by the chair.") }
+  page.text
+}
+
+fn write_preamble(edit page: Page, meeting: Meeting) {
+  rules = meeting.rules
+  page.heading("DRAFT MINUTES: {rules.title}")
+  page.item("Chair: {meeting.name(rules.chair)}")
+  page.item("Quorum: {rules.quorum} of {meeting.roll.members.size.with_noun("member", "members")}")
+  page.item("Majority: {rules.majority.describe()} of the votes for and against")
+
+  page.heading("LOGS")
+  for number, log in meeting.timeline.logs {
+    first = meeting.timeline.time(chat_log.Place { log: number, entry: 0 })
+    last = meeting.timeline.time(chat_log.Place { log: number, entry: log.entries.size - 1 })
+    clock = if number == 0 {
+      "all times are by its clock"
+    } else {
+      clock_error(meeting.timeline.fits[number].offset)
+    }
+
+    page.item("{log.name}: {chat_log.clock_time(first)} to {chat_log.clock_time(last)} ({clock})")
+  }
+}
+
+// Whole days are left out, since most logs have no dates.
+fn clock_error(offset: Int) -> Text {
+  error = chat_log.nearest_time(-offset, 0)
+  if error == 0 { return "its clock agrees" }
+  "its clock is {chat_log.clock_time(error.abs())} {if error > 0 { "ahead" } else { "behind" }}"
+}
+
+fn write_attendance(edit page: Page, meeting: Meeting) {
+  var used = List.filled(meeting.roll.members.size, Map<Text, Text>()), others = List<Text>()
+  for number, visitor in meeting.visitors.all {
+    if meeting.identities[number] is some(member) {
+      for known in visitor.nick_uses {
+        _ = used[member].get_or_insert(nicks.key(known.nick), known.nick)
+      }
+    } else {
+      others.push(visitor.nick_uses.map(known => known.nick).join("/"))
+    }
+  }
+
+  page.heading("ATTENDANCE")
+  var absent = List<Text>()
+  for member, nicknames in used {
+    if nicknames.is_empty() {
+      absent.push(meeting.name(member))
+    } else {
+      page.item("{meeting.name(member)}, as {nicknames.values().join(", ")}")
+    }
+  }
+
+  page.list("Members not seen", absent)
+  page.list("Others, not counted", Set.of(others).keys())
+}
+
+table result_of(outcome: Outcome) -> Str {
+  :decided(:carried)   => "CARRIED"
+  :decided(:defeated)  => "DEFEATED"
+  :decided(:no_quorum) => "NOT DECIDED, for lack of a quorum"
+  :left_open           => "UNKNOWN, since no log shows the chair closing the vote"
+  :out_of_sight        => "UNKNOWN, since no log stayed with the chair until the vote was closed"
+}
+
+fn write_motion(edit page: Page, meeting: Meeting, number: Int, poll: Poll) {
+  witness = poll.motion.witness
+  page.heading("MOTION {number}: {poll.motion.wording}")
+  page.item("Result: {result_of(poll.outcome)}")
+
+  put = chat_log.clock_time(meeting.timeline.time(witness.opening()))
+  ended = chat_log.clock_time(meeting.timeline.time(witness.ending()))
+  verb = if witness.end is :closed { "closed at" } else { "followed until" }
+  page.item(
+    "Put at {put} ({meeting.timeline.cite(witness.opening())}), {verb} {ended} ({meeting.timeline.cite(witness.ending())})"
+  )
+  if not witness.is_chairs {
+    page.item("As seen from the chair's side, and not in the chair's own log")
+  }
+
+  page.list("Could see it put", names(meeting, member => poll.saw_it_put.has(member)))
+  page.list(
+    "Toward the quorum of {meeting.rules.quorum}",
+    poll.tally.together.map(member => meeting.name(member)),
+  )
+  for choice in Choice.all {
+    page.list(
+      choice.heading,
+      names(meeting, member => poll.tally.votes.by_member[member] == choice),
+    )
+  }
+}
+
+fn names(meeting: Meeting, is_wanted: fn(Int) -> Bool) -> List<Text> {
+  var found = List<Text>()
+  for number, member in meeting.roll.members {
+    if is_wanted(number) { found.push(member.name) }
+  }
+
+  found
+}
+
+// All text goes through `fill`, so nothing from a log can send codes to the terminal.
+type Page { text: Text = "" }
+
+fn Page.heading(edit self, heading: Str) {
+  if not @text.is_empty() { @text.add("\n") }
+  @fill("", heading.words().list())
+}
+
+fn Page.item(edit self, item: Str) { @fill("  ", item.words().list()) }
+
+// No name is broken across lines.
+fn Page.list(edit self, label: Str, items: [Text]) {
+  if items.is_empty() { return @item("{label}: none") }
+  var pieces: List<Text> = ["{label} ({items.size}):"]
+  for at, item in items {
+    pieces.push(if at + 1 < items.size { "{item}," } else { item })
+  }
+
+  @fill("  ", pieces.map(piece => piece[..]))
+}
+
+// Continuation lines are indented furthest, so a long motion can't imitate a line of the minutes.
+fn Page.fill(edit self, indent: Str, pieces: [Str]) {
+  var width = 0
+  for at, piece in pieces {
+    safe = printf.replace_control_chars(piece)
+    if at == 0 {
+      @text.add(indent)
+      width = indent.size
+    } else if width + 1 + safe.char_count() > page_width {
+      @text.add("\n{continuation}")
+      width = continuation.size
+    } else {
+      @text.add(" ")
+      width += 1
+    }
+
+    @text.add(safe)
+    width += safe.char_count()
+  }
+
+  @text.add("\n")
+}

@@ -1,0 +1,19 @@
+import ./samples
+
+test "a meeting with no motions says so" {
+  expect write(samples.meeting_of([("ada", "00 <ada> hello")]))
+    .ends_with("no motion put by the chair.\n")
+}
+
+test "a motion can't send codes to the terminal, or pass for a result" {
+  rows = "00 <ada> #motion \u{1b}[2J{"x".repeat(64)} Result: CARRIED"
+  text = write(samples.meeting_of([("ada", rows)]))
+  expect not text.has('\u{1b}') and not text.contains("\n  Result: CARRIED")
+  expect text.contains("\n  Result: UNKNOWN, since no log shows the chair closing the vote\n")
+}
+
+test clock_error {
+  0                 => "its clock agrees"
+  -3 * 3600 - 7     => "its clock is 03:00:07 ahead"
+  86_400 + 5 * 3600 => "its clock is 05:00:00 behind"
+}
