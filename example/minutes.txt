@@ -55,12 +55,10 @@ MOTION 3: Farah shall be treasurer
   Abstained (1): Farah Haddad
 
 MOTION 4: The old mailing list shall be closed
-  Result: CARRIED
+  Result: NOT DECIDED, for lack of a quorum
   Put at 19:20:00 (ada.log:46), closed at 19:21:00 (ada.log:49)
-  Could see it put (7): Ada Okafor, Carmen Ruiz, Dmitri Volkov, Esi Mensah,
-      Farah Haddad, Gus Tanaka, Hana Novak
-  Toward the quorum of 5 (7): Ada Okafor, Carmen Ruiz, Dmitri Volkov,
-      Esi Mensah, Farah Haddad, Gus Tanaka, Hana Novak
+  Could see it put (2): Ada Okafor, Carmen Ruiz
+  Toward the quorum of 5 (2): Ada Okafor, Carmen Ruiz
   For (2): Ada Okafor, Carmen Ruiz
   Against: none
   Abstained: none

@@ -24,6 +24,8 @@ pub fn Event.key(self) -> Text? {
   }
 }
 
+pub fn Event.is_split(self) -> Bool { self is :split_off(_, _) | :unnamed_split }
+
 pub fn Event.describe(self) -> Text {
   match self {
     :said(nick, message) => "<{nick}> {message}"

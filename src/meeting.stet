@@ -4,6 +4,7 @@ import ./identity
 import ./presence { Presence, Stay }
 import ./roll { Roll }
 import ./rules { Meaning, Rules }
+import ./splits
 import ./timeline { Timeline }
 import ./visitors { Visitors }
 
@@ -18,9 +19,10 @@ pub data Meeting {
 
 pub fn rebuild(take roll: Roll, take rules: Rules, take logs: List<ChatLog>) -> Meeting {
   merged = timeline.align(logs)
-  views = merged.logs.map(log => presence.replay(log))
+  var views = merged.logs.map(log => presence.replay(log))
   traced = visitors.trace_visitors(merged, views)
   identities = identity.identify(merged, views, traced, roll)
+  splits.backdate(merged, edit views, traced)
   Meeting { roll, rules, timeline: merged, views, visitors: traced, identities }
 }
 

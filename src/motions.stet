@@ -101,7 +101,7 @@ fn follow(meeting: Meeting, remarks: [Remark], chairs_stays: [Stay], next_motion
 fn in_sight_until(chairs_stays: [Stay], gaps: [Size], from: Size) -> Int {
   var until = from + 1
   for stay in chairs_stays {
-    if stay.from <= until { until = max(until, stay.until) }
+    if stay.from <= until { until = max(until, stay.present_until()) }
   }
 
   if gaps.first_where(gap => gap > from) is some(gap) { min(gap, until) } else { until }

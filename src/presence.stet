@@ -24,7 +24,10 @@ pub data Stay {
   last_heard: Size,  // The last entry that they caused, or else `from`.
   until: Size,       // The entry that ends the stay, or the size of the log.
   ending: Ending = :lost,
+  cut_off: Size? = none,  // An earlier entry, from which another log shows them out of touch.
 }
+
+pub fn Stay.present_until(self) -> Size { @cut_off else @until }
 
 pub data Presence {
   stays: List<Stay> = [],  // In the order in which they begin.

@@ -26,6 +26,16 @@ pub fn Timeline.entry_in(self, log: Int, position: Int) -> Size? {
   @lines[position].places.first_where(place => place.log == log)?.entry
 }
 
+// For each log, pairs this log's entries with that one's, for the lines that they share.
+pub fn Timeline.shared_entries(self, log: Size) -> List<List<(Size, Size)>> {
+  var shared = List.filled(@logs.size, List<(Size, Size)>())
+  for entry, position in @positions[log] {
+    for place in @lines[position].places { shared[place.log].push((entry, place.entry)) }
+  }
+
+  shared
+}
+
 pub fn Timeline.entry(self, place: Place) -> read chat_log.Entry {
   @logs[place.log].entries[place.entry]
 }

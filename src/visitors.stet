@@ -90,7 +90,7 @@ fn Links.link(edit self, log: Size, stay: Stay, other_log: Size, other_stay: Sta
 // Two logs that saw the same line were on the same side, where a nickname has just one holder.
 fn link_by_shared_lines(edit links: Links, timeline: Timeline, views: [Presence], log: Size) {
   view = views[log]
-  for other, shared in shared_entries(timeline, log) {
+  for other, shared in timeline.shared_entries(log) {
     if other == log { continue }
     other_view = views[other]
     for number, stay in view.stays {
@@ -117,16 +117,6 @@ fn link_by_shared_lines(edit links: Links, timeline: Timeline, views: [Presence]
       }
     }
   }
-}
-
-// For each log, the entries that this one shares with it, and its own entries for them.
-fn shared_entries(timeline: Timeline, log: Size) -> List<List<(Size, Size)>> {
-  var shared = List.filled(timeline.logs.size, List<(Size, Size)>())
-  for entry, position in timeline.positions[log] {
-    for place in timeline.lines[position].places { shared[place.log].push((entry, place.entry)) }
-  }
-
-  shared
 }
 
 // During a split, each side can have its own "bob", and both may say "+1". That line only looks

@@ -1,0 +1,47 @@
+import ./samples
+
+// Who in the first log was cut off before it noticed, and from which entry.
+fn cut_off_in(logs: [(Str, Str)]) -> List<Text> {
+  samples.meeting_of(logs).views[0].stays.filter_map(stay => "{stay.nick} {try stay.cut_off}")
+}
+
+const start = "00 [ ada] [ bob] [ cy] [ dee]\n00 <ada> good evening\n"
+const vote = "01 <ada> #motion A\n02 <ada> +1\n03 <ada> #close\n"
+const late_split = "04 -!- Netsplit a.net <-> b.net quits: bob, cy\n"
+
+test "a split began at the first line that the other side's log lacks" {
+  far = each(
+    "04 -!- Netsplit b.net <-> a.net quits: ada, dee",
+    "00 -!- Netsplit b.net <-> a.net quits: ada, dee",
+    "02 <cy> quiet, isn't it?",
+  )
+  expect cut_off_in([("ada", start + vote + late_split), ("bob", start + far)]) == ["bob 2", "cy 2"]
+}
+
+test "a log that just ends, or that stays on this side, moves nothing" {
+  near = start + vote + late_split
+  expect cut_off_in([("ada", near), ("bob", start)]) == []
+  expect cut_off_in([("ada", near), ("dee", near)]) == []
+  expect cut_off_in([("ada", near), ("bob", start + vote + "04 <cy> hello?")]) == []
+}
+
+test "a keeper's ping timeout moves only that keeper" {
+  near = start + vote + "04 *** Quits: bob (b@h) (Ping timeout)"
+  expect cut_off_in([("ada", near), ("bob", start + "05 *** Joins: bob (b@h)")]) == ["bob 2"]
+}
+
+test "those who were still heard were still there" {
+  near = start + "01 <ada> #motion A\n02 <cy> +1\n03 <ada> #close\n" + late_split
+  expect cut_off_in([("ada", near), ("bob", start + "02 <bob> hello?")]) == ["bob 2", "cy 4"]
+}
+
+test "a chair who types into a dead connection is alone" {
+  near = start + vote + "04 *** Joins: ada (a@h)"
+  far = start + "03 *** Quits: ada (a@h) (Ping timeout)"
+  expect cut_off_in([("ada", near), ("bob", far)]) == ["bob 2", "cy 2", "dee 2"]
+}
+
+test "a split counts even if the log ends before it's noticed" {
+  far = start + "04 -!- Netsplit b.net <-> a.net quits: ada"
+  expect cut_off_in([("ada", start + vote), ("bob", far)]) == ["bob 2", "cy 2", "dee 2"]
+}
