@@ -1,0 +1,131 @@
+// Finds every vote, in any log, that isn't in a tally, and says why not.
+import ./meeting { Meeting, Remark }
+import ./motions { Motion }
+import ./tally { Choice }
+
+pub type Reason =
+  | not_a_member
+  | unseen       // The chair's side doesn't have it.
+  | unconfirmed  // No log shows whether the chair saw it.
+  | no_vote_open
+  | on_a_rival_motion  // It answers a motion that the chair didn't put.
+
+pub data UncountedVote { remark: Remark, choice: Choice, motion: Size?, reason: Reason }
+
+// What a voter takes to be the question, going by a log from their side. A later case is better
+// evidence, if several logs have the vote.
+type Question = none_known | rival | motion(Size)
+
+table weight(question: Question) -> Int {
+  :none_known => 0
+  :rival      => 1
+  :motion(_)  => 2
+}
+
+// A line of the timeline, and the member who spoke it. One line can be two people's votes, if each
+// side of a split has its own holder of a nickname.
+type VoteKey = (Int, Size?)
+
+fn key_of(meeting: Meeting, remark: Remark) -> VoteKey {
+  (meeting.timeline.position(remark.place), remark.member)
+}
+
+pub fn find(meeting: Meeting, motions: [Motion]) -> List<UncountedVote> {
+  var found = List<UncountedVote>(), heard = Set<VoteKey>()
+  for number, motion in motions {
+    for remark in motion.witness.remarks {
+      :vote(choice) = remark.meaning else continue
+      _ = heard.add(key_of(meeting, remark))
+      if remark.member is none {
+        found.push(UncountedVote { remark, choice, motion: number, reason: :not_a_member })
+      }
+    }
+  }
+
+  for key, (remark, question) in all_votes(meeting, motions) {
+    :vote(choice) = remark.meaning else panic("these are votes")
+    if heard.has(key) { continue }
+    (motion, reason) = explain(meeting, motions, key.0, question)
+    found.push(UncountedVote { remark, choice, motion, reason })
+  }
+
+  found.sorted_by(vote => meeting.timeline.position(vote.remark.place))
+}
+
+fn all_votes(meeting: Meeting, motions: [Motion]) -> Map<VoteKey, (Remark, Question)> {
+  var votes = Map<VoteKey, (Remark, Question)>()
+  for log in 0..meeting.views.size {
+    var question = Question.none_known
+    for remark in meeting.remarks(log) {
+      if remark.meaning is :vote(_) {
+        edit known = votes.get_or_insert(key_of(meeting, remark), (remark, question))
+        if weight(question) > weight(known.1) { known = (remark, question) }
+      } else {
+        question = question_after(meeting, motions, remark, question)
+      }
+    }
+  }
+
+  votes
+}
+
+fn question_after(
+  meeting: Meeting,
+  motions: [Motion],
+  remark: Remark,
+  before: Question,
+) -> Question {
+  position = meeting.timeline.position(remark.place)
+  is_chair = remark.member == meeting.rules.chair
+  match remark.meaning {
+    :motion(_) if is_chair =>
+      :motion(latest_motion(meeting, motions, position) else panic("it's a motion"))
+    // With the chair in the room, someone else's motion doesn't displace the open one.
+    :motion(_)
+      if before is :motion(open)
+        and meeting.timeline.entry_in(motions[open].witness.log, position) is not none => before
+    :motion(_) => :rival
+    :close if is_chair or before is :rival => :none_known
+    else => before
+  }
+}
+
+fn latest_motion(meeting: Meeting, motions: [Motion], position: Int) -> Size? {
+  put = motions.partition_point(
+    motion => meeting.timeline.position(motion.witness.opening()) <= position
+  )
+  Size.of(put - 1)
+}
+
+fn explain(
+  meeting: Meeting,
+  motions: [Motion],
+  position: Int,
+  question: Question,
+) -> (Size?, Reason) {
+  number = match question {
+    :rival => return (none, :on_a_rival_motion)
+    :motion(open) => open
+    // Word of a motion can cross a split by other means, so go by the time.
+    :none_known => latest_motion(meeting, motions, position) else return (none, :no_vote_open)
+  }
+
+  witness = motions[number].witness
+  if witness.end is not :closed and question is :motion(_) { return (number, :unconfirmed) }
+  is_outside = if meeting.timeline.entry_in(witness.log, position) is some(entry) {
+    not witness.from < entry <= witness.through
+  } else {
+    question is :none_known and position > meeting.timeline.position(witness.ending())
+  }
+
+  (
+    number,
+    if is_outside {
+      :no_vote_open
+    } else if witness.end is :closed {
+      :unseen
+    } else {
+      :unconfirmed
+    },
+  )
+}
