@@ -22,7 +22,8 @@ ATTENDANCE
 
 MOTION 1: The project shall be called Larkspur
   Result: CARRIED
-  Put at 19:04:00 (ada.log:12), closed at 19:05:00 (ada.log:22)
+  Put: 19:04:00, ada.log:12
+  Closed: 19:05:00, ada.log:22
   Could see it put (8): Ada Okafor, Bob Lindqvist, Carmen Ruiz, Dmitri Volkov,
       Esi Mensah, Farah Haddad, Gus Tanaka, Hana Novak
   Toward the quorum of 5 (8): Ada Okafor, Bob Lindqvist, Carmen Ruiz,
@@ -34,7 +35,8 @@ MOTION 1: The project shall be called Larkspur
 
 MOTION 2: New code shall be under the MPL
   Result: CARRIED
-  Put at 19:08:00 (ada.log:24), closed at 19:10:00 (ada.log:31)
+  Put: 19:08:00, ada.log:24
+  Closed: 19:10:00, ada.log:31
   Could see it put (8): Ada Okafor, Bob Lindqvist, Carmen Ruiz, Dmitri Volkov,
       Esi Mensah, Farah Haddad, Gus Tanaka, Hana Novak
   Toward the quorum of 5 (6): Ada Okafor, Bob Lindqvist, Carmen Ruiz,
@@ -42,10 +44,17 @@ MOTION 2: New code shall be under the MPL
   For (3): Ada Okafor, Bob Lindqvist, Carmen Ruiz
   Against (2): Dmitri Volkov, Esi Mensah
   Abstained: none
+  ! Not counted: Gus Tanaka voted against, where the chair couldn't see it
+      (19:09:05, dmitri.log:32).
+  ! Not counted: Hana Novak voted against, where the chair couldn't see it
+      (19:09:15, dmitri.log:33).
+  ! With the votes that the chair couldn't see, it would be 3 for and 4 against,
+      which WOULD CHANGE THE RESULT.
 
 MOTION 3: Farah shall be treasurer
   Result: CARRIED
-  Put at 19:15:00 (ada.log:34), closed at 19:17:00 (ada.log:44)
+  Put: 19:15:00, ada.log:34
+  Closed: 19:17:00, ada.log:44
   Could see it put (8): Ada Okafor, Bob Lindqvist, Carmen Ruiz, Dmitri Volkov,
       Esi Mensah, Farah Haddad, Gus Tanaka, Hana Novak
   Toward the quorum of 5 (8): Ada Okafor, Bob Lindqvist, Carmen Ruiz,
@@ -53,10 +62,13 @@ MOTION 3: Farah shall be treasurer
   For (5): Bob Lindqvist, Carmen Ruiz, Dmitri Volkov, Esi Mensah, Gus Tanaka
   Against: none
   Abstained (1): Farah Haddad
+  ! Not counted: someone named bob voted against, but isn't known to be a member
+      (19:15:00, ada.log:39).
 
 MOTION 4: The old mailing list shall be closed
   Result: NOT DECIDED, for lack of a quorum
-  Put at 19:20:00 (ada.log:46), closed at 19:21:00 (ada.log:49)
+  Put: 19:20:00, ada.log:46
+  Closed: 19:21:00, ada.log:49
   Could see it put (2): Ada Okafor, Carmen Ruiz
   Toward the quorum of 5 (2): Ada Okafor, Carmen Ruiz
   For (2): Ada Okafor, Carmen Ruiz

@@ -27,12 +27,6 @@ pub data ChatLog {
 // An entry of one of the logs.
 pub data Place { log: Size, entry: Size }
 
-// Says where an entry is for a person to look up, as in "ada.log:57".
-pub fn cite(logs: [ChatLog], place: Place) -> Text {
-  log = logs[place.log]
-  "{log.name}:{log.entries[place.entry].line_number}"
-}
-
 pub fn clock_time(seconds: Int) -> Text {
   of_day = seconds.floor_mod(seconds_per_day)
   "{(of_day / 3600).zero_pad(2)}:{(of_day / 60 % 60).zero_pad(2)}:{(of_day % 60).zero_pad(2)}"

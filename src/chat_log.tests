@@ -18,7 +18,7 @@ test "a line that's stamped a little early keeps its place, and a clock that's p
 test "the rows of a list of names are one entry" {
   log = parse("ada.log", "--- Log opened\n19:00 [Users #fork]\n19:00 [@ada] [ bob]\n19:00 [ cy]")
   expect log.entries.map(entry => entry.event) == [:listed(["ada", "bob", "cy"])]
-  expect cite([log], Place { log: 0, entry: 0 }) == "ada.log:3"
+  expect log.entries[0].line_number == 3
 }
 
 test "unreadable lines are noted, and a file with nothing else is refused" {

@@ -5,6 +5,7 @@ import ./meeting { Meeting }
 import ./nicks
 import ./polls { Outcome, Poll }
 import ./tally { Choice }
+import ./vote_warnings
 
 const page_width = 80
 const continuation = "      "
@@ -14,8 +15,18 @@ pub fn write(meeting: Meeting) -> Text {
   var page = Page {}
   write_preamble(edit page, meeting)
   write_attendance(edit page, meeting)
-  for at, poll in all { write_motion(edit page, meeting, at + 1, poll) }
+  warnings = vote_warnings.find(meeting, all)
+  for at, poll in all {
+    write_motion(edit page, meeting, at + 1, poll)
+    for warning in warnings {
+      if warning.motion == at { page.item("! {warning.text}") }
+    }
+  }
+
   if all.is_empty() { page.heading("The logs show no motion put by the chair.") }
+  general = warnings.filter(warning => warning.motion is none)
+  if not general.is_empty() { page.heading("OTHER WARNINGS") }
+  for warning in general { page.item("! {warning.text}") }
   page.text
 }
 
@@ -86,12 +97,9 @@ fn write_motion(edit page: Page, meeting: Meeting, number: Int, poll: Poll) {
   page.heading("MOTION {number}: {poll.motion.wording}")
   page.item("Result: {result_of(poll.outcome)}")
 
-  put = chat_log.clock_time(meeting.timeline.time(witness.opening()))
-  ended = chat_log.clock_time(meeting.timeline.time(witness.ending()))
-  verb = if witness.end is :closed { "closed at" } else { "followed until" }
-  page.item(
-    "Put at {put} ({meeting.timeline.cite(witness.opening())}), {verb} {ended} ({meeting.timeline.cite(witness.ending())})"
-  )
+  page.item("Put: {meeting.timeline.time_and_line(witness.opening())}")
+  label = if witness.end is :closed { "Closed" } else { "Followed until" }
+  page.item("{label}: {meeting.timeline.time_and_line(witness.ending())}")
   if not witness.is_chairs {
     page.item("As seen from the chair's side, and not in the chair's own log")
   }

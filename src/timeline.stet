@@ -43,7 +43,10 @@ pub fn Timeline.entry(self, place: Place) -> read chat_log.Entry {
 // When an entry was logged, by the first log's clock.
 pub fn Timeline.time(self, place: Place) -> Int { @entry(place).time + @fits[place.log].offset }
 
-pub fn Timeline.cite(self, place: Place) -> Text { chat_log.cite(@logs, place) }
+// Says where an entry is for a person to look up, as in "19:04:00, ada.log:57".
+pub fn Timeline.time_and_line(self, place: Place) -> Text {
+  "{chat_log.clock_time(@time(place))}, {@logs[place.log].name}:{@entry(place).line_number}"
+}
 
 pub fn align(take logs: List<ChatLog>) -> Timeline {
   require logs.size > 0

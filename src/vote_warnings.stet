@@ -1,0 +1,89 @@
+// What the secretary should check about the votes.
+import ./meeting { Meeting, Remark }
+import ./polls { Poll }
+import ./tally { Choice, Votes }
+import ./uncounted { Reason, UncountedVote }
+
+pub data Warning {
+  motion: Size? = none,  // None if it's about the meeting as a whole.
+  text: Text,
+}
+
+pub fn find(meeting: Meeting, all: [Poll]) -> List<Warning> {
+  left_out = uncounted.find(meeting, all.map(poll => poll.motion))
+  var warnings =
+    left_out.map(vote => Warning { motion: vote.motion, text: describe(meeting, vote) })
+  for number, poll in all {
+    unseen = left_out.filter(vote => vote.motion == number and vote.reason is :unseen)
+    var texts = doubtful_votes(meeting, poll)
+    if effect_of(meeting, poll, unseen) is some(effect) { texts.insert(0, effect) }
+    for text in take texts { warnings.push(Warning { motion: number, text }) }
+  }
+
+  warnings
+}
+
+table circumstance(reason: Reason) -> Str {
+  :not_a_member      => "but isn't known to be a member"
+  :unseen            => "where the chair couldn't see it"
+  :unconfirmed       => "but no log shows that the chair saw it"
+  :no_vote_open      => "when no vote was open"
+  :on_a_rival_motion => "on a motion that the chair didn't put"
+}
+
+table stance(choice: Choice) -> Str {
+  :yes     => "voted for"
+  :no      => "voted against"
+  :abstain => "abstained"
+}
+
+fn describe(meeting: Meeting, vote: UncountedVote) -> Text {
+  "Not counted: {speaker(meeting, vote.remark)} {stance(vote.choice)}, {circumstance(vote.reason)} ({meeting.timeline.time_and_line(vote.remark.place)})."
+}
+
+pub fn speaker(meeting: Meeting, remark: Remark) -> Text {
+  if remark.member is some(member) { meeting.name(member) } else { "someone named {remark.nick}" }
+}
+
+// Says whether the unseen members' votes would have turned the majority. It never touches the
+// quorum, since they were on another side.
+fn effect_of(meeting: Meeting, poll: Poll, unseen: [UncountedVote]) -> Text? {
+  if poll.outcome is not :decided(:carried | :defeated) { return none }
+  if unseen.all(vote => vote.remark.member is none) { return none }
+
+  var remarks = poll.motion.witness.remarks + unseen.map(vote => vote.remark)
+  remarks.sort_by_int(remark => meeting.timeline.position(remark.place))
+  votes = Votes.of(meeting.roll.members.size, polls.ballots(remarks))
+  majority = meeting.rules.majority
+  effect = if votes.has_majority(majority) == poll.tally.votes.has_majority(majority) {
+    "which wouldn't change the result"
+  } else {
+    "which WOULD CHANGE THE RESULT"
+  }
+
+  "With the votes that the chair couldn't see, it would be {votes.total(:yes)} for and {votes.total(:no)} against, {effect}."
+}
+
+// Members' votes that were changed, and what may have been meant as one.
+fn doubtful_votes(meeting: Meeting, poll: Poll) -> List<Text> {
+  var texts = List<Text>(), earlier = Map<Size, Choice>()
+  for remark in poll.motion.witness.remarks {
+    member = remark.member else continue
+    name = meeting.name(member)
+    if remark.meaning is :unclear_vote {
+      texts.push(
+        "Not counted: {name} began a sentence with a voting word ({meeting.timeline.time_and_line(remark.place)})."
+      )
+    } else if remark.meaning is :vote(choice) {
+      if earlier.get(member) is some(before) and before != choice {
+        texts.push(
+          "{name} changed their vote, and the last one stands ({meeting.timeline.time_and_line(remark.place)})."
+        )
+      }
+
+      earlier[member] = choice
+    }
+  }
+
+  texts
+}

@@ -1,0 +1,29 @@
+import ./samples
+
+fn warnings_in(logs: [(Str, Str)]) -> List<Text> {
+  found = samples.meeting_of(logs)
+  find(found, polls.take_all(found)).map(warning => warning.text)
+}
+
+const start = "00 [ ada] [ bob] [ cy] [ dee] [ eve]\n01 <ada> #motion A\n"
+
+test "unseen votes are reported, with what they would have done" {
+  ada = start + "02 -!- Netsplit a.net <-> b.net quits: bob\n03 <cy> +1\n04 <ada> #close"
+  (vote, stance, effect) = each(
+    ("-1", "voted against", "1 for and 1 against, which WOULD CHANGE THE RESULT"),
+    ("+1", "voted for", "2 for and 0 against, which wouldn't change the result"),
+  )
+  bob = start + "02 -!- Netsplit b.net <-> a.net quits: ada, cy, dee, eve\n03 <bob> {vote}"
+  expect warnings_in([("ada", ada), ("bob", bob)]) == [
+    "Not counted: Bob {stance}, where the chair couldn't see it (19:03:00, bob.log:4).",
+    "With the votes that the chair couldn't see, it would be {effect}.",
+  ]
+}
+
+test "a changed vote and an unclear one are pointed out, and a repeated one isn't" {
+  ada = start + "02 <bob> +1\n02 <bob> aye\n03 <bob> -1\n03 <cy> aye, I suppose\n04 <ada> #close"
+  expect warnings_in([("ada", ada)]) == [
+    "Bob changed their vote, and the last one stands (19:03:00, ada.log:5).",
+    "Not counted: Cy began a sentence with a voting word (19:03:00, ada.log:6).",
+  ]
+}
