@@ -74,3 +74,8 @@ MOTION 4: The old mailing list shall be closed
   For (2): Ada Okafor, Carmen Ruiz
   Against: none
   Abstained: none
+
+OTHER WARNINGS
+  ! Someone who arrived as lurker from web@gateway.example.net used Bob
+      Lindqvist's nickname bob at 19:15:00. They aren't counted. If it was Bob
+      Lindqvist, add ada.log:38 to that member's line in members.txt.

@@ -86,16 +86,18 @@ fn vouched_visitors(
   vouched
 }
 
-// If the line names several people, it's the one with the member's nickname.
+// A line can bring several people into view, as a list of names does. So look for the member's
+// nickname first, and then for the one person whom the line is about.
 fn vouched_stay(log: ChatLog, view: Presence, voucher: Voucher, roll: Roll) -> Size? {
   from = log.entries.partition_point(entry => entry.line_number < voucher.log_line)
   until = log.entries.partition_point(entry => entry.line_number <= voucher.log_line)
-  actors = view.actors[from..until].filter_map(actor => actor)
-  if actors is [only] { return only }
-  view.stays.find_where(stay => {
-    (from <= stay.from < until or from <= stay.until < until)
-      and roll.nick_owner(stay.nick) == voucher.member
+  named = view.stays.find_where(stay => {
+    from <= stay.from < until and roll.nick_owner(stay.nick) == voucher.member
   })
+
+  if named is not none { return named }
+  [only] = view.actors[from..until].filter_map(actor => actor) else return none
+  only
 }
 
 fn refusal(roll: Roll, voucher: Voucher, reason: Str) -> Problem {

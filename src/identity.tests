@@ -77,3 +77,10 @@ test "a voucher that points at nobody, or at someone else's visitor, is refused"
   wrong = each("cy.log:1", "ada.log:9", "ada.log:2")
   expect identities("Bob: ada.log:1\nCy: {wrong}", takeover) fails Problem { line_number: 3, .. }
 }
+
+test "vouching for a log's keeper at its first line doesn't rename whoever speaks there" {
+  list = roll.parse("members", "Ada: ada, ada.log:1\nBob: bob")
+  merged = samples.timeline_of([("ada", "00 <bob> hello")])
+  views = [presence.replay(merged.logs[0])]
+  expect identify(merged, views, visitors.trace_visitors(merged, views), list) == [0, 1]
+}

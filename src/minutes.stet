@@ -4,6 +4,7 @@ import ./chat_log
 import ./meeting { Meeting }
 import ./nicks
 import ./polls { Outcome, Poll }
+import ./record_warnings
 import ./tally { Choice }
 import ./vote_warnings
 
@@ -15,7 +16,7 @@ pub fn write(meeting: Meeting) -> Text {
   var page = Page {}
   write_preamble(edit page, meeting)
   write_attendance(edit page, meeting)
-  warnings = vote_warnings.find(meeting, all)
+  warnings = vote_warnings.find(meeting, all) + record_warnings.find(meeting, all)
   for at, poll in all {
     write_motion(edit page, meeting, at + 1, poll)
     for warning in warnings {

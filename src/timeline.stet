@@ -43,9 +43,13 @@ pub fn Timeline.entry(self, place: Place) -> read chat_log.Entry {
 // When an entry was logged, by the first log's clock.
 pub fn Timeline.time(self, place: Place) -> Int { @entry(place).time + @fits[place.log].offset }
 
-// Says where an entry is for a person to look up, as in "19:04:00, ada.log:57".
+// Says where an entry is for a person to look up, as in "ada.log:57".
+pub fn Timeline.cite(self, place: Place) -> Text {
+  "{@logs[place.log].name}:{@entry(place).line_number}"
+}
+
 pub fn Timeline.time_and_line(self, place: Place) -> Text {
-  "{chat_log.clock_time(@time(place))}, {@logs[place.log].name}:{@entry(place).line_number}"
+  "{chat_log.clock_time(@time(place))}, {@cite(place)}"
 }
 
 pub fn align(take logs: List<ChatLog>) -> Timeline {

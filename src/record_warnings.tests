@@ -1,0 +1,47 @@
+import ./samples
+
+fn warnings_in(logs: [(Str, Str)]) -> List<Text> {
+  found = samples.meeting_of(logs)
+  find(found, polls.take_all(found)).map(warning => warning.text)
+}
+
+const start = "00 [ ada] [ bob] [ cy]\n01 <ada> #motion A\n02 <ada> +1\n"
+
+test "a borrowed nickname is reported, with how to vouch for it" {
+  rows =
+    start + "03 *** Quits: bob (b@h) (bye)\n04 *** Joins: bob (x@h)\n05 *** cy is now known as dee"
+  expect warnings_in([("ada", rows)]) == [
+    "Someone who arrived as cy used Dee's nickname dee at 19:05:00. They count as Cy. If it was Dee, add ada.log:6 to that member's line in members.",
+    "Someone from x@h used Bob's nickname bob at 19:04:00. They aren't counted. If it was Bob, add ada.log:5 to that member's line in members.",
+  ]
+}
+
+test "a motion by someone else is reported once" {
+  rows = start + "03 <bob> #motion Adjourn"
+  expect warnings_in([("ada", rows), ("bob", rows)])
+    == ["Not minuted: a motion by Bob, who isn't the chair (19:03:00, ada.log:4): Adjourn"]
+}
+
+test "a log that's partly unreadable, can't be aligned or is misnamed is reported" {
+  expect warnings_in([("ada", start), ("meeting", "30 <x> hello\n31 what?\n32 what?")]) == [
+    "Skipped 2 lines in no known format, from meeting.log:2.",
+    "meeting.log shares no sentence with the logs before it, so its clock is taken as it stands.",
+    "The keeper of meeting.log isn't known to be a member. Is the file named after their nickname?",
+  ]
+}
+
+test "a gap in the chair's log is reported" {
+  expect warnings_in([("ada", start + "03 *** Joins: ada (a@h)\n04 <ada> #close")])
+    == ["The chair's log has a gap during this vote, and no other log covers it."]
+}
+
+test "a quorum is doubted if it rests on silent members who are split off just afterward" {
+  closed = start + "03 <ada> #close\n"
+  split = "-!- Netsplit a.net <-> b.net quits: bob, cy"
+  [warning] = warnings_in([("ada", "{closed}05 {split}")]) else panic("expected one warning")
+  expect warning.starts_with("The quorum depends on Bob, Cy, who said nothing")
+
+  expect warnings_in([("ada", "{closed}09 {split}")]) == []
+  expect warnings_in([("ada", "{closed}04 <cy> good\n05 {split}")]) == []
+  expect warnings_in([("ada", "{closed}05 {split}"), ("bob", closed)]) == []
+}
