@@ -20,6 +20,16 @@ ATTENDANCE
   Members not seen (1): Ivo Petrov
   Others, not counted (1): lurker/bob
 
+SPLITS, FROM EACH SIDE THAT HAS A LOG
+  At 19:08:00, ada.log:28
+    Lost (3): dmitri, hana, gus_tea
+  At 19:08:52, dmitri.log:25
+    Lost (7): ada, bob, carmen, farah, esi, lurker, carmen_phone
+  At 19:22:00, ada.log:50, but out of touch from 19:20:00, ada.log:46
+    Lost (5): farah, esi, dmitri, gus_tea, hana
+  At 19:22:14, dmitri.log:56, but out of touch from 19:20:40, dmitri.log:55
+    Lost (4): ada, carmen, carmen_phone, bob
+
 MOTION 1: The project shall be called Larkspur
   Result: CARRIED
   Put: 19:04:00, ada.log:12
@@ -39,6 +49,7 @@ MOTION 2: New code shall be under the MPL
   Closed: 19:10:00, ada.log:31
   Could see it put (8): Ada Okafor, Bob Lindqvist, Carmen Ruiz, Dmitri Volkov,
       Esi Mensah, Farah Haddad, Gus Tanaka, Hana Novak
+  Cut off from the chair by the end (3): Dmitri Volkov, Gus Tanaka, Hana Novak
   Toward the quorum of 5 (6): Ada Okafor, Bob Lindqvist, Carmen Ruiz,
       Dmitri Volkov, Esi Mensah, Farah Haddad
   For (3): Ada Okafor, Bob Lindqvist, Carmen Ruiz
@@ -70,6 +81,8 @@ MOTION 4: The old mailing list shall be closed
   Put: 19:20:00, ada.log:46
   Closed: 19:21:00, ada.log:49
   Could see it put (2): Ada Okafor, Carmen Ruiz
+  Cut off from the chair by the end (5): Dmitri Volkov, Esi Mensah,
+      Farah Haddad, Gus Tanaka, Hana Novak
   Toward the quorum of 5 (2): Ada Okafor, Carmen Ruiz
   For (2): Ada Okafor, Carmen Ruiz
   Against: none

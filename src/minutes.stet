@@ -1,10 +1,11 @@
 // Writes the draft minutes, as plain text.
 import printf
-import ./chat_log
+import ./chat_log { Place }
 import ./meeting { Meeting }
 import ./nicks
 import ./polls { Outcome, Poll }
 import ./record_warnings
+import ./splits
 import ./tally { Choice }
 import ./vote_warnings
 
@@ -16,6 +17,7 @@ pub fn write(meeting: Meeting) -> Text {
   var page = Page {}
   write_preamble(edit page, meeting)
   write_attendance(edit page, meeting)
+  write_splits(edit page, meeting)
   warnings = vote_warnings.find(meeting, all) + record_warnings.find(meeting, all)
   for at, poll in all {
     write_motion(edit page, meeting, at + 1, poll)
@@ -40,8 +42,8 @@ fn write_preamble(edit page: Page, meeting: Meeting) {
 
   page.heading("LOGS")
   for number, log in meeting.timeline.logs {
-    first = meeting.timeline.time(chat_log.Place { log: number, entry: 0 })
-    last = meeting.timeline.time(chat_log.Place { log: number, entry: log.entries.size - 1 })
+    first = meeting.timeline.time(Place { log: number, entry: 0 })
+    last = meeting.timeline.time(Place { log: number, entry: log.entries.size - 1 })
     clock = if number == 0 {
       "all times are by its clock"
     } else {
@@ -85,6 +87,20 @@ fn write_attendance(edit page: Page, meeting: Meeting) {
   page.list("Others, not counted", Set.of(others).keys())
 }
 
+fn write_splits(edit page: Page, meeting: Meeting) {
+  found = splits.list(meeting.timeline, meeting.views)
+  if not found.is_empty() { page.heading("SPLITS, FROM EACH SIDE THAT HAS A LOG") }
+  for split in found {
+    var label = "At {meeting.timeline.time_and_line(split.noticed)}"
+    if split.began is some(place) {
+      label += ", but out of touch from {meeting.timeline.time_and_line(place)}"
+    }
+
+    page.item(label)
+    page.list("Lost", split.lost, indent: "    ")
+  }
+}
+
 table result_of(outcome: Outcome) -> Str {
   :decided(:carried)   => "CARRIED"
   :decided(:defeated)  => "DEFEATED"
@@ -106,6 +122,8 @@ fn write_motion(edit page: Page, meeting: Meeting, number: Int, poll: Poll) {
   }
 
   page.list("Could see it put", names(meeting, member => poll.saw_it_put.has(member)))
+  cut_off = names(meeting, member => poll.cut_off.has(member))
+  if not cut_off.is_empty() { page.list("Cut off from the chair by the end", cut_off) }
   page.list(
     "Toward the quorum of {meeting.rules.quorum}",
     poll.tally.together.map(member => meeting.name(member)),
@@ -138,14 +156,14 @@ fn Page.heading(edit self, heading: Str) {
 fn Page.item(edit self, item: Str) { @fill("  ", item.words().list()) }
 
 // No name is broken across lines.
-fn Page.list(edit self, label: Str, items: [Text]) {
-  if items.is_empty() { return @item("{label}: none") }
+fn Page.list(edit self, label: Str, items: [Text], indent: Str = "  ") {
+  if items.is_empty() { return @fill(indent, ["{label}: none"]) }
   var pieces: List<Text> = ["{label} ({items.size}):"]
   for at, item in items {
     pieces.push(if at + 1 < items.size { "{item}," } else { item })
   }
 
-  @fill("  ", pieces.map(piece => piece[..]))
+  @fill(indent, pieces.map(piece => piece[..]))
 }
 
 // Continuation lines are indented furthest, so a long motion can't imitate a line of the minutes.

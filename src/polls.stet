@@ -5,7 +5,13 @@ import ./tally { Ballot, Room, Tally }
 
 pub type Outcome = decided(tally.Verdict) | left_open | out_of_sight
 
-pub data Poll { motion: Motion, saw_it_put: Room, tally: Tally, outcome: Outcome }
+pub data Poll {
+  motion: Motion,
+  saw_it_put: Room,
+  cut_off: Set<Int>,  // The members whom a split had taken from the chair when the vote ended.
+  tally: Tally,
+  outcome: Outcome,
+}
 
 pub fn take_all(meeting: Meeting) -> List<Poll> {
   motions.find(meeting).map(motion => take_poll(meeting, motion))
@@ -33,7 +39,8 @@ fn take_poll(meeting: Meeting, take motion: Motion) -> Poll {
     :out_of_sight => :out_of_sight
   }
 
-  Poll { motion, saw_it_put: rooms[0], tally: counted, outcome }
+  cut_off = split_away(meeting, motion.witness).difference(rooms[rooms.size - 1])
+  Poll { motion, saw_it_put: rooms[0], cut_off, tally: counted, outcome }
 }
 
 // The members' votes among these remarks.
@@ -67,4 +74,21 @@ fn rooms_during(meeting: Meeting, witness: Witness) -> List<Room> {
   }
 
   rooms
+}
+
+// The members whose latest connection, when the vote ends, has been lost in a split.
+fn split_away(meeting: Meeting, witness: Witness) -> Set<Int> {
+  var members = Set<Int>()
+  for stay in meeting.views[witness.log].stays {
+    if stay.from > witness.through { break }
+    member = meeting.member_in(witness.log, stay) else continue
+    if stay.present_until() <= witness.through
+        and (stay.ending is :split or stay.cut_off is not none) {
+      _ = members.add(member)
+    } else {
+      _ = members.swap_remove(member)
+    }
+  }
+
+  members
 }

@@ -80,3 +80,16 @@ test "a motion that's never closed isn't carried" {
   rows = "00 [ ada] [ bob] [ cy]\n01 <ada> #motion A\n02 <bob> +1"
   expect result_in([("ada", rows)]) == "left_open with Ada Bob Cy: - yes - - -"
 }
+
+test "a member is cut off if a split took their last connection, and they haven't come back" {
+  rows = """
+    00 [ ada] [ bob] [ bob_phone] [ cy] [ dee] [ eve]
+    01 <ada> #motion A
+    02 -!- Netsplit a.net <-> b.net quits: bob_phone, cy, dee
+    03 -!- Netsplit over, joins: cy
+    03 *** Quits: cy (c@h) (bye)
+    03 *** Quits: eve (e@h) (bye)
+    04 <ada> #close
+    """
+  expect take_all(samples.meeting_of([("ada", rows)]))[0].cut_off == Set.of([3])
+}

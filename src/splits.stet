@@ -32,6 +32,35 @@ pub fn departures(log: ChatLog, view: Presence) -> List<Departure> {
   by_cause.map((entry, stays) => Departure { entry, stays }).sorted_by(departure => departure.entry)
 }
 
+// A split, as one side saw it.
+pub data Split {
+  noticed: Place,
+  began: Place?,     // The first line that the other side missed, if that came earlier.
+  lost: List<Text>,  // By nickname.
+}
+
+// Lists the splits in order, leaving out those that only repeat another log from the same side.
+pub fn list(timeline: Timeline, views: [Presence]) -> List<Split> {
+  var found = List<Split>(), listed = Set<Int>()
+  for log, view in views {
+    for departure in departures(timeline.logs[log], view) {
+      noticed = timeline.logs[log].entries.get(departure.entry) else continue
+      if not noticed.event.is_split() { continue }
+      stays = departure.stays.map(stay => view.stays[stay])
+      positions = stays.map(stay => timeline.positions[log][stay.until])
+      if positions.all(position => listed.has(position)) { continue }
+      listed.extend(positions)
+      found.push(Split {
+        noticed: Place { log, entry: departure.entry },
+        began: stays.filter_map(stay => stay.cut_off).min().map(entry => Place { log, entry }),
+        lost: stays.map(stay => stay.nick),
+      })
+    }
+  }
+
+  found.sorted_by(split => timeline.position(split.noticed))
+}
+
 // Marks each stay that another log shows to have been cut off before its own log noticed.
 pub fn backdate(timeline: Timeline, edit views: List<Presence>, visitors: Visitors) {
   for log in 0..views.size {

@@ -45,3 +45,11 @@ test "a split counts even if the log ends before it's noticed" {
   far = start + "04 -!- Netsplit b.net <-> a.net quits: ada"
   expect cut_off_in([("ada", start + vote), ("bob", far)]) == ["bob 2", "cy 2", "dee 2"]
 }
+
+test "a split is listed once for each side" {
+  near = start + vote + late_split
+  far = start + "04 -!- Netsplit b.net <-> a.net quits: ada, dee"
+  found = samples.meeting_of([("ada", near), ("dee", near), ("bob", far)])
+  expect list(found.timeline, found.views).map(split => (split.lost.join(" "), split.began?.entry))
+    == [("bob cy", 2), ("ada dee", none)]
+}
