@@ -25,6 +25,8 @@ pub fn Witness.opening(self) -> Place { Place { log: @log, entry: @from } }
 
 pub fn Witness.ending(self) -> Place { Place { log: @log, entry: @through } }
 
+pub fn Witness.is_whole(self) -> Bool { @end is :closed and @is_unbroken }
+
 pub data Motion {
   wording: Text,
   witness: Witness,
@@ -65,7 +67,7 @@ pub fn find(meeting: Meeting) -> List<Motion> {
 fn merit(meeting: Meeting, witness: Witness) -> (Bool, Bool, Bool, Int, Int) {
   is_closed = witness.end is :closed
   reach = if is_closed { 0 } else { meeting.timeline.position(witness.ending()) }
-  (is_closed, is_closed and witness.is_unbroken, witness.is_chairs, reach, -witness.log)
+  (is_closed, witness.is_whole(), witness.is_chairs, reach, -witness.log)
 }
 
 // Follows the motion in the first of a log's remarks. `next_motion` is a position in the timeline.

@@ -25,7 +25,8 @@ fn take_poll(meeting: Meeting, take motion: Motion) -> Poll {
       and result.tally.votes.has_majority(meeting.rules.majority)
   }
 
-  rooms = rooms_during(meeting, motion.witness)
+  overlooked = overlooked_members(meeting, motion)
+  rooms = rooms_during(meeting, motion.witness).map(room => room.union(overlooked))
   counted = tally.count(
     meeting.roll.members.size,
     rooms,
@@ -74,6 +75,31 @@ fn rooms_during(meeting: Meeting, witness: Witness) -> List<Room> {
   }
 
   rooms
+}
+
+// A log with no list of names only knows of those who speak or move. Returns the members whom
+// another log shows with the chair for the whole vote, unless the witness saw them go.
+fn overlooked_members(meeting: Meeting, motion: Motion) -> Set<Int> {
+  witness = motion.witness
+  var members = Set<Int>()
+  if not witness.is_whole() { return members }
+  close = meeting.timeline.position(witness.ending())
+  for other in motion.others {
+    if not other.is_whole() or meeting.timeline.position(other.ending()) != close { continue }
+    rooms = rooms_during(meeting, other)
+    members.add_all(rooms[0].filter(member => rooms.all(room => room.has(member))))
+  }
+
+  for stay in meeting.views[witness.log].stays {
+    if stay.until > witness.from
+        and stay.present_until() <= witness.through
+        and stay.ending is not :renamed
+        and meeting.member_in(witness.log, stay) is some(member) {
+      _ = members.swap_remove(member)
+    }
+  }
+
+  members
 }
 
 // The members whose latest connection, when the vote ends, has been lost in a split.

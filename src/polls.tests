@@ -93,3 +93,15 @@ test "a member is cut off if a split took their last connection, and they haven'
     """
   expect take_all(samples.meeting_of([("ada", rows)]))[0].cut_off == Set.of([3])
 }
+
+test "a silent member whom only another log lists was there, unless the chair's log loses them" {
+  bob = "00 [ ada] [ bob] [ cy] [ dee]\n01 <ada> #motion A\n02 <ada> +1\n03 <ada> #close"
+  ada = "01 <ada> #motion A\n02 <ada> +1\n03 <ada> #close"
+  expect result_in([("ada", ada)]) == "decided(no_quorum) with Ada: yes - - - -"
+  expect result_in([("ada", ada), ("bob", bob)])
+    == "decided(carried) with Ada Bob Cy Dee: yes - - - -"
+
+  ada_loses_cy = ada.replace("03", "02 *** Quits: cy (c@h) (a.net b.net)\n03")
+  expect result_in([("ada", ada_loses_cy), ("bob", bob)])
+    == "decided(carried) with Ada Bob Dee: yes - - - -"
+}

@@ -1,6 +1,7 @@
 // What the secretary should check about the record itself: who is who, and what the logs may miss.
 import ./chat_log { Place }
 import ./meeting { Meeting }
+import ./motions { Witness }
 import ./polls { Poll }
 import ./splits { Departure }
 import ./vote_warnings { Warning }
@@ -21,12 +22,26 @@ pub fn find(meeting: Meeting, all: [Poll]) -> List<Warning> {
       warnings.push(Warning { motion: number, text })
     }
 
+    if poll.outcome is :decided(:no_quorum)
+        and not (poll.motion.others + [witness]).any(account => knows_everyone(meeting, account)) {
+      text = "No log has a list of who was in the room, so members who kept silent may be missing."
+      warnings.push(Warning { motion: number, text })
+    }
+
     if shaky_quorum(meeting, poll, departures[witness.log]) is some(text) {
       warnings.push(Warning { motion: number, text })
     }
   }
 
   warnings
+}
+
+// Whether the log has had a list of names, and has kept track of everyone since.
+fn knows_everyone(meeting: Meeting, witness: Witness) -> Bool {
+  entries = meeting.timeline.logs[witness.log].entries[..witness.from]
+  at = entries.find_last_where(entry => entry.event is :listed(_) | :unnamed_split)
+    else return false
+  entries[at].event is :listed(_) and not meeting.views[witness.log].has_gap(at, witness.from)
 }
 
 fn borrowed_nicknames(meeting: Meeting) -> List<Text> {

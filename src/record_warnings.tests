@@ -30,6 +30,14 @@ test "a log that's partly unreadable, can't be aligned or is misnamed is reporte
   ]
 }
 
+test "a lack of quorum is doubted if no log knows who was in the room" {
+  vote = "01 <ada> #motion A\n03 <ada> #close"
+  unknown = each("", "00 [ ada] [ bob]\n00 -!- Netsplit a.net <-> b.net quits: (+1 more)\n")
+  expect warnings_in([("ada", unknown + vote)])
+    == ["No log has a list of who was in the room, so members who kept silent may be missing."]
+  expect warnings_in([("ada", "00 [ ada]\n" + vote)]) == []
+}
+
 test "a gap in the chair's log is reported" {
   expect warnings_in([("ada", start + "03 *** Joins: ada (a@h)\n04 <ada> #close")])
     == ["The chair's log has a gap during this vote, and no other log covers it."]
