@@ -18,11 +18,16 @@ pub fn Event.key(self) -> Text? {
   match self {
     :said(nick, message) => "{nicks.key(nick)} said {message}"
     :joined(nick, _) | :rejoined(nick) => "{nicks.key(nick)} joined"
-    :left(nick, _) | :split_off(nick, _) => "{nicks.key(nick)} left"
+    :left(nick, _) => "{nicks.key(nick)} left"
+    :split_off(nick, _) => "{nicks.key(nick)} split"
     :renamed(_, to) => "{nicks.key(to)} renamed"
     :listed(_) | :unnamed_split | :interrupted => none
   }
 }
+
+pub fn Event.is_sentence(self) -> Bool { self is :said(_, message) and message.has(' ') }
+
+pub fn Event.is_join(self) -> Bool { self is :joined(_, _) | :rejoined(_) }
 
 pub fn Event.is_split(self) -> Bool { self is :split_off(_, _) | :unnamed_split }
 

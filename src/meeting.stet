@@ -33,28 +33,26 @@ pub fn Meeting.member_in(self, log: Size, stay: Stay) -> Size? {
 }
 
 pub fn Meeting.keeper_at(self, place: Place) -> Size? {
-  view = @views[place.log]
-  @member_in(place.log, view.stays[try view.keepers[place.entry]])
+  @member_in(place.log, try @views[place.log].keeper_at(place.entry))
 }
 
 // A message that means something under the rules.
 pub data Remark { place: Place, nick: Text, member: Size?, meaning: Meaning }
 
 // The speaker is looked up in this log's own room, so it's whoever held the nickname on its side.
+pub fn Meeting.speaker_at(self, place: Place) -> Size? {
+  view = @views[place.log]
+  @member_in(place.log, view.stays[view.actors[place.entry] else panic("a message has a speaker")])
+}
+
 pub fn Meeting.remarks(self, log: Size) -> List<Remark> {
   var remarks = List<Remark>()
-  view = @views[log]
   for at, entry in @timeline.logs[log].entries {
     :said(nick, message) = entry.event else continue
     meaning = @rules.meaning(message)
     if meaning is :talk { continue }
-    speaker = view.stays[view.actors[at] else panic("a message has a speaker")]
-    remarks.push(Remark {
-      place: Place { log, entry: at },
-      nick,
-      member: @member_in(log, speaker),
-      meaning,
-    })
+    place = Place { log, entry: at }
+    remarks.push(Remark { place, nick, member: @speaker_at(place), meaning })
   }
 
   remarks

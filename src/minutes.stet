@@ -43,7 +43,7 @@ fn write_preamble(edit page: Page, meeting: Meeting) {
   page.heading("LOGS")
   for number, log in meeting.timeline.logs {
     first = meeting.timeline.time(Place { log: number, entry: 0 })
-    last = meeting.timeline.time(Place { log: number, entry: log.entries.size - 1 })
+    last = meeting.timeline.time(meeting.timeline.last_of(number))
     clock = if number == 0 {
       "all times are by its clock"
     } else {

@@ -49,6 +49,8 @@ pub fn Presence.holder(self, nick: Str, entry: Int) -> Size? {
   if entry < @stays[stay].until { stay } else { none }
 }
 
+pub fn Presence.keeper_at(self, entry: Size) -> read Stay? { @stays[try @keepers[entry]] }
+
 // Whether the log may have missed something between these two entries.
 pub fn Presence.has_gap(self, after: Int, through: Int) -> Bool {
   @gaps.get(@gaps.partition_point(gap => gap <= after)) is some(gap) and gap <= through

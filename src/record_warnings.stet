@@ -123,9 +123,6 @@ fn faults_of_log(meeting: Meeting, number: Size) -> List<Text> {
   texts
 }
 
-// About the longest that servers take to notice a dead link, in seconds.
-const detection_time = 300
-
 // With no log from the other side, a split that's noticed just after a vote may have begun before
 // it.
 fn shaky_quorum(meeting: Meeting, poll: Poll, departures: [Departure]) -> Text? {
@@ -136,7 +133,7 @@ fn shaky_quorum(meeting: Meeting, poll: Poll, departures: [Departure]) -> Text? 
     departures.partition_point(earlier => earlier.entry <= witness.through)..
   ] {
     noticed = try entries.get(departure.entry)
-    if noticed.time > entries[witness.through].time + detection_time { break }
+    if noticed.time > entries[witness.through].time + splits.detection_time { break }
     stays = departure.stays.map(stay => meeting.views[witness.log].stays[stay])
     if stays.all(stay => stay.ending is :left)
         or stays.any(stay => witness.from < stay.last_heard < departure.entry) {

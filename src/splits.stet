@@ -3,9 +3,13 @@
 // Servers take minutes to notice a dead link, and until they do, each side's log still shows the
 // other side in the room. Only a log from the other side can show that it had stopped listening.
 import ./chat_log { ChatLog, Place, max_lag }
+import ./nicks
 import ./presence { Presence }
 import ./timeline { Timeline }
 import ./visitors { Visitors }
+
+// About the longest that servers take to notice a dead link, in seconds.
+pub const detection_time = 300
 
 // Stays of one log that end for one cause: a split, a gap in the log, or one person's quit.
 // Those that last to the end of the log are one too, whose entry is the log's size.
@@ -100,10 +104,7 @@ fn cutoffs(
   Contact { ours, theirs } = contact
   view = views[ours.log]
   other_view = views[theirs.log]
-  their_keeper =
-    visitors.of(theirs.log, other_view.stays[other_view.keepers[theirs.entry] else return []])
-  is_theirs = departure.stays.map(stay => visitors.of(ours.log, view.stays[stay]) == their_keeper)
-  if not is_theirs.has(true) or not was_listening(timeline, views, contact) { return [] }
+  their_keeper = other_view.keeper_at(theirs.entry) else return []
 
   // If any of them was heard later, the link still worked, and only that keeper had dropped out.
   var anyone_heard = ours.entry
@@ -112,25 +113,70 @@ fn cutoffs(
     if heard < departure.entry { anyone_heard = max(anyone_heard, heard) }
   }
 
+  heard_at = timeline.time(Place { log: ours.log, entry: anyone_heard })
+  their_loss =
+    counterpart(timeline, views, Place { log: ours.log, entry: departure.entry }, theirs, heard_at)
+
+  // A keeper who returns and is lost again before any line is shared is only known by nickname.
+  is_theirs = departure.stays.map(number => {
+    stay = view.stays[number]
+    visitors.of(ours.log, stay) == visitors.of(theirs.log, their_keeper)
+      or (stay.ending is :split
+        and timeline.entry_in(theirs.log, timeline.positions[ours.log][stay.until]) is none
+        and their_loss is some(entry)
+        and other_view.holder(stay.nick, entry) is some(holder)
+        and other_view.stays[holder].is_keeper)
+  })
+
+  // A log that merely ends says nothing about what its keeper saw afterward.
+  last_heard = view.stays[departure.stays[is_theirs.find(true) else return []]].last_heard
+  first_missed = Place { log: ours.log, entry: max(ours.entry, last_heard) + 1 }
+  if first_missed.entry >= departure.entry { return [] }
+  if their_loss is none
+      and timeline.time(timeline.last_of(theirs.log)) <= timeline.time(first_missed) {
+    return []
+  }
+
   var found = List<(Size, Size)>()
   for at, stay in departure.stays {
     last_contact =
       max(view.stays[stay].last_heard, if is_theirs[at] { ours.entry } else { anyone_heard })
-    if last_contact + 1 < departure.entry { found.push((stay, last_contact + 1)) }
+    missed = after_heal(timeline.logs[ours.log], last_contact)
+    if missed < departure.entry { found.push((stay, missed)) }
   }
 
   found
 }
 
-// A log that merely ends at the last contact says nothing about what its keeper saw afterward.
-fn was_listening(timeline: Timeline, views: [Presence], contact: Contact) -> Bool {
-  Contact { ours, theirs } = contact
-  their_last = Place { log: theirs.log, entry: timeline.logs[theirs.log].entries.size - 1 }
-  first_missed = Place { log: ours.log, entry: ours.entry + 1 }
-  if timeline.time(their_last) > timeline.time(first_missed) { return true }
+// The entry after this one, or after all the joins of a heal, since they're one event.
+fn after_heal(log: ChatLog, entry: Size) -> Size {
+  first = log.entries[entry]
+  rest =
+    log.entries[entry..].find_where(other => not other.event.is_join() or other.time != first.time)
+  max(entry + (rest else log.entries.size - entry), entry + 1)
+}
 
-  our_keeper = views[ours.log].stays[views[ours.log].keepers[ours.entry] else return false]
+// The entry, after the last contact, at which the other log loses our keeper in the same split.
+// A loss from before `heard_at`, when the link still worked, belongs to an earlier one.
+fn counterpart(
+  timeline: Timeline,
+  views: [Presence],
+  departure: Place,
+  theirs: Place,
+  heard_at: Int,
+) -> Size? {
+  view = views[departure.log]
+  last_before = Place { log: departure.log, entry: departure.entry - 1 }
+  our_keeper = try view.keeper_at(last_before.entry)
+  noticed = timeline.time(if departure.entry < view.keepers.size { departure } else { last_before })
   other_view = views[theirs.log]
-  other_view.holder(our_keeper.nick, theirs.entry) is some(stay)
-    and other_view.stays[stay].ending is :split
+  losses = (try other_view.by_nick.get(nicks.key(our_keeper.nick))).filter_map(number => {
+    stay = other_view.stays[number]
+    if stay.ending is not :split or stay.until <= theirs.entry { return none }
+    time = timeline.time(Place { log: theirs.log, entry: stay.until })
+    if time < heard_at { none } else { ((time - noticed).abs(), stay.until) }
+  })
+
+  (gap, entry) = try losses.min()
+  if gap <= detection_time { entry } else { none }
 }

@@ -53,3 +53,26 @@ test "a split is listed once for each side" {
   expect list(found.timeline, found.views).map(split => (split.lost.join(" "), split.began?.entry))
     == [("bob cy", 2), ("ada dee", none)]
 }
+
+test "a split that follows a heal, with no shared line between, is dated from the heal" {
+  near = start
+    + """
+      00 *** Quits: bob (b@h) (a.net b.net)
+      01 *** Joins: bob (b@h)
+
+      """
+    + vote
+    + "04 *** Quits: bob (b@h) (a.net b.net)"
+  healed = start + "00 *** Quits: ada (a@h) (b.net a.net)\n01 *** Joins: ada (a@h)\n"
+  expect cut_off_in([("ada", near), ("bob", healed + "04 *** Quits: ada (a@h) (b.net a.net)")])
+    == ["bob 4"]
+}
+
+test "a log that ends at a heal says nothing about the next split" {
+  near = start + "00 -!- Netsplit a.net <-> b.net quits: bob\n01 -!- Netsplit over, joins: bob\n"
+  far = start + "00 -!- Netsplit b.net <-> a.net quits: ada\n01 -!- Netsplit over, joins: ada"
+  expect cut_off_in([
+    ("ada", near + vote + "30 -!- Netsplit a.net <-> b.net quits: bob"),
+    ("bob", far),
+  ]) == []
+}

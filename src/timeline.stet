@@ -2,6 +2,7 @@
 //
 // Each log keeps its own order too, since lag can give two logs the same lines in different orders.
 import ./chat_log { ChatLog, Place, max_lag }
+import ./nicks
 
 // One event, and each log's record of it. Its time is by the first log's clock.
 pub data Line { time: Int, places: List<Place> }
@@ -36,8 +37,24 @@ pub fn Timeline.shared_entries(self, log: Size) -> List<List<(Size, Size)>> {
   shared
 }
 
+// Whether, before this entry, its log has had a split since it last shared a sentence with `other`.
+pub fn Timeline.follows_split(self, place: Place, other: Size) -> Bool {
+  for at, entry in reverse @logs[place.log].entries[..place.entry] {
+    if entry.event.is_split() { return true }
+    if entry.event.is_sentence() and @entry_in(other, @positions[place.log][at]) is not none {
+      return false
+    }
+  }
+
+  false
+}
+
 pub fn Timeline.entry(self, place: Place) -> read chat_log.Entry {
   @logs[place.log].entries[place.entry]
+}
+
+pub fn Timeline.last_of(self, log: Size) -> Place {
+  Place { log, entry: @logs[log].entries.size - 1 }
 }
 
 // When an entry was logged, by the first log's clock.
@@ -91,7 +108,16 @@ fn entries_by_key(log: ChatLog) -> ByKey {
 }
 
 // The lines of the logs that have been aligned so far, in no order.
-type Draft { lines: List<Line> = [], by_key: ByKey = Map(), line_of: List<List<Int>> }
+type Draft {
+  lines: List<Line> = [],
+  times: List<List<Int>> = [],  // For each line, when each log recorded it.
+  by_key: ByKey = Map(),
+  line_of: List<List<Int>>,
+  upheavals: List<Int> = [],          // The times of their splits and heals, in order.
+  clock_slack: Int = rounding_slack,  // How far apart their clocks can put one instant.
+}
+
+const rounding_slack = 2
 
 // A sentence that occurs once in a log and once in the draft, and the gap between its two times. A
 // single word won't do, since each side of a split may have seen a different "+1" from one person.
@@ -101,8 +127,7 @@ fn Draft.anchors(self, log: ChatLog, index: ByKey) -> List<Anchor> {
   index.filter_map((key, entries) => {
     [at] = entries else return none
     [line] = try @by_key.get(key) else return none
-    :said(_, message) = log.entries[at].event else return none
-    if not message.has(' ') { return none }
+    if not log.entries[at].event.is_sentence() { return none }
     Anchor { entry: at, offset: @lines[line].time - log.entries[at].time }
   })
 }
@@ -127,38 +152,90 @@ fn fit(anchors: [Anchor], log: ChatLog, first_log: ChatLog) -> Fit {
   Fit { offset }
 }
 
+// Whether a split or a heal clearly comes between two times. Then a "+1" at each is two votes, and
+// not one that lagged.
+fn Draft.has_upheaval_between(self, one: Int, other: Int) -> Bool {
+  next = @upheavals.get(@upheavals.partition_point(time => time <= min(one, other)))
+  (one - other).abs() > @clock_slack and next is some(time) and time < max(one, other)
+}
+
+fn upheavals_in(log: ChatLog) -> List<Int> {
+  // People may be renamed while they're away, so this has their addresses as well as their
+  // nicknames.
+  var times = List<Int>(), away = Set<Text>()
+  for entry in log.entries {
+    match entry.event {
+      :split_off(nick, address) => {
+        _ = away.add(nicks.key(nick))
+        if address is some(shown) { _ = away.add(shown) }
+      }
+      :joined(nick, address) => {
+        is_known = [away.swap_remove(nicks.key(nick)), away.swap_remove(address)]
+        if not is_known.has(true) { continue }
+      }
+      :rejoined(_) | :unnamed_split => {}
+      else => continue
+    }
+
+    times.push(entry.time)
+  }
+
+  times
+}
+
 fn Draft.add(edit self, number: Size, log: ChatLog, index: ByKey, offset: Int) {
+  @upheavals = (@upheavals + upheavals_in(log).map(time => time + offset)).sorted()
+  if log.entries.all(entry => entry.time % 60 == 0) { @clock_slack = rounding_slack + 60 }
+
   var shared = List<Int?>.filled(log.entries.size, none)
   for key, entries in index {
-    edit known = @by_key.get(key) else continue
-    known.sort_by_int(line => @lines[line].time)
+    lines = @by_key.get(key) else continue
     times = entries.map(at => log.entries[at].time + offset)
-    for (ours, theirs) in pair_up(times, known.map(line => @lines[line].time)) {
-      shared[entries[ours]] = known[theirs]
-    }
+    known = lines.map(line => (closest(@times[line], times), line)).sorted()
+    is_sentence = log.entries[entries[0]].event.is_sentence()
+    pairs = pair_up(times, known.map(pair => pair.0), (ours, theirs) => {
+      (ours - theirs).abs() <= max_lag and (is_sentence or not @has_upheaval_between(ours, theirs))
+    })
+
+    for (ours, theirs) in pairs { shared[entries[ours]] = known[theirs].1 }
   }
 
   for at, entry in log.entries {
     line = shared[at] else @lines.size
     if shared[at] is none {
       @lines.push(Line { time: entry.time + offset, places: [] })
+      @times.push([])
       if entry.event.key() is some(key) { @by_key.get_or_insert(key, []).push(line) }
     }
 
     @lines[line].places.push(Place { log: number, entry: at })
+    @times[line].push(entry.time + offset)
     @line_of[number][at] = line
   }
 }
 
+// Of the times that the logs give a line, the one that's closest to any of `ours`, which are
+// sorted.
+fn closest(times: [Int], ours: [Int]) -> Int {
+  best = times.min_by(time => {
+    next = ours.partition_point(our => our < time)
+    ours[max(next - 1, 0)..].first_items(2).map(our => (our - time).abs()).min()
+      else panic("ours isn't empty")
+  })
+
+  best else panic("a line has a time")
+}
+
 // Given the times at which two records show the same words, in order, pairs the indexes of those
 // that are one event.
-fn pair_up(ours: [Int], theirs: [Int]) -> List<(Int, Int)> {
+fn pair_up(ours: [Int], theirs: [Int], may_pair: fn(Int, Int) -> Bool) -> List<(Int, Int)> {
   var pairs = List<(Int, Int)>(), our = 0, their = 0
   while our < ours.size and their < theirs.size {
-    if ours[our] < theirs[their] - max_lag or next_fits_better(ours[our..], theirs[their..]) {
+    if not may_pair(ours[our], theirs[their]) {
+      if ours[our] < theirs[their] { our += 1 } else { their += 1 }
+    } else if next_fits_better(ours[our..], theirs[their..]) {
       our += 1
-    } else if theirs[their] < ours[our] - max_lag
-        or next_fits_better(theirs[their..], ours[our..]) {
+    } else if next_fits_better(theirs[their..], ours[our..]) {
       their += 1
     } else {
       pairs.push((our, their))

@@ -30,6 +30,13 @@ test "the same word at different times is two lines, and sets no clock" {
   expect outline(timeline) == ["<b> +1 0", "<b> +1 1"]
 }
 
+test "the same word on either side of a heal is two lines, but lag alone doesn't part them" {
+  split = "[19:00:00] <a> good evening\n[19:00:10] *** Quits: c (c@h) (a.net b.net)\n"
+  late = "[19:00:00] <a> good evening\n[19:01:30] <b> +1"
+  expect aligned([split + "[19:00:20] <b> +1\n[19:01:00] *** Joins: c (c@h)", late]).lines.size == 5
+  expect aligned([split + "[19:00:20] <b> +1\n[19:01:00] *** Joins: d (d@h)", late]).lines.size == 4
+}
+
 test "lines that lag has swapped are still shared" {
   timeline = aligned([
     "19:00 <a> good evening\n19:01 <a> #close\n19:01 <b> +1",

@@ -1,6 +1,7 @@
 // Finds every vote, in any log, that isn't in a tally, and says why not.
+import ./chat_log { Place }
 import ./meeting { Meeting, Remark }
-import ./motions { Motion }
+import ./motions { Motion, Witness }
 import ./tally { Choice }
 
 pub type Reason =
@@ -22,16 +23,34 @@ table weight(question: Question) -> Int {
   :motion(_)  => 2
 }
 
-// A line of the timeline, and the member who spoke it. One line can be two people's votes, if each
-// side of a split has its own holder of a nickname.
-type VoteKey = (Int, Size?)
+// Each log's record of a remark. Two logs can have the same words at about the same time and still
+// not be recording one remark, if each side of a split has its own holder of the nickname.
+fn records_of(meeting: Meeting, remark: Remark) -> List<Place> {
+  ours = remark.place
+  meeting.timeline.lines[meeting.timeline.position(ours)].places.filter(theirs => {
+    meeting.speaker_at(theirs) == remark.member
+      and not is_split_from(meeting, ours, theirs)
+      and not is_split_from(meeting, theirs, ours)
+  })
+}
 
-fn key_of(meeting: Meeting, remark: Remark) -> VoteKey {
-  (meeting.timeline.position(remark.place), remark.member)
+fn is_split_from(meeting: Meeting, ours: Place, theirs: Place) -> Bool {
+  view = meeting.views[ours.log]
+  keeper = meeting.views[theirs.log].keeper_at(theirs.entry) else panic("a message has a keeper")
+  has_keeper = view.holder(keeper.nick, ours.entry) is some(stay)
+    and meeting.member_in(ours.log, view.stays[stay]) == meeting.member_in(theirs.log, keeper)
+  not has_keeper and meeting.timeline.follows_split(ours, theirs.log)
+}
+
+// A remark is known by its first record, whichever log it was read from.
+fn key_of(meeting: Meeting, remark: Remark) -> Place { records_of(meeting, remark)[0] }
+
+fn entry_in(meeting: Meeting, witness: Witness, remark: Remark) -> Size? {
+  records_of(meeting, remark).first_where(place => place.log == witness.log)?.entry
 }
 
 pub fn find(meeting: Meeting, motions: [Motion]) -> List<UncountedVote> {
-  var found = List<UncountedVote>(), heard = Set<VoteKey>()
+  var found = List<UncountedVote>(), heard = Set<Place>()
   for number, motion in motions {
     for remark in motion.witness.remarks {
       :vote(choice) = remark.meaning else continue
@@ -45,15 +64,15 @@ pub fn find(meeting: Meeting, motions: [Motion]) -> List<UncountedVote> {
   for key, (remark, question) in all_votes(meeting, motions) {
     :vote(choice) = remark.meaning else panic("these are votes")
     if heard.has(key) { continue }
-    (motion, reason) = explain(meeting, motions, key.0, question)
+    (motion, reason) = explain(meeting, motions, remark, question)
     found.push(UncountedVote { remark, choice, motion, reason })
   }
 
   found.sorted_by(vote => meeting.timeline.position(vote.remark.place))
 }
 
-fn all_votes(meeting: Meeting, motions: [Motion]) -> Map<VoteKey, (Remark, Question)> {
-  var votes = Map<VoteKey, (Remark, Question)>()
+fn all_votes(meeting: Meeting, motions: [Motion]) -> Map<Place, (Remark, Question)> {
+  var votes = Map<Place, (Remark, Question)>()
   for log in 0..meeting.views.size {
     var question = Question.none_known
     for remark in meeting.remarks(log) {
@@ -82,8 +101,8 @@ fn question_after(
       :motion(latest_motion(meeting, motions, position) else panic("it's a motion"))
     // With the chair in the room, someone else's motion doesn't displace the open one.
     :motion(_)
-      if before is :motion(open)
-        and meeting.timeline.entry_in(motions[open].witness.log, position) is not none => before
+      if before is :motion(open) and entry_in(meeting, motions[open].witness, remark) is not none =>
+        before
     :motion(_) => :rival
     :close if is_chair or before is :rival => :none_known
     else => before
@@ -100,9 +119,10 @@ fn latest_motion(meeting: Meeting, motions: [Motion], position: Int) -> Size? {
 fn explain(
   meeting: Meeting,
   motions: [Motion],
-  position: Int,
+  remark: Remark,
   question: Question,
 ) -> (Size?, Reason) {
+  position = meeting.timeline.position(remark.place)
   number = match question {
     :rival => return (none, :on_a_rival_motion)
     :motion(open) => open
@@ -112,20 +132,12 @@ fn explain(
 
   witness = motions[number].witness
   if witness.end is not :closed and question is :motion(_) { return (number, :unconfirmed) }
-  is_outside = if meeting.timeline.entry_in(witness.log, position) is some(entry) {
+  is_outside = if entry_in(meeting, witness, remark) is some(entry) {
     not witness.from < entry <= witness.through
   } else {
     question is :none_known and position > meeting.timeline.position(witness.ending())
   }
 
-  (
-    number,
-    if is_outside {
-      :no_vote_open
-    } else if witness.end is :closed {
-      :unseen
-    } else {
-      :unconfirmed
-    },
-  )
+  if is_outside { return (number, :no_vote_open) }
+  (number, if witness.end is :closed { :unseen } else { :unconfirmed })
 }

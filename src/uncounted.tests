@@ -61,3 +61,12 @@ test "with no log from the chair's side, a vote is unconfirmed" {
   bob = start + "01 <ada> #motion A\n01 <cy> +1\n" + far_split + "04 <bob> +1"
   expect uncounted_in([("bob", bob)]) == ["Bob A unconfirmed"]
 }
+
+test "a member's vote on the far side is reported, though their other connection says the same" {
+  ada = start
+    + "01 <ada> #motion A\n"
+    + near_split
+    + "03 *** Joins: bob (b@h)\n04 <bob> +1\n05 <ada> #close"
+  cy = "00 *** Joins: bob (b@h)\n" + start + "01 <ada> #motion A\n" + far_split + "04 <bob> +1"
+  expect uncounted_in([("ada", ada), ("cy", cy)]) == ["Bob A unseen"]
+}

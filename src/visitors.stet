@@ -97,7 +97,12 @@ fn link_by_shared_lines(edit links: Links, timeline: Timeline, views: [Presence]
       next = shared.partition_point(pair => pair.0 < stay.from)
       if shared.get(next - 1) is some((ours, theirs))
           and view.was_there_unnoticed(stay, ours)
-          and not are_apart(view, ours, other_view, theirs)
+          and not are_apart(
+            timeline,
+            views,
+            Place { log, entry: ours },
+            Place { log: other, entry: theirs },
+          )
           and other_view.holder(stay.nick, theirs) is some(twin) {
         links.link(log, stay, other, other_view.stays[twin])
       }
@@ -105,7 +110,15 @@ fn link_by_shared_lines(edit links: Links, timeline: Timeline, views: [Presence]
       for (ours, theirs) in shared[next..] {
         is_actor = view.actors[ours] == number
         if ours >= stay.until and not is_actor { break }
-        if are_apart(view, ours, other_view, theirs) { continue }
+        if are_apart(
+          timeline,
+          views,
+          Place { log, entry: ours },
+          Place { log: other, entry: theirs },
+        ) {
+          continue
+        }
+
         twin = if is_actor {
           other_view.actors[theirs]
         } else {
@@ -120,16 +133,18 @@ fn link_by_shared_lines(edit links: Links, timeline: Timeline, views: [Presence]
 }
 
 // During a split, each side can have its own "bob", and both may say "+1". That line only looks
-// shared.
-fn are_apart(view: Presence, entry: Size, other: Presence, other_entry: Size) -> Bool {
-  has_lost_keeper(view, entry, other, other_entry)
-    or has_lost_keeper(other, other_entry, view, entry)
+// shared. So after a split, it takes a sentence to show that two logs are together again.
+fn are_apart(timeline: Timeline, views: [Presence], ours: Place, theirs: Place) -> Bool {
+  if has_lost_keeper(views, ours, theirs) or has_lost_keeper(views, theirs, ours) { return true }
+  not timeline.entry(ours).event.is_sentence()
+    and (timeline.follows_split(ours, theirs.log) or timeline.follows_split(theirs, ours.log))
 }
 
-fn has_lost_keeper(view: Presence, entry: Size, other: Presence, other_entry: Size) -> Bool {
-  keeper = other.stays[other.keepers[other_entry] else return false]
-  stay = view.stays[view.latest_stay(keeper.nick, entry) else return false]
-  stay.ending is :split and stay.until <= entry and not view.has_gap(stay.until, entry)
+fn has_lost_keeper(views: [Presence], ours: Place, theirs: Place) -> Bool {
+  view = views[ours.log]
+  keeper = views[theirs.log].keeper_at(theirs.entry) else return false
+  stay = view.stays[view.latest_stay(keeper.nick, ours.entry) else return false]
+  stay.ending is :split and stay.until <= ours.entry and not view.has_gap(stay.until, ours.entry)
 }
 
 // A stay, and where it begins and ends in the timeline.

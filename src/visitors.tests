@@ -74,3 +74,16 @@ test "a log that takes over from another carries on with the same people" {
   first = "00 [ ada] [ eve]\n01 *** eve is now known as bob"
   expect visitors_in([("ada", first), ("cy", "10 [ ada] [ bob] [ cy]")]) == ["ada", "eve>bob", "cy"]
 }
+
+test "they stay apart even if both keepers have changed their nicknames" {
+  start = "00 [ ada] [ bob] [ cy] [ eve]\n00 <ada> good evening\n"
+  ada = """
+    01 -!- Netsplit a.net <-> b.net quits: bob, cy
+    02 *** ada is now known as chair
+    02 *** eve is now known as bob
+    03 <bob> +1
+    """
+  cy = "01 -!- Netsplit b.net <-> a.net quits: ada, eve\n02 *** cy is now known as tea\n03 <bob> +1"
+  expect visitors_in([("ada", start + ada), ("cy", start + cy)])
+    == ["ada>chair", "bob", "cy>tea", "eve>bob"]
+}

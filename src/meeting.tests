@@ -1,0 +1,77 @@
+// Rebuilds simulated meetings from their logs, and compares them with what really happened.
+import ./chat_log
+import ./network { Network, TrueMotion }
+import ./polls { Poll }
+import ./tally { Choice }
+import ./uncounted
+
+fn rebuilt(truth: Network) -> Meeting {
+  members = roll.parse(
+    "members",
+    network.member_nicks.map(nick => "{nick}: {nick}, {nick}@home").join("\n"),
+  )
+  agreed = rules.parse("rules", "chair: ada\nquorum: {network.quorum}", members)
+  rebuild(members, agreed, truth.logs().map(((name, text)) => chat_log.parse(name, text)))
+}
+
+table word_for(choice: Choice) -> Str {
+  :yes     => "+1"
+  :no      => "-1"
+  :abstain => "+0"
+}
+
+fn expect_true_account(poll: Poll, motion: TrueMotion) {
+  expect poll.motion.wording == motion.wording
+  if motion.saw_it_all.is_empty() {
+    expect poll.outcome is not :decided(_)
+    return
+  }
+
+  expect poll.saw_it_put == motion.rooms[0]
+  for member, vote in poll.tally.votes.by_member {
+    expect (vote.map(choice => word_for(choice)) else "") == (motion.votes.get(member) else "")
+  }
+
+  gathered = motion.rooms.map(room => {
+    room.count(member => motion.votes.has(member) or motion.rooms.all(other => other.has(member)))
+  })
+
+  expect poll.tally.together.size == gathered.max()
+  expect motion.rooms.any(room => poll.tally.together.all(member => room.has(member)))
+
+  is_quorate = gathered.any(size => size >= network.quorum)
+  is_won =
+    motion.votes.count((_, word) => word == "+1") > motion.votes.count((_, word) => word == "-1")
+  expect poll.outcome
+    == :decided(if not is_quorate { :no_quorum } else if is_won { :carried } else { :defeated })
+}
+
+fn expect_true_meeting(seed: u64, has_chairs_log: Bool) {
+  truth = Network.run(seed, 120, has_chairs_log)
+  found = rebuilt(truth)
+  all = polls.take_all(found)
+  logged = truth.motions.filter(motion => not motion.saw_it_put.is_empty())
+  expect all.size == logged.size
+  for at, poll in all { expect_true_account(poll, logged[at]) }
+
+  if has_chairs_log {
+    reported = uncounted.find(found, all.map(poll => poll.motion))
+      .map(vote => "{vote.remark.member else -1} {word_for(vote.choice)}")
+    expect reported.sorted()
+      == truth.unseen_votes.map(((member, word)) => "{member else -1} {word}").sorted()
+  }
+}
+
+test "the minutes tell what happened, through splits, renames and takeovers" (
+  seed: u64,
+  has_chairs_log: Bool,
+) {
+  expect_true_meeting(seed, has_chairs_log)
+}
+
+test "meetings that were once told wrongly" {
+  expect_true_meeting(
+    each(41, 58, 160, 689, 4477, 10_751, 30_522, 58_383, 85_784),
+    each(true, false),
+  )
+}
