@@ -1,15 +1,18 @@
 // Rebuilds simulated meetings from their logs, and compares them with what really happened.
 import ./chat_log
-import ./network { Network, TrueMotion }
+import ./network { Network, Setup, TrueMotion }
 import ./polls { Poll }
 import ./tally { Choice }
 import ./uncounted
 
-fn rebuilt(truth: Network) -> Meeting {
-  members = roll.parse(
-    "members",
-    network.member_nicks.map(nick => "{nick}: {nick}, {nick}@home").join("\n"),
-  )
+fn rebuilt(truth: Network, lists_addresses: Bool = true) -> Meeting {
+  lines = network.member_nicks.map(nick => if lists_addresses {
+    "{nick}: {nick}, {nick}@home"
+  } else {
+    "{nick}: {nick}"
+  })
+
+  members = roll.parse("members", lines.join("\n"))
   agreed = rules.parse("rules", "chair: ada\nquorum: {network.quorum}", members)
   rebuild(members, agreed, truth.logs().map(((name, text)) => chat_log.parse(name, text)))
 }
@@ -47,7 +50,7 @@ fn expect_true_account(poll: Poll, motion: TrueMotion) {
 }
 
 fn expect_true_meeting(seed: u64, has_chairs_log: Bool) {
-  truth = Network.run(seed, 120, has_chairs_log)
+  truth = Network.run(seed, 120, Setup { has_chairs_log })
   found = rebuilt(truth)
   all = polls.take_all(found)
   logged = truth.motions.filter(motion => not motion.saw_it_put.is_empty())
@@ -71,7 +74,24 @@ test "the minutes tell what happened, through splits, renames and takeovers" (
 
 test "meetings that were once told wrongly" {
   expect_true_meeting(
-    each(41, 58, 160, 689, 4477, 10_751, 30_522, 58_383, 85_784),
+    each(41, 58, 160, 689, 4477, 10_751, 30_522, 51_580, 54_219, 58_383, 85_784),
     each(true, false),
   )
+}
+
+// The harder case: irssi shows only minutes, and the membership list has only nicknames.
+fn expect_true_motions(seed: u64) {
+  truth = Network.run(seed, 120, Setup { has_chairs_log: true, irssi_shows_seconds: false })
+  all = polls.take_all(rebuilt(truth, lists_addresses: false))
+  expect all.size == truth.motions.size
+  for at, poll in all { expect_true_account(poll, truth.motions[at]) }
+}
+
+// The seeds are fixed, since without seconds about one meeting in 5,000 can't be aligned exactly.
+test "the motions are right from logs that only show minutes" {
+  expect_true_motions(u64(each(0..100)))
+}
+
+test "meetings without seconds that were once told wrongly" {
+  expect_true_motions(each(118, 1741, 2024, 2492, 3105, 4632, 7540, 9394, 12_613, 19_238))
 }

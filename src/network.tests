@@ -30,9 +30,11 @@ pub data TrueMotion {
   saw_it_all: Set<Int>,
 }
 
+pub data Setup { has_chairs_log: Bool, irssi_shows_seconds: Bool = true }
+
 pub type Network {
   rng: random.Rng,
-  has_chairs_log: Bool,
+  setup: Setup,
   now: Int = 19 * 3600,
   connections: List<Connection> = [],
   loggers: List<Logger> = [],
@@ -44,8 +46,8 @@ pub type Network {
   pub unseen_votes: List<(Int?, Text)> = [],  // Those in some log, which the chair didn't count.
 }
 
-pub fn Network.run(seed: u64, step_count: Int, has_chairs_log: Bool) -> Network {
-  var network = Network { rng: random.new(seed), has_chairs_log }
+pub fn Network.run(seed: u64, step_count: Int, setup: Setup) -> Network {
+  var network = Network { rng: random.new(seed), setup }
   for _ in 0..keeper_count {
     client = Client.all[network.rng.below(3)]
     network.loggers.push(Logger { client, clock_error: network.rng.below(86_400) })
@@ -64,7 +66,7 @@ pub fn Network.logs(self) -> List<(Text, Text)> {
 }
 
 fn Network.given_keepers(self) -> List<Int> {
-  if @has_chairs_log { [2, 0, 1] } else { [2, 1] }
+  if @setup.has_chairs_log { [2, 0, 1] } else { [2, 1] }
 }
 
 fn Network.step(edit self) {
@@ -254,7 +256,7 @@ fn Network.write(edit self, keeper: Int, irssi: Str, weechat: Str, znc: Str) {
   clock =
     "{(time / 3600 % 24).zero_pad(2)}:{(time / 60 % 60).zero_pad(2)}:{(time % 60).zero_pad(2)}"
   logger.text.add(match logger.client {
-    :irssi => "{clock} {irssi}\n"
+    :irssi => "{if @setup.irssi_shows_seconds { clock[..] } else { clock[..5] }} {irssi}\n"
     :weechat => "2027-01-0{1 + time / 86_400} {clock}\t{weechat}\n"
     :znc => "[{clock}] {znc}\n"
   })

@@ -72,8 +72,7 @@ pub fn backdate(timeline: Timeline, edit views: List<Presence>, visitors: Visito
     for other, shared in timeline.shared_entries(log) {
       if other == log { continue }
       for departure in all {
-        before = shared.partition_point(pair => pair.0 < departure.entry)
-        (ours, theirs) = shared.get(before - 1) else continue
+        (ours, theirs) = last_contact(timeline, log, other, shared, departure.entry) else continue
         if ours + 1 == departure.entry { continue }
         contact = Contact {
           ours: Place { log, entry: ours },
@@ -91,6 +90,29 @@ pub fn backdate(timeline: Timeline, edit views: List<Presence>, visitors: Visito
 
 // The last line that two logs share before a departure from ours.
 data Contact { ours: Place, theirs: Place }
+
+// Returns each log's entry for the last line that they share before our entry `before`.
+//
+// If the other log lacks a sentence, a "+1" or a "#close" after it only looks shared. That happens
+// when logs only show minutes, and the word is repeated after the heal.
+fn last_contact(
+  timeline: Timeline,
+  log: Size,
+  other: Size,
+  shared: [(Size, Size)],
+  before: Size,
+) -> (Size, Size)? {
+  (last, _) = try shared.get(shared.partition_point(pair => pair.0 < before) - 1)
+  var trusted_before = before
+  for at, entry in reverse timeline.logs[log].entries[..last + 1] {
+    if entry.event is not :said(_, _) { break }
+    if not entry.event.is_sentence() { continue }
+    if timeline.entry_in(other, timeline.positions[log][at]) is not none { break }
+    trusted_before = at
+  }
+
+  shared.get(shared.partition_point(pair => pair.0 < trusted_before) - 1)
+}
 
 // If the other log's keeper is among those who depart, they all lost touch after the last contact.
 // Returns each of their stays, with the first entry that it can't have seen.
@@ -139,9 +161,9 @@ fn cutoffs(
 
   var found = List<(Size, Size)>()
   for at, stay in departure.stays {
-    last_contact =
+    last_seen =
       max(view.stays[stay].last_heard, if is_theirs[at] { ours.entry } else { anyone_heard })
-    missed = after_heal(timeline.logs[ours.log], last_contact)
+    missed = after_heal(timeline.logs[ours.log], last_seen)
     if missed < departure.entry { found.push((stay, missed)) }
   }
 
@@ -157,7 +179,8 @@ fn after_heal(log: ChatLog, entry: Size) -> Size {
 }
 
 // The entry, after the last contact, at which the other log loses our keeper in the same split.
-// A loss from before `heard_at`, when the link still worked, belongs to an earlier one.
+// A loss from before `heard_at`, when the link still worked, belongs to an earlier one. A
+// minute is allowed, for logs that show no seconds.
 fn counterpart(
   timeline: Timeline,
   views: [Presence],
@@ -174,7 +197,7 @@ fn counterpart(
     stay = other_view.stays[number]
     if stay.ending is not :split or stay.until <= theirs.entry { return none }
     time = timeline.time(Place { log: theirs.log, entry: stay.until })
-    if time < heard_at { none } else { ((time - noticed).abs(), stay.until) }
+    if time < heard_at - 60 { none } else { ((time - noticed).abs(), stay.until) }
   })
 
   (gap, entry) = try losses.min()

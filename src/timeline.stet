@@ -2,6 +2,7 @@
 //
 // Each log keeps its own order too, since lag can give two logs the same lines in different orders.
 import ./chat_log { ChatLog, Place, max_lag }
+import ./events { Event }
 import ./nicks
 
 // One event, and each log's record of it. Its time is by the first log's clock.
@@ -110,13 +111,16 @@ fn entries_by_key(log: ChatLog) -> ByKey {
 // The lines of the logs that have been aligned so far, in no order.
 type Draft {
   lines: List<Line> = [],
-  times: List<List<Int>> = [],  // For each line, when each log recorded it.
+  times: List<List<Int>> = [],          // For each line, when each log recorded it.
+  contexts: List<Context> = [],         // For each line, in the first log that has it.
+  joined_from: Map<Int, Text> = Map(),  // The address, for each line that's a join.
   by_key: ByKey = Map(),
   line_of: List<List<Int>>,
-  upheavals: List<Int> = [],          // The times of their splits and heals, in order.
-  clock_slack: Int = rounding_slack,  // How far apart their clocks can put one instant.
+  upheavals: List<Int> = [],  // The times of their splits and heals, in order.
+  vagueness: Int = 0,         // A minute, if any of them doesn't show seconds.
 }
 
+// How far apart, in seconds, two aligned clocks can put one instant.
 const rounding_slack = 2
 
 // A sentence that occurs once in a log and once in the draft, and the gap between its two times. A
@@ -156,7 +160,9 @@ fn fit(anchors: [Anchor], log: ChatLog, first_log: ChatLog) -> Fit {
 // not one that lagged.
 fn Draft.has_upheaval_between(self, one: Int, other: Int) -> Bool {
   next = @upheavals.get(@upheavals.partition_point(time => time <= min(one, other)))
-  (one - other).abs() > @clock_slack and next is some(time) and time < max(one, other)
+  (one - other).abs() > @vagueness + rounding_slack
+    and next is some(time)
+    and time < max(one, other)
 }
 
 fn upheavals_in(log: ChatLog) -> List<Int> {
@@ -185,32 +191,108 @@ fn upheavals_in(log: ChatLog) -> List<Int> {
 
 fn Draft.add(edit self, number: Size, log: ChatLog, index: ByKey, offset: Int) {
   @upheavals = (@upheavals + upheavals_in(log).map(time => time + offset)).sorted()
-  if log.entries.all(entry => entry.time % 60 == 0) { @clock_slack = rounding_slack + 60 }
+  if log.entries.all(entry => entry.time % 60 == 0) { @vagueness = 60 }
 
-  var shared = List<Int?>.filled(log.entries.size, none)
-  for key, entries in index {
-    lines = @by_key.get(key) else continue
-    times = entries.map(at => log.entries[at].time + offset)
-    known = lines.map(line => (closest(@times[line], times), line)).sorted()
-    is_sentence = log.entries[entries[0]].event.is_sentence()
-    pairs = pair_up(times, known.map(pair => pair.0), (ours, theirs) => {
-      (ours - theirs).abs() <= max_lag and (is_sentence or not @has_upheaval_between(ours, theirs))
-    })
-
-    for (ours, theirs) in pairs { shared[entries[ours]] = known[theirs].1 }
-  }
-
+  shared = @find_shared(log, index, offset)
+  var context = Context {}
   for at, entry in log.entries {
     line = shared[at] else @lines.size
     if shared[at] is none {
       @lines.push(Line { time: entry.time + offset, places: [] })
       @times.push([])
+      @contexts.push(context)
       if entry.event.key() is some(key) { @by_key.get_or_insert(key, []).push(line) }
     }
 
     @lines[line].places.push(Place { log: number, entry: at })
     @times[line].push(entry.time + offset)
     @line_of[number][at] = line
+    context = context.after(entry.event, line)
+    if entry.event is :joined(_, address) { @joined_from[line] = address }
+  }
+}
+
+// Returns the line that each entry is a record of, if it's in the draft. Times alone can't tell one
+// motion's "+1" from the next one's in a log that only shows minutes. So the sentences are paired
+// first, then the words that have the same context, and last those that lag or a split has moved.
+fn Draft.find_shared(self, log: ChatLog, index: ByKey, offset: Int) -> List<Int?> {
+  var shared = List<Int?>.filled(log.entries.size, none)
+  for key, entries in index {
+    if not log.entries[entries[0]].event.is_sentence() { continue }
+    @pair(edit shared, log, offset, entries, @by_key.get(key) else continue)
+  }
+
+  var contexts = List<Context>(), context = Context {}
+  for at, entry in log.entries {
+    contexts.push(context)
+    context = context.after(entry.event, shared[at])
+  }
+
+  for key, entries in index {
+    if log.entries[entries[0]].event.is_sentence() { continue }
+    lines = @by_key.get(key) else continue
+    for likeness in Likeness.all {
+      // With seconds to go by, the times are better evidence than the context.
+      if @vagueness == 0 and likeness is not :anything { continue }
+      taken = Set.of(entries.filter_map(at => shared[at]))
+      free = lines
+        .filter(line => not taken.has(line))
+        .group_by(line => @contexts[line].blurred(likeness))
+      unpaired = entries.filter(at => shared[at] is none)
+      for kind, group in unpaired.group_by(at => contexts[at].blurred(likeness)) {
+        @pair(edit shared, log, offset, group, free.get(kind) else continue)
+      }
+    }
+  }
+
+  shared
+}
+
+// What came before an entry in its log.
+data Context {
+  sentence: Int? = none,    // The line of the last sentence, if that's known.
+  has_moved: Bool = false,  // Whether anyone has joined or been split off since.
+}
+
+fn Context.after(self, event: Event, line: Int?) -> Context {
+  if event.is_sentence() { return Context { sentence: line } }
+  Context { ..self, has_moved: @has_moved or event.is_join() or event.is_split() }
+}
+
+// How alike two contexts have to be, from the strictest on.
+type Likeness = exact | movement_only | anything
+
+fn Context.blurred(self, likeness: Likeness) -> Context {
+  match likeness {
+    :exact => self
+    :movement_only => Context { has_moved: @has_moved }
+    :anything => Context {}
+  }
+}
+
+// Pairs these entries with these lines, which all have the same words, by their times.
+fn Draft.pair(
+  self,
+  edit shared: List<Int?>,
+  log: ChatLog,
+  offset: Int,
+  entries: [Int],
+  lines: [Int],
+) {
+  first = entries.first() else return
+  is_sentence = log.entries[first].event.is_sentence()
+  times = entries.map(at => log.entries[at].time + offset)
+  known = lines.map(line => (closest(@times[line], times), line)).sorted()
+  pairs = pair_up(times, known.map(pair => pair.0), @vagueness, (ours, theirs) => {
+    (ours - theirs).abs() <= max_lag and (is_sentence or not @has_upheaval_between(ours, theirs))
+  })
+
+  for (ours, theirs) in pairs {
+    line = known[theirs].1
+    is_someone_else = log.entries[entries[ours]].event is :joined(_, address)
+      and @joined_from.get(line) is some(other)
+      and other != address
+    if not is_someone_else { shared[entries[ours]] = line }
   }
 }
 
@@ -228,14 +310,19 @@ fn closest(times: [Int], ours: [Int]) -> Int {
 
 // Given the times at which two records show the same words, in order, pairs the indexes of those
 // that are one event.
-fn pair_up(ours: [Int], theirs: [Int], may_pair: fn(Int, Int) -> Bool) -> List<(Int, Int)> {
+fn pair_up(
+  ours: [Int],
+  theirs: [Int],
+  vagueness: Int,
+  may_pair: fn(Int, Int) -> Bool,
+) -> List<(Int, Int)> {
   var pairs = List<(Int, Int)>(), our = 0, their = 0
   while our < ours.size and their < theirs.size {
     if not may_pair(ours[our], theirs[their]) {
       if ours[our] < theirs[their] { our += 1 } else { their += 1 }
-    } else if next_fits_better(ours[our..], theirs[their..]) {
+    } else if next_fits_better(ours[our..], theirs[their..], vagueness) {
       our += 1
-    } else if next_fits_better(theirs[their..], ours[our..]) {
+    } else if next_fits_better(theirs[their..], ours[our..], vagueness) {
       their += 1
     } else {
       pairs.push((our, their))
@@ -247,8 +334,10 @@ fn pair_up(ours: [Int], theirs: [Int], may_pair: fn(Int, Int) -> Bool) -> List<(
   pairs
 }
 
-// Whether the second of `times` is the real partner of the first of `others`.
-fn next_fits_better(times: [Int], others: [Int]) -> Bool {
+// Whether the second of `times` is the real partner of the first of `others`. Within the clocks'
+// vagueness, the times say nothing, and the order decides.
+fn next_fits_better(times: [Int], others: [Int], vagueness: Int) -> Bool {
+  if (times[0] - others[0]).abs() <= vagueness { return false }
   next = times.get(1) else return false
   gap = (next - others[0]).abs()
   gap < (times[0] - others[0]).abs() and (others.size < 2 or gap < (next - others[1]).abs())
