@@ -154,10 +154,9 @@ fn cutoffs(
   last_heard = view.stays[departure.stays[is_theirs.find(true) else return []]].last_heard
   first_missed = Place { log: ours.log, entry: max(ours.entry, last_heard) + 1 }
   if first_missed.entry >= departure.entry { return [] }
-  if their_loss is none
-      and timeline.time(timeline.last_of(theirs.log)) <= timeline.time(first_missed) {
-    return []
-  }
+  their_end = timeline.time(timeline.last_of(theirs.log))
+  was_listening = their_end > max(timeline.time(theirs), timeline.time(first_missed))
+  if their_loss is none and not was_listening { return [] }
 
   var found = List<(Size, Size)>()
   for at, stay in departure.stays {

@@ -76,3 +76,9 @@ test "a log that ends at a heal says nothing about the next split" {
     ("bob", far),
   ]) == []
 }
+
+test "a log that just ends moves nothing, though its seconds make it look later" {
+  ada = start + "00 <ada> and welcome\n00 <ada> one more thing\n00 <ada> #motion A\n03 <ada> #close"
+  bob = "00:05 [ ada] [ bob]\n00:05 <ada> good evening\n00:06 <ada> and welcome\n00:50 <ada> one more thing"
+  expect cut_off_in([("ada", ada), ("bob", bob)]) == []
+}
