@@ -2,13 +2,13 @@
 import cli
 import io
 import system
+import ./alignment
 import ./chat_log { ChatLog }
 import ./meeting
 import ./minutes
 import ./problem { Problem }
 import ./roll
 import ./rules
-import ./timeline
 import ./transcript
 
 // Rebuilds a meeting from its members' chat logs. Name each log after the nickname that its keeper
@@ -53,7 +53,7 @@ fn run(command: Command) -> Text {
       agreed = rules.parse(papers.rules.text(), read_paper(papers.rules), members)
       minutes.write(meeting.rebuild(members, agreed, read_logs(logs)))
     }
-    :timeline(logs) => transcript.write(timeline.align(read_logs(logs)))
+    :timeline(logs) => transcript.write(alignment.align(read_logs(logs)))
   }
 }
 

@@ -1,4 +1,5 @@
 // Everything that's known of the meeting: the aligned logs, who was in each, and who they are.
+import ./alignment
 import ./chat_log { ChatLog, Place }
 import ./identity
 import ./presence { Presence, Stay }
@@ -18,7 +19,7 @@ pub data Meeting {
 }
 
 pub fn rebuild(take roll: Roll, take rules: Rules, take logs: List<ChatLog>) -> Meeting {
-  merged = timeline.align(logs)
+  merged = alignment.align(logs)
   var views = merged.logs.map(log => presence.replay(log))
   traced = visitors.trace_visitors(merged, views)
   identities = identity.identify(merged, views, traced, roll)

@@ -1,4 +1,5 @@
 // Short logs for tests, in ZNC's format with irssi's lists of names.
+import ./alignment
 import ./chat_log { ChatLog }
 import ./meeting { Meeting }
 import ./roll
@@ -12,7 +13,7 @@ fn parsed(logs: [(Str, Str)]) -> List<ChatLog> {
   })
 }
 
-pub fn timeline_of(logs: [(Str, Str)]) -> Timeline { timeline.align(parsed(logs)) }
+pub fn timeline_of(logs: [(Str, Str)]) -> Timeline { alignment.align(parsed(logs)) }
 
 // A meeting of five members, with Ada in the chair and a quorum of three.
 pub fn meeting_of(logs: [(Str, Str)]) -> Meeting {

@@ -1,9 +1,7 @@
-// Aligns the logs: corrects their clocks, and finds the lines that they share.
+// The aligned logs: every line of the meeting, and which logs saw it.
 //
 // Each log keeps its own order too, since lag can give two logs the same lines in different orders.
-import ./chat_log { ChatLog, Place, max_lag }
-import ./events { Event }
-import ./nicks
+import ./chat_log { ChatLog, Place }
 
 // One event, and each log's record of it. Its time is by the first log's clock.
 pub data Line { time: Int, places: List<Place> }
@@ -68,301 +66,4 @@ pub fn Timeline.cite(self, place: Place) -> Text {
 
 pub fn Timeline.time_and_line(self, place: Place) -> Text {
   "{chat_log.clock_time(@time(place))}, {@cite(place)}"
-}
-
-pub fn align(take logs: List<ChatLog>) -> Timeline {
-  require logs.size > 0
-
-  indexes = logs.map(log => entries_by_key(log))
-  var draft = Draft { line_of: logs.map(log => List.filled(log.entries.size, 0)) }
-  var fits = List.filled(logs.size, Fit {}), waiting = List.filled_by(logs.size - 1, at => at + 1)
-  draft.add(0, logs[0], indexes[0], 0)
-
-  // A log may only overlap one that's given after it, so take whichever can be anchored next.
-  while not waiting.is_empty() {
-    anchored = waiting.find_where(log => not draft.anchors(logs[log], indexes[log]).is_empty())
-    next = waiting.remove(anchored else 0)
-    fits[next] = fit(draft.anchors(logs[next], indexes[next]), logs[next], logs[0])
-    draft.add(next, logs[next], indexes[next], fits[next].offset)
-  }
-
-  order = draft.order()
-  var position_of = List.filled(order.size, 0)
-  for position, line in order { position_of[line] = position }
-  Timeline {
-    logs,
-    fits,
-    lines: order.map(line => draft.lines[line]),
-    positions: draft.line_of.map(lines => lines.map(line => position_of[line])),
-  }
-}
-
-type ByKey = Map<Text, List<Int>>
-
-fn entries_by_key(log: ChatLog) -> ByKey {
-  var by_key = ByKey()
-  for at, entry in log.entries {
-    if entry.event.key() is some(key) { by_key.get_or_insert(key, []).push(at) }
-  }
-
-  by_key
-}
-
-// The lines of the logs that have been aligned so far, in no order.
-type Draft {
-  lines: List<Line> = [],
-  times: List<List<Int>> = [],          // For each line, when each log recorded it.
-  contexts: List<Context> = [],         // For each line, in the first log that has it.
-  joined_from: Map<Int, Text> = Map(),  // The address, for each line that's a join.
-  by_key: ByKey = Map(),
-  line_of: List<List<Int>>,
-  upheavals: List<Int> = [],  // The times of their splits and heals, in order.
-  vagueness: Int = 0,         // A minute, if any of them doesn't show seconds.
-}
-
-// How far apart, in seconds, two aligned clocks can put one instant.
-const rounding_slack = 2
-
-// A sentence that occurs once in a log and once in the draft, and the gap between its two times. A
-// single word won't do, since each side of a split may have seen a different "+1" from one person.
-data Anchor { entry: Size, offset: Int }
-
-fn Draft.anchors(self, log: ChatLog, index: ByKey) -> List<Anchor> {
-  index.filter_map((key, entries) => {
-    [at] = entries else return none
-    [line] = try @by_key.get(key) else return none
-    if not log.entries[at].event.is_sentence() { return none }
-    Anchor { entry: at, offset: @lines[line].time - log.entries[at].time }
-  })
-}
-
-// One or two sentences that don't fit are probably repeats. More in a row mean a clock has jumped.
-const misfits_in_a_row = 3
-
-fn fit(anchors: [Anchor], log: ChatLog, first_log: ChatLog) -> Fit {
-  if anchors.is_empty() {
-    start = log.entries[0].time
-    offset = chat_log.nearest_time(start, first_log.entries[0].time) - start
-    return Fit { offset, is_guess: true }
-  }
-
-  offset = anchors.map(anchor => anchor.offset).sorted()[anchors.size / 2]
-  for at in 0..=anchors.size - misfits_in_a_row {
-    if anchors[at..at + misfits_in_a_row].all(anchor => (anchor.offset - offset).abs() > max_lag) {
-      return Fit { offset, disagrees_from: anchors[at].entry }
-    }
-  }
-
-  Fit { offset }
-}
-
-// Whether a split or a heal clearly comes between two times. Then a "+1" at each is two votes, and
-// not one that lagged.
-fn Draft.has_upheaval_between(self, one: Int, other: Int) -> Bool {
-  next = @upheavals.get(@upheavals.partition_point(time => time <= min(one, other)))
-  (one - other).abs() > @vagueness + rounding_slack
-    and next is some(time)
-    and time < max(one, other)
-}
-
-fn upheavals_in(log: ChatLog) -> List<Int> {
-  // People may be renamed while they're away, so this has their addresses as well as their
-  // nicknames.
-  var times = List<Int>(), away = Set<Text>()
-  for entry in log.entries {
-    match entry.event {
-      :split_off(nick, address) => {
-        _ = away.add(nicks.key(nick))
-        if address is some(shown) { _ = away.add(shown) }
-      }
-      :joined(nick, address) => {
-        is_known = [away.swap_remove(nicks.key(nick)), away.swap_remove(address)]
-        if not is_known.has(true) { continue }
-      }
-      :rejoined(_) | :unnamed_split => {}
-      else => continue
-    }
-
-    times.push(entry.time)
-  }
-
-  times
-}
-
-fn Draft.add(edit self, number: Size, log: ChatLog, index: ByKey, offset: Int) {
-  @upheavals = (@upheavals + upheavals_in(log).map(time => time + offset)).sorted()
-  if log.entries.all(entry => entry.time % 60 == 0) { @vagueness = 60 }
-
-  shared = @find_shared(log, index, offset)
-  var context = Context {}
-  for at, entry in log.entries {
-    line = shared[at] else @lines.size
-    if shared[at] is none {
-      @lines.push(Line { time: entry.time + offset, places: [] })
-      @times.push([])
-      @contexts.push(context)
-      if entry.event.key() is some(key) { @by_key.get_or_insert(key, []).push(line) }
-    }
-
-    @lines[line].places.push(Place { log: number, entry: at })
-    @times[line].push(entry.time + offset)
-    @line_of[number][at] = line
-    context = context.after(entry.event, line)
-    if entry.event is :joined(_, address) { @joined_from[line] = address }
-  }
-}
-
-// Returns the line that each entry is a record of, if it's in the draft. Times alone can't tell one
-// motion's "+1" from the next one's in a log that only shows minutes. So the sentences are paired
-// first, then the words that have the same context, and last those that lag or a split has moved.
-fn Draft.find_shared(self, log: ChatLog, index: ByKey, offset: Int) -> List<Int?> {
-  var shared = List<Int?>.filled(log.entries.size, none)
-  for key, entries in index {
-    if not log.entries[entries[0]].event.is_sentence() { continue }
-    @pair(edit shared, log, offset, entries, @by_key.get(key) else continue)
-  }
-
-  var contexts = List<Context>(), context = Context {}
-  for at, entry in log.entries {
-    contexts.push(context)
-    context = context.after(entry.event, shared[at])
-  }
-
-  for key, entries in index {
-    if log.entries[entries[0]].event.is_sentence() { continue }
-    lines = @by_key.get(key) else continue
-    for likeness in Likeness.all {
-      // With seconds to go by, the times are better evidence than the context.
-      if @vagueness == 0 and likeness is not :anything { continue }
-      taken = Set.of(entries.filter_map(at => shared[at]))
-      free = lines
-        .filter(line => not taken.has(line))
-        .group_by(line => @contexts[line].blurred(likeness))
-      unpaired = entries.filter(at => shared[at] is none)
-      for kind, group in unpaired.group_by(at => contexts[at].blurred(likeness)) {
-        @pair(edit shared, log, offset, group, free.get(kind) else continue)
-      }
-    }
-  }
-
-  shared
-}
-
-// What came before an entry in its log.
-data Context {
-  sentence: Int? = none,    // The line of the last sentence, if that's known.
-  has_moved: Bool = false,  // Whether anyone has joined or been split off since.
-}
-
-fn Context.after(self, event: Event, line: Int?) -> Context {
-  if event.is_sentence() { return Context { sentence: line } }
-  Context { ..self, has_moved: @has_moved or event.is_join() or event.is_split() }
-}
-
-// How alike two contexts have to be, from the strictest on.
-type Likeness = exact | movement_only | anything
-
-fn Context.blurred(self, likeness: Likeness) -> Context {
-  match likeness {
-    :exact => self
-    :movement_only => Context { has_moved: @has_moved }
-    :anything => Context {}
-  }
-}
-
-// Pairs these entries with these lines, which all have the same words, by their times.
-fn Draft.pair(
-  self,
-  edit shared: List<Int?>,
-  log: ChatLog,
-  offset: Int,
-  entries: [Int],
-  lines: [Int],
-) {
-  first = entries.first() else return
-  is_sentence = log.entries[first].event.is_sentence()
-  times = entries.map(at => log.entries[at].time + offset)
-  known = lines.map(line => (closest(@times[line], times), line)).sorted()
-  pairs = pair_up(times, known.map(pair => pair.0), @vagueness, (ours, theirs) => {
-    (ours - theirs).abs() <= max_lag and (is_sentence or not @has_upheaval_between(ours, theirs))
-  })
-
-  for (ours, theirs) in pairs {
-    line = known[theirs].1
-    is_someone_else = log.entries[entries[ours]].event is :joined(_, address)
-      and @joined_from.get(line) is some(other)
-      and other != address
-    if not is_someone_else { shared[entries[ours]] = line }
-  }
-}
-
-// Of the times that the logs give a line, the one that's closest to any of `ours`, which are
-// sorted.
-fn closest(times: [Int], ours: [Int]) -> Int {
-  best = times.min_by(time => {
-    next = ours.partition_point(our => our < time)
-    ours[max(next - 1, 0)..].first_items(2).map(our => (our - time).abs()).min()
-      else panic("ours isn't empty")
-  })
-
-  best else panic("a line has a time")
-}
-
-// Given the times at which two records show the same words, in order, pairs the indexes of those
-// that are one event.
-fn pair_up(
-  ours: [Int],
-  theirs: [Int],
-  vagueness: Int,
-  may_pair: fn(Int, Int) -> Bool,
-) -> List<(Int, Int)> {
-  var pairs = List<(Int, Int)>(), our = 0, their = 0
-  while our < ours.size and their < theirs.size {
-    if not may_pair(ours[our], theirs[their]) {
-      if ours[our] < theirs[their] { our += 1 } else { their += 1 }
-    } else if next_fits_better(ours[our..], theirs[their..], vagueness) {
-      our += 1
-    } else if next_fits_better(theirs[their..], ours[our..], vagueness) {
-      their += 1
-    } else {
-      pairs.push((our, their))
-      our += 1
-      their += 1
-    }
-  }
-
-  pairs
-}
-
-// Whether the second of `times` is the real partner of the first of `others`. Within the clocks'
-// vagueness, the times say nothing, and the order decides.
-fn next_fits_better(times: [Int], others: [Int], vagueness: Int) -> Bool {
-  if (times[0] - others[0]).abs() <= vagueness { return false }
-  next = times.get(1) else return false
-  gap = (next - others[0]).abs()
-  gap < (times[0] - others[0]).abs() and (others.size < 2 or gap < (next - others[1]).abs())
-}
-
-// Lists the lines by time, except that none comes before a line that precedes it in some log.
-fn Draft.order(self) -> List<Int> {
-  var order = List<Int>(), is_done = List.filled(@lines.size, false)
-  var cursors = List.filled(@line_of.size, 0)
-  loop {
-    for log, lines in @line_of {
-      while cursors[log] < lines.size and is_done[lines[cursors[log]]] { cursors[log] += 1 }
-    }
-
-    heads = List.filled_by(cursors.size, log => @line_of[log].get(cursors[log]))
-    var next = heads.filter_map(head => head).min_by(line => @lines[line].time) else return order
-
-    // Where logs disagree on the order, this would go round in a circle, and any line on it will
-    // do.
-    for _ in 0..heads.size {
-      behind = @lines[next].places.first_where(place => heads[place.log] != next) else break
-      next = heads[behind.log] else panic("a log with an unlisted line has a head")
-    }
-
-    order.push(next)
-    is_done[next] = true
-  }
 }
