@@ -23,12 +23,26 @@ pub fn align(take logs: List<ChatLog>) -> Timeline {
   order = draft.order()
   var position_of = List.filled(order.size, 0)
   for position, line in order { position_of[line] = position }
-  Timeline {
-    logs,
-    fits,
-    lines: order.map(line => draft.lines[line]),
-    positions: draft.line_of.map(lines => lines.map(line => position_of[line])),
+  lines = order.map(line => draft.lines[line])
+  positions = draft.line_of.map(of_log => of_log.map(line => position_of[line]))
+  partings = List.filled_by(logs.size, log => {
+    List.filled_by(logs.size, other => find_partings(logs[log], lines, positions[log], other))
+  })
+
+  Timeline { logs, fits, lines, positions, partings }
+}
+
+// A log parts from another at a split that the other lacks, and rejoins it at a shared sentence.
+fn find_partings(log: ChatLog, lines: [Line], positions: [Int], other: Size) -> List<Size> {
+  var turns = List<Size>()
+  for at, entry in log.entries {
+    is_parted = turns.size % 2 == 1
+    if not (if is_parted { entry.event.is_sentence() } else { entry.event.is_split() }) { continue }
+    is_shared = lines[positions[at]].places.any(place => place.log == other)
+    if is_shared == is_parted { turns.push(at) }
   }
+
+  turns
 }
 
 type ByKey = Map<Text, List<Int>>

@@ -23,6 +23,14 @@ table word_for(choice: Choice) -> Str {
   :abstain => "+0"
 }
 
+fn expect_true_tally(poll: Poll, motion: TrueMotion) {
+  for member, vote in poll.tally.votes.by_member {
+    expect (vote.map(choice => word_for(choice)) else "") == (motion.votes.get(member) else "")
+  }
+
+  expect motion.rooms.any(room => poll.tally.together.all(member => room.has(member)))
+}
+
 fn expect_true_account(poll: Poll, motion: TrueMotion) {
   expect poll.motion.wording == motion.wording
   if motion.saw_it_all.is_empty() {
@@ -31,16 +39,12 @@ fn expect_true_account(poll: Poll, motion: TrueMotion) {
   }
 
   expect poll.saw_it_put == motion.rooms[0]
-  for member, vote in poll.tally.votes.by_member {
-    expect (vote.map(choice => word_for(choice)) else "") == (motion.votes.get(member) else "")
-  }
-
+  expect_true_tally(poll, motion)
   gathered = motion.rooms.map(room => {
     room.count(member => motion.votes.has(member) or motion.rooms.all(other => other.has(member)))
   })
 
   expect poll.tally.together.size == gathered.max()
-  expect motion.rooms.any(room => poll.tally.together.all(member => room.has(member)))
 
   is_quorate = gathered.any(size => size >= network.quorum)
   is_won =
@@ -95,3 +99,21 @@ test "the motions are right from logs that only show minutes" {
 test "meetings without seconds that were once told wrongly" {
   expect_true_motions(each(118, 1741, 2024, 2492, 3105, 4632, 7540, 9394, 12_613, 19_238))
 }
+
+// Without its joins and its list of names, the chair's log may miss silent members, but no more.
+fn expect_true_votes(seed: u64) {
+  truth = Network.run(seed, 120, Setup { has_chairs_log: true, chairs_log_is_an_excerpt: true })
+  all = polls.take_all(rebuilt(truth))
+  expect all.size == truth.motions.size
+  for at, poll in all {
+    motion = truth.motions[at]
+    expect_true_tally(poll, motion)
+    expect motion.rooms[0].has_all(poll.saw_it_put)
+  }
+}
+
+test "the votes are right if the chair's log begins after everyone has arrived" (seed: u64) {
+  expect_true_votes(seed)
+}
+
+test "excerpts that were once told wrongly" { expect_true_votes(each(9, 9506)) }

@@ -30,7 +30,11 @@ pub data TrueMotion {
   saw_it_all: Set<Int>,
 }
 
-pub data Setup { has_chairs_log: Bool, irssi_shows_seconds: Bool = true }
+pub data Setup {
+  has_chairs_log: Bool,
+  irssi_shows_seconds: Bool = true,
+  chairs_log_is_an_excerpt: Bool = false,
+}
 
 pub type Network {
   rng: random.Rng,
@@ -54,6 +58,7 @@ pub fn Network.run(seed: u64, step_count: Int, setup: Setup) -> Network {
   }
 
   for member, nick in member_nicks { network.join(member, nick, 0) }
+  if setup.chairs_log_is_an_excerpt { network.loggers[0].text = "" }
   network.say(0, "good evening")
   for _ in 0..step_count { network.step() }
   if network.is_voting { network.close() }

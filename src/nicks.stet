@@ -27,10 +27,15 @@ const fallback_marks = ascii_set("_`0123456789")
 
 // Whether they differ only by what a client adds when its usual nickname is taken.
 pub fn is_variant(nick: Str, other: Str) -> Bool {
-  key(nick.trim_end_chars(fallback_marks)) == key(other.trim_end_chars(fallback_marks))
+  (one, two) = (key(nick), key(other))
+  (one.strip_prefix(two) else two.strip_prefix(one)) is some(added)
+    and added.trim_chars(fallback_marks).is_empty()
 }
 
-expect is_variant("Ada_1", "ada") and not is_variant("adam", "ada")
+expect is_variant("Ada_1", "ada")
+  and not is_variant("adam", "ada")
+  and not is_variant("user1", "user2")
+
 expect key("Bob[Away]") == key("bob\{away}")
 expect parse(" @ada") == "ada"
 expect parse("Irssi:") is none

@@ -57,7 +57,7 @@ fn rooms_during(meeting: Meeting, witness: Witness) -> List<Room> {
   var changes = List<(Int, Int, Int)>()  // An entry, a member, and one connection more or fewer.
   for stay in meeting.views[witness.log].stays {
     until = stay.present_until()
-    if stay.from > witness.through or until <= witness.from { continue }
+    if stay.from > witness.through or until <= max(stay.from, witness.from) { continue }
     member = meeting.member_in(witness.log, stay) else continue
     changes.push((max(stay.from, witness.from), member, 1))
     if until <= witness.through { changes.push((until, member, -1)) }

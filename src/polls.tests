@@ -105,3 +105,9 @@ test "a silent member whom only another log lists was there, unless the chair's 
   expect result_in([("ada", ada_loses_cy), ("bob", bob)])
     == "decided(carried) with Ada Bob Dee: yes - - - -"
 }
+
+test "a member who first speaks after a split that both logs saw is the one whom the other log knows" {
+  rows = "01 <ada> #motion A\n02 *** Quits: eve (e@h) (a.net b.net)\n02 <cy> +1\n03 <ada> #close"
+  expect result_in([("ada", rows), ("bob", "00 [ ada] [ bob] [ cy] [ eve]\n" + rows)])
+    == "decided(carried) with Ada Bob Cy: - - yes - -"
+}

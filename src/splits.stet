@@ -128,13 +128,14 @@ fn cutoffs(
   other_view = views[theirs.log]
   their_keeper = other_view.keeper_at(theirs.entry) else return []
 
-  // If any of them was heard later, the link still worked, and only that keeper had dropped out.
-  var anyone_heard = ours.entry
-  for stay in departure.stays {
-    heard = view.stays[stay].last_heard
-    if heard < departure.entry { anyone_heard = max(anyone_heard, heard) }
-  }
+  // Someone whom the log first meets as they depart was never heard.
+  heard = departure.stays.map(number => {
+    entry = view.stays[number].last_heard
+    if entry < departure.entry { max(entry, ours.entry) } else { ours.entry }
+  })
 
+  // If any of them was heard later, the link still worked, and only that keeper had dropped out.
+  anyone_heard = heard.max() else panic("a departure has a stay")
   heard_at = timeline.time(Place { log: ours.log, entry: anyone_heard })
   their_loss =
     counterpart(timeline, views, Place { log: ours.log, entry: departure.entry }, theirs, heard_at)
@@ -151,8 +152,7 @@ fn cutoffs(
   })
 
   // A log that merely ends says nothing about what its keeper saw afterward.
-  last_heard = view.stays[departure.stays[is_theirs.find(true) else return []]].last_heard
-  first_missed = Place { log: ours.log, entry: max(ours.entry, last_heard) + 1 }
+  first_missed = Place { log: ours.log, entry: heard[is_theirs.find(true) else return []] + 1 }
   if first_missed.entry >= departure.entry { return [] }
   their_end = timeline.time(timeline.last_of(theirs.log))
   was_listening = their_end > max(timeline.time(theirs), timeline.time(first_missed))
@@ -160,8 +160,7 @@ fn cutoffs(
 
   var found = List<(Size, Size)>()
   for at, stay in departure.stays {
-    last_seen =
-      max(view.stays[stay].last_heard, if is_theirs[at] { ours.entry } else { anyone_heard })
+    last_seen = if is_theirs[at] { heard[at] } else { anyone_heard }
     missed = after_heal(timeline.logs[ours.log], last_seen)
     if missed < departure.entry { found.push((stay, missed)) }
   }

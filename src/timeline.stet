@@ -17,6 +17,9 @@ pub data Timeline {
   fits: List<Fit>,
   lines: List<Line>,           // In the order in which they happened.
   positions: List<List<Int>>,  // For each entry of each log, its index in `lines`.
+  // For each log and each other log, the entries at which it parts from that one and rejoins it,
+  // alternately.
+  partings: List<List<List<Size>>>,
 }
 
 pub fn Timeline.position(self, place: Place) -> Int { @positions[place.log][place.entry] }
@@ -36,16 +39,10 @@ pub fn Timeline.shared_entries(self, log: Size) -> List<List<(Size, Size)>> {
   shared
 }
 
-// Whether, before this entry, its log has had a split since it last shared a sentence with `other`.
+// Whether, before this entry, its log has had a split that `other` didn't, and they haven't shared
+// a sentence since.
 pub fn Timeline.follows_split(self, place: Place, other: Size) -> Bool {
-  for at, entry in reverse @logs[place.log].entries[..place.entry] {
-    if entry.event.is_split() { return true }
-    if entry.event.is_sentence() and @entry_in(other, @positions[place.log][at]) is not none {
-      return false
-    }
-  }
-
-  false
+  @partings[place.log][other].partition_point(entry => entry < place.entry) % 2 == 1
 }
 
 pub fn Timeline.entry(self, place: Place) -> read chat_log.Entry {

@@ -93,36 +93,26 @@ fn link_by_shared_lines(edit links: Links, timeline: Timeline, views: [Presence]
   for other, shared in timeline.shared_entries(log) {
     if other == log { continue }
     other_view = views[other]
+    together = shared
+      .map(((ours, theirs)) => (Place { log, entry: ours }, Place { log: other, entry: theirs }))
+      .filter(((ours, theirs)) => not is_doubtful(timeline, ours, theirs))
     for number, stay in view.stays {
-      next = shared.partition_point(pair => pair.0 < stay.from)
-      if shared.get(next - 1) is some((ours, theirs))
-          and view.was_there_unnoticed(stay, ours)
-          and not are_apart(
-            timeline,
-            views,
-            Place { log, entry: ours },
-            Place { log: other, entry: theirs },
-          )
-          and other_view.holder(stay.nick, theirs) is some(twin) {
+      next = together.partition_point(pair => pair.0.entry < stay.from)
+      if together.get(next - 1) is some((ours, theirs))
+          and view.was_there_unnoticed(stay, ours.entry)
+          and not are_apart(views, ours, theirs)
+          and other_view.holder(stay.nick, theirs.entry) is some(twin) {
         links.link(log, stay, other, other_view.stays[twin])
       }
 
-      for (ours, theirs) in shared[next..] {
-        is_actor = view.actors[ours] == number
-        if ours >= stay.until and not is_actor { break }
-        if are_apart(
-          timeline,
-          views,
-          Place { log, entry: ours },
-          Place { log: other, entry: theirs },
-        ) {
-          continue
-        }
-
+      for (ours, theirs) in together[next..] {
+        is_actor = view.actors[ours.entry] == number
+        if ours.entry >= stay.until and not is_actor { break }
+        if are_apart(views, ours, theirs) { continue }
         twin = if is_actor {
-          other_view.actors[theirs]
+          other_view.actors[theirs.entry]
         } else {
-          other_view.holder(stay.nick, theirs)
+          other_view.holder(stay.nick, theirs.entry)
         }
 
         if twin is some(found) { links.link(log, stay, other, other_view.stays[found]) }
@@ -134,10 +124,14 @@ fn link_by_shared_lines(edit links: Links, timeline: Timeline, views: [Presence]
 
 // During a split, each side can have its own "bob", and both may say "+1". That line only looks
 // shared. So after a split, it takes a sentence to show that two logs are together again.
-fn are_apart(timeline: Timeline, views: [Presence], ours: Place, theirs: Place) -> Bool {
-  if has_lost_keeper(views, ours, theirs) or has_lost_keeper(views, theirs, ours) { return true }
-  not timeline.entry(ours).event.is_sentence()
-    and (timeline.follows_split(ours, theirs.log) or timeline.follows_split(theirs, ours.log))
+fn is_doubtful(timeline: Timeline, ours: Place, theirs: Place) -> Bool {
+  (timeline.follows_split(ours, theirs.log) or timeline.follows_split(theirs, ours.log))
+    and not timeline.entry(ours).event.is_sentence()
+}
+
+// Even a sentence won't do while either log has the other's keeper as split off.
+fn are_apart(views: [Presence], ours: Place, theirs: Place) -> Bool {
+  has_lost_keeper(views, ours, theirs) or has_lost_keeper(views, theirs, ours)
 }
 
 fn has_lost_keeper(views: [Presence], ours: Place, theirs: Place) -> Bool {
