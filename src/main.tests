@@ -76,6 +76,30 @@ test "the example's minutes" with scenarios {
   })
 }
 
+test "the order of the logs changes the clock, and no result" with scenarios {
+  logs = each("dmitri.log farah.log ada.log", "farah.log ada.log dmitri.log")
+  with_example(() => {
+    expected = read_file("minutes.txt") else panic("the example has its minutes")
+    expect findings(run_command("{minutes_command} {logs}").stdout) == findings(expected)
+  })
+}
+
+fn findings(minutes: Str) -> List<Text> {
+  labels = ["MOTION", "Result", "Could see", "Cut off", "Toward", "For", "Against", "Abstained"]
+  minutes.lines().filter_map(line => {
+    if labels.any(label => line.trim().starts_with(label)) { "{line}" } else { none }
+  })
+}
+
+test "the line that a warning suggests makes the stranger a member" with scenarios {
+  with_example(() => {
+    members = read_file("members.txt") else panic("the example has its members")
+    write_file("members.txt", members.replace(": bob", ": bob, ada.log:38"))
+    minutes = run_command("{minutes_command} ada.log dmitri.log farah.log").stdout
+    expect minutes.contains("Against (1): Bob Lindqvist") and not minutes.contains("OTHER WARNINGS")
+  })
+}
+
 test "a fault in the membership list or the rules is reported at its line" with scenarios {
   with_example(() => {
     write_file("rules.txt", "quorum: 3\nchair: Zed")

@@ -22,6 +22,12 @@ printf '19:00 <@ada> good evening\n' > ada.log
 expect_exit 0 "$PROGRAM" timeline ada.log
 expect_text out '19:00:00  1  <ada> good evening'
 
+printf '19:01 <@ada> #motion Adjourn\n19:01 <@ada> +1\n19:02 <@ada> #close\n' >> ada.log
+echo 'Ada: ada' > members.txt
+printf 'chair: Ada\nquorum: 1\n' > rules.txt
+expect_exit 0 "$PROGRAM" minutes --members members.txt --rules rules.txt ada.log
+expect_text out 'Result: CARRIED'
+
 expect_exit 2 "$PROGRAM" timeline missing.log
 expect_text err 'no such file or folder'
 
