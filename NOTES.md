@@ -16,3 +16,38 @@
 3. People on opposite sides of a split are never added together to make a quorum.
 4. A vote that the chair couldn't see is never in the tally, and the minutes always report it.
 5. No motion is minuted as carried without its quorum and its majority.
+
+## Other rules
+**Who is who**
+- A person is identified by how they arrive, and no rename changes that. In order, what counts is
+  the secretary's voucher, a listed address, an address that a member has already used, and last a
+  listed nickname.
+- A member with listed addresses isn't recognized by nickname at any other address.
+- One address is one member, unless it's listed for several. Then the nickname decides.
+- Someone who is found in the room after a gap in the logs is taken for the last holder of their
+  nickname, unless a log saw that person leave, or the address differs.
+- Nicknames are compared as IRC does, without regard to case.
+
+**Motions and votes**
+- Only the chair puts and closes motions. Anyone else's motion gets a warning and no result.
+- Each vote is followed in one log: the chair's own if it's unbroken, or else one that stayed with
+  the chair. If there's none, the chair's log is used despite its gap, with a warning. Failing that,
+  or if the vote is never closed, the result is unknown.
+- What the chair could see is what that one log saw, even if the chair had a second connection on
+  the other side.
+- A member's last vote before the close stands. A late arrival may vote.
+- A voting word that begins with +, -, # or ! may have a comment after it. Any other must stand
+  alone, and gets a warning if it doesn't.
+- Abstainers count toward the quorum, and not toward the majority. A motion with no votes for it is
+  defeated. The chair votes like any member, and has no casting vote.
+- A vote on the far side belongs to the motion that its side last saw open, or else to the one that
+  was open at the time.
+
+**Logs**
+- Two logs' lines are the same line if they have the same nickname and words, within two minutes
+  once the clocks are corrected. Clocks are corrected by messages of two words or more.
+- If the other side's log lacks lines from before a split was noticed, the split began at the first
+  of them.
+- If irssi doesn't name everyone whom a split took, only those who are seen again count as present.
+- A log whose time goes back by more than two minutes is refused. Lines in no known format are
+  skipped, with a warning.
