@@ -24,6 +24,9 @@
   listed nickname.
 - A member with listed addresses isn't recognized by nickname at any other address.
 - One address is one member, unless it's listed for several. Then the nickname decides.
+- Coming back can't do what a rename can't. An address that a stranger has used stays a stranger's,
+  unless it's listed or the secretary vouches for someone there. Once a nickname has been borrowed,
+  whoever next arrives under it is only believed if their address differs from the borrower's.
 - Someone who is found in the room after a gap in the logs is taken for the last holder of their
   nickname, unless a log saw that person leave, or the address differs.
 - Nicknames are compared as IRC does, without regard to case.

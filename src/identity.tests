@@ -67,6 +67,40 @@ test "one address is one member, unless it's listed for several" {
   expect identities("Bob: bob, *@gate\nCy: cy, *@gate", rows) == ["bob=Bob", "cy=Cy", "x=nobody"]
 }
 
+test "a stranger's address stays a stranger's, until the secretary vouches for someone there" {
+  rows = """
+    00 *** Joins: troll (t@t.org)
+    01 *** Quits: troll (t@t.org) (a.net b.net)
+    02 *** Joins: eve (t@t.org)
+    03 *** Joins: eve_phone (t@t.org)
+    """
+  members = "Eve: eve, eve_phone"
+  expect identities(members, rows) == ["troll=nobody", "eve=nobody", "eve_phone=nobody"]
+  expect identities("{members}, ada.log:3", rows) == ["troll=nobody", "eve=Eve", "eve_phone=Eve"]
+}
+
+test "a borrowed nickname isn't believed if no address tells its next holder from the borrower" {
+  rows = """
+    00 [ ada] [ bob]
+    01 -!- bob is now known as eve
+    02 -!- Netsplit a.net <-> b.net quits: eve
+    03 -!- eve [b@h] has joined #fork
+    """
+  expect identities("Bob: bob\nEve: eve", rows) == ["bob=Bob", "eve=nobody"]
+}
+
+test "at a shared address, nobody becomes a member by a rename and a split" {
+  rows = """
+    00 *** Joins: x (web@gate)
+    01 *** x is now known as cy
+    02 *** Quits: cy (web@gate) (a.net b.net)
+    03 *** Joins: cy (web@gate)
+    04 *** Joins: bob (web@gate)
+    """
+  expect identities("Bob: bob, *@gate\nCy: cy, *@gate", rows)
+    == ["x=nobody", "cy=nobody", "bob=Bob"]
+}
+
 test "in a list of names, the secretary vouches for the one with the member's nickname" {
   rows = "00 *** Quits: bob (b@h) (bye)\n05 *** Joins: ada (a@h)\n05 [ ada] [ x] [ bob]"
   expect identities("Bob: bob", rows) == ["bob=Bob", "x=nobody", "bob=nobody"]

@@ -111,3 +111,18 @@ test "a member who first speaks after a split that both logs saw is the one whom
   expect result_in([("ada", rows), ("bob", "00 [ ada] [ bob] [ cy] [ eve]\n" + rows)])
     == "decided(carried) with Ada Bob Cy: - - yes - -"
 }
+
+test "a stranger who takes an absent member's nickname gets no vote by coming back under it" {
+  reason = each("*.net *.split", "bye")
+  rows = """
+    00 [ ada] [ bob]
+    00 *** Joins: troll (t@t.org)
+    01 *** troll is now known as eve
+    02 *** Quits: eve (t@t.org) ({reason})
+    03 *** Joins: eve (t@t.org)
+    04 <ada> #motion A
+    05 <eve> +1
+    06 <ada> #close
+    """
+  expect result_in([("ada", rows)]) == "decided(no_quorum) with Ada Bob: - - - - -"
+}
