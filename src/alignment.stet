@@ -60,6 +60,7 @@ fn entries_by_key(log: ChatLog) -> ByKey {
 type Draft {
   lines: List<Line> = [],
   times: List<List<Int>> = [],          // For each line, when each log recorded it.
+  keys: List<Text?> = [],               // For each line.
   contexts: List<Context> = [],         // For each line, in the first log that has it.
   joined_from: Map<Int, Text> = Map(),  // The address, for each line that's a join.
   by_key: ByKey = Map(),
@@ -148,6 +149,7 @@ fn Draft.add(edit self, number: Size, log: ChatLog, index: ByKey, offset: Int) {
     if shared[at] is none {
       @lines.push(Line { time: entry.time + offset, places: [] })
       @times.push([])
+      @keys.push(entry.event.key())
       @contexts.push(context)
       if entry.event.key() is some(key) { @by_key.get_or_insert(key, []).push(line) }
     }
@@ -162,13 +164,16 @@ fn Draft.add(edit self, number: Size, log: ChatLog, index: ByKey, offset: Int) {
 
 // Returns the line that each entry is a record of, if it's in the draft. Times alone can't tell one
 // motion's "+1" from the next one's in a log that only shows minutes. So the sentences are paired
-// first, then the words that have the same context, and last those that lag or a split has moved.
+// first, then the runs of entries that lead on from them, then the words that have the same
+// context, and last those that lag or a split has moved.
 fn Draft.find_shared(self, log: ChatLog, index: ByKey, offset: Int) -> List<Int?> {
   var shared = List<Int?>.filled(log.entries.size, none)
   for key, entries in index {
     if not log.entries[entries[0]].event.is_sentence() { continue }
     @pair(edit shared, log, offset, entries, @by_key.get(key) else continue)
   }
+
+  @extend_runs(edit shared, log, offset)
 
   var contexts = List<Context>(), context = Context {}
   for at, entry in log.entries {
@@ -194,6 +199,40 @@ fn Draft.find_shared(self, log: ChatLog, index: ByKey, offset: Int) -> List<Int?
   }
 
   shared
+}
+
+// The lag, in seconds, that's too common to count against two records being one event.
+const ordinary_lag = 30
+
+// Two logs that share a line are on one side until either shows a split, and have been since either
+// showed a join. So if the entries next to that line are alike, they're one event too.
+fn Draft.extend_runs(self, edit shared: List<Int?>, log: ChatLog, offset: Int) {
+  var taken = Set.of(shared.filter_map(line => line))
+  for step in [1, -1] {
+    for count in 1..shared.size {
+      at = if step == 1 { count } else { shared.size - 1 - count }
+      if shared[at] is not none { continue }
+      neighbor = shared[at - step] else continue
+      if step == -1 and log.entries[at + 1].event.is_join() { continue }
+      entry = log.entries[at]
+      key = entry.event.key() else continue
+      for place in @lines[neighbor].places {
+        line = @line_of[place.log].get(place.entry + step) else continue
+        lag = (closest(@times[line], [entry.time + offset]) - entry.time - offset).abs()
+        if @keys[line] == key
+            and lag <= min(2 * @vagueness + ordinary_lag, max_lag)
+            and not @is_someone_else(entry.event, line)
+            and taken.add(line) {
+          shared[at] = line
+          break
+        }
+      }
+    }
+  }
+}
+
+fn Draft.is_someone_else(self, event: Event, line: Int) -> Bool {
+  event is :joined(_, address) and @joined_from.get(line) is some(other) and other != address
 }
 
 // What came before an entry in its log.
@@ -237,10 +276,7 @@ fn Draft.pair(
 
   for (ours, theirs) in pairs {
     line = known[theirs].1
-    is_someone_else = log.entries[entries[ours]].event is :joined(_, address)
-      and @joined_from.get(line) is some(other)
-      and other != address
-    if not is_someone_else { shared[entries[ours]] = line }
+    if not @is_someone_else(log.entries[entries[ours]].event, line) { shared[entries[ours]] = line }
   }
 }
 

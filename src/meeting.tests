@@ -1,9 +1,9 @@
 // Rebuilds simulated meetings from their logs, and compares them with what really happened.
 import ./chat_log
+import ./minutes
 import ./network { Network, Setup, TrueMotion }
 import ./polls { Poll }
 import ./tally { Choice }
-import ./uncounted
 
 fn rebuilt(truth: Network, lists_addresses: Bool = true) -> Meeting {
   lines = network.member_nicks.map(nick => if lists_addresses {
@@ -53,6 +53,54 @@ fn expect_true_account(poll: Poll, motion: TrueMotion) {
     == :decided(if not is_quorate { :no_quorum } else if is_won { :carried } else { :defeated })
 }
 
+// The printed warnings of votes that weren't counted, each under the line that it cites.
+fn reports_in(found: Meeting) -> Map<Text, Text> {
+  var reports = Map<Text, Text>()
+  for item in minutes.write(found).replace("\n      ", " ").lines() {
+    report = item.strip_prefix("  ! Not counted: ") else continue
+    line = (report.cut_last(' ').1 else panic("a report cites a line")).trim_suffix(").")
+    expect not reports.has(line)
+    reports[line] = report
+  }
+
+  reports
+}
+
+table stance(word: Str) -> Str {
+  "+1" => "voted for"
+  "-1" => "voted against"
+  else => "abstained"
+}
+
+type Misreport = missing | repeated | needless | misworded
+
+// The minutes should report each logged vote that the chair didn't count, once. They should report
+// no other, unless no log followed its motion.
+fn misreports(found: Meeting, truth: Network) -> List<(Misreport, Text)> {
+  var reports = reports_in(found), faults = List<(Misreport, Text)>()
+  for vote in truth.votes {
+    line = vote.records.first() else continue
+    var own = List<Text>()
+    for record in vote.records {
+      if reports.swap_remove(record) is some(report) { own.push(report) }
+    }
+
+    speaker = if vote.member is some(member) { network.member_nicks[member] } else { "someone" }
+    if not own.all(text => text.starts_with("{speaker} ") and text.contains(stance(vote.word))) {
+      faults.push((:misworded, line))
+    }
+
+    if own.size > 1 { faults.push((:repeated, line)) }
+    if vote.member is none or vote.motion is none {
+      if own.is_empty() { faults.push((:missing, line)) }
+    } else if vote.motion is some(open) and not truth.motions[open].saw_it_all.is_empty() {
+      if not own.is_empty() { faults.push((:needless, line)) }
+    }
+  }
+
+  faults + reports.keys().map(line => (Misreport.needless, line))
+}
+
 fn expect_true_meeting(seed: u64, has_chairs_log: Bool) {
   truth = Network.run(seed, 120, Setup { has_chairs_log })
   found = rebuilt(truth)
@@ -60,13 +108,7 @@ fn expect_true_meeting(seed: u64, has_chairs_log: Bool) {
   logged = truth.motions.filter(motion => not motion.saw_it_put.is_empty())
   expect all.size == logged.size
   for at, poll in all { expect_true_account(poll, logged[at]) }
-
-  if has_chairs_log {
-    reported = uncounted.find(found, all.map(poll => poll.motion))
-      .map(vote => "{vote.remark.member else -1} {word_for(vote.choice)}")
-    expect reported.sorted()
-      == truth.unseen_votes.map(((member, word)) => "{member else -1} {word}").sorted()
-  }
+  expect misreports(found, truth) == []
 }
 
 test "the minutes tell what happened, through splits, renames and takeovers" (
@@ -86,30 +128,35 @@ test "meetings that were once told wrongly" {
 // The harder case: irssi shows only minutes, and the membership list has only nicknames.
 fn expect_true_motions(seed: u64) {
   truth = Network.run(seed, 120, Setup { has_chairs_log: true, irssi_shows_seconds: false })
-  all = polls.take_all(rebuilt(truth, lists_addresses: false))
+  found = rebuilt(truth, lists_addresses: false)
+  all = polls.take_all(found)
   expect all.size == truth.motions.size
   for at, poll in all { expect_true_account(poll, truth.motions[at]) }
+  expect misreports(found, truth) == []
 }
 
-// The seeds are fixed, since without seconds about one meeting in 5,000 can't be aligned exactly.
-test "the motions are right from logs that only show minutes" {
+// The seeds are fixed, since without seconds some meetings can't be aligned exactly.
+test "the motions and the warnings are right from logs that only show minutes" {
   expect_true_motions(u64(each(0..100)))
 }
 
 test "meetings without seconds that were once told wrongly" {
-  expect_true_motions(each(118, 1741, 2024, 2492, 3105, 4632, 7540, 9394, 12_613, 19_238))
+  expect_true_motions(each(118, 648, 1741, 2024, 2492, 3105, 4632, 7540, 9394, 12_613, 19_238))
 }
 
 // Without its joins and its list of names, the chair's log may miss silent members, but no more.
 fn expect_true_votes(seed: u64) {
   truth = Network.run(seed, 120, Setup { has_chairs_log: true, chairs_log_is_an_excerpt: true })
-  all = polls.take_all(rebuilt(truth))
+  found = rebuilt(truth)
+  all = polls.take_all(found)
   expect all.size == truth.motions.size
   for at, poll in all {
     motion = truth.motions[at]
     expect_true_tally(poll, motion)
     expect motion.rooms[0].has_all(poll.saw_it_put)
   }
+
+  expect misreports(found, truth) == []
 }
 
 test "the votes are right if the chair's log begins after everyone has arrived" (seed: u64) {

@@ -18,7 +18,7 @@ data Connection { id: Int, member: Int?, nick: Text, address: Text, side: Int = 
 data Logger {
   client: Client,
   clock_error: Int,
-  text: Text = "",
+  rows: List<Text> = [],
   split_nicks: Set<(Int, Text)> = Set(),  // Whom irssi remembers losing.
 }
 
@@ -28,6 +28,13 @@ pub data TrueMotion {
   votes: Map<Int, Text> = Map(),
   saw_it_put: Set<Int>,  // The keepers who did.
   saw_it_all: Set<Int>,
+}
+
+pub data TrueVote {
+  member: Int?,
+  word: Text,
+  motion: Int?,         // The motion that was open, if the chair saw the vote.
+  records: List<Text>,  // Where the logs have it, as in "ada.log:57".
 }
 
 pub data Setup {
@@ -47,7 +54,7 @@ pub type Network {
   is_noticed: Bool = false,
   is_voting: Bool = false,
   pub motions: List<TrueMotion> = [],
-  pub unseen_votes: List<(Int?, Text)> = [],  // Those in some log, which the chair didn't count.
+  pub votes: List<TrueVote> = [],
 }
 
 pub fn Network.run(seed: u64, step_count: Int, setup: Setup) -> Network {
@@ -58,7 +65,7 @@ pub fn Network.run(seed: u64, step_count: Int, setup: Setup) -> Network {
   }
 
   for member, nick in member_nicks { network.join(member, nick, 0) }
-  if setup.chairs_log_is_an_excerpt { network.loggers[0].text = "" }
+  if setup.chairs_log_is_an_excerpt { network.loggers[0].rows = [] }
   network.say(0, "good evening")
   for _ in 0..step_count { network.step() }
   if network.is_voting { network.close() }
@@ -67,7 +74,7 @@ pub fn Network.run(seed: u64, step_count: Int, setup: Setup) -> Network {
 }
 
 pub fn Network.logs(self) -> List<(Text, Text)> {
-  @given_keepers().map(keeper => ("{member_nicks[keeper]}.log", @loggers[keeper].text))
+  @given_keepers().map(keeper => ("{member_nicks[keeper]}.log", @loggers[keeper].rows.join("")))
 }
 
 fn Network.given_keepers(self) -> List<Int> {
@@ -135,11 +142,15 @@ fn Network.vote(edit self, at: Int) {
   word = vote_words[@rng.below(3)]
   voter = @connections[at]
   @say(at, word)
-  if @is_voting and voter.side == @connections[0].side and voter.member is some(member) {
-    @motions[@motions.size - 1].votes[member] = word
-  } else if not @keepers_on(voter.side).is_empty() {
-    @unseen_votes.push((voter.member, word))
-  }
+  is_seen = @is_voting and voter.side == @connections[0].side
+  motion: Int? = if is_seen { @motions.size - 1 } else { none }
+  if motion is some(open) and voter.member is some(member) { @motions[open].votes[member] = word }
+  records = @keepers_on(voter.side).map(keeper => @last_line(keeper))
+  @votes.push(TrueVote { member: voter.member, word, motion, records })
+}
+
+fn Network.last_line(self, keeper: Int) -> Text {
+  "{member_nicks[keeper]}.log:{@loggers[keeper].rows.size}"
 }
 
 // A split can only go unnoticed if each side has a log to show when it began.
@@ -260,7 +271,7 @@ fn Network.write(edit self, keeper: Int, irssi: Str, weechat: Str, znc: Str) {
   time = @now + logger.clock_error
   clock =
     "{(time / 3600 % 24).zero_pad(2)}:{(time / 60 % 60).zero_pad(2)}:{(time % 60).zero_pad(2)}"
-  logger.text.add(match logger.client {
+  logger.rows.push(match logger.client {
     :irssi => "{if @setup.irssi_shows_seconds { clock[..] } else { clock[..5] }} {irssi}\n"
     :weechat => "2027-01-0{1 + time / 86_400} {clock}\t{weechat}\n"
     :znc => "[{clock}] {znc}\n"
