@@ -48,7 +48,8 @@
 
 **Logs**
 - Two logs' lines are the same line if they have the same nickname and words, within two minutes
-  once the clocks are corrected. Clocks are corrected by messages of two words or more.
+  once the clocks are corrected. Clocks are corrected by messages of two words or more. A single word
+  is two lines if a heal comes between its records, unless up to 30 seconds of lag explains that.
 - If the other side's log lacks lines from before a split was noticed, the split began at the first
   of them.
 - If irssi doesn't name everyone whom a split took, only those who are seen again count as present.

@@ -1,14 +1,18 @@
 // Aligns the logs: corrects their clocks, and finds the lines that they share.
-import ./chat_log { ChatLog, Place, max_lag }
+import ./chat_log { ChatLog, Place, max_lag, ordinary_lag }
 import ./events { Event }
 import ./nicks
-import ./timeline { Fit, Line, Timeline }
+import ./timeline { Fit, Line, Timeline, Upheaval }
 
 pub fn align(take logs: List<ChatLog>) -> Timeline {
   require logs.size > 0
 
   indexes = logs.map(log => entries_by_key(log))
-  var draft = Draft { line_of: logs.map(log => List.filled(log.entries.size, 0)) }
+  var draft = Draft {
+    line_of: logs.map(log => List.filled(log.entries.size, 0)),
+    upheavals: List.filled(logs.size, []),
+  }
+
   var fits = List.filled(logs.size, Fit {}), waiting = List.filled_by(logs.size - 1, at => at + 1)
   draft.add(0, logs[0], indexes[0], 0)
 
@@ -29,7 +33,7 @@ pub fn align(take logs: List<ChatLog>) -> Timeline {
     List.filled_by(logs.size, other => find_partings(logs[log], lines, positions[log], other))
   })
 
-  Timeline { logs, fits, lines, positions, partings }
+  Timeline { logs, fits, lines, positions, partings, upheavals: draft.upheavals }
 }
 
 // A log parts from another at a split that the other lacks, and rejoins it at a shared sentence.
@@ -65,8 +69,8 @@ type Draft {
   joined_from: Map<Int, Text> = Map(),  // The address, for each line that's a join.
   by_key: ByKey = Map(),
   line_of: List<List<Int>>,
-  upheavals: List<Int> = [],  // The times of their splits and heals, in order.
-  vagueness: Int = 0,         // A minute, if any of them doesn't show seconds.
+  upheavals: List<List<Upheaval>>,  // For each log, in order.
+  vagueness: Int = 0,               // A minute, if any of them doesn't show seconds.
 }
 
 // How far apart, in seconds, two aligned clocks can put one instant.
@@ -105,20 +109,49 @@ fn fit(anchors: [Anchor], log: ChatLog, first_log: ChatLog) -> Fit {
   Fit { offset }
 }
 
-// Whether a split or a heal clearly comes between two times. Then a "+1" at each is two votes, and
-// not one that lagged.
-fn Draft.has_upheaval_between(self, one: Int, other: Int) -> Bool {
-  next = @upheavals.get(@upheavals.partition_point(time => time <= min(one, other)))
-  (one - other).abs() > @vagueness + rounding_slack
-    and next is some(time)
-    and time < max(one, other)
+// One log's record of an event, and the upheavals on either side of it in that log.
+data Record { time: Int, before: Upheaval?, after: Upheaval? }
+
+fn Draft.record(self, place: Place, time: Int) -> Record {
+  own = @upheavals[place.log]
+  next = own.partition_point(upheaval => upheaval.entry <= place.entry)
+  Record {
+    time,
+    before: own[..next].last_where(it => it.entry < place.entry),
+    after: own.get(next),
+  }
 }
 
-fn upheavals_in(log: ChatLog) -> List<Int> {
+// Whether a split or a heal clearly comes between two records. Then a "+1" in each is two votes.
+// Times alone can't show that, since a log that lags has the upheaval late as well.
+fn Draft.has_upheaval_between(self, early: Record, late: Record) -> Bool {
+  if late.time < early.time { return @has_upheaval_between(late, early) }
+  gap = late.time - early.time
+  if gap <= @vagueness + rounding_slack { return false }
+
+  slack = @vagueness + ordinary_lag
+  late_has_one = late.before is some(last) and last.time > early.time
+  if late_has_one and (gap > slack or not are_alike(early.before, late.before, slack)) {
+    return true
+  }
+
+  // Whatever was sent before a split may still arrive, and each side notices in its own time.
+  early.after is some(next)
+    and next.time < late.time
+    and (next.is_heal or late_has_one)
+    and not are_alike(early.after, late.after, slack)
+}
+
+fn are_alike(one: Upheaval?, other: Upheaval?, slack: Int) -> Bool {
+  (some(ours), some(theirs)) = (one, other) else return false
+  ours.is_heal == theirs.is_heal and (ours.time - theirs.time).abs() <= slack
+}
+
+fn upheavals_in(log: ChatLog, offset: Int) -> List<Upheaval> {
   // People may be renamed while they're away, so this has their addresses as well as their
   // nicknames.
-  var times = List<Int>(), away = Set<Text>()
-  for entry in log.entries {
+  var found = List<Upheaval>(), away = Set<Text>()
+  for at, entry in log.entries {
     match entry.event {
       :split_off(nick, address) => {
         _ = away.add(nicks.key(nick))
@@ -128,21 +161,22 @@ fn upheavals_in(log: ChatLog) -> List<Int> {
         is_known = [away.swap_remove(nicks.key(nick)), away.swap_remove(address)]
         if not is_known.has(true) { continue }
       }
-      :rejoined(_) | :unnamed_split => {}
+      :rejoined(nick) => _ = away.swap_remove(nicks.key(nick))
+      :unnamed_split => {}
       else => continue
     }
 
-    times.push(entry.time)
+    found.push(Upheaval { entry: at, time: entry.time + offset, is_heal: entry.event.is_join() })
   }
 
-  times
+  found
 }
 
 fn Draft.add(edit self, number: Size, log: ChatLog, index: ByKey, offset: Int) {
-  @upheavals = (@upheavals + upheavals_in(log).map(time => time + offset)).sorted()
+  @upheavals[number] = upheavals_in(log, offset)
   if log.entries.all(entry => entry.time % 60 == 0) { @vagueness = 60 }
 
-  shared = @find_shared(log, index, offset)
+  shared = @find_shared(number, log, index, offset)
   var context = Context {}
   for at, entry in log.entries {
     line = shared[at] else @lines.size
@@ -163,49 +197,49 @@ fn Draft.add(edit self, number: Size, log: ChatLog, index: ByKey, offset: Int) {
 }
 
 // Returns the line that each entry is a record of, if it's in the draft. Times alone can't tell one
-// motion's "+1" from the next one's in a log that only shows minutes. So the sentences are paired
-// first, then the runs of entries that lead on from them, then the words that have the same
-// context, and last those that lag or a split has moved.
-fn Draft.find_shared(self, log: ChatLog, index: ByKey, offset: Int) -> List<Int?> {
+// motion's "+1" from the next one's, given lag or a log that only shows minutes. So the sentences
+// are paired first, then the comings and goings, and last the words. After each round, the runs of
+// entries that lead on from those pairs are paired by their order.
+fn Draft.find_shared(self, number: Size, log: ChatLog, index: ByKey, offset: Int) -> List<Int?> {
   var shared = List<Int?>.filled(log.entries.size, none)
-  for key, entries in index {
-    if not log.entries[entries[0]].event.is_sentence() { continue }
-    @pair(edit shared, log, offset, entries, @by_key.get(key) else continue)
-  }
+  for round in Round.all {
+    var contexts = List<Context>(), context = Context {}
+    for at, entry in log.entries {
+      contexts.push(context)
+      context = context.after(entry.event, shared[at])
+    }
 
-  @extend_runs(edit shared, log, offset)
-
-  var contexts = List<Context>(), context = Context {}
-  for at, entry in log.entries {
-    contexts.push(context)
-    context = context.after(entry.event, shared[at])
-  }
-
-  for key, entries in index {
-    if log.entries[entries[0]].event.is_sentence() { continue }
-    lines = @by_key.get(key) else continue
-    for likeness in Likeness.all {
-      // With seconds to go by, the times are better evidence than the context.
-      if @vagueness == 0 and likeness is not :anything { continue }
-      taken = Set.of(entries.filter_map(at => shared[at]))
-      free = lines
-        .filter(line => not taken.has(line))
-        .group_by(line => @contexts[line].blurred(likeness))
-      unpaired = entries.filter(at => shared[at] is none)
-      for kind, group in unpaired.group_by(at => contexts[at].blurred(likeness)) {
-        @pair(edit shared, log, offset, group, free.get(kind) else continue)
+    for key, entries in index {
+      if round_of(log.entries[entries[0]].event) != round { continue }
+      lines = @by_key.get(key) else continue
+      for likeness in Likeness.all {
+        // A sentence needs no context, and with seconds to go by, the times are better evidence.
+        if (round is :sentences or @vagueness == 0) and likeness is not :anything { continue }
+        taken = Set.of(entries.filter_map(at => shared[at]))
+        free = lines
+          .filter(line => not taken.has(line))
+          .group_by(line => @contexts[line].blurred(likeness))
+        unpaired = entries.filter(at => shared[at] is none)
+        for kind, group in unpaired.group_by(at => contexts[at].blurred(likeness)) {
+          @pair(edit shared, number, log, offset, group, free.get(kind) else continue)
+        }
       }
     }
+
+    @extend_runs(edit shared, log, offset)
   }
 
   shared
 }
 
-// The lag, in seconds, that's too common to count against two records being one event.
-const ordinary_lag = 30
+type Round = sentences | notices | words
 
-// Two logs that share a line are on one side until either shows a split, and have been since either
-// showed a join. So if the entries next to that line are alike, they're one event too.
+fn round_of(event: Event) -> Round {
+  if event.is_sentence() { :sentences } else if event is :said(_, _) { :words } else { :notices }
+}
+
+// Two logs that share a line can't have met or parted without an entry that differs. So if the
+// entries next to that line are alike, they're one event too.
 fn Draft.extend_runs(self, edit shared: List<Int?>, log: ChatLog, offset: Int) {
   var taken = Set.of(shared.filter_map(line => line))
   for step in [1, -1] {
@@ -213,7 +247,6 @@ fn Draft.extend_runs(self, edit shared: List<Int?>, log: ChatLog, offset: Int) {
       at = if step == 1 { count } else { shared.size - 1 - count }
       if shared[at] is not none { continue }
       neighbor = shared[at - step] else continue
-      if step == -1 and log.entries[at + 1].event.is_join() { continue }
       entry = log.entries[at]
       key = entry.event.key() else continue
       for place in @lines[neighbor].places {
@@ -261,6 +294,7 @@ fn Context.blurred(self, likeness: Likeness) -> Context {
 fn Draft.pair(
   self,
   edit shared: List<Int?>,
+  number: Size,
   log: ChatLog,
   offset: Int,
   entries: [Int],
@@ -271,7 +305,14 @@ fn Draft.pair(
   times = entries.map(at => log.entries[at].time + offset)
   known = lines.map(line => (closest(@times[line], times), line)).sorted()
   pairs = pair_up(times, known.map(pair => pair.0), @vagueness, (ours, theirs) => {
-    (ours - theirs).abs() <= max_lag and (is_sentence or not @has_upheaval_between(ours, theirs))
+    (time, line) = known[theirs]
+    if (times[ours] - time).abs() > max_lag { return false }
+    place = @lines[line].places[@times[line].find(time) else panic("it's one of the line's times")]
+    is_sentence
+      or not @has_upheaval_between(
+        @record(Place { log: number, entry: entries[ours] }, times[ours]),
+        @record(place, time),
+      )
   })
 
   for (ours, theirs) in pairs {
@@ -293,7 +334,7 @@ fn closest(times: [Int], ours: [Int]) -> Int {
 }
 
 // Given the times at which two records show the same words, in order, pairs the indexes of those
-// that are one event.
+// that are one event. `may_pair` is given two such indexes.
 fn pair_up(
   ours: [Int],
   theirs: [Int],
@@ -302,7 +343,7 @@ fn pair_up(
 ) -> List<(Int, Int)> {
   var pairs = List<(Int, Int)>(), our = 0, their = 0
   while our < ours.size and their < theirs.size {
-    if not may_pair(ours[our], theirs[their]) {
+    if not may_pair(our, their) {
       if ours[our] < theirs[their] { our += 1 } else { their += 1 }
     } else if next_fits_better(ours[our..], theirs[their..], vagueness) {
       our += 1
@@ -323,9 +364,20 @@ fn pair_up(
 fn next_fits_better(times: [Int], others: [Int], vagueness: Int) -> Bool {
   if (times[0] - others[0]).abs() <= vagueness { return false }
   next = times.get(1) else return false
+
+  // Lag can shift a run of repeats by one, which the order shows if it leaves neither over.
+  if are_near(times[0], others[0])
+      and others.get(1) is some(second)
+      and are_near(next, second)
+      and not (times.get(2) is some(third) and are_near(third, second)) {
+    return false
+  }
+
   gap = (next - others[0]).abs()
   gap < (times[0] - others[0]).abs() and (others.size < 2 or gap < (next - others[1]).abs())
 }
+
+fn are_near(time: Int, other: Int) -> Bool { (time - other).abs() <= ordinary_lag }
 
 // Lists the lines by time, except that none comes before a line that precedes it in some log.
 fn Draft.order(self) -> List<Int> {

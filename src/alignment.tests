@@ -37,6 +37,14 @@ test "the same word on either side of a heal is two lines, but lag alone doesn't
   expect aligned([split + "[19:00:20] <b> +1\n[19:01:00] *** Joins: d (d@h)", late]).lines.size == 4
 }
 
+test "a word beside a heal is one line, if a log that lags has both of them late" {
+  split = "[19:00:00] <a> good evening\n[19:00:10] *** Quits: c (c@h) (a.net b.net)\n"
+  (first, second) = each(("<b> +1", "*** Joins: c (c@h)"), ("*** Joins: c (c@h)", "<b> +1"))
+  prompt = "{split}[19:01:00] {first}\n[19:01:01] {second}"
+  late = "{split}[19:01:20] {first}\n[19:01:21] {second}"
+  expect aligned([prompt, late]).lines.size == 4 and aligned([late, prompt]).lines.size == 4
+}
+
 test "lines that lag has swapped are still shared" {
   timeline = aligned([
     "19:00 <a> good evening\n19:01 <a> #close\n19:01 <b> +1",

@@ -11,6 +11,9 @@ pub const seconds_per_day = 86_400
 // that only show minutes.
 pub const max_lag = 120
 
+// The lag, in seconds, that's too common to count against two records being one event.
+pub const ordinary_lag = 30
+
 pub data Entry {
   line_number: Int,
   time: Int,  // Seconds since the start of the log's first day, by the log's own clock.

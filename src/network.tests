@@ -19,6 +19,7 @@ data Logger {
   client: Client,
   clock_error: Int,
   rows: List<Text> = [],
+  written_at: Int = 0,
   split_nicks: Set<(Int, Text)> = Set(),  // Whom irssi remembers losing.
 }
 
@@ -41,6 +42,7 @@ pub data Setup {
   has_chairs_log: Bool,
   irssi_shows_seconds: Bool = true,
   chairs_log_is_an_excerpt: Bool = false,
+  max_lag: Int = 0,  // How many seconds a line may take to reach a log. None overtakes another.
 }
 
 pub type Network {
@@ -267,8 +269,10 @@ fn Network.say(edit self, at: Int, message: Str) {
 }
 
 fn Network.write(edit self, keeper: Int, irssi: Str, weechat: Str, znc: Str) {
+  lag = if @setup.max_lag == 0 { 0 } else { @rng.below(@setup.max_lag + 1) }
   edit logger = @loggers[keeper]
-  time = @now + logger.clock_error
+  logger.written_at = max(logger.written_at, @now + lag)
+  time = logger.written_at + logger.clock_error
   clock =
     "{(time / 3600 % 24).zero_pad(2)}:{(time / 60 % 60).zero_pad(2)}:{(time % 60).zero_pad(2)}"
   logger.rows.push(match logger.client {

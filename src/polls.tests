@@ -126,3 +126,12 @@ test "a stranger who takes an absent member's nickname gets no vote by coming ba
     """
   expect result_in([("ada", rows)]) == "decided(no_quorum) with Ada Bob: - - - - -"
 }
+
+test "a member whose own log shows the close, a little late, wasn't cut off before it" {
+  start = "00:00 [ ada] [ bob] [ cy]\n01:00 <ada> #motion A\n01:10 <cy> +1\n"
+  (close, split) = each(("03:01", "03:02"), ("03:01", "06:00"), ("04:00", "04:01"))
+  ada = start + "02:58 <ada> #close\n02:59 *** Quits: bob (b@h) (a.net b.net)"
+  bob = start + "{close} <ada> #close\n{split} *** Quits: ada (a@h) (b.net a.net)"
+  logs = each([("ada", ada[..]), ("bob", bob[..])], [("bob", bob[..]), ("ada", ada[..])])
+  expect result_in(logs) == "decided(carried) with Ada Bob Cy: - - yes - -"
+}

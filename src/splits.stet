@@ -2,7 +2,7 @@
 //
 // Servers take minutes to notice a dead link, and until they do, each side's log still shows the
 // other side in the room. Only a log from the other side can show that it had stopped listening.
-import ./chat_log { ChatLog, Place, max_lag }
+import ./chat_log { ChatLog, Place, max_lag, ordinary_lag }
 import ./nicks
 import ./presence { Presence }
 import ./timeline { Timeline }
@@ -161,19 +161,25 @@ fn cutoffs(
   var found = List<(Size, Size)>()
   for at, stay in departure.stays {
     last_seen = if is_theirs[at] { heard[at] } else { anyone_heard }
-    missed = after_heal(timeline.logs[ours.log], last_seen)
+    missed = after_heal(timeline, Place { log: ours.log, entry: last_seen })
     if missed < departure.entry { found.push((stay, missed)) }
   }
 
   found
 }
 
-// The entry after this one, or after all the joins of a heal, since they're one event.
-fn after_heal(log: ChatLog, entry: Size) -> Size {
-  first = log.entries[entry]
-  rest =
-    log.entries[entry..].find_where(other => not other.event.is_join() or other.time != first.time)
-  max(entry + (rest else log.entries.size - entry), entry + 1)
+// The entry after this one, or after all the joins of a heal, since they're one event, even if lag
+// has spread them out.
+fn after_heal(timeline: Timeline, place: Place) -> Size {
+  entries = timeline.logs[place.log].entries
+  for at in place.entry..entries.size {
+    delay = entries[at].time - entries[place.entry].time
+    is_part = entries[at].event.is_join()
+      and (delay == 0 or (delay <= ordinary_lag and timeline.is_heal(Place { ..place, entry: at })))
+    if not is_part { return max(at, place.entry + 1) }
+  }
+
+  entries.size
 }
 
 // The entry, after the last contact, at which the other log loses our keeper in the same split.

@@ -12,6 +12,9 @@ pub data Fit {
   disagrees_from: Size? = none,  // An entry from which several sentences don't fit the offset.
 }
 
+// An entry that's part of a split or a heal. Its time is by the first log's clock.
+pub data Upheaval { entry: Size, time: Int, is_heal: Bool }
+
 pub data Timeline {
   logs: List<ChatLog>,
   fits: List<Fit>,
@@ -20,6 +23,7 @@ pub data Timeline {
   // For each log and each other log, the entries at which it parts from that one and rejoins it,
   // alternately.
   partings: List<List<List<Size>>>,
+  upheavals: List<List<Upheaval>>,  // For each log, in order.
 }
 
 pub fn Timeline.position(self, place: Place) -> Int { @positions[place.log][place.entry] }
@@ -43,6 +47,13 @@ pub fn Timeline.shared_entries(self, log: Size) -> List<List<(Size, Size)>> {
 // a sentence since.
 pub fn Timeline.follows_split(self, place: Place, other: Size) -> Bool {
   @partings[place.log][other].partition_point(entry => entry < place.entry) % 2 == 1
+}
+
+pub fn Timeline.is_heal(self, place: Place) -> Bool {
+  own = @upheavals[place.log]
+  own.get(own.partition_point(upheaval => upheaval.entry < place.entry)) is some(found)
+    and found.entry == place.entry
+    and found.is_heal
 }
 
 pub fn Timeline.entry(self, place: Place) -> read chat_log.Entry {
