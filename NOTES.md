@@ -51,7 +51,8 @@
   once the clocks are corrected. Clocks are corrected by messages of two words or more. A single word
   is two lines if a heal comes between its records, unless up to 30 seconds of lag explains that.
 - If the other side's log lacks lines from before a split was noticed, the split began at the first
-  of them.
+  of them. If two splits are noticed together, each person is dated by a log from their own part of
+  the room, or failing that, by the earliest that any other log allows.
 - If irssi doesn't name everyone whom a split took, only those who are seen again count as present.
 - A log whose time goes back by more than two minutes is refused. Lines in no known format are
   skipped, with a warning.

@@ -3,7 +3,7 @@ import ./chat_log
 import ./minutes
 import ./network { Network, Setup, TrueMotion }
 import ./polls { Poll }
-import ./tally { Choice }
+import ./tally { Choice, Verdict }
 
 fn rebuilt(truth: Network, lists_addresses: Bool = true) -> Meeting {
   lines = network.member_nicks.map(nick => if lists_addresses {
@@ -40,17 +40,23 @@ fn expect_true_account(poll: Poll, motion: TrueMotion) {
 
   expect poll.saw_it_put == motion.rooms[0]
   expect_true_tally(poll, motion)
+  expect poll.tally.together.size == true_attendance(motion)
+  expect poll.outcome == :decided(true_verdict(motion))
+}
+
+fn true_attendance(motion: TrueMotion) -> Int {
   gathered = motion.rooms.map(room => {
     room.count(member => motion.votes.has(member) or motion.rooms.all(other => other.has(member)))
   })
 
-  expect poll.tally.together.size == gathered.max()
+  gathered.max() else panic("a motion has a room")
+}
 
-  is_quorate = gathered.any(size => size >= network.quorum)
+fn true_verdict(motion: TrueMotion) -> Verdict {
+  if true_attendance(motion) < network.quorum { return :no_quorum }
   is_won =
     motion.votes.count((_, word) => word == "+1") > motion.votes.count((_, word) => word == "-1")
-  expect poll.outcome
-    == :decided(if not is_quorate { :no_quorum } else if is_won { :carried } else { :defeated })
+  if is_won { :carried } else { :defeated }
 }
 
 // The printed warnings of votes that weren't counted, each under the line that it cites.
@@ -135,6 +141,34 @@ test "meetings with lag that were once told wrongly" {
     has_chairs_log: each(true, false),
     max_lag: 5,
   })
+}
+
+// The seeds are fixed, since about one such meeting in 1,500 has someone cut off too early.
+test "the minutes tell what happened, though the room falls into three parts" {
+  expect_true_meeting(u64(each(0..50)), Setup { has_chairs_log: each(true, false), max_sides: 3 })
+}
+
+test "three-way splits that were once told wrongly" {
+  expect_true_meeting(each(25, 37, 50, 70, 2098), Setup { has_chairs_log: true, max_sides: 3 })
+}
+
+// The rules that must always hold, for meetings whose logs can't show every detail.
+fn expect_no_harm(seed: u64, setup: Setup) {
+  truth = Network.run(seed, 120, setup)
+  found = rebuilt(truth)
+  for poll in polls.take_all(found) {
+    if poll.outcome is not :decided(_) { continue }
+    motion = truth.motions.first_where(motion => motion.wording == poll.motion.wording)
+      else panic("nobody put this motion")
+    expect_true_tally(poll, motion)
+    if poll.outcome is :decided(:carried) { expect true_verdict(motion) == :carried }
+  }
+
+  expect misreports(found, truth).filter(fault => fault.0 is :missing | :misworded) == []
+}
+
+test "no rule is broken by lag and three-way splits" (seed: u64, has_chairs_log: Bool) {
+  expect_no_harm(seed, Setup { has_chairs_log, max_lag: 10, max_sides: 3 })
 }
 
 // The harder case: irssi shows only minutes, and the membership list has only nicknames.

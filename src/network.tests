@@ -13,14 +13,22 @@ const keeper_count = 3
 type Client = irssi | weechat | znc
 
 // A stranger has no member.
-data Connection { id: Int, member: Int?, nick: Text, address: Text, side: Int = 0 }
+data Connection {
+  id: Int,
+  member: Int?,
+  nick: Text,
+  address: Text,
+  side: Int,
+  known_side: Int,  // Where the servers think that they are, until a split is noticed.
+}
 
 data Logger {
   client: Client,
   clock_error: Int,
   rows: List<Text> = [],
   written_at: Int = 0,
-  split_nicks: Set<(Int, Text)> = Set(),  // Whom irssi remembers losing.
+  // irssi remembers the last whom it lost under each nickname.
+  split_nicks: Map<Text, Int> = Map(),
 }
 
 pub data TrueMotion {
@@ -43,6 +51,7 @@ pub data Setup {
   irssi_shows_seconds: Bool = true,
   chairs_log_is_an_excerpt: Bool = false,
   max_lag: Int = 0,  // How many seconds a line may take to reach a log. None overtakes another.
+  max_sides: Int = 2,
 }
 
 pub type Network {
@@ -52,8 +61,8 @@ pub type Network {
   connections: List<Connection> = [],
   loggers: List<Logger> = [],
   next_id: Int = 0,
-  is_split: Bool = false,
-  is_noticed: Bool = false,
+  sides: List<Int> = [0],
+  is_noticed: Bool = true,  // Whether every split is.
   is_voting: Bool = false,
   pub motions: List<TrueMotion> = [],
   pub votes: List<TrueVote> = [],
@@ -71,7 +80,7 @@ pub fn Network.run(seed: u64, step_count: Int, setup: Setup) -> Network {
   network.say(0, "good evening")
   for _ in 0..step_count { network.step() }
   if network.is_voting { network.close() }
-  if network.is_split and not network.is_noticed { network.notice_split() }
+  if not network.is_noticed { network.notice_split() }
   network
 }
 
@@ -89,13 +98,12 @@ fn Network.step(edit self) {
   side = @connections[at].side
 
   // Until a split is noticed, people only talk.
-  is_settled = not @is_split or @is_noticed
   match @rng.below(12) {
     0 | 1 => if @is_voting { @close() } else { @put_motion() }
-    2 => if not @is_split { @split() } else if @is_noticed { @heal() } else { @notice_split() }
-    3 if is_settled => if @free_nick(side) is some(nick) { @rename(at, nick) }
-    4 if is_settled and at >= keeper_count => @quit(at)
-    5 if is_settled => if @free_nick(side) is some(nick) {
+    2 => @change_links(side)
+    3 if @is_noticed => if @free_nick(side) is some(nick) { @rename(at, nick) }
+    4 if @is_noticed and at >= keeper_count => @quit(at)
+    5 if @is_noticed => if @free_nick(side) is some(nick) {
       member = @rng.below(member_nicks.size)
       @join(if member == 0 { none } else { member }, nick, side)
     }
@@ -155,21 +163,50 @@ fn Network.last_line(self, keeper: Int) -> Text {
   "{member_nicks[keeper]}.log:{@loggers[keeper].rows.size}"
 }
 
-// A split can only go unnoticed if each side has a log to show when it began.
-fn Network.split(edit self) {
-  for at in 1..@connections.size { @connections[at].side = @rng.below(2) }
-  @is_split = true
-  @is_noticed = false
-  if @rng.below(2) == 0 or @keepers_on(0).is_empty() or @keepers_on(1).is_empty() {
+fn Network.change_links(edit self, side: Int) {
+  if @sides.size == 1 or (@sides.size < @setup.max_sides and @rng.below(2) == 0) {
+    @split(side)
+  } else if @is_noticed {
+    @heal()
+  } else {
     @notice_split()
   }
+}
+
+// Breaks one side in two, or in three if there may be so many. That can only go unnoticed if each
+// part has a log to show when it began.
+fn Network.split(edit self, side: Int) {
+  was_split = @sides.size > 1
+  var parts: List<Int> = [side]
+  while @sides.size < @setup.max_sides and (parts.size == 1 or @rng.below(2) == 0) {
+    parts.push(@sides[@sides.size - 1] + 1)
+    @sides.push(parts[parts.size - 1])
+  }
+
+  var sides = @connections.map(connection => connection.side)
+  for at in 1..sides.size {
+    if sides[at] == side { sides[at] = parts[@rng.below(parts.size)] }
+  }
+
+  is_logged = parts.all(part => @given_keepers().any(keeper => sides[keeper] == part))
+  if not is_logged and was_split {
+    // With nothing between them, two splits look like one, and the earlier date goes for both.
+    @notice_split()
+    for keeper in @given_keepers() { @say(keeper, "keeper {keeper} at {@now}") }
+  }
+
+  for at, part in sides { @connections[at].side = part }
+  @is_noticed = false
+  if @rng.below(2) == 0 or not is_logged { @notice_split() }
 }
 
 fn Network.notice_split(edit self) {
   @is_noticed = true
   for lost in copy @connections {
-    for keeper in @keepers_on(1 - lost.side) {
-      _ = @loggers[keeper].split_nicks.add((lost.id, lost.nick))
+    for keeper in @given_keepers() {
+      watcher = copy @connections[keeper]
+      if watcher.known_side != lost.known_side or watcher.side == lost.side { continue }
+      @loggers[keeper].split_nicks[lost.nick] = lost.id
       @write(
         keeper,
         "-!- Netsplit a.net <-> b.net quits: {lost.nick}",
@@ -178,29 +215,42 @@ fn Network.notice_split(edit self) {
       )
     }
   }
+
+  for edit connection in @connections { connection.known_side = connection.side }
 }
 
+// Joins two of the sides.
 fn Network.heal(edit self) {
+  var pair = copy @sides
+  while pair.size > 2 { _ = pair.remove(@rng.below(pair.size)) }
   for at in 0..@connections.size {
-    if @connections[..at].any(other => other.nick == @connections[at].nick) {
+    who = copy @connections[at]
+    if pair.has(who.side)
+        and @connections[..at].any(other => pair.has(other.side) and other.nick == who.nick) {
       @rename(at, "collided{@now}_{at}")
     }
   }
 
-  for back in copy @connections {
-    for keeper in @keepers_on(1 - back.side) {
+  for back in @connections.filter(connection => pair.has(connection.side)) {
+    for keeper in @keepers_on(pair[0] + pair[1] - back.side) {
       if @loggers[keeper].client is :irssi
-          and @loggers[keeper].split_nicks.has((back.id, back.nick)) {
+          and @loggers[keeper].split_nicks.get(back.nick) == back.id {
         @write(keeper, "-!- Netsplit over, joins: {back.nick}", "", "")
       } else {
         @write_join(keeper, back)
       }
+
+      @loggers[keeper].split_nicks.retain((_, id) => id != back.id)
     }
   }
 
-  for edit connection in @connections { connection.side = 0 }
-  for edit logger in @loggers { logger.split_nicks = Set() }
-  @is_split = false
+  for edit connection in @connections {
+    if connection.side != pair[1] { continue }
+    connection.side = pair[0]
+    connection.known_side = pair[0]
+  }
+
+  @sides.retain(side => side != pair[1])
 }
 
 fn Network.join(edit self, member: Int?, nick: Str, side: Int) {
@@ -210,7 +260,7 @@ fn Network.join(edit self, member: Int?, nick: Str, side: Int) {
     "x@{@next_id}.example"
   }
 
-  connection = Connection { id: @next_id, member, nick, address, side }
+  connection = Connection { id: @next_id, member, nick, address, side, known_side: side }
   @next_id += 1
   @connections.push(connection)
   for keeper in @keepers_on(side) {

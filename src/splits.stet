@@ -68,24 +68,37 @@ pub fn list(timeline: Timeline, views: [Presence]) -> List<Split> {
 // Marks each stay that another log shows to have been cut off before its own log noticed.
 pub fn backdate(timeline: Timeline, edit views: List<Presence>, visitors: Visitors) {
   for log in 0..views.size {
-    all = departures(timeline.logs[log], views[log])
-    for other, shared in timeline.shared_entries(log) {
-      if other == log { continue }
-      for departure in all {
-        (ours, theirs) = last_contact(timeline, log, other, shared, departure.entry) else continue
-        if ours + 1 == departure.entry { continue }
-        contact = Contact {
+    shared = timeline.shared_entries(log)
+    for departure in departures(timeline.logs[log], views[log]) {
+      var contacts = List<Contact>()
+      for other, pairs in shared {
+        if other == log { continue }
+        (ours, theirs) = last_contact(timeline, log, other, pairs, departure.entry) else continue
+        contacts.push(Contact {
           ours: Place { log, entry: ours },
           theirs: Place { log: other, entry: theirs },
-        }
+        })
+      }
 
-        for (stay, entry) in cutoffs(timeline, views, visitors, departure, contact) {
-          edit marked = views[log].stays[stay]
-          if entry < marked.present_until() { marked.cut_off = entry }
-        }
+      if contacts.all(contact => contact.ours.entry + 1 == departure.entry) { continue }
+      found = contacts.flat_map(contact => cutoffs(timeline, views, visitors, departure, contact))
+
+      // A room can fall into three parts at two times, so a log from one's own part is believed
+      // first.
+      for stay, own in found.group_by(cutoff => cutoff.stay) {
+        best = own.min_by(cutoff => (not cutoff.is_from_own_side, cutoff.missed))
+          else panic("a group isn't empty")
+        if best.missed < departure.entry { views[log].stays[stay].cut_off = best.missed }
       }
     }
   }
+}
+
+// What one other log shows of a stay that departs.
+data Cutoff {
+  stay: Size,
+  missed: Size,  // The first entry that it can't have seen.
+  is_from_own_side: Bool,
 }
 
 // The last line that two logs share before a departure from ours.
@@ -115,14 +128,13 @@ fn last_contact(
 }
 
 // If the other log's keeper is among those who depart, they all lost touch after the last contact.
-// Returns each of their stays, with the first entry that it can't have seen.
 fn cutoffs(
   timeline: Timeline,
   views: [Presence],
   visitors: Visitors,
   departure: Departure,
   contact: Contact,
-) -> List<(Size, Size)> {
+) -> List<Cutoff> {
   Contact { ours, theirs } = contact
   view = views[ours.log]
   other_view = views[theirs.log]
@@ -153,19 +165,27 @@ fn cutoffs(
 
   // A log that merely ends says nothing about what its keeper saw afterward.
   first_missed = Place { log: ours.log, entry: heard[is_theirs.find(true) else return []] + 1 }
-  if first_missed.entry >= departure.entry { return [] }
   their_end = timeline.time(timeline.last_of(theirs.log))
-  was_listening = their_end > max(timeline.time(theirs), timeline.time(first_missed))
+  was_listening = first_missed.entry < departure.entry
+    and their_end > max(timeline.time(theirs), timeline.time(first_missed))
   if their_loss is none and not was_listening { return [] }
 
-  var found = List<(Size, Size)>()
-  for at, stay in departure.stays {
-    last_seen = if is_theirs[at] { heard[at] } else { anyone_heard }
+  // Those whom the other log still has once it has noticed the split went with its keeper.
+  settled = their_loss.map(entry => end_of_split(timeline.logs[theirs.log], entry))
+  List.filled_by(departure.stays.size, at => {
+    stay = departure.stays[at]
+    is_from_own_side = is_theirs[at]
+      or (settled is some(entry) and other_view.holder(view.stays[stay].nick, entry) is not none)
+    last_seen = if is_from_own_side { max(heard[at], first_missed.entry - 1) } else { anyone_heard }
     missed = after_heal(timeline, Place { log: ours.log, entry: last_seen })
-    if missed < departure.entry { found.push((stay, missed)) }
-  }
+    Cutoff { stay, missed, is_from_own_side }
+  })
+}
 
-  found
+// The last of the run of entries that a split takes, given one of them.
+fn end_of_split(log: ChatLog, entry: Size) -> Int {
+  rest = log.entries[entry..]
+  entry + (rest.find_where(other => not other.event.is_split()) else rest.size) - 1
 }
 
 // The entry after this one, or after all the joins of a heal, since they're one event, even if lag
@@ -183,8 +203,9 @@ fn after_heal(timeline: Timeline, place: Place) -> Size {
 }
 
 // The entry, after the last contact, at which the other log loses our keeper in the same split.
-// A loss from before `heard_at`, when the link still worked, belongs to an earlier one. A
-// minute is allowed, for logs that show no seconds.
+// A loss from before `heard_at`, when the link still worked, belongs to an earlier one, and a loss
+// of a keeper who only rejoined them after our departure belongs to a later one. A minute is
+// allowed, for logs that show no seconds.
 fn counterpart(
   timeline: Timeline,
   views: [Presence],
@@ -201,7 +222,9 @@ fn counterpart(
     stay = other_view.stays[number]
     if stay.ending is not :split or stay.until <= theirs.entry { return none }
     time = timeline.time(Place { log: theirs.log, entry: stay.until })
-    if time < heard_at - 60 { none } else { ((time - noticed).abs(), stay.until) }
+    met = timeline.time(Place { log: theirs.log, entry: stay.from })
+    is_later = stay.from > theirs.entry and met > noticed + 60
+    if time < heard_at - 60 or is_later { none } else { ((time - noticed).abs(), stay.until) }
   })
 
   (gap, entry) = try losses.min()

@@ -82,3 +82,14 @@ test "a log that just ends moves nothing, though its seconds make it look later"
   bob = "00:05 [ ada] [ bob]\n00:05 <ada> good evening\n00:06 <ada> and welcome\n00:50 <ada> one more thing"
   expect cut_off_in([("ada", ada), ("bob", bob)]) == []
 }
+
+test "when two splits are noticed together, each person is dated by the log from their own part" {
+  everyone = "00 [ ada] [ bob] [ cy] [ dee] [ eve]\n00 <ada> good evening\n"
+  heard = "01 <ada> #motion A\n02 <cy> +1\n"
+  split = "04 -!- Netsplit a.net <-> b.net quits:"
+  expect cut_off_in([
+    ("ada", "{everyone}{heard}03 <ada> #close\n{split} bob, cy, dee, eve"),
+    ("bob", "{everyone}{split} ada, cy, eve"),
+    ("cy", "{everyone}{heard}{split} ada, bob, dee"),
+  ]) == ["bob 2", "cy 4", "dee 2", "eve 4"]
+}

@@ -39,7 +39,19 @@ fn is_split_from(meeting: Meeting, ours: Place, theirs: Place) -> Bool {
   keeper = meeting.views[theirs.log].keeper_at(theirs.entry) else panic("a message has a keeper")
   has_keeper = view.holder(keeper.nick, ours.entry) is some(stay)
     and meeting.member_in(ours.log, view.stays[stay]) == meeting.member_in(theirs.log, keeper)
-  not has_keeper and meeting.timeline.follows_split(ours, theirs.log)
+  meeting.timeline.follows_split(ours, theirs.log)
+    and (not has_keeper or lacks_previous_message(meeting, ours, theirs.log))
+}
+
+// A keeper's second connection can look like their return. But after a heal, both logs have every
+// message.
+fn lacks_previous_message(meeting: Meeting, ours: Place, other: Size) -> Bool {
+  timeline = meeting.timeline
+  earlier = timeline.logs[ours.log].entries[..ours.entry]
+  at = earlier.find_last_where(entry => entry.event is :said(_, _) or entry.event.is_join())
+    else return false
+  not earlier[at].event.is_join()
+    and timeline.entry_in(other, timeline.positions[ours.log][at]) is none
 }
 
 // A remark is known by its first record, whichever log it was read from.

@@ -70,3 +70,16 @@ test "a member's vote on the far side is reported, though their other connection
   cy = "00 *** Joins: bob (b@h)\n" + start + "01 <ada> #motion A\n" + far_split + "04 <bob> +1"
   expect uncounted_in([("ada", ada), ("cy", cy)]) == ["Bob A unseen"]
 }
+
+test "a far vote is reported, though each keeper seems to be back in the other's log" {
+  ada = start
+    + "01 <ada> #motion A\n"
+    + near_split
+    + "03 *** Joins: bob (b@h)\n03 <eve> -1\n04 <bob> +1\n05 <ada> #close"
+  bob = "00 *** Joins: bob (b@h)\n00 *** Joins: ada (a@h)\n"
+    + start
+    + "01 <ada> #motion A\n"
+    + far_split
+    + "03 *** Joins: ada (a@h)\n04 <bob> +1"
+  expect uncounted_in([("ada", ada), ("bob", bob)]) == ["Bob A unseen"]
+}
