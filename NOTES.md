@@ -53,6 +53,9 @@
 - If the other side's log lacks lines from before a split was noticed, the split began at the first
   of them. If two splits are noticed together, each person is dated by a log from their own part of
   the room, or failing that, by the earliest that any other log allows.
+- A keeper who times out, or whose own log has a gap, is dated in the same way.
+- A join that's followed by a list of names is the keeper reconnecting, if it's from their address
+  or the list lacks their old nickname.
 - If irssi doesn't name everyone whom a split took, only those who are seen again count as present.
 - A log whose time goes back by more than two minutes is refused. Lines in no known format are
   skipped, with a warning.

@@ -30,23 +30,49 @@ pub fn align(take logs: List<ChatLog>) -> Timeline {
   lines = order.map(line => draft.lines[line])
   positions = draft.line_of.map(of_log => of_log.map(line => position_of[line]))
   partings = List.filled_by(logs.size, log => {
-    List.filled_by(logs.size, other => find_partings(logs[log], lines, positions[log], other))
+    List.filled_by(logs.size, other => find_partings(logs, lines, positions[log], log, other))
   })
 
   Timeline { logs, fits, lines, positions, partings, upheavals: draft.upheavals }
 }
 
-// A log parts from another at a split that the other lacks, and rejoins it at a shared sentence.
-fn find_partings(log: ChatLog, lines: [Line], positions: [Int], other: Size) -> List<Size> {
+// A log parts from another at a split that the other lacks, or where its keeper reconnects unseen.
+// It rejoins it at a shared sentence, or where one of them sees the other's keeper reconnect.
+fn find_partings(
+  logs: [ChatLog],
+  lines: [Line],
+  positions: [Int],
+  log: Size,
+  other: Size,
+) -> List<Size> {
   var turns = List<Size>()
-  for at, entry in log.entries {
+  for at, entry in logs[log].entries {
     is_parted = turns.size % 2 == 1
-    if not (if is_parted { entry.event.is_sentence() } else { entry.event.is_split() }) { continue }
-    is_shared = lines[positions[at]].places.any(place => place.log == other)
-    if is_shared == is_parted { turns.push(at) }
+    may_turn = if is_parted { entry.event.is_sentence() } else { entry.event.is_split() }
+    if not may_turn and not entry.event.is_join() { continue }
+    if not is_parted and not may_turn and (at == 0 or not logs[log].enters_at(at)) { continue }
+
+    theirs = lines[positions[at]].places.first_where(place => place.log == other)?.entry
+    if may_turn {
+      if (theirs is not none) == is_parted { turns.push(at + 1) }
+    } else {
+      is_seen = theirs is some(seen)
+        and (is_reconnection(logs[log], at, logs[other], seen)
+          or is_reconnection(logs[other], seen, logs[log], at))
+      if is_seen == is_parted { turns.push(at) }
+    }
   }
 
   turns
+}
+
+// Whether the watcher saw this log's keeper come in. One of several joins may just be a heal's.
+fn is_reconnection(log: ChatLog, entry: Size, watcher: ChatLog, seen: Size) -> Bool {
+  log.enters_at(entry) and [seen - 1, seen + 1].all(next => {
+    not (watcher.entries.get(next) is some(other)
+      and other.event.is_join()
+      and other.time == watcher.entries[seen].time)
+  })
 }
 
 type ByKey = Map<Text, List<Int>>
@@ -159,7 +185,7 @@ fn upheavals_in(log: ChatLog, offset: Int) -> List<Upheaval> {
       }
       :joined(nick, address) => {
         is_known = [away.swap_remove(nicks.key(nick)), away.swap_remove(address)]
-        if not is_known.has(true) { continue }
+        if not is_known.has(true) and not log.enters_at(at) { continue }
       }
       :rejoined(nick) => _ = away.swap_remove(nicks.key(nick))
       :unnamed_split => {}

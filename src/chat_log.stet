@@ -27,6 +27,11 @@ pub data ChatLog {
   unreadable: List<Int>,  // The numbers of the lines that are in no known format.
 }
 
+// Whether this looks like the keeper's own join, after which a client lists who is in the room.
+pub fn ChatLog.enters_at(self, entry: Size) -> Bool {
+  @entries[entry].event is :joined(_, _) and @entries.get(entry + 1)?.event is some(:listed(_))
+}
+
 // An entry of one of the logs.
 pub data Place { log: Size, entry: Size }
 

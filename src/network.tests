@@ -22,6 +22,11 @@ data Connection {
   known_side: Int,  // Where the servers think that they are, until a split is noticed.
 }
 
+// A keeper whose connection has died is alone, on a side with a negative number.
+fn Connection.is_dead(self) -> Bool { @side < 0 }
+
+fn Connection.is_offline(self) -> Bool { @known_side < 0 }
+
 data Logger {
   client: Client,
   clock_error: Int,
@@ -37,6 +42,7 @@ pub data TrueMotion {
   votes: Map<Int, Text> = Map(),
   saw_it_put: Set<Int>,  // The keepers who did.
   saw_it_all: Set<Int>,
+  chair_dropped_out: Bool = false,
 }
 
 pub data TrueVote {
@@ -52,6 +58,7 @@ pub data Setup {
   chairs_log_is_an_excerpt: Bool = false,
   max_lag: Int = 0,  // How many seconds a line may take to reach a log. None overtakes another.
   max_sides: Int = 2,
+  keepers_disconnect: Bool = false,
 }
 
 pub type Network {
@@ -79,8 +86,15 @@ pub fn Network.run(seed: u64, step_count: Int, setup: Setup) -> Network {
   if setup.chairs_log_is_an_excerpt { network.loggers[0].rows = [] }
   network.say(0, "good evening")
   for _ in 0..step_count { network.step() }
-  if network.is_voting { network.close() }
+  if network.is_voting and not network.connections[0].is_offline() { network.close() }
   if not network.is_noticed { network.notice_split() }
+
+  // A log that just ends can't show that its keeper missed anything.
+  for keeper in 0..keeper_count {
+    network.now += 1
+    if network.connections[keeper].is_offline() { network.reconnect(keeper) }
+  }
+
   network
 }
 
@@ -99,10 +113,14 @@ fn Network.step(edit self) {
 
   // Until a split is noticed, people only talk.
   match @rng.below(12) {
+    _ if @connections[at].is_offline() => if @is_noticed { @reconnect(at) }
+    0 | 1 if @connections[0].is_offline() => {}
     0 | 1 => if @is_voting { @close() } else { @put_motion() }
+    2 if @connections.any(other => other.is_dead() and not other.is_offline()) => @notice_split()
     2 => @change_links(side)
     3 if @is_noticed => if @free_nick(side) is some(nick) { @rename(at, nick) }
     4 if @is_noticed and at >= keeper_count => @quit(at)
+    4 if @is_noticed and @setup.keepers_disconnect => @disconnect(at)
     5 if @is_noticed => if @free_nick(side) is some(nick) {
       member = @rng.below(member_nicks.size)
       @join(if member == 0 { none } else { member }, nick, side)
@@ -129,8 +147,10 @@ fn Network.observe(edit self) {
   side = @connections[0].side
   room =
     Set.of(@connections.filter_map(other => if other.side == side { other.member } else { none }))
-  watching = Set.of(@keepers_on(side))
+  is_offline = @connections[0].is_offline()
+  watching = if is_offline { Set<Int>() } else { Set.of(@keepers_on(side)) }
   edit motion = @motions[@motions.size - 1]
+  if is_offline { motion.chair_dropped_out = true }
   motion.rooms.push(room)
   motion.saw_it_all = motion.saw_it_all.intersection(watching)
 }
@@ -206,6 +226,12 @@ fn Network.notice_split(edit self) {
     for keeper in @given_keepers() {
       watcher = copy @connections[keeper]
       if watcher.known_side != lost.known_side or watcher.side == lost.side { continue }
+      if watcher.is_dead() { continue }
+      if lost.is_dead() {
+        @write_quit(keeper, lost, "Ping timeout")
+        continue
+      }
+
       @loggers[keeper].split_nicks[lost.nick] = lost.id
       @write(
         keeper,
@@ -216,7 +242,39 @@ fn Network.notice_split(edit self) {
     }
   }
 
+  for keeper in @given_keepers() {
+    if @connections[keeper].is_dead() and not @connections[keeper].is_offline() {
+      @write_interruption(keeper)
+    }
+  }
+
   for edit connection in @connections { connection.known_side = connection.side }
+}
+
+// A keeper's connection dies. That too can go unnoticed, if logs from both sides can show it.
+fn Network.disconnect(edit self, keeper: Int) {
+  if @watched_sides(except: keeper).is_empty() { return }
+  side = @connections[keeper].side
+  is_logged = @given_keepers().has(keeper) and @keepers_on(side).size > 1
+  @connections[keeper].side = -1 - keeper
+  @is_noticed = false
+  if @rng.below(2) == 0 or not is_logged { @notice_split() }
+}
+
+fn Network.watched_sides(self, except: Int) -> List<Int> {
+  @sides.filter(side => @keepers_on(side).any(keeper => keeper != except))
+}
+
+// The keeper returns to a side that has a log, since a list of names alone can't show who has taken
+// a nickname meanwhile. A client adds underscores to its own, if that's been taken.
+fn Network.reconnect(edit self, keeper: Int) {
+  side = @rng.choice(@watched_sides(except: keeper)) else panic("some log is always running")
+  var who = Connection { ..@connections[keeper], id: @next_id, side, known_side: side }
+  while @connections.any(other => other.side == side and other.nick == who.nick) { who.nick += "_" }
+  @next_id += 1
+  @connections[keeper] = who
+  @loggers[keeper].split_nicks = Map()
+  @announce(keeper)
 }
 
 // Joins two of the sides.
@@ -263,13 +321,27 @@ fn Network.join(edit self, member: Int?, nick: Str, side: Int) {
   connection = Connection { id: @next_id, member, nick, address, side, known_side: side }
   @next_id += 1
   @connections.push(connection)
-  for keeper in @keepers_on(side) {
-    @write_join(keeper, connection)
-    if keeper == connection.id {
-      present = @connections.map(other => other.nick)
+  @announce(@connections.size - 1)
+}
+
+fn Network.announce(edit self, at: Int) {
+  who = copy @connections[at]
+  for keeper in @keepers_on(who.side) {
+    @write_join(keeper, who)
+    if keeper == at {
+      present = @connections.filter(other => other.side == who.side).map(other => other.nick)
       row = "[ {present.join("] [ ")}]"
       @write(keeper, row, "--\tNicks #fork: [{present.join(" ")}]", row)
     }
+  }
+}
+
+// ZNC writes nothing.
+fn Network.write_interruption(edit self, keeper: Int) {
+  match @loggers[keeper].client {
+    :irssi => @loggers[keeper].rows.push("--- Log closed\n")
+    :weechat => @write(keeper, "", "--\tirc: disconnected from server", "")
+    :znc => {}
   }
 }
 
@@ -284,14 +356,16 @@ fn Network.write_join(edit self, keeper: Int, who: Connection) {
 
 fn Network.quit(edit self, at: Int) {
   who = @connections.remove(at)
-  for keeper in @keepers_on(who.side) {
-    @write(
-      keeper,
-      "-!- {who.nick} [{who.address}] has quit [bye]",
-      "<--\t{who.nick} ({who.address}) has quit (bye)",
-      "*** Quits: {who.nick} ({who.address}) (bye)",
-    )
-  }
+  for keeper in @keepers_on(who.side) { @write_quit(keeper, who, "bye") }
+}
+
+fn Network.write_quit(edit self, keeper: Int, who: Connection, reason: Str) {
+  @write(
+    keeper,
+    "-!- {who.nick} [{who.address}] has quit [{reason}]",
+    "<--\t{who.nick} ({who.address}) has quit ({reason})",
+    "*** Quits: {who.nick} ({who.address}) ({reason})",
+  )
 }
 
 fn Network.rename(edit self, at: Int, nick: Str) {

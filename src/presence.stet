@@ -70,7 +70,7 @@ pub fn replay(log: ChatLog) -> Presence {
   room.keeper_connection = room.new_connection()
   for at, entry in log.entries {
     room.now = at
-    if entry.event is :joined(nick, _) and room.is_keeper_joining(nick, log) {
+    if entry.event is :joined(nick, address) and room.is_keeper_joining(nick, address, log) {
       room.interrupt()
       room.keeper_nick = nick
     }
@@ -124,11 +124,12 @@ fn Room.apply(edit self, event: Event) -> Size? {
 }
 
 // A log shows its keeper's own join when they reconnect, which may be under another nickname.
-fn Room.is_keeper_joining(self, nick: Str, log: ChatLog) -> Bool {
+fn Room.is_keeper_joining(self, nick: Str, address: Text, log: ChatLog) -> Bool {
   keeper = nicks.key(@keeper_nick)
   if nicks.key(nick) == keeper { return true }
   if log.entries.get(@now + 1)?.event is some(:listed(present)) {
     if not present.any(name => nicks.key(name) == keeper) { return true }
+    if @seen.addresses[@keeper_connection].has(address) { return true }
   }
 
   @holders.is_empty() and nicks.is_variant(nick, @keeper_nick)

@@ -61,6 +61,11 @@ test "someone who joins just before the keeper asks for names isn't the keeper" 
   expect stays_in(rows) == ["ada #0 0..3 lost", "ada_ #1 1..3 lost"]
 }
 
+test "a keeper who reconnects from their own address isn't whoever has taken their nickname" {
+  rows = ["-!- ada [a@h] has joined #fork", "-!- ada_ [a@h] has joined #fork", "[ ada] [ ada_]"]
+  expect stays_in(rows) == ["ada #0 0..1 lost", "ada_ #0 1..3 lost", "ada #1 2..3 lost"]
+}
+
 test "a keeper who is kicked loses sight of everyone" {
   expect stays_in(["<bob> out!", "-!- ada was kicked from #fork by bob [out]"])
     == ["ada #0 0..1 left", "bob #1 0..1 lost"]

@@ -4,7 +4,7 @@
 // other side in the room. Only a log from the other side can show that it had stopped listening.
 import ./chat_log { ChatLog, Place, max_lag, ordinary_lag }
 import ./nicks
-import ./presence { Presence }
+import ./presence { Ending, Presence, Stay }
 import ./timeline { Timeline }
 import ./visitors { Visitors }
 
@@ -149,17 +149,23 @@ fn cutoffs(
   // If any of them was heard later, the link still worked, and only that keeper had dropped out.
   anyone_heard = heard.max() else panic("a departure has a stay")
   heard_at = timeline.time(Place { log: ours.log, entry: anyone_heard })
-  their_loss =
-    counterpart(timeline, views, Place { log: ours.log, entry: departure.entry }, theirs, heard_at)
+  noticed = Place { log: ours.log, entry: departure.entry }
+  ending = view.stays[departure.stays[0]].ending
+  their_loss = counterpart(timeline, views, noticed, ending, theirs, heard_at)
 
-  // A keeper who returns and is lost again before any line is shared is only known by nickname.
+  // A keeper who returns and is lost again before a sentence is shared is only known by nickname.
+  is_mutual = view.keeper_at(ours.entry) is some(keeper)
+    and other_view.holder(keeper.nick, theirs.entry) is not none
+  at_contact = if is_mutual { view.holder(their_keeper.nick, ours.entry) } else { none }
+  keeper_addresses = other_view.addresses[their_keeper.connection]
   is_theirs = departure.stays.map(number => {
     stay = view.stays[number]
     visitors.of(ours.log, stay) == visitors.of(theirs.log, their_keeper)
-      or (stay.ending is :split
-        and timeline.entry_in(theirs.log, timeline.positions[ours.log][stay.until]) is none
+      or (number == at_contact
+        and view.addresses[stay.connection].any(address => keeper_addresses.has(address)))
+      or (ends_unseen(timeline, ours.log, stay, theirs.log)
         and their_loss is some(entry)
-        and other_view.holder(stay.nick, entry) is some(holder)
+        and other_view.holder(stay.nick, entry - 1) is some(holder)
         and other_view.stays[holder].is_keeper)
   })
 
@@ -182,6 +188,13 @@ fn cutoffs(
   })
 }
 
+// Whether a stay of this log ends in a split, a timeout or a gap that the other log doesn't share.
+fn ends_unseen(timeline: Timeline, log: Size, stay: Stay, other: Size) -> Bool {
+  position = timeline.positions[log].get(stay.until) else return false
+  stay.ending is :lost
+    or (stay.ending is not :renamed and timeline.entry_in(other, position) is none)
+}
+
 // The last of the run of entries that a split takes, given one of them.
 fn end_of_split(log: ChatLog, entry: Size) -> Int {
   rest = log.entries[entry..]
@@ -202,6 +215,15 @@ fn after_heal(timeline: Timeline, place: Place) -> Size {
   entries.size
 }
 
+// Whether one broken link can end a stay in this way in our log, and in that way in theirs. A
+// keeper who times out is seen to leave, and their own log has a gap.
+table is_one_break(ours: Ending, theirs: Ending) -> Bool {
+  :split or :lost | :split => true
+  :lost           | :left  => true
+  :left           | :lost  => true
+  _               | _      => false
+}
+
 // The entry, after the last contact, at which the other log loses our keeper in the same split.
 // A loss from before `heard_at`, when the link still worked, belongs to an earlier one, and a loss
 // of a keeper who only rejoined them after our departure belongs to a later one. A minute is
@@ -210,6 +232,7 @@ fn counterpart(
   timeline: Timeline,
   views: [Presence],
   departure: Place,
+  ending: Ending,
   theirs: Place,
   heard_at: Int,
 ) -> Size? {
@@ -220,8 +243,17 @@ fn counterpart(
   other_view = views[theirs.log]
   losses = (try other_view.by_nick.get(nicks.key(our_keeper.nick))).filter_map(number => {
     stay = other_view.stays[number]
-    if stay.ending is not :split or stay.until <= theirs.entry { return none }
-    time = timeline.time(Place { log: theirs.log, entry: stay.until })
+    is_loss = is_one_break(ending, stay.ending)
+      and (stay.ending is :split or ends_unseen(timeline, theirs.log, stay, departure.log))
+    if not is_loss or stay.until <= theirs.entry { return none }
+    var time = timeline.time(Place { log: theirs.log, entry: stay.until })
+    if stay.ending is :lost {
+      // A gap has no one time, so take the nearest between the entries on either side of it.
+      resumed = Place { ..theirs, entry: min(stay.until + 1, timeline.last_of(theirs.log).entry) }
+      stopped = Place { ..theirs, entry: stay.until - 1 }
+      time = noticed.clamp(timeline.time(stopped), timeline.time(resumed))
+    }
+
     met = timeline.time(Place { log: theirs.log, entry: stay.from })
     is_later = stay.from > theirs.entry and met > noticed + 60
     if time < heard_at - 60 or is_later { none } else { ((time - noticed).abs(), stay.until) }

@@ -20,8 +20,8 @@ pub data Timeline {
   fits: List<Fit>,
   lines: List<Line>,           // In the order in which they happened.
   positions: List<List<Int>>,  // For each entry of each log, its index in `lines`.
-  // For each log and each other log, the entries at which it parts from that one and rejoins it,
-  // alternately.
+  // For each log and each other log, the entries from which it's apart from that one and with it
+  // again, alternately.
   partings: List<List<List<Size>>>,
   upheavals: List<List<Upheaval>>,  // For each log, in order.
 }
@@ -43,10 +43,10 @@ pub fn Timeline.shared_entries(self, log: Size) -> List<List<(Size, Size)>> {
   shared
 }
 
-// Whether, before this entry, its log has had a split that `other` didn't, and they haven't shared
-// a sentence since.
+// Whether, before this entry, its log has been parted from `other`, and nothing has shown
+// them together since.
 pub fn Timeline.follows_split(self, place: Place, other: Size) -> Bool {
-  @partings[place.log][other].partition_point(entry => entry < place.entry) % 2 == 1
+  @partings[place.log][other].partition_point(entry => entry <= place.entry) % 2 == 1
 }
 
 pub fn Timeline.is_heal(self, place: Place) -> Bool {
