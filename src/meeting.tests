@@ -6,12 +6,13 @@ import ./polls { Poll }
 import ./tally { Choice, Verdict }
 
 fn rebuilt(truth: Network, lists_addresses: Bool = true) -> Meeting {
-  lines = network.member_nicks.map(nick => if lists_addresses {
+  var lines = network.member_nicks.map(nick => if lists_addresses {
     "{nick}: {nick}, {nick}@home"
   } else {
     "{nick}: {nick}"
   })
 
+  for (member, item) in truth.listings { lines[member].add(", {item}") }
   members = roll.parse("members", lines.join("\n"))
   agreed = rules.parse("rules", "chair: ada\nquorum: {network.quorum}", members)
   rebuild(members, agreed, truth.logs().map(((name, text)) => chat_log.parse(name, text)))
@@ -117,7 +118,7 @@ fn misreports(found: Meeting, truth: Network) -> List<(Misreport, Text)> {
 
 fn expect_true_meeting(seed: u64, setup: Setup) {
   truth = Network.run(seed, 120, setup)
-  found = rebuilt(truth)
+  found = rebuilt(truth, lists_addresses: not setup.addresses_vary)
   all = polls.take_all(found)
   logged = truth.motions.filter(motion => not motion.saw_it_put.is_empty())
   expect all.size == logged.size
@@ -173,10 +174,15 @@ test "lost connections that were once told wrongly" {
   )
 }
 
-// The rules that must always hold, for meetings whose logs can't show every detail.
-fn expect_no_harm(seed: u64, setup: Setup) {
-  truth = Network.run(seed, 120, setup)
-  found = rebuilt(truth)
+test "nobody gets a member's vote by their nickname, though some come late or share an address" (
+  seed: u64,
+) {
+  expect_true_meeting(seed, Setup { has_chairs_log: true, addresses_vary: true })
+}
+
+// No result rests on a vote or a member that the chair didn't have. That has to hold even where the
+// logs can't show every detail.
+fn expect_sound_results(found: Meeting, truth: Network) {
   for poll in polls.take_all(found) {
     if poll.outcome is not :decided(_) { continue }
     motion = truth.motions.first_where(motion => motion.wording == poll.motion.wording)
@@ -184,12 +190,21 @@ fn expect_no_harm(seed: u64, setup: Setup) {
     expect_true_tally(poll, motion)
     if poll.outcome is :decided(:carried) { expect true_verdict(motion) == :carried }
   }
-
-  expect misreports(found, truth).filter(fault => fault.0 is :missing | :misworded) == []
 }
 
 test "no rule is broken by lag and three-way splits" (seed: u64, has_chairs_log: Bool) {
-  expect_no_harm(seed, Setup { has_chairs_log, max_lag: 10, max_sides: 3 })
+  truth = Network.run(seed, 120, Setup { has_chairs_log, max_lag: 10, max_sides: 3 })
+  found = rebuilt(truth)
+  expect_sound_results(found, truth)
+  expect misreports(found, truth).filter(fault => fault.0 is :missing | :misworded) == []
+}
+
+test "no result is unsound when the keepers lose their connections" (
+  seed: u64,
+  has_chairs_log: Bool,
+) {
+  truth = Network.run(seed, 120, Setup { has_chairs_log, keepers_disconnect: true })
+  expect_sound_results(rebuilt(truth), truth)
 }
 
 // The harder case: irssi shows only minutes, and the membership list has only nicknames.

@@ -10,6 +10,11 @@ const vote_words: List<Text> = ["+1", "-1", "+0"]
 // The first three members keep logs, and the first is the chair.
 const keeper_count = 3
 
+// If addresses vary, these two members use a web gateway, and the last hasn't come at the start.
+const gateway = "web@gate"
+const gateway_members: List<Int> = [3, 4]
+const latecomer = 5
+
 type Client = irssi | weechat | znc
 
 // A stranger has no member.
@@ -32,6 +37,7 @@ data Logger {
   clock_error: Int,
   rows: List<Text> = [],
   written_at: Int = 0,
+  vouched: Set<Text> = Set(),
   // irssi remembers the last whom it lost under each nickname.
   split_nicks: Map<Text, Int> = Map(),
 }
@@ -59,6 +65,7 @@ pub data Setup {
   max_lag: Int = 0,  // How many seconds a line may take to reach a log. None overtakes another.
   max_sides: Int = 2,
   keepers_disconnect: Bool = false,
+  addresses_vary: Bool = false,
 }
 
 pub type Network {
@@ -71,6 +78,9 @@ pub type Network {
   sides: List<Int> = [0],
   is_noticed: Bool = true,  // Whether every split is.
   is_voting: Bool = false,
+  logged_addresses: Set<Text> = Set(),
+  borrowed_at_gateway: Set<Text> = Set(),
+  pub listings: List<(Int, Text)> = [],  // What the secretary adds to each member's line.
   pub motions: List<TrueMotion> = [],
   pub votes: List<TrueVote> = [],
 }
@@ -82,7 +92,17 @@ pub fn Network.run(seed: u64, step_count: Int, setup: Setup) -> Network {
     network.loggers.push(Logger { client, clock_error: network.rng.below(86_400) })
   }
 
-  for member, nick in member_nicks { network.join(member, nick, 0) }
+  for member, nick in member_nicks {
+    if setup.addresses_vary and gateway_members.has(member) {
+      network.listings.push((member, gateway))
+      network.join(member, nick, gateway, 0)
+    } else if setup.addresses_vary and member == latecomer {
+      network.join(none, "troll", network.usual_address(none), 0)
+    } else {
+      network.join(member, nick, network.usual_address(member), 0)
+    }
+  }
+
   if setup.chairs_log_is_an_excerpt { network.loggers[0].rows = [] }
   network.say(0, "good evening")
   for _ in 0..step_count { network.step() }
@@ -118,12 +138,14 @@ fn Network.step(edit self) {
     0 | 1 => if @is_voting { @close() } else { @put_motion() }
     2 if @connections.any(other => other.is_dead() and not other.is_offline()) => @notice_split()
     2 => @change_links(side)
+    3 | 5 | 7 if @is_noticed and @setup.addresses_vary => @change_identity(at)
     3 if @is_noticed => if @free_nick(side) is some(nick) { @rename(at, nick) }
     4 if @is_noticed and at >= keeper_count => @quit(at)
     4 if @is_noticed and @setup.keepers_disconnect => @disconnect(at)
     5 if @is_noticed => if @free_nick(side) is some(nick) {
       member = @rng.below(member_nicks.size)
-      @join(if member == 0 { none } else { member }, nick, side)
+      who: Int? = if member == 0 { none } else { member }
+      @join(who, nick, @usual_address(who), side)
     }
     6 => @say(at, "remark {@now}")
     else => @vote(at)
@@ -311,13 +333,52 @@ fn Network.heal(edit self) {
   @sides.retain(side => side != pair[1])
 }
 
-fn Network.join(edit self, member: Int?, nick: Str, side: Int) {
-  address = if member is some(known) {
-    "{member_nicks[known]}@home"
-  } else {
-    "x@{@next_id}.example"
-  }
+// Someone is renamed, reconnects or arrives, in any way that leaves the logs able to tell who it
+// is.
+fn Network.change_identity(edit self, at: Int) {
+  who = copy @connections[at]
+  wanted = member_nicks[latecomer]
+  is_free = @connections.all(other => other.side != who.side or other.nick != wanted)
+  nick = if is_free and @rng.below(3) == 0 { wanted } else { @free_nick(who.side) else return }
+  owner = member_nicks.find(nick)
+  is_gateways = owner is some(member) and gateway_members.has(member)
+  is_first = owner == latecomer and not @logged_addresses.has(@usual_address(latecomer))
+  is_logged = not @keepers_on(who.side).is_empty()
 
+  // At the gateway, only the nickname tells a member, so it can't change hands during a split.
+  if is_gateways and @sides.size > 1 { return }
+  is_gateway_member = who.address == gateway and who.member is not none
+  may_move = not is_gateway_member and (not is_first or @logged_addresses.has(who.address))
+  match @rng.below(5) {
+    0 | 1 if may_move => {
+      if who.address == gateway { _ = @borrowed_at_gateway.add(nick) }
+      @rename(at, nick)
+    }
+    2 if may_move and at >= keeper_count => {
+      if is_gateways and who.address == gateway and not @borrowed_at_gateway.has(nick) { return }
+      @quit(at)
+      if @is_voting { @observe() }
+      @join(who.member, nick, who.address, who.side)
+    }
+    3 if is_gateways => if not @borrowed_at_gateway.has(nick) {
+      @join(owner, nick, gateway, who.side)
+    }
+    3 if is_first => if is_logged and @rng.below(4) == 0 {
+      @join(latecomer, nick, @usual_address(latecomer), who.side)
+    }
+    3 if owner is some(member) and member != 0 => @join(member, nick, "{nick}@{@now}", who.side)
+    4 if owner is none and @rng.below(2) == 0 => @join(none, nick, gateway, who.side)
+    4 if not is_first => @join(none, nick, @usual_address(none), who.side)
+    else => {}
+  }
+}
+
+// Each stranger has a new one.
+fn Network.usual_address(self, member: Int?) -> Text {
+  if member is some(known) { "{member_nicks[known]}@home" } else { "x@{@next_id}.example" }
+}
+
+fn Network.join(edit self, member: Int?, nick: Str, address: Str, side: Int) {
   connection = Connection { id: @next_id, member, nick, address, side, known_side: side }
   @next_id += 1
   @connections.push(connection)
@@ -352,6 +413,15 @@ fn Network.write_join(edit self, keeper: Int, who: Connection) {
     "-->\t{who.nick} ({who.address}) has joined #fork",
     "*** Joins: {who.nick} ({who.address})",
   )
+
+  // The secretary vouches for a member's new address where each log first shows it.
+  _ = @logged_addresses.add(who.address)
+  if who.member is some(member)
+      and who.address != gateway
+      and who.address != @usual_address(member)
+      and @loggers[keeper].vouched.add(who.address) {
+    @listings.push((member, @last_line(keeper)))
+  }
 }
 
 fn Network.quit(edit self, at: Int) {
