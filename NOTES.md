@@ -38,6 +38,8 @@
   or if the vote is never closed, the result is unknown.
 - What the chair could see is what that one log saw, even if the chair had a second connection on
   the other side.
+- A silent member whom that log doesn't know of is present if another log shows them there from the
+  motion to the close, and no split lies between the two logs or had taken that member.
 - A member's last vote before the close stands. A late arrival may vote.
 - A voting word that begins with +, -, # or ! may have a comment after it. Any other must stand
   alone, and gets a warning if it doesn't.

@@ -1,4 +1,5 @@
 // Reads the attendance and the votes for a motion out of its witness's log, and counts them.
+import ./chat_log { Place }
 import ./meeting { Meeting, Remark }
 import ./motions { Motion, Witness }
 import ./tally { Ballot, Room, Tally }
@@ -25,8 +26,9 @@ fn take_poll(meeting: Meeting, take motion: Motion) -> Poll {
       and result.tally.votes.has_majority(meeting.rules.majority)
   }
 
-  overlooked = overlooked_members(meeting, motion)
-  rooms = rooms_during(meeting, motion.witness).map(room => room.union(overlooked))
+  own_rooms = rooms_during(meeting, motion.witness)
+  overlooked = overlooked_members(meeting, motion, own_rooms)
+  rooms = own_rooms.map(room => room.union(overlooked))
   counted = tally.count(
     meeting.roll.members.size,
     rooms,
@@ -40,7 +42,7 @@ fn take_poll(meeting: Meeting, take motion: Motion) -> Poll {
     :out_of_sight => :out_of_sight
   }
 
-  cut_off = split_away(meeting, motion.witness).difference(rooms[rooms.size - 1])
+  cut_off = split_away(meeting, motion.witness.ending(), rooms[rooms.size - 1])
   Poll { motion, saw_it_put: rooms[0], cut_off, tally: counted, outcome }
 }
 
@@ -78,15 +80,22 @@ fn rooms_during(meeting: Meeting, witness: Witness) -> List<Room> {
 }
 
 // A log with no list of names only knows of those who speak or move. Returns the members whom
-// another log shows with the chair for the whole vote, unless the witness saw them go.
-fn overlooked_members(meeting: Meeting, motion: Motion) -> Set<Int> {
+// another log shows with the chair for the whole vote, unless a log from that side saw them go.
+fn overlooked_members(meeting: Meeting, motion: Motion, own_rooms: [Room]) -> Set<Int> {
   witness = motion.witness
-  var members = Set<Int>()
+  var members = Set<Int>(), lost = split_away(meeting, witness.opening(), own_rooms[0])
   if not witness.is_whole() { return members }
+  lost_here = copy lost
   close = meeting.timeline.position(witness.ending())
   for other in motion.others {
     if not other.is_whole() or meeting.timeline.position(other.ending()) != close { continue }
     rooms = rooms_during(meeting, other)
+
+    // A chair with a connection on each side of a split can put and close a motion on both.
+    lost_there = split_away(meeting, other.opening(), rooms[0])
+    if lost_there.has_any(own_rooms[0]) { continue }
+    if meeting.keeper_at(other.opening()) is some(keeper) and lost_here.has(keeper) { continue }
+    lost.add_all(lost_there)
     members.add_all(rooms[0].filter(member => rooms.all(room => room.has(member))))
   }
 
@@ -95,26 +104,26 @@ fn overlooked_members(meeting: Meeting, motion: Motion) -> Set<Int> {
         and stay.present_until() <= witness.through
         and stay.ending is not :renamed
         and meeting.member_in(witness.log, stay) is some(member) {
-      _ = members.swap_remove(member)
+      _ = lost.add(member)
     }
   }
 
-  members
+  members.difference(lost)
 }
 
-// The members whose latest connection, when the vote ends, has been lost in a split.
-fn split_away(meeting: Meeting, witness: Witness) -> Set<Int> {
+// The members who aren't in the room at this entry, and whose latest connection was lost in a
+// split.
+fn split_away(meeting: Meeting, place: Place, room: Room) -> Set<Int> {
   var members = Set<Int>()
-  for stay in meeting.views[witness.log].stays {
-    if stay.from > witness.through { break }
-    member = meeting.member_in(witness.log, stay) else continue
-    if stay.present_until() <= witness.through
-        and (stay.ending is :split or stay.cut_off is not none) {
+  for stay in meeting.views[place.log].stays {
+    if stay.from > place.entry { break }
+    member = meeting.member_in(place.log, stay) else continue
+    if stay.present_until() <= place.entry and (stay.ending is :split or stay.cut_off is not none) {
       _ = members.add(member)
     } else {
       _ = members.swap_remove(member)
     }
   }
 
-  members
+  members.difference(room)
 }

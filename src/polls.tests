@@ -135,3 +135,18 @@ test "a member whose own log shows the close, a little late, wasn't cut off befo
   logs = each([("ada", ada[..]), ("bob", bob[..])], [("bob", bob[..]), ("ada", ada[..])])
   expect result_in(logs) == "decided(carried) with Ada Bob Cy: - - yes - -"
 }
+
+test "a chair who puts a motion on both sides of a split doesn't join their attendance" {
+  start = "00 [ ada] [ ada_phone] [ bob] [ cy] [ dee]\n00 <ada> good evening\n"
+  vote = "03 <ada> #motion A\n04 <ada> +1\n05 <ada> #close"
+  near = start + "01 -!- Netsplit a.net <-> b.net quits: ada_phone, bob, cy\n" + vote
+  parted = "01 -!- Netsplit b.net <-> a.net quits: ada, dee\n02 *** ada_phone is now known as ada\n"
+  expect result_in([("ada", near), ("bob", start + parted + vote)])
+    == "decided(no_quorum) with Ada Dee: yes - - - -"
+
+  // The chair's own log may begin too late to show the split.
+  expect result_in([("ada", "03 <dee> hello\n" + vote), ("bob", start + parted + vote)])
+    == "decided(no_quorum) with Ada Dee: yes - - - -"
+  expect result_in([("ada", vote), ("dee", near), ("bob", start + parted + vote)])
+    == "decided(no_quorum) with Ada: yes - - - -"
+}
