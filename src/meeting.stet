@@ -6,6 +6,7 @@ import ./presence { Presence, Stay }
 import ./roll { Roll }
 import ./rules { Meaning, Rules }
 import ./splits
+import ./tally { Choice }
 import ./timeline { Timeline }
 import ./visitors { Visitors }
 
@@ -29,7 +30,21 @@ pub fn rebuild(take roll: Roll, take rules: Rules, take logs: List<ChatLog>) -> 
 
 pub fn Meeting.name(self, member: Int) -> Str { @roll.members[member].name }
 
+// The member behind a stay. That goes by its connection alone, and never by its nickname.
+pub spec fn Meeting.owner_of(self, log: Int, stay: Stay) -> Size? {
+  visitor = try (try @visitors.by_connection.get(log)).get(stay.connection)
+  try @identities.get(visitor)
+}
+
+// The member who typed an entry.
+pub spec fn Meeting.typist_of(self, log: Int, entry: Int) -> Size? {
+  view = try @views.get(log)
+  @owner_of(log, try view.stays.get(try try view.actors.get(entry)))
+}
+
 pub fn Meeting.member_in(self, log: Size, stay: Stay) -> Size? {
+  claim result == @owner_of(log, stay)
+
   @identities[@visitors.of(log, stay)]
 }
 
@@ -42,14 +57,46 @@ pub data Remark { place: Place, nick: Text, member: Size?, meaning: Meaning }
 
 // The speaker is looked up in this log's own room, so it's whoever held the nickname on its side.
 pub fn Meeting.speaker_at(self, place: Place) -> Size? {
+  claim result == @typist_of(place.log, place.entry)
+
   view = @views[place.log]
   @member_in(place.log, view.stays[view.actors[place.entry] else panic("a message has a speaker")])
 }
 
+// The vote that an entry is worded as, if it's a message.
+pub spec fn Meeting.choice_at(self, log: Int, entry: Int) -> Choice? {
+  :said(_, message) = (try (try @timeline.logs.get(log)).entries.get(entry)).event else return none
+  if @rules.meaning(message) is :vote(choice) { choice } else { none }
+}
+
+pub spec fn Remark.choice(self) -> Choice? {
+  if @meaning is :vote(choice) { choice } else { none }
+}
+
 pub fn Meeting.remarks(self, log: Size) -> List<Remark> {
+  @remarks_between(log, 0, @timeline.logs[log].entries.size)
+}
+
+pub fn Meeting.remarks_between(self, log: Size, from: Int, until: Int) -> List<Remark> {
+  claim every remark in result {
+    remark.place.log == log
+      and from <= remark.place.entry < until
+      and remark.member == @typist_of(log, remark.place.entry)
+      and remark.choice() == @choice_at(log, remark.place.entry)
+  }
+
+  // No vote is left out, and they're in order.
+  claim every entry in from..until {
+    @choice_at(log, entry) is none or any remark in result { remark.place.entry == entry }
+  }
+
+  claim every at, remark in result {
+    every earlier in result[..at] { earlier.place.entry < remark.place.entry }
+  }
+
   var remarks = List<Remark>()
-  for at, entry in @timeline.logs[log].entries {
-    :said(nick, message) = entry.event else continue
+  for at in from..until {
+    :said(nick, message) = @timeline.logs[log].entries[at].event else continue
     meaning = @rules.meaning(message)
     if meaning is :talk { continue }
     place = Place { log, entry: at }

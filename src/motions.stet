@@ -17,13 +17,17 @@ pub data Witness {
   through: Size,  // The entry that closes it, or else the last that's known to belong to it.
   end: End,
   is_chairs: Bool,
-  is_unbroken: Bool,      // The log had the chair in the room the whole time.
-  remarks: List<Remark>,  // Those that are made during the vote.
+  is_unbroken: Bool,  // The log had the chair in the room the whole time.
 }
 
 pub fn Witness.opening(self) -> Place { Place { log: @log, entry: @from } }
 
 pub fn Witness.ending(self) -> Place { Place { log: @log, entry: @through } }
+
+// Those that are made during the vote.
+pub fn Witness.remarks(self, meeting: Meeting) -> List<Remark> {
+  meeting.remarks_between(@log, @from + 1, @through + 1)
+}
 
 pub fn Witness.is_whole(self) -> Bool { @end is :closed and @is_unbroken }
 
@@ -95,8 +99,7 @@ fn follow(meeting: Meeting, remarks: [Remark], chairs_stays: [Stay], next_motion
     end = :out_of_sight
   }
 
-  during = remarks[1..remarks.partition_point(remark => remark.place.entry <= through)]
-  Witness { log, from, through, end, is_chairs, is_unbroken, remarks: during }
+  Witness { log, from, through, end, is_chairs, is_unbroken }
 }
 
 // The first entry after `from` at which the chair isn't in the room, or the log has a gap.

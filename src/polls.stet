@@ -2,7 +2,7 @@
 import ./chat_log { Place }
 import ./meeting { Meeting, Remark }
 import ./motions { Motion, Witness }
-import ./tally { Ballot, Room, Tally }
+import ./tally { Ballot, Choice, Room, Tally }
 
 pub type Outcome = decided(tally.Verdict) | left_open | out_of_sight
 
@@ -26,13 +26,19 @@ fn take_poll(meeting: Meeting, take motion: Motion) -> Poll {
       and result.tally.votes.has_majority(meeting.rules.majority)
   }
 
+  // A member's vote is the last that they typed in the witness's log while the vote was open.
+  claim result.motion.witness == old motion.witness
+  claim every member, vote in result.tally.votes.by_member {
+    is_last_vote(meeting, result.motion.witness, member, vote)
+  }
+
   own_rooms = rooms_during(meeting, motion.witness)
   overlooked = overlooked_members(meeting, motion, own_rooms)
   rooms = own_rooms.map(room => room.union(overlooked))
   counted = tally.count(
     meeting.roll.members.size,
     rooms,
-    ballots(motion.witness.remarks),
+    ballots(motion.witness.remarks(meeting)),
     meeting.rules.quorum,
     meeting.rules.majority,
   )
@@ -46,12 +52,63 @@ fn take_poll(meeting: Meeting, take motion: Motion) -> Poll {
   Poll { motion, saw_it_put: rooms[0], cut_off, tally: counted, outcome }
 }
 
+spec fn votes_at(meeting: Meeting, log: Int, entry: Int, member: Int) -> Bool {
+  meeting.choice_at(log, entry) is not none and meeting.typist_of(log, entry) == member
+}
+
+spec fn is_last_vote(meeting: Meeting, witness: Witness, member: Int, vote: Choice?) -> Bool {
+  if vote is none {
+    return every entry in witness.from + 1..witness.through + 1 {
+      not votes_at(meeting, witness.log, entry, member)
+    }
+  }
+
+  any entry in witness.from + 1..witness.through + 1 {
+    meeting.typist_of(witness.log, entry) == member
+      and meeting.choice_at(witness.log, entry) == vote
+      and every later in entry + 1..witness.through + 1 {
+        not votes_at(meeting, witness.log, later, member)
+      }
+  }
+}
+
+spec fn is_vote_by(remark: Remark, member: Int) -> Bool {
+  remark.choice() is not none and remark.member == member
+}
+
+spec fn last_vote(remarks: [Remark], member: Int) -> Choice? {
+  claim (result is none) == every remark in remarks { not is_vote_by(remark, member) }
+  claim result is none or any at, remark in remarks {
+    remark.member == member
+      and remark.choice() == result
+      and every later in at + 1..remarks.size { not is_vote_by(remarks[later], member) }
+  }
+
+  last = try remarks.last()
+  if is_vote_by(last, member) {
+    last.choice()
+  } else {
+    last_vote(remarks[..remarks.size - 1], member)
+  }
+}
+
 // The members' votes among these remarks.
 pub fn ballots(remarks: [Remark]) -> List<Ballot> {
-  remarks.filter_map(remark => {
-    :vote(choice) = remark.meaning else return none
-    Ballot { member: try remark.member, choice }
-  })
+  claim every member: Int {
+    tally.last_choice(result, member) == last_vote(remarks, member)
+  }
+
+  var found = List<Ballot>()
+  for at, remark in remarks {
+    invariant every member: Int {
+      tally.last_choice(found, member) == last_vote(remarks[..at], member)
+    }
+
+    :vote(choice) = remark.meaning else continue
+    found.push(Ballot { member: remark.member else continue, choice })
+  }
+
+  found
 }
 
 // The members in the witness's room when the motion is put, and after each change until it ends.

@@ -38,8 +38,16 @@ pub fn Share.of_whole(self, whole: Int) -> Int {
   if @is_strict { scaled / Int(@denominator) + 1 } else { scaled.ceil_div(Int(@denominator)) }
 }
 
+pub spec fn last_choice(ballots: [Ballot], member: Int) -> Choice? {
+  claim result == ballots.last_where(ballot => ballot.member == member)?.choice
+
+  last = try ballots.last()
+  if last.member == member { last.choice } else { last_choice(ballots[..ballots.size - 1], member) }
+}
+
 // The choice on the member's last ballot.
 fn standing_vote(ballots: [Ballot], member: Int) -> Choice? {
+  claim result == last_choice(ballots, member)
   claim (result is none) == every ballot in ballots { ballot.member != member }
   claim if result is some(choice) {
     any at in 0..ballots.size {

@@ -64,7 +64,7 @@ fn entry_in(meeting: Meeting, witness: Witness, remark: Remark) -> Size? {
 pub fn find(meeting: Meeting, motions: [Motion]) -> List<UncountedVote> {
   var found = List<UncountedVote>(), heard = Set<Place>()
   for number, motion in motions {
-    for remark in motion.witness.remarks {
+    for remark in motion.witness.remarks(meeting) {
       :vote(choice) = remark.meaning else continue
       _ = heard.add(key_of(meeting, remark))
       if remark.member is none {

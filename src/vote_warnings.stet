@@ -51,7 +51,7 @@ fn effect_of(meeting: Meeting, poll: Poll, unseen: [UncountedVote]) -> Text? {
   if poll.outcome is not :decided(:carried | :defeated) { return none }
   if unseen.all(vote => vote.remark.member is none) { return none }
 
-  var remarks = poll.motion.witness.remarks + unseen.map(vote => vote.remark)
+  var remarks = poll.motion.witness.remarks(meeting) + unseen.map(vote => vote.remark)
   remarks.sort_by_int(remark => meeting.timeline.position(remark.place))
   votes = Votes.of(meeting.roll.members.size, polls.ballots(remarks))
   majority = meeting.rules.majority
@@ -67,7 +67,7 @@ fn effect_of(meeting: Meeting, poll: Poll, unseen: [UncountedVote]) -> Text? {
 // Members' votes that were changed, and what may have been meant as one.
 fn doubtful_votes(meeting: Meeting, poll: Poll) -> List<Text> {
   var texts = List<Text>(), earlier = Map<Size, Choice>()
-  for remark in poll.motion.witness.remarks {
+  for remark in poll.motion.witness.remarks(meeting) {
     member = remark.member else continue
     name = meeting.name(member)
     if remark.meaning is :unclear_vote {
