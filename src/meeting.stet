@@ -42,6 +42,18 @@ pub spec fn Meeting.typist_of(self, log: Int, entry: Int) -> Size? {
   @owner_of(log, try view.stays.get(try try view.actors.get(entry)))
 }
 
+pub spec fn Meeting.keeper_of(self, log: Int, entry: Int) -> Size? {
+  view = try @views.get(log)
+  @owner_of(log, try view.stays.get(try try view.keepers.get(entry)))
+}
+
+// Whether a log has the member in its room at an entry, and no other log shows them cut off by
+// then.
+pub spec fn Meeting.has_present(self, log: Int, member: Int, entry: Int) -> Bool {
+  @views.get(log) is some(view)
+    and any stay in view.stays { stay.covers(entry) and @owner_of(log, stay) == member }
+}
+
 pub fn Meeting.member_in(self, log: Size, stay: Stay) -> Size? {
   claim result == @owner_of(log, stay)
 
@@ -49,6 +61,8 @@ pub fn Meeting.member_in(self, log: Size, stay: Stay) -> Size? {
 }
 
 pub fn Meeting.keeper_at(self, place: Place) -> Size? {
+  claim result == @keeper_of(place.log, place.entry)
+
   @member_in(place.log, try @views[place.log].keeper_at(place.entry))
 }
 
@@ -63,36 +77,47 @@ pub fn Meeting.speaker_at(self, place: Place) -> Size? {
   @member_in(place.log, view.stays[view.actors[place.entry] else panic("a message has a speaker")])
 }
 
-// The vote that an entry is worded as, if it's a message.
-pub spec fn Meeting.choice_at(self, log: Int, entry: Int) -> Choice? {
+// What an entry means, if it's a message.
+pub spec fn Meeting.meaning_at(self, log: Int, entry: Int) -> Meaning? {
   :said(_, message) = (try (try @timeline.logs.get(log)).entries.get(entry)).event else return none
-  if @rules.meaning(message) is :vote(choice) { choice } else { none }
+  @rules.meaning(message)
+}
+
+pub spec fn Meeting.choice_at(self, log: Int, entry: Int) -> Choice? {
+  if @meaning_at(log, entry) is some(:vote(choice)) { choice } else { none }
 }
 
 pub spec fn Remark.choice(self) -> Choice? {
   if @meaning is :vote(choice) { choice } else { none }
 }
 
+pub spec fn Meeting.has_remark(self, log: Int, remark: Remark) -> Bool {
+  remark.place.log == log
+    and remark.member == @typist_of(log, remark.place.entry)
+    and @meaning_at(log, remark.place.entry) == remark.meaning
+}
+
+// These remarks are from that part of the log. They're in order, and no vote is left out.
+pub spec fn Meeting.has_remarks(self, log: Int, from: Int, until: Int, remarks: [Remark]) -> Bool {
+  (every remark in remarks {
+    @has_remark(log, remark) and from <= remark.place.entry < until
+  })
+    and (every at, remark in remarks {
+      every earlier in 0..at { remarks[earlier].place.entry < remark.place.entry }
+    })
+    and every entry in from..until {
+      @choice_at(log, entry) is none or any remark in remarks { remark.place.entry == entry }
+    }
+}
+
 pub fn Meeting.remarks(self, log: Size) -> List<Remark> {
+  claim every remark in result { @has_remark(log, remark) }
+
   @remarks_between(log, 0, @timeline.logs[log].entries.size)
 }
 
 pub fn Meeting.remarks_between(self, log: Size, from: Int, until: Int) -> List<Remark> {
-  claim every remark in result {
-    remark.place.log == log
-      and from <= remark.place.entry < until
-      and remark.member == @typist_of(log, remark.place.entry)
-      and remark.choice() == @choice_at(log, remark.place.entry)
-  }
-
-  // No vote is left out, and they're in order.
-  claim every entry in from..until {
-    @choice_at(log, entry) is none or any remark in result { remark.place.entry == entry }
-  }
-
-  claim every at, remark in result {
-    every earlier in result[..at] { earlier.place.entry < remark.place.entry }
-  }
+  claim @has_remarks(log, from, until, result)
 
   var remarks = List<Remark>()
   for at in from..until {

@@ -37,7 +37,25 @@ pub data Motion {
   others: List<Witness>,  // The other logs that saw it put.
 }
 
+// The chair put the motion, and closed it if it's said to be closed. The log is the chair's own, or
+// else it had the chair in the room at every entry.
+spec fn is_sound(meeting: Meeting, witness: Witness) -> Bool {
+  opaque
+
+  Witness { log, from, through, .. } = witness
+  chair = meeting.rules.chair
+  meeting.typist_of(log, from) == chair
+    and meeting.meaning_at(log, from) is some(:motion(_))
+    and (witness.end is not :closed
+      or (meeting.typist_of(log, through) == chair
+        and meeting.meaning_at(log, through) is some(:close)))
+    and (meeting.keeper_of(log, from) == chair
+      or every entry in from + 1..through + 1 { meeting.has_present(log, chair, entry) })
+}
+
 pub fn find(meeting: Meeting) -> List<Motion> {
+  claim every motion in result { is_sound(meeting, motion.witness) }
+
   remarks = List.filled_by(meeting.views.size, log => meeting.remarks(log))
   var wordings = Map<Int, Text>()  // By position in the timeline.
   for remark in remarks.flat_map(of_log => of_log) {
@@ -49,9 +67,17 @@ pub fn find(meeting: Meeting) -> List<Motion> {
   positions = wordings.keys().sorted()
   var accounts = List.filled(positions.size, List<Witness>())
   for log, of_log in remarks {
+    invariant every found in accounts {
+      every account in found { is_sound(meeting, account) }
+    }
+
     chairs_stays =
       meeting.views[log].stays.filter(stay => meeting.member_in(log, stay) == meeting.rules.chair)
     for at, remark in of_log {
+      invariant every found in accounts {
+        every account in found { is_sound(meeting, account) }
+      }
+
       if remark.meaning is not :motion(_) or remark.member != meeting.rules.chair { continue }
       number =
         positions.partition_point(position => position < meeting.timeline.position(remark.place))
@@ -76,6 +102,18 @@ fn merit(meeting: Meeting, witness: Witness) -> (Bool, Bool, Bool, Int, Int) {
 
 // Follows the motion in the first of a log's remarks. `next_motion` is a position in the timeline.
 fn follow(meeting: Meeting, remarks: [Remark], chairs_stays: [Stay], next_motion: Int?) -> Witness {
+  proved require remarks.size > 0
+    and remarks[0].member == meeting.rules.chair
+    and remarks[0].meaning is :motion(_)
+  proved require every remark in remarks { meeting.has_remark(remarks[0].place.log, remark) }
+  proved require every stay in chairs_stays {
+    meeting.views.get(remarks[0].place.log) is some(view)
+      and view.stays.has(stay)
+      and meeting.owner_of(remarks[0].place.log, stay) == meeting.rules.chair
+  }
+
+  claim is_sound(meeting, result)
+
   Place { log, entry: from } = remarks[0].place
   ending = remarks[1..].first_where(remark => {
     remark.member == meeting.rules.chair and remark.meaning is :motion(_) | :close
@@ -104,8 +142,16 @@ fn follow(meeting: Meeting, remarks: [Remark], chairs_stays: [Stay], next_motion
 
 // The first entry after `from` at which the chair isn't in the room, or the log has a gap.
 fn in_sight_until(chairs_stays: [Stay], gaps: [Size], from: Size) -> Int {
+  claim every entry in from + 1..result {
+    any stay in chairs_stays { stay.covers(entry) }
+  }
+
   var until = from + 1
   for stay in chairs_stays {
+    invariant every entry in from + 1..until {
+      any known in chairs_stays { known.covers(entry) }
+    }
+
     if stay.from <= until { until = max(until, stay.present_until()) }
   }
 

@@ -35,10 +35,17 @@ fn take_poll(meeting: Meeting, take motion: Motion) -> Poll {
   own_rooms = rooms_during(meeting, motion.witness)
   overlooked = overlooked_members(meeting, motion, own_rooms)
   rooms = own_rooms.map(room => room.union(overlooked))
+  remarks = motion.witness.remarks(meeting)
+  prove every member in 0..meeting.roll.members.size {
+    is_last_vote(meeting, motion.witness, member, last_vote(remarks, member))
+  } by {
+    last_remark_is_last_entry(meeting, motion.witness, remarks, member)
+  }
+
   counted = tally.count(
     meeting.roll.members.size,
     rooms,
-    ballots(motion.witness.remarks(meeting)),
+    ballots(remarks),
     meeting.rules.quorum,
     meeting.rules.majority,
   )
@@ -57,6 +64,8 @@ spec fn votes_at(meeting: Meeting, log: Int, entry: Int, member: Int) -> Bool {
 }
 
 spec fn is_last_vote(meeting: Meeting, witness: Witness, member: Int, vote: Choice?) -> Bool {
+  opaque
+
   if vote is none {
     return every entry in witness.from + 1..witness.through + 1 {
       not votes_at(meeting, witness.log, entry, member)
@@ -90,6 +99,16 @@ spec fn last_vote(remarks: [Remark], member: Int) -> Choice? {
   } else {
     last_vote(remarks[..remarks.size - 1], member)
   }
+}
+
+proof fn last_remark_is_last_entry(
+  meeting: Meeting,
+  witness: Witness,
+  remarks: [Remark],
+  member: Int,
+) {
+  require meeting.has_remarks(witness.log, witness.from + 1, witness.through + 1, remarks)
+  claim is_last_vote(meeting, witness, member, last_vote(remarks, member))
 }
 
 // The members' votes among these remarks.

@@ -29,6 +29,8 @@ pub data Stay {
 
 pub fn Stay.present_until(self) -> Size { @cut_off else @until }
 
+pub spec fn Stay.covers(self, entry: Int) -> Bool { @from <= entry < (@cut_off else @until) }
+
 pub data Presence {
   stays: List<Stay> = [],  // In the order in which they begin.
   by_nick: Map<Text, List<Size>> = Map(),
