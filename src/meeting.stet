@@ -50,8 +50,11 @@ pub spec fn Meeting.keeper_of(self, log: Int, entry: Int) -> Size? {
 // Whether a log has the member in its room at an entry, and no other log shows them cut off by
 // then.
 pub spec fn Meeting.has_present(self, log: Int, member: Int, entry: Int) -> Bool {
-  @views.get(log) is some(view)
-    and any stay in view.stays { stay.covers(entry) and @owner_of(log, stay) == member }
+  any stay in @stays_of(log) { stay.covers(entry) and @owner_of(log, stay) == member }
+}
+
+pub spec fn Meeting.stays_of(self, log: Int) -> [Stay] {
+  if @views.get(log) is some(view) { view.stays } else { [] }
 }
 
 pub fn Meeting.member_in(self, log: Size, stay: Stay) -> Size? {

@@ -26,6 +26,10 @@ pub data Timeline {
   upheavals: List<List<Upheaval>>,  // For each log, in order.
 }
 
+pub spec fn Timeline.line_of(self, log: Int, entry: Int) -> Int? {
+  (try @positions.get(log)).get(entry)
+}
+
 pub fn Timeline.position(self, place: Place) -> Int { @positions[place.log][place.entry] }
 
 // The entry that a log has for a line, if it saw that line.

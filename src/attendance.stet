@@ -1,0 +1,255 @@
+// Who was with the chair at each moment of a vote.
+import ./chat_log { Place }
+import ./meeting { Meeting }
+import ./motions { Motion, Witness }
+import ./presence { Stay }
+import ./tally { Room }
+
+// Whether these members were all on the chair's side at one entry of the witness's log.
+pub spec fn is_one_side(meeting: Meeting, motion: Motion, room: Room) -> Bool {
+  any entry in motion.witness.from..max(motion.witness.from, motion.witness.through) + 1 {
+    every member in room {
+      meeting.has_present(motion.witness.log, member, entry)
+        or was_overlooked(meeting, motion, member)
+    }
+  }
+}
+
+// A log from the witness's side has the member in the room throughout. No log from that side had
+// lost them to a split, and the witness didn't see them go.
+pub spec fn was_overlooked(meeting: Meeting, motion: Motion, member: Int) -> Bool {
+  opaque
+
+  Motion { witness, others, .. } = motion
+  (any other in others {
+    are_on_one_side(meeting, witness, other) and stayed(meeting, other, member)
+  })
+    and (every other in others {
+      not are_on_one_side(meeting, witness, other)
+        or not is_split_off(meeting, other.log, member, other.from)
+    })
+    and not is_split_off(meeting, witness.log, member, witness.from)
+    and not is_seen_to_go(meeting, witness, member)
+}
+
+// Both logs followed the vote to the same close. When it was put, the witness hadn't lost the
+// other's keeper to a split, and the other hadn't lost anyone whom the witness had.
+spec fn are_on_one_side(meeting: Meeting, witness: Witness, other: Witness) -> Bool {
+  opaque
+
+  witness.is_whole()
+    and other.is_whole()
+    and meeting.timeline.line_of(other.log, other.through)
+      == meeting.timeline.line_of(witness.log, witness.through)
+    and not (meeting.keeper_of(other.log, other.from) is some(keeper)
+      and is_split_off(meeting, witness.log, keeper, witness.from))
+    and every member: Int {
+      not (is_split_off(meeting, other.log, member, other.from)
+        and meeting.has_present(witness.log, member, witness.from))
+    }
+}
+
+spec fn stayed(meeting: Meeting, account: Witness, member: Int) -> Bool {
+  every entry in account.from..account.through + 1 {
+    meeting.has_present(account.log, member, entry)
+  }
+}
+
+spec fn is_seen_to_go(meeting: Meeting, witness: Witness, member: Int) -> Bool {
+  any stay in meeting.stays_of(witness.log) {
+    meeting.owner_of(witness.log, stay) == member
+      and stay.until > witness.from
+      and (stay.cut_off else stay.until) <= witness.through
+      and stay.ending is not :renamed
+  }
+}
+
+// The member isn't in the room, and their latest connection was lost in a split.
+spec fn is_split_off(meeting: Meeting, log: Int, member: Int, entry: Int) -> Bool {
+  opaque
+
+  not meeting.has_present(log, member, entry)
+    and was_last_split(meeting, log, meeting.stays_of(log), member, entry)
+}
+
+spec fn was_last_split(meeting: Meeting, log: Int, stays: [Stay], member: Int, entry: Int) -> Bool {
+  last = stays.last() else return false
+  if last.from > entry or meeting.owner_of(log, last) != member {
+    return was_last_split(meeting, log, stays[..stays.size - 1], member, entry)
+  }
+
+  (last.cut_off else last.until) <= entry and (last.ending is :split or last.cut_off is not none)
+}
+
+spec fn is_room_at(meeting: Meeting, log: Int, entry: Int, room: Room) -> Bool {
+  opaque
+
+  every member: Int { room.has(member) == meeting.has_present(log, member, entry) }
+}
+
+// The members with the chair when the motion is put, and after each change until the vote ends.
+pub fn rooms_with_chair(meeting: Meeting, motion: Motion) -> List<Room> {
+  claim result.size > 0
+  claim every room in result { is_one_side(meeting, motion, room) }
+
+  // Nobody whom the witness's log has is left out.
+  claim every entry in motion.witness.from..motion.witness.through + 1 {
+    any room in result {
+      every member: Int {
+        if meeting.has_present(motion.witness.log, member, entry) { room.has(member) }
+      }
+    }
+  }
+
+  own_rooms = rooms_during(meeting, motion.witness)
+  overlooked = overlooked_members(meeting, motion, own_rooms[0])
+  own_rooms.map(room => room.union(overlooked))
+}
+
+// The same, as far as this one log shows.
+fn rooms_during(meeting: Meeting, witness: Witness) -> List<Room> {
+  claim result.size > 0 and is_room_at(meeting, witness.log, witness.from, result[0])
+  claim every room in result {
+    any entry in witness.from..max(witness.from, witness.through) + 1 {
+      is_room_at(meeting, witness.log, entry, room)
+    }
+  }
+
+  claim every entry in witness.from..witness.through + 1 {
+    any room in result { is_room_at(meeting, witness.log, entry, room) }
+  }
+
+  spans = spans_during(meeting, witness)
+  starts = Set.of(spans.map(span => span.from))
+  ends = Set.of(spans.map(span => span.until))
+  var rooms: List<Room> = [room_at(spans, witness.from)]
+  for entry in witness.from + 1..witness.through + 1 {
+    invariant rooms.size > 0 and is_room_at(meeting, witness.log, witness.from, rooms[0])
+    invariant is_room_at(meeting, witness.log, entry - 1, rooms[rooms.size - 1])
+    invariant every room in rooms {
+      any earlier in witness.from..entry { is_room_at(meeting, witness.log, earlier, room) }
+    }
+
+    invariant every earlier in witness.from..entry {
+      any room in rooms { is_room_at(meeting, witness.log, earlier, room) }
+    }
+
+    spec before = rooms
+    if starts.has(entry) or ends.has(entry) { rooms.push(room_at(spans, entry)) }
+    prove is_room_at(meeting, witness.log, entry, rooms[rooms.size - 1])
+    prove every at, room in before { identical(rooms[at], room) }
+  }
+
+  rooms
+}
+
+// The entries for which one of a member's connections is in the room.
+data Span { member: Int, from: Int, until: Int }
+
+spec fn has_span(spans: [Span], member: Int, entry: Int) -> Bool {
+  any span in spans { span.member == member and span.from <= entry < span.until }
+}
+
+fn spans_during(meeting: Meeting, witness: Witness) -> List<Span> {
+  claim every entry in witness.from..max(witness.from, witness.through) + 1 {
+    every member: Int {
+      has_span(result, member, entry) == meeting.has_present(witness.log, member, entry)
+    }
+  }
+
+  meeting.views[witness.log].stays.filter_map(stay => {
+    until = stay.present_until()
+    if stay.from > max(witness.from, witness.through) or until <= witness.from { return none }
+    Span { member: try meeting.member_in(witness.log, stay), from: stay.from, until }
+  })
+}
+
+fn room_at(spans: [Span], entry: Int) -> Room {
+  claim every member: Int { result.has(member) == has_span(spans, member, entry) }
+
+  Set.of(spans.filter_map(span => if span.from <= entry < span.until { span.member } else { none }))
+}
+
+// A log with no list of names only knows of those who speak or move. Returns the members whom
+// another log shows with the chair for the whole vote, unless a log from that side saw them go.
+fn overlooked_members(meeting: Meeting, motion: Motion, first_room: Room) -> Set<Int> {
+  proved require is_room_at(meeting, motion.witness.log, motion.witness.from, first_room)
+  claim every member in result { was_overlooked(meeting, motion, member) }
+
+  witness = motion.witness
+  var members = Set<Int>(), lost = Set<Int>()
+  if not witness.is_whole() { return members }
+  lost_here = split_away(meeting, witness.opening(), first_room)
+  close = meeting.timeline.position(witness.ending())
+  for at, other in motion.others {
+    invariant every member in members {
+      any known in motion.others {
+        are_on_one_side(meeting, witness, known) and stayed(meeting, known, member)
+      }
+    }
+
+    invariant every known in motion.others[..at] {
+      if are_on_one_side(meeting, witness, known) {
+        every member: Int {
+          if is_split_off(meeting, known.log, member, known.from) { lost.has(member) }
+        }
+      }
+    }
+
+    if not other.is_whole() or meeting.timeline.position(other.ending()) != close { continue }
+    rooms = rooms_during(meeting, other)
+
+    // A chair with a connection on each side of a split can put and close a motion on both.
+    lost_there = split_away(meeting, other.opening(), rooms[0])
+    if lost_there.has_any(first_room) { continue }
+    if meeting.keeper_at(other.opening()) is some(keeper) and lost_here.has(keeper) { continue }
+    prove are_on_one_side(meeting, witness, other)
+    lost.add_all(lost_there)
+    members.add_all(rooms[0].filter(member => rooms.all(room => room.has(member))))
+  }
+
+  members.difference(lost).difference(lost_here).difference(seen_to_go(meeting, witness))
+}
+
+fn seen_to_go(meeting: Meeting, witness: Witness) -> Set<Int> {
+  claim every member: Int {
+    result.has(member) == is_seen_to_go(meeting, witness, member)
+  }
+
+  Set.of(meeting.views[witness.log].stays.filter_map(stay => {
+    is_in_vote = stay.until > witness.from and stay.present_until() <= witness.through
+    if is_in_vote and stay.ending is not :renamed {
+      Int(try meeting.member_in(witness.log, stay))
+    } else {
+      none
+    }
+  }))
+}
+
+// The members who aren't in the room at this entry, and whose latest connection was lost in a
+// split.
+pub fn split_away(meeting: Meeting, place: Place, room: Room) -> Set<Int> {
+  claim if is_room_at(meeting, place.log, place.entry, room) {
+    every member: Int {
+      result.has(member) == is_split_off(meeting, place.log, member, place.entry)
+    }
+  }
+
+  stays = meeting.views[place.log].stays
+  var members = Set<Int>()
+  for at, stay in stays {
+    invariant every member: Int {
+      members.has(member) == was_last_split(meeting, place.log, stays[..at], member, place.entry)
+    }
+
+    if stay.from > place.entry { continue }
+    member = meeting.member_in(place.log, stay) else continue
+    if stay.present_until() <= place.entry and (stay.ending is :split or stay.cut_off is not none) {
+      _ = members.add(member)
+    } else {
+      _ = members.swap_remove(member)
+    }
+  }
+
+  members.difference(room)
+}
