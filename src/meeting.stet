@@ -115,6 +115,9 @@ pub spec fn Meeting.has_remarks(self, log: Int, from: Int, until: Int, remarks: 
 
 pub fn Meeting.remarks(self, log: Size) -> List<Remark> {
   claim every remark in result { @has_remark(log, remark) }
+  claim every entry: Int {
+    @choice_at(log, entry) is none or any remark in result { remark.place.entry == entry }
+  }
 
   @remarks_between(log, 0, @timeline.logs[log].entries.size)
 }

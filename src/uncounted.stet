@@ -54,42 +54,135 @@ fn lacks_previous_message(meeting: Meeting, ours: Place, other: Size) -> Bool {
     and timeline.entry_in(other, timeline.positions[ours.log][at]) is none
 }
 
-// A remark is known by its first record, whichever log it was read from.
-fn key_of(meeting: Meeting, remark: Remark) -> Place { records_of(meeting, remark)[0] }
+// What identifies a vote, whichever log it was read from. One line can hold a vote from each side
+// of a split, and their first records tell them apart.
+data VoteKey { line: Int, first_log: Size, member: Size?, choice: Choice }
+
+spec fn VoteKey.fits(self, meeting: Meeting, log: Int, entry: Int) -> Bool {
+  meeting.timeline.line_of(log, entry) == @line
+    and meeting.typist_of(log, entry) == @member
+    and meeting.choice_at(log, entry) == @choice
+}
+
+fn key_of(meeting: Meeting, remark: Remark, choice: Choice) -> VoteKey {
+  claim if meeting.has_remark(remark.place.log, remark) and remark.choice() == choice {
+    result.fits(meeting, remark.place.log, remark.place.entry)
+  }
+
+  line = meeting.timeline.position(remark.place)
+  VoteKey { line, first_log: records_of(meeting, remark)[0].log, member: remark.member, choice }
+}
 
 fn entry_in(meeting: Meeting, witness: Witness, remark: Remark) -> Size? {
   records_of(meeting, remark).first_where(place => place.log == witness.log)?.entry
 }
 
+// A member cast this vote in a witness's log while its motion was open.
+spec fn is_counted(meeting: Meeting, motions: [Motion], key: VoteKey) -> Bool {
+  key.member is not none and any motion in motions {
+    any entry in motion.witness.from + 1..motion.witness.through + 1 {
+      key.fits(meeting, motion.witness.log, entry)
+    }
+  }
+}
+
+spec fn is_listed(meeting: Meeting, votes: [UncountedVote], key: VoteKey) -> Bool {
+  any vote in votes {
+    key.fits(meeting, vote.remark.place.log, vote.remark.place.entry)
+      and vote.remark.member == key.member
+      and vote.choice == key.choice
+  }
+}
+
 pub fn find(meeting: Meeting, motions: [Motion]) -> List<UncountedVote> {
-  var found = List<UncountedVote>(), heard = Set<Place>()
+  // Every vote in every log is either counted or listed here, as the same line of the timeline,
+  // from the same member and with the same choice.
+  claim every log in 0..meeting.views.size {
+    every entry: Int {
+      meeting.choice_at(log, entry) is none or any key: VoteKey {
+        key.fits(meeting, log, entry)
+          and (is_counted(meeting, motions, key) or is_listed(meeting, result, key))
+      }
+    }
+  }
+
+  // The minutes print a warning under its motion, so that has to exist.
+  claim every vote in result { vote.motion is not some(number) or number < motions.size }
+
+  var found = List<UncountedVote>(), heard = Set<VoteKey>()
   for number, motion in motions {
+    invariant every key in heard {
+      is_counted(meeting, motions, key) or is_listed(meeting, found, key)
+    }
+
     for remark in motion.witness.remarks(meeting) {
+      invariant every key in heard {
+        is_counted(meeting, motions, key) or is_listed(meeting, found, key)
+      }
+
       :vote(choice) = remark.meaning else continue
-      _ = heard.add(key_of(meeting, remark))
+      _ = heard.add(key_of(meeting, remark, choice))
       if remark.member is none {
         found.push(UncountedVote { remark, choice, motion: number, reason: :not_a_member })
       }
     }
   }
 
-  for key, (remark, question) in all_votes(meeting, motions) {
-    :vote(choice) = remark.meaning else panic("these are votes")
+  votes = all_votes(meeting, motions)
+  for key, (remark, question) in votes {
+    invariant every known in heard {
+      is_counted(meeting, motions, known) or is_listed(meeting, found, known)
+    }
+
+    invariant every known, _ in votes {
+      _rest.has(known) or is_counted(meeting, motions, known) or is_listed(meeting, found, known)
+    }
+
     if heard.has(key) { continue }
     (motion, reason) = explain(meeting, motions, remark, question)
-    found.push(UncountedVote { remark, choice, motion, reason })
+    found.push(UncountedVote { remark, choice: key.choice, motion, reason })
   }
 
   found.sorted_by(vote => meeting.timeline.position(vote.remark.place))
 }
 
-fn all_votes(meeting: Meeting, motions: [Motion]) -> Map<Place, (Remark, Question)> {
-  var votes = Map<Place, (Remark, Question)>()
+type Votes = Map<VoteKey, (Remark, Question)>
+
+spec fn are_keyed(meeting: Meeting, votes: Votes) -> Bool {
+  every key, (remark, _) in votes {
+    key.fits(meeting, remark.place.log, remark.place.entry) and remark.member == key.member
+  }
+}
+
+spec fn has_vote(meeting: Meeting, votes: Votes, log: Int, entry: Int) -> Bool {
+  meeting.choice_at(log, entry) is none or any key, _ in votes { key.fits(meeting, log, entry) }
+}
+
+fn all_votes(meeting: Meeting, motions: [Motion]) -> Votes {
+  claim are_keyed(meeting, result)
+  claim every log in 0..meeting.views.size {
+    every entry: Int { has_vote(meeting, result, log, entry) }
+  }
+
+  var votes = Votes()
   for log in 0..meeting.views.size {
+    invariant are_keyed(meeting, votes)
+    invariant every done in 0..log {
+      every entry: Int { has_vote(meeting, votes, done, entry) }
+    }
+
     var question = Question.none_known
-    for remark in meeting.remarks(log) {
-      if remark.meaning is :vote(_) {
-        edit known = votes.get_or_insert(key_of(meeting, remark), (remark, question))
+    remarks = meeting.remarks(log)
+    for at, remark in remarks {
+      invariant are_keyed(meeting, votes)
+      invariant every done in 0..log {
+        every entry: Int { has_vote(meeting, votes, done, entry) }
+      }
+
+      invariant every done in remarks[..at] { has_vote(meeting, votes, log, done.place.entry) }
+
+      if remark.meaning is :vote(choice) {
+        edit known = votes.get_or_insert(key_of(meeting, remark, choice), (remark, question))
         if weight(question) > weight(known.1) { known = (remark, question) }
       } else {
         question = question_after(meeting, motions, remark, question)

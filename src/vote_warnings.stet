@@ -10,6 +10,13 @@ pub data Warning {
 }
 
 pub fn find(meeting: Meeting, all: [Poll]) -> List<Warning> {
+  // Every vote that isn't counted gets a warning.
+  claim every vote in uncounted.find(meeting, all.map(poll => poll.motion)) {
+    any warning in result {
+      warning.motion == vote.motion and warning.text == describe(meeting, vote)
+    }
+  }
+
   left_out = uncounted.find(meeting, all.map(poll => poll.motion))
   var warnings =
     left_out.map(vote => Warning { motion: vote.motion, text: describe(meeting, vote) })
