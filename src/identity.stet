@@ -6,7 +6,54 @@ import ./presence { Presence }
 import ./problem { Problem }
 import ./roll { Roll, Voucher }
 import ./timeline { Timeline }
-import ./visitors { Visitor, Visitors }
+import ./visitors { NickUse, Visitor, Visitors }
+
+// Whether a visitor has shown enough to count as this member, given those who came before them and
+// what they were found to be.
+spec fn is_entitled(
+  visitor: Visitor,
+  member: Size,
+  earlier: [Visitor],
+  identities: [Size?],
+  timeline: Timeline,
+  roll: Roll,
+) -> Bool {
+  opaque
+
+  arrival = visitor.nick_uses.first() else return false
+  listed = roll.members_at(visitor.addresses)
+  has_nick = roll.nick_owner(arrival.nick) == member and every at, other in earlier {
+    not (identities.get(at) != some(some(member))
+      and held_first(other, arrival, timeline)
+      and may_be_one_person(other.addresses, visitor.addresses))
+  }
+
+  if listed.size > 0 { return listed.has(member) and (listed.size == 1 or has_nick) }
+  is_at_members_address = any at, other in earlier {
+    identities.get(at) == some(some(member)) and share_an_address(other, visitor)
+  }
+
+  is_at_members_address
+    or (has_nick and every at, other in earlier {
+      not share_an_address(other, visitor)
+        and not (identities.get(at) == some(some(member)) and held_first(other, arrival, timeline))
+    })
+}
+
+spec fn held_first(visitor: Visitor, arrival: NickUse, timeline: Timeline) -> Bool {
+  any used in visitor.nick_uses {
+    nicks.key(used.nick) == nicks.key(arrival.nick)
+      and line_of(timeline, used) <= line_of(timeline, arrival)
+  }
+}
+
+spec fn line_of(timeline: Timeline, used: NickUse) -> Int {
+  timeline.line_of(used.place.log, used.place.entry) else 0
+}
+
+spec fn share_an_address(one: Visitor, other: Visitor) -> Bool {
+  any address in one.addresses { other.addresses.has(address) }
+}
 
 // Returns the member for each visitor.
 pub fn identify(
@@ -15,9 +62,32 @@ pub fn identify(
   visitors: Visitors,
   roll: Roll,
 ) -> List<Size?> {
-  vouched = vouched_visitors(timeline, views, visitors, roll)
+  identify_in_turn(visitors.all, vouched_visitors(timeline, views, visitors, roll), timeline, roll)
+}
+
+fn identify_in_turn(
+  all: [Visitor],
+  vouched: Map<Int, Size>,
+  timeline: Timeline,
+  roll: Roll,
+) -> List<Size?> {
+  // Taking a nickname makes nobody a member, unless the secretary vouches for them.
+  claim result.size == all.size
+  claim every at, identity in result {
+    if identity is some(member) and vouched.get(at) != member {
+      is_entitled(all[at], member, all[..at], result[..at], timeline, roll)
+    }
+  }
+
   var history = History {}, members = List<Size?>()
-  for number, visitor in visitors.all {
+  for number, visitor in all {
+    invariant members.size == number and history.is_of(all[..number], members, timeline, roll)
+    invariant every at, identity in members {
+      if identity is some(member) and vouched.get(at) != member {
+        is_entitled(all[at], member, all[..at], members[..at], timeline, roll)
+      }
+    }
+
     member: Size? = vouched.get(number) else history.recognize(visitor, timeline, roll)
     history.record(visitor, member, timeline, roll)
     members.push(member)
@@ -37,7 +107,60 @@ type History {
 // When someone other than its member first held a nickname, and their addresses.
 data Borrowing { position: Int, addresses: List<Text> }
 
+spec fn History.has_use(
+  self,
+  used: NickUse,
+  visitor: Visitor,
+  identity: Size?,
+  timeline: Timeline,
+  roll: Roll,
+) -> Bool {
+  owner = roll.nick_owner(used.nick) else return true
+  position = line_of(timeline, used)
+  if identity == owner {
+    return @first_uses.get(nicks.key(used.nick)) is some(first) and first <= position
+  }
+
+  @borrowings.get(nicks.key(used.nick)) is some(all) and any borrowing in all {
+    borrowing.position == position and borrowing.addresses == visitor.addresses
+  }
+}
+
+spec fn History.has_visitor(
+  self,
+  visitor: Visitor,
+  identity: Size?,
+  timeline: Timeline,
+  roll: Roll,
+) -> Bool {
+  (every address in visitor.addresses {
+    @address_users.has(address) or @strangers_addresses.has(address)
+  }) and every used in visitor.nick_uses { @has_use(used, visitor, identity, timeline, roll) }
+}
+
+spec fn History.is_of(
+  self,
+  all: [Visitor],
+  identities: [Size?],
+  timeline: Timeline,
+  roll: Roll,
+) -> Bool {
+  all.size == identities.size
+    and (every at, visitor in all { @has_visitor(visitor, identities[at], timeline, roll) })
+    and every address, user in @address_users {
+      any at, visitor in all { identities[at] == user and visitor.addresses.has(address) }
+    }
+}
+
 fn History.recognize(self, visitor: Visitor, timeline: Timeline, roll: Roll) -> Size? {
+  claim every earlier: List<Visitor> {
+    every identities: List<Size?> {
+      if result is some(member) and @is_of(earlier, identities, timeline, roll) {
+        is_entitled(visitor, member, earlier, identities, timeline, roll)
+      }
+    }
+  }
+
   arrival = visitor.nick_uses[0]
   key = nicks.key(arrival.nick)
   position = timeline.position(arrival.place)
@@ -73,14 +196,37 @@ fn may_be_one_person(addresses: [Text], others: [Text]) -> Bool {
   addresses.is_empty() or others.is_empty() or addresses.any(address => others.has(address))
 }
 
+spec fn History.extends(self, before: History) -> Bool {
+  (every address, _ in before.address_users { @address_users.has(address) })
+    and (every address in before.strangers_addresses { @strangers_addresses.has(address) })
+    and (every key, first in before.first_uses {
+      @first_uses.get(key) is some(now) and now <= first
+    })
+    and every key, all in before.borrowings {
+      @borrowings.get(key) is some(now) and every borrowing in all { now.has(borrowing) }
+    }
+}
+
 fn History.record(edit self, visitor: Visitor, identity: Size?, timeline: Timeline, roll: Roll) {
+  claim @has_visitor(visitor, identity, timeline, roll)
+  claim @extends(old self)
+  claim every address, user in @address_users {
+    (old @address_users).get(address) == user
+      or (identity == user and visitor.addresses.has(address))
+  }
+
   if identity is some(member) {
     for address in visitor.addresses { _ = @address_users.get_or_insert(address, member) }
   } else {
     @strangers_addresses.extend(visitor.addresses)
   }
 
-  for used in visitor.nick_uses {
+  for at, used in visitor.nick_uses {
+    invariant @extends(old self)
+    invariant every done in visitor.nick_uses[..at] {
+      @has_use(done, visitor, identity, timeline, roll)
+    }
+
     owner = roll.nick_owner(used.nick) else continue
     key = nicks.key(used.nick)
     position = timeline.position(used.place)
