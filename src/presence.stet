@@ -67,10 +67,47 @@ pub fn Presence.was_there_unnoticed(self, stay: Stay, earlier: Int) -> Bool {
       and @stays[before].until > earlier)
 }
 
+// Whether an entry is put down to the right stay. A message belongs to whoever holds its nickname
+// at that moment. Anyone who joins, other than the keeper, is a new connection, whatever their
+// nickname, and a rename keeps the connection that had the old one.
+spec fn is_actor(stays: [Stay], actor: Size?, keeper: Size?, event: Event, entry: Int) -> Bool {
+  if event is not (:said(_, _) | :joined(_, _) | :renamed(some(_), _)) { return true }
+  number = actor else return false
+  stay = stays.get(number) else return false
+  match event {
+    :said(nick, _) => nicks.key(stay.nick) == nicks.key(nick) and stay.from <= entry < stay.until
+    :joined(_, _) => actor == keeper
+      or every earlier in 0..number { stays[earlier].connection != stay.connection }
+    :renamed(some(from), _) => any earlier in 0..number {
+      nicks.key(stays[earlier].nick) == nicks.key(from)
+        and stays[earlier].until == entry
+        and stays[earlier].connection == stay.connection
+    }
+    else => true
+  }
+}
+
 pub fn replay(log: ChatLog) -> Presence {
+  claim result.actors.size == result.keepers.size == log.entries.size
+  claim every at, entry in log.entries {
+    is_actor(result.stays, result.actors[at], result.keepers[at], entry.event, at)
+  }
+
   var room = Room { entry_count: log.entries.size, keeper_nick: log.keeper }
-  room.keeper_connection = room.new_connection()
   for at, entry in log.entries {
+    invariant room.seen.actors.size == room.seen.keepers.size == at
+      and room.now <= at
+      and room.entry_count == log.entries.size
+    invariant every done in 0..at {
+      is_actor(
+        room.seen.stays,
+        room.seen.actors[done],
+        room.seen.keepers[done],
+        log.entries[done].event,
+        done,
+      )
+    }
+
     room.now = at
     if entry.event is :joined(nick, address) and room.is_keeper_joining(nick, address, log) {
       room.interrupt()
@@ -92,16 +129,47 @@ pub fn replay(log: ChatLog) -> Presence {
 
 // The state of a replay.
 type Room {
-  seen: Presence = Presence {},
+  seen: Presence = Presence { addresses: [[]] },  // The first connection is the keeper's.
   entry_count: Size,
   now: Size = 0,
   holders: Map<Text, Size> = Map(),  // The stay of everyone in the room, by nickname.
   keeper_nick: Text,
   keeper_connection: Size = 0,  // The keeper is one person, however often they reconnect.
 }
+  claim every key, stay in @holders {
+    stay < @seen.stays.size
+      and nicks.key(@seen.stays[stay].nick) == key
+      and @seen.stays[stay].from <= @now
+      and @seen.stays[stay].until == @entry_count
+  }
+  claim every stay in @seen.stays { stay.connection < @seen.addresses.size }
+  claim @keeper_connection < @seen.addresses.size
+  claim every method { @follows(old self) }
+
+// A step of the replay only adds stays, and ends those that were open.
+spec fn Room.follows(self, before: Room) -> Bool {
+  @now == before.now
+    and @entry_count == before.entry_count
+    and @seen.actors == before.seen.actors
+    and @seen.keepers == before.seen.keepers
+    and @seen.addresses.size >= before.seen.addresses.size
+    and @seen.stays.size >= before.seen.stays.size
+    and every at, was in before.seen.stays {
+      stay = @seen.stays[at]
+      stay.nick == was.nick
+        and stay.connection == was.connection
+        and stay.from == was.from
+        and stay.is_keeper == was.is_keeper
+        and (stay.until == was.until or (was.until == @entry_count and stay.until == @now))
+    }
+}
 
 // Returns the stay of the person whom the event is about.
 fn Room.apply(edit self, event: Event) -> Size? {
+  claim if @now < @entry_count {
+    is_actor(@seen.stays, result, @holder(@keeper_nick), event, @now)
+  }
+
   match event {
     :said(nick, _) => @find(nick)
     :joined(nick, address) => @join(nick, address)
@@ -168,7 +236,7 @@ fn Room.rejoin(edit self, nick: Str) -> Size {
 fn Room.depart(edit self, nick: Str, address: Text?, ending: Ending) -> Size {
   stay = @find(nick)
   if address is some(shown) { @note_address(stay, shown) }
-  @end(stay, ending)
+  @end(nicks.key(nick), ending)
   if @seen.stays[stay].is_keeper { @interrupt() }
   stay
 }
@@ -177,7 +245,7 @@ fn Room.rename(edit self, from: Str, to: Str) -> Size {
   before = @find(from)
   connection = @seen.stays[before].connection
   if @seen.stays[before].is_keeper { @keeper_nick = to }
-  @end(before, :renamed)
+  @end(nicks.key(from), :renamed)
   @begin(to, connection, :renamed)
 }
 
@@ -187,16 +255,14 @@ fn Room.take_names(edit self, present: [Text]) {
 }
 
 fn Room.interrupt(edit self) {
-  for stay in @holders.values() { @end(stay, :lost) }
+  for key in @holders.keys() { @end(key, :lost) }
   @seen.gaps.push(@now)
 }
 
 fn Room.end_others(edit self, kept: Set<Text>, ending: Ending) {
-  gone = @holders.filter_map((nick, stay) => {
-    if kept.has(nick) or @seen.stays[stay].is_keeper { none } else { stay }
-  })
-
-  for stay in gone { @end(stay, ending) }
+  gone =
+    @holders.keys().filter(key => not kept.has(key) and not @seen.stays[@holders[key]].is_keeper)
+  for key in gone { @end(key, ending) }
 }
 
 fn Room.new_connection(edit self) -> Size {
@@ -209,10 +275,12 @@ fn Room.note_address(edit self, stay: Size, address: Str) {
 }
 
 fn Room.begin(edit self, nick: Str, connection: Size, arrival: Arrival) -> Size {
-  // A nickname has one holder, so if it still seems taken, the log has missed a departure.
-  if @holder(nick) is some(previous) { @end(previous, :left) }
+  proved require connection < @seen.addresses.size
 
+  // A nickname has one holder, so if it still seems taken, the log has missed a departure.
   key = nicks.key(nick)
+  @end(key, :left)
+
   is_keeper = key == nicks.key(@keeper_nick)
   if is_keeper { @keeper_connection = connection }
   stay = @seen.stays.size
@@ -231,9 +299,9 @@ fn Room.begin(edit self, nick: Str, connection: Size, arrival: Arrival) -> Size 
   stay
 }
 
-fn Room.end(edit self, stay: Size, ending: Ending) {
-  edit ended = @seen.stays[stay]
+// Ends the stay of whoever holds the nickname with this key, if anyone does.
+fn Room.end(edit self, key: Str, ending: Ending) {
+  edit ended = @seen.stays[@holders.swap_remove(key) else return]
   ended.until = @now
   ended.ending = ending
-  _ = @holders.swap_remove(nicks.key(ended.nick))
 }
