@@ -25,7 +25,9 @@ spec fn is_entitled(
   has_nick = roll.nick_owner(arrival.nick) == member and every at, other in earlier {
     not (identities.get(at) != some(some(member))
       and held_first(other, arrival, timeline)
-      and may_be_one_person(other.addresses, visitor.addresses))
+      and (other.addresses.size == 0
+        or visitor.addresses.size == 0
+        or share_an_address(other, visitor)))
   }
 
   if listed.size > 0 { return listed.has(member) and (listed.size == 1 or has_nick) }

@@ -20,6 +20,11 @@ pub data Meeting {
 }
 
 pub fn rebuild(take roll: Roll, take rules: Rules, take logs: List<ChatLog>) -> Meeting {
+  claim if succeeds {
+    result.views.size == result.timeline.logs.size
+      and every log, view in result.views { view.has_actors_of(result.timeline.logs[log]) }
+  }
+
   merged = alignment.align(logs)
   var views = merged.logs.map(log => presence.replay(log))
   traced = visitors.trace_visitors(merged, views)

@@ -87,11 +87,14 @@ spec fn is_actor(stays: [Stay], actor: Size?, keeper: Size?, event: Event, entry
   }
 }
 
-pub fn replay(log: ChatLog) -> Presence {
-  claim result.actors.size == result.keepers.size == log.entries.size
-  claim every at, entry in log.entries {
-    is_actor(result.stays, result.actors[at], result.keepers[at], entry.event, at)
+pub spec fn Presence.has_actors_of(self, log: ChatLog) -> Bool {
+  @actors.size == @keepers.size == log.entries.size and every at, entry in log.entries {
+    is_actor(@stays, @actors[at], @keepers[at], entry.event, at)
   }
+}
+
+pub fn replay(log: ChatLog) -> Presence {
+  claim result.has_actors_of(log)
 
   var room = Room { entry_count: log.entries.size, keeper_nick: log.keeper }
   for at, entry in log.entries {
