@@ -50,6 +50,8 @@ spec fn are_on_one_side(meeting: Meeting, witness: Witness, other: Witness) -> B
 }
 
 spec fn stayed(meeting: Meeting, account: Witness, member: Int) -> Bool {
+  opaque
+
   every entry in account.from..account.through + 1 {
     meeting.has_present(account.log, member, entry)
   }
@@ -204,11 +206,23 @@ fn overlooked_members(meeting: Meeting, motion: Motion, first_room: Room) -> Set
     if lost_there.has_any(first_room) { continue }
     if meeting.keeper_at(other.opening()) is some(keeper) and lost_here.has(keeper) { continue }
     prove are_on_one_side(meeting, witness, other)
+    prove every member: Int {
+      if (every room in rooms { room.has(member) }) { stayed(meeting, other, member) }
+    }
+
     lost.add_all(lost_there)
-    members.add_all(rooms[0].filter(member => rooms.all(room => room.has(member))))
+    members.add_all(stayers(rooms))
   }
 
   members.difference(lost).difference(lost_here).difference(seen_to_go(meeting, witness))
+}
+
+fn stayers(rooms: [Room]) -> Set<Int> {
+  claim every member in result {
+    every room in rooms { room.has(member) }
+  }
+
+  rooms[0].filter(member => rooms.all(room => room.has(member)))
 }
 
 fn seen_to_go(meeting: Meeting, witness: Witness) -> Set<Int> {
