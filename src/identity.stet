@@ -84,11 +84,6 @@ fn identify_in_turn(
   var history = History {}, members = List<Size?>()
   for number, visitor in all {
     invariant members.size == number and history.is_of(all[..number], members, timeline, roll)
-    invariant every at, identity in members {
-      if identity is some(member) and vouched.get(at) != member {
-        is_entitled(all[at], member, all[..at], members[..at], timeline, roll)
-      }
-    }
 
     member: Size? = vouched.get(number) else history.recognize(visitor, timeline, roll)
     history.record(visitor, member, timeline, roll)

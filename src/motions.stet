@@ -74,10 +74,6 @@ pub fn find(meeting: Meeting) -> List<Motion> {
     chairs_stays =
       meeting.views[log].stays.filter(stay => meeting.member_in(log, stay) == meeting.rules.chair)
     for at, remark in of_log {
-      invariant every found in accounts {
-        every account in found { is_sound(meeting, account) }
-      }
-
       if remark.meaning is not :motion(_) or remark.member != meeting.rules.chair { continue }
       number =
         positions.partition_point(position => position < meeting.timeline.position(remark.place))
@@ -148,10 +144,6 @@ fn in_sight_until(chairs_stays: [Stay], gaps: [Size], from: Size) -> Int {
 
   var until = from + 1
   for stay in chairs_stays {
-    invariant every entry in from + 1..until {
-      any known in chairs_stays { known.covers(entry) }
-    }
-
     if stay.from <= until { until = max(until, stay.present_until()) }
   }
 

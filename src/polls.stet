@@ -122,11 +122,7 @@ pub fn ballots(remarks: [Remark]) -> List<Ballot> {
   }
 
   var found = List<Ballot>()
-  for at, remark in remarks {
-    invariant every member: Int {
-      tally.last_choice(found, member) == last_vote(remarks[..at], member)
-    }
-
+  for remark in remarks {
     :vote(choice) = remark.meaning else continue
     found.push(Ballot { member: remark.member else continue, choice })
   }

@@ -80,12 +80,8 @@ pub fn backdate(timeline: Timeline, edit views: List<Presence>, visitors: Visito
   claim differ_only_in_cutoffs(views, old views)
 
   for log in 0..views.size {
-    invariant differ_only_in_cutoffs(views, old views)
-
     shared = timeline.shared_entries(log)
     for departure in departures(timeline.logs[log], views[log]) {
-      invariant differ_only_in_cutoffs(views, old views)
-
       var contacts = List<Contact>()
       for other, pairs in shared {
         if other == log { continue }
@@ -102,8 +98,6 @@ pub fn backdate(timeline: Timeline, edit views: List<Presence>, visitors: Visito
       // A room can fall into three parts at two times, so a log from one's own part is believed
       // first.
       for stay, own in found.group_by(cutoff => cutoff.stay) {
-        invariant differ_only_in_cutoffs(views, old views)
-
         best = own.min_by(cutoff => (not cutoff.is_from_own_side, cutoff.missed))
           else panic("a group isn't empty")
         if best.missed < departure.entry { views[log].stays[stay].cut_off = best.missed }

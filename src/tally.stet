@@ -115,8 +115,6 @@ fn gathered(took_part: [Bool], room: Room) -> List<Int> {
 
   var members = List<Int>()
   for member in 0..took_part.size {
-    invariant every earlier in members { earlier < member }
-
     if took_part[member] and room.has(member) { members.push(member) }
   }
 

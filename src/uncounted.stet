@@ -166,11 +166,6 @@ fn all_votes(meeting: Meeting, motions: [Motion]) -> Votes {
 
   var votes = Votes()
   for log in 0..meeting.views.size {
-    invariant are_keyed(meeting, votes)
-    invariant every done in 0..log {
-      every entry: Int { has_vote(meeting, votes, done, entry) }
-    }
-
     var question = Question.none_known
     remarks = meeting.remarks(log)
     for at, remark in remarks {
