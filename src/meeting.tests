@@ -169,7 +169,25 @@ test "the minutes tell what happened, though the keepers lose their connections"
 
 test "lost connections that were once told wrongly" {
   expect_true_meeting(
-    each(58, 66, 145, 289, 379, 385, 410, 505, 640, 901, 988, 1330, 3060, 3137, 4872),
+    each(
+      58,
+      66,
+      145,
+      289,
+      379,
+      385,
+      410,
+      505,
+      640,
+      901,
+      988,
+      1330,
+      3060,
+      3137,
+      4872,
+      5971,
+      5_100_725_212_562_756_205,
+    ),
     Setup { has_chairs_log: true, keepers_disconnect: true },
   )
 }

@@ -249,28 +249,29 @@ fn counterpart(
   heard_at: Int,
 ) -> Size? {
   view = views[departure.log]
-  last_before = Place { log: departure.log, entry: departure.entry - 1 }
-  our_keeper = try view.keeper_at(last_before.entry)
-  noticed = timeline.time(if departure.entry < view.keepers.size { departure } else { last_before })
+  our_keeper = try view.keeper_at(departure.entry - 1)
+  (earliest, latest) = time_of_loss(timeline, departure, ending)
   other_view = views[theirs.log]
   losses = (try other_view.by_nick.get(nicks.key(our_keeper.nick))).filter_map(number => {
     stay = other_view.stays[number]
     is_loss = is_one_break(ending, stay.ending)
       and (stay.ending is :split or ends_unseen(timeline, theirs.log, stay, departure.log))
     if not is_loss or stay.until <= theirs.entry { return none }
-    var time = timeline.time(Place { log: theirs.log, entry: stay.until })
-    if stay.ending is :lost {
-      // A gap has no one time, so take the nearest between the entries on either side of it.
-      resumed = Place { ..theirs, entry: min(stay.until + 1, timeline.last_of(theirs.log).entry) }
-      stopped = Place { ..theirs, entry: stay.until - 1 }
-      time = noticed.clamp(timeline.time(stopped), timeline.time(resumed))
-    }
-
-    met = timeline.time(Place { log: theirs.log, entry: stay.from })
-    is_later = stay.from > theirs.entry and met > noticed + 60
-    if time < heard_at - 60 or is_later { none } else { ((time - noticed).abs(), stay.until) }
+    (from, to) = time_of_loss(timeline, Place { ..theirs, entry: stay.until }, stay.ending)
+    met = timeline.time(Place { ..theirs, entry: stay.from })
+    is_later = stay.from > theirs.entry and met > latest + 60
+    if to < heard_at - 60 or is_later { return none }
+    (max(max(from - latest, earliest - to), 0), stay.until)
   })
 
   (gap, entry) = try losses.min()
   if gap <= detection_time { entry } else { none }
+}
+
+// The earliest and latest times at which a log lost someone whose stay ends at this entry. A gap
+// may have begun at any time between the entries on either side of it.
+fn time_of_loss(timeline: Timeline, place: Place, ending: Ending) -> (Int, Int) {
+  if ending is not :lost { return (timeline.time(place), timeline.time(place)) }
+  resumed = Place { ..place, entry: min(place.entry + 1, timeline.last_of(place.log).entry) }
+  (timeline.time(Place { ..place, entry: place.entry - 1 }), timeline.time(resumed))
 }
