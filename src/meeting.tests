@@ -240,6 +240,12 @@ test "the motions and the warnings are right from logs that only show minutes" {
   expect_true_motions(u64(each(0..100)))
 }
 
+test "the warnings are right from logs that only show minutes, without the chair's" {
+  setup = Setup { has_chairs_log: false, irssi_shows_seconds: false }
+  truth = Network.run(u64(each(0..100)), 120, setup)
+  expect misreports(rebuilt(truth), truth) == []
+}
+
 test "meetings without seconds that were once told wrongly" {
   expect_true_motions(each(118, 648, 1741, 2024, 2492, 3105, 4632, 7540, 9394, 12_613, 19_238))
 }
