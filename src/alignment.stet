@@ -157,9 +157,7 @@ fn Draft.has_upheaval_between(self, early: Record, late: Record) -> Bool {
 
   slack = @vagueness + ordinary_lag
   late_has_one = late.before is some(last) and last.time > early.time
-  if late_has_one and (gap > slack or not are_alike(early.before, late.before, slack)) {
-    return true
-  }
+  if late_has_one and not are_alike(early.before, late.before, slack) { return true }
 
   // Whatever was sent before a split may still arrive, and each side notices in its own time.
   early.after is some(next)

@@ -68,6 +68,36 @@ fn true_verdict(motion: TrueMotion) -> Verdict {
   if is_won { :carried } else { :defeated }
 }
 
+// What a reader sees under each motion that some log followed to its close, and that no other is
+// given a result.
+fn expect_true_printing(found: Meeting, truth: Network) {
+  page = minutes.write(found).replace("\n      ", " ")
+  for motion in truth.motions {
+    rest = page.cut_text(": {motion.wording}\n").1 else continue
+    section = rest.cut_text("\n\n").0.lines().map(line => line.trim())
+    if motion.saw_it_all.is_empty() {
+      expect motion.chair_dropped_out or section[0].starts_with("Result: UNKNOWN")
+      continue
+    }
+
+    expect section[0] == "Result: {printed_result(true_verdict(motion))}"
+    toward = "Toward the quorum of {network.quorum} ({true_attendance(motion)}):"
+    expect section.any(line => line.starts_with(toward))
+    for (heading, word) in [("For", "+1"), ("Against", "-1"), ("Abstained", "+0")] {
+      voters = motion.votes.keys().sorted().filter(member => motion.votes[member] == word)
+      names = voters.map(member => network.member_nicks[member]).join(", ")
+      list = if voters.is_empty() { ": none" } else { " ({voters.size}): {names}" }
+      expect section.any(line => line == "{heading}{list}")
+    }
+  }
+}
+
+table printed_result(verdict: Verdict) -> Str {
+  :carried   => "CARRIED"
+  :defeated  => "DEFEATED"
+  :no_quorum => "NOT DECIDED, for lack of a quorum"
+}
+
 // The printed warnings of votes that weren't counted, each under the line that it cites.
 fn reports_in(found: Meeting) -> Map<Text, Text> {
   var reports = Map<Text, Text>()
@@ -123,6 +153,7 @@ fn expect_true_meeting(seed: u64, setup: Setup) {
   logged = truth.motions.filter(motion => not motion.saw_it_put.is_empty())
   expect all.size == logged.size
   for at, poll in all { expect_true_account(poll, logged[at]) }
+  expect_true_printing(found, truth)
   expect misreports(found, truth) == []
 }
 
@@ -135,7 +166,7 @@ test "the minutes tell what happened, through splits, renames and takeovers" (
 
 test "meetings that were once told wrongly" {
   expect_true_meeting(
-    each(41, 58, 160, 689, 3625, 4477, 10_751, 30_522, 51_580, 54_219, 58_383, 85_784),
+    each(41, 58, 113, 160, 689, 3625, 4477, 10_751, 30_522, 51_580, 54_219, 58_383, 85_784),
     Setup { has_chairs_log: each(true, false) },
   )
 }
@@ -146,6 +177,7 @@ test "the minutes tell what happened, though each log lags by up to ten seconds"
 }
 
 test "meetings with lag that were once told wrongly" {
+  expect_true_meeting(each(2099, 2133), Setup { has_chairs_log: true, max_lag: 10 })
   expect_true_meeting(each(10, 219, 1576, 2026, 2179, 4319, 7336, 8566, 9351), Setup {
     has_chairs_log: each(true, false),
     max_lag: 5,
@@ -185,6 +217,7 @@ test "lost connections that were once told wrongly" {
       3060,
       3137,
       4872,
+      3914,
       5971,
       5_100_725_212_562_756_205,
     ),

@@ -109,6 +109,10 @@ table result_of(outcome: Outcome) -> Str {
   :out_of_sight        => "UNKNOWN, since no log stayed with the chair until the vote was closed"
 }
 
+claim every outcome: Outcome {
+  result_of(outcome).starts_with("CARRIED") == (outcome is :decided(:carried))
+}
+
 fn write_motion(edit page: Page, meeting: Meeting, number: Int, poll: Poll) {
   witness = poll.motion.witness
   page.heading("MOTION {number}: {poll.motion.wording}")

@@ -64,3 +64,8 @@ test "a close after a gap isn't for a motion that another has replaced" {
   expect motions_in([("ada", chair_reconnects), ("bob", phone)])
     == ["A: ada.log 0-0 out_of_sight", "B: bob.log 2-4 closed"]
 }
+
+test "a log that stayed with the chair is preferred to the chair's own, if that has a gap" {
+  stayed = "00 [ ada] [ ada_phone] [ bob]\n" + chair_reconnects
+  expect motions_in([("ada", chair_reconnects), ("bob", stayed)]) == ["A: bob.log 1-3 closed"]
+}

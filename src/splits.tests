@@ -93,3 +93,13 @@ test "when two splits are noticed together, each person is dated by the log from
     ("cy", "{everyone}{heard}{split} ada, bob, dee"),
   ]) == ["bob 2", "cy 4", "dee 2", "eve 4"]
 }
+
+test "a newcomer who joins just after a heal isn't part of it" {
+  start_up = "00:00 [ ada] [ bob]\n00:00 <ada> good evening\n"
+  near = "00:10 *** Quits: bob (b@h) (a.net b.net)\n01:00 *** Joins: bob (b@h)\n01:10 *** Joins: cy (c@h)\n"
+  far = "00:10 *** Quits: ada (a@h) (b.net a.net)\n01:00 *** Joins: ada (a@h)\n"
+  expect cut_off_in([
+    ("ada", "{start_up}{near}02:00 *** Quits: bob (b@h) (a.net b.net)"),
+    ("bob", "{start_up}{far}02:00 *** Quits: ada (a@h) (b.net a.net)"),
+  ]) == ["bob 4"]
+}

@@ -87,3 +87,12 @@ test "they stay apart even if both keepers have changed their nicknames" {
   expect visitors_in([("ada", start + ada), ("cy", start + cy)])
     == ["ada>chair", "bob", "cy>tea", "eve>bob"]
 }
+
+test "they stay apart even if they say the same sentence" {
+  start = "00 [ ada] [ bob] [ cy] [ eve]\n00 <ada> good evening\n"
+  ada = "01 -!- Netsplit a.net <-> b.net quits: bob, cy\n02 *** eve is now known as bob\n"
+  cy = "01 -!- Netsplit b.net <-> a.net quits: ada, eve\n"
+  sentence = "03 <bob> +1 from me"
+  expect visitors_in([("ada", start + ada + sentence), ("cy", start + cy + sentence)])
+    == ["ada", "bob", "cy", "eve>bob"]
+}
