@@ -7,6 +7,12 @@
 - **Is a returning nickname the same person?** Logs can't always tell. Here someone who arrives
   under a nickname that its member has already used, from an address that isn't known to be theirs,
   isn't counted. The minutes say so, and the secretary can vouch for them in the membership list.
+- **Is a stranger who comes back under a member's nickname that member?** It may be a member who
+  first came as a guest. Here they aren't counted, just as if they had renamed, and the minutes say
+  how to vouch for them.
+- **Who is behind a nickname at a shared address?** If an address is listed for several members,
+  whoever arrives from it under one's nickname counts as that member, and can change their vote.
+  That strains rule 2, but the alternative is to vouch for each of them after every split.
 - **Which logs?** The spec names no chat system. Nicknames and splits suggest IRC, so the program
   reads the logs of irssi, WeeChat and ZNC.
 
@@ -50,8 +56,8 @@
 
 **Logs**
 - Two logs' lines are the same line if they have the same nickname and words, within two minutes
-  once the clocks are corrected. Clocks are corrected by messages of two words or more. A single word
-  is two lines if a heal comes between its records, unless up to 30 seconds of lag explains that.
+  once the clocks are corrected. Clocks are corrected by messages of two words or more. A single
+  word is two lines if a heal comes between its records, unless up to 30 seconds of lag explains it.
 - If the other side's log lacks lines from before a split was noticed, the split began at the first
   of them. If two splits are noticed together, each person is dated by a log from their own part of
   the room, or failing that, by the earliest that any other log allows.

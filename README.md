@@ -47,24 +47,67 @@ types `#close`. [NOTES.md](NOTES.md) says how the harder cases are decided.
 
 ## What's proved and what's tested
 
-Given who was with the chair at each moment of a vote, and the ballots that the chair saw, it's
-proved that:
+Each vote is followed in one log, its witness. These are proved, for any logs that the command
+finishes with:
 
-- Each member has at most one vote, which is their own last ballot.
-- Nobody is counted twice toward the quorum, and all who are counted were with the chair at one
-  moment.
-- A motion is only found carried if it was closed, reached the quorum and had its majority.
+- **Who typed it.** A message is put down to a connection that held its nickname at that moment in
+  that log. Anyone but the log's keeper who joins is a new connection, and a rename from one
+  nickname to another keeps the old connection.
+- **Who is a member.** Unless the secretary vouches for them, a person counts as a member only by an
+  address that's listed for that member or that the member has used, or by arriving under the
+  member's nickname. A nickname alone isn't enough once the member has used it, or from an address
+  that anyone else has used. Even at a shared address, it isn't enough once someone who may be the
+  same person has borrowed it.
+- **The witness.** The chair put the motion, and closed it if it's minuted as closed. The witness is
+  the chair's own log, or had the chair in the room the whole time.
+- **The tally.** Each member has at most one vote, which is the last that they typed in the witness
+  while the vote was open.
+- **The quorum.** Nobody is counted twice, and all who are counted were in the witness's room at one
+  moment. The one exception is a member whom another log has there for the whole vote. Then that log
+  hadn't lost anyone in the witness's room to a split when the motion was put, the witness hadn't
+  lost its keeper, and neither had lost that member.
+- **The result.** A motion is only found carried if it was closed, reached the quorum and had its
+  majority.
+- **The warnings.** Every vote in every log either gets a warning or is among the ballots counted,
+  as the same line of the merged log, from the same member and with the same choice.
 
-Working those out from the logs is only tested: reading and aligning them, telling who is who,
-placing the splits and finding the unseen votes. So are reading the rules and printing the minutes.
-The tests include simulated meetings with splits, renames and takeovers, whose logs are rebuilt and
-compared with what really happened, and a meeting of 500 members with 12 logs of 60,000 lines.
+The proofs take these as given, and they're only tested:
 
-The minutes are a draft, since logs can't show everything:
+- Reading the logs, the rules and the membership list, matching addresses, and telling a vote from
+  talk.
+- Which lines of two logs are the same line, and which connections are the same person.
+- When a split or a timeout really began, and so who was still in the room.
+- Finding every motion, choosing its best witness, and recognizing every member who should be.
+- The reason that a warning gives, the other warnings, and printing the minutes.
+
+The tests rebuild simulated meetings from their logs, and compare the printed results and warnings
+with what really happened. All have splits, renames and takeovers. Others add lag, three-way splits,
+keepers who lose their connections, logs that show only minutes, or a member who comes late, new
+addresses and a shared gateway. Few of those are tried together, and no simulated line overtakes
+another. A script runs a meeting of 500 members with 12 logs of 60,000 lines.
+
+## What logs can't show
+
+The minutes are a draft, for these reasons:
 
 - With no log from the other side, a split counts from when it was noticed. The minutes warn if a
   quorum hangs on that, or if a missed quorum may be for want of a list of names.
 - The first person to arrive under a member's nickname is believed, unless you list that member's
-  addresses.
-- If a log shows only minutes, a word that's repeated across a heal can be misaligned. That put the
-  attendance off, with no warning, for about one simulated motion in 50,000.
+  addresses. At an address that's listed for several members, so is anyone who arrives under it
+  later. The minutes point out every vote that was changed.
+- If a nickname changes hands while no log is running, its new holder is taken for the old one,
+  unless their addresses show otherwise.
+- The logs can be misaligned where one nickname says the same word on both sides of a heal, and a
+  keeper's second connection can be taken for the keeper. Neither gets a warning.
+
+This is how often that last point mattered, in 20,000 very unruly simulated meetings of each kind,
+with the chair's log given. None had a wrong tally, a quorum from two sides or a motion wrongly
+carried. Attendance that's too low can still cost a motion its quorum.
+
+| Meetings with | Attendance off | Unseen vote not reported | Other wrong warning |
+|-|-:|-:|-:|
+| Lag of up to 10 seconds | 7 | 0 | 3 |
+| Three-way splits | 15 | 0 | 0 |
+| Keepers who lose their connections | 41 | 1 | 8 |
+| Logs that show only minutes | 3 | 1 | 85 |
+| A latecomer, new addresses and a gateway | 0 | 0 | 0 |

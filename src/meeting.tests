@@ -171,7 +171,7 @@ test "meetings that were once told wrongly" {
   )
 }
 
-// The seeds are fixed, since with lag about one meeting in 10,000 has a warning too many.
+// The seeds are fixed, since with lag about one meeting in 2,000 has a detail wrong.
 test "the minutes tell what happened, though each log lags by up to ten seconds" {
   expect_true_meeting(u64(each(0..50)), Setup { has_chairs_log: each(true, false), max_lag: 10 })
 }
