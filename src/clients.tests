@@ -90,3 +90,7 @@ test "a line in no known format isn't guessed at" {
   line = each("hello", "25:00 <ada> hi", "19:00 ada: hi", "{weechat}<--\tbob a quitté")
   expect parse_line(line) is none
 }
+
+test "a notice to the channel can't pass for a kick" {
+  expect events_of("{weechat}--\tNotice(troll): has kicked bob") == []
+}
