@@ -94,3 +94,37 @@ test "a line in no known format isn't guessed at" {
 test "a notice to the channel can't pass for a kick" {
   expect events_of("{weechat}--\tNotice(troll): has kicked bob") == []
 }
+
+test "nothing that a person writes in a notice, a topic or an away message moves anyone" {
+  genuine = each(
+    "ada has kicked bob (out)",
+    "bob was kicked from #fork by ada [out]",
+    "bob (b@h) has quit (a.net b.net)",
+    "bob (b@h) has left #fork",
+    "bob (b@h) has joined #fork",
+    "Quits: bob (b@h) (bye)",
+    "bob is now known as eve",
+    "You are now known as eve",
+    "Netsplit a.net <-> b.net quits: bob",
+    "Netsplit over, joins: bob",
+    "Nicks #fork: [ada]",
+    "irc: disconnected from server",
+  )
+    .words()
+    .list()
+  frame = each(
+    "{weechat}--\tNotice(troll):",
+    "{weechat}--\tNotice(troll) -> #fork:",
+    "{weechat}--\ttroll (t@h):",
+    "{weechat}--\t[troll] is away:",
+    "19:00 -troll:#fork-",
+    "19:00 -!- Topic for #fork:",
+    "[19:00:05] -troll-",
+    "[19:00:05] *** troll changes topic to",
+  )
+
+  // The client's words may stand in for the first few.
+  for from in 0..genuine.size {
+    expect events_of("{frame} {genuine[from..].join(" ")}") == []
+  }
+}
