@@ -39,7 +39,9 @@ fn weechat_events(prefix: Str, body: Str) -> List<Event>? {
   match prefix {
     "-->" => weechat_join(body.words().list())
     "<--" => notice(body)
-    "--" => notice(body) else []
+    // Comings and goings have arrows, and this prefix is also used for what people write.
+    "--" =>
+      (notice(body) else []).filter(event => event is :renamed(_, _) | :listed(_) | :interrupted)
     "*" => action(body)
     "" => if body.contains(" of log ") and body.starts_with("****") { [:interrupted] } else { [] }
     "=!=" => []
