@@ -30,3 +30,8 @@ test clock_time {
   -1     => "23:59:59"
   90_061 => "01:01:01"
 }
+
+test "a list of names is one entry, though the clock ticks between its rows" {
+  log = parse("ada.log", "19:00 [@ada] [ bob]\n19:01 [ cy]")
+  expect log.entries.map(entry => entry.event) == [:listed(["ada", "bob", "cy"])]
+}
