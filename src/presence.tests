@@ -70,3 +70,16 @@ test "a keeper who is kicked loses sight of everyone" {
   expect stays_in(["<bob> out!", "-!- ada was kicked from #fork by bob [out]"])
     == ["ada #0 0..1 left", "bob #1 0..1 lost"]
 }
+
+test "everyone in a list of names is in the room, however its rows are cut and stamped" {
+  (before, after) = each(("19:00", "19:00"), ("19:00", "19:01"), ("23:59:59", "00:00:00"))
+  cells = ["[ ada]", "[ bob]", "[ cy]", "[ dee]"]
+  width = each(1..=3)
+  tick = each(0..4)
+  rows = cells.chunks(width).list()
+  text =
+    List.filled_by(rows.size, at => "{if at < tick { before } else { after }} {rows[at].join(" ")}")
+  view = replay(chat_log.parse("ada.log", text.join("\n") + "\n{after} <ada> hello"))
+  expect view.stays.map(stay => "{stay.nick} {stay.ending}")
+    == ["ada lost", "bob lost", "cy lost", "dee lost"]
+}
