@@ -73,11 +73,12 @@ pub fn parse(name: Str, text: Str) -> ChatLog {
   log
 }
 
-// A long list of names takes several lines, which become one entry.
+// A long list of names takes several lines, which become one entry. The clock may tick between
+// them, and that's a minute if it shows no seconds.
 fn ChatLog.add(edit self, take entry: Entry) {
   if entry.event is :listed(more) and not @entries.is_empty() {
     edit previous = @entries[@entries.size - 1]
-    if previous.time == entry.time and previous.event is :listed(present) {
+    if entry.time - previous.time <= 60 and previous.event is :listed(present) {
       previous.event = :listed(present + more)
       return
     }
