@@ -150,3 +150,17 @@ test "a chair who puts a motion on both sides of a split doesn't join their atte
   expect result_in([("ada", vote), ("dee", near), ("bob", start + parted + vote)])
     == "decided(no_quorum) with Ada: yes - - - -"
 }
+
+test "a stranger gets no vote by taking the nickname that a member takes across a split" {
+  start = "00 [ ada] [ bob] [ cy] [ dee] [ troll]\n00 <ada> good evening\n"
+  ada = """
+    01 *** troll is now known as afk
+    02 -!- Netsplit a.net <-> b.net quits: bob, dee
+    03 <ada> #motion A
+    03 <afk> +1
+    04 <ada> #close
+    """
+  bob = "01 *** dee is now known as afk\n02 -!- Netsplit b.net <-> a.net quits: ada, cy, troll"
+  expect result_in([("ada", start + ada), ("bob", start + bob)])
+    == "decided(no_quorum) with Ada Cy: - - - - -"
+}
