@@ -96,3 +96,26 @@ test "they stay apart even if they say the same sentence" {
   expect visitors_in([("ada", start + ada + sentence), ("cy", start + cy + sentence)])
     == ["ada", "bob", "cy", "eve>bob"]
 }
+
+test "any two people who take one nickname, each in sight of one log, stay two people" {
+  people = ["ada", "bob", "cy", "dee"]
+  start = "00 [ ada] [ bob] [ cy] [ dee]\n00 <ada> good evening\n"
+  (near, far) = (each("ada", "cy"), each("bob", "dee"))
+
+  // Some clients don't say what their own keeper was called.
+  hides_keeper = each(true, false)
+  logs = [("ada", near), ("bob", far)].map(((keeper, who)) => {
+    subject = if hides_keeper and who == keeper { "You're" } else { "{who} is" }
+    "{start}01 -!- {subject} now known as afk"
+  })
+
+  expect visitors_in([("ada", logs[0][..]), ("bob", logs[1][..])])
+    == people.map(nick => if nick == near or nick == far { "{nick}>afk" } else { "{nick}" })
+}
+
+test "one rename is one line, whether or not the keeper's log names them" {
+  ada = "00 <ada> good evening\n01 -!- You're now known as chair\n02 -!- You're now known as okafor"
+  bob =
+    "00 <ada> good evening\n01 *** ada is now known as chair\n02 *** chair is now known as okafor"
+  expect samples.timeline_of([("ada", ada), ("bob", bob)]).lines.size == 3
+}
