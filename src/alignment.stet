@@ -2,11 +2,13 @@
 import ./chat_log { ChatLog, Place, max_lag, ordinary_lag }
 import ./events { Event }
 import ./nicks
+import ./presence
 import ./timeline { Fit, Line, Timeline, Upheaval }
 
 pub fn align(take logs: List<ChatLog>) -> Timeline {
   require logs.size > 0
 
+  for edit log in logs { presence.name_keeper(edit log) }
   indexes = logs.map(log => entries_by_key(log))
   var draft = Draft {
     line_of: logs.map(log => List.filled(log.entries.size, 0)),

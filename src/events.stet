@@ -20,7 +20,7 @@ pub fn Event.key(self) -> Text? {
     :joined(nick, _) | :rejoined(nick) => "{nicks.key(nick)} joined"
     :left(nick, _) => "{nicks.key(nick)} left"
     :split_off(nick, _) => "{nicks.key(nick)} split"
-    :renamed(_, to) => "{nicks.key(to)} renamed"
+    :renamed(from, to) => "{nicks.key(from else "")} became {nicks.key(to)}"
     :listed(_) | :unnamed_split | :interrupted => none
   }
 }

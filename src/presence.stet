@@ -130,6 +130,19 @@ pub fn replay(log: ChatLog) -> Presence {
   room.seen
 }
 
+// Fills in the old nickname wherever the log says "You are now known as".
+pub fn name_keeper(edit log: ChatLog) {
+  if not log.entries.any(entry => entry.event is :renamed(none, _)) { return }
+  view = replay(log)
+  for at, edit entry in log.entries {
+    :renamed(none, to) = entry.event else continue
+    after = view.actors[at] else panic("a rename begins a stay")
+    before = view.stays[..after].last_where(stay => stay.connection == view.stays[after].connection)
+      else panic("a rename keeps the connection")
+    entry.event = :renamed(before.nick, to)
+  }
+}
+
 // The state of a replay.
 type Room {
   seen: Presence = Presence { addresses: [[]] },  // The first connection is the keeper's.

@@ -13,9 +13,7 @@ pub fn write(timeline: Timeline) -> Text {
       if timeline.entry_in(log, position) is none { ".".pad_start(number.size) } else { number }
     })
 
-    // A keeper's own log doesn't say what they were called before a rename, so prefer another.
-    fullest = line.places.first_where(place => timeline.entry(place).event is not :renamed(none, _))
-    event = timeline.entry(fullest else line.places[0]).event
+    event = timeline.entry(line.places[0]).event
     rows.push("{chat_log.clock_time(line.time)}  {marks.join(" ")}  {event.describe()}")
   }
 
