@@ -164,3 +164,10 @@ test "a stranger gets no vote by taking the nickname that a member takes across 
   expect result_in([("ada", start + ada), ("bob", start + bob)])
     == "decided(no_quorum) with Ada Cy: - - - - -"
 }
+
+test "whoever is found under the nickname of a member who was seen to quit can't change their vote" {
+  start = "00 [ ada] [ bob] [ cy] [ dee]\n01 <ada> #motion A\n01 <bob> -1\n"
+  ada = "05 *** Joins: ada (a@h)\n05 [ ada] [ bob] [ cy] [ dee]\n05 <bob> +1\n06 <ada> #close"
+  cy = "02 *** Quits: ada (a@h) (Ping timeout)\n03 *** Quits: bob (b@h) (bye)"
+  expect result_in([("ada", start + ada), ("cy", start + cy)]).ends_with(": - no - - -")
+}
