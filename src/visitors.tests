@@ -119,3 +119,23 @@ test "one rename is one line, whether or not the keeper's log names them" {
     "00 <ada> good evening\n01 *** ada is now known as chair\n02 *** chair is now known as okafor"
   expect samples.timeline_of([("ada", ada), ("bob", bob)]).lines.size == 3
 }
+
+test "nobody is taken for a person whom any log saw give up the nickname" {
+  start = "00 [ ada] [ bob] [ cy]\n00 <ada> good evening\n"
+  lost_sight = each(
+    "05 *** Joins: ada (a@h)\n05 [ ada] [ bob]",
+    "04 -!- Netsplit a.net <-> b.net quits: cy, (+1 more)\n05 <bob> +1",
+    "04 -!- Netsplit a.net <-> b.net quits: bob, cy\n05 [ ada] [ bob]",
+  )
+  (meanwhile, holders) = each(
+    ("02 <bob> hello", 1),
+    ("02 *** Quits: bob (b@h) (a.net b.net)", 1),
+    ("02 *** bob is now known as tea\n03 *** tea is now known as bob", 1),
+    ("02 *** Quits: bob (b@h) (bye)", 2),
+    ("02 *** bob was kicked by cy (out)", 2),
+    ("02 *** bob is now known as tea", 2),
+  )
+  (ada, cy) = (start + lost_sight, start + meanwhile)
+  logs = each([("ada", ada[..]), ("cy", cy[..])], [("cy", cy[..]), ("ada", ada[..])])
+  expect visitors_in(logs).count(visitor => visitor.starts_with("bob")) == holders
+}
