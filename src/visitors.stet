@@ -164,17 +164,31 @@ fn spans_in_order(timeline: Timeline, views: [Presence]) -> List<Span> {
 fn link_across_gaps(edit links: Links, spans: [Span]) {
   roots = spans.map(span => links.root(span.log, span.stay))
   var met = Set<Size>(), last_holders = Map<Text, Size>()
+  var holdings = Map<(Size, Text), List<Size>>()  // The spans so far, by person and nickname.
   for at, span in spans {
     is_new = met.add(roots[at])
-    edit last = last_holders.get_or_insert(nicks.key(span.stay.nick), at)
+    key = nicks.key(span.stay.nick)
+    holdings.get_or_insert((roots[at], key), []).push(at)
+    edit last = last_holders.get_or_insert(key, at)
     before = spans[last]
     if is_new
         and span.stay.arrival is :found
         and before.end <= span.start
-        and before.stay.ending is :split | :lost {
+        and before.stay.ending is :split | :lost
+        and not has_given_up(spans, holdings[(roots[last], key)]) {
       links.link(span.log, span.stay, before.log, before.stay)
     }
 
     if span.end >= before.end { last = at }
   }
+}
+
+// Whether some log saw a person give up a nickname after they last took it. `held` has their spans
+// under that nickname, in order.
+fn has_given_up(spans: [Span], held: [Size]) -> Bool {
+  taken = held.last_where(at => spans[at].stay.arrival is not :found).map(at => spans[at].start)
+  held.any(at => {
+    spans[at].stay.ending is :left | :renamed
+      and (taken is not some(start) or start < spans[at].end)
+  })
 }
