@@ -110,3 +110,27 @@ test "a fault in the membership list or the rules is reported at its line" with 
       == refusal("members.txt:2: the nickname ada is already listed for Ada")
   })
 }
+
+// Runs `minutes` on Ada's log and Bob's, and returns each motion's heading.
+fn motions_from(ada: [u8], bob: [u8]) -> List<Text> {
+  write_file("members.txt", "Ada: ada\nBob: bob")
+  write_file("rules.txt", "chair: Ada\nquorum: 1")
+  write_file("ada.log", ada)
+  write_file("bob.log", bob)
+  page = run_command("{minutes_command} ada.log bob.log").stdout.replace("\n      ", " ")
+  page.lines().filter_map(line => if line.starts_with("MOTION") { "{line}" } else { none })
+}
+
+fn log_of_motion(wording: [u8]) -> List<u8> {
+  concat(["19:00 <ada> good evening\n19:01 <ada> #motion ", wording, "\n19:02 <ada> #close\n"])
+}
+
+fn in_latin_1(text: Str) -> List<u8> { text.char_list().map(char => u8(Int(char))) }
+
+test "a motion is minuted once, though one log is in Latin-1" with scenarios {
+  wording = "Meet at the café"
+  with_tool(() => {
+    expect motions_from(log_of_motion(wording), log_of_motion(in_latin_1(wording)))
+      == ["MOTION 1: {wording}"]
+  })
+}
