@@ -134,3 +134,19 @@ test "a motion is minuted once, though one log is in Latin-1" with scenarios {
       == ["MOTION 1: {wording}"]
   })
 }
+
+test "a motion is minuted once and in full, however it reached the other log" with scenarios {
+  wording = each("Meet at the café", "Zoë's résumé is adopted", "{"Wählt größer ".repeat(28)}now")
+
+  // A server cuts a long line short, even inside a character, but its sender logs all of it.
+  received = each(
+    in_latin_1(wording),
+    copy wording.bytes.first_items(400),
+    copy wording.bytes.first_items(402),
+    copy in_latin_1(wording).first_items(340),
+  )
+  with_tool(() => {
+    expect motions_from(log_of_motion(wording), log_of_motion(received)) == ["MOTION 1: {wording}"]
+    expect motions_from(log_of_motion(received), log_of_motion(wording)) == ["MOTION 1: {wording}"]
+  })
+}
