@@ -12,11 +12,15 @@ pub type Event =
   | unnamed_split                          // a split took more people than the log names
   | interrupted                            // the log's keeper was disconnected, or stopped logging
 
+// How many bytes of a message every log has. A server cuts a line short at 512, counting the
+// sender's address, but the sender's own log has all of it.
+const surely_relayed = 300
+
 // Every log that records an event gives it the same key, even if the clients word it differently.
 // It's none for what only the log's keeper is told.
 pub fn Event.key(self) -> Text? {
   match self {
-    :said(nick, message) => "{nicks.key(nick)} said {message}"
+    :said(nick, message) => "{nicks.key(nick)} said {message.first_bytes(surely_relayed)}"
     :joined(nick, _) | :rejoined(nick) => "{nicks.key(nick)} joined"
     :left(nick, _) => "{nicks.key(nick)} left"
     :split_off(nick, _) => "{nicks.key(nick)} split"

@@ -27,7 +27,6 @@ data Papers {
 Command is cli.Cli
 Papers is cli.Cli { members as "--members FILE", rules as "--rules FILE" }
 
-// Old clients write Latin-1, and a few garbled letters shouldn't lose a whole log.
 fn read_logs(files: [cli.File]) -> List<ChatLog> {
   var logs = List<ChatLog>()
   for file in files {
@@ -36,10 +35,23 @@ fn read_logs(files: [cli.File]) -> List<ChatLog> {
       fail Problem { file: file.text(), message: "another log has the same file name" }
     }
 
-    logs.push(chat_log.parse(name, without_byte_order_mark(io.read(file.path()).utf8_lossy())))
+    logs.push(chat_log.parse(name, without_byte_order_mark(decode_log(io.read(file.path())))))
   }
 
   logs
+}
+
+// Old clients write Latin-1, and one log can mix that with UTF-8.
+fn decode_log(bytes: [u8]) -> Text {
+  if bytes.utf8() is some(text) { return text }
+  var text = "", at = 0
+  while at < bytes.size {
+    (char, size) = bytes.decode_char(at) else (Char(bytes[at]), 1)
+    text.push_char(char)
+    at += size
+  }
+
+  text
 }
 
 fn read_paper(file: cli.File) -> Text { without_byte_order_mark(io.read_text(file.path())) }

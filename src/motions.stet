@@ -60,7 +60,8 @@ pub fn find(meeting: Meeting) -> List<Motion> {
   var wordings = Map<Int, Text>()  // By position in the timeline.
   for remark in remarks.flat_map(of_log => of_log) {
     if remark.meaning is :motion(wording) and remark.member == meeting.rules.chair {
-      wordings[meeting.timeline.position(remark.place)] = wording
+      edit fullest = wordings.get_or_insert(meeting.timeline.position(remark.place), wording)
+      if wording.size > fullest.size { fullest = wording }
     }
   }
 
