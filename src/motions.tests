@@ -69,3 +69,11 @@ test "a log that stayed with the chair is preferred to the chair's own, if that 
   stayed = "00 [ ada] [ ada_phone] [ bob]\n" + chair_reconnects
   expect motions_in([("ada", chair_reconnects), ("bob", stayed)]) == ["A: bob.log 1-3 closed"]
 }
+
+test "a motion that's put again for a latecomer has one result" {
+  again = "02 <ada> #motion A\n02 <cy> +1\n03 <ada> #close\n04 <ada> thank you"
+  ada = "01 <ada> #motion A\n01 <bob> -1\n01 *** Joins: cy (c@h)\n" + again
+  cy = "01 *** Joins: cy (c@h)\n01 [ ada] [ bob] [ cy]\n" + again
+  expect motions_in([("ada", ada), ("cy", cy)])
+    == ["A: ada.log 0-2 left_open", "A: ada.log 3-5 closed"]
+}
