@@ -53,8 +53,21 @@ spec fn is_sound(meeting: Meeting, witness: Witness) -> Bool {
       or every entry in from + 1..through + 1 { meeting.has_present(log, chair, entry) })
 }
 
+// The line of the timeline that closes the vote.
+fn close_of(meeting: Meeting, witness: Witness) -> Int? {
+  if witness.end is :closed { meeting.timeline.position(witness.ending()) } else { none }
+}
+
 pub fn find(meeting: Meeting) -> List<Motion> {
   claim every motion in result { is_sound(meeting, motion.witness) }
+
+  // One close gives one motion a result.
+  claim every at, motion in result {
+    every earlier in 0..at {
+      close_of(meeting, motion.witness) is none
+        or close_of(meeting, motion.witness) != close_of(meeting, result[earlier].witness)
+    }
+  }
 
   remarks = List.filled_by(meeting.views.size, log => meeting.remarks(log))
   var wordings = Map<Int, Text>()  // By position in the timeline.
