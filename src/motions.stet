@@ -95,12 +95,48 @@ pub fn find(meeting: Meeting) -> List<Motion> {
     }
   }
 
+  owners = owners_of_closes(meeting, accounts)
   List.filled_by(positions.size, number => {
-    var others = copy accounts[number]
+    var others =
+      accounts[number].map(account => unless_misattributed(meeting, account, number, owners))
     best = others.find_max_by(account => merit(meeting, account)) else panic("a log saw the motion")
     witness = others.remove(best)
     Motion { wording: wordings[positions[number]], witness, others }
   })
+}
+
+// The motion that each close belongs to, by its line. If the logs disagree, one of them has missed
+// a motion or mistaken it for an earlier one. So the chair's own log is believed, or else the later
+// motion.
+fn owners_of_closes(meeting: Meeting, accounts: [List<Witness>]) -> Map<Int, Int> {
+  var owners = Map<Int, Int>()
+  for needs_chairs in [false, true] {
+    for number, of_motion in accounts {
+      for account in of_motion {
+        if needs_chairs and not (account.is_chairs and account.is_whole()) { continue }
+        if close_of(meeting, account) is some(line) { owners[line] = number }
+      }
+    }
+  }
+
+  owners
+}
+
+// An account that ends at another motion's close can't say which votes were its own.
+fn unless_misattributed(
+  meeting: Meeting,
+  account: Witness,
+  motion: Int,
+  owners: Map<Int, Int>,
+) -> Witness {
+  claim if is_sound(meeting, account) { is_sound(meeting, result) }
+  claim if close_of(meeting, result) is some(line) { owners.get(line) == motion }
+
+  if close_of(meeting, account) is some(line) and owners.get(line) != motion {
+    return Witness { ..account, through: account.from, end: :out_of_sight, is_unbroken: false }
+  }
+
+  account
 }
 
 // Among equals, the log that was given first is used.
