@@ -171,3 +171,12 @@ test "whoever is found under the nickname of a member who was seen to quit can't
   cy = "02 *** Quits: ada (a@h) (Ping timeout)\n03 *** Quits: bob (b@h) (bye)"
   expect result_in([("ada", start + ada), ("cy", start + cy)]).ends_with(": - no - - -")
 }
+
+test "a motion that reaches a member minutes late isn't carried by votes after the chair's close" {
+  start = "00:00 [ ada] [ bob] [ cy] [ dee]\n00:01 <ada> good evening\n00:02 <bob> hello all\n"
+  late = "04:00 <bob> +1\n04:01 <dee> +1\n"
+  ada = start + "01:00 <ada> #motion A\n01:10 <cy> -1\n02:00 <ada> #close\n" + late
+  bob = start + "03:50 <ada> #motion A\n03:50 <cy> -1\n" + late + "04:10 <ada> #close"
+  expect result_in([("ada", ada), ("bob", bob)])
+    == "decided(defeated) with Ada Bob Cy Dee: - - no - -"
+}
