@@ -91,3 +91,30 @@ test "every entry is in exactly one line, with the same words" (remarks: List<Re
     }
   }
 }
+
+test "a sentence is one line in any log that was listening all along, however long a link stalls" (
+  delay: Stall,
+  is_late_first: Bool,
+) {
+  start = "[19:00:00] <a> good evening\n[19:00:01] <b> hello all\n"
+  prompt = "{start}[19:01:00] <a> next item"
+  late = "{start}[{chat_log.clock_time(19 * 3600 + 60 + delay)}] <a> next item"
+  expect aligned(if is_late_first { [late, prompt] } else { [prompt, late] }).lines.size == 3
+}
+
+// A link that's silent for any longer is dropped.
+type Stall = Int where 0 <= it <= 300
+
+test "minutes later, a sentence is a repeat if that log may have missed the first" {
+  start = "[19:00:00] <a> good evening\n[19:00:01] <b> hello all\n"
+  away = each(
+    "",
+    "{start}--- Log closed\n",
+    "{start}[19:00:30] *** Quits: a (a@h) (a.net b.net)\n[19:02:00] *** Joins: a (a@h)\n",
+  )
+  end = "[19:09:00] <a> good night\n[19:09:01] <b> sleep well"
+  (prompt, late) =
+    ("{start}[19:01:00] <a> next item\n{end}", "{away}[19:04:00] <a> next item\n{end}")
+  lines = outline(aligned(each([prompt[..], late[..]], [late[..], prompt[..]])))
+  expect lines.count(line => line.contains("next item")) == 2
+}
