@@ -1,5 +1,5 @@
 // Aligns the logs: corrects their clocks, and finds the lines that they share.
-import ./chat_log { ChatLog, Place, max_lag, ordinary_lag }
+import ./chat_log { ChatLog, Place, detection_time, max_lag, ordinary_lag }
 import ./events { Event }
 import ./nicks
 import ./presence
@@ -13,6 +13,7 @@ pub fn align(take logs: List<ChatLog>) -> Timeline {
   var draft = Draft {
     line_of: logs.map(log => List.filled(log.entries.size, 0)),
     upheavals: List.filled(logs.size, []),
+    starts: List.filled(logs.size, []),
   }
 
   var fits = List.filled(logs.size, Fit {}), waiting = List.filled_by(logs.size - 1, at => at + 1)
@@ -98,6 +99,7 @@ type Draft {
   by_key: ByKey = Map(),
   line_of: List<List<Int>>,
   upheavals: List<List<Upheaval>>,  // For each log, in order.
+  starts: List<List<Int>>,          // For each log, when it begins and each time that it resumes.
   vagueness: Int = 0,               // A minute, if any of them doesn't show seconds.
 }
 
@@ -106,14 +108,14 @@ const rounding_slack = 2
 
 // A sentence that occurs once in a log and once in the draft, and the gap between its two times. A
 // single word won't do, since each side of a split may have seen a different "+1" from one person.
-data Anchor { entry: Size, offset: Int }
+data Anchor { entry: Size, line: Int, offset: Int }
 
 fn Draft.anchors(self, log: ChatLog, index: ByKey) -> List<Anchor> {
   index.filter_map((key, entries) => {
     [at] = entries else return none
     [line] = try @by_key.get(key) else return none
     if not log.entries[at].event.is_sentence() { return none }
-    Anchor { entry: at, offset: @lines[line].time - log.entries[at].time }
+    Anchor { entry: at, line, offset: @lines[line].time - log.entries[at].time }
   })
 }
 
@@ -200,6 +202,12 @@ fn upheavals_in(log: ChatLog, offset: Int) -> List<Upheaval> {
 
 fn Draft.add(edit self, number: Size, log: ChatLog, index: ByKey, offset: Int) {
   @upheavals[number] = upheavals_in(log, offset)
+  for at, entry in log.entries {
+    if at == 0 or log.entries[at - 1].event is :interrupted {
+      @starts[number].push(entry.time + offset)
+    }
+  }
+
   if log.entries.all(entry => entry.time % 60 == 0) { @vagueness = 60 }
 
   shared = @find_shared(number, log, index, offset)
@@ -252,6 +260,7 @@ fn Draft.find_shared(self, number: Size, log: ChatLog, index: ByKey, offset: Int
       }
     }
 
+    if round is :sentences { @pair_stalled(edit shared, number, log, index, offset) }
     @extend_runs(edit shared, log, offset)
   }
 
@@ -262,6 +271,30 @@ type Round = sentences | notices | words
 
 fn round_of(event: Event) -> Round {
   if event.is_sentence() { :sentences } else if event is :said(_, _) { :words } else { :notices }
+}
+
+// A link can stall for minutes and then recover. If a sentence had been said twice, a log that was
+// listening all along would have both.
+fn Draft.pair_stalled(
+  self,
+  edit shared: List<Int?>,
+  number: Size,
+  log: ChatLog,
+  index: ByKey,
+  offset: Int,
+) {
+  for anchor in @anchors(log, index) {
+    if shared[anchor.entry] is not none { continue }
+    ours = log.entries[anchor.entry].time + offset
+    theirs = @lines[anchor.line]
+    (early, late) = (min(ours, theirs.time), max(ours, theirs.time))
+    listener = if ours == late { number } else { theirs.places[0].log }
+    if late - early <= detection_time
+        and not @starts[listener].any(time => early <= time <= late)
+        and not @upheavals[listener].any(upheaval => early <= upheaval.time <= late) {
+      shared[anchor.entry] = anchor.line
+    }
+  }
 }
 
 // Two logs that share a line can't have met or parted without an entry that differs. So if the

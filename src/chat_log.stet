@@ -14,6 +14,9 @@ pub const max_lag = 120
 // The lag, in seconds, that's too common to count against two records being one event.
 pub const ordinary_lag = 30
 
+// About the longest that servers take to notice a dead link, in seconds.
+pub const detection_time = 300
+
 pub data Entry {
   line_number: Int,
   time: Int,  // Seconds since the start of the log's first day, by the log's own clock.

@@ -133,7 +133,7 @@ fn shaky_quorum(meeting: Meeting, poll: Poll, departures: [Departure]) -> Text? 
     departures.partition_point(earlier => earlier.entry <= witness.through)..
   ] {
     noticed = try entries.get(departure.entry)
-    if noticed.time > entries[witness.through].time + splits.detection_time { break }
+    if noticed.time > entries[witness.through].time + chat_log.detection_time { break }
     stays = departure.stays.map(stay => meeting.views[witness.log].stays[stay])
     if stays.all(stay => stay.ending is :left)
         or stays.any(stay => witness.from < stay.last_heard < departure.entry) {

@@ -2,14 +2,11 @@
 //
 // Servers take minutes to notice a dead link, and until they do, each side's log still shows the
 // other side in the room. Only a log from the other side can show that it had stopped listening.
-import ./chat_log { ChatLog, Place, max_lag, ordinary_lag }
+import ./chat_log { ChatLog, Place, detection_time, max_lag, ordinary_lag }
 import ./nicks
 import ./presence { Ending, Presence, Stay }
 import ./timeline { Timeline }
 import ./visitors { Visitors }
-
-// About the longest that servers take to notice a dead link, in seconds.
-pub const detection_time = 300
 
 // Stays of one log that end for one cause: a split, a gap in the log, or one person's quit.
 // Those that last to the end of the log are one too, whose entry is the log's size.
