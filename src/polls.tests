@@ -180,3 +180,16 @@ test "a motion that reaches a member minutes late isn't carried by votes after t
   expect result_in([("ada", ada), ("bob", bob)])
     == "decided(defeated) with Ada Bob Cy Dee: - - no - -"
 }
+
+test "a motion doesn't get the next one's votes because the chair's phone stayed with a log" {
+  bob = """
+    00 [ ada] [ ada_phone] [ bob] [ cy] [ dee]
+    01 <ada> #motion A
+    02 -!- Netsplit a.net <-> b.net quits: ada, cy, dee
+    16 -!- Netsplit over, joins: ada, cy, dee
+    17 <cy> +1
+    17 <dee> +1
+    18 <ada> #close
+    """
+  expect result_in([("bob", bob)]).starts_with("out_of_sight ")
+}
