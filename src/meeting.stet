@@ -47,6 +47,12 @@ pub spec fn Meeting.typist_of(self, log: Int, entry: Int) -> Size? {
   @owner_of(log, try view.stays.get(try try view.actors.get(entry)))
 }
 
+// The connection, in that log, that an entry is about.
+pub fn Meeting.connection_at(self, log: Int, entry: Int) -> Size? {
+  view = try @views.get(log)
+  view.stays.get(try try view.actors.get(entry))?.connection
+}
+
 pub spec fn Meeting.keeper_of(self, log: Int, entry: Int) -> Size? {
   view = try @views.get(log)
   @owner_of(log, try view.stays.get(try try view.keepers.get(entry)))

@@ -58,8 +58,27 @@ fn close_of(meeting: Meeting, witness: Witness) -> Int? {
   if witness.end is :closed { meeting.timeline.position(witness.ending()) } else { none }
 }
 
+// Whoever closed the vote was in the room whenever a split took one of the chair's connections, and
+// so can't have closed it and put another motion on the far side.
+spec fn has_closer_in_sight(meeting: Meeting, witness: Witness) -> Bool {
+  opaque
+
+  if not witness.is_whole() { return true }
+  stays = meeting.stays_of(witness.log)
+  closer = meeting.connection_at(witness.log, witness.through)
+  every stay in stays {
+    lost_at = stay.present_until()
+    if meeting.owner_of(witness.log, stay) == meeting.rules.chair
+        and stay.ending is :split
+        and witness.from < lost_at <= witness.through {
+      any own in stays { own.connection == closer and own.covers(lost_at) }
+    }
+  }
+}
+
 pub fn find(meeting: Meeting) -> List<Motion> {
   claim every motion in result { is_sound(meeting, motion.witness) }
+  claim every motion in result { has_closer_in_sight(meeting, motion.witness) }
 
   // One close gives one motion a result.
   claim every at, motion in result {
