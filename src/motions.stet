@@ -101,7 +101,9 @@ pub fn find(meeting: Meeting) -> List<Motion> {
   var accounts = List.filled(positions.size, List<Witness>())
   for log, of_log in remarks {
     invariant every found in accounts {
-      every account in found { is_sound(meeting, account) }
+      every account in found {
+        is_sound(meeting, account) and has_closer_in_sight(meeting, account)
+      }
     }
 
     chairs_stays =
@@ -149,6 +151,7 @@ fn unless_misattributed(
   owners: Map<Int, Int>,
 ) -> Witness {
   claim if is_sound(meeting, account) { is_sound(meeting, result) }
+  claim if has_closer_in_sight(meeting, account) { has_closer_in_sight(meeting, result) }
   claim if close_of(meeting, result) is some(line) { owners.get(line) == motion }
 
   if close_of(meeting, account) is some(line) and owners.get(line) != motion {
@@ -177,7 +180,14 @@ fn follow(meeting: Meeting, remarks: [Remark], chairs_stays: [Stay], next_motion
       and meeting.owner_of(remarks[0].place.log, stay) == meeting.rules.chair
   }
 
+  proved require every stay in meeting.stays_of(remarks[0].place.log) {
+    if meeting.owner_of(remarks[0].place.log, stay) == meeting.rules.chair {
+      chairs_stays.has(stay)
+    }
+  }
+
   claim is_sound(meeting, result)
+  claim has_closer_in_sight(meeting, result)
 
   Place { log, entry: from } = remarks[0].place
   ending = remarks[1..].first_where(remark => {
@@ -190,7 +200,12 @@ fn follow(meeting: Meeting, remarks: [Remark], chairs_stays: [Stay], next_motion
     none => (meeting.timeline.logs[log].entries.size - 1, End.left_open)
   }
 
-  lost_at = in_sight_until(chairs_stays, meeting.views[log].gaps, from)
+  var lost_at = in_sight_until(chairs_stays, meeting.views[log].gaps, from)
+  if end is :closed
+      and split_without(meeting.connection_at(log, through), chairs_stays, from) is some(entry) {
+    lost_at = min(lost_at, entry)
+  }
+
   is_unbroken = through < lost_at
   is_chairs = meeting.keeper_at(remarks[0].place) == meeting.rules.chair
 
@@ -203,6 +218,32 @@ fn follow(meeting: Meeting, remarks: [Remark], chairs_stays: [Stay], next_motion
   }
 
   Witness { log, from, through, end, is_chairs, is_unbroken }
+}
+
+// The first entry after `from` at which a split takes one of the chair's connections, and the one
+// that goes on to close the vote isn't left in the room. That close may be for a later motion.
+fn split_without(closer: Size?, chairs_stays: [Stay], from: Size) -> Size? {
+  claim if result is some(entry) { entry > from }
+  claim every stay in chairs_stays {
+    if stay.ending is :split
+        and from < stay.present_until()
+        and not (result is some(entry) and entry <= stay.present_until()) {
+      any own in chairs_stays {
+        own.connection == closer and own.covers(stay.present_until())
+      }
+    }
+  }
+
+  chairs_stays
+    .filter_map(stay => {
+      entry = stay.present_until()
+      if stay.ending is not :split or entry <= from { return none }
+      is_left = chairs_stays.any(
+        own => own.connection == closer and own.from <= entry < own.present_until()
+      )
+      if is_left { none } else { entry }
+    })
+    .min()
 }
 
 // The first entry after `from` at which the chair isn't in the room, or the log has a gap.

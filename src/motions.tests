@@ -77,3 +77,14 @@ test "a motion that's put again for a latecomer has one result" {
   expect motions_in([("ada", ada), ("cy", cy)])
     == ["A: ada.log 0-2 left_open", "A: ada.log 3-5 closed"]
 }
+
+test "it doesn't matter that a split takes a connection of the chair's that doesn't close the vote" {
+  (lost, closer) = each(("ada_phone", "ada"), ("ada", "ada_phone"))
+  rows = """
+    00 [ ada] [ ada_phone] [ bob]
+    01 <ada> #motion A
+    02 -!- Netsplit a.net <-> b.net quits: {lost}
+    03 <{closer}> #close
+    """
+  expect motions_in([("bob", rows)]) == ["A: bob.log 1-3 closed"]
+}
