@@ -193,3 +193,21 @@ test "a motion doesn't get the next one's votes because the chair's phone stayed
     """
   expect result_in([("bob", bob)]).starts_with("out_of_sight ")
 }
+
+test "votes that the chair missed aren't counted because the dead connection stayed in the room" {
+  start = "00 [ ada] [ bob] [ cy] [ dee]\n01 <ada> #motion A\n01 <bob> -1\n"
+  end = "03 <ada_> back now\n04 <ada_> #close\n05 *** Quits: ada (a@h) (Ping timeout)"
+  back = "03 *** Joins: ada_ (a@h)\n"
+  ada = "00 *** Joins: ada (a@h)\n{start}{back}03 [ ada] [ ada_] [ bob] [ cy] [ dee]\n{end}"
+  bob = "{start}02 <cy> +1\n02 <dee> +1\n{back}{end}"
+  expect result_in([("ada", ada), ("bob", bob)]).ends_with(": - no - - -")
+}
+
+test "a member's dead connection makes no quorum, though they're back before it times out" {
+  start = "00 [ ada] [ bob] [ cy]\n00 <ada> good evening\n"
+  back = "03 *** Joins: bob_ (b@h)\n"
+  end = "03 <bob_> back now\n04 *** Quits: bob (b@h) (Ping timeout)"
+  ada = "{start}01 <ada> #motion A\n01 <cy> +1\n02 <ada> #close\n{back}{end}"
+  bob = "00 *** Joins: bob (b@h)\n{start}{back}03 [ ada] [ bob] [ bob_] [ cy]\n{end}"
+  expect result_in([("ada", ada), ("bob", bob)]) == "decided(no_quorum) with Ada Cy: - - yes - -"
+}
