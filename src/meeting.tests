@@ -303,3 +303,15 @@ test "the votes are right if the chair's log begins after everyone has arrived" 
 }
 
 test "excerpts that were once told wrongly" { expect_true_votes(each(9, 9506)) }
+
+// The seeds are fixed, as for other lost connections.
+test "the minutes tell what happened, though keepers are back before their connections time out" {
+  setup = Setup { has_chairs_log: true, keepers_disconnect: true, leaves_ghosts: true }
+  expect_true_meeting(u64(each(0..100)), setup)
+}
+
+test "no result is unsound when keepers are back before their connections time out" (seed: u64) {
+  setup = Setup { has_chairs_log: true, keepers_disconnect: true, leaves_ghosts: true }
+  truth = Network.run(seed, 120, setup)
+  expect_sound_results(rebuilt(truth), truth)
+}

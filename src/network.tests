@@ -25,6 +25,7 @@ data Connection {
   address: Text,
   side: Int,
   known_side: Int,  // Where the servers think that they are, until a split is noticed.
+  is_ghost: Bool = false,  // It's dead, and its keeper has come back before it timed out.
 }
 
 // A keeper whose connection has died is alone, on a side with a negative number.
@@ -65,6 +66,7 @@ pub data Setup {
   max_lag: Int = 0,  // How many seconds a line may take to reach a log. None overtakes another.
   max_sides: Int = 2,
   keepers_disconnect: Bool = false,
+  leaves_ghosts: Bool = false,
   addresses_vary: Bool = false,
 }
 
@@ -134,6 +136,8 @@ fn Network.step(edit self) {
   // Until a split is noticed, people only talk.
   match @rng.below(12) {
     _ if @connections[at].is_offline() => if @is_noticed { @reconnect(at) }
+    _ if @connections[at].is_ghost => {}
+    6..=11 if @setup.leaves_ghosts and @connections[at].is_dead() => @leave_ghost(at)
     0 | 1 if @connections[0].is_offline() => {}
     0 | 1 => if @is_voting { @close() } else { @put_motion() }
     2 if @connections.any(other => other.is_dead() and not other.is_offline()) => @notice_split()
@@ -270,6 +274,7 @@ fn Network.notice_split(edit self) {
     }
   }
 
+  @connections.retain(connection => not connection.is_ghost)
   for edit connection in @connections { connection.known_side = connection.side }
 }
 
@@ -288,11 +293,29 @@ fn Network.watched_sides(self, except: Int) -> List<Int> {
 }
 
 // The keeper returns to a side that has a log, since a list of names alone can't show who has taken
-// a nickname meanwhile. A client adds underscores to its own, if that's been taken.
+// a nickname meanwhile.
 fn Network.reconnect(edit self, keeper: Int) {
-  side = @rng.choice(@watched_sides(except: keeper)) else panic("some log is always running")
+  @return_to(@rng.choice(@watched_sides(except: keeper)) else panic("some log is always running"), keeper)
+}
+
+// The keeper gives up on a dead connection before the servers do.
+fn Network.leave_ghost(edit self, keeper: Int) {
+  ghost = Connection { ..@connections[keeper], is_ghost: true }
+  @connections[keeper].known_side = ghost.side
+  if @is_voting { @observe() }
+  @connections.push(ghost)
+  @write_interruption(keeper)
+  @return_to(ghost.known_side, keeper)
+}
+
+fn Network.nicks_on(self, side: Int) -> List<Text> {
+  @connections.filter(other => other.known_side == side).map(other => other.nick)
+}
+
+// A client adds underscores to its nickname, if that's been taken.
+fn Network.return_to(edit self, side: Int, keeper: Int) {
   var who = Connection { ..@connections[keeper], id: @next_id, side, known_side: side }
-  while @connections.any(other => other.side == side and other.nick == who.nick) { who.nick += "_" }
+  while @nicks_on(side).has(who.nick) { who.nick += "_" }
   @next_id += 1
   @connections[keeper] = who
   @loggers[keeper].split_nicks = Map()
@@ -390,7 +413,7 @@ fn Network.announce(edit self, at: Int) {
   for keeper in @keepers_on(who.side) {
     @write_join(keeper, who)
     if keeper == at {
-      present = @connections.filter(other => other.side == who.side).map(other => other.nick)
+      present = @nicks_on(who.side)
       row = "[ {present.join("] [ ")}]"
       @write(keeper, row, "--\tNicks #fork: [{present.join(" ")}]", row)
     }
