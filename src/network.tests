@@ -24,7 +24,7 @@ data Connection {
   nick: Text,
   address: Text,
   side: Int,
-  known_side: Int,  // Where the servers think that they are, until a split is noticed.
+  known_side: Int,         // Where the servers think that they are, until a split is noticed.
   is_ghost: Bool = false,  // It's dead, and its keeper has come back before it timed out.
 }
 
@@ -295,12 +295,17 @@ fn Network.watched_sides(self, except: Int) -> List<Int> {
 // The keeper returns to a side that has a log, since a list of names alone can't show who has taken
 // a nickname meanwhile.
 fn Network.reconnect(edit self, keeper: Int) {
-  @return_to(@rng.choice(@watched_sides(except: keeper)) else panic("some log is always running"), keeper)
+  @return_to(
+    @rng.choice(@watched_sides(except: keeper)) else panic("some log is always running"),
+    keeper,
+  )
 }
 
-// The keeper gives up on a dead connection before the servers do.
+// The keeper gives up on a dead connection before the servers do. They miss a line first, since one
+// who missed nothing was as good as there.
 fn Network.leave_ghost(edit self, keeper: Int) {
   ghost = Connection { ..@connections[keeper], is_ghost: true }
+  @say(@keepers_on(ghost.known_side)[0], "remark {@now}")
   @connections[keeper].known_side = ghost.side
   if @is_voting { @observe() }
   @connections.push(ghost)

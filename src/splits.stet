@@ -100,7 +100,55 @@ pub fn backdate(timeline: Timeline, edit views: List<Presence>, visitors: Visito
         if best.missed < departure.entry { views[log].stays[stay].cut_off = best.missed }
       }
     }
+
+    for other, pairs in shared {
+      if other == log { continue }
+      for gap in copy views[other].gaps {
+        Ghost { stay, back } =
+          ghost_of(timeline, views, Place { log: other, entry: gap }, log) else continue
+        contact = last_contact(timeline, log, other, pairs, back)?.0 else 0
+        last_seen = max(contact, views[log].stays[stay].last_heard)
+        missed = after_heal(timeline, Place { log, entry: last_seen })
+        if missed < min(back, views[log].stays[stay].present_until()) {
+          views[log].stays[stay].cut_off = missed
+        }
+      }
+    }
   }
+}
+
+// A keeper may be back, under another nickname, before their dead connection times out. The logs
+// are together again by then, so its departure shows nothing.
+data Ghost {
+  stay: Size,  // The dead connection's, in a log that saw the keeper come back.
+  back: Size,  // That log's entry for their return.
+}
+
+// What the watcher's log has of a connection that died at this gap in its keeper's own log.
+fn ghost_of(timeline: Timeline, views: [Presence], gap: Place, watcher: Size) -> Ghost? {
+  (own, view) = (views[gap.log], views[watcher])
+  entries = timeline.logs[gap.log].entries
+  resumed =
+    gap.entry + try entries[gap.entry..].find_where(entry => entry.event is not :interrupted)
+  if gap.entry == 0 or not own.gaps.has(resumed) or not entries[resumed].event.is_join() {
+    return none
+  }
+
+  keeper = try own.keeper_at(gap.entry - 1)
+  back = try timeline.entry_in(watcher, timeline.positions[gap.log][resumed])
+  number = try view.holder(keeper.nick, back)
+  stay = view.stays[number]
+  shown = view.addresses[stay.connection]
+  is_elsewhere =
+    not shown.is_empty() and not shown.any(address => own.addresses[keeper.connection].has(address))
+
+  // If the dead connection has timed out, another may have taken its nickname.
+  is_successor = view.latest_stay(keeper.nick, stay.from - 1) is some(before)
+    and view.stays[before].ending is :left
+    and timeline.time(Place { log: watcher, entry: view.stays[before].until })
+      >= timeline.time(Place { ..gap, entry: keeper.last_heard })
+  if is_elsewhere or is_successor or stay.is_keeper or stay.last_heard >= back { return none }
+  Ghost { stay: number, back }
 }
 
 // What one other log shows of a stay that departs.
@@ -161,6 +209,7 @@ fn cutoffs(
   noticed = Place { log: ours.log, entry: departure.entry }
   ending = view.stays[departure.stays[0]].ending
   their_loss = counterpart(timeline, views, noticed, ending, theirs, heard_at)
+    else ghost_of(timeline, views, noticed, theirs.log)?.back
 
   // A keeper who returns and is lost again before a sentence is shared is only known by nickname.
   is_mutual = view.keeper_at(ours.entry) is some(keeper)
