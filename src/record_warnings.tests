@@ -53,3 +53,17 @@ test "a quorum is doubted if it rests on silent members who are split off just a
   expect warnings_in([("ada", "{closed}04 <cy> good\n05 {split}")]) == []
   expect warnings_in([("ada", "{closed}05 {split}"), ("bob", closed)]) == []
 }
+
+test "a quorum is doubted if it needs anyone who may have been cut off already" {
+  rest = each(
+    // The split is noticed during the vote, and Cy has gone by the time that it heals.
+    "02 <cy> +1\n02 *** Quits: cy (c@h) (bye)\n03 *** Quits: bob (b@h) (a.net b.net)\n"
+      + "04 *** Joins: bob (b@h)\n04 <bob> +1\n05 <ada> #close",
+    // Either could be spared, but not both.
+    "02 *** Joins: dee (d@h)\n02 <dee> +1\n03 <ada> #close\n04 *** Quits: bob (b@h) (a.net b.net)\n"
+      + "04 <ada> oh\n04 *** Quits: cy (c@h) (a.net b.net)",
+    "02 <cy> +1\n03 <ada> #close\n03 *** Quits: bob (b@h) (Ping timeout: 240 seconds)",
+  )
+  expect warnings_in([("ada", start + rest)])
+    .any(text => text.starts_with("The quorum depends on Bob"))
+}
