@@ -5,7 +5,7 @@ import ./network { Network, Setup, TrueMotion }
 import ./polls { Poll }
 import ./tally { Choice, Verdict }
 
-fn rebuilt(truth: Network, lists_addresses: Bool = true) -> Meeting {
+fn rebuilt(truth: Network, lists_addresses: Bool = true, only_log: Str? = none) -> Meeting {
   var lines = network.member_nicks.map(nick => if lists_addresses {
     "{nick}: {nick}, {nick}@home"
   } else {
@@ -15,7 +15,8 @@ fn rebuilt(truth: Network, lists_addresses: Bool = true) -> Meeting {
   for (member, item) in truth.listings { lines[member].add(", {item}") }
   members = roll.parse("members", lines.join("\n"))
   agreed = rules.parse("rules", "chair: ada\nquorum: {network.quorum}", members)
-  rebuild(members, agreed, truth.logs().map(((name, text)) => chat_log.parse(name, text)))
+  given = truth.logs().filter(((name, _)) => only_log is not some(wanted) or name == wanted)
+  rebuild(members, agreed, given.map(((name, text)) => chat_log.parse(name, text)))
 }
 
 table word_for(choice: Choice) -> Str {
@@ -314,4 +315,24 @@ test "no result is unsound when keepers are back before their connections time o
   setup = Setup { has_chairs_log: true, keepers_disconnect: true, leaves_ghosts: true }
   truth = Network.run(seed, 120, setup)
   expect_sound_results(rebuilt(truth), truth)
+}
+
+test "from the chair's log alone, a motion that had no quorum gets no result without a warning" (
+  seed: u64,
+  keepers_disconnect: Bool,
+) {
+  expect_doubts(seed, Setup { has_chairs_log: true, keepers_disconnect, notices_in_time: true })
+}
+
+fn expect_doubts(seed: u64, setup: Setup) {
+  truth = Network.run(seed, 120, setup)
+  page = minutes.write(rebuilt(truth, only_log: "ada.log"))
+  for motion in truth.motions {
+    if true_verdict(motion) is not :no_quorum { continue }
+    section = (page.cut_text(": {motion.wording}\n").1
+      else panic("the chair logs every motion")).cut_text("\n\n").0
+    if section.contains("Result: CARRIED") or section.contains("Result: DEFEATED") {
+      expect section.contains("! The quorum depends on")
+    }
+  }
 }

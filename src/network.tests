@@ -67,6 +67,7 @@ pub data Setup {
   max_sides: Int = 2,
   keepers_disconnect: Bool = false,
   leaves_ghosts: Bool = false,
+  notices_in_time: Bool = false,  // No link is dead for five minutes before the servers notice.
   addresses_vary: Bool = false,
 }
 
@@ -79,6 +80,7 @@ pub type Network {
   next_id: Int = 0,
   sides: List<Int> = [0],
   is_noticed: Bool = true,  // Whether every split is.
+  all_noticed_at: Int = 0,
   is_voting: Bool = false,
   logged_addresses: Set<Text> = Set(),
   borrowed_at_gateway: Set<Text> = Set(),
@@ -129,6 +131,12 @@ fn Network.given_keepers(self) -> List<Int> {
 }
 
 fn Network.step(edit self) {
+  if @is_noticed { @all_noticed_at = @now }
+  if @setup.notices_in_time and @now - @all_noticed_at > 240 {
+    @notice_split()
+    if @is_voting { @observe() }
+  }
+
   @now += 1 + @rng.below(40)
   at = @rng.below(@connections.size)
   side = @connections[at].side
