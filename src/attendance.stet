@@ -146,9 +146,9 @@ fn rooms_during(meeting: Meeting, witness: Witness) -> List<Room> {
 }
 
 // The entries for which one of a member's connections is in the room.
-data Span { member: Int, from: Int, until: Int }
+pub data Span { member: Int, from: Int, until: Int }
 
-spec fn has_span(spans: [Span], member: Int, entry: Int) -> Bool {
+pub spec fn has_span(spans: [Span], member: Int, entry: Int) -> Bool {
   any span in spans { span.member == member and span.from <= entry < span.until }
 }
 
@@ -166,7 +166,7 @@ fn spans_during(meeting: Meeting, witness: Witness) -> List<Span> {
   })
 }
 
-fn room_at(spans: [Span], entry: Int) -> Room {
+pub fn room_at(spans: [Span], entry: Int) -> Room {
   claim every member: Int { result.has(member) == has_span(spans, member, entry) }
 
   Set.of(spans.filter_map(span => if span.from <= entry < span.until { span.member } else { none }))

@@ -111,7 +111,13 @@ fn quit(shown_nick: Str, shown_address: Str, reason: [Str]) -> List<Event>? {
   address = try parse_address(shown_address)
   is_split =
     reason.size == 2 and reason.all(word => word.trim_chars(brackets).trim_chars(".").has('.'))
-  if is_split { [:split_off(nick, address)] } else { [:left(nick, address)] }
+  if is_split { return [:split_off(nick, address)] }
+
+  // A server puts "Quit:" before a person's own parting words.
+  given = reason.join(" ").trim_chars(brackets).lower_ascii()
+  is_timeout =
+    not given.starts_with("quit:") and (given.contains("timeout") or given.contains("timed out"))
+  if is_timeout { [:timed_out(nick, address)] } else { [:left(nick, address)] }
 }
 
 // A leading ~ only says that the server couldn't verify the user name, which varies by server.

@@ -34,13 +34,22 @@ test "joins" {
 
 test "quits and parts" {
   line = each(
-    "19:00 -!- bob [b@h] has quit [Ping timeout: 240 seconds]",
+    "19:00 -!- bob [b@h] has quit [Quit: taking a timeout]",
     "19:00 -!- bob [b@h] has left #fork [a.net b.net]",
     "[19:00:05] *** Quits: bob (b@h) (Bye. Thanks.)",
     "[19:00:05] *** Parts: bob (b@h) ()",
     "{weechat}<--\tbob (b@h) has quit (Quit: a.net b.net)",
   )
   expect only(line) == :left("bob", "b@h")
+}
+
+test "timeouts" {
+  line = each(
+    "19:00 -!- bob [b@h] has quit [Ping timeout: 240 seconds]",
+    "[19:00:05] *** Quits: bob (b@h) (Read error: Connection timed out)",
+    "{weechat}<--\tbob (b@h) has quit (Ping timeout)",
+  )
+  expect only(line) == :timed_out("bob", "b@h")
 }
 
 test "a kick removes the one who was kicked" {

@@ -5,6 +5,7 @@ pub type Event =
   | said(nick: Text, message: Text)
   | joined(nick: Text, address: Text)
   | left(nick: Text, address: Text?)       // quit, parted or was kicked
+  | timed_out(nick: Text, address: Text)   // was dropped, some time after their connection died
   | split_off(nick: Text, address: Text?)  // vanished in a network split
   | rejoined(nick: Text)                   // came back from a split, with the address they had
   | renamed(from: Text?, to: Text)         // `from` is none for "You are now known as"
@@ -22,7 +23,7 @@ pub fn Event.key(self) -> Text? {
   match self {
     :said(nick, message) => "{nicks.key(nick)} said {message.first_bytes(surely_relayed)}"
     :joined(nick, _) | :rejoined(nick) => "{nicks.key(nick)} joined"
-    :left(nick, _) => "{nicks.key(nick)} left"
+    :left(nick, _) | :timed_out(nick, _) => "{nicks.key(nick)} left"
     :split_off(nick, _) => "{nicks.key(nick)} split"
     :renamed(from, to) => "{nicks.key(from else "")} became {nicks.key(to)}"
     :listed(_) | :unnamed_split | :interrupted => none
@@ -40,6 +41,7 @@ pub fn Event.describe(self) -> Text {
     :said(nick, message) => "<{nick}> {message}"
     :joined(nick, address) => "{nick} ({address}) joins"
     :left(nick, _) => "{nick} leaves"
+    :timed_out(nick, _) => "{nick} times out"
     :split_off(nick, _) => "{nick} is split off"
     :rejoined(nick) => "{nick} returns from a split"
     :renamed(from, to) => "{from else "the log's keeper"} is now {to}"

@@ -326,8 +326,12 @@ test "from the chair's log alone, a motion that had no quorum gets no result wit
 
 fn expect_doubts(seed: u64, setup: Setup) {
   truth = Network.run(seed, 120, setup)
-  page = minutes.write(rebuilt(truth, only_log: "ada.log"))
-  for motion in truth.motions {
+  found = rebuilt(truth, only_log: "ada.log")
+  page = minutes.write(found)
+  for at, poll in polls.take_all(found) {
+    // Once the only log has had a gap, nicknames may have changed hands unseen.
+    if found.views[0].has_gap(0, poll.motion.witness.through) { break }
+    motion = truth.motions[at]
     if true_verdict(motion) is not :no_quorum { continue }
     section = (page.cut_text(": {motion.wording}\n").1
       else panic("the chair logs every motion")).cut_text("\n\n").0

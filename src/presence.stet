@@ -190,6 +190,7 @@ fn Room.apply(edit self, event: Event) -> Size? {
     :said(nick, _) => @find(nick)
     :joined(nick, address) => @join(nick, address)
     :left(nick, address) => @depart(nick, address, :left)
+    :timed_out(nick, address) => @depart(nick, address, :left)
     :split_off(nick, address) => @depart(nick, address, :split)
     :rejoined(nick) => @rejoin(nick)
     :renamed(from, to) => @rename(from else @keeper_nick, to)

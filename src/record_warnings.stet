@@ -1,9 +1,10 @@
 // What the secretary should check about the record itself: who is who, and what the logs may miss.
 import ./chat_log { Place }
+import ./doubts { Doubt }
 import ./meeting { Meeting }
 import ./motions { Witness }
 import ./polls { Poll }
-import ./splits { Departure }
+import ./splits
 import ./vote_warnings { Warning }
 
 pub fn find(meeting: Meeting, all: [Poll]) -> List<Warning> {
@@ -28,8 +29,8 @@ pub fn find(meeting: Meeting, all: [Poll]) -> List<Warning> {
       warnings.push(Warning { motion: number, text })
     }
 
-    if shaky_quorum(meeting, poll, departures[witness.log]) is some(text) {
-      warnings.push(Warning { motion: number, text })
+    if doubts.about_quorum(meeting, poll, departures[witness.log]) is some(doubt) {
+      warnings.push(Warning { motion: number, text: describe(meeting, doubt) })
     }
   }
 
@@ -123,39 +124,8 @@ fn faults_of_log(meeting: Meeting, number: Size) -> List<Text> {
   texts
 }
 
-// With no log from the other side, a split that's noticed just after a vote may have begun before
-// it.
-fn shaky_quorum(meeting: Meeting, poll: Poll, departures: [Departure]) -> Text? {
-  if poll.outcome is not :decided(:carried | :defeated) { return none }
-  witness = poll.motion.witness
-  entries = meeting.timeline.logs[witness.log].entries
-  for departure in departures[
-    departures.partition_point(earlier => earlier.entry <= witness.through)..
-  ] {
-    noticed = try entries.get(departure.entry)
-    if noticed.time > entries[witness.through].time + chat_log.detection_time { break }
-    stays = departure.stays.map(stay => meeting.views[witness.log].stays[stay])
-    if stays.all(stay => stay.ending is :left)
-        or stays.any(stay => witness.from < stay.last_heard < departure.entry) {
-      continue
-    }
-
-    gone = Set.of(stays.filter_map(stay => meeting.member_in(witness.log, stay)))
-    is_confirmed = poll.motion.others.any(other => {
-      other.end is :closed
-        and meeting.keeper_at(other.opening()) is some(keeper)
-        and gone.has(keeper)
-    })
-
-    silent = poll.tally.together.filter(
-      member => gone.has(member) and poll.tally.votes.by_member[member] is none
-    )
-    if not is_confirmed and poll.tally.together.size - silent.size < meeting.rules.quorum {
-      place = meeting.timeline.time_and_line(Place { log: witness.log, entry: departure.entry })
-      names = silent.map(member => meeting.name(member)).join(", ")
-      return "The quorum depends on {names}, who said nothing and were lost to the log soon after ({place}). They may have been cut off already. A log from one of them would settle it."
-    }
-  }
-
-  none
+fn describe(meeting: Meeting, doubt: Doubt) -> Text {
+  names = doubt.members.map(member => meeting.name(member)).join(", ")
+  place = meeting.timeline.time_and_line(doubt.noticed)
+  "The quorum depends on {names}, who said nothing just before the log lost them ({place}). They may have been cut off already. A log from one of them would settle it."
 }
