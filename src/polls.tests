@@ -211,3 +211,17 @@ test "a member's dead connection makes no quorum, though they're back before it 
   bob = "00 *** Joins: bob (b@h)\n{start}{back}03 [ ada] [ bob] [ bob_] [ cy]\n{end}"
   expect result_in([("ada", ada), ("bob", bob)]) == "decided(no_quorum) with Ada Cy: - - yes - -"
 }
+
+test "a stranger can't change the chair's vote by taking the nickname that a reconnection freed" {
+  rows = """
+    00 *** Joins: ada (a@h)
+    02 *** Joins: ada_ (a@h)
+    03 *** Quits: ada (a@h) (Ping timeout)
+    03 <ada_> #motion A
+    04 *** Joins: ada (troll@t)
+    05 <ada_> -1
+    05 <ada> +1
+    06 <ada_> #close
+    """
+  expect result_in([("ada", rows)]).ends_with(": no - - - -")
+}
