@@ -83,3 +83,30 @@ test "everyone in a list of names is in the room, however its rows are cut and s
   expect view.stays.map(stay => "{stay.nick} {stay.ending}")
     == ["ada lost", "bob lost", "cy lost", "dee lost"]
 }
+
+test "a keeper who returns under another nickname is followed, wherever their old one is dropped" {
+  nick = each("ada_", "okafor")
+  reason = each("Ping timeout", "a.net b.net", "Killed (NickServ (GHOST command used))")
+  takeover = each("*** Joins: ada (troll@t)", "*** troll is now known as ada")
+  var rows: List<Text> = ["<{nick}> back now", "<troll> welcome", "<{nick}> +1"]
+  dropped = each(0..=3)
+  rows.insert(dropped, "*** Quits: ada (a@h) ({reason})")
+  rows.insert(each(dropped + 1..=4), takeover)
+  rows = ["<ada> hello", "<bob> hello", "*** Joins: {nick} (a@h)"] + rows + ["<ada> -1"]
+  view = replay(chat_log.parse("ada.log", rows.map(row => "19:00 {row}").join("\n")))
+  for entry in 2..rows.size {
+    expect view.keeper_at(entry) is some(keeper) and keeper.nick == nick and keeper.connection == 0
+    expect view.holder("bob", entry) is none
+  }
+
+  expect view.stays[view.holder("ada", rows.size - 1) else panic("someone spoke")].connection != 0
+}
+
+test "a keeper's second connection isn't their return, if the first goes on or ends the log" {
+  rest = each(
+    "<ada> still here",
+    "*** Quits: ada (a@h) (bye)",
+    "*** Parts: ada (a@h) ()\n19:00 *** Joins: ada (a@h)",
+  )
+  expect stays_in(["<ada> hello", "*** Joins: ada_ (a@h)", rest])[1].starts_with("ada_ #1")
+}
