@@ -9,6 +9,10 @@ pub fn key(nick: Str) -> Text {
   nick.lower_ascii().replace("[", "\{").replace("]", "}").replace("\\", "|")
 }
 
+pub fn are_same(nick: Str, other: Str) -> Bool {
+  nick.size == other.size and key(nick) == key(other)
+}
+
 pub fn is_valid(nick: Str) -> Bool {
   not nick.is_empty()
     and nick.bytes.all(

@@ -1,5 +1,5 @@
 // Replays one log, to find who was in the room at each of its entries, as its keeper saw it.
-import ./chat_log { ChatLog }
+import ./chat_log { ChatLog, Entry }
 import ./events { Event }
 import ./nicks
 
@@ -96,7 +96,12 @@ pub spec fn Presence.has_actors_of(self, log: ChatLog) -> Bool {
 pub fn replay(log: ChatLog) -> Presence {
   claim result.has_actors_of(log)
 
-  var room = Room { entry_count: log.entries.size, keeper_nick: log.keeper }
+  var room = Room {
+    entry_count: log.entries.size,
+    keeper_nick: log.keeper,
+    departures: departures_in(log),
+  }
+
   for at, entry in log.entries {
     invariant room.seen.actors.size == room.seen.keepers.size == at
       and room.now <= at
@@ -149,6 +154,7 @@ type Room {
   entry_count: Size,
   now: Size = 0,
   holders: Map<Text, Size> = Map(),  // The stay of everyone in the room, by nickname.
+  departures: Set<(Text, Text)>,     // Each nickname and address that the log ever sees go.
   keeper_nick: Text,
   keeper_connection: Size = 0,  // The keeper is one person, however often they reconnect.
 }
@@ -219,7 +225,42 @@ fn Room.is_keeper_joining(self, nick: Str, address: Text, log: ChatLog) -> Bool 
     if @seen.addresses[@keeper_connection].has(address) { return true }
   }
 
-  @holders.is_empty() and nicks.is_variant(nick, @keeper_nick)
+  (@holders.is_empty() and nicks.is_variant(nick, @keeper_nick))
+    or (@departures.has((keeper, address))
+      and is_dropped_next(@keeper_nick, address, log.entries[@now + 1..]))
+}
+
+fn departures_in(log: ChatLog) -> Set<(Text, Text)> {
+  Set.of(log.entries.filter_map(entry => match entry.event {
+    :left(nick, some(address)) | :split_off(nick, some(address)) | :timed_out(nick, address) =>
+      (nicks.key(nick), copy address)
+    else => none
+  }))
+}
+
+// Whether the next that's seen of the keeper's nickname is the end of a connection from this
+// address, which the log outlives. No log can see its own connection die, so its keeper has
+// another.
+fn is_dropped_next(keeper: Str, address: Str, entries: [Entry]) -> Bool {
+  for at, entry in entries {
+    match entry.event {
+      :timed_out(nick, shown) | :split_off(nick, some(shown)) if nicks.are_same(nick, keeper) =>
+        return shown == address
+      :left(nick, shown) if nicks.are_same(nick, keeper) => {
+        return shown == address and match entries.get(at + 1)?.event {
+          none | some(:interrupted) => false
+          some(:joined(next, from)) => not (nicks.are_same(next, keeper) and from == address)
+          else => true
+        }
+      }
+      :said(nick, _) | :joined(nick, _) | :renamed(some(nick), _) if nicks.are_same(nick, keeper) =>
+        return false
+      :renamed(none, _) | :listed(_) | :interrupted => return false
+      else => {}
+    }
+  }
+
+  false
 }
 
 // Whoever keeps a log is in the room while it runs.
