@@ -67,3 +67,10 @@ test "a quorum is doubted if it needs anyone who may have been cut off already" 
   expect warnings_in([("ada", start + rest)])
     .any(text => text.starts_with("The quorum depends on Bob"))
 }
+
+test "a log that's named after an absent member is reported" {
+  rows = "00 [ ada] [ cy]\n01 <ada> #motion A\n02 <cy> +1\n03 <ada> #close"
+  expect warnings_in([("ada", rows), ("bob", rows)]) == [
+    "The keeper of bob.log is counted as bob, who isn't in the room at bob.log:1. Name the log after its keeper's nickname, and cut it into two files wherever they came back under another.",
+  ]
+}
