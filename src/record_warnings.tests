@@ -74,3 +74,18 @@ test "a log that's named after an absent member is reported" {
     "The keeper of bob.log is counted as bob, who isn't in the room at bob.log:1. Name the log after its keeper's nickname, and cut it into two files wherever they came back under another.",
   ]
 }
+
+test "a log is reported just when it goes on without its keeper" {
+  (rows, is_wrong) = each(
+    ("00 [ ada] [ cy]", true),
+    ("00 *** Quits: bob (b@h) (Ping timeout)", true),
+    ("00 *** Quits: bob (b@h) (a.net b.net)", true),
+    ("00 *** bob was kicked by ada (out)", true),
+    ("00 [ ada] [ BOB]", false),
+    ("00 *** Joins: bob_ (b@h)\n00 [ ada] [ bob_]", false),
+    ("00 *** bob is now known as tea\n00 [ ada] [ tea]", false),
+    ("00 *** bob was kicked by ada (out)\n00 *** Joins: bob (b@h)", false),
+  )
+  warnings = warnings_in([("bob", "00 <bob> hello\n{rows}\n01 <ada> welcome")])
+  expect warnings.any(text => text.contains("who isn't in the room")) == is_wrong
+}
