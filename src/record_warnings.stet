@@ -1,9 +1,11 @@
 // What the secretary should check about the record itself: who is who, and what the logs may miss.
-import ./chat_log { Place }
+import ./chat_log { ChatLog, Place }
 import ./doubts { Doubt }
 import ./meeting { Meeting }
 import ./motions { Witness }
+import ./nicks
 import ./polls { Poll }
+import ./presence { Presence }
 import ./splits
 import ./vote_warnings { Warning }
 
@@ -121,7 +123,31 @@ fn faults_of_log(meeting: Meeting, number: Size) -> List<Text> {
     )
   }
 
+  if absence_of_keeper(log, meeting.views[number]) is some((nick, entry)) {
+    place = meeting.timeline.cite(Place { log: number, entry })
+    texts.push(
+      "The keeper of {log.name} is counted as {nick}, who isn't in the room at {place}. Name the log after its keeper's nickname, and cut it into two files wherever they came back under another."
+    )
+  }
+
   texts
+}
+
+// The first entry that the supposed keeper can't have logged, and their nickname. It's a list of
+// names that lacks them, or comes after they've gone and before they're back.
+fn absence_of_keeper(log: ChatLog, view: Presence) -> (Str, Size)? {
+  for at, entry in log.entries {
+    keeper = view.keeper_at(at) else continue
+    is_unlisted =
+      entry.event is :listed(present) and not present.any(nick => nicks.are_same(nick, keeper.nick))
+    has_gone = keeper.from == at
+      and keeper.arrival is :found
+      and view.actors.get(at - 1) is some(some(last))
+      and view.stays[last].is_keeper
+    if is_unlisted or has_gone { return (keeper.nick, at) }
+  }
+
+  none
 }
 
 fn describe(meeting: Meeting, doubt: Doubt) -> Text {
