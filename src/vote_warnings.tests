@@ -27,3 +27,11 @@ test "a changed vote and an unclear one are pointed out, and a repeated one isn'
     "Not counted: Cy began a sentence with a voting word (19:03:00, ada.log:6).",
   ]
 }
+
+test "a vote that crossed the close is pointed out, if the chair's log isn't there to settle it" {
+  bob = start + "02 <bob> +1\n02 <ada> #close"
+  cy = start + "02 <ada> #close\n02 <bob> +1"
+  expect warnings_in([("bob", bob), ("cy", cy)]) == [
+    "Bob's vote is counted, but another log has it outside the vote (19:02:00, cy.log:4). Only the chair's log can show whether it came in time.",
+  ]
+}
