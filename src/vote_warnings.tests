@@ -35,3 +35,21 @@ test "a vote that crossed the close is pointed out, if the chair's log isn't the
     "Bob's vote is counted, but another log has it outside the vote (19:02:00, cy.log:4). Only the chair's log can show whether it came in time.",
   ]
 }
+
+test "whatever order lines arrive in, a vote that only some logs have in time is pointed out" {
+  orders = [
+    "01 <bob> +1\n01 <ada> #motion A\n01 <ada> #close",
+    "01 <ada> #motion A\n01 <bob> +1\n01 <ada> #close",
+    "01 <ada> #motion A\n01 <ada> #close\n01 <bob> +1",
+  ]
+  (first, second) = (each(0..3), each(0..3))
+  keeper = each("ada", "bob")
+  logs = [(keeper, first), ("cy", second)].map(((nick, order)) => {
+    (nick, "00 [ ada] [ bob] [ cy]\n00 <ada> good evening\n{orders[order]}")
+  })
+
+  // The chair's own log settles it.
+  is_sure = first == 1 and (second == 1 or keeper == "ada")
+  expect warnings_in(logs.map(((nick, rows)) => (nick[..], rows[..]))).size
+    == if is_sure { 0 } else { 1 }
+}
