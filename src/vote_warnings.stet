@@ -1,5 +1,7 @@
 // What the secretary should check about the votes.
+import ./chat_log { Place }
 import ./meeting { Meeting, Remark }
+import ./motions { Motion }
 import ./polls { Poll }
 import ./tally { Choice, Votes }
 import ./uncounted { Reason, UncountedVote }
@@ -22,7 +24,7 @@ pub fn find(meeting: Meeting, all: [Poll]) -> List<Warning> {
     left_out.map(vote => Warning { motion: vote.motion, text: describe(meeting, vote) })
   for number, poll in all {
     unseen = left_out.filter(vote => vote.motion == number and vote.reason is :unseen)
-    var texts = doubtful_votes(meeting, poll)
+    var texts = doubtful_votes(meeting, poll) + crossed_votes(meeting, poll.motion)
     if effect_of(meeting, poll, unseen) is some(effect) { texts.insert(0, effect) }
     for text in take texts { warnings.push(Warning { motion: number, text }) }
   }
@@ -69,6 +71,23 @@ fn effect_of(meeting: Meeting, poll: Poll, unseen: [UncountedVote]) -> Text? {
   }
 
   "With the votes that the chair couldn't see, it would be {votes.total(:yes)} for and {votes.total(:no)} against, {effect}."
+}
+
+// Lag can give each log its own order for a vote and the close, and only the chair's order counts.
+fn crossed_votes(meeting: Meeting, motion: Motion) -> List<Text> {
+  if motion.witness.is_chairs or motion.witness.end is not :closed { return [] }
+  timeline = meeting.timeline
+  motion.witness.remarks(meeting).filter_map(remark => {
+    if remark.meaning is not :vote(_) { return none }
+    name = meeting.name(try remark.member)
+    outside = motion.others.filter_map(other => {
+      entry = try timeline.entry_in(other.log, timeline.position(remark.place))
+      is_outside = entry < other.from or (other.end is :closed and entry > other.through)
+      if is_outside { Place { log: other.log, entry } } else { none }
+    })
+
+    "{name}'s vote is counted, but another log has it outside the vote ({timeline.time_and_line(try outside.first())}). Only the chair's log can show whether it came in time."
+  })
 }
 
 // Members' votes that were changed, and what may have been meant as one.
