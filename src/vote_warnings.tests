@@ -53,3 +53,13 @@ test "whatever order lines arrive in, a vote that only some logs have in time is
   expect warnings_in(logs.map(((nick, rows)) => (nick[..], rows[..]))).size
     == if is_sure { 0 } else { 1 }
 }
+
+const far_side = start + "02 -!- Netsplit b.net <-> a.net quits: ada, cy, dee, eve\n"
+const near_side = start + "02 -!- Netsplit a.net <-> b.net quits: bob\n"
+
+test "an unclear vote on the far side is pointed out" {
+  expect warnings_in([
+    ("ada", near_side + "04 <ada> #close"),
+    ("bob", far_side + "03 <bob> nay, never"),
+  ]) == ["Not counted: Bob began a sentence with a voting word (19:03:00, bob.log:4)."]
+}
