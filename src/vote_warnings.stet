@@ -24,12 +24,12 @@ pub fn find(meeting: Meeting, all: [Poll]) -> List<Warning> {
     left_out.map(vote => Warning { motion: vote.motion, text: describe(meeting, vote) })
   for number, poll in all {
     unseen = left_out.filter(vote => vote.motion == number and vote.reason is :unseen)
-    var texts = doubtful_votes(meeting, poll) + crossed_votes(meeting, poll.motion)
+    var texts = changed_votes(meeting, poll) + crossed_votes(meeting, poll.motion)
     if effect_of(meeting, poll, unseen) is some(effect) { texts.insert(0, effect) }
     for text in take texts { warnings.push(Warning { motion: number, text }) }
   }
 
-  warnings
+  warnings + unclear_votes(meeting, all)
 }
 
 table circumstance(reason: Reason) -> Str {
@@ -90,26 +90,44 @@ fn crossed_votes(meeting: Meeting, motion: Motion) -> List<Text> {
   })
 }
 
-// Members' votes that were changed, and what may have been meant as one.
-fn doubtful_votes(meeting: Meeting, poll: Poll) -> List<Text> {
+fn changed_votes(meeting: Meeting, poll: Poll) -> List<Text> {
   var texts = List<Text>(), earlier = Map<Size, Choice>()
   for remark in poll.motion.witness.remarks(meeting) {
     member = remark.member else continue
-    name = meeting.name(member)
-    if remark.meaning is :unclear_vote {
+    :vote(choice) = remark.meaning else continue
+    if earlier.get(member) is some(before) and before != choice {
       texts.push(
-        "Not counted: {name} began a sentence with a voting word ({meeting.timeline.time_and_line(remark.place)})."
+        "{meeting.name(member)} changed their vote, and the last one stands ({meeting.timeline.time_and_line(remark.place)})."
       )
-    } else if remark.meaning is :vote(choice) {
-      if earlier.get(member) is some(before) and before != choice {
-        texts.push(
-          "{name} changed their vote, and the last one stands ({meeting.timeline.time_and_line(remark.place)})."
-        )
-      }
-
-      earlier[member] = choice
     }
+
+    earlier[member] = choice
   }
 
   texts
+}
+
+// What a member may have meant as a vote, in any log that had a motion open.
+fn unclear_votes(meeting: Meeting, all: [Poll]) -> List<Warning> {
+  timeline = meeting.timeline
+  openings = all.map(poll => timeline.position(poll.motion.witness.opening()))
+  var found = Map<(Int, Size), Warning>()  // By line and member.
+  for log in 0..meeting.views.size {
+    var open: Size? = none
+    for remark in meeting.remarks(log) {
+      member = remark.member else continue
+      line = timeline.position(remark.place)
+      match remark.meaning {
+        :motion(_) if member == meeting.rules.chair => open = openings.find(line)
+        :close if member == meeting.rules.chair => open = none
+        :unclear_vote if open is not none => {
+          text = "Not counted: {meeting.name(member)} began a sentence with a voting word ({timeline.time_and_line(remark.place)})."
+          _ = found.get_or_insert((line, member), Warning { motion: open, text })
+        }
+        else => {}
+      }
+    }
+  }
+
+  found.keys().sorted().map(key => found[key])
 }
