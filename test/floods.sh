@@ -1,0 +1,31 @@
+#!/bin/sh
+# One nuisance in the room mustn't make the time grow much faster than the logs do.
+set -eu
+
+echo 'Ada: ada' > members.txt
+printf 'chair: Ada\nquorum: 1\n' > rules.txt
+
+# Repeats these rows 100,000 times during a vote. In them, THIS counts the repeats, and NEXT is one
+# more.
+flood() {
+  awk -v rows="$1" 'BEGIN {
+    print "00:00 <ada> #motion Adjourn"
+    for (count = 0; count < 100000; count++) {
+      clock = sprintf("%02d:%02d:%02d ", count / 18000, count / 300 % 60, count / 5 % 60)
+      parts = split(rows, part, "|")
+      for (at = 1; at <= parts; at++) {
+        row = part[at]
+        while ((found = index(row, "THIS"))) row = substr(row, 1, found - 1) count substr(row, found + 4)
+        while ((found = index(row, "NEXT"))) row = substr(row, 1, found - 1) (count + 1) substr(row, found + 4)
+        print clock row
+      }
+    }
+    print "06:00 <ada> +1\n06:00 <ada> #close"
+  }' > ada.log
+  cp ada.log bob.log
+  timeout 30 "$PROGRAM" minutes --members members.txt --rules rules.txt ada.log bob.log > minutes.txt \
+    || { echo "failed or took too long: $1"; exit 1; }
+  grep -q 'Result: CARRIED' minutes.txt
+}
+
+flood '*** nTHIS is now known as nNEXT'
