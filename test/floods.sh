@@ -29,3 +29,8 @@ flood() {
 }
 
 flood '*** nTHIS is now known as nNEXT'
+flood '*** Joins: nTHIS (n@THIS)|*** Quits: nTHIS (n@THIS) (bye)'
+flood '*** Joins: nTHIS (n@THIS)|*** Quits: nTHIS (n@THIS) (Ping timeout)'
+flood '*** Joins: pest (n@h)|*** Quits: pest (n@h) (a.net b.net)'
+flood '<pest> +1'
+flood '<pest> remark THIS'
