@@ -30,7 +30,7 @@ pub fn trace_visitors(timeline: Timeline, views: [Presence]) -> Visitors {
   spans = spans_in_order(timeline, views)
   link_across_gaps(edit links, spans)
 
-  var all = List<Visitor>(), by_root = Map<Size, Size>()
+  var all = List<Visitor>(), by_root = Map<Size, Size>(), used = Set<(Size, Text)>()
   var by_connection = views.map(view => List<Size>.filled(view.addresses.size, 0))
   for span in spans {
     root = links.root(span.log, span.stay)
@@ -41,8 +41,7 @@ pub fn trace_visitors(timeline: Timeline, views: [Presence]) -> Visitors {
 
     by_connection[span.log][span.stay.connection] = by_root[root]
     edit visitor = all[by_root[root]]
-    key = nicks.key(span.stay.nick)
-    if not visitor.nick_uses.any(known => nicks.key(known.nick) == key) {
+    if used.add((root, nicks.key(span.stay.nick))) {
       place = Place { log: span.log, entry: span.stay.from }
       visitor.nick_uses.push(NickUse { nick: span.stay.nick, place })
     }
