@@ -340,3 +340,18 @@ fn expect_doubts(seed: u64, setup: Setup) {
     }
   }
 }
+
+test "early returns that were once told wrongly" {
+  expect_true_meeting(13_389, Setup {
+    has_chairs_log: true,
+    keepers_disconnect: true,
+    leaves_ghosts: true,
+  })
+}
+
+test "a keeper's second connection across a split isn't taken for a dead one" {
+  expect_true_meeting(each(678, 1092, 1349), Setup {
+    has_chairs_log: true,
+    keepers_disconnect: true,
+  })
+}
