@@ -138,17 +138,26 @@ fn ghost_of(timeline: Timeline, views: [Presence], gap: Place, watcher: Size) ->
   back = try timeline.entry_in(watcher, timeline.positions[gap.log][resumed])
   number = try view.holder(keeper.nick, back)
   stay = view.stays[number]
-  shown = view.addresses[stay.connection]
-  is_elsewhere =
-    not shown.is_empty() and not shown.any(address => own.addresses[keeper.connection].has(address))
+  addresses = own.addresses[keeper.connection]
+  if not may_be_from(view, stay, addresses) or stay.is_keeper or stay.last_heard >= back {
+    return none
+  }
 
-  // If the dead connection has timed out, another may have taken its nickname.
-  is_successor = view.latest_stay(keeper.nick, stay.from - 1) is some(before)
+  // It's another connection of theirs if the dead one has timed out, or was across a split.
+  has_timed_out = view.latest_stay(keeper.nick, stay.from - 1) is some(before)
     and view.stays[before].ending is :left
+    and may_be_from(view, view.stays[before], addresses)
     and timeline.time(Place { log: watcher, entry: view.stays[before].until })
       >= timeline.time(Place { ..gap, entry: keeper.last_heard })
-  if is_elsewhere or is_successor or stay.is_keeper or stay.last_heard >= back { return none }
-  Ghost { stay: number, back }
+  was_apart = timeline.follows_split(Place { ..gap, entry: gap.entry - 1 }, watcher)
+    and view.keeper_at(back) is some(other)
+    and own.holder(other.nick, gap.entry - 1) is none
+  if has_timed_out or was_apart { none } else { Ghost { stay: number, back } }
+}
+
+fn may_be_from(view: Presence, stay: Stay, addresses: [Text]) -> Bool {
+  shown = view.addresses[stay.connection]
+  shown.is_empty() or shown.any(address => addresses.has(address))
 }
 
 // What one other log shows of a stay that departs.
