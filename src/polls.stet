@@ -26,7 +26,17 @@ fn take_poll(meeting: Meeting, take motion: Motion) -> Poll {
       and result.tally.votes.has_majority(meeting.rules.majority)
   }
 
+  // Nor is one that was closed ever denied the result that it earned.
+  claim if result.motion.witness.end is :closed {
+    has_quorum = result.tally.together.size >= meeting.rules.quorum
+    (result.outcome is :decided(:no_quorum)) != has_quorum
+      and (result.outcome is :decided(:carried))
+        == (has_quorum and result.tally.votes.has_majority(meeting.rules.majority))
+      and result.outcome is :decided(_)
+  }
+
   // A member's vote is the last that they typed in the witness's log while the vote was open.
+  claim result.tally.votes.by_member.size == meeting.roll.members.size
   claim result.motion.witness == old motion.witness
   claim every member, vote in result.tally.votes.by_member {
     is_last_vote(meeting, result.motion.witness, member, vote)
