@@ -1,6 +1,10 @@
 # Notes
 
 ## Open questions about the spec
+- **Should a result be withheld when a keeper reconnects right beside a split or a heal?** The logs
+  can then be misaligned, most often if they show only minutes, and rules 2 to 5 can fail. README.md
+  says how often. Here the result is printed. The alternative is to call such results unknown, though
+  nearly all of them are right.
 - **Who makes a quorum when people come and go during a vote?** The spec doesn't say. Here a member
   takes part if the chair saw their vote, or if they were with the chair from the motion to the
   close. The quorum is the most of those who were in the room at one moment.
@@ -13,6 +17,17 @@
 - **Who is behind a nickname at a shared address?** If an address is listed for several members,
   whoever arrives from it under one's nickname counts as that member, and can change their vote.
   That strains rule 2, but the alternative is to vouch for each of them after every split.
+- **Is everyone at a member's address that member?** Here they are, unless it's listed for several.
+  So at a gateway that nobody listed, a stranger or a second member can change the first one's vote,
+  even after the second was vouched for. The alternative is to ask for a listed nickname as well.
+- **Is a nickname enough if no log shows its address?** Here it is, even for a member whose addresses
+  are listed, since a list of names has none. So a squatter who was there before every log began
+  counts as that member. The alternative is a voucher for each such member who came early.
+- **Does a vote count if it may have crossed the close?** Without the chair's log, it does if the log
+  that's followed has it in time, with a warning if another doesn't. So the order in which the logs
+  are named can decide a motion. The alternative is to leave it out.
+- **Is `ada: +1` a vote?** Here only a message that begins with a voting word is, and this one gets
+  no warning.
 - **Which logs?** The spec names no chat system. Nicknames and splits suggest IRC, so the program
   reads the logs of irssi, WeeChat and ZNC.
 
@@ -42,13 +57,17 @@
 - Each vote is followed in one log: the chair's own if it's unbroken, or else one that stayed with
   the chair. If there's none, the chair's log is used despite its gap, with a warning. Failing that,
   or if the vote is never closed, the result is unknown.
+- A vote isn't followed to a close from a connection that was away when a split took one of the
+  chair's, except in the chair's own log, with the warning about a gap.
+- If two logs end different motions at one close, it belongs to the one in the chair's log, or else
+  to the later.
 - What the chair could see is what that one log saw, even if the chair had a second connection on
   the other side.
 - A silent member whom that log doesn't know of is present if another log shows them there from the
   motion to the close, and no split lies between the two logs or had taken that member.
 - A member's last vote before the close stands. A late arrival may vote.
 - A voting word that begins with +, -, # or ! may have a comment after it. Any other must stand
-  alone, and gets a warning if it doesn't.
+  alone, and a member gets a warning if it doesn't, on either side of a split.
 - Abstainers count toward the quorum, and not toward the majority. A motion with no votes for it is
   defeated. The chair votes like any member, and has no casting vote.
 - A vote on the far side belongs to the motion that its side last saw open, or else to the one that
@@ -56,14 +75,20 @@
 
 **Logs**
 - Two logs' lines are the same line if they have the same nickname and words, within two minutes
-  once the clocks are corrected. Clocks are corrected by messages of two words or more. A single
-  word is two lines if a heal comes between its records, unless up to 30 seconds of lag explains it.
+  once the clocks are corrected. Only a message's first 300 bytes are compared. Clocks are corrected
+  by messages of two words or more. One of those that each log has just once may be five minutes
+  late, if the later log ran undisturbed meanwhile. A single word is two lines if a heal comes
+  between its records, unless up to 30 seconds of lag explains it.
 - If the other side's log lacks lines from before a split was noticed, the split began at the first
   of them. If two splits are noticed together, each person is dated by a log from their own part of
   the room, or failing that, by the earliest that any other log allows.
-- A keeper who times out, or whose own log has a gap, is dated in the same way.
+- A keeper who times out, or whose own log has a gap, is dated in the same way, even if they're back
+  before the dead connection is dropped.
 - A join that's followed by a list of names is the keeper reconnecting, if it's from their address
-  or the list lacks their old nickname.
+  or the list lacks their old nickname. So is a join from their address, if their old nickname is
+  silent until it's dropped and the log goes on.
+- A log's keeper counts as present while it runs. If the log itself shows that nickname absent, the
+  minutes warn.
 - If irssi doesn't name everyone whom a split took, only those who are seen again count as present.
 - A log whose time goes back by more than two minutes is refused. Lines in no known format are
   skipped, with a warning.

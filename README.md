@@ -14,10 +14,11 @@ which logs saw each line. The exit code is 2 for a file or an option that can't 
 
 ## The files
 
-**Logs** may come from irssi, WeeChat or ZNC, in English, and in any time zones. Name each after the
-nickname that its keeper had when it begins, as in `ada.log` or `ada.phone.log`, and cut it down to
-the one meeting. Times are shown by the first log's clock. The chair's own log is the best evidence,
-and a log from the other side of a split shows when it began and what was said there.
+**Logs** may come from irssi, WeeChat or ZNC, in English, in UTF-8 or Latin-1, and in any time zones.
+Name each after the nickname that its keeper had when it begins, as in `ada.log` or `ada.phone.log`.
+Cut it down to the one meeting, but keep the five minutes after the last vote, when a split may
+still come to light. Times are shown by the first log's clock. The chair's own log is the best
+evidence, and a log from the other side of a split shows when it began and what was said there.
 
 **The membership list** has a line for each member:
 
@@ -42,7 +43,8 @@ you that line when it can't tell.
     abstain: +0, abstain
 
 The quorum is a number, or a share of the members such as `at least 2/3`. The majority is a share of
-the votes for and against. The chair types `#motion` and its wording, members vote, and the chair
+the votes for and against. The last five rules list single words, so `open: I move` would make both
+`I` and `move` put a motion. The chair types `#motion` and its wording, members vote, and the chair
 types `#close`. [NOTES.md](NOTES.md) says how the harder cases are decided.
 
 ## What's proved and what's tested
@@ -51,23 +53,25 @@ Each vote is followed in one log, its witness. These are proved, for any logs th
 finishes with:
 
 - **Who typed it.** A message is put down to a connection that held its nickname at that moment in
-  that log. Anyone but the log's keeper who joins is a new connection, and a rename from one
-  nickname to another keeps the old connection.
+  that log. Anyone who joins is a new connection, unless they're taken for the log's keeper or irssi
+  lists them as back from a split. A rename from one nickname to another keeps the old connection.
 - **Who is a member.** Unless the secretary vouches for them, a person counts as a member only by an
   address that's listed for that member or that the member has used, or by arriving under the
   member's nickname. A nickname alone isn't enough once the member has used it, or from an address
   that anyone else has used. Even at a shared address, it isn't enough once someone who may be the
   same person has borrowed it.
 - **The witness.** The chair put the motion, and closed it if it's minuted as closed. The witness is
-  the chair's own log, or had the chair in the room the whole time.
+  the chair's own log, or had one of the chair's connections in the room the whole time. No two
+  motions end at the same close. If the witness is said to have no gap, the connection that closed
+  the vote was in its room whenever a split took one of the chair's.
 - **The tally.** Each member has at most one vote, which is the last that they typed in the witness
   while the vote was open.
 - **The quorum.** Nobody is counted twice, and all who are counted were in the witness's room at one
   moment. The one exception is a member whom another log has there for the whole vote. Then that log
   hadn't lost anyone in the witness's room to a split when the motion was put, the witness hadn't
   lost its keeper, and neither had lost that member.
-- **The result.** A motion is only found carried if it was closed, reached the quorum and had its
-  majority.
+- **The result.** A motion is found carried if it was closed, reached the quorum and had its
+  majority, and only then.
 - **The warnings.** Every vote in every log either gets a warning or is among the ballots counted,
   as the same line of the merged log, from the same member and with the same choice.
 
@@ -75,39 +79,53 @@ The proofs take these as given, and they're only tested:
 
 - Reading the logs, the rules and the membership list, matching addresses, and telling a vote from
   talk.
-- Which lines of two logs are the same line, and which connections are the same person.
+- Which lines of two logs are the same line, which connections are the same person, and which is a
+  log's keeper.
 - When a split or a timeout really began, and so who was still in the room.
 - Finding every motion, choosing its best witness, and recognizing every member who should be.
 - The reason that a warning gives, the other warnings, and printing the minutes.
 
 The tests rebuild simulated meetings from their logs, and compare the printed results and warnings
 with what really happened. All have splits, renames and takeovers. Others add lag, three-way splits,
-keepers who lose their connections, logs that show only minutes, or a member who comes late, new
-addresses and a shared gateway. Few of those are tried together, and no simulated line overtakes
-another. A script runs a meeting of 500 members with 12 logs of 60,000 lines.
+keepers who lose their connections or are back before those time out, logs that show only minutes,
+or a member who comes late, new addresses and a shared gateway. Few of those are tried together.
+Lines that overtake each other, stalled links and a chair with two connections only have short,
+written cases, and no log from a real client has been tried. Scripts run a meeting of 500 members
+with 12 logs of 60,000 lines, and floods of 100,000 joins, renames or messages.
 
 ## What logs can't show
 
 The minutes are a draft, for these reasons:
 
-- With no log from the other side, a split counts from when it was noticed. The minutes warn if a
-  quorum hangs on that, or if a missed quorum may be for want of a list of names.
+- With no log from the other side, a split or a timeout counts from when it was noticed. The minutes
+  warn if a quorum hangs on that, or if a missed quorum may be for want of a list of names.
+- Without the chair's own log, a vote counts if another log has it in time, though the chair's
+  connection may have been dead or slow. The minutes warn if the logs disagree on whether it was.
 - The first person to arrive under a member's nickname is believed, unless you list that member's
-  addresses. At an address that's listed for several members, so is anyone who arrives under it
-  later. The minutes point out every vote that was changed.
+  addresses and a log shows another. At an address that's listed for several members, so is anyone
+  who arrives under it later. The minutes point out every vote that was changed.
 - If a nickname changes hands while no log is running, its new holder is taken for the old one,
-  unless their addresses show otherwise.
-- The logs can be misaligned where one nickname says the same word on both sides of a heal, and a
-  keeper's second connection can be taken for the keeper. Neither gets a warning.
+  unless their addresses show otherwise. That includes the keeper's own in a ZNC log, unless the log
+  shows their old connection being dropped.
+- A motion can be minuted twice if it reached one log over five minutes late, or over two if its
+  wording was used more than once.
+- The logs can be misaligned where one nickname says the same word on both sides of a heal, or a
+  keeper reconnects just after one. A keeper's second connection can be taken for the keeper. None
+  of those gets a warning.
 
 This is how often that last point mattered, in 20,000 very unruly simulated meetings of each kind,
-with the chair's log given. None had a wrong tally, a quorum from two sides or a motion wrongly
-carried. Attendance that's too low can still cost a motion its quorum.
+with the chair's log given. Attendance that's too low can cost a motion its quorum.
 
-| Meetings with | Attendance off | Unseen vote not reported | Other wrong warning |
-|-|-:|-:|-:|
-| Lag of up to 10 seconds | 7 | 0 | 3 |
-| Three-way splits | 15 | 0 | 0 |
-| Keepers who lose their connections | 41 | 1 | 8 |
-| Logs that show only minutes | 3 | 1 | 85 |
-| A latecomer, new addresses and a gateway | 0 | 0 | 0 |
+| Meetings with | Attendance off | Unseen vote not reported | Other wrong warning | Wrong tally | Quorum from two sides |
+|-|-:|-:|-:|-:|-:|
+| Lag of up to 10 seconds | 7 | 0 | 3 | 0 | 0 |
+| Three-way splits | 14 | 0 | 0 | 0 | 0 |
+| Keepers who lose their connections | 49 | 1 | 8 | 0 | 0 |
+| The same, and some are back before they time out | 46 | 1 | 8 | 0 | 0 |
+| Logs that show only minutes | 3 | 1 | 85 | 0 | 0 |
+| A latecomer, new addresses and a gateway | 0 | 0 | 0 | 0 | 0 |
+| Lost connections and only minutes, together | 68 | 29 | 214 | 29 | 2 |
+| All but the latecomer's kind, together | 99 | 17 | 195 | 23 | 5 |
+
+One motion was wrongly carried, in the last row but one. So check the `timeline` by hand wherever a
+keeper reconnects within a minute or two of a split or a heal.
