@@ -150,3 +150,195 @@ test "a motion is minuted once and in full, however it reached the other log" wi
     expect motions_from(log_of_motion(received), log_of_motion(wording)) == ["MOTION 1: {wording}"]
   })
 }
+
+const four_members = "Ada: ada\nBob: bob\nCy: cy\nDee: dee\n"
+
+const preamble = """
+  DRAFT MINUTES: Founding meeting
+    Chair: Ada
+    Quorum: 3 of 4 members
+    Majority: more than 1/2 of the votes for and against
+
+  """
+
+// `expected` is all that follows the preamble.
+fn expect_minutes(members: Str, logs: [(Str, Str)], expected: Str) {
+  with_tool(() => {
+    write_file("members.txt", members)
+    write_file("rules.txt", "chair: Ada\nquorum: 3\n")
+    for (name, rows) in logs { write_file(name, "{rows}\n") }
+    expect run_command("{minutes_command} {logs.map(log => log.0).join(" ")}")
+      == CommandResult { stdout: "{preamble}\n{expected}" }
+  })
+}
+
+const bobcat_at_bobs_address = """
+  [19:00:00] *** Joins: ada (ada@a.example)
+  [19:00:10] *** Joins: bob (znc@bouncer.example)
+  [19:00:20] *** Joins: cy (cy@c.example)
+  [19:00:30] *** Joins: bobcat (znc@bouncer.example)
+  [19:01:00] <ada> #motion Adopt the name
+  [19:01:10] <ada> +1
+  [19:01:20] <bob> +1
+  [19:01:30] <cy> -1
+  [19:01:40] <bobcat> -1
+  [19:02:00] <ada> #close
+  """
+
+test "a stranger at a member's address can't change their vote" with scenarios {
+  expected = """
+    LOGS
+      ada.log: 19:00:00 to 19:02:00 (all times are by its clock)
+
+    ATTENDANCE
+      Ada, as ada
+      Bob, as bob
+      Cy, as cy
+      Members not seen (1): Dee
+      Others, not counted (1): bobcat
+
+    MOTION 1: Adopt the name
+      Result: CARRIED
+      Put: 19:01:00, ada.log:5
+      Closed: 19:02:00, ada.log:10
+      Could see it put (3): Ada, Bob, Cy
+      Toward the quorum of 3 (3): Ada, Bob, Cy
+      For (2): Ada, Bob
+      Against (1): Cy
+      Abstained: none
+      ! Not counted: someone named bobcat voted against, but isn't known to be a
+          member (19:01:40, ada.log:9).
+
+    OTHER WARNINGS
+      ! Someone arrived as bobcat from Bob's address znc@bouncer.example at
+          19:00:30. They aren't counted. If it was Bob, add ada.log:4 to that
+          member's line in members.txt.
+
+    """
+  expect_minutes(four_members, [("ada.log", bobcat_at_bobs_address)], expected)
+}
+
+test "the secretary can vouch for a new nickname at a member's address" with scenarios {
+  expected = """
+    LOGS
+      ada.log: 19:00:00 to 19:02:00 (all times are by its clock)
+
+    ATTENDANCE
+      Ada, as ada
+      Bob, as bob, bobcat
+      Cy, as cy
+      Members not seen (1): Dee
+      Others, not counted: none
+
+    MOTION 1: Adopt the name
+      Result: DEFEATED
+      Put: 19:01:00, ada.log:5
+      Closed: 19:02:00, ada.log:10
+      Could see it put (3): Ada, Bob, Cy
+      Toward the quorum of 3 (3): Ada, Bob, Cy
+      For (1): Ada
+      Against (2): Bob, Cy
+      Abstained: none
+      ! Bob changed their vote, and the last one stands (19:01:40, ada.log:9).
+
+    """
+  members = four_members.replace("bob", "bob, ada.log:4")
+  expect_minutes(members, [("ada.log", bobcat_at_bobs_address)], expected)
+}
+
+test "a second member at an address can't change the first one's vote" with scenarios {
+  ada = """
+    [19:00:00] *** Joins: ada (ada@a.example)
+    [19:00:10] *** Joins: bob (znc@bouncer.example)
+    [19:00:20] *** Joins: cy (znc@bouncer.example)
+    [19:00:30] *** Joins: dee (dee@d.example)
+    [19:01:00] <ada> #motion Adopt the name
+    [19:01:10] <ada> +1
+    [19:01:20] <bob> +1
+    [19:01:30] <cy> -1
+    [19:01:35] <dee> +1
+    [19:01:40] *** Joins: dee|laptop (dee@d.example)
+    [19:01:50] <dee|laptop> -1
+    [19:02:00] <ada> #close
+    """
+  expected = """
+    LOGS
+      ada.log: 19:00:00 to 19:02:00 (all times are by its clock)
+
+    ATTENDANCE
+      Ada, as ada
+      Bob, as bob
+      Dee, as dee, dee|laptop
+      Members not seen (1): Cy
+      Others, not counted (1): cy
+
+    MOTION 1: Adopt the name
+      Result: CARRIED
+      Put: 19:01:00, ada.log:5
+      Closed: 19:02:00, ada.log:12
+      Could see it put (3): Ada, Bob, Dee
+      Toward the quorum of 3 (3): Ada, Bob, Dee
+      For (2): Ada, Bob
+      Against (1): Dee
+      Abstained: none
+      ! Not counted: someone named cy voted against, but isn't known to be a member
+          (19:01:30, ada.log:8).
+      ! Dee changed their vote, and the last one stands (19:01:50, ada.log:11).
+
+    OTHER WARNINGS
+      ! Someone from znc@bouncer.example used Cy's nickname cy at 19:00:20. They
+          aren't counted. If it was Cy, add ada.log:3 to that member's line in
+          members.txt.
+
+    """
+  expect_minutes(four_members, [("ada.log", ada)], expected)
+}
+
+test "whoever takes a member's nickname at a gateway can't change their vote" with scenarios {
+  members = "Ada: ada\nBob: bob, *@gateway.example\nCy: cy, *@gateway.example\nDee: dee\n"
+  ada = """
+    [19:00:00] *** Joins: ada (ada@a.example)
+    [19:00:10] *** Joins: bob (u1@gateway.example)
+    [19:00:20] *** Joins: cy (u2@gateway.example)
+    [19:00:30] *** Quits: cy (u2@gateway.example) (Quit: back soon)
+    [19:00:40] *** Joins: cy (u2@gateway.example)
+    [19:01:00] <ada> #motion Adopt the name
+    [19:01:10] <ada> +1
+    [19:01:20] <bob> +1
+    [19:01:30] <cy> -1
+    [19:01:35] *** Quits: bob (u1@gateway.example) (Quit: bye)
+    [19:01:40] *** Joins: bob (u3@gateway.example)
+    [19:01:45] <bob> -1
+    [19:02:00] <ada> #close
+    """
+  expected = """
+    LOGS
+      ada.log: 19:00:00 to 19:02:00 (all times are by its clock)
+
+    ATTENDANCE
+      Ada, as ada
+      Bob, as bob
+      Cy, as cy
+      Members not seen (1): Dee
+      Others, not counted (1): bob
+
+    MOTION 1: Adopt the name
+      Result: CARRIED
+      Put: 19:01:00, ada.log:6
+      Closed: 19:02:00, ada.log:13
+      Could see it put (3): Ada, Bob, Cy
+      Toward the quorum of 3 (3): Ada, Bob, Cy
+      For (2): Ada, Bob
+      Against (1): Cy
+      Abstained: none
+      ! Not counted: someone named bob voted against, but isn't known to be a member
+          (19:01:45, ada.log:12).
+
+    OTHER WARNINGS
+      ! Someone from u3@gateway.example used Bob's nickname bob at 19:01:40. They
+          aren't counted. If it was Bob, add ada.log:11 to that member's line in
+          members.txt.
+
+    """
+  expect_minutes(members, [("ada.log", ada)], expected)
+}
