@@ -22,7 +22,16 @@ spec fn is_entitled(
 
   arrival = visitor.nick_uses.first() else return false
   listed = roll.members_at(visitor.addresses)
-  has_nick = roll.nick_owner(arrival.nick) == member and every at, other in earlier {
+  if listed.size == 1 { return listed.has(member) }
+
+  is_owner = roll.nick_owner(arrival.nick) == member
+  is_borrowed = is_owner and any at, other in earlier {
+    identities.get(at) != some(some(member))
+      and held_first(other, arrival, timeline)
+      and share_an_address(other, visitor)
+  }
+
+  has_nick = is_owner and every at, other in earlier {
     not (identities.get(at) != some(some(member))
       and held_first(other, arrival, timeline)
       and (other.addresses.size == 0
@@ -30,16 +39,46 @@ spec fn is_entitled(
         or share_an_address(other, visitor)))
   }
 
-  if listed.size > 0 { return listed.has(member) and (listed.size == 1 or has_nick) }
-  is_at_members_address = any at, other in earlier {
+  is_first_use = has_nick and every at, other in earlier {
+    not (identities.get(at) == some(some(member)) and held_first(other, arrival, timeline))
+  }
+
+  // Otherwise it takes both an address and a nickname of theirs.
+  position = line_of(timeline, arrival)
+  is_at_their_address = any at, other in earlier {
     identities.get(at) == some(some(member)) and share_an_address(other, visitor)
   }
 
-  is_at_members_address
-    or (has_nick and every at, other in earlier {
-      not share_an_address(other, visitor)
-        and not (identities.get(at) == some(some(member)) and held_first(other, arrival, timeline))
-    })
+  names = if roll.nick_owner(arrival.nick) is none { nicks.stems(arrival.nick) } else { [] }
+  has_their_nick = is_owner
+    or has_held(member, nicks.key(arrival.nick), position, earlier, identities, timeline)
+    or any stem in names {
+      roll.nick_owner(stem) == member
+        or has_held(member, stem, position, earlier, identities, timeline)
+    }
+
+  is_back = is_at_their_address and has_their_nick and not is_borrowed
+  if listed.size > 0 {
+    return (is_back and (has_nick or not is_owner)) or (is_first_use and listed.has(member))
+  }
+
+  is_back or (is_first_use and every other in earlier { not share_an_address(other, visitor) })
+}
+
+// Whether the member had held the nickname with this key by this position in the timeline.
+spec fn has_held(
+  member: Size,
+  key: Text,
+  position: Int,
+  earlier: [Visitor],
+  identities: [Size?],
+  timeline: Timeline,
+) -> Bool {
+  any at, other in earlier {
+    identities.get(at) == some(some(member)) and any used in other.nick_uses {
+      nicks.key(used.nick) == key and line_of(timeline, used) <= position
+    }
+  }
 }
 
 spec fn held_first(visitor: Visitor, arrival: NickUse, timeline: Timeline) -> Bool {
@@ -73,7 +112,7 @@ fn identify_in_turn(
   timeline: Timeline,
   roll: Roll,
 ) -> List<Size?> {
-  // Taking a nickname makes nobody a member, unless the secretary vouches for them.
+  // Taking a nickname or sharing an address makes nobody a member, unless the secretary says so.
   claim result.size == all.size
   claim every at, identity in result {
     if identity is some(member) and vouched.get(at) != member {

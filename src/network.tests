@@ -384,8 +384,10 @@ fn Network.change_identity(edit self, at: Int) {
   // At the gateway, only the nickname tells a member, so it can't change hands during a split.
   if is_gateways and @sides.size > 1 { return }
   is_gateway_member = who.address == gateway and who.member is not none
-  may_move = not is_gateway_member and (not is_first or @logged_addresses.has(who.address))
-  match @rng.below(5) {
+  may_move = not is_gateway_member
+    and not is_lodger(who)
+    and (not is_first or @logged_addresses.has(who.address))
+  match @rng.below(6) {
     0 | 1 if may_move => {
       if who.address == gateway { _ = @borrowed_at_gateway.add(nick) }
       @rename(at, nick)
@@ -405,9 +407,14 @@ fn Network.change_identity(edit self, at: Int) {
     3 if owner is some(member) and member != 0 => @join(member, nick, "{nick}@{@now}", who.side)
     4 if owner is none and @rng.below(2) == 0 => @join(none, nick, gateway, who.side)
     4 if not is_first => @join(none, nick, @usual_address(none), who.side)
+    5 if owner is some(member) and member != latecomer and not is_gateways =>
+      @join(none, "{nick}cat{@next_id}", @usual_address(member), who.side)
     else => {}
   }
 }
+
+// A stranger at a member's address. With the member's nickname too, they couldn't be told apart.
+fn is_lodger(who: Connection) -> Bool { who.member is none and who.address.ends_with("@home") }
 
 // Each stranger has a new one.
 fn Network.usual_address(self, member: Int?) -> Text {

@@ -1,4 +1,5 @@
 // IRC nicknames.
+import unicode
 
 const punctuation = ascii_set("[]\\`_^\{|}-")
 const rank_marks = ascii_set("~&@%+!")
@@ -34,6 +35,22 @@ pub fn is_variant(nick: Str, other: Str) -> Bool {
   (one, two) = (key(nick), key(other))
   (one.strip_prefix(two) else two.strip_prefix(one)) is some(added)
     and added.trim_chars(fallback_marks).is_empty()
+}
+
+// The keys of the nicknames that this one extends, by an ending that doesn't begin with a letter.
+pub fn stems(nick: Str) -> List<Text> {
+  whole = key(nick)
+  unicode.char_indices(whole).filter_map(((at, char)) => {
+    if at > 0 and not unicode.is_letter(char) { "{whole[..at]}" } else { none }
+  })
+}
+
+test stems {
+  "bob"       => []
+  "bobé"      => []
+  "_bob"      => []
+  "Bob|away2" => ["bob", "bob|away"]
+  "zoë__"     => ["zoë", "zoë_"]
 }
 
 expect is_variant("Ada_1", "ada")
