@@ -14,12 +14,6 @@
 - **Is a stranger who comes back under a member's nickname that member?** It may be a member who
   first came as a guest. Here they aren't counted, just as if they had renamed, and the minutes say
   how to vouch for them.
-- **Who is behind a nickname at a shared address?** If an address is listed for several members,
-  whoever arrives from it under one's nickname counts as that member, and can change their vote.
-  That strains rule 2, but the alternative is to vouch for each of them after every split.
-- **Is everyone at a member's address that member?** Here they are, unless it's listed for several.
-  So at a gateway that nobody listed, a stranger or a second member can change the first one's vote,
-  even after the second was vouched for. The alternative is to ask for a listed nickname as well.
 - **Is a nickname enough if no log shows its address?** Here it is, even for a member whose addresses
   are listed, since a list of names has none. So a squatter who was there before every log began
   counts as that member. The alternative is a voucher for each such member who came early.
@@ -33,7 +27,9 @@
 
 ## Rules that must always hold
 1. A member counts once, however many nicknames or connections they use.
-2. Someone who takes over my nickname doesn't get my vote, and can't change it.
+2. Someone who takes over my nickname doesn't get my vote, and can't change it. Sharing my address,
+   or taking over a nickname that I've used, isn't enough to cast or change my vote, unless the
+   secretary says it's me.
 3. People on opposite sides of a split are never added together to make a quorum.
 4. A vote that the chair couldn't see is never in the tally, and the minutes always report it.
 5. No motion is minuted as carried without its quorum and its majority.
@@ -41,13 +37,21 @@
 ## Other rules
 **Who is who**
 - A person is identified by how they arrive, and no rename changes that. In order, what counts is
-  the secretary's voucher, a listed address, an address that a member has already used, and last a
-  listed nickname.
-- A member with listed addresses isn't recognized by nickname at any other address.
-- One address is one member, unless it's listed for several. Then the nickname decides.
-- Coming back can't do what a rename can't. An address that a stranger has used stays a stranger's,
-  unless it's listed or the secretary vouches for someone there. Once a nickname has been borrowed,
-  whoever next arrives under it is only believed if their address differs from the borrower's.
+  the secretary's voucher, an address that's listed for one member alone, a listed nickname's first
+  use, and last an address and a nickname that are both the member's.
+- A listed nickname's first use is believed at an address that's listed for its member among others.
+  Elsewhere it isn't if the member has listed addresses, or if anyone has used the address.
+- Any other arrival counts as a member only if that member has already used the `user@host`, and the
+  nickname is listed for them, or they've already used it, or it's nobody's listed nickname and is
+  one of those with an ending that doesn't begin with a letter (`bob_`, `bob2`, `bob|away`).
+- If that fits two members, it's the one whose listed nickname it is, or else neither.
+- A stranger at a member's address doesn't stop the member from coming back.
+- Anyone at a member's address who is left out for their nickname gets a warning, unless the one
+  about using a member's nickname cites that line. It names the first member to use the address, and
+  cites the first line that's about that person alone, since a list of names can't be vouched for.
+- Coming back can't do what a rename can't. Once a listed nickname has been borrowed, whoever next
+  arrives under it is only taken for its member if their address differs from the borrower's. If no
+  log shows the borrower's, it takes an unlisted address that the member has used.
 - Someone who is found in the room after a gap in the logs is taken for the last holder of their
   nickname, unless a log saw that person leave, or the address differs.
 - Nicknames are compared as IRC does, without regard to case.

@@ -102,8 +102,9 @@ The minutes are a draft, for these reasons:
 - Without the chair's own log, a vote counts if another log has it in time, though the chair's
   connection may have been dead or slow. The minutes warn if the logs disagree on whether it was.
 - The first person to arrive under a member's nickname is believed, unless you list that member's
-  addresses and a log shows another. At an address that's listed for several members, so is anyone
-  who arrives under it later. The minutes point out every vote that was changed.
+  addresses and a log shows another.
+- Someone with both a member's exact address and their nickname, or a form of it such as `bob_`,
+  can't be told from that member. The minutes point out every vote that was changed.
 - If a nickname changes hands while no log is running, its new holder is taken for the old one,
   unless their addresses show otherwise. That includes the keeper's own in a ZNC log, unless the log
   shows their old connection being dropped.

@@ -35,6 +35,11 @@ pub fn ChatLog.enters_at(self, entry: Size) -> Bool {
   @entries[entry].event is :joined(_, _) and @entries.get(entry + 1)?.event is some(:listed(_))
 }
 
+// Whether an entry's line holds others too, as irssi's notice of a split may.
+pub fn ChatLog.shares_line(self, entry: Size) -> Bool {
+  [entry - 1, entry + 1].any(next => @entries.get(next)?.line_number == @entries[entry].line_number)
+}
+
 // An entry of one of the logs.
 pub data Place { log: Size, entry: Size }
 

@@ -134,9 +134,9 @@ fn identify_in_turn(
 
 // What the visitors who have arrived so far have shown of themselves.
 type History {
-  address_users: Map<Text, Size> = Map(),
-  strangers_addresses: Set<Text> = Set(),
-  first_uses: Map<Text, Int> = Map(),  // When each listed nickname was first held by its member.
+  addresses: Set<Text> = Set(),                    // Members' and strangers' alike.
+  address_users: Map<Text, List<Size>> = Map(),    // The members who have used each.
+  first_uses: Map<(Size, Text), Int> = Map(),      // When each member first held each nickname.
   borrowings: Map<Text, List<Borrowing>> = Map(),  // For each listed nickname.
 }
 
@@ -154,7 +154,7 @@ spec fn History.has_use(
   owner = roll.nick_owner(used.nick) else return true
   position = line_of(timeline, used)
   if identity == owner {
-    return @first_uses.get(nicks.key(used.nick)) is some(first) and first <= position
+    return @first_uses.get((owner, nicks.key(used.nick))) is some(first) and first <= position
   }
 
   @borrowings.get(nicks.key(used.nick)) is some(all) and any borrowing in all {
@@ -169,9 +169,8 @@ spec fn History.has_visitor(
   timeline: Timeline,
   roll: Roll,
 ) -> Bool {
-  (every address in visitor.addresses {
-    @address_users.has(address) or @strangers_addresses.has(address)
-  }) and every used in visitor.nick_uses { @has_use(used, visitor, identity, timeline, roll) }
+  (every address in visitor.addresses { @addresses.has(address) })
+    and every used in visitor.nick_uses { @has_use(used, visitor, identity, timeline, roll) }
 }
 
 spec fn History.is_of(
@@ -183,8 +182,13 @@ spec fn History.is_of(
 ) -> Bool {
   all.size == identities.size
     and (every at, visitor in all { @has_visitor(visitor, identities[at], timeline, roll) })
-    and every address, user in @address_users {
-      any at, visitor in all { identities[at] == user and visitor.addresses.has(address) }
+    and (every address, users in @address_users {
+      every user in users {
+        any at, visitor in all { identities[at] == user and visitor.addresses.has(address) }
+      }
+    })
+    and every (member, key), first in @first_uses {
+      has_held(member, key, first, all, identities, timeline)
     }
 }
 
@@ -202,39 +206,73 @@ fn History.recognize(self, visitor: Visitor, timeline: Timeline, roll: Roll) -> 
   position = timeline.position(arrival.place)
   owner = roll.nick_owner(arrival.nick)
 
-  // Whoever borrowed a nickname is still wearing it when they come back from a split.
-  may_be_borrower = @borrowings.get(key) is some(earlier) and earlier.any(borrowing => {
-    borrowing.position <= position and may_be_one_person(borrowing.addresses, visitor.addresses)
-  })
-
-  // An address that's listed for several members, such as a web gateway's, needs the nickname too.
   listed = roll.members_at(visitor.addresses)
   if listed is [only] { return only }
-  if not listed.is_empty() {
-    return if may_be_borrower { none } else { listed.first_where(member => member == owner) }
-  }
 
-  if visitor.addresses.filter_map(address => @address_users.get(address)).first() is some(user) {
-    return user
-  }
+  // Whoever borrowed a nickname is still wearing it when they come back from a split.
+  may_be_borrower = @is_borrowed(key, position, theirs => {
+    theirs.is_empty() or visitor.addresses.is_empty() or overlap(theirs, visitor.addresses)
+  })
 
-  // A stranger may have been renamed where no log saw it, so their next nickname says nothing.
-  if visitor.addresses.any(address => @strangers_addresses.has(address)) { return none }
+  if may_be_borrower and not listed.is_empty() { return none }
 
   // A nickname alone is believed once. After that, it may have been taken over.
-  is_used = @first_uses.get(key) is some(first) and first <= position
-  member = try owner
-  is_elsewhere = not visitor.addresses.is_empty() and not roll.members[member].addresses.is_empty()
-  if is_used or is_elsewhere or may_be_borrower { none } else { member }
+  if owner is some(member)
+      and not may_be_borrower
+      and not @has_used(member, key, position)
+      and @is_believable(member, visitor.addresses, listed, roll) {
+    return member
+  }
+
+  // Otherwise it takes both an address and a nickname of the member's.
+  users = visitor.addresses.flat_map(address => @address_users.get(address) else [])
+  if owner is some(member) and users.has(member) {
+    is_borrowers = @is_borrowed(key, position, theirs => overlap(theirs, visitor.addresses))
+    return if is_borrowers { none } else { member }
+  }
+
+  stems = if owner is none { nicks.stems(arrival.nick) } else { [] }
+  fitting = users.filter(user => {
+    @has_used(user, key, position)
+      or stems.any(stem => roll.nick_owner(stem) == user or @has_used(user, stem, position))
+  })
+
+  // If it could be either of two members, it mustn't change the vote of either.
+  member = try fitting.first()
+  if fitting.all(other => other == member) { member } else { none }
 }
 
-fn may_be_one_person(addresses: [Text], others: [Text]) -> Bool {
-  addresses.is_empty() or others.is_empty() or addresses.any(address => others.has(address))
+// Whether the first use of a member's nickname is believed from these addresses. `listed` has the
+// members whom they're listed for, as a web gateway's may be for several.
+fn History.is_believable(
+  self,
+  member: Size,
+  addresses: [Text],
+  listed: [Size],
+  roll: Roll,
+) -> Bool {
+  if not listed.is_empty() { return listed.has(member) }
+  is_elsewhere = not addresses.is_empty() and not roll.members[member].addresses.is_empty()
+
+  // Someone may have been renamed where no log saw it, so their next nickname says nothing.
+  not is_elsewhere and not addresses.any(address => @addresses.has(address))
+}
+
+fn History.has_used(self, member: Size, key: Text, position: Int) -> Bool {
+  @first_uses.get((member, key)) is some(first) and first <= position
+}
+
+fn History.is_borrowed(self, key: Text, position: Int, is_from: fn([Text]) -> Bool) -> Bool {
+  @borrowings.get(key) is some(all)
+    and all.any(borrowing => borrowing.position <= position and is_from(borrowing.addresses))
+}
+
+fn overlap(addresses: [Text], others: [Text]) -> Bool {
+  addresses.any(address => others.has(address))
 }
 
 spec fn History.extends(self, before: History) -> Bool {
-  (every address, _ in before.address_users { @address_users.has(address) })
-    and (every address in before.strangers_addresses { @strangers_addresses.has(address) })
+  (every address in before.addresses { @addresses.has(address) })
     and (every key, first in before.first_uses {
       @first_uses.get(key) is some(now) and now <= first
     })
@@ -246,15 +284,25 @@ spec fn History.extends(self, before: History) -> Bool {
 fn History.record(edit self, visitor: Visitor, identity: Size?, timeline: Timeline, roll: Roll) {
   claim @has_visitor(visitor, identity, timeline, roll)
   claim @extends(old self)
-  claim every address, user in @address_users {
-    (old @address_users).get(address) == user
-      or (identity == user and visitor.addresses.has(address))
+  claim every address, users in @address_users {
+    every user in users {
+      ((old @address_users).get(address) is some(before) and before.has(user))
+        or (identity == user and visitor.addresses.has(address))
+    }
   }
 
+  claim every (member, key), first in @first_uses {
+    (old @first_uses).get((member, key)) == first
+      or (identity == member and any used in visitor.nick_uses {
+        nicks.key(used.nick) == key and line_of(timeline, used) == first
+      })
+  }
+
+  @addresses.extend(visitor.addresses)
   if identity is some(member) {
-    for address in visitor.addresses { _ = @address_users.get_or_insert(address, member) }
-  } else {
-    @strangers_addresses.extend(visitor.addresses)
+    for address in visitor.addresses {
+      _ = @address_users.get_or_insert(address, []).push_unique(member)
+    }
   }
 
   for at, used in visitor.nick_uses {
@@ -263,13 +311,14 @@ fn History.record(edit self, visitor: Visitor, identity: Size?, timeline: Timeli
       @has_use(done, visitor, identity, timeline, roll)
     }
 
-    owner = roll.nick_owner(used.nick) else continue
     key = nicks.key(used.nick)
     position = timeline.position(used.place)
-    if identity == owner {
-      edit first = @first_uses.get_or_insert(key, position)
+    if identity is some(member) {
+      edit first = @first_uses.get_or_insert((member, key), position)
       first = min(first, position)
-    } else {
+    }
+
+    if roll.nick_owner(used.nick) is some(owner) and identity != owner {
       @borrowings.get_or_insert(key, []).push(Borrowing { position, addresses: visitor.addresses })
     }
   }

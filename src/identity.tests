@@ -13,7 +13,7 @@ fn identities(members: Str, rows: Str) -> List<Text> {
   })
 }
 
-test "a member is known by a listed nickname, and then by the address that they used" {
+test "a member is known by a listed nickname, and then by a nickname and an address of theirs" {
   rows = """
     00 *** Joins: bob (b@home)
     01 *** Joins: bob_phone (b@mobile)
@@ -22,7 +22,7 @@ test "a member is known by a listed nickname, and then by the address that they 
     04 *** Joins: bob (b@mobile)
     """
   expect identities("Bob: bob, bob_phone", rows)
-    == ["bob=Bob", "bob_phone=Bob", "whoever=Bob", "bob=Bob"]
+    == ["bob=Bob", "bob_phone=Bob", "whoever=nobody", "bob=Bob"]
 }
 
 test "renaming to a member's nickname makes nobody that member" {
@@ -61,10 +61,96 @@ test "a nickname is used once its member has renamed to it" {
   expect identities("Bob: bob, bob_away", rows) == ["bob=Bob", "bob_away=nobody"]
 }
 
-test "one address is one member, unless it's listed for several" {
+test "a second member at an address isn't believed, unless it's listed for both" {
   rows = "00 *** Joins: bob (web@gate)\n01 *** Joins: cy (web@gate)\n02 *** Joins: x (web@gate)"
-  expect identities("Bob: bob\nCy: cy", rows) == ["bob=Bob", "cy=Bob", "x=Bob"]
+  expect identities("Bob: bob\nCy: cy", rows) == ["bob=Bob", "cy=nobody", "x=nobody"]
   expect identities("Bob: bob, *@gate\nCy: cy, *@gate", rows) == ["bob=Bob", "cy=Cy", "x=nobody"]
+}
+
+test "coming back takes the member's exact address and a nickname of theirs" {
+  (nick, is_bobs) = each(
+    ("bob", true),
+    ("BOB", true),
+    ("tea", true),
+    ("bob_", true),
+    ("bob2", true),
+    ("Bob|away", true),
+    ("tea_", true),
+    ("robert2", true),
+    ("bobcat", false),
+    ("bobé", false),
+    ("bo", false),
+    ("_bob", false),
+    ("cat_bob", false),
+    ("later", false),
+    ("bob_smith", false),
+  )
+  address = each("u1@gate", "u2@gate", "u1@elsewhere")
+  listing = each("", ", *@gate")
+  rows = """
+    00 *** Joins: bob (u1@gate)
+    01 *** bob is now known as tea
+    02 *** tea is now known as busy
+    03 *** Joins: lodger (u1@gate)
+    04 *** Joins: {nick} ({address})
+    05 *** Quits: {nick} ({address}) (bye)
+    06 *** busy is now known as later
+    """
+  members = "Bob: bob, robert{listing}\nCy: cy{listing}\nSmith: bob_smith, smith@home"
+  name = if is_bobs and address == "u1@gate" { "Bob" } else { "nobody" }
+  expect identities(members, rows) == ["bob=Bob", "lodger=nobody", "{nick}={name}"]
+}
+
+test "any nickname will do at an address that's listed for one member alone" {
+  rows = "00 *** Joins: bob (b@h)\n01 *** Joins: whoever (b@h)"
+  expect identities("Bob: bob, b@h", rows) == ["bob=Bob", "whoever=Bob"]
+}
+
+test "a listed nickname's first use is believed at a gateway, though its member has been seen" {
+  rows = "00 *** Joins: bob (u1@gate)\n01 *** Joins: bob_phone (u2@gate)"
+  expect identities("Bob: bob, bob_phone, *@gate\nCy: cy, *@gate", rows)
+    == ["bob=Bob", "bob_phone=Bob"]
+}
+
+test "two members at one address are told apart by nickname, and it's neither if both fit" {
+  rows = """
+    00 *** Joins: bob (znc@h)
+    01 *** Joins: cy (znc@h)
+    02 *** bob is now known as tea
+    03 *** Quits: tea (znc@h) (bye)
+    04 *** cy is now known as tea
+    05 *** Quits: tea (znc@h) (bye)
+    06 *** Joins: cy (znc@h)
+    06 *** Joins: cy_ (znc@h)
+    06 *** Joins: bob_ (znc@h)
+    06 *** Joins: tea (znc@h)
+    """
+  expect identities("Bob: bob\nCy: cy, ada.log:2", rows)[2..]
+    == ["cy=Cy", "cy_=Cy", "bob_=Bob", "tea=nobody"]
+}
+
+test "a borrowed nickname only stops its member from coming back at the borrower's address" {
+  (arrival, name) =
+    each(("*** Joins: x (b@h)", "nobody"), ("*** Joins: x (x@h)", "Bob"), ("<x> hello", "Bob"))
+  rows = """
+    00 *** Joins: bob (b@h)
+    01 *** Quits: bob (b@h) (bye)
+    02 {arrival}
+    03 *** x is now known as bob
+    04 -!- Netsplit a.net <-> b.net quits: bob
+    05 *** Joins: bob (b@h)
+    """
+  expect identities("Bob: bob", rows) == ["bob=Bob", "x=nobody", "bob={name}"]
+}
+
+test "a member who has borrowed a nickname is still themselves when they come back under it" {
+  rows = """
+    00 *** Joins: bob (b@h)
+    01 *** bob is now known as cy
+    02 *** Quits: cy (b@h) (a.net b.net)
+    03 *** Joins: cy (b@h)
+    """
+  expect identities("Bob: bob\nCy: cy", rows) == ["bob=Bob", "cy=Bob"]
 }
 
 test "a stranger's address stays a stranger's, until the secretary vouches for someone there" {

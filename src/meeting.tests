@@ -12,7 +12,8 @@ fn rebuilt(truth: Network, lists_addresses: Bool = true, only_log: Str? = none) 
     "{nick}: {nick}"
   })
 
-  for (member, item) in truth.listings { lines[member].add(", {item}") }
+  listings = if lists_addresses { truth.listings } else { truth.listings + truth.nickname_listings }
+  for (member, item) in listings { lines[member].add(", {item}") }
   members = roll.parse("members", lines.join("\n"))
   agreed = rules.parse("rules", "chair: ada\nquorum: {network.quorum}", members)
   given = truth.logs().filter(((name, _)) => only_log is not some(wanted) or name == wanted)

@@ -39,6 +39,7 @@ data Logger {
   rows: List<Text> = [],
   written_at: Int = 0,
   vouched: Set<Text> = Set(),
+  arrivals: Set<(Int, Text)> = Set(),  // Each member, with each nickname that they've joined under.
   // irssi remembers the last whom it lost under each nickname.
   split_nicks: Map<Text, Int> = Map(),
 }
@@ -84,7 +85,8 @@ pub type Network {
   is_voting: Bool = false,
   logged_addresses: Set<Text> = Set(),
   borrowed_at_gateway: Set<Text> = Set(),
-  pub listings: List<(Int, Text)> = [],  // What the secretary adds to each member's line.
+  pub listings: List<(Int, Text)> = [],           // What the secretary adds to each member's line.
+  pub nickname_listings: List<(Int, Text)> = [],  // And these, if their addresses aren't listed.
   pub motions: List<TrueMotion> = [],
   pub votes: List<TrueVote> = [],
 }
@@ -464,6 +466,13 @@ fn Network.write_join(edit self, keeper: Int, who: Connection) {
       and who.address != @usual_address(member)
       and @loggers[keeper].vouched.add(who.address) {
     @listings.push((member, @last_line(keeper)))
+  }
+
+  // An address that isn't listed won't do for a nickname that's new to its member.
+  if who.member is some(member)
+      and who.nick.trim_suffix("_") != member_nicks[member]
+      and @loggers[keeper].arrivals.add((member, who.nick)) {
+    @nickname_listings.push((member, @last_line(keeper)))
   }
 }
 

@@ -10,7 +10,7 @@ import ./splits
 import ./vote_warnings { Warning }
 
 pub fn find(meeting: Meeting, all: [Poll]) -> List<Warning> {
-  var general = borrowed_nicknames(meeting) + motions_by_others(meeting)
+  var general = borrowed_nicknames(meeting) + shared_addresses(meeting) + motions_by_others(meeting)
   for log in 0..meeting.views.size { general += faults_of_log(meeting, log) }
 
   var warnings = general.map(text => Warning { text })
@@ -67,14 +67,67 @@ fn borrowed_nicknames(meeting: Meeting) -> List<Text> {
         "They aren't counted"
       }
 
-      name = meeting.name(owner)
       texts.push(
-        "{who}{from} used {name}'s nickname {used.nick} at {chat_log.clock_time(meeting.timeline.time(used.place))}. {treatment}. If it was {name}, add {meeting.timeline.cite(used.place)} to that member's line in {meeting.roll.file}."
+        "{who}{from} used {meeting.name(owner)}'s nickname {used.nick} at {chat_log.clock_time(meeting.timeline.time(used.place))}. {treatment}. {how_to_vouch(meeting, owner, used.place)}"
       )
     }
   }
 
   texts
+}
+
+// Those who came from an address that a member had used, and so were left out for their nickname.
+fn shared_addresses(meeting: Meeting) -> List<Text> {
+  timeline = meeting.timeline
+  own_lines = first_own_lines(meeting)
+  var texts = List<Text>(), first_users = Map<Text, Size>()
+  for number, visitor in meeting.visitors.all {
+    if meeting.identities[number] is some(member) {
+      for address in visitor.addresses { _ = first_users.get_or_insert(address, member) }
+      continue
+    }
+
+    address = visitor.addresses.first_where(address => first_users.has(address)) else continue
+    arrival = visitor.nick_uses[0]
+    line = own_lines.get(number) else panic("a line shows their address")
+    is_cited = visitor.nick_uses.any(used => {
+      meeting.roll.nick_owner(used.nick) is not none
+        and (used.place == arrival.place or used.place == line)
+    })
+
+    if is_cited { continue }
+    member = first_users[address]
+    texts.push(
+      "Someone arrived as {arrival.nick} from {meeting.name(member)}'s address {address} at {chat_log.clock_time(timeline.time(arrival.place))}. They aren't counted. {how_to_vouch(meeting, member, line)}"
+    )
+  }
+
+  texts
+}
+
+// For each visitor who isn't a member, the first line that's about them alone. A voucher needs one,
+// and a list of names won't do.
+fn first_own_lines(meeting: Meeting) -> Map<Size, Place> {
+  timeline = meeting.timeline
+  var lines = Map<Size, Place>()
+  for log, view in meeting.views {
+    for entry, actor in view.actors {
+      visitor = meeting.visitors.of(log, view.stays[actor else continue])
+      if meeting.identities[visitor] is not none or timeline.logs[log].shares_line(entry) {
+        continue
+      }
+
+      place = Place { log, entry }
+      edit first = lines.get_or_insert(visitor, place)
+      if timeline.position(place) < timeline.position(first) { first = place }
+    }
+  }
+
+  lines
+}
+
+fn how_to_vouch(meeting: Meeting, member: Size, place: Place) -> Text {
+  "If it was {meeting.name(member)}, add {meeting.timeline.cite(place)} to that member's line in {meeting.roll.file}."
 }
 
 fn motions_by_others(meeting: Meeting) -> List<Text> {

@@ -16,6 +16,29 @@ test "a borrowed nickname is reported, with how to vouch for it" {
   ]
 }
 
+test "someone at a member's address is reported once, at a line that can be vouched for" {
+  (rows, line) = each(
+    ("04 *** Joins: x (b@h)\n05 <x> hello", 2),
+    ("04 [ ada] [ bob] [ x]\n05 <x> hello", 3),
+    ("04 -!- Netsplit over, joins: x, y", 3),
+  )
+  log = "03 *** Joins: bob (b@h)\n{rows}\n06 *** Quits: x (b@h) (bye)"
+  expect warnings_in([("ada", log)]) == [
+    "Someone arrived as x from Bob's address b@h at 19:04:00. They aren't counted. If it was Bob, add ada.log:{line} to that member's line in members.",
+  ]
+}
+
+test "a line that's cited for a member's nickname isn't cited again for an address" {
+  (rows, openings) = each(
+    ("04 *** Joins: cy (b@h)", "Someone from"),
+    ("04 *** x is now known as cy", "Someone who"),
+    ("04 *** Joins: x (b@h)\n05 *** x is now known as cy", "Someone who, Someone arrived"),
+  )
+  log = "03 *** Joins: bob (b@h)\n{rows}\n06 *** Quits: cy (b@h) (bye)"
+  expect warnings_in([("ada", log)]).map(text => text.words().list()[..2].join(" ")).join(", ")
+    == openings
+}
+
 test "a motion by someone else is reported once" {
   rows = start + "03 <bob> #motion Adjourn"
   expect warnings_in([("ada", rows), ("bob", rows)])
