@@ -101,6 +101,17 @@ test "coming back takes the member's exact address and a nickname of theirs" {
   expect identities(members, rows) == ["bob=Bob", "lodger=nobody", "{nick}={name}"]
 }
 
+test "an address is only a keeper's from when they reconnect from it" {
+  nick = each("ada2", "ada_away")
+  rows = """
+    00 *** Joins: ada (a@home)
+    01 *** Joins: {nick} (web@gate)
+    02 *** Joins: ada (web@gate)
+    03 *** Joins: {nick} (web@gate)
+    """
+  expect identities("", rows) == ["{nick}=nobody", "{nick}=Ada"]
+}
+
 test "any nickname will do at an address that's listed for one member alone" {
   rows = "00 *** Joins: bob (b@h)\n01 *** Joins: whoever (b@h)"
   expect identities("Bob: bob, b@h", rows) == ["bob=Bob", "whoever=Bob"]
