@@ -43,26 +43,50 @@ spec fn is_entitled(
     not (identities.get(at) == some(some(member)) and held_first(other, arrival, timeline))
   }
 
-  // Otherwise it takes both an address and a nickname of theirs.
-  position = line_of(timeline, arrival)
-  is_at_their_address = any at, other in earlier {
-    identities.get(at) == some(some(member)) and share_an_address(other, visitor)
-  }
-
-  names = if roll.nick_owner(arrival.nick) is none { nicks.stems(arrival.nick) } else { [] }
-  has_their_nick = is_owner
-    or has_held(member, nicks.key(arrival.nick), position, earlier, identities, timeline)
-    or any stem in names {
-      roll.nick_owner(stem) == member
-        or has_held(member, stem, position, earlier, identities, timeline)
-    }
-
-  is_back = is_at_their_address and has_their_nick and not is_borrowed
+  is_back = not is_borrowed
+    and is_at_their_address(visitor, member, line_of(timeline, arrival), earlier, identities)
+    and has_their_nick(arrival, member, earlier, identities, timeline, roll)
   if listed.size > 0 {
     return (is_back and (has_nick or not is_owner)) or (is_first_use and listed.has(member))
   }
 
   is_back or (is_first_use and every other in earlier { not share_an_address(other, visitor) })
+}
+
+// Whether the member had used one of the visitor's addresses by this position in the timeline.
+spec fn is_at_their_address(
+  visitor: Visitor,
+  member: Size,
+  position: Int,
+  earlier: [Visitor],
+  identities: [Size?],
+) -> Bool {
+  any at, other in earlier {
+    identities.get(at) == some(some(member)) and any address in visitor.addresses {
+      other.addresses.has(address) and other.start_at(address) <= position
+    }
+  }
+}
+
+// The nickname is listed for the member, or they've held it, or it's nobody's and extends one of
+// those.
+spec fn has_their_nick(
+  arrival: NickUse,
+  member: Size,
+  earlier: [Visitor],
+  identities: [Size?],
+  timeline: Timeline,
+  roll: Roll,
+) -> Bool {
+  opaque
+
+  position = line_of(timeline, arrival)
+  roll.nick_owner(arrival.nick) == member
+    or has_held(member, nicks.key(arrival.nick), position, earlier, identities, timeline)
+    or (roll.nick_owner(arrival.nick) is none and any stem in nicks.stems(arrival.nick) {
+      roll.nick_owner(stem) == member
+        or has_held(member, stem, position, earlier, identities, timeline)
+    })
 }
 
 // Whether the member had held the nickname with this key by this position in the timeline.
@@ -134,14 +158,21 @@ fn identify_in_turn(
 
 // What the visitors who have arrived so far have shown of themselves.
 type History {
-  addresses: Set<Text> = Set(),                    // Members' and strangers' alike.
-  address_users: Map<Text, List<Size>> = Map(),    // The members who have used each.
+  addresses: Set<Text> = Set(),  // Members' and strangers' alike.
+  address_users: Map<Text, List<AddressUser>> = Map(),
   first_uses: Map<(Size, Text), Int> = Map(),      // When each member first held each nickname.
   borrowings: Map<Text, List<Borrowing>> = Map(),  // For each listed nickname.
 }
 
+// A member, and the position from which an address is theirs.
+data AddressUser { member: Size, start: Int }
+
 // When someone other than its member first held a nickname, and their addresses.
 data Borrowing { position: Int, addresses: List<Text> }
+
+spec fn AddressUser.is_from(self, visitor: Visitor, identity: Size?, address: Text) -> Bool {
+  identity == @member and visitor.addresses.has(address) and visitor.start_at(address) == @start
+}
 
 spec fn History.has_use(
   self,
@@ -184,7 +215,7 @@ spec fn History.is_of(
     and (every at, visitor in all { @has_visitor(visitor, identities[at], timeline, roll) })
     and (every address, users in @address_users {
       every user in users {
-        any at, visitor in all { identities[at] == user and visitor.addresses.has(address) }
+        any at, visitor in all { user.is_from(visitor, identities[at], address) }
       }
     })
     and every (member, key), first in @first_uses {
@@ -205,7 +236,6 @@ fn History.recognize(self, visitor: Visitor, timeline: Timeline, roll: Roll) -> 
   key = nicks.key(arrival.nick)
   position = timeline.position(arrival.place)
   owner = roll.nick_owner(arrival.nick)
-
   listed = roll.members_at(visitor.addresses)
   if listed is [only] { return only }
 
@@ -225,21 +255,51 @@ fn History.recognize(self, visitor: Visitor, timeline: Timeline, roll: Roll) -> 
   }
 
   // Otherwise it takes both an address and a nickname of the member's.
-  users = visitor.addresses.flat_map(address => @address_users.get(address) else [])
-  if owner is some(member) and users.has(member) {
+  fitting = @users_at(visitor, position).filter(user => @goes_by(user, arrival, timeline, roll))
+  if owner is some(member) and fitting.has(member) {
     is_borrowers = @is_borrowed(key, position, theirs => overlap(theirs, visitor.addresses))
     return if is_borrowers { none } else { member }
   }
 
-  stems = if owner is none { nicks.stems(arrival.nick) } else { [] }
-  fitting = users.filter(user => {
-    @has_used(user, key, position)
-      or stems.any(stem => roll.nick_owner(stem) == user or @has_used(user, stem, position))
-  })
-
   // If it could be either of two members, it mustn't change the vote of either.
   member = try fitting.first()
   if fitting.all(other => other == member) { member } else { none }
+}
+
+// The members who had used any of the visitor's addresses by this position.
+fn History.users_at(self, visitor: Visitor, position: Int) -> List<Size> {
+  claim every member in result {
+    any address in visitor.addresses {
+      @address_users.get(address) is some(users)
+        and any user in users { user.member == member and user.start <= position }
+    }
+  }
+
+  var members = List<Size>()
+  for address in visitor.addresses {
+    for user in @address_users.get(address) else continue {
+      if user.start <= position { members.push(user.member) }
+    }
+  }
+
+  members
+}
+
+fn History.goes_by(self, member: Size, arrival: NickUse, timeline: Timeline, roll: Roll) -> Bool {
+  claim every earlier: List<Visitor> {
+    every identities: List<Size?> {
+      if result and @is_of(earlier, identities, timeline, roll) {
+        has_their_nick(arrival, member, earlier, identities, timeline, roll)
+      }
+    }
+  }
+
+  position = timeline.position(arrival.place)
+  if @has_used(member, nicks.key(arrival.nick), position) { return true }
+  if roll.nick_owner(arrival.nick) is some(owner) { return owner == member }
+  nicks.stems(arrival.nick).any(stem => {
+    roll.nick_owner(stem) == member or @has_used(member, stem, position)
+  })
 }
 
 // Whether the first use of a member's nickname is believed from these addresses. `listed` has the
@@ -287,7 +347,7 @@ fn History.record(edit self, visitor: Visitor, identity: Size?, timeline: Timeli
   claim every address, users in @address_users {
     every user in users {
       ((old @address_users).get(address) is some(before) and before.has(user))
-        or (identity == user and visitor.addresses.has(address))
+        or user.is_from(visitor, identity, address)
     }
   }
 
@@ -301,7 +361,8 @@ fn History.record(edit self, visitor: Visitor, identity: Size?, timeline: Timeli
   @addresses.extend(visitor.addresses)
   if identity is some(member) {
     for address in visitor.addresses {
-      _ = @address_users.get_or_insert(address, []).push_unique(member)
+      user = AddressUser { member, start: visitor.start_at(address) }
+      _ = @address_users.get_or_insert(address, []).push_unique(user)
     }
   }
 

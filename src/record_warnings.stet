@@ -80,15 +80,23 @@ fn borrowed_nicknames(meeting: Meeting) -> List<Text> {
 fn shared_addresses(meeting: Meeting) -> List<Text> {
   timeline = meeting.timeline
   own_lines = first_own_lines(meeting)
-  var texts = List<Text>(), first_users = Map<Text, Size>()
+  var texts = List<Text>(), first_users = Map<Text, (Int, Size)>()  // From which line, and who.
   for number, visitor in meeting.visitors.all {
     if meeting.identities[number] is some(member) {
-      for address in visitor.addresses { _ = first_users.get_or_insert(address, member) }
+      for address in visitor.addresses {
+        user = (visitor.start_at(address), member)
+        edit first = first_users.get_or_insert(address, user)
+        if user.0 < first.0 { first = user }
+      }
+
       continue
     }
 
-    address = visitor.addresses.first_where(address => first_users.has(address)) else continue
     arrival = visitor.nick_uses[0]
+    address = visitor.addresses.first_where(address => {
+      first_users.get(address) is some((start, _)) and start <= timeline.position(arrival.place)
+    }) else continue
+
     line = own_lines.get(number) else panic("a line shows their address")
     is_cited = visitor.nick_uses.any(used => {
       meeting.roll.nick_owner(used.nick) is not none
@@ -96,7 +104,7 @@ fn shared_addresses(meeting: Meeting) -> List<Text> {
     })
 
     if is_cited { continue }
-    member = first_users[address]
+    member = first_users[address].1
     texts.push(
       "Someone arrived as {arrival.nick} from {meeting.name(member)}'s address {address} at {chat_log.clock_time(timeline.time(arrival.place))}. They aren't counted. {how_to_vouch(meeting, member, line)}"
     )

@@ -28,6 +28,11 @@ test "someone at a member's address is reported once, at a line that can be vouc
   ]
 }
 
+test "nobody is reported for an address that a member only comes to later" {
+  rows = "00 *** Joins: ada (a@h)\n01 *** Joins: x (web@gate)\n02 *** Joins: ada (web@gate)"
+  expect warnings_in([("ada", rows)]) == []
+}
+
 test "a line that's cited for a member's nickname isn't cited again for an address" {
   (rows, openings) = each(
     ("04 *** Joins: cy (b@h)", "Someone from"),

@@ -14,7 +14,12 @@ pub data NickUse { nick: Text, place: Place }
 pub data Visitor {
   nick_uses: List<NickUse>,  // In order, so the first is what they arrived as.
   addresses: List<Text>,
+  first_joins: Map<Text, Int> = Map(),  // The line of the first from each, if there are several.
 }
+
+// The line of the timeline from which an address is theirs. That's the first, unless they have
+// several, as a keeper does who reconnects from somewhere else.
+pub fn Visitor.start_at(self, address: Text) -> Int { @first_joins.get(address) else 0 }
 
 pub data Visitors {
   all: List<Visitor>,               // In order of arrival.
@@ -41,9 +46,15 @@ pub fn trace_visitors(timeline: Timeline, views: [Presence]) -> Visitors {
 
     by_connection[span.log][span.stay.connection] = by_root[root]
     edit visitor = all[by_root[root]]
+    place = Place { log: span.log, entry: span.stay.from }
     if used.add((root, nicks.key(span.stay.nick))) {
-      place = Place { log: span.log, entry: span.stay.from }
       visitor.nick_uses.push(NickUse { nick: span.stay.nick, place })
+    }
+
+    if visitor.addresses.size > 1
+        and span.stay.arrival is :joined
+        and timeline.entry(place).event is :joined(_, address) {
+      _ = visitor.first_joins.get_or_insert(address, span.start)
     }
   }
 
