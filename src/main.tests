@@ -342,3 +342,102 @@ test "whoever takes a member's nickname at a gateway can't change their vote" wi
     """
   expect_minutes(members, [("ada.log", ada)], expected)
 }
+
+test "a vote that's addressed to the chair counts" with scenarios {
+  ada = """
+    [19:00:00] *** Joins: ada (ada@a.example)
+    [19:00:10] *** Joins: bob (bob@b.example)
+    [19:00:20] *** Joins: cy (cy@c.example)
+    [19:00:30] *** Joins: dee (dee@d.example)
+    [19:01:00] <ada> #motion Adopt the name
+    [19:01:20] <bob> ada: +1 gladly
+    [19:01:30] <cy> -1
+    [19:01:40] <dee> Ada, aye
+    [19:01:45] <cy> bob: +1
+    [19:01:50] <bob> ada: nay is what Cy meant
+    [19:02:00] <ada> #close
+    """
+  expected = """
+    LOGS
+      ada.log: 19:00:00 to 19:02:00 (all times are by its clock)
+
+    ATTENDANCE
+      Ada, as ada
+      Bob, as bob
+      Cy, as cy
+      Dee, as dee
+      Members not seen: none
+      Others, not counted: none
+
+    MOTION 1: Adopt the name
+      Result: CARRIED
+      Put: 19:01:00, ada.log:5
+      Closed: 19:02:00, ada.log:11
+      Could see it put (4): Ada, Bob, Cy, Dee
+      Toward the quorum of 3 (4): Ada, Bob, Cy, Dee
+      For (2): Bob, Dee
+      Against (1): Cy
+      Abstained: none
+      ! Not counted: Bob began a sentence with a voting word (19:01:50, ada.log:10).
+
+    """
+  expect_minutes(four_members, [("ada.log", ada)], expected)
+}
+
+test "a vote that's addressed to the chair from the far side is reported" with scenarios {
+  ada = """
+    [19:00:00] *** Joins: ada (ada@a.example)
+    [19:00:10] *** Joins: bob (bob@b.example)
+    [19:00:20] *** Joins: cy (cy@c.example)
+    [19:00:30] *** Joins: dee (dee@d.example)
+    [19:01:00] <ada> #motion Adopt the name
+    [19:01:10] *** Quits: dee (dee@d.example) (*.net *.split)
+    [19:01:20] <bob> ada: +1
+    [19:01:30] <cy> +0
+    [19:02:00] <ada> #close
+    """
+  dee = """
+    [19:00:30] *** Joins: dee (dee@d.example)
+    [19:01:00] <ada> #motion Adopt the name
+    [19:01:10] *** Quits: ada (ada@a.example) (*.net *.split)
+    [19:01:10] *** Quits: bob (bob@b.example) (*.net *.split)
+    [19:01:10] *** Quits: cy (cy@c.example) (*.net *.split)
+    [19:01:40] <dee> ada: -1
+    """
+  expected = """
+    LOGS
+      ada.log: 19:00:00 to 19:02:00 (all times are by its clock)
+      dee.log: 19:00:30 to 19:01:40 (its clock agrees)
+
+    ATTENDANCE
+      Ada, as ada
+      Bob, as bob
+      Cy, as cy
+      Dee, as dee
+      Members not seen: none
+      Others, not counted: none
+
+    SPLITS, FROM EACH SIDE THAT HAS A LOG
+      At 19:01:10, ada.log:6
+        Lost (1): dee
+      At 19:01:10, dee.log:3
+        Lost (3): ada, bob, cy
+
+    MOTION 1: Adopt the name
+      Result: CARRIED
+      Put: 19:01:00, ada.log:5
+      Closed: 19:02:00, ada.log:9
+      Could see it put (4): Ada, Bob, Cy, Dee
+      Cut off from the chair by the end (1): Dee
+      Toward the quorum of 3 (3): Ada, Bob, Cy
+      For (1): Bob
+      Against: none
+      Abstained (1): Cy
+      ! Not counted: Dee voted against, where the chair couldn't see it (19:01:40,
+          dee.log:6).
+      ! With the votes that the chair couldn't see, it would be 1 for and 1 against,
+          which WOULD CHANGE THE RESULT.
+
+    """
+  expect_minutes(four_members, [("ada.log", ada), ("dee.log", dee)], expected)
+}
