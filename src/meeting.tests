@@ -356,3 +356,10 @@ test "a keeper's second connection across a split isn't taken for a dead one" {
     keepers_disconnect: true,
   })
 }
+
+test "votes that are addressed to the chair are counted or reported like any others" (
+  seed: u64,
+  has_chairs_log: Bool,
+) {
+  expect_true_meeting(seed, Setup { has_chairs_log, vote_prefixes: ["ada: ", "Ada, ", ""] })
+}

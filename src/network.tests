@@ -70,6 +70,7 @@ pub data Setup {
   leaves_ghosts: Bool = false,
   notices_in_time: Bool = false,  // No link is dead for five minutes before the servers notice.
   addresses_vary: Bool = false,
+  vote_prefixes: List<Text> = [""],  // What people type before a vote. It changes nothing else.
 }
 
 pub type Network {
@@ -207,7 +208,7 @@ fn Network.close(edit self) {
 fn Network.vote(edit self, at: Int) {
   word = vote_words[@rng.below(3)]
   voter = @connections[at]
-  @say(at, word)
+  @say(at, "{@setup.vote_prefixes[@now % @setup.vote_prefixes.size]}{word}")
   is_seen = @is_voting and voter.side == @connections[0].side
   motion: Int? = if is_seen { @motions.size - 1 } else { none }
   if motion is some(open) and voter.member is some(member) { @motions[open].votes[member] = word }
