@@ -20,8 +20,6 @@
 - **Does a vote count if it may have crossed the close?** Without the chair's log, it does if the log
   that's followed has it in time, with a warning if another doesn't. So the order in which the logs
   are named can decide a motion. The alternative is to leave it out.
-- **Is `ada: +1` a vote?** Here only a message that begins with a voting word is, and this one gets
-  no warning.
 - **Which logs?** The spec names no chat system. Nicknames and splits suggest IRC, so the program
   reads the logs of irssi, WeeChat and ZNC.
 
@@ -33,6 +31,7 @@
 3. People on opposite sides of a split are never added together to make a quorum.
 4. A vote that the chair couldn't see is never in the tally, and the minutes always report it.
 5. No motion is minuted as carried without its quorum and its majority.
+6. A vote addressed to the chair is counted or reported, like any other.
 
 ## Other rules
 **Who is who**
@@ -72,6 +71,9 @@
 - A member's last vote before the close stands. A late arrival may vote.
 - A voting word that begins with +, -, # or ! may have a comment after it. Any other must stand
   alone, and a member gets a warning if it doesn't, on either side of a split.
+- If a message begins with a nickname of the chair's, a colon or a comma, and a space, the rest
+  decides whether it's a vote. It never puts or closes a motion. The chair's nicknames are those
+  that are listed for the chair or on the chair's attendance line. To anyone else, it's talk.
 - Abstainers count toward the quorum, and not toward the majority. A motion with no votes for it is
   defeated. The chair votes like any member, and has no casting vote.
 - A vote on the far side belongs to the motion that its side last saw open, or else to the one that

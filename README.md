@@ -45,7 +45,8 @@ you that line when it can't tell.
 The quorum is a number, or a share of the members such as `at least 2/3`. The majority is a share of
 the votes for and against. The last five rules list single words, so `open: I move` would make both
 `I` and `move` put a motion. The chair types `#motion` and its wording, members vote, and the chair
-types `#close`. [NOTES.md](NOTES.md) says how the harder cases are decided.
+types `#close`. A vote may be addressed to the chair, as in `ada: +1` or `Ada, aye`.
+[NOTES.md](NOTES.md) says how the harder cases are decided.
 
 ## What's proved and what's tested
 

@@ -2,6 +2,7 @@
 import ./alignment
 import ./chat_log { ChatLog, Place }
 import ./identity
+import ./nicks
 import ./presence { Presence, Stay }
 import ./roll { Roll }
 import ./rules { Meaning, Rules }
@@ -17,6 +18,7 @@ pub data Meeting {
   views: List<Presence>,  // For each log.
   visitors: Visitors,
   identities: List<Size?>,  // For each visitor, the member that they are.
+  chairs_nicks: Set<Text>,  // The keys of those that the chair is seen with.
 }
 
 pub fn rebuild(take roll: Roll, take rules: Rules, take logs: List<ChatLog>) -> Meeting {
@@ -30,7 +32,13 @@ pub fn rebuild(take roll: Roll, take rules: Rules, take logs: List<ChatLog>) -> 
   traced = visitors.trace_visitors(merged, views)
   identities = identity.identify(merged, views, traced, roll)
   splits.backdate(merged, edit views, traced)
-  Meeting { roll, rules, timeline: merged, views, visitors: traced, identities }
+  var chairs_nicks = Set<Text>()
+  for number, visitor in traced.all {
+    if identities[number] != rules.chair { continue }
+    chairs_nicks.extend(visitor.nick_uses.map(used => nicks.key(used.nick)))
+  }
+
+  Meeting { roll, rules, timeline: merged, views, visitors: traced, identities, chairs_nicks }
 }
 
 pub fn Meeting.name(self, member: Int) -> Str { @roll.members[member].name }
@@ -91,10 +99,19 @@ pub fn Meeting.speaker_at(self, place: Place) -> Size? {
   @member_in(place.log, view.stays[view.actors[place.entry] else panic("a message has a speaker")])
 }
 
+// A message that's addressed to the chair can be a vote, and nothing else.
+fn Meeting.meaning(self, message: Str) -> Meaning {
+  (nick, rest) = nicks.cut_addressee(message) else return @rules.meaning(message)
+  is_to_chair = @roll.nick_owner(nick) == @rules.chair or @chairs_nicks.has(nicks.key(nick))
+  if not is_to_chair { return @rules.meaning(message) }
+  meaning = @rules.meaning(rest)
+  if meaning is :motion(_) | :close { :talk } else { meaning }
+}
+
 // What an entry means, if it's a message.
 pub spec fn Meeting.meaning_at(self, log: Int, entry: Int) -> Meaning? {
   :said(_, message) = (try (try @timeline.logs.get(log)).entries.get(entry)).event else return none
-  @rules.meaning(message)
+  @meaning(message)
 }
 
 pub spec fn Meeting.choice_at(self, log: Int, entry: Int) -> Choice? {
@@ -139,7 +156,7 @@ pub fn Meeting.remarks_between(self, log: Size, from: Int, until: Int) -> List<R
   var remarks = List<Remark>()
   for at in from..until {
     :said(nick, message) = @timeline.logs[log].entries[at].event else continue
-    meaning = @rules.meaning(message)
+    meaning = @meaning(message)
     if meaning is :talk { continue }
     place = Place { log, entry: at }
     remarks.push(Remark { place, nick, member: @speaker_at(place), meaning })

@@ -3,6 +3,7 @@ import ./chat_log
 import ./minutes
 import ./network { Network, Setup, TrueMotion }
 import ./polls { Poll }
+import ./samples
 import ./tally { Choice, Verdict }
 
 fn rebuilt(truth: Network, lists_addresses: Bool = true, only_log: Str? = none) -> Meeting {
@@ -362,4 +363,35 @@ test "votes that are addressed to the chair are counted or reported like any oth
   has_chairs_log: Bool,
 ) {
   expect_true_meeting(seed, Setup { has_chairs_log, vote_prefixes: ["ada: ", "Ada, ", ""] })
+}
+
+// The chair comes to be known as "gavel" and "ada_", and never uses "ada_phone", which is listed.
+fn meaning_of(message: Str) -> Meaning {
+  rows = """
+    00 *** Joins: ada (a@h)
+    01 <bob> {message}
+    02 *** Joins: ada_ (a@h)
+    03 *** ada is now known as gavel
+    04 *** Joins: ada2 (stranger@h)
+    """
+  samples.meeting_of([("ada", rows)]).remarks(0).first()?.meaning else :talk
+}
+
+test meaning_of {
+  "ada: +1"            => :vote(:yes)
+  "ADA,  nay!"         => :vote(:no)
+  "ada_phone: +0 meh"  => :vote(:abstain)
+  "gavel: +1"          => :vote(:yes)
+  "ada_, +1"           => :vote(:yes)
+  "ada: aye, I think"  => :unclear_vote
+  "+1, ada"            => :vote(:yes)
+  "#motion: Adjourn"   => :motion("Adjourn")
+  "ada: #motion Leave" => :talk
+  "ada: #close"        => :talk
+  "ada: I'd say +1"    => :talk
+  "ada:+1"             => :talk
+  "ada +1"             => :talk
+  "ada:, +1"           => :talk
+  "ada2: +1"           => :talk
+  "cy: +1"             => :talk
 }

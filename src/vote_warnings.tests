@@ -67,7 +67,8 @@ test "an unclear vote on the far side is pointed out" {
 test "any answer that isn't counted is reported once, on whichever side it was given" {
   (answer, is_clear) = each(("-1", true), ("-1 never", true), ("nay", true), ("nay, never", false))
   is_far = each(true, false)
-  (near, far) = if is_far { ("", "03 <bob> {answer}\n") } else { ("03 <cy> {answer}\n", "") }
+  message = "{each("", "ada: ")}{answer}"
+  (near, far) = if is_far { ("", "03 <bob> {message}\n") } else { ("03 <cy> {message}\n", "") }
   (ada, bob) = (near_side + near + "04 <ada> #close\n05 <cy> aye, well done", far_side + far)
   reports = warnings_in([("dee", ada[..]), ("bob", bob[..]), ("ada", ada[..])])
   expect reports.count(text => text.starts_with("Not counted"))
