@@ -365,6 +365,11 @@ test "votes that are addressed to the chair are counted or reported like any oth
   expect_true_meeting(seed, Setup { has_chairs_log, vote_prefixes: ["ada: ", "Ada, ", ""] })
 }
 
+test "addressed votes that were once told wrongly" {
+  setup = Setup { has_chairs_log: true, vote_prefixes: ["ada: "] }
+  expect_true_meeting(each(553, 1262, 2034, 2827), setup)
+}
+
 // The chair comes to be known as "gavel" and "ada_", and never uses "ada_phone", which is listed.
 fn meaning_of(message: Str) -> Meaning {
   rows = """
