@@ -370,6 +370,17 @@ test "addressed votes that were once told wrongly" {
   expect_true_meeting(each(553, 1262, 2034, 2827), setup)
 }
 
+test "addressing the votes to the chair changes nothing in the minutes, however hard the logs" (
+  seed: u64,
+  has_chairs_log: Bool,
+  irssi_shows_seconds: Bool,
+) {
+  bare = Setup { has_chairs_log, irssi_shows_seconds, max_lag: 10, keepers_disconnect: true }
+  addressed = Setup { ..bare, vote_prefixes: [each("ada: ", "Ada, ")] }
+  expect minutes.write(rebuilt(Network.run(seed, 120, addressed)))
+    == minutes.write(rebuilt(Network.run(seed, 120, bare)))
+}
+
 // The chair comes to be known as "gavel" and "ada_", and never uses "ada_phone", which is listed.
 fn meaning_of(message: Str) -> Meaning {
   rows = """
