@@ -85,6 +85,8 @@
   by messages of two words or more. One of those that each log has just once may be five minutes
   late, if the later log ran undisturbed meanwhile. A single word is two lines if a heal comes
   between its records, unless up to 30 seconds of lag explains it.
+- For the minutes, a voting word with an addressee, such as `ada: +1`, is a single word too.
+  `timeline` isn't given the rules, so it takes that for a sentence.
 - If the other side's log lacks lines from before a split was noticed, the split began at the first
   of them. If two splits are noticed together, each person is dated by a log from their own part of
   the room, or failing that, by the earliest that any other log allows.

@@ -1,5 +1,5 @@
 // Aligns the logs: corrects their clocks, and finds the lines that they share.
-import ./chat_log { ChatLog, Place, detection_time, max_lag, ordinary_lag }
+import ./chat_log { ChatLog, Entry, Place, detection_time, max_lag, ordinary_lag }
 import ./events { Event }
 import ./nicks
 import ./presence
@@ -51,7 +51,7 @@ fn find_partings(
   var turns = List<Size>()
   for at, entry in logs[log].entries {
     is_parted = turns.size % 2 == 1
-    may_turn = if is_parted { entry.event.is_sentence() } else { entry.event.is_split() }
+    may_turn = if is_parted { entry.is_sentence() } else { entry.event.is_split() }
     if not may_turn and not entry.event.is_join() { continue }
     if not is_parted and not may_turn and (at == 0 or not logs[log].enters_at(at)) { continue }
 
@@ -114,7 +114,7 @@ fn Draft.anchors(self, log: ChatLog, index: ByKey) -> List<Anchor> {
   index.filter_map((key, entries) => {
     [at] = entries else return none
     [line] = try @by_key.get(key) else return none
-    if not log.entries[at].event.is_sentence() { return none }
+    if not log.entries[at].is_sentence() { return none }
     Anchor { entry: at, line, offset: @lines[line].time - log.entries[at].time }
   })
 }
@@ -225,7 +225,7 @@ fn Draft.add(edit self, number: Size, log: ChatLog, index: ByKey, offset: Int) {
     @lines[line].places.push(Place { log: number, entry: at })
     @times[line].push(entry.time + offset)
     @line_of[number][at] = line
-    context = context.after(entry.event, line)
+    context = context.after(entry, line)
     if entry.event is :joined(_, address) { @joined_from[line] = address }
   }
 }
@@ -240,11 +240,11 @@ fn Draft.find_shared(self, number: Size, log: ChatLog, index: ByKey, offset: Int
     var contexts = List<Context>(), context = Context {}
     for at, entry in log.entries {
       contexts.push(context)
-      context = context.after(entry.event, shared[at])
+      context = context.after(entry, shared[at])
     }
 
     for key, entries in index {
-      if round_of(log.entries[entries[0]].event) != round { continue }
+      if round_of(log.entries[entries[0]]) != round { continue }
       lines = @by_key.get(key) else continue
       for likeness in Likeness.all {
         // A sentence needs no context, and with seconds to go by, the times are better evidence.
@@ -269,8 +269,14 @@ fn Draft.find_shared(self, number: Size, log: ChatLog, index: ByKey, offset: Int
 
 type Round = sentences | notices | words
 
-fn round_of(event: Event) -> Round {
-  if event.is_sentence() { :sentences } else if event is :said(_, _) { :words } else { :notices }
+fn round_of(entry: Entry) -> Round {
+  if entry.is_sentence() {
+    :sentences
+  } else if entry.event is :said(_, _) {
+    :words
+  } else {
+    :notices
+  }
 }
 
 // A link can stall for minutes and then recover. If a sentence had been said twice, a log that was
@@ -333,9 +339,9 @@ data Context {
   has_moved: Bool = false,  // Whether anyone has joined or been split off since.
 }
 
-fn Context.after(self, event: Event, line: Int?) -> Context {
-  if event.is_sentence() { return Context { sentence: line } }
-  Context { ..self, has_moved: @has_moved or event.is_join() or event.is_split() }
+fn Context.after(self, entry: Entry, line: Int?) -> Context {
+  if entry.is_sentence() { return Context { sentence: line } }
+  Context { ..self, has_moved: @has_moved or entry.event.is_join() or entry.event.is_split() }
 }
 
 // How alike two contexts have to be, from the strictest on.
@@ -360,7 +366,7 @@ fn Draft.pair(
   lines: [Int],
 ) {
   first = entries.first() else return
-  is_sentence = log.entries[first].event.is_sentence()
+  is_sentence = log.entries[first].is_sentence()
   times = entries.map(at => log.entries[at].time + offset)
   known = lines.map(line => (closest(@times[line], times), line)).sorted()
   pairs = pair_up(times, known.map(pair => pair.0), @vagueness, (ours, theirs) => {

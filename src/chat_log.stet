@@ -21,6 +21,12 @@ pub data Entry {
   line_number: Int,
   time: Int,  // Seconds since the start of the log's first day, by the log's own clock.
   event: Event,
+  is_addressed_vote: Bool = false,  // Such as "ada: +1", which only the meeting's rules can tell.
+}
+
+// A sentence is seldom said twice, as a single word may well be, with or without an addressee.
+pub fn Entry.is_sentence(self) -> Bool {
+  @event is :said(_, message) and message.has(' ') and not @is_addressed_vote
 }
 
 pub data ChatLog {

@@ -30,8 +30,6 @@ pub fn Event.key(self) -> Text? {
   }
 }
 
-pub fn Event.is_sentence(self) -> Bool { self is :said(_, message) and message.has(' ') }
-
 pub fn Event.is_join(self) -> Bool { self is :joined(_, _) | :rejoined(_) }
 
 pub fn Event.is_split(self) -> Bool { self is :split_off(_, _) | :unnamed_split }

@@ -27,6 +27,7 @@ pub fn rebuild(take roll: Roll, take rules: Rules, take logs: List<ChatLog>) -> 
       and every log, view in result.views { view.has_actors_of(result.timeline.logs[log]) }
   }
 
+  for edit log in logs { mark_addressed_votes(edit log, rules) }
   merged = alignment.align(logs)
   var views = merged.logs.map(log => presence.replay(log))
   traced = visitors.trace_visitors(merged, views)
@@ -39,6 +40,15 @@ pub fn rebuild(take roll: Roll, take rules: Rules, take logs: List<ChatLog>) -> 
   }
 
   Meeting { roll, rules, timeline: merged, views, visitors: traced, identities, chairs_nicks }
+}
+
+// The chair's nicknames aren't known until the logs are aligned, so any addressee will do.
+fn mark_addressed_votes(edit log: ChatLog, rules: Rules) {
+  for edit entry in log.entries {
+    :said(_, message) = entry.event else continue
+    (_, rest) = nicks.cut_addressee(message) else continue
+    entry.is_addressed_vote = not rest.has(' ') and rules.meaning(rest) is :vote(_)
+  }
 }
 
 pub fn Meeting.name(self, member: Int) -> Str { @roll.members[member].name }

@@ -28,10 +28,11 @@ pub fn parse(shown: Str) -> Text? {
   if is_valid(nick) { nick } else { none }
 }
 
-// Cuts a message such as "ada: hello" or "Ada, hello" into what may be a nickname, and the rest.
+// Cuts a message such as "ada: hello" or "Ada, hello" into the nickname and the rest.
 pub fn cut_addressee(message: Str) -> (Str, Str)? {
   (word, some(rest)) = message.cut(' ') else return none
-  (try (word.strip_suffix(":") else word.strip_suffix(",")), rest.trim_start())
+  nick = try (word.strip_suffix(":") else word.strip_suffix(","))
+  if is_valid(nick) { (nick, rest.trim_start()) } else { none }
 }
 
 const fallback_marks = ascii_set("_`0123456789")

@@ -185,7 +185,7 @@ fn last_contact(
   var trusted_before = before
   for at, entry in reverse timeline.logs[log].entries[..last + 1] {
     if entry.event is not :said(_, _) { break }
-    if not entry.event.is_sentence() { continue }
+    if not entry.is_sentence() { continue }
     if timeline.entry_in(other, timeline.positions[log][at]) is not none { break }
     trusted_before = at
   }

@@ -136,7 +136,7 @@ fn link_by_shared_lines(edit links: Links, timeline: Timeline, views: [Presence]
 // shared. So after a split, it takes a sentence to show that two logs are together again.
 fn is_doubtful(timeline: Timeline, ours: Place, theirs: Place) -> Bool {
   (timeline.follows_split(ours, theirs.log) or timeline.follows_split(theirs, ours.log))
-    and not timeline.entry(ours).event.is_sentence()
+    and not timeline.entry(ours).is_sentence()
 }
 
 // Even a sentence won't do while either log has the other's keeper as split off.
