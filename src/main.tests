@@ -441,3 +441,87 @@ test "a vote that's addressed to the chair from the far side is reported" with s
     """
   expect_minutes(four_members, [("ada.log", ada), ("dee.log", dee)], expected)
 }
+
+test "a vote near a keeper's reconnection beside a split is pointed out" with scenarios {
+  ada = """
+    [19:00:00] *** Joins: ada (ada@a.example)
+    [19:00:10] *** Joins: bob (bob@b.example)
+    [19:00:20] *** Joins: cy (cy@c.example)
+    [19:00:30] *** Joins: dee (dee@d.example)
+    [19:00:50] <ada> Good evening, all
+    [19:02:00] *** Quits: dee (dee@d.example) (*.net *.split)
+    [19:02:30] *** Quits: bob (bob@b.example) (Quit: changing servers)
+    [19:03:00] *** Joins: bob (bob@b.example)
+    [19:04:00] <ada> #motion Adopt the name
+    [19:04:10] <bob> +1
+    [19:04:20] <cy> +1
+    [19:05:00] <ada> #close
+    [19:15:00] <ada> #motion Adopt the logo
+    [19:15:10] <bob> -1
+    [19:15:20] <cy> -1
+    [19:16:00] <ada> #close
+    """
+  bob = """
+    19:00:10 -!- bob [bob@b.example] has joined #f
+    19:00:10 [Users #f]
+    19:00:10 [ ada] [ bob]
+    19:00:20 -!- cy [cy@c.example] has joined #f
+    19:00:30 -!- dee [dee@d.example] has joined #f
+    19:00:50 < ada> Good evening, all
+    19:02:00 -!- dee [dee@d.example] has quit [*.net *.split]
+    19:03:00 -!- bob [bob@b.example] has joined #f
+    19:03:00 [Users #f]
+    19:03:00 [ ada] [ bob] [ cy]
+    19:04:00 < ada> #motion Adopt the name
+    19:04:10 < bob> +1
+    19:04:20 < cy> +1
+    19:05:00 < ada> #close
+    19:15:00 < ada> #motion Adopt the logo
+    19:15:10 < bob> -1
+    19:15:20 < cy> -1
+    19:16:00 < ada> #close
+    """
+  expected = """
+    LOGS
+      ada.log: 19:00:00 to 19:16:00 (all times are by its clock)
+      bob.log: 19:00:10 to 19:16:00 (its clock agrees)
+
+    ATTENDANCE
+      Ada, as ada
+      Bob, as bob
+      Cy, as cy
+      Dee, as dee
+      Members not seen: none
+      Others, not counted: none
+
+    SPLITS, FROM EACH SIDE THAT HAS A LOG
+      At 19:02:00, ada.log:6
+        Lost (1): dee
+
+    MOTION 1: Adopt the name
+      Result: CARRIED
+      Put: 19:04:00, ada.log:9
+      Closed: 19:05:00, ada.log:12
+      Could see it put (3): Ada, Bob, Cy
+      Cut off from the chair by the end (1): Dee
+      Toward the quorum of 3 (3): Ada, Bob, Cy
+      For (2): Bob, Cy
+      Against: none
+      Abstained: none
+      ! Check this vote against the timeline, since a log's keeper reconnected
+          beside a split or a heal (19:03:00, bob.log:8).
+
+    MOTION 2: Adopt the logo
+      Result: DEFEATED
+      Put: 19:15:00, ada.log:13
+      Closed: 19:16:00, ada.log:16
+      Could see it put (3): Ada, Bob, Cy
+      Cut off from the chair by the end (1): Dee
+      Toward the quorum of 3 (3): Ada, Bob, Cy
+      For: none
+      Against (2): Bob, Cy
+      Abstained: none
+
+    """
+  expect_minutes(four_members, [("ada.log", ada), ("bob.log", bob)], expected)
+}
