@@ -411,3 +411,36 @@ test meaning_of {
   "ada2: +1"           => :talk
   "cy: +1"             => :talk
 }
+
+// The lines that a motion's warnings cite as reconnections to check.
+fn reconnections_under(page: Str, motion: TrueMotion) -> List<Text> {
+  rest = page.replace("\n      ", " ").cut_text(": {motion.wording}\n").1 else return []
+  rest.cut_text("\n\n").0.lines().filter_map(line => {
+    cited = try line.strip_prefix("  ! Check this vote against the timeline")
+    "{(try cited.cut_last(' ').1).trim_suffix(").")}"
+  })
+}
+
+test "every motion near a reconnection beside a split or a heal is pointed out" (
+  seed: u64,
+  leaves_ghosts: Bool,
+) {
+  setup = Setup { has_chairs_log: true, keepers_disconnect: true, leaves_ghosts }
+  truth = Network.run(seed, 120, setup)
+  page = minutes.write(rebuilt(truth))
+  for motion in truth.motions {
+    near = truth.reconnections.filter(back => {
+      motion.put_at - 300 <= back.time
+        and (motion.closed_at is not some(closed) or back.time <= closed + 300)
+    })
+
+    // A log may take other joins for a heal too, but only a real reconnection is ever cited.
+    cited = reconnections_under(page, motion)
+    expect cited == near.map(back => back.record).filter(record => cited.has(record))
+    for back in near {
+      if truth.upheavals.any(time => (time - back.time).abs() <= 120) {
+        expect cited.has(back.record)
+      }
+    }
+  }
+}

@@ -51,7 +51,12 @@ pub data TrueMotion {
   saw_it_put: Set<Int>,  // The keepers who did.
   saw_it_all: Set<Int>,
   chair_dropped_out: Bool = false,
+  put_at: Int,
+  closed_at: Int? = none,
 }
+
+// A keeper's return, and where their own log has it, as in "ada.log:57".
+pub data TrueReconnection { time: Int, record: Text }
 
 pub data TrueVote {
   member: Int?,
@@ -90,6 +95,8 @@ pub type Network {
   pub nickname_listings: List<(Int, Text)> = [],  // And these, if their addresses aren't listed.
   pub motions: List<TrueMotion> = [],
   pub votes: List<TrueVote> = [],
+  pub reconnections: List<TrueReconnection> = [],
+  pub upheavals: List<Int> = [],  // When a log recorded a split, or the return of one whom it took.
 }
 
 pub fn Network.run(seed: u64, step_count: Int, setup: Setup) -> Network {
@@ -196,12 +203,13 @@ fn Network.put_motion(edit self) {
   wording = "item {@motions.size}"
   watching = Set.of(@keepers_on(@connections[0].side))
   @say(0, "#motion {wording}")
-  @motions.push(TrueMotion { wording, saw_it_put: watching, saw_it_all: watching })
+  @motions.push(TrueMotion { wording, saw_it_put: watching, saw_it_all: watching, put_at: @now })
   @is_voting = true
 }
 
 fn Network.close(edit self) {
   @say(0, "#close")
+  @motions[@motions.size - 1].closed_at = @now
   @is_voting = false
 }
 
@@ -269,6 +277,7 @@ fn Network.notice_split(edit self) {
         continue
       }
 
+      @upheavals.push(@now)
       @loggers[keeper].split_nicks[lost.nick] = lost.id
       @write(
         keeper,
@@ -335,6 +344,11 @@ fn Network.return_to(edit self, side: Int, keeper: Int) {
   @next_id += 1
   @connections[keeper] = who
   @loggers[keeper].split_nicks = Map()
+  if @given_keepers().has(keeper) {
+    record = "{member_nicks[keeper]}.log:{@loggers[keeper].rows.size + 1}"
+    @reconnections.push(TrueReconnection { time: @now, record })
+  }
+
   @announce(keeper)
 }
 
@@ -352,8 +366,9 @@ fn Network.heal(edit self) {
 
   for back in @connections.filter(connection => pair.has(connection.side)) {
     for keeper in @keepers_on(pair[0] + pair[1] - back.side) {
-      if @loggers[keeper].client is :irssi
-          and @loggers[keeper].split_nicks.get(back.nick) == back.id {
+      is_remembered = @loggers[keeper].split_nicks.get(back.nick) == back.id
+      if is_remembered { @upheavals.push(@now) }
+      if @loggers[keeper].client is :irssi and is_remembered {
         @write(keeper, "-!- Netsplit over, joins: {back.nick}", "", "")
       } else {
         @write_join(keeper, back)
