@@ -1,10 +1,6 @@
 # Notes
 
 ## Open questions about the spec
-- **Should a result be withheld when a keeper reconnects right beside a split or a heal?** The logs
-  can then be misaligned, most often if they show only minutes, and rules 2 to 5 can fail. README.md
-  says how often. Here the result is printed. The alternative is to call such results unknown, though
-  nearly all of them are right.
 - **Who makes a quorum when people come and go during a vote?** The spec doesn't say. Here a member
   takes part if the chair saw their vote, or if they were with the chair from the motion to the
   close. The quorum is the most of those who were in the room at one moment.
@@ -78,6 +74,13 @@
   defeated. The chair votes like any member, and has no casting vote.
 - A vote on the far side belongs to the motion that its side last saw open, or else to the one that
   was open at the time.
+- If a keeper reconnects within two minutes of a split or a heal that any log shows, each motion
+  that's open at any time within five minutes of that gets a warning, after its others. Both limits
+  are inclusive, and the result is still printed. There's one warning for each reconnection, in order
+  of time, and it cites the keeper's join in their own log.
+- For that warning, a split is timed by the lines that report it. A keeper's first join in their log
+  isn't a reconnection, and a reconnection isn't itself a heal. A motion that no log follows to its
+  close is open until the chair is next seen to close or put one.
 
 **Logs**
 - Two logs' lines are the same line if they have the same nickname and words, within two minutes

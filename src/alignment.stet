@@ -180,6 +180,7 @@ fn upheavals_in(log: ChatLog, offset: Int) -> List<Upheaval> {
   // nicknames.
   var found = List<Upheaval>(), away = Set<Text>()
   for at, entry in log.entries {
+    var is_only_entrance = false
     match entry.event {
       :split_off(nick, address) => {
         _ = away.add(nicks.key(nick))
@@ -187,14 +188,16 @@ fn upheavals_in(log: ChatLog, offset: Int) -> List<Upheaval> {
       }
       :joined(nick, address) => {
         is_known = [away.swap_remove(nicks.key(nick)), away.swap_remove(address)]
-        if not is_known.has(true) and not log.enters_at(at) { continue }
+        is_only_entrance = not is_known.has(true)
+        if is_only_entrance and not log.enters_at(at) { continue }
       }
       :rejoined(nick) => _ = away.swap_remove(nicks.key(nick))
       :unnamed_split => {}
       else => continue
     }
 
-    found.push(Upheaval { entry: at, time: entry.time + offset, is_heal: entry.event.is_join() })
+    is_heal = entry.event.is_join()
+    found.push(Upheaval { entry: at, time: entry.time + offset, is_heal, is_only_entrance })
   }
 
   found

@@ -6,6 +6,7 @@ import ./motions { Witness }
 import ./nicks
 import ./polls { Poll }
 import ./presence { Presence }
+import ./reconnections
 import ./splits
 import ./vote_warnings { Warning }
 
@@ -18,6 +19,7 @@ pub fn find(meeting: Meeting, all: [Poll]) -> List<Warning> {
     meeting.views.size,
     log => splits.departures(meeting.timeline.logs[log], meeting.views[log]),
   )
+  doubtful_joins = reconnections.near_each(meeting, all.map(poll => poll.motion.witness))
   for number, poll in all {
     witness = poll.motion.witness
     if witness.end is :closed and not witness.is_unbroken {
@@ -33,6 +35,11 @@ pub fn find(meeting: Meeting, all: [Poll]) -> List<Warning> {
 
     if doubts.about_quorum(meeting, poll, departures[witness.log]) is some(doubt) {
       warnings.push(Warning { motion: number, text: describe(meeting, doubt) })
+    }
+
+    for join in doubtful_joins[number] {
+      text = "Check this vote against the timeline, since a log's keeper reconnected beside a split or a heal ({meeting.timeline.time_and_line(join)})."
+      warnings.push(Warning { motion: number, text })
     }
   }
 

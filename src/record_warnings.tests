@@ -71,6 +71,12 @@ test "a gap in the chair's log is reported" {
     == ["The chair's log has a gap during this vote, and no other log covers it."]
 }
 
+test "a reconnection beside a split is pointed out after a motion's other warnings" {
+  rows = "02 *** Quits: cy (c@h) (a.net b.net)\n03 *** Joins: ada (a@h)\n04 <ada> #close"
+  expect warnings_in([("ada", start + rows)]).map(text => text.cut(',').0)
+    == ["The chair's log has a gap during this vote", "Check this vote against the timeline"]
+}
+
 test "a quorum is doubted if it rests on silent members who are split off just afterward" {
   closed = start + "03 <ada> #close\n"
   split = "-!- Netsplit a.net <-> b.net quits: bob, cy"

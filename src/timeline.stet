@@ -13,7 +13,12 @@ pub data Fit {
 }
 
 // An entry that's part of a split or a heal. Its time is by the first log's clock.
-pub data Upheaval { entry: Size, time: Int, is_heal: Bool }
+pub data Upheaval {
+  entry: Size,
+  time: Int,
+  is_heal: Bool,
+  is_only_entrance: Bool,  // It's taken for a heal just because a list of names follows it.
+}
 
 pub data Timeline {
   logs: List<ChatLog>,

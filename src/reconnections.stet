@@ -1,0 +1,87 @@
+// Finds where a log's keeper reconnected beside a split or a heal. The logs can be misaligned
+// there, so the votes around it need checking by hand.
+import ./chat_log { Place }
+import ./meeting { Meeting }
+import ./motions { Witness }
+
+// Both are in seconds, and inclusive.
+const max_from_upheaval = 120
+const max_from_vote = 300
+
+// For each vote, the keepers' joins that put it in doubt, in their own logs and in order of time.
+pub fn near_each(meeting: Meeting, votes: [Witness]) -> List<List<Place>> {
+  timeline = meeting.timeline
+  all = reconnections(meeting)
+  upheavals = upheaval_times(meeting, all)
+  doubtful = all.filter(join => {
+    time = timeline.time(join)
+    next = upheavals.partition_point(upheaval => upheaval < time - max_from_upheaval)
+    upheavals.get(next) is some(upheaval) and upheaval <= time + max_from_upheaval
+  })
+
+  if doubtful.is_empty() { return List.filled(votes.size, []) }
+  endings = chairs_endings(meeting)
+  votes.map(vote => {
+    from = timeline.time(vote.opening()) - max_from_vote
+    until = open_until(meeting, vote, endings).map(time => time + max_from_vote)
+    doubtful.filter(join => {
+      from <= timeline.time(join) and (until is not some(last) or timeline.time(join) <= last)
+    })
+  })
+}
+
+// Each join by a keeper whom their log has had in the room before, in order of time.
+fn reconnections(meeting: Meeting) -> List<Place> {
+  var joins = List<Place>()
+  for log, view in meeting.views {
+    for at, stay in view.stays {
+      // A log's first stay is its keeper's.
+      if at > 0 and stay.is_keeper and stay.arrival is :joined {
+        joins.push(Place { log, entry: stay.from })
+      }
+    }
+  }
+
+  joins.sorted_by(join => meeting.timeline.time(join))
+}
+
+// When the logs record splits and heals, in order. A keeper's reconnection is neither, even to a
+// log that had lost them to a split.
+fn upheaval_times(meeting: Meeting, reconnections: [Place]) -> List<Int> {
+  timeline = meeting.timeline
+  lines = Set.of(reconnections.map(join => timeline.position(join)))
+  var times = List<Int>()
+  for log, upheavals in timeline.upheavals {
+    for upheaval in upheavals {
+      if upheaval.is_only_entrance or lines.has(timeline.positions[log][upheaval.entry]) {
+        continue
+      }
+
+      times.push(upheaval.time)
+    }
+  }
+
+  times.sorted()
+}
+
+// A vote that no log followed to its close is open until the chair next closes or puts a motion.
+fn open_until(meeting: Meeting, vote: Witness, endings: [Int]) -> Int? {
+  timeline = meeting.timeline
+  if vote.end is :closed { return timeline.time(vote.ending()) }
+  followed = timeline.position(vote.ending())
+  timeline.lines[try endings.get(endings.partition_point(line => line <= followed))].time
+}
+
+// The lines at which the chair closes or puts a motion, in order.
+fn chairs_endings(meeting: Meeting) -> List<Int> {
+  var lines = List<Int>()
+  for log in 0..meeting.views.size {
+    for remark in meeting.remarks(log) {
+      if remark.member == meeting.rules.chair and remark.meaning is :motion(_) | :close {
+        lines.push(meeting.timeline.position(remark.place))
+      }
+    }
+  }
+
+  lines.sorted()
+}
