@@ -11,9 +11,8 @@ const max_from_vote = 300
 // For each vote, the keepers' joins that put it in doubt, in their own logs and in order of time.
 pub fn near_each(meeting: Meeting, votes: [Witness]) -> List<List<Place>> {
   timeline = meeting.timeline
-  all = reconnections(meeting)
-  upheavals = upheaval_times(meeting, all)
-  doubtful = all.filter(join => {
+  upheavals = upheaval_times(meeting)
+  doubtful = reconnections(meeting).filter(join => {
     time = timeline.time(join)
     next = upheavals.partition_point(upheaval => upheaval < time - max_from_upheaval)
     upheavals.get(next) is some(upheaval) and upheaval <= time + max_from_upheaval
@@ -45,19 +44,13 @@ fn reconnections(meeting: Meeting) -> List<Place> {
   joins.sorted_by(join => meeting.timeline.time(join))
 }
 
-// When the logs record splits and heals, in order. A keeper's reconnection is neither, even to a
-// log that had lost them to a split.
-fn upheaval_times(meeting: Meeting, reconnections: [Place]) -> List<Int> {
-  timeline = meeting.timeline
-  lines = Set.of(reconnections.map(join => timeline.position(join)))
+// When the logs record splits and heals, in order. A log's own keeper coming in is neither.
+fn upheaval_times(meeting: Meeting) -> List<Int> {
   var times = List<Int>()
-  for log, upheavals in timeline.upheavals {
-    for upheaval in upheavals {
-      if upheaval.is_only_entrance or lines.has(timeline.positions[log][upheaval.entry]) {
-        continue
-      }
-
-      times.push(upheaval.time)
+  for log, view in meeting.views {
+    for upheaval in meeting.timeline.upheavals[log] {
+      is_keepers = upheaval.is_heal and view.actors[upheaval.entry] == view.keepers[upheaval.entry]
+      if not is_keepers and not upheaval.is_only_entrance { times.push(upheaval.time) }
     }
   }
 

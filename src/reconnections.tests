@@ -51,14 +51,19 @@ test "a keeper's first join isn't a reconnection" {
   expect cited_in([("ada", start + vote), ("bob", bob)]) == [""]
 }
 
-test "no keeper's join is a heal, and nor is a join that just comes before a list of names" {
+test "a log's own keeper's join isn't a heal, and nor is a join that just comes before a list of names" {
   other = each(
     "19 *** Joins: cy (c@h)\n19 [ ada] [ cy]",
     start + "19 *** Joins: cy (c@h)\n19 [ ada] [ cy]",
     start + "19 *** Joins: eve (e@h)\n19 [ ada] [ cy] [ eve]",
-    start + "01 *** Quits: bob (b@h) (a.net b.net)\n19 *** Joins: bob (b@h)",
+    start + "01 *** Quits: cy (c@h) (a.net b.net)\n19 *** Joins: cy (c@h)",
   )
   expect cited_in([("ada", start + vote), ("bob", start + back_at("19")), ("cy", other)]) == [""]
+}
+
+test "a keeper's return is a heal to a log that had lost them to a split" {
+  ada = start + "01 *** Quits: bob (b@h) (a.net b.net)\n19 *** Joins: bob (b@h)\n" + vote
+  expect cited_in([("ada", ada), ("bob", start + back_at("19"))]) == ["bob.log:3"]
 }
 
 test "each reconnection is cited once, in order of time, whatever its log's clock says" {
