@@ -78,10 +78,10 @@
   that's open at any time within five minutes of that gets a warning, after its others. Both limits
   are inclusive, and the result is still printed. There's one warning for each reconnection, in order
   of time, and it cites the keeper's join in their own log.
-- For that warning, a split is timed by the lines that report it, and a heal is the return of anyone
-  whom that log lost to a split, even another log's keeper. A keeper's first join in their log isn't
-  a reconnection. A motion that no log follows to its close is open until the chair is next seen to
-  close or put one.
+- For that warning, a split is timed by the lines that report it. A log shows a heal by irssi's
+  notice, or by the first join under a nickname or from an address that it lost to a split, even if
+  that's another log's keeper. A keeper's first join in their log isn't a reconnection. A motion that
+  no log follows to its close is open until the chair is next seen to close or put one.
 
 **Logs**
 - Two logs' lines are the same line if they have the same nickname and words, within two minutes

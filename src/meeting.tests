@@ -425,6 +425,15 @@ test "every motion near a reconnection beside a split or a heal is pointed out" 
   seed: u64,
   leaves_ghosts: Bool,
 ) {
+  expect_reconnections(seed, leaves_ghosts)
+}
+
+test "heals that no log shows, since others had joined under the lost nicknames" {
+  seed = each(88, 6887, 9016, 9200, 9306, 16_408, 19_301)
+  expect_reconnections(u64(seed), leaves_ghosts: seed % 2 == 0)
+}
+
+fn expect_reconnections(seed: u64, leaves_ghosts: Bool) {
   setup = Setup { has_chairs_log: true, keepers_disconnect: true, leaves_ghosts }
   truth = Network.run(seed, 120, setup)
   page = minutes.write(rebuilt(truth))

@@ -42,6 +42,7 @@ data Logger {
   arrivals: Set<(Int, Text)> = Set(),  // Each member, with each nickname that they've joined under.
   // irssi remembers the last whom it lost under each nickname.
   split_nicks: Map<Text, Int> = Map(),
+  awaited: Set<Text> = Set(),  // The nicknames that a split took, until anyone joins under them.
 }
 
 pub data TrueMotion {
@@ -278,6 +279,7 @@ fn Network.notice_split(edit self) {
       }
 
       @upheavals.push(@now)
+      _ = @loggers[keeper].awaited.add(lost.nick)
       @loggers[keeper].split_nicks[lost.nick] = lost.id
       @write(
         keeper,
@@ -366,9 +368,10 @@ fn Network.heal(edit self) {
 
   for back in @connections.filter(connection => pair.has(connection.side)) {
     for keeper in @keepers_on(pair[0] + pair[1] - back.side) {
-      is_remembered = @loggers[keeper].split_nicks.get(back.nick) == back.id
-      if is_remembered { @upheavals.push(@now) }
-      if @loggers[keeper].client is :irssi and is_remembered {
+      if @loggers[keeper].awaited.swap_remove(back.nick) { @upheavals.push(@now) }
+      if @loggers[keeper].client is :irssi
+          and @loggers[keeper].split_nicks.get(back.nick) == back.id {
+        @upheavals.push(@now)
         @write(keeper, "-!- Netsplit over, joins: {back.nick}", "", "")
       } else {
         @write_join(keeper, back)
@@ -468,6 +471,7 @@ fn Network.write_interruption(edit self, keeper: Int) {
 }
 
 fn Network.write_join(edit self, keeper: Int, who: Connection) {
+  _ = @loggers[keeper].awaited.swap_remove(who.nick)
   @write(
     keeper,
     "-!- {who.nick} [{who.address}] has joined #fork",
