@@ -112,22 +112,26 @@ The minutes are a draft, for these reasons:
 - A motion can be minuted twice if it reached one log over five minutes late, or over two if its
   wording was used more than once.
 - The logs can be misaligned where one nickname says the same word on both sides of a heal, or a
-  keeper reconnects just after one. A keeper's second connection can be taken for the keeper. None
-  of those gets a warning.
+  keeper reconnects just after one. A keeper's second connection can be taken for the keeper. If a
+  keeper reconnects within two minutes of a split or a heal, the minutes ask you to check each motion
+  within five minutes of that against the `timeline`. The other cases get no warning.
 
 This is how often that last point mattered, in 20,000 very unruly simulated meetings of each kind,
-with the chair's log given. Attendance that's too low can cost a motion its quorum.
+with the chair's log given. In brackets is how many still came **without that warning** on the
+motion. A wrong quorum is one that was wrongly found to be met or missed.
 
-| Meetings with | Attendance off | Unseen vote not reported | Other wrong warning | Wrong tally | Quorum from two sides |
-|-|-:|-:|-:|-:|-:|
-| Lag of up to 10 seconds | 7 | 0 | 3 | 0 | 0 |
-| Three-way splits | 14 | 0 | 0 | 0 | 0 |
-| Keepers who lose their connections | 49 | 1 | 8 | 0 | 0 |
-| The same, and some are back before they time out | 46 | 1 | 8 | 0 | 0 |
-| Logs that show only minutes | 3 | 1 | 85 | 0 | 0 |
-| A latecomer, new addresses and a gateway | 0 | 0 | 0 | 0 | 0 |
-| Lost connections and only minutes, together | 68 | 29 | 214 | 29 | 2 |
-| All but the latecomer's kind, together | 99 | 17 | 195 | 23 | 5 |
+| Meetings with | Attendance off | Unseen vote not reported | Other wrong warning | Wrong tally | Wrong quorum | Quorum from two sides |
+|-|-:|-:|-:|-:|-:|-:|
+| Lag of up to 10 seconds | 7 (7) | 0 | 3 (3) | 0 | 3 (3) | 0 |
+| Three-way splits | 14 (14) | 0 | 0 | 0 | 4 (4) | 0 |
+| Keepers who lose their connections | 49 (20) | 1 (0) | 8 (3) | 0 | 10 (4) | 0 |
+| The same, and some are back before they time out | 46 (17) | 1 (1) | 8 (1) | 0 | 10 (2) | 0 |
+| Logs that show only minutes | 3 (3) | 1 (1) | 85 (85) | 0 | 0 | 0 |
+| A latecomer, new or shared addresses and a gateway | 0 | 0 | 0 | 0 | 0 | 0 |
+| Lost connections and only minutes, together | 68 (24) | 29 (9) | 214 (69) | 29 (6) | 18 (7) | 2 (0) |
+| All but the latecomer's kind, together | 99 (42) | 17 (3) | 195 (51) | 23 (3) | 21 (10) | 5 (2) |
 
-One motion was wrongly carried, in the last row but one. So check the `timeline` by hand wherever a
-keeper reconnects within a minute or two of a split or a heal.
+One motion was wrongly carried, in the last row but one, and it came without the warning. To count
+that row again, or another with its own `Setup`:
+
+    stet eval src/meeting.stet --for 5m 'survey(Setup { has_chairs_log: true, keepers_disconnect: true, irssi_shows_seconds: false }, 20_000)'

@@ -64,6 +64,7 @@ pub data TrueVote {
   word: Text,
   motion: Int?,         // The motion that was open, if the chair saw the vote.
   records: List<Text>,  // Where the logs have it, as in "ada.log:57".
+  time: Int,
 }
 
 pub data Setup {
@@ -222,7 +223,7 @@ fn Network.vote(edit self, at: Int) {
   motion: Int? = if is_seen { @motions.size - 1 } else { none }
   if motion is some(open) and voter.member is some(member) { @motions[open].votes[member] = word }
   records = @keepers_on(voter.side).map(keeper => @last_line(keeper))
-  @votes.push(TrueVote { member: voter.member, word, motion, records })
+  @votes.push(TrueVote { member: voter.member, word, motion, records, time: @now })
 }
 
 fn Network.last_line(self, keeper: Int) -> Text {
