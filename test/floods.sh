@@ -9,7 +9,7 @@ printf 'chair: Ada\nquorum: 1\n' > rules.txt
 # more.
 flood() {
   awk -v rows="$1" 'BEGIN {
-    print "00:00 <ada> #motion Adjourn"
+    print "00:00 *** Joins: ada (a@h)\n00:00 <ada> #motion Adjourn"
     for (count = 0; count < 100000; count++) {
       clock = sprintf("%02d:%02d:%02d ", count / 18000, count / 300 % 60, count / 5 % 60)
       parts = split(rows, part, "|")
@@ -34,3 +34,5 @@ flood '*** Joins: nTHIS (n@THIS)|*** Quits: nTHIS (n@THIS) (Ping timeout)'
 flood '*** Joins: pest (n@h)|*** Quits: pest (n@h) (a.net b.net)'
 flood '<pest> +1'
 flood '<pest> remark THIS'
+flood '*** Joins: nTHIS (a@h)|*** Quits: nTHIS (a@h) (bye)'
+flood '<pest> ada: +1'
