@@ -1,23 +1,9 @@
 # Notes
 
 ## Open questions about the spec
-- **Who makes a quorum when people come and go during a vote?** The spec doesn't say. Here a member
-  takes part if the chair saw their vote, or if they were with the chair from the motion to the
-  close. The quorum is the most of those who were in the room at one moment.
-- **Is a returning nickname the same person?** Logs can't always tell. Here someone who arrives
-  under a nickname that its member has already used, from an address that isn't known to be theirs,
-  isn't counted. The minutes say so, and the secretary can vouch for them in the membership list.
-- **Is a stranger who comes back under a member's nickname that member?** It may be a member who
-  first came as a guest. Here they aren't counted, just as if they had renamed, and the minutes say
-  how to vouch for them.
-- **Is a nickname enough if no log shows its address?** Here it is, even for a member whose addresses
-  are listed, since a list of names has none. So a squatter who was there before every log began
-  counts as that member. The alternative is a voucher for each such member who came early.
-- **Does a vote count if it may have crossed the close?** Without the chair's log, it does if the log
-  that's followed has it in time, with a warning if another doesn't. So the order in which the logs
-  are named can decide a motion. The alternative is to leave it out.
-- **Which logs?** The spec names no chat system. Nicknames and splits suggest IRC, so the program
-  reads the logs of irssi, WeeChat and ZNC.
+- **May Bob come back as `bob`, once a stranger at his address has borrowed that nickname?** A
+  stranger there doesn't stop him, but borrowed nicknames come first. Here he isn't counted, since
+  it may be the borrower back from a split. He can come as `bob_`, or be vouched for.
 
 ## Rules that must always hold
 1. A member counts once, however many nicknames or connections they use.
@@ -47,6 +33,11 @@
 - Coming back can't do what a rename can't. Once a listed nickname has been borrowed, whoever next
   arrives under it is only taken for its member if their address differs from the borrower's. If no
   log shows the borrower's, it takes an unlisted address that the member has used.
+- Someone who arrives under a nickname that its member has already used, from an address that isn't
+  known to be theirs, isn't counted. Nor is a stranger who comes back under a member's nickname. The
+  minutes say how to vouch for either.
+- A listed nickname's first use is believed if no log shows its address, even for a member whose
+  addresses are listed. So a squatter who was there before every log began counts as that member.
 - Someone who is found in the room after a gap in the logs is taken for the last holder of their
   nickname, unless a log saw that person leave, or the address differs.
 - Nicknames are compared as IRC does, without regard to case.
@@ -62,9 +53,13 @@
   to the later.
 - What the chair could see is what that one log saw, even if the chair had a second connection on
   the other side.
+- A member takes part if the chair saw their vote, or if they were with the chair from the motion to
+  the close. The quorum is the most of those who were in the room at one moment.
 - A silent member whom that log doesn't know of is present if another log shows them there from the
   motion to the close, and no split lies between the two logs or had taken that member.
 - A member's last vote before the close stands. A late arrival may vote.
+- Without the chair's log, a vote that may have crossed the close counts if the log that's followed
+  has it in time, with a warning if another doesn't. So the order of the logs can decide a motion.
 - A voting word that begins with +, -, # or ! may have a comment after it. Any other must stand
   alone, and a member gets a warning if it doesn't, on either side of a split.
 - If a message begins with a nickname of the chair's, a colon or a comma, and a space, the rest
@@ -76,14 +71,15 @@
   was open at the time.
 - If a keeper reconnects within two minutes of a split or a heal that any log shows, each motion
   that's open at any time within five minutes of that gets a warning, after its others. Both limits
-  are inclusive, and the result is still printed. There's one warning for each reconnection, in order
-  of time, and it cites the keeper's join in their own log.
+  are inclusive, and the result is still printed. There's one warning for each reconnection, in
+  order of time, and it cites the keeper's join in their own log.
 - For that warning, a split is timed by the lines that report it. A log shows a heal by irssi's
   notice, or by the first join under a nickname or from an address that it lost to a split, even if
-  that's another log's keeper. A keeper's first join in their log isn't a reconnection. A motion that
-  no log follows to its close is open until the chair is next seen to close or put one.
+  that's another log's keeper. A keeper's first join in their log isn't a reconnection. A motion
+  that no log follows to its close is open until the chair is next seen to close or put one.
 
 **Logs**
+- The meeting is held on IRC, and the logs are irssi's, WeeChat's or ZNC's.
 - Two logs' lines are the same line if they have the same nickname and words, within two minutes
   once the clocks are corrected. Only a message's first 300 bytes are compared. Clocks are corrected
   by messages of two words or more. One of those that each log has just once may be five minutes

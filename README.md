@@ -28,7 +28,8 @@ evidence, and a log from the other side of a split shows when it began and what 
 
 After the name come their nicknames, and any `user@host` addresses, where `*` matches anything. An
 item such as `ada.log:38` is your word that the person on that line is this member. A warning gives
-you that line when it can't tell.
+you that line when it can't tell. Everyone at an address that's listed for one member alone counts
+as that member, so don't list a shared one that way.
 
 **The rules** need a chair and a quorum. The rest are shown with their defaults:
 
@@ -56,11 +57,13 @@ finishes with:
 - **Who typed it.** A message is put down to a connection that held its nickname at that moment in
   that log. Anyone who joins is a new connection, unless they're taken for the log's keeper or irssi
   lists them as back from a split. A rename from one nickname to another keeps the old connection.
-- **Who is a member.** Unless the secretary vouches for them, a person counts as a member only by an
-  address that's listed for that member or that the member has used, or by arriving under the
-  member's nickname. A nickname alone isn't enough once the member has used it, or from an address
-  that anyone else has used. Even at a shared address, it isn't enough once someone who may be the
-  same person has borrowed it.
+- **Who is a member.** Unless the secretary vouches for them, a person counts as a member in only
+  three ways. They come from an address that's listed for that member alone. Or they arrive under a
+  listed nickname that the member hasn't used yet, from an address that's listed for the member or
+  that nobody is known to have used. Or they have both an address that the member has already used
+  and a nickname of the member's: one that's listed or that they've already used, or an unlisted one
+  that extends one of those. A listed nickname won't do for its member once someone at that address
+  has borrowed it.
 - **The witness.** The chair put the motion, and closed it if it's minuted as closed. The witness is
   the chair's own log, or had one of the chair's connections in the room the whole time. No two
   motions end at the same close. If the witness is said to have no gap, the connection that closed
@@ -78,10 +81,11 @@ finishes with:
 
 The proofs take these as given, and they're only tested:
 
-- Reading the logs, the rules and the membership list, matching addresses, and telling a vote from
-  talk.
-- Which lines of two logs are the same line, which connections are the same person, and which is a
-  log's keeper.
+- Reading the logs, the rules and the membership list, matching addresses, and which endings extend
+  a nickname.
+- Telling a vote from talk, which includes a vote that's addressed to the chair.
+- Which lines of two logs are the same line, which connections are the same person, which is a log's
+  keeper, and when a keeper changed address.
 - When a split or a timeout really began, and so who was still in the room.
 - Finding every motion, choosing its best witness, and recognizing every member who should be.
 - The reason that a warning gives, the other warnings, and printing the minutes.
@@ -89,10 +93,11 @@ The proofs take these as given, and they're only tested:
 The tests rebuild simulated meetings from their logs, and compare the printed results and warnings
 with what really happened. All have splits, renames and takeovers. Others add lag, three-way splits,
 keepers who lose their connections or are back before those time out, logs that show only minutes,
-or a member who comes late, new addresses and a shared gateway. Few of those are tried together.
-Lines that overtake each other, stalled links and a chair with two connections only have short,
-written cases, and no log from a real client has been tried. Scripts run a meeting of 500 members
-with 12 logs of 60,000 lines, and floods of 100,000 joins, renames or messages.
+votes addressed to the chair, or a member who comes late, new addresses, a shared gateway and
+strangers at members' addresses. Few of those are tried together. Lines that overtake each other,
+stalled links and a chair with two connections only have short, written cases, and no log from a
+real client has been tried. Scripts run a meeting of 500 members with 12 logs of 60,000 lines, and
+floods of 100,000 joins, renames or messages.
 
 ## What logs can't show
 
@@ -111,10 +116,12 @@ The minutes are a draft, for these reasons:
   shows their old connection being dropped.
 - A motion can be minuted twice if it reached one log over five minutes late, or over two if its
   wording was used more than once.
+- `timeline` isn't given the rules, so it takes `ada: +1` for a sentence. If that's repeated across
+  a split, it can show as one line what the minutes rightly take for two.
 - The logs can be misaligned where one nickname says the same word on both sides of a heal, or a
   keeper reconnects just after one. A keeper's second connection can be taken for the keeper. If a
-  keeper reconnects within two minutes of a split or a heal, the minutes ask you to check each motion
-  within five minutes of that against the `timeline`. The other cases get no warning.
+  keeper reconnects within two minutes of a split or a heal, the minutes ask you to check each
+  motion within five minutes of that against the `timeline`. The other cases get no warning.
 
 This is how often that last point mattered, in 20,000 very unruly simulated meetings of each kind,
 with the chair's log given. In brackets is how many still came **without that warning** on the
