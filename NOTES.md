@@ -1,9 +1,9 @@
 # Notes
 
 ## Open questions about the spec
-- **May Bob come back as `bob`, once a stranger at his address has borrowed that nickname?** A
-  stranger there doesn't stop him, but borrowed nicknames come first. Here he isn't counted, since
-  it may be the borrower back from a split. He can come as `bob_`, or be vouched for.
+- **May a takeover stand, if it only passes because one log knows too little?** The room is judged
+  as for a motion, which misses a chair who has kept silent in a log with no list of names, and a
+  split that began before the log did. Rule 8 comes first, so where the logs show either, it fails.
 
 ## Rules that must always hold
 1. A member counts once, however many nicknames or connections they use.
@@ -14,6 +14,10 @@
 4. A vote that the chair couldn't see is never in the tally, and the minutes always report it.
 5. No motion is minuted as carried without its quorum and its majority.
 6. A vote addressed to the chair is counted or reported, like any other.
+7. One member alone holds the chair at any moment, and no motion is decided unless one member held
+   it from the motion to the close.
+8. Nobody can take over while the chair is in the room with them, or while they're on the smaller
+   side of a split. A stranger under a member's nickname never gets the chair.
 
 ## Other rules
 **Who is who**
@@ -33,6 +37,8 @@
 - Coming back can't do what a rename can't. Once a listed nickname has been borrowed, whoever next
   arrives under it is only taken for its member if their address differs from the borrower's. If no
   log shows the borrower's, it takes an unlisted address that the member has used.
+- So once a stranger at Bob's address has borrowed `bob`, Bob isn't counted if he comes back from
+  there as `bob`. He can come as `bob_`, or be vouched for.
 - Someone who arrives under a nickname that its member has already used, from an address that isn't
   known to be theirs, isn't counted. Nor is a stranger who comes back under a member's nickname. The
   minutes say how to vouch for either.
@@ -41,6 +47,31 @@
 - Someone who is found in the room after a gap in the logs is taken for the last holder of their
   nickname, unless a log saw that person leave, or the address differs.
 - Nicknames are compared as IRC does, without regard to case.
+
+**The chair**
+- In every rule, "the chair" is whoever is sitting. The rules' chair sits first. A change holds from
+  its line of the timeline on, on every side of a split. No quit, return or heal is a change.
+- `#chair bob` names whoever is using that nickname in the room, and `#chair` alone names whoever
+  types it. Further words are ignored, and so is `.,!:;` at the nickname's end or in its place.
+- The chair hands over by naming another member. Naming themself does nothing.
+- The deputy or the rules' chair takes over by naming themself, while the chair has no connection in
+  the room, and more members are in the room than are cut off from it by a split.
+- That room is judged as for a motion on that line, in the typist's own log or else the first that
+  has the line. A member is also cut off if another log with the line lost them to a split, unless
+  the first has since seen them leave. And a takeover fails if the logs that were running elsewhere
+  had more members in their rooms than this one has.
+- The chair, or a nickname that's named, is also in the room if the log knows nothing of them and
+  another log with the line has them, or if they're later found there with no join, heal or gap
+  between. So is the keeper of any log that has the line.
+- A vote that's open at a change ends there with an unknown result, and is followed no further than
+  the line before. It's open unless some log shows the chair closing it or putting another. Later
+  votes on it are reported as cast when no vote was open, even on a side that missed the change.
+- If the chair ever changed, the minutes list the changes, and name who put each motion. Each
+  attempt that fails is reported at the end, with the first reason that fits: no right to change it,
+  no member with that nickname, the chair in the room, or a side that wasn't the larger.
+- Changes and attempts appear once each, and cite the first given log that has the line.
+- The handover word can have no other meaning, so rules that use `#chair` for something else need a
+  `handover:` line.
 
 **Motions and votes**
 - Only the chair puts and closes motions. Anyone else's motion gets a warning and no result.
@@ -63,8 +94,9 @@
 - A voting word that begins with +, -, # or ! may have a comment after it. Any other must stand
   alone, and a member gets a warning if it doesn't, on either side of a split.
 - If a message begins with a nickname of the chair's, a colon or a comma, and a space, the rest
-  decides whether it's a vote. It never puts or closes a motion. The chair's nicknames are those
-  that are listed for the chair or on the chair's attendance line. To anyone else, it's talk.
+  decides whether it's a vote. It never puts or closes a motion, or changes the chair. The chair's
+  nicknames are those that are listed for the chair or on the chair's attendance line. A former
+  chair's will do too. To anyone else, even someone who chairs later, it's talk.
 - Abstainers count toward the quorum, and not toward the majority. A motion with no votes for it is
   defeated. The chair votes like any member, and has no casting vote.
 - A vote on the far side belongs to the motion that its side last saw open, or else to the one that
@@ -76,7 +108,8 @@
 - For that warning, a split is timed by the lines that report it. A log shows a heal by irssi's
   notice, or by the first join under a nickname or from an address that it lost to a split, even if
   that's another log's keeper. A keeper's first join in their log isn't a reconnection. A motion
-  that no log follows to its close is open until the chair is next seen to close or put one.
+  that no log follows to its close is open until the chair changes, or is next seen to close or put
+  one.
 
 **Logs**
 - The meeting is held on IRC, and the logs are irssi's, WeeChat's or ZNC's.
