@@ -105,6 +105,9 @@ test "a fault in the membership list or the rules is reported at its line" with 
     write_file("rules.txt", "quorum: 3\nchair: Zed")
     expect run_command("{minutes_command} ada.log")
       == refusal("rules.txt:2: no member is named Zed")
+    write_file("rules.txt", "chair: Ada Okafor\nquorum: 3\ndeputy: Zed")
+    expect run_command("{minutes_command} ada.log")
+      == refusal("rules.txt:3: no member is named Zed")
     write_file("members.txt", "Ada: ada\nZed: ada")
     expect run_command("{minutes_command} ada.log")
       == refusal("members.txt:2: the nickname ada is already listed for Ada")

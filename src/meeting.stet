@@ -115,7 +115,7 @@ fn Meeting.meaning(self, message: Str) -> Meaning {
   is_to_chair = @roll.nick_owner(nick) == @rules.chair or @chairs_nicks.has(nicks.key(nick))
   if not is_to_chair { return @rules.meaning(message) }
   meaning = @rules.meaning(rest)
-  if meaning is :motion(_) | :close { :talk } else { meaning }
+  if meaning is :motion(_) | :close | :handover(_) { :talk } else { meaning }
 }
 
 // What an entry means, if it's a message.

@@ -404,6 +404,7 @@ test meaning_of {
   "#motion: Adjourn"   => :motion("Adjourn")
   "ada: #motion Leave" => :talk
   "ada: #close"        => :talk
+  "ada: #chair"        => :talk
   "ada: I'd say +1"    => :talk
   "ada:+1"             => :talk
   "ada +1"             => :talk

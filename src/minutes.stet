@@ -37,6 +37,7 @@ fn write_preamble(edit page: Page, meeting: Meeting) {
   rules = meeting.rules
   page.heading("DRAFT MINUTES: {rules.title}")
   page.item("Chair: {meeting.name(rules.chair)}")
+  if rules.deputy is some(deputy) { page.item("Deputy: {meeting.name(deputy)}") }
   page.item("Quorum: {rules.quorum} of {meeting.roll.members.size.with_noun("member", "members")}")
   page.item("Majority: {rules.majority.describe()} of the votes for and against")
 

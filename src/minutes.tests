@@ -5,6 +5,11 @@ test "a meeting with no motions says so" {
     .ends_with("no motion put by the chair.\n")
 }
 
+test "the deputy is named under the chair" {
+  expect write(samples.meeting_of([("ada", "00 <ada> hello")]))
+    .contains("\n  Chair: Ada\n  Deputy: Bob\n  Quorum")
+}
+
 test "a motion can't send codes to the terminal, or pass for a result" {
   rows = "00 <ada> #motion \u{1b}[2J{"x".repeat(64)} Result: CARRIED"
   text = write(samples.meeting_of([("ada", rows)]))

@@ -5,11 +5,12 @@ import ./roll { Roll }
 import ./settings_file { Row }
 import ./tally { Choice, Share }
 
-pub type Signal = opens | closes | votes(Choice)
+pub type Signal = opens | closes | hands_over | votes(Choice)
 
 pub data Rules {
   title: Text,
-  chair: Size,
+  chair: Size,  // Who sits first.
+  deputy: Size?,
   quorum: Int,
   majority: Share,
   signals: Map<Text, Signal>,  // By word, in lower case.
@@ -18,10 +19,12 @@ pub data Rules {
 table Setting | default: Str? {
   title       | "Founding meeting"
   chair       | none
+  deputy      | none
   quorum      | none
   majority    | "more than 1/2"
   open        | "#motion"
   close       | "#close"
+  handover    | "#chair"
   yes         | "+1, aye"
   no          | "-1, nay"
   abstain     | "+0, abstain"
@@ -33,6 +36,7 @@ const signal_settings: List<(Setting, Signal)> = [
   (:yes, :votes(:yes)),
   (:no, :votes(:no)),
   (:abstain, :votes(:abstain)),
+  (:handover, :hands_over),
 ]
 
 pub fn parse(file: Str, text: Str, members: Roll) -> Rules {
@@ -49,19 +53,23 @@ pub fn parse(file: Str, text: Str, members: Roll) -> Rules {
   }
 
   for setting in Setting.all {
-    if given.has(setting) { continue }
+    if given.has(setting) or setting is :deputy { continue }
     value = setting.default else fail Problem { file, message: "has no line for {setting.name}" }
     given[setting] = Row { file, line_number: none, label: setting.name, value }
   }
 
-  chair = given[Setting.chair]
   Rules {
     title: given[Setting.title].value,
-    chair: members.named(chair.value) else fail chair.problem("no member is named {chair.value}"),
+    chair: parse_member(given[Setting.chair], members),
+    deputy: if given.get(Setting.deputy) is some(row) { parse_member(row, members) } else { none },
     quorum: parse_quorum(given[Setting.quorum], members.members.size),
     majority: parse_share(given[Setting.majority]),
     signals: parse_signals(given),
   }
+}
+
+fn parse_member(row: Row, members: Roll) -> Size {
+  members.named(row.value) else fail row.problem("no member is named {row.value}")
 }
 
 fn parse_quorum(row: Row, member_count: Int) -> Int {
@@ -113,7 +121,13 @@ const trailing_punctuation = ascii_set(".,!:;")
 
 fn word_key(word: Str) -> Text { unicode.lower(word.trim_end_chars(trailing_punctuation)) }
 
-pub type Meaning = motion(Text) | close | vote(Choice) | unclear_vote | talk
+pub type Meaning =
+  | motion(Text)
+  | close
+  | handover(nick: Text?)  // With no nickname, it names whoever types it.
+  | vote(Choice)
+  | unclear_vote
+  | talk
 
 // A plain word such as "no" may just begin a sentence, so it's only a vote if it stands alone. One
 // with a sign, such as "+1", may have a comment after it.
@@ -122,9 +136,15 @@ pub fn Rules.meaning(self, message: Str) -> Meaning {
   match @signals.get(word_key(word)) else return :talk {
     :opens => :motion((comment else "").trim())
     :closes => :close
+    :hands_over => :handover(nick_in(comment else ""))
     :votes(choice) if comment is none or has_sign(word) => :vote(choice)
     :votes(_) => :unclear_vote
   }
+}
+
+fn nick_in(comment: Str) -> Text? {
+  nick = (try comment.words().first()).trim_end_chars(trailing_punctuation)
+  if nick.is_empty() { none } else { nick }
 }
 
 const signs = ascii_set("+-#!")

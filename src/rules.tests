@@ -12,9 +12,23 @@ test "the chair and the quorum have no default" {
   expect rules_of(each("chair: Ada", "quorum: 2")) fails Problem { line_number: none, .. }
 }
 
+test "the deputy is optional, and is named as the chair is" {
+  expect rules_of("chair: Ada\nquorum: 2").deputy is none
+  expect rules_of("chair: Ada\ndeputy: cy\nquorum: 2").deputy == 2
+}
+
+test "a handover word of the rules' own replaces the usual one" {
+  agreed = rules_of("chair: Ada\nquorum: 2\nhandover: !gavel, !pass")
+  expect agreed.meaning(each("!gavel cy", "!pass cy")) == :handover("cy")
+  expect agreed.meaning("#chair cy") is :talk
+}
+
 test "a wrong rule is refused at its line" {
   wrong = each(
     "chair: Eve\nquorum: 2",
+    "deputy: Eve\nchair: Ada\nquorum: 2",
+    "deputy:\nchair: Ada\nquorum: 2",
+    "handover: +1\nchair: Ada\nquorum: 2",
     "quorum: 0\nchair: Ada",
     "quorum: 5\nchair: Ada",
     "quorum: at least 1/0\nchair: Ada",
@@ -37,6 +51,13 @@ test meaning_of {
   "#motion  Adopt it" => :motion("Adopt it")
   "!vote: Adopt it"   => :motion("Adopt it")
   "#close"            => :close
+  "#chair"            => :handover(none)
+  "#Chair!"           => :handover(none)
+  "#chair !"          => :handover(none)
+  "#chair:  Bob"      => :handover("Bob")
+  "#chair bob, ta"    => :handover("bob")
+  "#chair b_.!:;"     => :handover("b_")
+  "#chairs bob"       => :talk
   "+1"                => :vote(:yes)
   "+1, gladly"        => :vote(:yes)
   "Aye!"              => :vote(:yes)
