@@ -528,3 +528,94 @@ test "a vote near a keeper's reconnection beside a split is pointed out" with sc
     """
   expect_minutes(four_members, [("ada.log", ada), ("bob.log", bob)], expected)
 }
+
+const five_joins = """
+  [19:00:00] *** Joins: ada (ada@a.example)
+  [19:00:10] *** Joins: bob (bob@b.example)
+  [19:00:20] *** Joins: cy (cy@c.example)
+  [19:00:30] *** Joins: dee (dee@d.example)
+  [19:00:40] *** Joins: eve (eve@e.example)
+
+  """
+
+// The members are Ada, Bob, Cy, Dee and Eve.
+fn expect_whole_minutes(agreed: Str, logs: [(Str, Str)], expected: Str) {
+  with_tool(() => {
+    write_file("members.txt", four_members + "Eve: eve\n")
+    write_file("rules.txt", agreed)
+    for (name, rows) in logs { write_file(name, "{rows}\n") }
+    expect run_command("{minutes_command} {logs.map(log => log.0).join(" ")}")
+      == CommandResult { stdout: expected }
+  })
+}
+
+test "the chair hands over, and becomes an ordinary member" with scenarios {
+  ada = five_joins + """
+    [19:01:00] <ada> #motion Bob shall chair this meeting
+    [19:01:10] <ada> +1
+    [19:01:20] <cy> +1
+    [19:01:30] <dee> bob: +1
+    [19:02:00] <ada> #close
+    [19:02:30] <ada> #chair bob, and thank you
+    [19:03:00] <bob> #motion Adopt the name
+    [19:03:10] <cy> bob: +1
+    [19:03:20] <dee> ada: +1
+    [19:03:30] <ada> #close
+    [19:03:40] <eve> -1
+    [19:04:00] <bob> #close
+    [19:05:00] <ada> #motion Adopt the logo
+    [19:05:10] <cy> +1
+    """
+  expected = """
+    DRAFT MINUTES: Founding meeting
+      Chair: Ada
+      Quorum: 3 of 5 members
+      Majority: more than 1/2 of the votes for and against
+
+    LOGS
+      ada.log: 19:00:00 to 19:05:10 (all times are by its clock)
+
+    ATTENDANCE
+      Ada, as ada
+      Bob, as bob
+      Cy, as cy
+      Dee, as dee
+      Eve, as eve
+      Members not seen: none
+      Others, not counted: none
+
+    CHANGES OF CHAIR
+      Ada handed the chair to Bob (19:02:30, ada.log:11).
+
+    MOTION 1: Bob shall chair this meeting
+      Result: CARRIED
+      Chair: Ada
+      Put: 19:01:00, ada.log:6
+      Closed: 19:02:00, ada.log:10
+      Could see it put (5): Ada, Bob, Cy, Dee, Eve
+      Toward the quorum of 3 (5): Ada, Bob, Cy, Dee, Eve
+      For (2): Ada, Cy
+      Against: none
+      Abstained: none
+
+    MOTION 2: Adopt the name
+      Result: CARRIED
+      Chair: Bob
+      Put: 19:03:00, ada.log:12
+      Closed: 19:04:00, ada.log:17
+      As seen from the chair's side, and not in the chair's own log
+      Could see it put (5): Ada, Bob, Cy, Dee, Eve
+      Toward the quorum of 3 (5): Ada, Bob, Cy, Dee, Eve
+      For (2): Cy, Dee
+      Against (1): Eve
+      Abstained: none
+
+    OTHER WARNINGS
+      ! Not counted: Cy voted for, on a motion that the chair didn't put (19:05:10,
+          ada.log:19).
+      ! Not minuted: a motion by Ada, who isn't the chair (19:05:00, ada.log:18):
+          Adopt the logo
+
+    """
+  expect_whole_minutes("chair: Ada\nquorum: 3\n", [("ada.log", ada)], expected)
+}

@@ -1,12 +1,14 @@
 // Everything that's known of the meeting: the aligned logs, who was in each, and who they are.
 import ./alignment
 import ./chat_log { ChatLog, Place }
+import ./handovers { FailedAttempt }
 import ./identity
 import ./nicks
 import ./presence { Presence, Stay }
 import ./roll { Roll }
 import ./rules { Meaning, Rules }
 import ./splits
+import ./succession { Succession }
 import ./tally { Choice }
 import ./timeline { Timeline }
 import ./visitors { Visitors }
@@ -17,8 +19,10 @@ pub data Meeting {
   timeline: Timeline,
   views: List<Presence>,  // For each log.
   visitors: Visitors,
-  identities: List<Size?>,  // For each visitor, the member that they are.
-  chairs_nicks: Set<Text>,  // The keys of those that the chair is seen with.
+  identities: List<Size?>,            // For each visitor, the member that they are.
+  nick_users: Map<Text, List<Size>>,  // The members who are seen with each nickname, by its key.
+  chairs: Succession,
+  failed_attempts: List<FailedAttempt> = [],  // To change the chair, in order.
 }
 
 pub fn rebuild(take roll: Roll, take rules: Rules, take logs: List<ChatLog>) -> Meeting {
@@ -33,13 +37,28 @@ pub fn rebuild(take roll: Roll, take rules: Rules, take logs: List<ChatLog>) -> 
   traced = visitors.trace_visitors(merged, views)
   identities = identity.identify(merged, views, traced, roll)
   splits.backdate(merged, edit views, traced)
-  var chairs_nicks = Set<Text>()
+  var nick_users = Map<Text, List<Size>>()
   for number, visitor in traced.all {
-    if identities[number] != rules.chair { continue }
-    chairs_nicks.extend(visitor.nick_uses.map(used => nicks.key(used.nick)))
+    member = identities[number] else continue
+    for used in visitor.nick_uses {
+      _ = nick_users.get_or_insert(nicks.key(used.nick), []).push_unique(member)
+    }
   }
 
-  Meeting { roll, rules, timeline: merged, views, visitors: traced, identities, chairs_nicks }
+  chairs = Succession(rules.chair)
+  var meeting = Meeting {
+    roll,
+    rules,
+    timeline: merged,
+    views,
+    visitors: traced,
+    identities,
+    nick_users,
+    chairs,
+  }
+
+  (meeting.chairs, meeting.failed_attempts) = handovers.follow(meeting)
+  meeting
 }
 
 // The chair's nicknames aren't known until the logs are aligned, so any addressee will do.
@@ -98,8 +117,27 @@ pub fn Meeting.keeper_at(self, place: Place) -> Size? {
   @member_in(place.log, try @views[place.log].keeper_at(place.entry))
 }
 
+pub spec fn Meeting.chair_of(self, log: Int, entry: Int) -> Size? {
+  @chairs.chair_at(try @timeline.line_of(log, entry))
+}
+
+pub fn Meeting.chair_at(self, place: Place) -> Size {
+  claim result == @chair_of(place.log, place.entry)
+
+  @chairs.chair_at(@timeline.position(place))
+}
+
+// Whether the chair hasn't changed from one of these to the other.
+pub fn Meeting.are_in_one_term(self, one: Place, other: Place) -> Bool {
+  @chairs.term_at(@timeline.position(one)) == @chairs.term_at(@timeline.position(other))
+}
+
 // A message that means something under the rules.
 pub data Remark { place: Place, nick: Text, member: Size?, meaning: Meaning }
+
+pub fn Meeting.is_by_chair(self, remark: Remark) -> Bool {
+  remark.member == @chair_at(remark.place)
+}
 
 // The speaker is looked up in this log's own room, so it's whoever held the nickname on its side.
 pub fn Meeting.speaker_at(self, place: Place) -> Size? {
@@ -109,10 +147,12 @@ pub fn Meeting.speaker_at(self, place: Place) -> Size? {
   @member_in(place.log, view.stays[view.actors[place.entry] else panic("a message has a speaker")])
 }
 
-// A message that's addressed to the chair can be a vote, and nothing else.
-fn Meeting.meaning(self, message: Str) -> Meaning {
+// A message that's addressed to the chair, or to a former one, can be a vote, and nothing else.
+fn Meeting.meaning(self, message: Str, line: Int) -> Meaning {
   (nick, rest) = nicks.cut_addressee(message) else return @rules.meaning(message)
-  is_to_chair = @roll.nick_owner(nick) == @rules.chair or @chairs_nicks.has(nicks.key(nick))
+  is_to_chair = (@roll.nick_owner(nick) is some(owner) and @chairs.has_sat(owner, line))
+    or (@nick_users.get(nicks.key(nick)) is some(users)
+      and users.any(user => @chairs.has_sat(user, line)))
   if not is_to_chair { return @rules.meaning(message) }
   meaning = @rules.meaning(rest)
   if meaning is :motion(_) | :close | :handover(_) { :talk } else { meaning }
@@ -121,7 +161,7 @@ fn Meeting.meaning(self, message: Str) -> Meaning {
 // What an entry means, if it's a message.
 pub spec fn Meeting.meaning_at(self, log: Int, entry: Int) -> Meaning? {
   :said(_, message) = (try (try @timeline.logs.get(log)).entries.get(entry)).event else return none
-  @meaning(message)
+  @meaning(message, try @timeline.line_of(log, entry))
 }
 
 pub spec fn Meeting.choice_at(self, log: Int, entry: Int) -> Choice? {
@@ -166,9 +206,9 @@ pub fn Meeting.remarks_between(self, log: Size, from: Int, until: Int) -> List<R
   var remarks = List<Remark>()
   for at in from..until {
     :said(nick, message) = @timeline.logs[log].entries[at].event else continue
-    meaning = @meaning(message)
-    if meaning is :talk { continue }
     place = Place { log, entry: at }
+    meaning = @meaning(message, @timeline.position(place))
+    if meaning is :talk { continue }
     remarks.push(Remark { place, nick, member: @speaker_at(place), meaning })
   }
 

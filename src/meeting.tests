@@ -413,6 +413,23 @@ test meaning_of {
   "cy: +1"             => :talk
 }
 
+test "a vote may be addressed to a chair from when they first sit" {
+  rows = """
+    00 [ ada] [ bob] [ cy]
+    00 *** bob is now known as tea
+    01 <cy> {each("tea", "bob_phone")}: +1
+    02 <ada> #chair tea
+    03 <cy> ada: +1
+    03 <cy> tea: +1
+    04 <tea> #chair cy
+    05 <cy> bob_phone: +1
+    05 <cy> dee: +1
+    """
+  votes =
+    samples.meeting_of([("ada", rows)]).remarks(0).filter(remark => remark.meaning is :vote(_))
+  expect votes.map(vote => vote.place.entry) == [4, 5, 7]
+}
+
 // The lines that a motion's warnings cite as reconnections to check.
 fn reconnections_under(page: Str, motion: TrueMotion) -> List<Text> {
   rest = page.replace("\n      ", " ").cut_text(": {motion.wording}\n").1 else return []

@@ -17,6 +17,7 @@ pub fn write(meeting: Meeting) -> Text {
   var page = Page {}
   write_preamble(edit page, meeting)
   write_attendance(edit page, meeting)
+  write_changes(edit page, meeting)
   write_splits(edit page, meeting)
   warnings = vote_warnings.find(meeting, all) + record_warnings.find(meeting, all)
   for at, poll in all {
@@ -88,6 +89,14 @@ fn write_attendance(edit page: Page, meeting: Meeting) {
   page.list("Others, not counted", Set.of(others).keys())
 }
 
+fn write_changes(edit page: Page, meeting: Meeting) {
+  if not meeting.chairs.changes.is_empty() { page.heading("CHANGES OF CHAIR") }
+  for change in meeting.chairs.changes {
+    (from, to) = (meeting.name(change.from), meeting.name(change.to))
+    page.item("{from} handed the chair to {to} ({meeting.timeline.time_and_line(change.place)}).")
+  }
+}
+
 fn write_splits(edit page: Page, meeting: Meeting) {
   found = splits.list(meeting.timeline, meeting.views)
   if not found.is_empty() { page.heading("SPLITS, FROM EACH SIDE THAT HAS A LOG") }
@@ -118,6 +127,9 @@ fn write_motion(edit page: Page, meeting: Meeting, number: Int, poll: Poll) {
   witness = poll.motion.witness
   page.heading("MOTION {number}: {poll.motion.wording}")
   page.item("Result: {result_of(poll.outcome)}")
+  if not meeting.chairs.changes.is_empty() {
+    page.item("Chair: {meeting.name(meeting.chair_at(witness.opening()))}")
+  }
 
   page.item("Put: {meeting.timeline.time_and_line(witness.opening())}")
   label = if witness.end is :closed { "Closed" } else { "Followed until" }

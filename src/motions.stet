@@ -43,8 +43,8 @@ spec fn is_sound(meeting: Meeting, witness: Witness) -> Bool {
   opaque
 
   Witness { log, from, through, .. } = witness
-  chair = meeting.rules.chair
-  meeting.typist_of(log, from) == chair
+  chair = meeting.typist_of(log, from) else return false
+  meeting.chair_of(log, from) == chair
     and meeting.meaning_at(log, from) is some(:motion(_))
     and (witness.end is not :closed
       or (meeting.typist_of(log, through) == chair
@@ -68,7 +68,7 @@ spec fn has_closer_in_sight(meeting: Meeting, witness: Witness) -> Bool {
   closer = meeting.connection_at(witness.log, witness.through)
   every stay in stays {
     lost_at = stay.present_until()
-    if meeting.owner_of(witness.log, stay) == meeting.rules.chair
+    if meeting.owner_of(witness.log, stay) == meeting.chair_of(witness.log, witness.from)
         and stay.ending is :split
         and witness.from < lost_at <= witness.through {
       any own in stays { own.connection == closer and own.covers(lost_at) }
@@ -91,7 +91,7 @@ pub fn find(meeting: Meeting) -> List<Motion> {
   remarks = List.filled_by(meeting.views.size, log => meeting.remarks(log))
   var wordings = Map<Int, Text>()  // By position in the timeline.
   for remark in remarks.flat_map(of_log => of_log) {
-    if remark.meaning is :motion(wording) and remark.member == meeting.rules.chair {
+    if remark.meaning is :motion(wording) and meeting.is_by_chair(remark) {
       edit fullest = wordings.get_or_insert(meeting.timeline.position(remark.place), wording)
       if wording.size > fullest.size { fullest = wording }
     }
@@ -99,20 +99,18 @@ pub fn find(meeting: Meeting) -> List<Motion> {
 
   positions = wordings.keys().sorted()
   var accounts = List.filled(positions.size, List<Witness>())
-  for log, of_log in remarks {
+  for of_log in remarks {
     invariant every found in accounts {
       every account in found {
         is_sound(meeting, account) and has_closer_in_sight(meeting, account)
       }
     }
 
-    chairs_stays =
-      meeting.views[log].stays.filter(stay => meeting.member_in(log, stay) == meeting.rules.chair)
     for at, remark in of_log {
-      if remark.meaning is not :motion(_) or remark.member != meeting.rules.chair { continue }
+      if remark.meaning is not :motion(_) or not meeting.is_by_chair(remark) { continue }
       number =
         positions.partition_point(position => position < meeting.timeline.position(remark.place))
-      accounts[number].push(follow(meeting, of_log[at..], chairs_stays, positions.get(number + 1)))
+      accounts[number].push(follow(meeting, of_log[at..], positions.get(number + 1)))
     }
   }
 
@@ -169,35 +167,28 @@ fn merit(meeting: Meeting, witness: Witness) -> (Bool, Bool, Bool, Int, Int) {
 }
 
 // Follows the motion in the first of a log's remarks. `next_motion` is a position in the timeline.
-fn follow(meeting: Meeting, remarks: [Remark], chairs_stays: [Stay], next_motion: Int?) -> Witness {
+fn follow(meeting: Meeting, remarks: [Remark], next_motion: Int?) -> Witness {
   proved require remarks.size > 0
-    and remarks[0].member == meeting.rules.chair
+    and meeting.is_by_chair(remarks[0])
     and remarks[0].meaning is :motion(_)
   proved require every remark in remarks { meeting.has_remark(remarks[0].place.log, remark) }
-  proved require every stay in chairs_stays {
-    meeting.views.get(remarks[0].place.log) is some(view)
-      and view.stays.has(stay)
-      and meeting.owner_of(remarks[0].place.log, stay) == meeting.rules.chair
-  }
-
-  proved require every stay in meeting.stays_of(remarks[0].place.log) {
-    if meeting.owner_of(remarks[0].place.log, stay) == meeting.rules.chair {
-      chairs_stays.has(stay)
-    }
-  }
-
   claim is_sound(meeting, result)
   claim has_closer_in_sight(meeting, result)
 
-  Place { log, entry: from } = remarks[0].place
+  opening = remarks[0].place
+  Place { log, entry: from } = opening
+  chair = meeting.chair_at(opening)
+  chairs_stays = meeting.views[log].stays.filter(stay => meeting.member_in(log, stay) == chair)
   ending = remarks[1..].first_where(remark => {
-    remark.member == meeting.rules.chair and remark.meaning is :motion(_) | :close
+    remark.member == chair
+      and remark.meaning is :motion(_) | :close
+      and meeting.are_in_one_term(opening, remark.place)
   })
 
   var (through, end) = match ending {
     some(remark) if remark.meaning is :close => (remark.place.entry, End.closed)
     some(remark) => (remark.place.entry - 1, End.left_open)
-    none => (meeting.timeline.logs[log].entries.size - 1, End.left_open)
+    none => (last_of_term(meeting, opening), End.left_open)
   }
 
   var lost_at = in_sight_until(chairs_stays, meeting.views[log].gaps, from)
@@ -207,7 +198,7 @@ fn follow(meeting: Meeting, remarks: [Remark], chairs_stays: [Stay], next_motion
   }
 
   is_unbroken = through < lost_at
-  is_chairs = meeting.keeper_at(remarks[0].place) == meeting.rules.chair
+  is_chairs = meeting.keeper_at(opening) == chair
 
   // The chair's own log can resume after a gap, unless the meeting has moved on meanwhile.
   has_moved_on =
@@ -218,6 +209,13 @@ fn follow(meeting: Meeting, remarks: [Remark], chairs_stays: [Stay], next_motion
   }
 
   Witness { log, from, through, end, is_chairs, is_unbroken }
+}
+
+// The entry before the next change of chair, or else the log's last.
+fn last_of_term(meeting: Meeting, place: Place) -> Size {
+  later = meeting.timeline.positions[place.log][place.entry + 1..]
+  change = meeting.chairs.end_of_term(meeting.timeline.position(place))
+  place.entry + (later.find_where(line => change is some(end) and line >= end) else later.size)
 }
 
 // The first entry after `from` at which a split takes one of the chair's connections, and the one

@@ -88,3 +88,11 @@ test "it doesn't matter that a split takes a connection of the chair's that does
     """
   expect motions_in([("bob", rows)]) == ["A: bob.log 1-3 closed"]
 }
+
+test "a successor's motion is followed in their own log, and on their side" {
+  start = "00 [ ada] [ bob] [ cy]\n01 <ada> #chair cy\n02 <cy> #motion A\n"
+  ada = start + "03 *** Quits: cy (c@h) (a.net b.net)\n04 <ada> #close"
+  far = start + "03 *** Quits: ada (a@h) (a.net b.net)\n05 <cy> #close"
+  expect motions_in([("ada", ada)]) == ["A: ada.log 2-2 out_of_sight"]
+  expect motions_in([("ada", ada), ("bob", far), ("cy", far)]) == ["A: cy.log 2-4 closed"]
+}

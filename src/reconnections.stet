@@ -70,7 +70,7 @@ fn chairs_endings(meeting: Meeting) -> List<Int> {
   var lines = List<Int>()
   for log in 0..meeting.views.size {
     for remark in meeting.remarks(log) {
-      if remark.member == meeting.rules.chair and remark.meaning is :motion(_) | :close {
+      if meeting.is_by_chair(remark) and remark.meaning is :motion(_) | :close {
         lines.push(meeting.timeline.position(remark.place))
       }
     }

@@ -1,6 +1,7 @@
 // What the secretary should check about the record itself: who is who, and what the logs may miss.
 import ./chat_log { ChatLog, Place }
 import ./doubts { Doubt }
+import ./handovers { FailedAttempt }
 import ./meeting { Meeting }
 import ./motions { Witness }
 import ./nicks
@@ -13,6 +14,7 @@ import ./vote_warnings { Warning }
 pub fn find(meeting: Meeting, all: [Poll]) -> List<Warning> {
   var general = borrowed_nicknames(meeting) + shared_addresses(meeting) + motions_by_others(meeting)
   for log in 0..meeting.views.size { general += faults_of_log(meeting, log) }
+  general += meeting.failed_attempts.map(attempt => describe_attempt(meeting, attempt))
 
   var warnings = general.map(text => Warning { text })
   departures = List.filled_by(
@@ -150,7 +152,7 @@ fn motions_by_others(meeting: Meeting) -> List<Text> {
   for log in 0..meeting.views.size {
     for remark in meeting.remarks(log) {
       :motion(wording) = remark.meaning else continue
-      if remark.member == meeting.rules.chair { continue }
+      if meeting.is_by_chair(remark) { continue }
       place = meeting.timeline.time_and_line(remark.place)
       text = "Not minuted: a motion by {vote_warnings.speaker(meeting, remark)}, who isn't the chair ({place}): {wording}"
       _ = by_position.get_or_insert(meeting.timeline.position(remark.place), text)
@@ -158,6 +160,15 @@ fn motions_by_others(meeting: Meeting) -> List<Text> {
   }
 
   by_position.keys().sorted().map(position => by_position[position])
+}
+
+fn describe_attempt(meeting: Meeting, attempt: FailedAttempt) -> Text {
+  reason = match attempt.obstacle {
+    :no_right => "{vote_warnings.speaker(meeting, attempt.remark)} had no right to change it"
+    :no_such_member(nick) => "no member in the room had the nickname {nick}"
+  }
+
+  "The chair didn't change, since {reason} ({meeting.timeline.time_and_line(attempt.remark.place)})."
 }
 
 fn faults_of_log(meeting: Meeting, number: Size) -> List<Text> {

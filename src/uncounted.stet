@@ -195,7 +195,7 @@ fn question_after(
   before: Question,
 ) -> Question {
   position = meeting.timeline.position(remark.place)
-  is_chair = remark.member == meeting.rules.chair
+  is_chair = meeting.is_by_chair(remark)
   match remark.meaning {
     :motion(_) if is_chair =>
       :motion(latest_motion(meeting, motions, position) else panic("it's a motion"))

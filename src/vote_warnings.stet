@@ -118,8 +118,8 @@ fn unclear_votes(meeting: Meeting, all: [Poll]) -> List<Warning> {
       member = remark.member else continue
       line = timeline.position(remark.place)
       match remark.meaning {
-        :motion(_) if member == meeting.rules.chair => open = openings.find(line)
-        :close if member == meeting.rules.chair => open = none
+        :motion(_) if meeting.is_by_chair(remark) => open = openings.find(line)
+        :close if meeting.is_by_chair(remark) => open = none
         :unclear_vote if open is not none => {
           text = "Not counted: {meeting.name(member)} began a sentence with a voting word ({timeline.time_and_line(remark.place)})."
           _ = found.get_or_insert((line, member), Warning { motion: open, text })
