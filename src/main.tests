@@ -619,3 +619,62 @@ test "the chair hands over, and becomes an ordinary member" with scenarios {
     """
   expect_whole_minutes("chair: Ada\nquorum: 3\n", [("ada.log", ada)], expected)
 }
+
+test "a handover ends the open vote, and a stranger never gets the chair" with scenarios {
+  ada = five_joins + """
+    [19:00:50] *** bob is now known as tea
+    [19:00:55] *** Joins: bob (web@gateway.example)
+    [19:01:00] <ada> #motion Adopt the name
+    [19:01:05] <ada> #chair bob
+    [19:01:10] <cy> +1
+    [19:01:15] <bob> #chair
+    [19:01:20] <eve> +1
+    [19:01:30] <ada> #chair Tea
+    [19:01:40] <dee> +1
+    [19:02:00] <tea> #close
+    """
+  expected = """
+    DRAFT MINUTES: Founding meeting
+      Chair: Ada
+      Quorum: 3 of 5 members
+      Majority: more than 1/2 of the votes for and against
+
+    LOGS
+      ada.log: 19:00:00 to 19:02:00 (all times are by its clock)
+
+    ATTENDANCE
+      Ada, as ada
+      Bob, as bob, tea
+      Cy, as cy
+      Dee, as dee
+      Eve, as eve
+      Members not seen: none
+      Others, not counted (1): bob
+
+    CHANGES OF CHAIR
+      Ada handed the chair to Bob (19:01:30, ada.log:13).
+
+    MOTION 1: Adopt the name
+      Result: UNKNOWN, since the chair changed before it was closed
+      Chair: Ada
+      Put: 19:01:00, ada.log:8
+      Followed until: 19:01:20, ada.log:12
+      Could see it put (5): Ada, Bob, Cy, Dee, Eve
+      Toward the quorum of 3 (5): Ada, Bob, Cy, Dee, Eve
+      For (2): Cy, Eve
+      Against: none
+      Abstained: none
+      ! Not counted: Dee voted for, when no vote was open (19:01:40, ada.log:14).
+
+    OTHER WARNINGS
+      ! Someone from web@gateway.example used Bob's nickname bob at 19:00:55. They
+          aren't counted. If it was Bob, add ada.log:7 to that member's line in
+          members.txt.
+      ! The chair didn't change, since no member in the room had the nickname bob
+          (19:01:05, ada.log:9).
+      ! The chair didn't change, since someone named bob had no right to change it
+          (19:01:15, ada.log:11).
+
+    """
+  expect_whole_minutes("chair: Ada\nquorum: 3\n", [("ada.log", ada)], expected)
+}

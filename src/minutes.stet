@@ -117,6 +117,7 @@ table result_of(outcome: Outcome) -> Str {
   :decided(:no_quorum) => "NOT DECIDED, for lack of a quorum"
   :left_open           => "UNKNOWN, since no log shows the chair closing the vote"
   :out_of_sight        => "UNKNOWN, since no log stayed with the chair until the vote was closed"
+  :chair_changed       => "UNKNOWN, since the chair changed before it was closed"
 }
 
 claim every outcome: Outcome {

@@ -7,8 +7,9 @@ import ./presence { Stay }
 
 pub type End =
   | closed
-  | left_open     // The chair put another motion, or the log ends.
-  | out_of_sight  // The log was cut off from the chair, so it can't say how the vote ended.
+  | left_open      // The chair put another motion, or the log ends.
+  | out_of_sight   // The log was cut off from the chair, so it can't say how the vote ended.
+  | chair_changed  // The vote was still open then, whether or not the log followed it so far.
 
 // One log's account of a vote.
 pub data Witness {
@@ -115,13 +116,41 @@ pub fn find(meeting: Meeting) -> List<Motion> {
   }
 
   owners = owners_of_closes(meeting, accounts)
+  ends = endings(meeting, remarks)
   List.filled_by(positions.size, number => {
     var others =
       accounts[number].map(account => unless_misattributed(meeting, account, number, owners))
     best = others.find_max_by(account => merit(meeting, account)) else panic("a log saw the motion")
-    witness = others.remove(best)
+    witness = unless_overtaken(meeting, others.remove(best), ends)
     Motion { wording: wordings[positions[number]], witness, others }
   })
+}
+
+// The lines at which any open vote ends, in order: the chair closes it, puts another or changes.
+// `remarks` has each log's.
+pub fn endings(meeting: Meeting, remarks: [List<Remark>]) -> List<Int> {
+  var lines = meeting.chairs.changes.map(change => change.line)
+  for of_log in remarks {
+    for remark in of_log {
+      if remark.meaning is :motion(_) | :close and meeting.is_by_chair(remark) {
+        lines.push(meeting.timeline.position(remark.place))
+      }
+    }
+  }
+
+  lines.sorted()
+}
+
+// Marks a vote that no log shows ending before the chair changed.
+fn unless_overtaken(meeting: Meeting, witness: Witness, ends: [Int]) -> Witness {
+  claim if is_sound(meeting, witness) { is_sound(meeting, result) }
+  claim if has_closer_in_sight(meeting, witness) { has_closer_in_sight(meeting, result) }
+  claim close_of(meeting, result) == close_of(meeting, witness)
+
+  if witness.end is :closed { return witness }
+  put = meeting.timeline.position(witness.opening())
+  next = ends.get(ends.partition_point(line => line <= put)) else return witness
+  if meeting.chairs.changes_at(next) { Witness { ..witness, end: :chair_changed } } else { witness }
 }
 
 // The motion that each close belongs to, by its line. If the logs disagree, one of them has missed

@@ -96,3 +96,21 @@ test "a successor's motion is followed in their own log, and on their side" {
   expect motions_in([("ada", ada)]) == ["A: ada.log 2-2 out_of_sight"]
   expect motions_in([("ada", ada), ("bob", far), ("cy", far)]) == ["A: cy.log 2-4 closed"]
 }
+
+test "a vote that's open at a change ends there, and nobody can close it" {
+  rest = each("", "04 <ada> #close", "04 <cy> #close", "04 <cy> #chair ada\n05 <ada> #close")
+  rows = "00 [ ada] [ bob] [ cy]\n01 <ada> #motion A\n02 <bob> +1\n03 <ada> #chair cy\n" + rest
+  expect motions_in([("ada", rows)]) == ["A: ada.log 1-2 chair_changed"]
+}
+
+test "a vote was open at a change, unless some log shows the chair closing it or moving on" {
+  (row, end) = each(
+    ("<ada> any more votes?", "chair_changed"),
+    ("<cy> #close", "chair_changed"),
+    ("<ada> #close", "out_of_sight"),
+    ("<ada> #motion B", "out_of_sight"),
+  )
+  bob = "00 <ada> #motion A\n01 *** Quits: ada (a@h) (a.net b.net)"
+  cy = "02 [ ada] [ cy]\n03 {row}\n04 <ada> #chair cy"
+  expect motions_in([("bob", bob), ("cy", cy)])[0] == "A: bob.log 0-0 {end}"
+}

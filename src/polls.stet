@@ -4,7 +4,7 @@ import ./meeting { Meeting, Remark }
 import ./motions { Motion, Witness }
 import ./tally { Ballot, Choice, Room, Tally }
 
-pub type Outcome = decided(tally.Verdict) | left_open | out_of_sight
+pub type Outcome = decided(tally.Verdict) | left_open | out_of_sight | chair_changed
 
 pub data Poll {
   motion: Motion,
@@ -67,6 +67,7 @@ fn take_poll(meeting: Meeting, take motion: Motion) -> Poll {
     :closed => :decided(counted.verdict)
     :left_open => :left_open
     :out_of_sight => :out_of_sight
+    :chair_changed => :chair_changed
   }
 
   cut_off = attendance.split_away(meeting, motion.witness.ending(), rooms[rooms.size - 1])

@@ -19,7 +19,8 @@ pub fn near_each(meeting: Meeting, votes: [Witness]) -> List<List<Place>> {
   })
 
   if doubtful.is_empty() { return List.filled(votes.size, []) }
-  endings = chairs_endings(meeting)
+  endings =
+    motions.endings(meeting, List.filled_by(meeting.views.size, log => meeting.remarks(log)))
   votes.map(vote => {
     from = timeline.time(vote.opening()) - max_from_vote
     until = open_until(meeting, vote, endings).map(time => time + max_from_vote)
@@ -57,24 +58,10 @@ fn upheaval_times(meeting: Meeting) -> List<Int> {
   times.sorted()
 }
 
-// A vote that no log followed to its close is open until the chair next closes or puts a motion.
+// A vote that no log followed to its close is open until the next of the `endings`.
 fn open_until(meeting: Meeting, vote: Witness, endings: [Int]) -> Int? {
   timeline = meeting.timeline
   if vote.end is :closed { return timeline.time(vote.ending()) }
   followed = timeline.position(vote.ending())
   timeline.lines[try endings.get(endings.partition_point(line => line <= followed))].time
-}
-
-// The lines at which the chair closes or puts a motion, in order.
-fn chairs_endings(meeting: Meeting) -> List<Int> {
-  var lines = List<Int>()
-  for log in 0..meeting.views.size {
-    for remark in meeting.remarks(log) {
-      if meeting.is_by_chair(remark) and remark.meaning is :motion(_) | :close {
-        lines.push(meeting.timeline.position(remark.place))
-      }
-    }
-  }
-
-  lines.sorted()
 }

@@ -39,6 +39,8 @@ test "a motion that isn't followed to its close is open until the chair is seen 
     ("24:59 <ada> #close\n", ""),
     ("25:00 <ada> #close\n", "bob.log:5"),
     ("24:59 <ada> #motion B\n", ""),
+    ("24:59 <ada> #chair cy\n", ""),
+    ("25:00 <ada> #chair cy\n", "bob.log:5"),
   )
   ada = start + "01 <ada> #motion A"
   bob = start + rows + "30 {split}\n" + back_at("30")

@@ -28,6 +28,10 @@ pub fn Succession.chair_at(self, line: Int) -> Size {
 // The line of the first change after this one.
 pub fn Succession.end_of_term(self, line: Int) -> Int? { @changes.get(@term_at(line))?.line }
 
+pub fn Succession.changes_at(self, line: Int) -> Bool {
+  @changes.get(@term_at(line) - 1)?.line == line
+}
+
 // Whether the member is the chair at this line, or a former one.
 pub fn Succession.has_sat(self, member: Size, line: Int) -> Bool {
   member == @first or (@first_lines.get(member) is some(since) and since <= line)

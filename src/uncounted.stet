@@ -201,10 +201,12 @@ fn question_after(
       :motion(latest_motion(meeting, motions, position) else panic("it's a motion"))
     // With the chair in the room, someone else's motion doesn't displace the open one.
     :motion(_)
-      if before is :motion(open) and entry_in(meeting, motions[open].witness, remark) is not none =>
-        before
+      if before is :motion(open)
+        and meeting.are_in_one_term(motions[open].witness.opening(), remark.place)
+        and entry_in(meeting, motions[open].witness, remark) is not none => before
     :motion(_) => :rival
     :close if is_chair or before is :rival => :none_known
+    :handover(_) if before is :motion(_) and meeting.chairs.changes_at(position) => :none_known
     else => before
   }
 }
@@ -231,6 +233,11 @@ fn explain(
   }
 
   witness = motions[number].witness
+  if witness.end is :chair_changed {
+    was_open = meeting.are_in_one_term(witness.opening(), remark.place)
+    return (number, if was_open { :unconfirmed } else { :no_vote_open })
+  }
+
   if witness.end is not :closed and question is :motion(_) { return (number, :unconfirmed) }
   is_outside = if entry_in(meeting, witness, remark) is some(entry) {
     not witness.from < entry <= witness.through

@@ -83,3 +83,17 @@ test "a far vote is reported, though each keeper seems to be back in the other's
     + "03 *** Joins: ada (a@h)\n04 <bob> +1"
   expect uncounted_in([("ada", ada), ("bob", bob)]) == ["Bob A unseen"]
 }
+
+test "a change ends the vote on a side that didn't see it too" {
+  ada = start + "01 <ada> #motion A\n" + near_split + "04 <ada> #chair eve\n06 <eve> #motion B"
+  bob = start + "01 <ada> #motion A\n" + far_split + "03 <cy> +1\n05 <bob> -1\n07 <cy> -1"
+  expect uncounted_in([("ada", ada), ("bob", bob)])
+    == ["Cy A unconfirmed", "Bob A no_vote_open", "Cy A no_vote_open"]
+}
+
+test "a side that saw the change no longer takes the old vote to be open" {
+  both = start + "01 <ada> #motion A\n01 <ada> #chair eve\n"
+  ada = both + near_split + "04 <eve> #motion B\n06 <eve> #close"
+  bob = both + far_split + "05 <bob> -1"
+  expect uncounted_in([("ada", ada), ("bob", bob)]) == ["Bob B unseen"]
+}

@@ -120,7 +120,9 @@ fn unclear_votes(meeting: Meeting, all: [Poll]) -> List<Warning> {
       match remark.meaning {
         :motion(_) if meeting.is_by_chair(remark) => open = openings.find(line)
         :close if meeting.is_by_chair(remark) => open = none
-        :unclear_vote if open is not none => {
+        :unclear_vote
+            if open is some(number)
+              and meeting.are_in_one_term(all[number].motion.witness.opening(), remark.place) => {
           text = "Not counted: {meeting.name(member)} began a sentence with a voting word ({timeline.time_and_line(remark.place)})."
           _ = found.get_or_insert((line, member), Warning { motion: open, text })
         }

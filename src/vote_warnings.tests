@@ -74,3 +74,7 @@ test "any answer that isn't counted is reported once, on whichever side it was g
   expect reports.count(text => text.starts_with("Not counted"))
     == if is_clear and not is_far { 0 } else { 1 }
 }
+
+test "an unclear vote isn't pointed out once a change has ended the vote" {
+  expect warnings_in([("ada", start + "02 <ada> #chair bob\n03 <cy> aye, I suppose")]) == []
+}
