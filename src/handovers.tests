@@ -16,6 +16,8 @@ fn Obstacle.describe(self) -> Text {
   match self {
     :no_right => "no right"
     :no_such_member(nick) => "no {nick}"
+    :chair_in_room(_) => "in the room"
+    :side_not_larger => "not larger"
   }
 }
 
@@ -60,4 +62,72 @@ test "a stranger on the far side doesn't hide the chair's handover, by typing th
   ada = start + "01 *** Quits: eve (e@h) (a.net b.net)\n03 <ada> #chair cy"
   eve = start + "01 *** Quits: ada (a@h) (a.net b.net)\n02 *** Joins: ada (x@h)\n03 <ada> #chair cy"
   expect rulings_in([("eve", eve), ("ada", ada)]) == ["Ada to Cy ada.log:4", "no right eve.log:5"]
+}
+
+fn split(nicks: Str) -> Text { "01 -!- Netsplit a.net <-> b.net quits: {nicks}\n" }
+
+const ada_quits = "01 *** Quits: ada (a@h) (bye)\n"
+
+test "the deputy takes over by naming themself, and in no other way" {
+  (row, expected) = each(
+    ("<bob> #chair", "Ada to Bob"),
+    ("<bob> #chair Bob, I suppose", "Ada to Bob"),
+    ("<bob> #chair bob_phone", "Ada to Bob"),
+    ("<bob> #chair cy", "no right"),
+    ("<bob> #chair nobody", "no right"),
+    ("<cy> #chair", "no right"),
+    ("<cy> #chair bob", "no right"),
+  )
+  rows = start + ada_quits + "01 *** Joins: bob_phone (b@h)\n02 {row}"
+  expect rulings_in([("eve", rows)]) == ["{expected} eve.log:5"]
+}
+
+test "a stranger under the deputy's nickname can't take over, and one under the chair's is no bar" {
+  rows = start + ada_quits + """
+    02 *** Joins: ada (x@h)
+    02 *** bob is now known as tea
+    02 *** Joins: bob (y@h)
+    03 <bob> #chair
+    04 <tea> #chair
+    """
+  expect rulings_in([("eve", rows)]) == ["Ada to Bob eve.log:8", "no right eve.log:7"]
+}
+
+test "any connection of the chair's in the room stops a takeover" {
+  rows = start + "00 *** Joins: ada_phone (a@h)\n" + split("ada") + "02 <bob> #chair"
+  expect rulings_in([("bob", rows)]) == ["in the room bob.log:5"]
+}
+
+test "a takeover needs more members in the room than a split has cut off" {
+  (rows, expected) = each(
+    (split("ada, cy") + "01 <dee> hello", "Ada to Bob"),
+    (split("ada, cy, dee") + "01 <eve> hello", "not larger"),
+    (split("ada, cy") + "01 *** Quits: dee (d@h) (bye)", "not larger"),
+    (split("ada, cy, dee") + "01 -!- Netsplit over, joins: cy", "Ada to Bob"),
+    (split("ada, cy, dee") + "01 [ bob] [ bob_phone] [ eve] [ guest] [ troll]", "not larger"),
+    (split("ada, cy, guest, troll") + "01 <dee> hello", "Ada to Bob"),
+    (ada_quits + "01 [ bob]", "Ada to Bob"),
+  )
+  expect rulings_in([("bob", start + rows + "\n02 <bob> #chair")]) == ["{expected} bob.log:5"]
+}
+
+test "a split counts from when another log shows that it began" {
+  bob = start + "02 <bob> #chair\n03 *** Quits: ada (a@h) (a.net b.net)"
+  ada = start + "03 -!- Netsplit a.net <-> b.net quits: bob, cy, dee, eve"
+  expect rulings_in([("bob", bob)]) == ["in the room bob.log:3"]
+  expect rulings_in([("bob", bob), ("ada", ada)]) == ["Ada to Bob bob.log:3"]
+}
+
+test "silent members count for a takeover, if another log with the line has them" {
+  rows = split("ada") + "02 <bob> #chair"
+  bob = "00 <ada> good evening\n" + rows
+  expect rulings_in([("bob", bob)]) == ["not larger bob.log:3"]
+  expect rulings_in([("bob", bob), ("cy", start + rows)]) == ["Ada to Bob bob.log:3"]
+}
+
+test "a chair who has been replaced across a split can't hand over, or take the chair back" {
+  bob = start + split("ada, eve") + "02 <bob> #chair"
+  ada = start + split("bob, cy, dee") + "03 <ada> #chair eve\n04 <ada> #chair"
+  expect rulings_in([("ada", ada), ("bob", bob)])
+    == ["Ada to Bob bob.log:4", "no right ada.log:4", "not larger ada.log:5"]
 }

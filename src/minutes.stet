@@ -93,7 +93,13 @@ fn write_changes(edit page: Page, meeting: Meeting) {
   if not meeting.chairs.changes.is_empty() { page.heading("CHANGES OF CHAIR") }
   for change in meeting.chairs.changes {
     (from, to) = (meeting.name(change.from), meeting.name(change.to))
-    page.item("{from} handed the chair to {to} ({meeting.timeline.time_and_line(change.place)}).")
+    deed = if change.is_takeover {
+      "{to} took the chair from {from}"
+    } else {
+      "{from} handed the chair to {to}"
+    }
+
+    page.item("{deed} ({meeting.timeline.time_and_line(change.place)}).")
   }
 }
 

@@ -166,6 +166,8 @@ fn describe_attempt(meeting: Meeting, attempt: FailedAttempt) -> Text {
   reason = match attempt.obstacle {
     :no_right => "{vote_warnings.speaker(meeting, attempt.remark)} had no right to change it"
     :no_such_member(nick) => "no member in the room had the nickname {nick}"
+    :chair_in_room(chair) => "{meeting.name(chair)} was in the room"
+    :side_not_larger => "that side of the split wasn't the larger"
   }
 
   "The chair didn't change, since {reason} ({meeting.timeline.time_and_line(attempt.remark.place)})."

@@ -6,6 +6,7 @@ pub data Change {
   place: Place,  // The line's record in the first log that has it.
   from: Size,
   to: Size,
+  is_takeover: Bool,
 }
 
 pub type Succession {

@@ -97,3 +97,12 @@ test "a side that saw the change no longer takes the old vote to be open" {
   bob = both + far_split + "05 <bob> -1"
   expect uncounted_in([("ada", ada), ("bob", bob)]) == ["Bob B unseen"]
 }
+
+test "a motion by a chair who has been replaced unawares is a rival to their own open one" {
+  put = start + "00 *** Joins: dee (d@h)\n01 <ada> #motion A\n"
+  ada = put
+    + "02 -!- Netsplit a.net <-> b.net quits: bob, cy, dee\n04 <eve> +1\n05 <ada> #motion B\n06 <eve> -1"
+  bob = put + far_split + "03 <bob> #chair"
+  expect uncounted_in([("ada", ada), ("bob", bob)])
+    == ["Eve A no_vote_open", "Eve - on_a_rival_motion"]
+}
