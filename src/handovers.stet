@@ -3,6 +3,7 @@ import ./attendance
 import ./chat_log { Place }
 import ./meeting { Meeting, Remark }
 import ./motions { Motion, Witness }
+import ./presence { Stay }
 import ./succession { Change, Succession }
 import ./tally { Room }
 
@@ -67,8 +68,8 @@ fn judge(meeting: Meeting, attempt: Attempt, chair: Size) -> Ruling {
     return :refused(:no_right)
   }
 
+  if has_connection(meeting, attempt, chair) { return :refused(:chair_in_room(chair)) }
   room = room_of(meeting, attempt)
-  if room.has(chair) { return :refused(:chair_in_room(chair)) }
   cut_off = attendance.split_away(meeting, attempt.witness, room)
   if room.size > cut_off.size { :passes_to(typist) } else { :refused(:side_not_larger) }
 }
@@ -87,8 +88,33 @@ fn instant_at(place: Place) -> Witness {
 }
 
 fn member_using(meeting: Meeting, attempt: Attempt, nick: Str) -> Size? {
-  Place { log, entry } = attempt.witness
-  view = meeting.views[log]
-  stay = view.stays[try view.latest_stay(nick, entry)]
-  if entry < stay.present_until() { meeting.member_in(log, stay) } else { none }
+  for place in [attempt.witness] + attempt.records {
+    view = meeting.views[place.log]
+    for number in view.stays_around(nick, place.entry) {
+      stay = view.stays[number]
+      if is_in_room(meeting, attempt, place, stay) { return meeting.member_in(place.log, stay) }
+    }
+  }
+
+  none
+}
+
+fn has_connection(meeting: Meeting, attempt: Attempt, member: Size) -> Bool {
+  attempt.records.any(place => meeting.views[place.log].stays.any(stay => {
+    meeting.member_in(place.log, stay) == member and is_in_room(meeting, attempt, place, stay)
+  }))
+}
+
+// `place` is one of the attempt's records, and `stay` is from that log. A log with no list of names
+// only knows of those who speak or move, so someone may be there whom the witness hasn't yet met.
+fn is_in_room(meeting: Meeting, attempt: Attempt, place: Place, stay: Stay) -> Bool {
+  if stay.present_until() <= place.entry { return false }
+  witness = attempt.witness
+  if stay.from <= place.entry and (place == witness or stay.is_keeper) { return true }
+  if meeting.views[witness.log].knows_of(stay.nick, witness.entry) { return false }
+  view = meeting.views[place.log]
+  stay.from <= place.entry
+    or (view.was_there_unnoticed(stay, place.entry)
+      and not view.knows_of(stay.nick, place.entry)
+      and not meeting.timeline.heals_by(place, stay.from))
 }

@@ -131,3 +131,43 @@ test "a chair who has been replaced across a split can't hand over, or take the 
   expect rulings_in([("ada", ada), ("bob", bob)])
     == ["Ada to Bob bob.log:4", "no right ada.log:4", "not larger ada.log:5"]
 }
+
+test "a silent chair is in the room, if they're found there and nothing has brought them in" {
+  (rows, expected) = each(
+    ("03 <ada> I'm still here", "in the room"),
+    ("03 *** Quits: ada (a@h) (bye)", "in the room"),
+    ("03 [ ada] [ bob]", "in the room"),
+    ("03 *** Joins: ada (a@h)", "Ada to Bob"),
+    ("03 -!- Netsplit over, joins: ada", "Ada to Bob"),
+    ("03 -!- Netsplit over, joins: cy (+1 more)\n03 <ada> hello", "Ada to Bob"),
+    ("03 *** Joins: bob (b@h)\n03 [ ada] [ bob]", "Ada to Bob"),
+  )
+  expect rulings_in([("bob", "02 <bob> #chair\n{rows}")]) == ["{expected} bob.log:1"]
+}
+
+test "a chair whom a split took is away until they're seen again" {
+  rows = start + split("ada") + "02 <bob> #chair\n03 <ada> I'm back"
+  expect rulings_in([("bob", rows)]) == ["Ada to Bob bob.log:4"]
+}
+
+test "another log shows a silent chair in the room, but can't keep one whom the typist saw go" {
+  attempt = "01 <bob> anyone there?\n01 <bob> #chair\n"
+  expect rulings_in([("bob", attempt), ("cy", start + attempt)]) == ["in the room bob.log:2"]
+  expect rulings_in([("cy", start + attempt + ada_quits), ("bob", start + ada_quits + attempt)])
+    == ["Ada to Bob cy.log:4"]
+}
+
+test "a chair whose own log has the attempt was in the room" {
+  bob = start + split("ada") + "04 <bob> #chair\n04 -!- Netsplit over, joins: ada"
+  ada = start + "01 *** Quits: bob (b@h) (a.net b.net)\n04 *** Joins: bob (b@h)\n04 <bob> #chair"
+  expect rulings_in([("bob", bob), ("ada", ada)]) == ["in the room bob.log:4"]
+}
+
+test "the chair can be handed to a member who has kept silent so far" {
+  rows = "00 <ada> good evening\n02 <ada> #chair cy\n"
+  expect rulings_in([("ada", rows)]) == ["no cy ada.log:2"]
+  expect rulings_in([("ada", rows + "03 *** Joins: cy (c@h)")]) == ["no cy ada.log:2"]
+  expect rulings_in([("ada", rows + "03 <cy> thank you")]) == ["Ada to Cy ada.log:2"]
+  expect rulings_in([("ada", rows), ("dee", "00 [ ada] [ cy] [ dee]\n" + rows)])
+    == ["Ada to Cy ada.log:2"]
+}

@@ -46,6 +46,20 @@ pub fn Presence.latest_stay(self, nick: Str, entry: Int) -> Size? {
   held.get(held.partition_point(stay => @stays[stay].from <= entry) - 1)
 }
 
+// That stay and the next under the nickname, or whichever of them there are.
+pub fn Presence.stays_around(self, nick: Str, entry: Int) -> [Size] {
+  held = @by_nick.get(nicks.key(nick)) else return []
+  next = held.partition_point(stay => @stays[stay].from <= entry)
+  held[max(next - 1, 0)..min(next + 1, held.size)]
+}
+
+// Whether the log has this nickname's holder at an entry, or saw them go and has missed nothing
+// since.
+pub fn Presence.knows_of(self, nick: Str, entry: Int) -> Bool {
+  stay = @stays[@latest_stay(nick, entry) else return false]
+  entry < stay.until or (stay.ending is not :lost and not @has_gap(stay.until, entry))
+}
+
 pub fn Presence.holder(self, nick: Str, entry: Int) -> Size? {
   stay = try @latest_stay(nick, entry)
   if entry < @stays[stay].until { stay } else { none }

@@ -65,6 +65,15 @@ pub fn Timeline.is_heal(self, place: Place) -> Bool {
     and found.is_heal
 }
 
+// Whether the log shows a heal after this place, and by its entry `through`.
+pub fn Timeline.heals_by(self, place: Place, through: Int) -> Bool {
+  own = @upheavals[place.log]
+  later = own[own.partition_point(upheaval => upheaval.entry <= place.entry)..]
+  later[..later.partition_point(upheaval => upheaval.entry <= through)].any(
+    upheaval => upheaval.is_heal
+  )
+}
+
 pub fn Timeline.entry(self, place: Place) -> read chat_log.Entry {
   @logs[place.log].entries[place.entry]
 }
