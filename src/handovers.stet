@@ -70,8 +70,9 @@ fn judge(meeting: Meeting, attempt: Attempt, chair: Size) -> Ruling {
 
   if has_connection(meeting, attempt, chair) { return :refused(:chair_in_room(chair)) }
   room = room_of(meeting, attempt)
-  cut_off = attendance.split_away(meeting, attempt.witness, room)
-  if room.size > cut_off.size { :passes_to(typist) } else { :refused(:side_not_larger) }
+  is_larger = room.size > cut_off(meeting, attempt, room).size
+    and room.size >= seen_elsewhere(meeting, attempt).difference(room).size
+  if is_larger { :passes_to(typist) } else { :refused(:side_not_larger) }
 }
 
 // The members who'd see a motion that was put on the attempt's line.
@@ -85,6 +86,56 @@ fn room_of(meeting: Meeting, attempt: Attempt) -> Room {
 fn instant_at(place: Place) -> Witness {
   Place { log, entry } = place
   Witness { log, from: entry, through: entry, end: :closed, is_chairs: false, is_unbroken: true }
+}
+
+// The members whom a split has taken from the room. The witness may have missed that split, so the
+// other logs with the line count too, unless the witness has seen the member leave since.
+fn cut_off(meeting: Meeting, attempt: Attempt, room: Room) -> Set<Int> {
+  var members = attendance.split_away(meeting, attempt.witness, room)
+  left_at = last_losses(meeting, attempt.witness, stay => stay.ending is :left)
+  for place in attempt.records {
+    lost_at = last_losses(meeting, place, _ => true)
+    for member in attendance.split_away(meeting, place, room) {
+      if not (left_at.get(member) is some(line) and line > lost_at[member]) {
+        _ = members.add(member)
+      }
+    }
+  }
+
+  members
+}
+
+// For each member, the last line by this place at which its log lost one of these stays of theirs.
+fn last_losses(meeting: Meeting, place: Place, is_wanted: fn(Stay) -> Bool) -> Map<Int, Int> {
+  var lines = Map<Int, Int>()
+  for stay in meeting.views[place.log].stays {
+    if stay.present_until() > place.entry or not is_wanted(stay) { continue }
+    line = meeting.timeline.position(Place { ..place, entry: stay.present_until() })
+    edit last = lines.get_or_insert(meeting.member_in(place.log, stay) else continue, line)
+    last = max(last, line)
+  }
+
+  lines
+}
+
+// The members in the rooms of the logs that were running, and lack the attempt. Nothing else shows
+// a split to someone who connects during it.
+fn seen_elsewhere(meeting: Meeting, attempt: Attempt) -> Set<Int> {
+  line = meeting.timeline.position(attempt.witness)
+  var members = Set<Int>()
+  for log, view in meeting.views {
+    if attempt.records.any(place => place.log == log) { continue }
+    positions = meeting.timeline.positions[log]
+    next = positions.partition_point(position => position < line)
+    if next == positions.size or view.has_gap(next - 1, next) { continue }
+    for stay in view.stays {
+      if stay.from < next <= stay.present_until() {
+        _ = members.add(meeting.member_in(log, stay) else continue)
+      }
+    }
+  }
+
+  members
 }
 
 fn member_using(meeting: Meeting, attempt: Attempt, nick: Str) -> Size? {

@@ -171,3 +171,32 @@ test "the chair can be handed to a member who has kept silent so far" {
   expect rulings_in([("ada", rows), ("dee", "00 [ ada] [ cy] [ dee]\n" + rows)])
     == ["Ada to Cy ada.log:2"]
 }
+
+test "another log with the line shows a split from before the typist's began" {
+  rows = "02 *** Joins: bob (b@h)\n02 [ bob] [ cy]\n02 <bob> anyone there?\n03 <bob> #chair"
+  cy = "00 [ ada] [ cy] [ dee]\n" + split("ada, dee") + rows
+  expect rulings_in([("bob", rows), ("cy", cy)]) == ["not larger bob.log:4"]
+}
+
+test "a member whom another log lost to a split isn't cut off, once the typist has seen them leave" {
+  rows = "04 <bob> just us, then\n05 <bob> #chair"
+  bob = start + split("cy") + "02 [ bob]\n03 *** Joins: cy (c@h)\n" + rows
+  cy = start
+    + "01 *** Quits: bob (b@h) (a.net b.net)\n"
+    + split("ada, dee, eve")
+    + "03 *** Joins: bob (b@h)\n"
+    + rows
+  expect rulings_in([("bob", bob), ("cy", cy)]) == ["Ada to Bob bob.log:7"]
+}
+
+test "a deputy who reconnects on the smaller side can't take over, if a log shows the other side" {
+  bob = start + "02 *** Joins: bob (b@h)\n02 [ bob] [ cy]\n03 <bob> #chair"
+  (rows, expected) = each(
+    ("04 <ada> shall we go on?", "not larger"),
+    ("", "Ada to Bob"),
+    ("04 *** Joins: ada (a@h)", "Ada to Bob"),
+    ("02 *** Quits: dee (d@h) (bye)\n02 *** Quits: eve (e@h) (bye)\n04 <ada> hello?", "Ada to Bob"),
+  )
+  expect rulings_in([("bob", bob), ("ada", start + split("bob, cy") + rows)])
+    == ["{expected} bob.log:5"]
+}
