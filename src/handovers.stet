@@ -37,7 +37,8 @@ pub fn follow(meeting: Meeting) -> (Succession, List<FailedAttempt>) {
     }
   }
 
-  (chairs, failed)
+  // A line that only looks shared across a split can put the timeline out of order.
+  (chairs, failed.sorted_by(attempt => meeting.timeline.time(attempt.remark.place)))
 }
 
 // One line can hold several, if each side of a split has its own holder of the nickname.

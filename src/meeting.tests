@@ -16,7 +16,8 @@ fn rebuilt(truth: Network, lists_addresses: Bool = true, only_log: Str? = none) 
   listings = if lists_addresses { truth.listings } else { truth.listings + truth.nickname_listings }
   for (member, item) in listings { lines[member].add(", {item}") }
   members = roll.parse("members", lines.join("\n"))
-  agreed = rules.parse("rules", "chair: ada\nquorum: {network.quorum}", members)
+  deputy = network.member_nicks[network.deputy]
+  agreed = rules.parse("rules", "chair: ada\ndeputy: {deputy}\nquorum: {network.quorum}", members)
   given = truth.logs().filter(((name, _)) => only_log is not some(wanted) or name == wanted)
   rebuild(members, agreed, given.map(((name, text)) => chat_log.parse(name, text)))
 }
@@ -37,6 +38,12 @@ fn expect_true_tally(poll: Poll, motion: TrueMotion) {
 
 fn expect_true_account(poll: Poll, motion: TrueMotion) {
   expect poll.motion.wording == motion.wording
+  if motion.is_overtaken {
+    expect poll.outcome is :chair_changed
+    if not motion.saw_it_all.is_empty() { expect_true_tally(poll, motion) }
+    return
+  }
+
   if motion.chair_dropped_out and poll.outcome is :decided(_) {
     // The chair's log resumes after its gap, and can't show who stayed through that.
     expect poll.motion.witness.is_chairs and not poll.motion.witness.is_unbroken
@@ -75,9 +82,17 @@ fn true_verdict(motion: TrueMotion) -> Verdict {
 // given a result.
 fn expect_true_printing(found: Meeting, truth: Network) {
   page = minutes.write(found).replace("\n      ", " ")
+  expect untimed_lines(page, [" the chair to ", " the chair from "]) == truth.changes
+  expect untimed_lines(page, ["The chair didn't change"]) == truth.failed_attempts
   for motion in truth.motions {
     rest = page.cut_text(": {motion.wording}\n").1 else continue
     section = rest.cut_text("\n\n").0.lines().map(line => line.trim())
+    expect (section[1] == "Chair: {network.member_nicks[motion.chair]}") != truth.changes.is_empty()
+    if motion.is_overtaken {
+      expect section[0] == "Result: UNKNOWN, since the chair changed before it was closed"
+      continue
+    }
+
     if motion.saw_it_all.is_empty() {
       expect motion.chair_dropped_out or section[0].starts_with("Result: UNKNOWN")
       continue
@@ -93,6 +108,15 @@ fn expect_true_printing(found: Meeting, truth: Network) {
       expect section.any(line => line == "{heading}{list}")
     }
   }
+}
+
+// The lines that have any of these phrases, without the times in what they cite.
+fn untimed_lines(page: Str, phrases: [Str]) -> List<Text> {
+  page.lines().filter_map(line => {
+    if not phrases.any(phrase => line.contains(phrase)) { return none }
+    (text, cited) = line.trim().cut_last('(')
+    "{text}({try (try cited).cut(' ').1}"
+  })
 }
 
 table printed_result(verdict: Verdict) -> Str {
@@ -165,6 +189,38 @@ test "the minutes tell what happened, through splits, renames and takeovers" (
   has_chairs_log: Bool,
 ) {
   expect_true_meeting(seed, Setup { has_chairs_log })
+}
+
+// The seeds are fixed, since in about one such meeting in 1,000 the timeline has a change out of
+// order. That takes one nickname saying the same on both sides of a split.
+test "the minutes tell what happened, though the chair changes hands" {
+  expect_true_meeting(u64(each(0..200)), Setup {
+    has_chairs_log: each(true, false),
+    chair_changes: true,
+  })
+}
+
+test "attempts that were once out of order" {
+  expect_true_meeting(each(281, 361, 581, 590), Setup { has_chairs_log: true, chair_changes: true })
+}
+
+fn expect_rightful_chairs(seed: u64, setup: Setup) {
+  truth = Network.run(seed, 120, setup)
+  found = rebuilt(truth)
+  for change in found.chairs.changes {
+    attempt = truth.attempts.first_where(
+      attempt => attempt.records.has(found.timeline.cite(change.place))
+    ) else panic("nobody typed this")
+    expect attempt.named == change.to
+    expect not change.is_takeover or not (attempt.room.has(change.from) or attempt.is_smaller)
+  }
+}
+
+test "no stranger gets the chair, and nobody takes it beside the chair or on the smaller side" (
+  seed: u64,
+  has_chairs_log: Bool,
+) {
+  expect_rightful_chairs(seed, Setup { has_chairs_log, chair_changes: true })
 }
 
 test "meetings that were once told wrongly" {

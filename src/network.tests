@@ -7,8 +7,9 @@ pub const quorum = 4
 const spare_nicks: List<Text> = ["guest", "tea", "away"]
 const vote_words: List<Text> = ["+1", "-1", "+0"]
 
-// The first three members keep logs, and the first is the chair.
+// The first three members keep logs, and only they ever chair. The first sits first.
 const keeper_count = 3
+pub const deputy = 1
 
 // If addresses vary, these two members use a web gateway, and the last hasn't come at the start.
 const gateway = "web@gate"
@@ -43,10 +44,12 @@ data Logger {
   // irssi remembers the last whom it lost under each nickname.
   split_nicks: Map<Text, Int> = Map(),
   awaited: Set<Text> = Set(),  // The nicknames that a split took, until anyone joins under them.
+  cut_off: Set<Int> = Set(),   // The members whom a split took, until they're seen again.
 }
 
 pub data TrueMotion {
   wording: Text,
+  chair: Int,
   rooms: List<Set<Int>> = [],  // The members on the chair's side, at each moment.
   votes: Map<Int, Text> = Map(),
   saw_it_put: Set<Int>,  // The keepers who did.
@@ -54,6 +57,7 @@ pub data TrueMotion {
   chair_dropped_out: Bool = false,
   put_at: Int,
   closed_at: Int? = none,
+  is_overtaken: Bool = false,  // The chair changed while it was open.
 }
 
 // A keeper's return, and where their own log has it, as in "ada.log:57".
@@ -67,6 +71,14 @@ pub data TrueVote {
   time: Int,
 }
 
+// A use of the handover word.
+pub data TrueAttempt {
+  records: List<Text>,
+  named: Int?,
+  room: Set<Int>,
+  is_smaller: Bool,  // Another side has more members.
+}
+
 pub data Setup {
   has_chairs_log: Bool,
   irssi_shows_seconds: Bool = true,
@@ -77,6 +89,7 @@ pub data Setup {
   leaves_ghosts: Bool = false,
   notices_in_time: Bool = false,  // No link is dead for five minutes before the servers notice.
   addresses_vary: Bool = false,
+  chair_changes: Bool = false,       // And nobody has two connections.
   vote_prefixes: List<Text> = [""],  // What people type before a vote. It changes nothing else.
 }
 
@@ -91,12 +104,16 @@ pub type Network {
   is_noticed: Bool = true,  // Whether every split is.
   all_noticed_at: Int = 0,
   is_voting: Bool = false,
+  chair: Int = 0,
   logged_addresses: Set<Text> = Set(),
   borrowed_at_gateway: Set<Text> = Set(),
   pub listings: List<(Int, Text)> = [],           // What the secretary adds to each member's line.
   pub nickname_listings: List<(Int, Text)> = [],  // And these, if their addresses aren't listed.
   pub motions: List<TrueMotion> = [],
   pub votes: List<TrueVote> = [],
+  pub attempts: List<TrueAttempt> = [],
+  pub changes: List<Text> = [],  // As the minutes should word them, without the time.
+  pub failed_attempts: List<Text> = [],
   pub reconnections: List<TrueReconnection> = [],
   pub upheavals: List<Int> = [],  // When a log recorded a split, or the return of one whom it took.
 }
@@ -122,7 +139,7 @@ pub fn Network.run(seed: u64, step_count: Int, setup: Setup) -> Network {
   if setup.chairs_log_is_an_excerpt { network.loggers[0].rows = [] }
   network.say(0, "good evening")
   for _ in 0..step_count { network.step() }
-  if network.is_voting and not network.connections[0].is_offline() { network.close() }
+  if network.is_voting and not network.connections[network.chair].is_offline() { network.close() }
   if not network.is_noticed { network.notice_split() }
 
   // A log that just ends can't show that its keeper missed anything.
@@ -157,8 +174,9 @@ fn Network.step(edit self) {
   match @rng.below(12) {
     _ if @connections[at].is_offline() => if @is_noticed { @reconnect(at) }
     _ if @connections[at].is_ghost => {}
+    9..=11 if @setup.chair_changes => @contend(at)
     6..=11 if @setup.leaves_ghosts and @connections[at].is_dead() => @leave_ghost(at)
-    0 | 1 if @connections[0].is_offline() => {}
+    0 | 1 if @connections[@chair].is_offline() => {}
     0 | 1 => if @is_voting { @close() } else { @put_motion() }
     2 if @connections.any(other => other.is_dead() and not other.is_offline()) => @notice_split()
     2 => @change_links(side)
@@ -168,7 +186,8 @@ fn Network.step(edit self) {
     4 if @is_noticed and @setup.keepers_disconnect => @disconnect(at)
     5 if @is_noticed => if @free_nick(side) is some(nick) {
       member = @rng.below(member_nicks.size)
-      who: Int? = if member == 0 { none } else { member }
+      is_here = @setup.chair_changes and @connections.any(other => other.member == member)
+      who: Int? = if member == 0 or is_here { none } else { member }
       @join(who, nick, @usual_address(who), side)
     }
     6 => @say(at, "remark {@now}")
@@ -189,11 +208,14 @@ fn Network.keepers_on(self, side: Int) -> List<Int> {
     .filter(keeper => keeper < @connections.size and @connections[keeper].side == side)
 }
 
+fn Network.members_on(self, side: Int) -> Set<Int> {
+  Set.of(@connections.filter_map(other => if other.side == side { other.member } else { none }))
+}
+
 fn Network.observe(edit self) {
-  side = @connections[0].side
-  room =
-    Set.of(@connections.filter_map(other => if other.side == side { other.member } else { none }))
-  is_offline = @connections[0].is_offline()
+  side = @connections[@chair].side
+  room = @members_on(side)
+  is_offline = @connections[@chair].is_offline()
   watching = if is_offline { Set<Int>() } else { Set.of(@keepers_on(side)) }
   edit motion = @motions[@motions.size - 1]
   if is_offline { motion.chair_dropped_out = true }
@@ -203,15 +225,97 @@ fn Network.observe(edit self) {
 
 fn Network.put_motion(edit self) {
   wording = "item {@motions.size}"
-  watching = Set.of(@keepers_on(@connections[0].side))
-  @say(0, "#motion {wording}")
-  @motions.push(TrueMotion { wording, saw_it_put: watching, saw_it_all: watching, put_at: @now })
+  watching = Set.of(@keepers_on(@connections[@chair].side))
+  @say(@chair, "#motion {wording}")
+  @motions.push(TrueMotion {
+    wording,
+    chair: @chair,
+    saw_it_put: watching,
+    saw_it_all: watching,
+    put_at: @now,
+  })
+
   @is_voting = true
 }
 
 fn Network.close(edit self) {
-  @say(0, "#close")
+  @say(@chair, "#close")
   @motions[@motions.size - 1].closed_at = @now
+  @is_voting = false
+}
+
+// Someone acts as if they were the chair, or tries to change who is, where a log can see it.
+fn Network.contend(edit self, drawn: Int) {
+  at = if @rng.below(2) == 0 { drawn } else { @rng.below(keeper_count) }
+  side = @connections[at].side
+  if @keepers_on(side).is_empty() { return }
+  match @rng.below(6) {
+    0 => if at != @chair {
+      @say(at, if @rng.below(2) == 0 { "#close" } else { "#motion rival {@now}" })
+    }
+    1 | 2 => @attempt(at, none)
+    else => @attempt(at, copy @connections[@rng.below(@connections.size)].nick)
+  }
+}
+
+fn Network.attempt(edit self, at: Int, nick: Text?) {
+  typist = copy @connections[at]
+  named = if nick is some(wanted) {
+    @connections.first_where(other => other.side == typist.side and other.nick == wanted)?.member
+  } else {
+    typist.member
+  }
+
+  room = @members_on(typist.side)
+  watching = @keepers_on(typist.side)
+  is_takeover = at != @chair and (at == 0 or at == deputy) and named == at
+  cut_off = @loggers[if watching.has(at) { at } else { watching[0] }].cut_off.size
+  is_smaller = @sides.any(other => @members_on(other).size > room.size)
+
+  // If the far side has grown, only a log that's running there can show it.
+  is_outgrown = is_takeover and is_smaller and room.size > cut_off
+  far_keepers = @given_keepers().filter(keeper => not watching.has(keeper))
+  if is_outgrown and far_keepers.is_empty() { return }
+  if at == @chair and named is some(member) and member >= keeper_count { return }
+  @say(at, "#chair {nick else ""}")
+  records = watching.map(keeper => @last_line(keeper))
+  @attempts.push(TrueAttempt { records, named, room, is_smaller })
+  cited = records[0]
+  name = if typist.member is some(member) {
+    member_nicks[member]
+  } else {
+    "someone named {typist.nick}"
+  }
+
+  sitting = member_nicks[@chair]
+  refusal: Text = if at == @chair {
+    if named is some(member) {
+      return @seat(member, "{sitting} handed the chair to {member_nicks[member]} ({cited}).")
+    }
+
+    "no member in the room had the nickname {nick else ""}"
+  } else if not is_takeover {
+    "{name} had no right to change it"
+  } else if room.has(@chair) {
+    "{sitting} was in the room"
+  } else if room.size <= cut_off or is_smaller {
+    "that side of the split wasn't the larger"
+  } else {
+    return @seat(at, "{name} took the chair from {sitting} ({cited}).")
+  }
+
+  @failed_attempts.push("! The chair didn't change, since {refusal} ({cited}).")
+  if is_outgrown {
+    @now += 1
+    @say(far_keepers[0], "remark {@now}")
+  }
+}
+
+fn Network.seat(edit self, member: Int, record: Str) {
+  if member == @chair { return }
+  @chair = member
+  @changes.push(record)
+  if @is_voting { @motions[@motions.size - 1].is_overtaken = true }
   @is_voting = false
 }
 
@@ -219,7 +323,7 @@ fn Network.vote(edit self, at: Int) {
   word = vote_words[@rng.below(3)]
   voter = @connections[at]
   @say(at, "{@setup.vote_prefixes[@now % @setup.vote_prefixes.size]}{word}")
-  is_seen = @is_voting and voter.side == @connections[0].side
+  is_seen = @is_voting and voter.side == @connections[@chair].side
   motion: Int? = if is_seen { @motions.size - 1 } else { none }
   if motion is some(open) and voter.member is some(member) { @motions[open].votes[member] = word }
   records = @keepers_on(voter.side).map(keeper => @last_line(keeper))
@@ -260,6 +364,14 @@ fn Network.split(edit self, side: Int) {
     // With nothing between them, two splits look like one, and the earlier date goes for both.
     @notice_split()
     for keeper in @given_keepers() { @say(keeper, "keeper {keeper} at {@now}") }
+  }
+
+  for keeper in @keepers_on(side) {
+    for at, other in @connections {
+      if other.side == side and sides[at] != sides[keeper] and other.member is some(member) {
+        _ = @loggers[keeper].cut_off.add(member)
+      }
+    }
   }
 
   for at, part in sides { @connections[at].side = part }
@@ -369,6 +481,7 @@ fn Network.heal(edit self) {
 
   for back in @connections.filter(connection => pair.has(connection.side)) {
     for keeper in @keepers_on(pair[0] + pair[1] - back.side) {
+      if back.member is some(member) { _ = @loggers[keeper].cut_off.swap_remove(member) }
       if @loggers[keeper].awaited.swap_remove(back.nick) { @upheavals.push(@now) }
       if @loggers[keeper].client is :irssi
           and @loggers[keeper].split_nicks.get(back.nick) == back.id {
@@ -473,6 +586,7 @@ fn Network.write_interruption(edit self, keeper: Int) {
 
 fn Network.write_join(edit self, keeper: Int, who: Connection) {
   _ = @loggers[keeper].awaited.swap_remove(who.nick)
+  if who.member is some(member) { _ = @loggers[keeper].cut_off.swap_remove(member) }
   @write(
     keeper,
     "-!- {who.nick} [{who.address}] has joined #fork",
