@@ -74,7 +74,13 @@ spec fn is_split_off(meeting: Meeting, log: Int, member: Int, entry: Int) -> Boo
     and was_last_split(meeting, log, meeting.stays_of(log), member, entry)
 }
 
-spec fn was_last_split(meeting: Meeting, log: Int, stays: [Stay], member: Int, entry: Int) -> Bool {
+pub spec fn was_last_split(
+  meeting: Meeting,
+  log: Int,
+  stays: [Stay],
+  member: Int,
+  entry: Int,
+) -> Bool {
   last = stays.last() else return false
   if last.from > entry or meeting.owner_of(log, last) != member {
     return was_last_split(meeting, log, stays[..stays.size - 1], member, entry)
@@ -243,6 +249,12 @@ fn seen_to_go(meeting: Meeting, witness: Witness) -> Set<Int> {
 // The members who aren't in the room at this entry, and whose latest connection was lost in a
 // split.
 pub fn split_away(meeting: Meeting, place: Place, room: Room) -> Set<Int> {
+  claim every member: Int {
+    result.has(member)
+      == (not room.has(member)
+        and was_last_split(meeting, place.log, meeting.stays_of(place.log), member, place.entry))
+  }
+
   claim if is_room_at(meeting, place.log, place.entry, room) {
     every member: Int {
       result.has(member) == is_split_off(meeting, place.log, member, place.entry)

@@ -54,6 +54,16 @@ spec fn is_sound(meeting: Meeting, witness: Witness) -> Bool {
       or every entry in from + 1..through + 1 { meeting.has_present(log, chair, entry) })
 }
 
+// No change of chair comes between a motion and its close.
+spec fn has_one_chair(meeting: Meeting, witness: Witness) -> Bool {
+  opaque
+
+  if witness.end is not :closed { return true }
+  put = meeting.timeline.line_of(witness.log, witness.from) else return false
+  close = meeting.timeline.line_of(witness.log, witness.through) else return false
+  every change in meeting.chairs.changes { (change.line <= put) == (change.line <= close) }
+}
+
 // The line of the timeline that closes the vote.
 fn close_of(meeting: Meeting, witness: Witness) -> Int? {
   if witness.end is :closed { meeting.timeline.position(witness.ending()) } else { none }
@@ -79,6 +89,7 @@ spec fn has_closer_in_sight(meeting: Meeting, witness: Witness) -> Bool {
 
 pub fn find(meeting: Meeting) -> List<Motion> {
   claim every motion in result { is_sound(meeting, motion.witness) }
+  claim every motion in result { has_one_chair(meeting, motion.witness) }
   claim every motion in result { has_closer_in_sight(meeting, motion.witness) }
 
   // One close gives one motion a result.
@@ -103,7 +114,9 @@ pub fn find(meeting: Meeting) -> List<Motion> {
   for of_log in remarks {
     invariant every found in accounts {
       every account in found {
-        is_sound(meeting, account) and has_closer_in_sight(meeting, account)
+        is_sound(meeting, account)
+          and has_one_chair(meeting, account)
+          and has_closer_in_sight(meeting, account)
       }
     }
 
@@ -144,8 +157,9 @@ pub fn endings(meeting: Meeting, remarks: [List<Remark>]) -> List<Int> {
 // Marks a vote that no log shows ending before the chair changed.
 fn unless_overtaken(meeting: Meeting, witness: Witness, ends: [Int]) -> Witness {
   claim if is_sound(meeting, witness) { is_sound(meeting, result) }
+  claim if has_one_chair(meeting, witness) { has_one_chair(meeting, result) }
   claim if has_closer_in_sight(meeting, witness) { has_closer_in_sight(meeting, result) }
-  claim close_of(meeting, result) == close_of(meeting, witness)
+  claim if result.end is :closed { result == witness }
 
   if witness.end is :closed { return witness }
   put = meeting.timeline.position(witness.opening())
@@ -178,6 +192,7 @@ fn unless_misattributed(
   owners: Map<Int, Int>,
 ) -> Witness {
   claim if is_sound(meeting, account) { is_sound(meeting, result) }
+  claim if has_one_chair(meeting, account) { has_one_chair(meeting, result) }
   claim if has_closer_in_sight(meeting, account) { has_closer_in_sight(meeting, result) }
   claim if close_of(meeting, result) is some(line) { owners.get(line) == motion }
 
@@ -202,6 +217,7 @@ fn follow(meeting: Meeting, remarks: [Remark], next_motion: Int?) -> Witness {
     and remarks[0].meaning is :motion(_)
   proved require every remark in remarks { meeting.has_remark(remarks[0].place.log, remark) }
   claim is_sound(meeting, result)
+  claim has_one_chair(meeting, result)
   claim has_closer_in_sight(meeting, result)
 
   opening = remarks[0].place

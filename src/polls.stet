@@ -26,6 +26,9 @@ fn take_poll(meeting: Meeting, take motion: Motion) -> Poll {
       and result.tally.votes.has_majority(meeting.rules.majority)
   }
 
+  // No vote has a result unless it was closed.
+  claim if result.outcome is :decided(_) { result.motion.witness.end is :closed }
+
   // Nor is one that was closed ever denied the result that it earned.
   claim if result.motion.witness.end is :closed {
     has_quorum = result.tally.together.size >= meeting.rules.quorum

@@ -14,15 +14,27 @@ pub type Succession {
   pub readonly changes: List<Change> = [],  // In order.
   first_lines: Map<Size, Int> = Map(),      // From when each successor first sat.
 }
+  // Each change takes the chair from the one member who held it, and gives it to another.
+  claim every at, change in @changes {
+    change.from == (@changes.get(at - 1)?.to else @first) and change.to != change.from
+  }
+  claim every at, change in @changes {
+    every earlier in 0..at { @changes[earlier].line <= change.line }
+  }
 
 pub fn Succession.new(first: Size) -> Succession { Succession { first } }
 
 // How many changes there have been by this line.
 pub fn Succession.term_at(self, line: Int) -> Size {
+  claim result <= @changes.size
+  claim every at, change in @changes { (change.line <= line) == (at < result) }
+
   @changes.partition_point(change => change.line <= line)
 }
 
 pub fn Succession.chair_at(self, line: Int) -> Size {
+  claim result == (@changes.last_where(change => change.line <= line)?.to else @first)
+
   @changes.get(@term_at(line) - 1)?.to else @first
 }
 
@@ -39,6 +51,10 @@ pub fn Succession.has_sat(self, member: Size, line: Int) -> Bool {
 }
 
 pub fn Succession.add(edit self, change: Change) {
+  proved require every earlier in @changes { earlier.line <= change.line }
+  proved require change.from == @chair_at(change.line) and change.to != change.from
+  claim @changes == old @changes + [change] and @first == old @first
+
   _ = @first_lines.get_or_insert(change.to, change.line)
   @changes.push(change)
 }

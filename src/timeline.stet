@@ -35,6 +35,10 @@ pub spec fn Timeline.line_of(self, log: Int, entry: Int) -> Int? {
   (try @positions.get(log)).get(entry)
 }
 
+pub spec fn Timeline.places_on(self, line: Int) -> [Place] {
+  if @lines.get(line) is some(found) { found.places } else { [] }
+}
+
 pub fn Timeline.position(self, place: Place) -> Int { @positions[place.log][place.entry] }
 
 // The entry that a log has for a line, if it saw that line.
