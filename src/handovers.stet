@@ -94,10 +94,6 @@ pub fn follow(meeting: Meeting) -> (Succession, List<FailedAttempt>) {
     invariant every change in chairs.changes { change.line < line and is_rightful(meeting, change) }
 
     for attempt in attempts_on(meeting, line) {
-      invariant every change in chairs.changes {
-        change.line <= line and is_rightful(meeting, change)
-      }
-
       from = chairs.chair_at(line)
       match judge(meeting, attempt, from) {
         :no_change => {}

@@ -111,10 +111,6 @@ pub fn find(meeting: Meeting, motions: [Motion]) -> List<UncountedVote> {
 
   var found = List<UncountedVote>(), heard = Set<VoteKey>()
   for number, motion in motions {
-    invariant every key in heard {
-      is_counted(meeting, motions, key) or is_listed(meeting, found, key)
-    }
-
     for remark in motion.witness.remarks(meeting) {
       invariant every key in heard {
         is_counted(meeting, motions, key) or is_listed(meeting, found, key)
