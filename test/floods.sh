@@ -6,7 +6,7 @@ echo 'Ada: ada' > members.txt
 printf 'chair: Ada\nquorum: 1\n' > rules.txt
 
 # Repeats these rows 100,000 times during a vote. In them, THIS counts the repeats, and NEXT is one
-# more.
+# more. The second argument is the result, if it isn't CARRIED.
 flood() {
   awk -v rows="$1" 'BEGIN {
     print "00:00 *** Joins: ada (a@h)\n00:00 <ada> #motion Adjourn"
@@ -25,7 +25,7 @@ flood() {
   cp ada.log bob.log
   timeout 30 "$PROGRAM" minutes --members members.txt --rules rules.txt ada.log bob.log > minutes.txt \
     || { echo "failed or took too long: $1"; exit 1; }
-  grep -q 'Result: CARRIED' minutes.txt
+  grep -q "Result: ${2:-CARRIED}" minutes.txt
 }
 
 flood '*** nTHIS is now known as nNEXT'
@@ -36,3 +36,10 @@ flood '<pest> +1'
 flood '<pest> remark THIS'
 flood '*** Joins: nTHIS (a@h)|*** Quits: nTHIS (a@h) (bye)'
 flood '<pest> ada: +1'
+flood '<pest> #chair'
+flood '*** Joins: nTHIS (n@THIS)|<ada> #chair nTHIS|*** Quits: nTHIS (n@THIS) (bye)'
+
+echo 'Bob: bob' >> members.txt
+echo 'deputy: Bob' >> rules.txt
+flood '<bob> #chair'
+flood '<ada> #chair bob|<bob> #chair ada' 'UNKNOWN, since the chair changed'

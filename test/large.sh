@@ -3,21 +3,24 @@
 # 60,000 lines each, and 100 motions. A split takes 300 of the members during every second motion.
 set -eu
 
-awk 'BEGIN {
+# With takes_over, the deputy does so on the larger side of each split, and hands back after it.
+meeting='BEGIN {
   for (m = 0; m < 500; m++) print "Member " m ": m" m > "members.txt"
-  print "chair: Member 0\nquorum: more than 1/2" > "rules.txt"
+  print "chair: Member 0\ndeputy: Member 2\nquorum: more than 1/2" > "rules.txt"
   for (m = 0; m < 500; m++) emit("*** Joins: m" m " (u@h" m ")", -1)
   for (motion = 1; motion <= 100; motion++) {
     now += 200
     emit("<m0> #motion item " motion, -1)
     is_split = motion % 2 == 0
     if (is_split) for (m = 0; m < 500; m++) emit("*** Quits: m" m " (u@h" m ") (a.net b.net)", 1 - side(m))
+    if (is_split && takes_over) { now++; emit("<m2> #chair", 1); now++ }
     for (m = 0; m < 500; m++) {
       if (m % 20 == 0) now++
       emit("<m" m "> " (m % 3 ? "+1" : "-1"), is_split ? side(m) : -1)
     }
     emit("<m0> #close", is_split ? 0 : -1)
     if (is_split) for (m = 0; m < 500; m++) emit("*** Joins: m" m " (u@h" m ")", 1 - side(m))
+    if (is_split && takes_over) emit("<m2> #chair m0", -1)
   }
 }
 
@@ -37,6 +40,7 @@ expect_count() {
   [ "$count" = "$1" ] || { echo "expected $1 lines with '$2', but got $count"; exit 1; }
 }
 
+awk -v takes_over=0 "$meeting"
 "$PROGRAM" minutes --members members.txt --rules rules.txt m*.log > minutes.txt
 expect_count 50 'Result: CARRIED'
 expect_count 50 'Result: NOT DECIDED'
@@ -45,3 +49,12 @@ expect_count 15000 'Not counted'
 
 "$PROGRAM" timeline m*.log > timeline.txt
 [ "$(grep -c '#motion' timeline.txt)" = 100 ]
+
+awk -v takes_over=1 "$meeting"
+"$PROGRAM" minutes --members members.txt --rules rules.txt m*.log > minutes.txt
+expect_count 50 'Member 2 took the chair from Member 0'
+expect_count 50 'Member 2 handed the chair to Member 0'
+expect_count 50 'Result: CARRIED'
+expect_count 50 'Result: UNKNOWN, since the chair changed'
+expect_count 25000 'when no vote was open'
+expect_count 25000 'Not counted'
