@@ -111,7 +111,7 @@ pub fn find(meeting: Meeting) -> List<Motion> {
 
   positions = wordings.keys().sorted()
   var accounts = List.filled(positions.size, List<Witness>())
-  for of_log in remarks {
+  for log, of_log in remarks {
     invariant every found in accounts {
       every account in found {
         is_sound(meeting, account)
@@ -120,11 +120,19 @@ pub fn find(meeting: Meeting) -> List<Motion> {
       }
     }
 
+    var chair = meeting.rules.chair, chairs_stays = stays_by(meeting, log, chair)
     for at, remark in of_log {
+      invariant are_stays_by(meeting, log, chair, chairs_stays)
+
       if remark.meaning is not :motion(_) or not meeting.is_by_chair(remark) { continue }
+      if remark.member != chair {
+        chair = meeting.chair_at(remark.place)
+        chairs_stays = stays_by(meeting, log, chair)
+      }
+
       number =
         positions.partition_point(position => position < meeting.timeline.position(remark.place))
-      accounts[number].push(follow(meeting, of_log[at..], positions.get(number + 1)))
+      accounts[number].push(follow(meeting, of_log[at..], chairs_stays, positions.get(number + 1)))
     }
   }
 
@@ -137,6 +145,21 @@ pub fn find(meeting: Meeting) -> List<Motion> {
     witness = unless_overtaken(meeting, others.remove(best), ends)
     Motion { wording: wordings[positions[number]], witness, others }
   })
+}
+
+spec fn are_stays_by(meeting: Meeting, log: Int, member: Int, stays: [Stay]) -> Bool {
+  (every stay in stays {
+    meeting.stays_of(log).has(stay) and meeting.owner_of(log, stay) == member
+  })
+    and every stay in meeting.stays_of(log) {
+      if meeting.owner_of(log, stay) == member { stays.has(stay) }
+    }
+}
+
+fn stays_by(meeting: Meeting, log: Size, member: Size) -> List<Stay> {
+  claim are_stays_by(meeting, log, member, result)
+
+  meeting.views[log].stays.filter(stay => meeting.member_in(log, stay) == member)
 }
 
 // The lines at which any open vote ends, in order: the chair closes it, puts another or changes.
@@ -211,11 +234,17 @@ fn merit(meeting: Meeting, witness: Witness) -> (Bool, Bool, Bool, Int, Int) {
 }
 
 // Follows the motion in the first of a log's remarks. `next_motion` is a position in the timeline.
-fn follow(meeting: Meeting, remarks: [Remark], next_motion: Int?) -> Witness {
+fn follow(meeting: Meeting, remarks: [Remark], chairs_stays: [Stay], next_motion: Int?) -> Witness {
   proved require remarks.size > 0
     and meeting.is_by_chair(remarks[0])
     and remarks[0].meaning is :motion(_)
   proved require every remark in remarks { meeting.has_remark(remarks[0].place.log, remark) }
+  proved require are_stays_by(
+    meeting,
+    remarks[0].place.log,
+    meeting.chair_at(remarks[0].place),
+    chairs_stays,
+  )
   claim is_sound(meeting, result)
   claim has_one_chair(meeting, result)
   claim has_closer_in_sight(meeting, result)
@@ -223,7 +252,6 @@ fn follow(meeting: Meeting, remarks: [Remark], next_motion: Int?) -> Witness {
   opening = remarks[0].place
   Place { log, entry: from } = opening
   chair = meeting.chair_at(opening)
-  chairs_stays = meeting.views[log].stays.filter(stay => meeting.member_in(log, stay) == chair)
   ending = remarks[1..].first_where(remark => {
     remark.member == chair
       and remark.meaning is :motion(_) | :close
