@@ -61,8 +61,8 @@
   the first has since seen them leave. And a takeover fails if the logs that were running elsewhere
   had more members in their rooms than this one has.
 - The chair, or a nickname that's named, is also in the room if the log knows nothing of them and
-  another log with the line has them, or if they're later found there with no join, heal or gap
-  between. So is the keeper of any log that has the line.
+  another log with the line has them, or if they're later found there without having joined, and
+  with no heal or gap between. So is the keeper of any log that has the line.
 - A vote that's open at a change ends there with an unknown result, and is followed no further than
   the line before. It's open unless some log shows the chair closing it or putting another. Later
   votes on it are reported as cast when no vote was open, even on a side that missed the change.

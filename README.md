@@ -31,22 +31,31 @@ item such as `ada.log:38` is your word that the person on that line is this memb
 you that line when it can't tell. Everyone at an address that's listed for one member alone counts
 as that member, so don't list a shared one that way.
 
-**The rules** need a chair and a quorum. The rest are shown with their defaults:
+**The rules** need a chair and a quorum, and may name a deputy. The rest are shown with their
+defaults:
 
     chair: Ada Okafor
+    deputy: Bob Lindqvist
     quorum: more than 1/2
     majority: more than 1/2
     title: Founding meeting
     open: #motion
     close: #close
+    handover: #chair
     yes: +1, aye
     no: -1, nay
     abstain: +0, abstain
 
 The quorum is a number, or a share of the members such as `at least 2/3`. The majority is a share of
-the votes for and against. The last five rules list single words, so `open: I move` would make both
+the votes for and against. The last six rules list single words, so `open: I move` would make both
 `I` and `move` put a motion. The chair types `#motion` and its wording, members vote, and the chair
 types `#close`. A vote may be addressed to the chair, as in `ada: +1` or `Ada, aye`.
+
+The chair hands over to another member with `#chair bob`. The deputy or the rules' chair takes over
+with `#chair`, if the sitting chair isn't in the room, and more members are than a split has cut
+off. A vote that's open at a change gets no result. The minutes list each change, and each attempt
+that failed. Everywhere else, "the chair" is whoever is sitting.
+
 [NOTES.md](NOTES.md) says how the harder cases are decided.
 
 ## What's proved and what's tested
@@ -64,10 +73,16 @@ finishes with:
   and a nickname of the member's: one that's listed or that they've already used, or an unlisted one
   that extends one of those. A listed nickname won't do for its member once someone at that address
   has borrowed it.
-- **The witness.** The chair put the motion, and closed it if it's minuted as closed. The witness is
-  the chair's own log, or had one of the chair's connections in the room the whole time. No two
-  motions end at the same close. If the witness is said to have no gap, the connection that closed
-  the vote was in its room whenever a split took one of the chair's.
+- **The chair.** One member holds it at each line, beginning with the rules' chair. It only changes
+  at a handover word that the sitting chair typed, or that the deputy or the rules' chair typed to
+  take it. A takeover is in a log that didn't have the chair in its room. The logs with that line
+  had more members in the room than that log had lost to a split, not counting any whom they had
+  back.
+- **The witness.** The chair put the motion. If it's minuted as closed, the same member closed it,
+  and the chair didn't change in between. The witness is the chair's own log, or had one of the
+  chair's connections in the room the whole time. No two motions end at the same close. If the
+  witness is said to have no gap, the connection that closed the vote was in its room whenever a
+  split took one of the chair's.
 - **The tally.** Each member has at most one vote, which is the last that they typed in the witness
   while the vote was open.
 - **The quorum.** Nobody is counted twice, and all who are counted were in the witness's room at one
@@ -75,7 +90,7 @@ finishes with:
   hadn't lost anyone in the witness's room to a split when the motion was put, the witness hadn't
   lost its keeper, and neither had lost that member.
 - **The result.** A motion is found carried if it was closed, reached the quorum and had its
-  majority, and only then.
+  majority, and only then. One that wasn't closed isn't decided at all.
 - **The warnings.** Every vote in every log either gets a warning or is among the ballots counted,
   as the same line of the merged log, from the same member and with the same choice.
 
@@ -87,22 +102,32 @@ The proofs take these as given, and they're only tested:
 - Which lines of two logs are the same line, which connections are the same person, which is a log's
   keeper, and when a keeper changed address.
 - When a split or a timeout really began, and so who was still in the room.
+- Whom a handover names, that every rightful change is made, and that a takeover fails where only
+  another log, or a later line, shows the chair in the room or a larger side.
+- Where a vote that's open at a change is cut short.
 - Finding every motion, choosing its best witness, and recognizing every member who should be.
 - The reason that a warning gives, the other warnings, and printing the minutes.
 
 The tests rebuild simulated meetings from their logs, and compare the printed results and warnings
 with what really happened. All have splits, renames and takeovers. Others add lag, three-way splits,
 keepers who lose their connections or are back before those time out, logs that show only minutes,
-votes addressed to the chair, or a member who comes late, new addresses, a shared gateway and
-strangers at members' addresses. Few of those are tried together. Lines that overtake each other,
-stalled links and a chair with two connections only have short, written cases, and no log from a
-real client has been tried. Scripts run a meeting of 500 members with 12 logs of 60,000 lines, and
-floods of 100,000 joins, renames or messages.
+votes addressed to the chair, changes of chair, or a member who comes late, new addresses, a shared
+gateway and strangers at members' addresses. Few of those are tried together. Lines that overtake
+each other, stalled links and a chair with two connections only have short, written cases, and no
+log from a real client has been tried. Scripts run a meeting of 500 members with 12 logs of 60,000
+lines, and floods of 100,000 joins, renames, messages or handovers.
 
 ## What logs can't show
 
 The minutes are a draft, for these reasons:
 
+- A change of chair is only known if a given log shows it. If none does, the minutes go on treating
+  the old chair as sitting, and the successor's motions get no result.
+- An attempt to change the chair is judged by the room that the logs show. So it can wrongly succeed
+  if it was typed into a connection that had already died, or in a split that no log shows or names
+  in full. And if one nickname says the same on both sides of a split, the timeline can have a
+  change up to two minutes out of order. That altered the minutes of about 1 simulated meeting in
+  1,000. None of these gets a warning.
 - With no log from the other side, a split or a timeout counts from when it was noticed. The minutes
   warn if a quorum hangs on that, or if a missed quorum may be for want of a list of names.
 - Without the chair's own log, a vote counts if another log has it in time, though the chair's
