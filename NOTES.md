@@ -1,9 +1,12 @@
 # Notes
 
 ## Open questions about the spec
-- **May a takeover stand, if it only passes because one log knows too little?** The room is judged
-  as for a motion, which misses a chair who has kept silent in a log with no list of names, and a
-  split that began before the log did. Rule 8 comes first, so where the logs show either, it fails.
+- **What if a member who gave a proxy comes after all?** A vote of their own that the chair saw sets
+  the proxy aside for that motion, so they count once, as themself. Just being in the room doesn't,
+  since a client can idle there all night.
+- **Does a proxy count toward the quorum while its giver is across a split?** The giver is to count
+  whenever the holder does, but that would add people from opposite sides. Rule 3 comes first, so it
+  doesn't. The holder's vote still stands for them.
 
 ## Rules that must always hold
 1. A member counts once, however many nicknames or connections they use.
@@ -18,6 +21,8 @@
    it from the motion to the close.
 8. Nobody can take over while the chair is in the room with them, or while they're on the smaller
    side of a split. A stranger under a member's nickname never gets the chair.
+9. A vote by proxy is always marked as one, and is always the same as its holder's.
+10. With no proxy in the rules, nothing in the minutes depends on proxies or mentions them.
 
 ## Other rules
 **Who is who**
@@ -63,6 +68,8 @@
 - The chair, or a nickname that's named, is also in the room if the log knows nothing of them and
   another log with the line has them, or if they're later found there without having joined, and
   with no heal or gap between. So is the keeper of any log that has the line.
+- So a takeover that would only pass because one log knows too little fails, if the logs show that a
+  silent chair was in the room, or that another side was larger.
 - A vote that's open at a change ends there with an unknown result, and is followed no further than
   the line before. It's open unless some log shows the chair closing it or putting another. Later
   votes on it are reported as cast when no vote was open, even on a side that missed the change.
@@ -110,6 +117,21 @@
   that's another log's keeper. A keeper's first join in their log isn't a reconnection. A motion
   that no log follows to its close is open until the chair changes, or is next seen to close or put
   one.
+
+**Proxies**
+- The rules are refused if a member gives two proxies, even to one holder, or both gives and holds
+  one, even their own. The chair and the deputy may give or hold one like anyone else.
+- On each motion, the giver counts toward the quorum when the holder does, and has the vote that
+  stands for the holder. The quorum's moment is the one with the most members, proxies included.
+- A giver who keeps silent in the room is written as by proxy. If the holder doesn't count toward
+  the quorum, the giver still can in person, and is then written there without the mark.
+- A giver whom the logs show across a split at any time during a vote only counts toward its quorum
+  at a moment when they're in the room. That's anyone who is in the room of a log that's running
+  elsewhere, or whom a split took and the chair's side hasn't seen since. A timeout isn't a split.
+- Proxies aren't in the attendance, or among those who could see a motion or were cut off, and play
+  no part in changing the chair. A warning about a holder's vote is given once, in their name alone.
+- The totals with the votes that the chair couldn't see include proxies, and there a giver's own
+  unseen vote replaces the holder's. The warning that a quorum depends on someone counts them too.
 
 **Logs**
 - The meeting is held on IRC, and the logs are irssi's, WeeChat's or ZNC's.
