@@ -1073,3 +1073,17 @@ test "the rules' chair takes the chair back, by the rules' own word" with scenar
     """
   expect_whole_minutes("chair: Ada\nquorum: 3\nhandover: !gavel\n", [("ada.log", ada)], expected)
 }
+
+test "proxies that can't be used are refused" with scenarios {
+  (proxies, message) = each(
+    ("Dee -> Zed", "3: no member is named Zed"),
+    ("Dee Bob", "3: expected who gives the proxy, an arrow and who holds it, as in Dee -> Bob"),
+    ("Dee -> Bob\nproxy: Dee -> Cy", "4: Dee gives two proxies"),
+    ("Bob -> Cy\nproxy: Dee -> Bob", "4: Bob both gives and holds a proxy"),
+  )
+  with_tool(() => {
+    write_file("members.txt", four_members)
+    write_file("rules.txt", "chair: Ada\nquorum: 3\nproxy: {proxies}\n")
+    expect run_command("{minutes_command} ada.log") == refusal("rules.txt:{message}")
+  })
+}

@@ -41,6 +41,13 @@ fn write_preamble(edit page: Page, meeting: Meeting) {
   if rules.deputy is some(deputy) { page.item("Deputy: {meeting.name(deputy)}") }
   page.item("Quorum: {rules.quorum} of {meeting.roll.members.size.with_noun("member", "members")}")
   page.item("Majority: {rules.majority.describe()} of the votes for and against")
+  holders = rules.proxies.holders
+  if not holders.is_empty() {
+    page.list(
+      "Proxies",
+      holders.keys().sorted().map(giver => marked(meeting, giver, holders[giver])),
+    )
+  }
 
   page.heading("LOGS")
   for number, log in meeting.timeline.logs {
@@ -158,6 +165,12 @@ fn write_motion(edit page: Page, meeting: Meeting, number: Int, poll: Poll) {
       names(meeting, member => poll.tally.votes.by_member[member] == choice),
     )
   }
+}
+
+// A member's name, with that of whoever acts for them by proxy.
+fn marked(meeting: Meeting, member: Int, holder: Size?) -> Text {
+  name = meeting.name(member)
+  if holder is some(other) { "{name} (by {meeting.name(other)})" } else { name }
 }
 
 fn names(meeting: Meeting, is_wanted: fn(Int) -> Bool) -> List<Text> {

@@ -10,6 +10,11 @@ test "the deputy is named under the chair" {
     .contains("\n  Chair: Ada\n  Deputy: Bob\n  Quorum")
 }
 
+test "the proxies are listed after the majority, in the membership list's order" {
+  found = samples.meeting_of([("ada", "00 <ada> hello")], "proxy: Eve -> Ada\nproxy: Cy -> Bob")
+  expect write(found).contains("against\n  Proxies (2): Cy (by Bob), Eve (by Ada)\n\nLOGS")
+}
+
 test "a motion can't send codes to the terminal, or pass for a result" {
   rows = "00 <ada> #motion \u{1b}[2J{"x".repeat(64)} Result: CARRIED"
   text = write(samples.meeting_of([("ada", rows)]))

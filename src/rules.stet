@@ -1,6 +1,7 @@
 // The meeting's rules: who chairs it, what a motion needs, and the words that people vote with.
 import unicode
 import ./problem { Problem }
+import ./proxies { Proxies }
 import ./roll { Roll }
 import ./settings_file { Row }
 import ./tally { Choice, Share }
@@ -13,6 +14,7 @@ pub data Rules {
   deputy: Size?,
   quorum: Int,
   majority: Share,
+  proxies: Proxies,
   signals: Map<Text, Signal>,  // By word, in lower case.
 }
 
@@ -22,6 +24,7 @@ table Setting | default: Str? {
   deputy      | none
   quorum      | none
   majority    | "more than 1/2"
+  proxy       | none
   open        | "#motion"
   close       | "#close"
   handover    | "#chair"
@@ -40,7 +43,7 @@ const signal_settings: List<(Setting, Signal)> = [
 ]
 
 pub fn parse(file: Str, text: Str, members: Roll) -> Rules {
-  var given = Map<Setting, Row>()
+  var given = Map<Setting, Row>(), proxy_rows = List<Row>()
   for row in settings_file.rows(file, text) {
     setting = Setting.from_name(row.label.lower_ascii()) else {
       known = Setting.all.map(known => known.name).join(", ")
@@ -49,11 +52,11 @@ pub fn parse(file: Str, text: Str, members: Roll) -> Rules {
 
     if given.has(setting) { fail row.problem("{row.label} is given twice") }
     if row.items().is_empty() { fail row.problem("{row.label} has no value") }
-    given[setting] = row
+    if setting is :proxy { proxy_rows.push(row) } else { given[setting] = row }
   }
 
   for setting in Setting.all {
-    if given.has(setting) or setting is :deputy { continue }
+    if given.has(setting) or setting is :deputy | :proxy { continue }
     value = setting.default else fail Problem { file, message: "has no line for {setting.name}" }
     given[setting] = Row { file, line_number: none, label: setting.name, value }
   }
@@ -64,12 +67,36 @@ pub fn parse(file: Str, text: Str, members: Roll) -> Rules {
     deputy: if given.get(Setting.deputy) is some(row) { parse_member(row, members) } else { none },
     quorum: parse_quorum(given[Setting.quorum], members.members.size),
     majority: parse_share(given[Setting.majority]),
+    proxies: parse_proxies(proxy_rows, members),
     signals: parse_signals(given),
   }
 }
 
 fn parse_member(row: Row, members: Roll) -> Size {
   members.named(row.value) else fail row.problem("no member is named {row.value}")
+}
+
+fn parse_proxies(rows: [Row], members: Roll) -> Proxies {
+  var found = Proxies()
+  for row in rows {
+    (before, after) = row.value.cut_text("->")
+    (giver, holder) = (before.trim(), (after else "").trim())
+    if giver.is_empty() or holder.is_empty() {
+      fail row.problem("expected who gives the proxy, an arrow and who holds it, as in Dee -> Bob")
+    }
+
+    found.add(
+      parse_member(Row { ..row, value: giver }, members),
+      parse_member(Row { ..row, value: holder }, members),
+    ) catch proxies.Clash(clash) {
+      fail row.problem(match clash {
+        :gives_two(member) => "{members.members[member].name} gives two proxies"
+        :gives_and_holds(member) => "{members.members[member].name} both gives and holds a proxy"
+      })
+    }
+  }
+
+  found
 }
 
 fn parse_quorum(row: Row, member_count: Int) -> Int {

@@ -23,6 +23,26 @@ test "a handover word of the rules' own replaces the usual one" {
   expect agreed.meaning("#chair cy") is :talk
 }
 
+test "a member may hold several proxies, and both are named as the chair is" {
+  expect rules_of("chair: Ada\nquorum: 2").proxies.holders.is_empty()
+  holders = rules_of("Proxy: dee->BOB\nchair: Ada\nproxy: Ada  ->  Bob\nquorum: 2").proxies.holders
+  expect holders.size == 2 and holders[3] == 1 and holders[0] == 1
+}
+
+test "nobody gives two proxies, or both gives and holds one, in either order" {
+  (second, message) = each(
+    ("Dee -> Bob", "Dee gives two proxies"),
+    ("dee -> Cy", "Dee gives two proxies"),
+    ("Cy -> Dee", "Dee both gives and holds a proxy"),
+    ("Bob -> Cy", "Bob both gives and holds a proxy"),
+  )
+  expect rules_of("chair: Ada\nquorum: 2\nproxy: Dee -> Bob\nproxy: {second}") fails Problem {
+    file: "rules",
+    line_number: 4,
+    message,
+  }
+}
+
 test "a wrong rule is refused at its line" {
   wrong = each(
     "chair: Eve\nquorum: 2",
@@ -38,6 +58,13 @@ test "a wrong rule is refused at its line" {
     "no: +1\nchair: Ada\nquorum: 2",
     "yes: !\nchair: Ada\nquorum: 2",
     "yes:\nchair: Ada\nquorum: 2",
+    "proxy:\nchair: Ada\nquorum: 2",
+    "proxy: Dee Bob\nchair: Ada\nquorum: 2",
+    "proxy: Dee ->\nchair: Ada\nquorum: 2",
+    "proxy: -> Bob\nchair: Ada\nquorum: 2",
+    "proxy: Eve -> Bob\nchair: Ada\nquorum: 2",
+    "proxy: Dee -> Bob -> Cy\nchair: Ada\nquorum: 2",
+    "proxy: Dee -> dee\nchair: Ada\nquorum: 2",
     "title: again\nchair: Ada\nquorum: 2",
   )
   expect rules_of("title: Test\n{wrong}") fails Problem { line_number: 2, .. }

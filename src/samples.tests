@@ -16,12 +16,12 @@ fn parsed(logs: [(Str, Str)]) -> List<ChatLog> {
 pub fn timeline_of(logs: [(Str, Str)]) -> Timeline { alignment.align(parsed(logs)) }
 
 // A meeting of five members, with Ada in the chair, Bob as her deputy and a quorum of three.
-pub fn meeting_of(logs: [(Str, Str)]) -> Meeting {
+pub fn meeting_of(logs: [(Str, Str)], more_rules: Str = "") -> Meeting {
   members =
     roll.parse("members", "Ada: ada, ada_phone\nBob: bob, bob_phone\nCy: cy\nDee: dee\nEve: eve")
   meeting.rebuild(
     members,
-    rules.parse("rules", "chair: Ada\ndeputy: Bob\nquorum: 3", members),
+    rules.parse("rules", "chair: Ada\ndeputy: Bob\nquorum: 3\n{more_rules}", members),
     parsed(logs),
   )
 }
