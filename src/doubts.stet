@@ -100,6 +100,8 @@ fn has_quorum_without(
     .map(entry => attendance.room_at(spans, entry).union(overlooked))
   rules = meeting.rules
   ballots = polls.ballots(witness.remarks(meeting))
-  tally.count(meeting.roll.members.size, rooms, ballots, rules.quorum, rules.majority).verdict
-    is not :no_quorum
+  recount = tally.count(
+    meeting.roll.members.size, rooms, ballots, rules.proxies, rules.quorum, rules.majority,
+  )
+  recount.verdict is not :no_quorum
 }

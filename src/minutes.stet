@@ -6,7 +6,7 @@ import ./nicks
 import ./polls { Outcome, Poll }
 import ./record_warnings
 import ./splits
-import ./tally { Choice }
+import ./tally { Choice, Votes }
 import ./vote_warnings
 
 const page_width = 80
@@ -160,11 +160,17 @@ fn write_motion(edit page: Page, meeting: Meeting, number: Int, poll: Poll) {
     poll.tally.together.map(member => meeting.name(member)),
   )
   for choice in Choice.all {
-    page.list(
-      choice.heading,
-      names(meeting, member => poll.tally.votes.by_member[member] == choice),
-    )
+    page.list(choice.heading, voters(meeting, poll.tally.votes, choice))
   }
+}
+
+fn voters(meeting: Meeting, votes: Votes, choice: Choice) -> List<Text> {
+  var found = List<Text>()
+  for member, vote in votes.by_member {
+    if vote == choice { found.push(marked(meeting, member, votes.holders[member])) }
+  }
+
+  found
 }
 
 // A member's name, with that of whoever acts for them by proxy.

@@ -27,3 +27,9 @@ test clock_error {
   -3 * 3600 - 7     => "its clock is 03:00:07 ahead"
   86_400 + 5 * 3600 => "its clock is 05:00:00 behind"
 }
+
+test "a vote by proxy is marked, and a giver's own vote isn't" {
+  rows = "00 [ ada] [ bob] [ cy]\n01 <ada> #motion A\n02 <bob> +1\n02 <cy> -1\n03 <ada> #close"
+  found = samples.meeting_of([("ada", rows)], "proxy: Cy -> Bob\nproxy: Dee -> Bob")
+  expect write(found).contains("\n  For (2): Bob, Dee (by Bob)\n  Against (1): Cy\n")
+}

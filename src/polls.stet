@@ -38,11 +38,11 @@ fn take_poll(meeting: Meeting, take motion: Motion) -> Poll {
       and result.outcome is :decided(_)
   }
 
-  // A member's vote is the last that they typed in the witness's log while the vote was open.
+  // A member's own vote is the last that they typed in the witness's log while the vote was open.
   claim result.tally.votes.by_member.size == meeting.roll.members.size
   claim result.motion.witness == old motion.witness
-  claim every member, vote in result.tally.votes.by_member {
-    is_last_vote(meeting, result.motion.witness, member, vote)
+  claim every member in 0..meeting.roll.members.size {
+    is_last_vote(meeting, result.motion.witness, member, result.tally.votes.own(member))
   }
 
   // All who make the quorum were on the chair's side at one moment.
@@ -63,6 +63,7 @@ fn take_poll(meeting: Meeting, take motion: Motion) -> Poll {
     meeting.roll.members.size,
     rooms,
     ballots(remarks),
+    meeting.rules.proxies,
     meeting.rules.quorum,
     meeting.rules.majority,
   )

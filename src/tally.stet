@@ -1,6 +1,7 @@
 // The arithmetic of one motion: whose vote stands, who makes the quorum, and the result.
 //
 // Nicknames and connections don't exist here. A member is their position in the membership list.
+import ./proxies { Proxies }
 
 pub table Choice | heading: Str {
   yes            | "For"
@@ -61,15 +62,39 @@ fn standing_vote(ballots: [Ballot], member: Int) -> Choice? {
 }
 
 // One place for each member, so that nobody can hold two votes.
-pub data Votes { by_member: List<Choice?> }
+pub data Votes {
+  by_member: List<Choice?>,
+  holders: List<Size?>,  // For each member, whoever acts for them by proxy on this motion.
+}
 
-pub fn Votes.of(member_count: Size, ballots: [Ballot]) -> Votes {
-  claim result.by_member.size == member_count
+// A member's own ballot sets their proxy aside.
+pub fn Votes.of(member_count: Size, ballots: [Ballot], proxies: Proxies) -> Votes {
+  claim result.by_member.size == member_count and result.holders.size == member_count
   claim every member in 0..member_count {
-    result.by_member[member] == standing_vote(ballots, member)
+    result.holders[member]
+      == if standing_vote(ballots, member) is none { proxies.holders.get(member) } else { none }
   }
 
-  Votes { by_member: List.filled_by(member_count, member => standing_vote(ballots, member)) }
+  claim every member in 0..member_count {
+    result.by_member[member] == standing_vote(ballots, result.holders[member] else member)
+  }
+
+  own = List.filled_by(member_count, member => standing_vote(ballots, member))
+  holders = List.filled_by(member_count, member => if own[member] is none {
+    proxies.holders.get(member)
+  } else {
+    none
+  })
+
+  Votes {
+    by_member: List.filled_by(member_count, member => own[holders[member] else member]),
+    holders,
+  }
+}
+
+// The vote that a member cast themself.
+pub fn Votes.own(self, member: Int) -> Choice? {
+  if @holders[member] is none { @by_member[member] } else { none }
 }
 
 pub fn Votes.total(self, choice: Choice) -> Size { @by_member.count(vote => vote == choice) }
@@ -87,17 +112,16 @@ pub fn Votes.has_majority(self, majority: Share) -> Bool {
   yes > 0 and yes >= majority.of_whole(yes + @total(:no))
 }
 
-// For each member, whether they voted or were there from the first moment to the last.
+// For each member, whether they voted in person or were there from the first moment to the last.
 fn participants(votes: Votes, rooms: [Room]) -> List<Bool> {
   claim result.size == votes.by_member.size
   claim every member in 0..result.size {
-    result[member]
-      == (votes.by_member[member] is not none or every room in rooms { room.has(member) })
+    result[member] == (votes.own(member) is not none or every room in rooms { room.has(member) })
   }
 
   List.filled_by(
     votes.by_member.size,
-    member => votes.by_member[member] is not none or rooms.all(room => room.has(member)),
+    member => votes.own(member) is not none or rooms.all(room => room.has(member)),
   )
 }
 
@@ -135,15 +159,16 @@ pub fn count(
   member_count: Size,
   rooms: [Room],
   ballots: [Ballot],
+  proxies: Proxies,
   quorum: Int,
   majority: Share,
 ) -> Tally {
   require rooms.size > 0
 
-  // Each member has one vote, which only their own ballots decide.
+  // Each member has one vote. Their own ballots decide it, if they cast any.
   claim result.votes.by_member.size == member_count
   claim every member in 0..member_count {
-    result.votes.by_member[member] == standing_vote(ballots, member)
+    result.votes.own(member) == standing_vote(ballots, member)
   }
 
   // Nobody is in the quorum twice, and all who are in it were in one room at one moment.
@@ -165,7 +190,7 @@ pub fn count(
   claim (result.verdict == :carried)
     == (result.together.size >= quorum and result.votes.has_majority(majority))
 
-  votes = Votes.of(member_count, ballots)
+  votes = Votes.of(member_count, ballots, proxies)
   took_part = participants(votes, rooms)
   fullest = rooms.max_by(room => gathered(took_part, room).size) else panic("there is a room")
   together = gathered(took_part, fullest)

@@ -11,24 +11,54 @@ test "a share is rounded up to whole people" {
 }
 
 test "a member's last vote stands, and counts once" {
-  votes = Votes.of(3, ballots_of([(0, :yes), (1, :yes), (0, :yes), (1, :no)]))
+  votes = Votes.of(3, ballots_of([(0, :yes), (1, :yes), (0, :yes), (1, :no)]), Proxies())
   expect votes.total(:yes) == 1 and votes.total(:no) == 1 and votes.by_member[2] is none
 }
 
 test "a tie is defeated, and so is a motion that nobody votes for" {
   rooms = [Set.of([0, 1])]
-  expect count(2, rooms, ballots_of([(0, :yes), (1, :no)]), 2, over_half).verdict == :defeated
-  expect count(2, rooms, ballots_of([(0, :abstain)]), 2, two_thirds).verdict == :defeated
-  expect count(2, rooms, ballots_of([(0, :yes), (1, :abstain)]), 2, over_half).verdict == :carried
+  expect count(2, rooms, ballots_of([(0, :yes), (1, :no)]), Proxies(), 2, over_half).verdict
+    == :defeated
+  expect count(2, rooms, ballots_of([(0, :abstain)]), Proxies(), 2, two_thirds).verdict == :defeated
+  expect count(2, rooms, ballots_of([(0, :yes), (1, :abstain)]), Proxies(), 2, over_half).verdict
+    == :carried
 }
 
 test "two sides that each meet the chair in turn aren't added together" {
   rooms = [Set.of([0, 1, 2]), Set.of([0]), Set.of([0, 3, 4])]
-  tally = count(5, rooms, ballots_of([(1, :yes), (2, :yes), (3, :yes), (4, :yes)]), 4, over_half)
+  tally = count(
+    5,
+    rooms,
+    ballots_of([(1, :yes), (2, :yes), (3, :yes), (4, :yes)]),
+    Proxies(),
+    4,
+    over_half,
+  )
   expect tally.together == [0, 1, 2] and tally.verdict == :no_quorum
 }
 
 test "a member who leaves counts toward the quorum only if they voted first" {
   rooms = [Set.of([0, 1, 2, 3]), Set.of([0, 1])]
-  expect count(4, rooms, ballots_of([(2, :yes)]), 3, over_half).together == [0, 1, 2]
+  expect count(4, rooms, ballots_of([(2, :yes)]), Proxies(), 3, over_half).together == [0, 1, 2]
+}
+
+// Members 2 and 3 have left their votes with member 1.
+fn two_proxies() -> Proxies {
+  var given = Proxies()
+  given.add(2, 1)
+  given.add(3, 1)
+  given
+}
+
+test "the holder's last vote stands for each giver, and silence is no vote" {
+  choice = each(Choice.all)
+  votes = Votes.of(4, ballots_of([(1, :yes), (1, choice)]), two_proxies())
+  expect votes.by_member == [none, choice, choice, choice] and votes.holders == [none, none, 1, 1]
+  expect Votes.of(4, ballots_of([(0, :no)]), two_proxies()).by_member == [:no, none, none, none]
+}
+
+test "a giver's own vote sets the proxy aside, whether it comes first or last" {
+  cast = ballots_of([(2, :no), (1, :yes)])
+  votes = Votes.of(4, if each(true, false) { cast } else { cast.reversed() }, two_proxies())
+  expect votes.by_member == [none, :yes, :no, :yes] and votes.holders == [none, none, none, 1]
 }

@@ -62,7 +62,7 @@ fn effect_of(meeting: Meeting, poll: Poll, unseen: [UncountedVote]) -> Text? {
 
   var remarks = poll.motion.witness.remarks(meeting) + unseen.map(vote => vote.remark)
   remarks.sort_by_int(remark => meeting.timeline.position(remark.place))
-  votes = Votes.of(meeting.roll.members.size, polls.ballots(remarks))
+  votes = Votes.of(meeting.roll.members.size, polls.ballots(remarks), meeting.rules.proxies)
   majority = meeting.rules.majority
   effect = if votes.has_majority(majority) == poll.tally.votes.has_majority(majority) {
     "which wouldn't change the result"

@@ -1,7 +1,7 @@
 import ./samples
 
-fn warnings_in(logs: [(Str, Str)]) -> List<Text> {
-  found = samples.meeting_of(logs)
+fn warnings_in(logs: [(Str, Str)], more_rules: Str = "") -> List<Text> {
+  found = samples.meeting_of(logs, more_rules)
   find(found, polls.take_all(found)).map(warning => warning.text)
 }
 
@@ -77,4 +77,16 @@ test "any answer that isn't counted is reported once, on whichever side it was g
 
 test "an unclear vote isn't pointed out once a change has ended the vote" {
   expect warnings_in([("ada", start + "02 <ada> #chair bob\n03 <cy> aye, I suppose")]) == []
+}
+
+test "the totals with unseen votes include proxies, unless the giver's own vote is among them" {
+  (proxy, totals) = each(
+    ("Eve -> Bob", "1 for and 2 against"),
+    ("Eve -> Cy", "2 for and 1 against"),
+    ("Bob -> Cy", "1 for and 1 against"),
+  )
+  logs = [("ada", near_side + "03 <cy> +1\n04 <ada> #close"), ("bob", far_side + "03 <bob> -1")]
+  [report, effect] = warnings_in(logs.map(((nick, rows)) => (nick[..], rows[..])), "proxy: {proxy}")
+    else panic("expected two warnings")
+  expect report.starts_with("Not counted: Bob voted against") and effect.contains(totals)
 }
