@@ -157,7 +157,7 @@ fn write_motion(edit page: Page, meeting: Meeting, number: Int, poll: Poll) {
   if not cut_off.is_empty() { page.list("Cut off from the chair by the end", cut_off) }
   page.list(
     "Toward the quorum of {meeting.rules.quorum}",
-    poll.tally.together.map(member => meeting.name(member)),
+    poll.tally.together.map(member => marked(meeting, member, poll.tally.counted_through(member))),
   )
   for choice in Choice.all {
     page.list(choice.heading, voters(meeting, poll.tally.votes, choice))

@@ -33,3 +33,10 @@ test "a vote by proxy is marked, and a giver's own vote isn't" {
   found = samples.meeting_of([("ada", rows)], "proxy: Cy -> Bob\nproxy: Dee -> Bob")
   expect write(found).contains("\n  For (2): Bob, Dee (by Bob)\n  Against (1): Cy\n")
 }
+
+test "a silent giver is in the quorum by proxy, or in person if the holder isn't there" {
+  (names, toward) = each(("[ bob]", "(3): Ada, Bob, Cy (by Bob)"), ("[ dee]", "(3): Ada, Cy, Dee"))
+  rows = "00 [ ada] [ cy] {names}\n01 <ada> #motion A\n03 <ada> #close"
+  expect write(samples.meeting_of([("ada", rows)], "proxy: Cy -> Bob"))
+    .contains("\n  Toward the quorum of 3 {toward}\n")
+}

@@ -45,10 +45,11 @@ fn take_poll(meeting: Meeting, take motion: Motion) -> Poll {
     is_last_vote(meeting, result.motion.witness, member, result.tally.votes.own(member))
   }
 
-  // All who make the quorum were on the chair's side at one moment.
+  // All who make the quorum were on the chair's side at one moment, or their holders were.
   claim any room: Room {
-    attendance.is_one_side(meeting, old motion, room)
-      and every member in result.tally.together { room.has(member) }
+    attendance.is_one_side(meeting, old motion, room) and every member in result.tally.together {
+      room.has(result.tally.counted_through(member) else member)
+    }
   }
 
   rooms = attendance.rooms_with_chair(meeting, motion)

@@ -1,7 +1,7 @@
 import ./samples
 
-fn warnings_in(logs: [(Str, Str)]) -> List<Text> {
-  found = samples.meeting_of(logs)
+fn warnings_in(logs: [(Str, Str)], more_rules: Str = "") -> List<Text> {
+  found = samples.meeting_of(logs, more_rules)
   find(found, polls.take_all(found)).map(warning => warning.text)
 }
 
@@ -100,6 +100,13 @@ test "a quorum is doubted if it needs anyone who may have been cut off already" 
   )
   expect warnings_in([("ada", start + rest)])
     .any(text => text.starts_with("The quorum depends on Bob"))
+}
+
+test "a quorum is doubted if it needs a silent holder's proxy, and not if other proxies make it" {
+  rows = start + "03 <ada> #close\n05 -!- Netsplit a.net <-> b.net quits: bob, cy"
+  expect warnings_in([("ada", rows)], "proxy: Dee -> Ada\nproxy: Eve -> Bob")[0]
+    .starts_with("The quorum depends on Bob, Cy, who")
+  expect warnings_in([("ada", rows)], "proxy: Dee -> Ada\nproxy: Eve -> Ada") == []
 }
 
 test "a log that's named after an absent member is reported" {

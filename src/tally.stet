@@ -125,21 +125,31 @@ fn participants(votes: Votes, rooms: [Room]) -> List<Bool> {
   )
 }
 
-// The participants who are in this room, in the order of the membership list.
-fn gathered(took_part: [Bool], room: Room) -> List<Int> {
+// Whether a member takes part in this room, or their holder does.
+spec fn counts_in(votes: Votes, took_part: [Bool], room: Room, member: Int) -> Bool {
+  (took_part.get(member) == true and room.has(member))
+    or (votes.holders.get(member) is some(some(holder))
+      and took_part.get(holder) == true
+      and room.has(holder))
+}
+
+// The members who count in this room, in the order of the membership list.
+fn gathered(votes: Votes, took_part: [Bool], room: Room) -> List<Int> {
   claim every member in result {
-    0 <= member < took_part.size and took_part[member] and room.has(member)
+    0 <= member < took_part.size and counts_in(votes, took_part, room, member)
   }
 
   claim every member in 0..took_part.size {
-    if took_part[member] and room.has(member) { result.has(member) }
+    if counts_in(votes, took_part, room, member) { result.has(member) }
   }
 
   claim every at in 1..result.size { result[at - 1] < result[at] }
 
   var members = List<Int>()
   for member in 0..took_part.size {
-    if took_part[member] and room.has(member) { members.push(member) }
+    is_represented =
+      votes.holders[member] is some(holder) and took_part[holder] and room.has(holder)
+    if is_represented or (took_part[member] and room.has(member)) { members.push(member) }
   }
 
   members
@@ -151,6 +161,12 @@ pub data Tally {
   votes: Votes,
   together: List<Int>,  // The members who count toward the quorum.
   verdict: Verdict,
+}
+
+// The holder through whom a member counts toward the quorum, if there is one.
+pub fn Tally.counted_through(self, member: Int) -> Size? {
+  holder = try @votes.holders[member]
+  if @together.has(holder) { holder } else { none }
 }
 
 // Counts one motion. `rooms` has the chair's room at each moment of the vote, and `ballots` has the
@@ -171,19 +187,21 @@ pub fn count(
     result.votes.own(member) == standing_vote(ballots, member)
   }
 
-  // Nobody is in the quorum twice, and all who are in it were in one room at one moment.
+  // Nobody is in the quorum twice, and all who are in it were in one room at one moment, or their
+  // holders were.
   claim every at in 1..result.together.size { result.together[at - 1] < result.together[at] }
   claim any room in rooms {
-    every member in result.together { room.has(member) }
+    every member in result.together { room.has(result.counted_through(member) else member) }
   }
 
   // Only those who took part are in it, and no other moment had more of them.
   claim every member in result.together {
-    0 <= member < member_count and participants(result.votes, rooms)[member]
+    0 <= member < member_count
+      and participants(result.votes, rooms)[result.counted_through(member) else member]
   }
 
   claim every room in rooms {
-    gathered(participants(result.votes, rooms), room).size <= result.together.size
+    gathered(result.votes, participants(result.votes, rooms), room).size <= result.together.size
   }
 
   claim (result.verdict == :no_quorum) == (result.together.size < quorum)
@@ -192,8 +210,9 @@ pub fn count(
 
   votes = Votes.of(member_count, ballots, proxies)
   took_part = participants(votes, rooms)
-  fullest = rooms.max_by(room => gathered(took_part, room).size) else panic("there is a room")
-  together = gathered(took_part, fullest)
+  fullest =
+    rooms.max_by(room => gathered(votes, took_part, room).size) else panic("there is a room")
+  together = gathered(votes, took_part, fullest)
   verdict: Verdict = if together.size < quorum {
     :no_quorum
   } else if votes.has_majority(majority) {

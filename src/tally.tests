@@ -62,3 +62,24 @@ test "a giver's own vote sets the proxy aside, whether it comes first or last" {
   votes = Votes.of(4, if each(true, false) { cast } else { cast.reversed() }, two_proxies())
   expect votes.by_member == [none, :yes, :no, :yes] and votes.holders == [none, none, none, 1]
 }
+
+fn together_in(rooms: [Room], cast: [(Size, Choice)]) -> List<Int> {
+  count(6, rooms, ballots_of(cast), two_proxies(), 3, over_half).together
+}
+
+test "givers count toward the quorum just when their holder does, and once" {
+  expect together_in([each(Set.of([0, 1]), Set.of([0, 1, 2]))], []) == [0, 1, 2, 3]
+  expect together_in([Set.of([0, 1]), Set.of([0])], []) == [0]
+  expect together_in([Set.of([0, 1]), Set.of([0])], [(1, :no)]) == [0, 1, 2, 3]
+}
+
+test "the quorum's moment is the fullest with its proxies, and they stay on their holder's side" {
+  rooms = [Set.of([0, 4, 5]), Set.of([0, 1])]
+  expect together_in(rooms, [(4, :yes), (5, :yes), (1, :yes)]) == [0, 1, 2, 3]
+  expect together_in(rooms, [(4, :yes), (5, :yes), (1, :yes), (2, :no), (3, :no)]) == [0, 4, 5]
+}
+
+test "a vote by proxy doesn't make a giver who only looks in count in person" {
+  rooms = [Set.of([0, 2, 3, 4, 5]), Set.of([0, 1])]
+  expect together_in(rooms, [(4, :yes), (5, :yes), (1, :yes)]) == [0, 1, 2, 3]
+}
