@@ -1,6 +1,7 @@
 // Judges each attempt to change the chair, in the timeline's order.
 import ./attendance
 import ./chat_log { Place }
+import ./far_side
 import ./meeting { Meeting, Remark }
 import ./motions { Motion, Witness }
 import ./presence { Stay }
@@ -166,7 +167,8 @@ fn is_larger(meeting: Meeting, attempt: Attempt) -> Bool {
 
   room = room_of(meeting, attempt)
   lost = cut_off(meeting, attempt, room)
-  room.size > lost.size and room.size >= seen_elsewhere(meeting, attempt).difference(room).size
+  room.size > lost.size
+    and room.size >= far_side.seen_elsewhere(meeting, attempt.records).difference(room).size
 }
 
 // The members who'd see a motion that was put on the attempt's line.
@@ -194,45 +196,12 @@ fn cut_off(meeting: Meeting, attempt: Attempt, room: Room) -> Set<Int> {
   claim covers_the_lost(meeting, attempt.witness, room, result)
 
   var members = attendance.split_away(meeting, attempt.witness, room)
-  left_at = last_losses(meeting, attempt.witness, stay => stay.ending is :left)
+  left_at = far_side.last_losses(meeting, attempt.witness, stay => stay.ending is :left)
   for place in attempt.records {
-    lost_at = last_losses(meeting, place, _ => true)
+    lost_at = far_side.last_losses(meeting, place, _ => true)
     for member in attendance.split_away(meeting, place, room) {
       if not (left_at.get(member) is some(line) and line > lost_at[member]) {
         _ = members.add(member)
-      }
-    }
-  }
-
-  members
-}
-
-// For each member, the last line by this place at which its log lost one of these stays of theirs.
-fn last_losses(meeting: Meeting, place: Place, is_wanted: fn(Stay) -> Bool) -> Map<Int, Int> {
-  var lines = Map<Int, Int>()
-  for stay in meeting.views[place.log].stays {
-    if stay.present_until() > place.entry or not is_wanted(stay) { continue }
-    line = meeting.timeline.position(Place { ..place, entry: stay.present_until() })
-    edit last = lines.get_or_insert(meeting.member_in(place.log, stay) else continue, line)
-    last = max(last, line)
-  }
-
-  lines
-}
-
-// The members in the rooms of the logs that were running, and lack the attempt. Nothing else shows
-// a split to someone who connects during it.
-fn seen_elsewhere(meeting: Meeting, attempt: Attempt) -> Set<Int> {
-  line = meeting.timeline.position(attempt.witness)
-  var members = Set<Int>()
-  for log, view in meeting.views {
-    if attempt.records.any(place => place.log == log) { continue }
-    positions = meeting.timeline.positions[log]
-    next = positions.partition_point(position => position < line)
-    if next == positions.size or view.has_gap(next - 1, next) { continue }
-    for stay in view.stays {
-      if stay.from < next <= stay.present_until() {
-        _ = members.add(meeting.member_in(log, stay) else continue)
       }
     }
   }
