@@ -85,11 +85,13 @@ fn has_quorum_without(
   doubted: Set<Int>,
 ) -> Bool {
   witness = poll.motion.witness
+  var across = copy poll.across
   var spans = List<Span>(), overlooked = poll.saw_it_put.difference(doubted), changes = Set<Int>()
   for number, stay in meeting.views[witness.log].stays {
     if stay.from > witness.through or stay.present_until() <= witness.from { continue }
     member = meeting.member_in(witness.log, stay) else continue
     span = Span { member, from: stay.from, until: cuts.get(number) else stay.present_until() }
+    if cuts.has(number) and stay.ending is :split { _ = across.add(member) }
     if span.from <= witness.from { _ = overlooked.swap_remove(member) }
     changes.extend([max(span.from, witness.from), span.until])
     spans.push(span)
@@ -101,7 +103,7 @@ fn has_quorum_without(
   rules = meeting.rules
   ballots = polls.ballots(witness.remarks(meeting))
   recount = tally.count(
-    meeting.roll.members.size, rooms, ballots, rules.proxies, rules.quorum, rules.majority,
+    meeting.roll.members.size, rooms, ballots, rules.proxies, across, rules.quorum, rules.majority,
   )
   recount.verdict is not :no_quorum
 }

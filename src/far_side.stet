@@ -1,7 +1,62 @@
 // What the logs show of members who are on another side of a split.
 import ./chat_log { Place }
 import ./meeting { Meeting }
+import ./motions { Motion, Witness }
 import ./presence { Stay }
+
+// The members who are across a split from the chair at some time during a vote.
+pub fn during(meeting: Meeting, motion: Motion) -> Set<Int> {
+  witness = motion.witness
+  var members = lost_to_splits(meeting, witness.opening(), witness.through)
+
+  // The witness may have missed a split, but it may also have seen the member leave since.
+  left_at = last_losses(meeting, witness.opening(), stay => stay.ending is :left)
+  for other in motion.others {
+    lost_at = last_losses(meeting, other.opening(), stay => stay.ending is :split)
+    for member in lost_to_splits(meeting, other.opening(), other.from) {
+      if not (left_at.get(member) is some(line) and line > lost_at[member]) {
+        _ = members.add(member)
+      }
+    }
+  }
+
+  records = meeting.timeline.lines[meeting.timeline.position(witness.opening())].places
+  members.union(seen_elsewhere(meeting, records)).union(arriving_elsewhere(meeting, witness))
+}
+
+// The members whom a split takes from a log by the entry `through`, unless they're back by `start`.
+fn lost_to_splits(meeting: Meeting, start: Place, through: Int) -> Set<Int> {
+  stays = meeting.views[start.log].stays
+  var arrivals = Map<Int, Int>()  // The entry at which each member last came.
+  for stay in stays {
+    if stay.from > start.entry or stay.arrival is :renamed { continue }
+    arrivals[meeting.member_in(start.log, stay) else continue] = stay.from
+  }
+
+  Set.of(stays.filter_map(stay => {
+    if stay.ending is not :split or stay.present_until() > through { return none }
+    member = Int(try meeting.member_in(start.log, stay))
+    if arrivals.get(member) is some(back) and back > stay.until { none } else { member }
+  }))
+}
+
+// The members who turn up in another log during a vote, on a line that the witness lacks.
+fn arriving_elsewhere(meeting: Meeting, witness: Witness) -> Set<Int> {
+  timeline = meeting.timeline
+  (put, end) = (timeline.position(witness.opening()), timeline.position(witness.ending()))
+  var members = Set<Int>()
+  for log, view in meeting.views {
+    for stay in view.stays {
+      if stay.present_until() <= stay.from { continue }
+      line = timeline.positions[log][stay.from]
+      if put < line < end and timeline.entry_in(witness.log, line) is none {
+        _ = members.add(meeting.member_in(log, stay) else continue)
+      }
+    }
+  }
+
+  members
+}
 
 // For each member, the last line by this place at which its log lost one of these stays of theirs.
 pub fn last_losses(meeting: Meeting, place: Place, is_wanted: fn(Stay) -> Bool) -> Map<Int, Int> {

@@ -1,5 +1,6 @@
 // Reads the attendance and the votes for a motion out of its witness's log, and counts them.
 import ./attendance
+import ./far_side
 import ./meeting { Meeting, Remark }
 import ./motions { Motion, Witness }
 import ./tally { Ballot, Choice, Room, Tally }
@@ -10,6 +11,7 @@ pub data Poll {
   motion: Motion,
   saw_it_put: Room,
   cut_off: Set<Int>,  // The members whom a split had taken from the chair when the vote ended.
+  across: Set<Int>,   // If there are proxies, those who were across a split at any time in it.
   tally: Tally,
   outcome: Outcome,
 }
@@ -60,11 +62,18 @@ fn take_poll(meeting: Meeting, take motion: Motion) -> Poll {
     last_remark_is_last_entry(meeting, motion.witness, remarks, member)
   }
 
+  across = if meeting.rules.proxies.holders.is_empty() {
+    Set<Int>()
+  } else {
+    far_side.during(meeting, motion)
+  }
+
   counted = tally.count(
     meeting.roll.members.size,
     rooms,
     ballots(remarks),
     meeting.rules.proxies,
+    across,
     meeting.rules.quorum,
     meeting.rules.majority,
   )
@@ -76,7 +85,7 @@ fn take_poll(meeting: Meeting, take motion: Motion) -> Poll {
   }
 
   cut_off = attendance.split_away(meeting, motion.witness.ending(), rooms[rooms.size - 1])
-  Poll { motion, saw_it_put: rooms[0], cut_off, tally: counted, outcome }
+  Poll { motion, saw_it_put: rooms[0], cut_off, across, tally: counted, outcome }
 }
 
 spec fn votes_at(meeting: Meeting, log: Int, entry: Int, member: Int) -> Bool {

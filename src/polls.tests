@@ -1,8 +1,8 @@
 import ./samples
 
 // The one motion in these logs: its outcome, who made its quorum, and each member's vote.
-fn result_in(logs: [(Str, Str)]) -> Text {
-  found = samples.meeting_of(logs)
+fn result_in(logs: [(Str, Str)], more_rules: Str = "") -> Text {
+  found = samples.meeting_of(logs, more_rules)
   [poll] = take_all(found) else panic("expected one motion")
   votes = poll.tally.votes.by_member.map(vote => vote?.name else "-")
   "{poll.outcome} with {poll.tally.together.map(member => found.name(member)).join(" ")}: {votes.join(" ")}"
@@ -224,4 +224,71 @@ test "a stranger can't change the chair's vote by taking the nickname that a rec
     06 <ada_> #close
     """
   expect result_in([("ada", rows)]).ends_with(": no - - - -")
+}
+
+const dees_proxy = "proxy: Dee -> Bob"
+const bobs_vote = "05 <ada> #motion A\n06 <bob> +1\n08 <ada> #close\n"
+const with_dee = "decided(carried) with Ada Bob Dee: - yes - yes -"
+const without_dee = "decided(no_quorum) with Ada Bob: - yes - yes -"
+
+test "a giver whom a split took makes no quorum by proxy, unlike one who left or timed out" {
+  (rows, expected) = each(
+    ("01 *** Quits: dee (d@h) (a.net b.net)", without_dee),
+    ("01 *** Quits: dee (d@h) (a.net b.net)\n02 *** Joins: dee (d@h)", with_dee),
+    (
+      "01 *** Quits: dee (d@h) (a.net b.net)\n02 *** Joins: dee (d@h)\n03 *** Parts: dee (d@h) ()",
+      with_dee,
+    ),
+    ("01 *** Quits: dee (d@h) (bye)", with_dee),
+    ("01 *** Quits: dee (d@h) (Ping timeout)", with_dee),
+  )
+  ada = "00 [ ada] [ bob]\n00 *** Joins: dee (d@h)\n{rows}\n{bobs_vote}"
+  expect result_in([("ada", ada)], dees_proxy) == expected
+}
+
+test "a giver isn't added to a holder who only comes once a split has taken them" {
+  rows = """
+    00 [ ada] [ dee]
+    05 <ada> #motion A
+    05 *** Quits: dee (d@h) (a.net b.net)
+    06 *** Joins: bob (b@h)
+    06 <bob> +1
+    08 <ada> #close
+    """
+  expect result_in([("ada", rows)], dees_proxy) == without_dee
+}
+
+test "a giver whom only the far side's log shows makes no quorum, if they're there during the vote" {
+  start = "00 [ ada] [ bob] [ cy]\n00 <ada> good evening\n"
+  ada = start + "01 *** Quits: cy (c@h) (a.net b.net)\n" + bobs_vote
+  (rows, expected) = each(
+    ("02 *** Joins: dee (d@h)", without_dee),
+    ("07 *** Joins: dee (d@h)\n07 <dee> -1\n07 *** Quits: dee (d@h) (bye)", without_dee),
+    ("02 *** Joins: dee (d@h)\n03 *** Quits: dee (d@h) (bye)", with_dee),
+    ("09 *** Joins: dee (d@h)", with_dee),
+  )
+  cy = start + "01 -!- Netsplit b.net <-> a.net quits: ada, bob\n{rows}\n10 <cy> anyone there?"
+  expect result_in([("ada", ada), ("cy", cy)], dees_proxy) == expected
+}
+
+test "a split that the chair's log missed keeps a giver out, unless it has seen them leave since" {
+  (rows, expected) = each(("", without_dee), ("04 *** Quits: dee (d@h) (bye)\n", with_dee))
+  shared = "03 <ada> good evening\n{rows}{bobs_vote}"
+  bob =
+    "00 [ bob] [ dee]\n01 *** Quits: dee (d@h) (a.net b.net)\n03 <ada> good evening\n{bobs_vote}"
+  expect result_in([("ada", shared), ("bob", bob)], dees_proxy) == expected
+}
+
+test "a stranger under the holder's or the giver's nickname has no say in the proxy" {
+  nick = each("bob", "dee")
+  rows = """
+    00 [ ada] [ bob] [ guest]
+    05 <ada> #motion A
+    06 <bob> +1
+    06 *** Quits: bob (b@h) (bye)
+    07 *** guest is now known as {nick}
+    07 <{nick}> -1
+    08 <ada> #close
+    """
+  expect result_in([("ada", rows)], dees_proxy) == with_dee
 }

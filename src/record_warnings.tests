@@ -109,6 +109,12 @@ test "a quorum is doubted if it needs a silent holder's proxy, and not if other 
   expect warnings_in([("ada", rows)], "proxy: Dee -> Ada\nproxy: Eve -> Ada") == []
 }
 
+test "a quorum is doubted if a giver may have been across a split, and not if they time out" {
+  (reason, count) = each(("a.net b.net", 1), ("Ping timeout", 0))
+  rows = start + "02 <bob> +1\n03 <ada> #close\n05 *** Quits: cy (c@h) ({reason})"
+  expect warnings_in([("ada", rows)], "proxy: Cy -> Bob").size == count
+}
+
 test "a log that's named after an absent member is reported" {
   rows = "00 [ ada] [ cy]\n01 <ada> #motion A\n02 <cy> +1\n03 <ada> #close"
   expect warnings_in([("ada", rows), ("bob", rows)]) == [

@@ -125,28 +125,36 @@ fn participants(votes: Votes, rooms: [Room]) -> List<Bool> {
   )
 }
 
-// Whether a member takes part in this room, or their holder does.
-spec fn counts_in(votes: Votes, took_part: [Bool], room: Room, member: Int) -> Bool {
+// Whether a member takes part in this room, or their holder does and they aren't across a split.
+spec fn counts_in(
+  votes: Votes,
+  took_part: [Bool],
+  room: Room,
+  across: Set<Int>,
+  member: Int,
+) -> Bool {
   (took_part.get(member) == true and room.has(member))
     or (votes.holders.get(member) is some(some(holder))
       and took_part.get(holder) == true
-      and room.has(holder))
+      and room.has(holder)
+      and (room.has(member) or not across.has(member)))
 }
 
 // The members who count in this room, in the order of the membership list.
-fn gathered(votes: Votes, took_part: [Bool], room: Room) -> List<Int> {
+fn gathered(votes: Votes, took_part: [Bool], room: Room, across: Set<Int>) -> List<Int> {
   claim every member in result {
-    0 <= member < took_part.size and counts_in(votes, took_part, room, member)
+    0 <= member < took_part.size and counts_in(votes, took_part, room, across, member)
   }
 
   claim every member in 0..took_part.size {
-    if counts_in(votes, took_part, room, member) { result.has(member) }
+    if counts_in(votes, took_part, room, across, member) { result.has(member) }
   }
 
   claim every at in 1..result.size { result[at - 1] < result[at] }
 
   var members = List<Int>()
   for member in 0..took_part.size {
+    if across.has(member) and not room.has(member) { continue }
     is_represented =
       votes.holders[member] is some(holder) and took_part[holder] and room.has(holder)
     if is_represented or (took_part[member] and room.has(member)) { members.push(member) }
@@ -170,12 +178,13 @@ pub fn Tally.counted_through(self, member: Int) -> Size? {
 }
 
 // Counts one motion. `rooms` has the chair's room at each moment of the vote, and `ballots` has the
-// votes that the chair saw, in order.
+// votes that the chair saw, in order. `across` has those who were across a split at some time.
 pub fn count(
   member_count: Size,
   rooms: [Room],
   ballots: [Ballot],
   proxies: Proxies,
+  across: Set<Int>,
   quorum: Int,
   majority: Share,
 ) -> Tally {
@@ -201,7 +210,8 @@ pub fn count(
   }
 
   claim every room in rooms {
-    gathered(result.votes, participants(result.votes, rooms), room).size <= result.together.size
+    gathered(result.votes, participants(result.votes, rooms), room, across).size
+      <= result.together.size
   }
 
   claim (result.verdict == :no_quorum) == (result.together.size < quorum)
@@ -210,9 +220,9 @@ pub fn count(
 
   votes = Votes.of(member_count, ballots, proxies)
   took_part = participants(votes, rooms)
-  fullest =
-    rooms.max_by(room => gathered(votes, took_part, room).size) else panic("there is a room")
-  together = gathered(votes, took_part, fullest)
+  fullest = rooms.max_by(room => gathered(votes, took_part, room, across).size)
+    else panic("there is a room")
+  together = gathered(votes, took_part, fullest, across)
   verdict: Verdict = if together.size < quorum {
     :no_quorum
   } else if votes.has_majority(majority) {

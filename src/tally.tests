@@ -17,11 +17,19 @@ test "a member's last vote stands, and counts once" {
 
 test "a tie is defeated, and so is a motion that nobody votes for" {
   rooms = [Set.of([0, 1])]
-  expect count(2, rooms, ballots_of([(0, :yes), (1, :no)]), Proxies(), 2, over_half).verdict
+  expect count(2, rooms, ballots_of([(0, :yes), (1, :no)]), Proxies(), Set(), 2, over_half).verdict
     == :defeated
-  expect count(2, rooms, ballots_of([(0, :abstain)]), Proxies(), 2, two_thirds).verdict == :defeated
-  expect count(2, rooms, ballots_of([(0, :yes), (1, :abstain)]), Proxies(), 2, over_half).verdict
-    == :carried
+  expect count(2, rooms, ballots_of([(0, :abstain)]), Proxies(), Set(), 2, two_thirds).verdict
+    == :defeated
+  expect count(
+    2,
+    rooms,
+    ballots_of([(0, :yes), (1, :abstain)]),
+    Proxies(),
+    Set(),
+    2,
+    over_half,
+  ).verdict == :carried
 }
 
 test "two sides that each meet the chair in turn aren't added together" {
@@ -31,6 +39,7 @@ test "two sides that each meet the chair in turn aren't added together" {
     rooms,
     ballots_of([(1, :yes), (2, :yes), (3, :yes), (4, :yes)]),
     Proxies(),
+    Set(),
     4,
     over_half,
   )
@@ -39,7 +48,8 @@ test "two sides that each meet the chair in turn aren't added together" {
 
 test "a member who leaves counts toward the quorum only if they voted first" {
   rooms = [Set.of([0, 1, 2, 3]), Set.of([0, 1])]
-  expect count(4, rooms, ballots_of([(2, :yes)]), Proxies(), 3, over_half).together == [0, 1, 2]
+  expect count(4, rooms, ballots_of([(2, :yes)]), Proxies(), Set(), 3, over_half).together
+    == [0, 1, 2]
 }
 
 // Members 2 and 3 have left their votes with member 1.
@@ -63,8 +73,8 @@ test "a giver's own vote sets the proxy aside, whether it comes first or last" {
   expect votes.by_member == [none, :yes, :no, :yes] and votes.holders == [none, none, none, 1]
 }
 
-fn together_in(rooms: [Room], cast: [(Size, Choice)]) -> List<Int> {
-  count(6, rooms, ballots_of(cast), two_proxies(), 3, over_half).together
+fn together_in(rooms: [Room], cast: [(Size, Choice)], across: [Int] = []) -> List<Int> {
+  count(6, rooms, ballots_of(cast), two_proxies(), Set.of(across), 3, over_half).together
 }
 
 test "givers count toward the quorum just when their holder does, and once" {
@@ -82,4 +92,9 @@ test "the quorum's moment is the fullest with its proxies, and they stay on thei
 test "a vote by proxy doesn't make a giver who only looks in count in person" {
   rooms = [Set.of([0, 2, 3, 4, 5]), Set.of([0, 1])]
   expect together_in(rooms, [(4, :yes), (5, :yes), (1, :yes)]) == [0, 1, 2, 3]
+}
+
+test "a giver who was across a split only counts while they're in the room" {
+  expect together_in([Set.of([0, 1])], [(1, :yes)], across: [2]) == [0, 1, 3]
+  expect together_in([Set.of([0, 1, 2]), Set.of([0, 1])], [], across: [2]) == [0, 1, 2, 3]
 }
