@@ -21,7 +21,10 @@ pub fn during(meeting: Meeting, motion: Motion) -> Set<Int> {
   }
 
   records = meeting.timeline.lines[meeting.timeline.position(witness.opening())].places
-  members.union(seen_elsewhere(meeting, records)).union(arriving_elsewhere(meeting, witness))
+  members
+    .union(seen_elsewhere(meeting, records))
+    .union(left_elsewhere(meeting, witness.opening()))
+    .union(arriving_elsewhere(meeting, witness))
 }
 
 // The members whom a split takes from a log by the entry `through`, unless they're back by `start`.
@@ -38,6 +41,27 @@ fn lost_to_splits(meeting: Meeting, start: Place, through: Int) -> Set<Int> {
     member = Int(try meeting.member_in(start.log, stay))
     if arrivals.get(member) is some(back) and back > stay.until { none } else { member }
   }))
+}
+
+// The members in the last room of each log that ended across a split, if this one has shown no heal
+// since. A log has no more lines once its side falls quiet.
+fn left_elsewhere(meeting: Meeting, place: Place) -> Set<Int> {
+  timeline = meeting.timeline
+  var members = Set<Int>()
+  for log, view in meeting.views {
+    last = timeline.last_of(log)
+    end = timeline.position(last)
+    if end >= timeline.position(place) or not timeline.follows_split(last, place.log) { continue }
+    before = timeline.positions[place.log].partition_point(position => position <= end) - 1
+    if timeline.heals_by(Place { ..place, entry: max(before, 0) }, place.entry) { continue }
+    for stay in view.stays {
+      if stay.present_until() > last.entry {
+        _ = members.add(meeting.member_in(log, stay) else continue)
+      }
+    }
+  }
+
+  members
 }
 
 // The members who turn up in another log during a vote, on a line that the witness lacks.

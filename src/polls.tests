@@ -271,6 +271,15 @@ test "a giver whom only the far side's log shows makes no quorum, if they're the
   expect result_in([("ada", ada), ("cy", cy)], dees_proxy) == expected
 }
 
+test "a giver is still on the far side once its log falls quiet, until the split heals" {
+  (heal, expected) =
+    each(("", without_dee), ("04 *** Joins: cy (c@h)\n04 *** Quits: cy (c@h) (bye)\n", with_dee))
+  start = "00 [ ada] [ bob] [ cy]\n00 <ada> good evening\n"
+  ada = start + "01 *** Quits: cy (c@h) (a.net b.net)\n{heal}{bobs_vote}"
+  cy = start + "01 -!- Netsplit b.net <-> a.net quits: ada, bob\n02 *** Joins: dee (d@h)"
+  expect result_in([("ada", ada), ("cy", cy)], dees_proxy) == expected
+}
+
 test "a split that the chair's log missed keeps a giver out, unless it has seen them leave since" {
   (rows, expected) = each(("", without_dee), ("04 *** Quits: dee (d@h) (bye)\n", with_dee))
   shared = "03 <ada> good evening\n{rows}{bobs_vote}"
