@@ -43,43 +43,54 @@ fn lost_to_splits(meeting: Meeting, start: Place, through: Int) -> Set<Int> {
   }))
 }
 
-// The members in the last room of each log that ended across a split, if this one has shown no heal
-// since. A log has no more lines once its side falls quiet.
+// The members in the last room of each log that ended across a split, unless a heal has brought any
+// of them to this one since. A log has no more lines once its side falls quiet.
 fn left_elsewhere(meeting: Meeting, place: Place) -> Set<Int> {
   timeline = meeting.timeline
   var members = Set<Int>()
-  for log, view in meeting.views {
+  for log in 0..meeting.views.size {
     last = timeline.last_of(log)
     end = timeline.position(last)
     if end >= timeline.position(place) or not timeline.follows_split(last, place.log) { continue }
-    before = timeline.positions[place.log].partition_point(position => position <= end) - 1
-    if timeline.heals_by(Place { ..place, entry: max(before, 0) }, place.entry) { continue }
-    for stay in view.stays {
-      if stay.present_until() > last.entry {
-        _ = members.add(meeting.member_in(log, stay) else continue)
-      }
-    }
+    room = members_in(meeting, log, stay => stay.present_until() > last.entry)
+    next = timeline.positions[place.log].partition_point(position => position <= end)
+    arrivals = members_in(meeting, place.log, stay => next <= stay.from <= place.entry)
+    is_healed = timeline.heals_by(Place { ..place, entry: max(next - 1, 0) }, place.entry)
+      and room.has_any(arrivals)
+    if not is_healed { members.add_all(room) }
   }
 
   members
 }
 
-// The members who turn up in another log during a vote, on a line that the witness lacks.
+// The members who turn up in another log during a vote, where the witness can't see it. If the logs
+// are known to be apart, that goes by the time, since a join can be taken for the one at the heal.
 fn arriving_elsewhere(meeting: Meeting, witness: Witness) -> Set<Int> {
   timeline = meeting.timeline
-  (put, end) = (timeline.position(witness.opening()), timeline.position(witness.ending()))
+  (put, end) = (witness.opening(), witness.ending())
   var members = Set<Int>()
-  for log, view in meeting.views {
-    for stay in view.stays {
-      if stay.present_until() <= stay.from { continue }
-      line = timeline.positions[log][stay.from]
-      if put < line < end and timeline.entry_in(witness.log, line) is none {
-        _ = members.add(meeting.member_in(log, stay) else continue)
+  for log in 0..meeting.views.size {
+    members.add_all(members_in(meeting, log, stay => {
+      if stay.present_until() <= stay.from { return false }
+      arrival = Place { log, entry: stay.from }
+      if stay.from > 0
+          and timeline.follows_split(Place { log, entry: stay.from - 1 }, witness.log) {
+        return timeline.time(put) <= timeline.time(arrival) <= timeline.time(end)
       }
-    }
+
+      line = timeline.position(arrival)
+      timeline.position(put) < line < timeline.position(end)
+        and timeline.entry_in(witness.log, line) is none
+    }))
   }
 
   members
+}
+
+fn members_in(meeting: Meeting, log: Size, is_wanted: fn(Stay) -> Bool) -> Set<Int> {
+  Set.of(meeting.views[log].stays.filter_map(stay => {
+    if is_wanted(stay) { Int(try meeting.member_in(log, stay)) } else { none }
+  }))
 }
 
 // For each member, the last line by this place at which its log lost one of these stays of theirs.
@@ -105,11 +116,7 @@ pub fn seen_elsewhere(meeting: Meeting, records: [Place]) -> Set<Int> {
     positions = meeting.timeline.positions[log]
     next = positions.partition_point(position => position < line)
     if next == positions.size or view.has_gap(next - 1, next) { continue }
-    for stay in view.stays {
-      if stay.from < next <= stay.present_until() {
-        _ = members.add(meeting.member_in(log, stay) else continue)
-      }
-    }
+    members.add_all(members_in(meeting, log, stay => stay.from < next <= stay.present_until()))
   }
 
   members

@@ -50,7 +50,8 @@ data Logger {
 pub data TrueMotion {
   wording: Text,
   chair: Int,
-  rooms: List<Set<Int>> = [],  // The members on the chair's side, at each moment.
+  rooms: List<Set<Int>> = [],     // The members on the chair's side, at each moment.
+  seen_across: Set<Int> = Set(),  // Those who were ever on another side, with a keeper.
   votes: Map<Int, Text> = Map(),
   saw_it_put: Set<Int>,  // The keepers who did.
   saw_it_all: Set<Int>,
@@ -217,7 +218,10 @@ fn Network.observe(edit self) {
   room = @members_on(side)
   is_offline = @connections[@chair].is_offline()
   watching = if is_offline { Set<Int>() } else { Set.of(@keepers_on(side)) }
+  far_sides = @sides.filter(other => other != side and not @keepers_on(other).is_empty())
+  across = far_sides.flat_map(other => @members_on(other).keys())
   edit motion = @motions[@motions.size - 1]
+  motion.seen_across.extend(across)
   if is_offline { motion.chair_dropped_out = true }
   motion.rooms.push(room)
   motion.saw_it_all = motion.saw_it_all.intersection(watching)
