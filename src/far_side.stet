@@ -4,8 +4,30 @@ import ./meeting { Meeting }
 import ./motions { Motion, Witness }
 import ./presence { Stay }
 
+// A split takes a connection of the member's from the log by the entry `through`, and they haven't
+// come again between that split and the entry `from`.
+pub spec fn is_lost(meeting: Meeting, log: Int, member: Int, from: Int, through: Int) -> Bool {
+  stays = meeting.stays_of(log)
+  any lost in stays {
+    meeting.owner_of(log, lost) == member
+      and lost.ending is :split
+      and (lost.cut_off else lost.until) <= through
+      and every stay in stays {
+        not (meeting.owner_of(log, stay) == member
+          and stay.arrival is not :renamed
+          and lost.until < stay.from <= from)
+      }
+  }
+}
+
 // The members who are across a split from the chair at some time during a vote.
 pub fn during(meeting: Meeting, motion: Motion) -> Set<Int> {
+  claim every member: Int {
+    if is_lost(meeting, motion.witness.log, member, motion.witness.from, motion.witness.through) {
+      result.has(member)
+    }
+  }
+
   witness = motion.witness
   var members = lost_to_splits(meeting, witness.opening(), witness.through)
 
@@ -29,9 +51,21 @@ pub fn during(meeting: Meeting, motion: Motion) -> Set<Int> {
 
 // The members whom a split takes from a log by the entry `through`, unless they're back by `start`.
 fn lost_to_splits(meeting: Meeting, start: Place, through: Int) -> Set<Int> {
+  claim every member: Int {
+    if is_lost(meeting, start.log, member, start.entry, through) { result.has(member) }
+  }
+
   stays = meeting.views[start.log].stays
   var arrivals = Map<Int, Int>()  // The entry at which each member last came.
   for stay in stays {
+    invariant every member, back in arrivals {
+      back <= start.entry and any other in stays {
+        meeting.owner_of(start.log, other) == member
+          and other.arrival is not :renamed
+          and other.from == back
+      }
+    }
+
     if stay.from > start.entry or stay.arrival is :renamed { continue }
     arrivals[meeting.member_in(start.log, stay) else continue] = stay.from
   }

@@ -165,6 +165,15 @@ fn write_motion(edit page: Page, meeting: Meeting, number: Int, poll: Poll) {
 }
 
 fn voters(meeting: Meeting, votes: Votes, choice: Choice) -> List<Text> {
+  // Every name that's listed is a voter's, with the mark if the vote is by proxy.
+  claim every name in result {
+    any member, vote in votes.by_member {
+      vote == choice and name == marked(meeting, member, votes.holders[member])
+    }
+  }
+
+  claim result.size == votes.total(choice)
+
   var found = List<Text>()
   for member, vote in votes.by_member {
     if vote == choice { found.push(marked(meeting, member, votes.holders[member])) }
@@ -175,6 +184,9 @@ fn voters(meeting: Meeting, votes: Votes, choice: Choice) -> List<Text> {
 
 // A member's name, with that of whoever acts for them by proxy.
 fn marked(meeting: Meeting, member: Int, holder: Size?) -> Text {
+  claim holder is not some(other) or result == "{meeting.name(member)} (by {meeting.name(other)})"
+  claim holder is not none or result == meeting.name(member)
+
   name = meeting.name(member)
   if holder is some(other) { "{name} (by {meeting.name(other)})" } else { name }
 }

@@ -47,10 +47,26 @@ fn take_poll(meeting: Meeting, take motion: Motion) -> Poll {
     is_last_vote(meeting, result.motion.witness, member, result.tally.votes.own(member))
   }
 
-  // All who make the quorum were on the chair's side at one moment, or their holders were.
+  // A member who typed none has their holder's, if the rules name one, and no other.
+  claim result.tally.votes.follow_holders()
+  claim every member, holder in result.tally.votes.holders {
+    holder
+      == if result.tally.votes.own(member) is none {
+        meeting.rules.proxies.holders.get(member)
+      } else {
+        none
+      }
+  }
+
+  // All who make the quorum were on the chair's side at one moment, or else their holders were, and
+  // the witness hadn't lost the givers themselves to a split.
   claim any room: Room {
+    Witness { log, from, through, .. } = old motion.witness
     attendance.is_one_side(meeting, old motion, room) and every member in result.tally.together {
-      room.has(result.tally.counted_through(member) else member)
+      room.has(member)
+        or (result.tally.counted_through(member) is some(holder)
+          and room.has(holder)
+          and not far_side.is_lost(meeting, log, member, from, through))
     }
   }
 

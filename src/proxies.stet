@@ -11,6 +11,17 @@ pub type Clash = gives_two(Size) | gives_and_holds(Size)
 pub fn Proxies.new() -> Proxies { Proxies {} }
 
 pub fn Proxies.add(edit self, giver: Size, holder: Size) {
+  claim fails
+    == ((old @holders).has(giver)
+      or giver == holder
+      or (old @holders).has(holder)
+      or any other: Int { (old @holders).get(other) == giver })
+  claim if succeeds {
+    every member: Int {
+      @holders.get(member) == if member == giver { holder } else { (old @holders).get(member) }
+    }
+  }
+
   if @holders.has(giver) { fail Clash.gives_two(giver) }
   if giver == holder or @holders.has(holder) { fail Clash.gives_and_holds(holder) }
   if @holders.any((_, other) => other == giver) { fail Clash.gives_and_holds(giver) }

@@ -97,6 +97,16 @@ pub fn Votes.own(self, member: Int) -> Choice? {
   if @holders[member] is none { @by_member[member] } else { none }
 }
 
+// Each vote by proxy is the one that its holder cast themself.
+pub spec fn Votes.follow_holders(self) -> Bool {
+  @holders.size == @by_member.size and every member, acting in @holders {
+    acting is not some(holder)
+      or (holder < @holders.size
+        and @holders[holder] is none
+        and @by_member[member] == @by_member[holder])
+  }
+}
+
 pub fn Votes.total(self, choice: Choice) -> Size { @by_member.count(vote => vote == choice) }
 
 pub proof fn totals_count_each_voter_once(votes: Votes) {
@@ -196,11 +206,38 @@ pub fn count(
     result.votes.own(member) == standing_vote(ballots, member)
   }
 
+  // Failing that, it's their holder's, if they have one. It's then put down to that holder, whose
+  // own vote is the same.
+  claim result.votes.holders.size == member_count
+  claim every member, holder in result.votes.holders {
+    holder
+      == if standing_vote(ballots, member) is none { proxies.holders.get(member) } else { none }
+  }
+
+  claim result.votes.follow_holders()
+
   // Nobody is in the quorum twice, and all who are in it were in one room at one moment, or their
   // holders were.
   claim every at in 1..result.together.size { result.together[at - 1] < result.together[at] }
   claim any room in rooms {
     every member in result.together { room.has(result.counted_through(member) else member) }
+  }
+
+  // Nobody is added to a room from across a split.
+  claim any room in rooms {
+    every member in result.together {
+      room.has(member)
+        or (not across.has(member)
+          and result.counted_through(member) is some(holder)
+          and room.has(holder))
+    }
+  }
+
+  // Otherwise a giver counts whenever their holder does.
+  claim every member, acting in result.votes.holders {
+    if acting is some(holder) and result.together.has(holder) and not across.has(member) {
+      result.together.has(member)
+    }
   }
 
   // Only those who took part are in it, and no other moment had more of them.
