@@ -43,3 +43,8 @@ echo 'Bob: bob' >> members.txt
 echo 'deputy: Bob' >> rules.txt
 flood '<bob> #chair'
 flood '<ada> #chair bob|<bob> #chair ada' 'UNKNOWN, since the chair changed'
+
+echo 'Cy: cy' >> members.txt
+echo 'proxy: Cy -> Ada' >> rules.txt
+flood '*** Joins: pest (n@h)|*** Quits: pest (n@h) (a.net b.net)'
+flood '<cy> +1'

@@ -50,6 +50,22 @@ expect_count 15000 'Not counted'
 "$PROGRAM" timeline m*.log > timeline.txt
 [ "$(grep -c '#motion' timeline.txt)" = 100 ]
 
+# Fifty more members never come, and leave their votes on the chair's side. So do 200 of those whom
+# each split takes, who count by proxy since they were all in the room when the motion was put.
+awk 'BEGIN {
+  for (m = 0; m < 50; m++) {
+    print "Absentee " m ": a" m >> "members.txt"
+    print "proxy: Absentee " m " -> Member " m * 5 >> "rules.txt"
+  }
+  for (m = 0; m < 500; m++) if (m % 5 >= 3) print "proxy: Member " m " -> Member 1" >> "rules.txt"
+}'
+"$PROGRAM" minutes --members members.txt --rules rules.txt m*.log > minutes.txt
+expect_count 50 'Toward the quorum of 276 (550)'
+expect_count 50 'Toward the quorum of 276 (450)'
+expect_count 100 'Result: CARRIED'
+expect_count 201 'Absentee 49 (by Member 245)'
+expect_count 15000 'Not counted'
+
 awk -v takes_over=1 "$meeting"
 "$PROGRAM" minutes --members members.txt --rules rules.txt m*.log > minutes.txt
 expect_count 50 'Member 2 took the chair from Member 0'
