@@ -128,7 +128,7 @@
 - A giver whom the logs show across a split at any time during a vote only counts toward its quorum
   at a moment when they're in the room. That's anyone whom a split took and the chair's side hasn't
   seen since, or who is in the room of a log from another side. If that log has ended, its last room
-  holds until a heal. A timeout isn't a split.
+  holds until a heal brings any of them back. A timeout isn't a split.
 - Proxies aren't in the attendance, or among those who could see a motion or were cut off, and play
   no part in changing the chair. A warning about a holder's vote is given once, in their name alone.
 - The totals with the votes that the chair couldn't see include proxies, and there a giver's own

@@ -56,6 +56,15 @@ with `#chair`, if the sitting chair isn't in the room, and more members are than
 off. A vote that's open at a change gets no result. The minutes list each change, and each attempt
 that failed. Everywhere else, "the chair" is whoever is sitting.
 
+A member who can't attend may leave their vote with another, on a line for each:
+
+    proxy: Dee Ray -> Bob Lindqvist
+
+Dee then counts toward the quorum when Bob does, and his vote stands for her too, as
+`Dee Ray (by Bob Lindqvist)`. A member may hold several proxies, but can't give two, or both give
+and hold one. If Dee comes after all, a vote of her own sets the proxy aside for that motion, and
+she isn't added to the quorum from across a split. Proxies play no part in changing the chair.
+
 [NOTES.md](NOTES.md) says how the harder cases are decided.
 
 ## What's proved and what's tested
@@ -84,11 +93,15 @@ finishes with:
   witness is said to have no gap, the connection that closed the vote was in its room whenever a
   split took one of the chair's.
 - **The tally.** Each member has at most one vote, which is the last that they typed in the witness
-  while the vote was open.
-- **The quorum.** Nobody is counted twice, and all who are counted were in the witness's room at one
-  moment. The one exception is a member whom another log has there for the whole vote. Then that log
-  hadn't lost anyone in the witness's room to a split when the motion was put, the witness hadn't
-  lost its keeper, and neither had lost that member.
+  while the vote was open. Only a member who typed none can have a vote by proxy.
+- **The quorum.** Nobody is counted twice, and all who are counted in person were in the witness's
+  room at one moment. The one exception is a member whom another log has there for the whole vote.
+  Then that log hadn't lost anyone in the witness's room to a split when the motion was put, the
+  witness hadn't lost its keeper, and neither had lost that member.
+- **Proxies.** A giver who typed no vote has the one that their holder typed, and the list of voters
+  marks it with the holder's name. A giver who wasn't in the room at the quorum's moment only counts
+  if their holder counts there, and not if the witness lost them to a split, either during the vote
+  or earlier with no return by the motion. Nobody else gets a vote or a place by proxy.
 - **The result.** A motion is found carried if it was closed, reached the quorum and had its
   majority, and only then. One that wasn't closed isn't decided at all.
 - **The warnings.** Every vote in every log either gets a warning or is among the ballots counted,
@@ -105,17 +118,19 @@ The proofs take these as given, and they're only tested:
 - Whom a handover names, that every rightful change is made, and that a takeover fails where only
   another log, or a later line, shows the chair in the room or a larger side.
 - Where a vote that's open at a change is cut short.
+- That a giver is found across a split just when they should be, where the proof above doesn't say.
+  So too the mark in the quorum's list, and that without proxies the minutes are as they were.
 - Finding every motion, choosing its best witness, and recognizing every member who should be.
 - The reason that a warning gives, the other warnings, and printing the minutes.
 
 The tests rebuild simulated meetings from their logs, and compare the printed results and warnings
 with what really happened. All have splits, renames and takeovers. Others add lag, three-way splits,
 keepers who lose their connections or are back before those time out, logs that show only minutes,
-votes addressed to the chair, changes of chair, or a member who comes late, new addresses, a shared
-gateway and strangers at members' addresses. Few of those are tried together. Lines that overtake
-each other, stalled links and a chair with two connections only have short, written cases, and no
-log from a real client has been tried. Scripts run a meeting of 500 members with 12 logs of 60,000
-lines, and floods of 100,000 joins, renames, messages or handovers.
+votes addressed to the chair, changes of chair, proxies, or a member who comes late, new addresses,
+a shared gateway and strangers at members' addresses. Few of those are tried together. Lines that
+overtake each other, stalled links and a chair with two connections only have short, written cases,
+and no log from a real client has been tried. Scripts run a meeting of 500 members with 12 logs of
+60,000 lines, with and without proxies, and floods of 100,000 joins, renames, messages or handovers.
 
 ## What logs can't show
 
@@ -128,6 +143,10 @@ The minutes are a draft, for these reasons:
   in full. And if one nickname says the same on both sides of a split, the timeline can have a
   change up to two minutes out of order. That altered the minutes of about 1 simulated meeting in
   1,000. None of these gets a warning.
+- A giver whom a split took is kept out of the quorum until they're seen on the chair's side again,
+  though they may have gone home. One who is on a far side that no log shows counts by proxy. So can
+  one with the same nickname on both sides, as in 1 of 50,000 simulated meetings. None gets a
+  warning.
 - With no log from the other side, a split or a timeout counts from when it was noticed. The minutes
   warn if a quorum hangs on that, or if a missed quorum may be for want of a list of names.
 - Without the chair's own log, a vote counts if another log has it in time, though the chair's
