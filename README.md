@@ -62,66 +62,76 @@ A member who can't attend may leave their vote with another, on a line for each:
 
 Dee then counts toward the quorum when Bob does, and his vote stands for her too, as
 `Dee Ray (by Bob Lindqvist)`. A member may hold several proxies, but can't give two, or both give
-and hold one. If Dee comes after all, a vote of her own sets the proxy aside for that motion, and
-she isn't added to the quorum from across a split. Proxies play no part in changing the chair.
+and hold one. If Dee comes after all, a vote of her own sets the proxy aside for that motion, if the
+chair saw it. She isn't added to the quorum from across a split. Proxies play no part in changing
+the chair.
 
 [NOTES.md](NOTES.md) says how the harder cases are decided.
 
 ## What's proved and what's tested
 
-Each vote is followed in one log, its witness. These are proved, for any logs that the command
-finishes with:
+Each vote is followed in one log, its witness. The rules below are proved, for any logs that the
+command finishes with. They go by the program's own account of who was in each log's room, and whom
+a split had taken. **That account is only tested.** So it's proved that a quorum comes from one
+room, but not that everyone in it was really on the chair's side, or that nobody is missing.
 
-- **Who typed it.** A message is put down to a connection that held its nickname at that moment in
+- **Who typed it.** A message is put down to a connection that had its nickname at that moment in
   that log. Anyone who joins is a new connection, unless they're taken for the log's keeper or irssi
-  lists them as back from a split. A rename from one nickname to another keeps the old connection.
-- **Who is a member.** Unless the secretary vouches for them, a person counts as a member in only
-  three ways. They come from an address that's listed for that member alone. Or they arrive under a
-  listed nickname that the member hasn't used yet, from an address that's listed for the member or
-  that nobody is known to have used. Or they have both an address that the member has already used
-  and a nickname of the member's: one that's listed or that they've already used, or an unlisted one
-  that extends one of those. A listed nickname won't do for its member once someone at that address
-  has borrowed it.
-- **The chair.** One member holds it at each line, beginning with the rules' chair. It only changes
-  at a handover word that the sitting chair typed, or that the deputy or the rules' chair typed to
-  take it. A takeover is in a log that didn't have the chair in its room. The logs with that line
-  had more members in the room than that log had lost to a split, not counting any whom they had
-  back.
-- **The witness.** The chair put the motion. If it's minuted as closed, the same member closed it,
-  and the chair didn't change in between. The witness is the chair's own log, or had one of the
-  chair's connections in the room the whole time. No two motions end at the same close. If the
-  witness is said to have no gap, the connection that closed the vote was in its room whenever a
-  split took one of the chair's.
-- **The tally.** Each member has at most one vote, which is the last that they typed in the witness
-  while the vote was open. Only a member who typed none can have a vote by proxy.
-- **The quorum.** Nobody is counted twice, and all who are counted in person were in the witness's
-  room at one moment. The one exception is a member whom another log has there for the whole vote.
-  Then that log hadn't lost anyone in the witness's room to a split when the motion was put, the
-  witness hadn't lost its keeper, and neither had lost that member.
-- **Proxies.** A giver who typed no vote has the one that their holder typed, and the list of voters
-  marks it with the holder's name. A giver who wasn't in the room at the quorum's moment only counts
-  if their holder counts there, and not if the witness lost them to a split, either during the vote
-  or earlier with no return by the motion. Nobody else gets a vote or a place by proxy.
-- **The result.** A motion is found carried if it was closed, reached the quorum and had its
+  lists them as back from a split. A rename keeps the connection.
+- **Who is a member.** Unless you vouch for them, a person only counts as a member if:
+  - they come from an address that's listed for that member alone, or
+  - they arrive under a listed nickname that the member hasn't used yet, from an address that's
+    listed for the member or that nobody is known to have used, or
+  - they have both an address that the member has already used and one of the member's nicknames.
+    That's one that's listed or that they've used, or an unlisted form of it such as `bob_`.
+
+  In the last two ways, a listed nickname won't do once someone at that address has borrowed it.
+- **The chair.** One member holds it at a time, beginning with the rules' chair. It only changes
+  when the sitting chair types the handover word, or the deputy or the rules' chair types it to take
+  over. For a takeover, a log with that line must show the chair out of the room, and must have lost
+  fewer members to a split than are in the room.
+- **The witness.** It's the chair's own log, or had the chair in its room for the whole vote. It
+  shows the chair putting the motion. If the vote is minuted as closed, the same member closed it,
+  and the chair didn't change in between. No two motions share a close. If a split took one of the
+  chair's connections during the vote, the close came from one that stayed, unless the witness has a
+  gap.
+- **The tally.** Each member has at most one vote. If they voted in the witness while the vote was
+  open, it's the last that they typed there.
+- **The quorum.** Nobody is counted twice, and all who count in person were in the witness's room at
+  one moment. The exception is a member whom another log has in the room for the whole vote, and
+  whom neither log had lost to a split. That log must be from the witness's side: when the motion
+  was put, it hadn't lost anyone in the witness's room, and the witness hadn't lost that log's
+  keeper.
+- **Proxies.** A giver with no vote in the witness has their holder's, even if they voted otherwise
+  across a split, and the list of voters marks it with the holder's name. A giver who isn't in the
+  room only counts toward the quorum if their holder does. Even then they don't if the witness lost
+  them to a split during the vote, or earlier with no return by the motion. Nobody else gets a vote
+  or a place by proxy.
+- **The result.** A motion is found carried if it was closed and those counts give it a quorum and a
   majority, and only then. One that wasn't closed isn't decided at all.
-- **The warnings.** Every vote in every log either gets a warning or is among the ballots counted,
-  as the same line of the merged log, from the same member and with the same choice.
+- **The warnings.** Every vote in every log either gets a warning or is among those that a witness
+  has for its motion. Two logs' votes are one if they're the same line of the merged log, from the
+  same member and with the same choice.
 
 The proofs take these as given, and they're only tested:
 
-- Reading the logs, the rules and the membership list, matching addresses, and which endings extend
-  a nickname.
+- Reading the logs, the rules and the membership list, matching addresses, whom you've vouched for,
+  and what's a form of a nickname.
 - Telling a vote from talk, which includes a vote that's addressed to the chair.
-- Which lines of two logs are the same line, which connections are the same person, which is a log's
-  keeper, and when a keeper changed address.
-- When a split or a timeout really began, and so who was still in the room.
+- Correcting the clocks, which lines of two logs are the same line, which connections are the same
+  person, which is a log's keeper, and when a keeper changed address.
+- Who was in the room: following joins, quits, splits, heals and lists of names, and finding when a
+  split or a timeout really began.
 - Whom a handover names, that every rightful change is made, and that a takeover fails where only
   another log, or a later line, shows the chair in the room or a larger side.
-- Where a vote that's open at a change is cut short.
-- That a giver is found across a split just when they should be, where the proof above doesn't say.
-  So too the mark in the quorum's list, and that without proxies the minutes are as they were.
+- That a vote ends at the chair's next close or motion, or at a change of chair.
+- That a giver is kept out of the quorum when only another log shows them across a split, and isn't
+  kept out when they're not across one.
+- The proxy's mark in the quorum's list, and that without proxies the minutes are as they were.
 - Finding every motion, choosing its best witness, and recognizing every member who should be.
 - The reason that a warning gives, the other warnings, and printing the minutes.
+
+[REVIEWS.md](REVIEWS.md) has cases where these tested parts give a wrong result.
 
 The tests rebuild simulated meetings from their logs, and compare the printed results and warnings
 with what really happened. All have splits, renames and takeovers. Others add lag, three-way splits,
