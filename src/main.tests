@@ -1399,3 +1399,54 @@ test "proxies play no part in a takeover" with scenarios {
     members: "Ada: ada\nBob: bob\nCy: cy\nDee: dee\nEve: eve\nFay: fay\n",
   )
 }
+
+test "a stranger at the keeper's address can't change her vote, though she asks for names"
+    with scenarios {
+  ada = """
+    19:00:00 -!- ada [web@gateway] has joined #c
+    19:00:00 [ ada] [ bob] [ cy]
+    19:01:00 -!- mallory [web@gateway] has joined #c
+    19:01:30 [ ada] [ bob] [ cy] [ mallory]
+    19:02:00 <ada> #motion Adopt the charter
+    19:02:10 <ada> +1
+    19:02:20 <bob> +1
+    19:02:30 <cy> -1
+    19:02:40 <mallory> -1
+    19:03:00 <ada> #close
+    """
+  expected = """
+    DRAFT MINUTES: Founding meeting
+      Chair: Ada
+      Quorum: 3 of 5 members
+      Majority: more than 1/2 of the votes for and against
+
+    LOGS
+      ada.log: 19:00:00 to 19:03:00 (all times are by its clock)
+
+    ATTENDANCE
+      Ada, as ada
+      Bob, as bob
+      Cy, as cy
+      Members not seen (2): Dee, Eve
+      Others, not counted (1): mallory
+
+    MOTION 1: Adopt the charter
+      Result: CARRIED
+      Put: 19:02:00, ada.log:5
+      Closed: 19:03:00, ada.log:10
+      Could see it put (3): Ada, Bob, Cy
+      Toward the quorum of 3 (3): Ada, Bob, Cy
+      For (2): Ada, Bob
+      Against (1): Cy
+      Abstained: none
+      ! Not counted: someone named mallory voted against, but isn't known to be a
+          member (19:02:40, ada.log:9).
+
+    OTHER WARNINGS
+      ! Someone arrived as mallory from Ada's address web@gateway at 19:01:00. They
+          aren't counted. If it was Ada, add ada.log:3 to that member's line in
+          members.txt.
+
+    """
+  expect_whole_minutes("chair: Ada\nquorum: 3\n", [("ada.log", ada)], expected)
+}

@@ -301,3 +301,20 @@ test "a stranger under the holder's or the giver's nickname has no say in the pr
     """
   expect result_in([("ada", rows)], dees_proxy) == with_dee
 }
+
+test "a stranger at the keeper's address isn't the one whose return outlasts her old connection" {
+  rows = """
+    00 *** Joins: ada (web@gate)
+    00 [ ada] [ bob] [ cy]
+    01 *** Joins: mallory (web@gate)
+    02 *** Joins: ada_ (web@gate)
+    03 *** Quits: ada (web@gate) (Ping timeout)
+    04 <ada_> #motion A
+    05 <ada_> +1
+    05 <bob> +1
+    05 <cy> -1
+    05 <mallory> -1
+    06 <ada_> #close
+    """
+  expect result_in([("ada", rows)]) == "decided(carried) with Ada Bob Cy: yes yes no - -"
+}
