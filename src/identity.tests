@@ -1,3 +1,6 @@
+import ./chat_log { Place }
+import ./meeting
+import ./rules
 import ./samples
 
 // Each visitor in ada's log but ada, as the nickname that they arrived with and their member.
@@ -214,4 +217,72 @@ test "vouching for a log's keeper at its first line doesn't rename whoever speak
   merged = samples.timeline_of([("ada", "00 <bob> hello")])
   views = [presence.replay(merged.logs[0])]
   expect identify(merged, views, visitors.trace_visitors(merged, views), list) == [0, 1]
+}
+
+// What can happen in Ada's own log. She uses a web gateway, and her client adds an underscore to
+// her nickname when she's back before her old connection has been dropped.
+type Happening =
+  | other_joins(OtherNick)
+  | names_are_listed
+  | ada_speaks
+  | ada_returns(is_at_gateway: Bool, lists_names: Bool)
+  | old_connection_drops
+  | old_nick_is_taken
+
+// The second is listed for another member, though it looks like a form of Ada's.
+type OtherNick = mallory | ada2
+
+// Each row of the log, and whether it's Ada speaking, if it's a message whose speaker can be told.
+fn rows_for(happenings: [Happening]) -> List<(Text, Bool?)> {
+  var rows: List<(Text, Bool?)> = [("*** Joins: ada (web@gate)", none)]
+  var nick = "ada", address = "web@gate", ghost: Text? = none, others = List<Text>()
+  for happening in happenings {
+    var is_listing = false
+    match happening {
+      :other_joins(other) => if not others.has(other.name) {
+        others.push(other.name)
+        rows.push(("*** Joins: {other.name} (web@gate)", none))
+      }
+      :names_are_listed => is_listing = true
+      :ada_speaks => rows.push(("<{nick}> +1", if address == "web@gate" { true } else { none }))
+      :ada_returns(is_at_gateway, lists_names) => if ghost is none and address == "web@gate" {
+        ghost = copy nick
+        nick += "_"
+        if not is_at_gateway { address = "a@phone" }
+        rows.push(("*** Joins: {nick} ({address})", none))
+        is_listing = lists_names
+      }
+      :old_connection_drops => if ghost.take() is some(dead) {
+        rows.push(("*** Quits: {dead} (web@gate) (Ping timeout)", none))
+      }
+      :old_nick_is_taken => if nick != "ada" and ghost != "ada" and not others.has("ada") {
+        others.push("ada")
+        rows.push(("*** Joins: ada (troll@t)", none))
+      }
+    }
+
+    present = others + [nick] + (if ghost is some(dead) { [dead] } else { [] })
+    if is_listing { rows.push(("[ {present.join("] [ ")}]", none)) }
+  }
+
+  rows + others.map(other => ("<{other}> -1", some(false)))
+}
+
+fn expect_only_ada_speaks_for_ada(happenings: [Happening]) {
+  rows = rows_for(happenings)
+  text = List.filled_by(rows.size, at => "{chat_log.clock_time(at * 90)} {rows[at].0}").join("\n")
+  members = roll.parse("members", "Ada: ada\nAdair: ada2")
+  agreed = rules.parse("rules", "chair: Ada\nquorum: 1", members)
+  found = meeting.rebuild(members, agreed, [chat_log.parse("ada.log", text)])
+  for entry, (_, is_ada) in rows {
+    if is_ada is some(expected) {
+      expect (found.speaker_at(Place { log: 0, entry }) == 0) == expected
+    }
+  }
+}
+
+test "only a log's keeper speaks for her, whoever shares her address or takes her old nickname" (
+  happenings: List<Happening>,
+) {
+  expect_only_ada_speaks_for_ada(happenings)
 }
