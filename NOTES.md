@@ -148,9 +148,13 @@
   the room, or failing that, by the earliest that any other log allows.
 - A keeper who times out, or whose own log has a gap, is dated in the same way, even if they're back
   before the dead connection is dropped.
-- A join that's followed by a list of names is the keeper reconnecting, if it's from their address
-  or the list lacks their old nickname. So is a join from their address, if their old nickname is
-  silent until it's dropped and the log goes on.
+- A join is the keeper reconnecting if it's under their nickname, or a list of names follows that
+  lacks it. A join from their address is too, if a list follows and it's under a form of their
+  nickname or just after a break in the log. So is one after which their old nickname is silent until
+  it's dropped and the log goes on, unless its nickname is unrelated and a later join fits as well.
+- Their address never makes that the same person. Like any other arrival, it takes a nickname of the
+  member's as well, or a voucher. The same goes for a return once the log has gone on without its
+  keeper, or beside another form of their nickname in the list.
 - A log's keeper counts as present while it runs. If the log itself shows that nickname absent, the
   minutes warn.
 - If irssi doesn't name everyone whom a split took, only those who are seen again count as present.

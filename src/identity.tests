@@ -286,3 +286,21 @@ test "only a log's keeper speaks for her, whoever shares her address or takes he
 ) {
   expect_only_ada_speaks_for_ada(happenings)
 }
+
+test "orders of events that once let someone else speak for a keeper" {
+  last = each(Happening.other_joins(:ada2), Happening.old_nick_is_taken)
+  expect_only_ada_speaks_for_ada([:ada_returns(false, false), :old_connection_drops, last])
+}
+
+test "a keeper who is back from their own address needs a nickname of theirs, like anyone else" {
+  (nick, name) = each(("bob_", "Bob"), ("bob|away", "Bob"), ("robert", "Bob"), ("okafor", "nobody"))
+  list = each("", "01 [ bob] [ {nick}]\n")
+  rows = "00 *** Joins: bob (b@h)\n01 *** Joins: {nick} (b@h)\n{list}02 *** Quits: bob (b@h) (Ping timeout)"
+  members = roll.parse("members", "Bob: bob, robert")
+  agreed = rules.parse("rules", "chair: Bob\nquorum: 1", members)
+  found = meeting.rebuild(members, agreed, samples.timeline_of([("bob", rows)]).logs)
+  expect found.views[0].keeper_at(1)?.nick == nick
+  expect (found.keeper_at(Place { log: 0, entry: 1 }).map(member => found.name(member))
+      else "nobody")
+    == name
+}

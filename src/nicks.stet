@@ -52,6 +52,11 @@ pub fn stems(nick: Str) -> List<Text> {
   })
 }
 
+// Whether it's the other nickname, a variant of it, or extends it, as bob|away does bob.
+pub fn is_form_of(nick: Str, other: Str) -> Bool {
+  is_variant(nick, other) or stems(nick).has(key(other))
+}
+
 test stems {
   "bob"       => []
   "bobé"      => []

@@ -131,7 +131,10 @@ pub fn replay(log: ChatLog) -> Presence {
     }
 
     room.now = at
-    if entry.event is :joined(nick, address) and room.is_keeper_joining(nick, address, log) {
+    if entry.event is :joined(nick, address)
+        and room.keepers_return(nick, address, log) is some(evidence) {
+      if evidence is :doubtful { room.keeper_connection = room.new_connection() }
+      room.keeper_left_at = none
       room.interrupt()
       room.keeper_nick = nick
     }
@@ -170,7 +173,8 @@ type Room {
   holders: Map<Text, Size> = Map(),  // The stay of everyone in the room, by nickname.
   departures: Set<(Text, Text)>,     // Each nickname and address that the log ever sees go.
   keeper_nick: Text,
-  keeper_connection: Size = 0,  // The keeper is one person, however often they reconnect.
+  keeper_connection: Size = 0,   // It outlasts each return that's sure to be the same person's.
+  keeper_left_at: Size? = none,  // Where the log saw its keeper go, if it has run on since.
 }
   claim every key, stay in @holders {
     stay < @seen.stays.size
@@ -224,24 +228,45 @@ fn Room.apply(edit self, event: Event) -> Size? {
       none
     }
     :interrupted => {
+      @keeper_left_at = none
       @interrupt()
       none
     }
   }
 }
 
+// How well a log shows that a join is its keeper's. A doubtful one is a new connection like any
+// other, so it only counts as a member if the identity module finds that it has shown enough.
+type Evidence = sure | doubtful
+
 // A log shows its keeper's own join when they reconnect, which may be under another nickname.
-fn Room.is_keeper_joining(self, nick: Str, address: Text, log: ChatLog) -> Bool {
-  keeper = nicks.key(@keeper_nick)
-  if nicks.key(nick) == keeper { return true }
-  if log.entries.get(@now + 1)?.event is some(:listed(present)) {
-    if not present.any(name => nicks.key(name) == keeper) { return true }
-    if @seen.addresses[@keeper_connection].has(address) { return true }
+fn Room.keepers_return(self, nick: Str, address: Text, log: ChatLog) -> Evidence? {
+  keeper = @keeper_nick
+  addresses = @seen.addresses[@keeper_connection]
+  names = if log.entries.get(@now + 1)?.event is some(:listed(present)) { present } else { [] }
+  has_list = not names.is_empty()
+  is_only_fit = has_list and not names.any(name => name != nick and nicks.is_form_of(name, keeper))
+  is_same_nick = nicks.are_same(nick, keeper)
+  if is_same_nick or is_only_fit or (@holders.is_empty() and nicks.is_variant(nick, keeper)) {
+    // If the log went on without its keeper, they may have been back already, as someone else.
+    left_at = @keeper_left_at else return :sure
+    is_unmoved = is_same_nick and (addresses.is_empty() or addresses.has(address))
+    return if left_at + 1 == @now and (is_only_fit or is_unmoved) { :sure } else { :doubtful }
   }
 
-  (@holders.is_empty() and nicks.is_variant(nick, @keeper_nick))
-    or (@departures.has((keeper, address))
-      and is_dropped_next(@keeper_nick, address, log.entries[@now + 1..]))
+  if has_list and not names.any(name => nicks.are_same(name, keeper)) { return :doubtful }
+
+  // Others can share an address, and the keeper can ask for a list at any time.
+  if has_list
+      and addresses.has(address)
+      and (@holders.is_empty() or nicks.is_form_of(nick, keeper)) {
+    return :doubtful
+  }
+
+  later = log.entries[@now + if has_list { 2 } else { 1 }..]
+  is_outlived =
+    @departures.has((nicks.key(keeper), address)) and is_dropped_next(keeper, nick, address, later)
+  if is_outlived { :doubtful } else { none }
 }
 
 fn departures_in(log: ChatLog) -> Set<(Text, Text)> {
@@ -254,8 +279,9 @@ fn departures_in(log: ChatLog) -> Set<(Text, Text)> {
 
 // Whether the next that's seen of the keeper's nickname is the end of a connection from this
 // address, which the log outlives. No log can see its own connection die, so its keeper has
-// another.
-fn is_dropped_next(keeper: Str, address: Str, entries: [Entry]) -> Bool {
+// another. That's the joiner's, unless they have an unrelated nickname and a later join fits too.
+fn is_dropped_next(keeper: Str, joiner: Str, address: Str, entries: [Entry]) -> Bool {
+  is_unrelated = not nicks.is_form_of(joiner, keeper)
   for at, entry in entries {
     match entry.event {
       :timed_out(nick, shown) | :split_off(nick, some(shown)) if nicks.are_same(nick, keeper) =>
@@ -268,6 +294,8 @@ fn is_dropped_next(keeper: Str, address: Str, entries: [Entry]) -> Bool {
         }
       }
       :said(nick, _) | :joined(nick, _) | :renamed(some(nick), _) if nicks.are_same(nick, keeper) =>
+        return false
+      :joined(nick, from) if is_unrelated and (from == address or nicks.is_form_of(nick, keeper)) =>
         return false
       :renamed(none, _) | :listed(_) | :interrupted => return false
       else => {}
@@ -309,7 +337,11 @@ fn Room.depart(edit self, nick: Str, address: Text?, ending: Ending) -> Size {
   stay = @find(nick)
   if address is some(shown) { @note_address(stay, shown) }
   @end(nicks.key(nick), ending)
-  if @seen.stays[stay].is_keeper { @interrupt() }
+  if @seen.stays[stay].is_keeper {
+    @keeper_left_at = @now
+    @interrupt()
+  }
+
   stay
 }
 

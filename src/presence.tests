@@ -1,9 +1,18 @@
 // Each stay in ada's log, as its nickname, its connection, its entries and how it ends.
 fn stays_in(rows: [Str]) -> List<Text> {
-  log = chat_log.parse("ada.log", rows.map(row => "19:00 {row}").join("\n"))
-  replay(log).stays.map(stay => {
+  view_of(rows).stays.map(stay => {
     "{stay.nick} #{stay.connection} {stay.from}..{stay.until} {stay.ending}"
   })
+}
+
+// The keeper's nickname at each entry.
+fn keepers_in(rows: [Str]) -> List<Text> {
+  view = view_of(rows)
+  view.keepers.map(stay => view.stays[stay else panic("the keeper has gone")].nick)
+}
+
+fn view_of(rows: [Str]) -> Presence {
+  replay(chat_log.parse("ada.log", rows.map(row => "19:00 {row}").join("\n")))
 }
 
 test "a connection is followed through renames, and whoever takes its nickname is another" {
@@ -63,7 +72,8 @@ test "someone who joins just before the keeper asks for names isn't the keeper" 
 
 test "a keeper who reconnects from their own address isn't whoever has taken their nickname" {
   rows = ["-!- ada [a@h] has joined #fork", "-!- ada_ [a@h] has joined #fork", "[ ada] [ ada_]"]
-  expect stays_in(rows) == ["ada #0 0..1 lost", "ada_ #0 1..3 lost", "ada #1 2..3 lost"]
+  expect stays_in(rows) == ["ada #0 0..1 lost", "ada_ #1 1..3 lost", "ada #2 2..3 lost"]
+  expect keepers_in(rows) == ["ada", "ada_", "ada_"]
 }
 
 test "a keeper who is kicked loses sight of everyone" {
@@ -94,12 +104,16 @@ test "a keeper who returns under another nickname is followed, wherever their ol
   rows.insert(each(dropped + 1..=4), takeover)
   rows = ["<ada> hello", "<bob> hello", "*** Joins: {nick} (a@h)"] + rows + ["<ada> -1"]
   view = replay(chat_log.parse("ada.log", rows.map(row => "19:00 {row}").join("\n")))
+  back = view.keeper_at(2)?.connection
   for entry in 2..rows.size {
-    expect view.keeper_at(entry) is some(keeper) and keeper.nick == nick and keeper.connection == 0
+    expect view.keeper_at(entry) is some(keeper)
+      and keeper.nick == nick
+      and keeper.connection == back
     expect view.holder("bob", entry) is none
   }
 
-  expect view.stays[view.holder("ada", rows.size - 1) else panic("someone spoke")].connection != 0
+  taker = view.stays[view.holder("ada", rows.size - 1) else panic("someone spoke")]
+  expect taker.connection != 0 and taker.connection != back
 }
 
 test "a keeper's second connection isn't their return, if the first goes on or ends the log" {
