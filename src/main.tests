@@ -1450,3 +1450,113 @@ test "a stranger at the keeper's address can't change her vote, though she asks 
     """
   expect_whole_minutes("chair: Ada\nquorum: 3\n", [("ada.log", ada)], expected)
 }
+
+test "a stranger can't change a vote in a log that lacks the quit and the join" with scenarios {
+  ada = """
+    19:00:00 [ ada] [ bob] [ cy]
+    19:01:00 <ada> Good evening, all
+    19:02:00 <ada> #motion Adopt the charter
+    19:02:10 <bob> +1
+    19:02:15 <ada> +1
+    19:02:18 <cy> -1
+    19:02:50 <bob> -1
+    19:03:00 <ada> #close
+    """
+  cy = """
+    19:00:00 [ ada] [ bob] [ cy]
+    19:01:00 <ada> Good evening, all
+    19:02:00 <ada> #motion Adopt the charter
+    19:02:10 <bob> +1
+    19:02:15 <ada> +1
+    19:02:18 <cy> -1
+    19:02:30 -!- bob [b@b] has quit [Quit: must run]
+    19:02:40 -!- bob [stranger@x] has joined #c
+    19:02:50 <bob> -1
+    19:03:00 <ada> #close
+    """
+  expected = """
+    DRAFT MINUTES: Founding meeting
+      Chair: Ada
+      Quorum: 3 of 5 members
+      Majority: more than 1/2 of the votes for and against
+
+    LOGS
+      ada.log: 19:00:00 to 19:03:00 (all times are by its clock)
+      cy.log: 19:00:00 to 19:03:00 (its clock agrees)
+
+    ATTENDANCE
+      Ada, as ada
+      Bob, as bob
+      Cy, as cy
+      Members not seen (2): Dee, Eve
+      Others, not counted (1): bob
+
+    MOTION 1: Adopt the charter
+      Result: CARRIED
+      Put: 19:02:00, ada.log:3
+      Closed: 19:03:00, ada.log:8
+      Could see it put (3): Ada, Bob, Cy
+      Toward the quorum of 3 (3): Ada, Bob, Cy
+      For (2): Ada, Bob
+      Against (1): Cy
+      Abstained: none
+      ! Not counted: someone named bob voted against, but isn't known to be a member
+          (19:02:50, ada.log:7).
+
+    OTHER WARNINGS
+      ! Someone from stranger@x used Bob's nickname bob at 19:02:40. They aren't
+          counted. If it was Bob, add cy.log:8 to that member's line in members.txt.
+
+    """
+  expect_whole_minutes("chair: Ada\nquorum: 3\n", [("ada.log", ada), ("cy.log", cy)], expected)
+}
+
+test "a member whom the chair saw quit makes no quorum, though another log lacks the quit"
+    with scenarios {
+  ada = """
+    19:00:00 [ ada] [ bob] [ cy]
+    19:01:00 <ada> Good evening, all
+    19:05:00 -!- cy [c@c] has quit [Quit: good night]
+    19:30:00 <ada> #motion Adopt the charter
+    19:30:10 <ada> +1
+    19:30:20 <bob> +1
+    19:31:00 <ada> #close
+    """
+  bob = """
+    19:00:00 [ ada] [ bob] [ cy]
+    19:01:00 <ada> Good evening, all
+    19:30:00 <ada> #motion Adopt the charter
+    19:30:10 <ada> +1
+    19:30:20 <bob> +1
+    19:31:00 <ada> #close
+    """
+  expected = """
+    DRAFT MINUTES: Founding meeting
+      Chair: Ada
+      Quorum: 3 of 5 members
+      Majority: more than 1/2 of the votes for and against
+
+    LOGS
+      ada.log: 19:00:00 to 19:31:00 (all times are by its clock)
+      bob.log: 19:00:00 to 19:31:00 (its clock agrees)
+
+    ATTENDANCE
+      Ada, as ada
+      Bob, as bob
+      Cy, as cy
+      Members not seen (2): Dee, Eve
+      Others, not counted: none
+
+    MOTION 1: Adopt the charter
+      Result: NOT DECIDED, for lack of a quorum
+      Put: 19:30:00, ada.log:4
+      Closed: 19:31:00, ada.log:7
+      Could see it put (2): Ada, Bob
+      Toward the quorum of 3 (2): Ada, Bob
+      For (2): Ada, Bob
+      Against: none
+      Abstained: none
+
+    """
+  expect_whole_minutes("chair: Ada\nquorum: 3\n", [("ada.log", ada), ("bob.log", bob)], expected)
+}
