@@ -2,6 +2,7 @@
 import ./chat_log { Place }
 import ./meeting { Meeting }
 import ./motions { Motion, Witness }
+import ./nicks
 import ./presence { Stay }
 import ./tally { Room }
 
@@ -16,13 +17,15 @@ pub spec fn is_one_side(meeting: Meeting, motion: Motion, room: Room) -> Bool {
 }
 
 // A log from the witness's side has the member in the room throughout. No log from that side had
-// lost them to a split, and the witness didn't see them go.
+// lost them to a split, and the witness didn't see them go, during the vote or before it.
 pub spec fn was_overlooked(meeting: Meeting, motion: Motion, member: Int) -> Bool {
   opaque
 
   Motion { witness, others, .. } = motion
   (any other in others {
-    are_on_one_side(meeting, witness, other) and stayed(meeting, other, member)
+    are_on_one_side(meeting, witness, other)
+      and stayed(meeting, other, member)
+      and has_not_left(meeting, witness, other, member)
   })
     and (every other in others {
       not are_on_one_side(meeting, witness, other)
@@ -54,6 +57,24 @@ spec fn stayed(meeting: Meeting, account: Witness, member: Int) -> Bool {
 
   every entry in account.from..account.through + 1 {
     meeting.has_present(account.log, member, entry)
+  }
+}
+
+// When the motion is put, the other log has the member under some nickname that the witness hasn't
+// seen leave since they came.
+spec fn has_not_left(meeting: Meeting, witness: Witness, other: Witness, member: Int) -> Bool {
+  opaque
+
+  any stay in meeting.stays_of(other.log) {
+    meeting.owner_of(other.log, stay) == member
+      and stay.covers(other.from)
+      and every gone in meeting.stays_of(witness.log) {
+        not (gone.ending is :left
+          and gone.until <= witness.from
+          and nicks.key(gone.nick) == nicks.key(stay.nick)
+          and meeting.timeline.time_of(witness.log, gone.until)
+            > meeting.timeline.time_of(other.log, stay.from))
+      }
   }
 }
 
@@ -192,7 +213,9 @@ fn overlooked_members(meeting: Meeting, motion: Motion, first_room: Room) -> Set
   for at, other in motion.others {
     invariant every member in members {
       any known in motion.others {
-        are_on_one_side(meeting, witness, known) and stayed(meeting, known, member)
+        are_on_one_side(meeting, witness, known)
+          and stayed(meeting, known, member)
+          and has_not_left(meeting, witness, known, member)
       }
     }
 

@@ -603,3 +603,16 @@ test "tallies that were once wrong with no warning" {
 test "a survey of ordinary meetings finds no fault" {
   expect survey(Setup { has_chairs_log: true }, 10) == Fault.all.map(fault => (fault, 0, 0))
 }
+
+// The seeds are fixed, since the logs can't always show which side saw a notice near a split.
+test "each vote is its own member's, though one log lacks notices that another has" {
+  setup = Setup { has_chairs_log: each(true, false), hides_notices: each(0..3) }
+  expect not faults_in(u64(each(0..50)), setup).any(fault => fault.0 is :tally)
+}
+
+test "without a split, the minutes tell what happened, whichever log lacks the notices" (
+  seed: u64,
+) {
+  setup = Setup { has_chairs_log: each(true, false), hides_notices: each(0..3), max_sides: 1 }
+  expect_true_meeting(seed, setup)
+}

@@ -16,6 +16,8 @@ const gateway = "web@gate"
 const gateway_members: List<Int> = [3, 4]
 const latecomer = 5
 
+const start_time = 19 * 3600
+
 type Client = irssi | weechat | znc
 
 // A stranger has no member.
@@ -90,6 +92,8 @@ pub data Setup {
   leaves_ghosts: Bool = false,
   notices_in_time: Bool = false,  // No link is dead for five minutes before the servers notice.
   addresses_vary: Bool = false,
+  // A keeper whose log lacks joins, quits and renames that another has.
+  hides_notices: Int? = none,
   chair_changes: Bool = false,       // And nobody has two connections.
   vote_prefixes: List<Text> = [""],  // What people type before a vote. It changes nothing else.
 }
@@ -97,7 +101,7 @@ pub data Setup {
 pub type Network {
   rng: random.Rng,
   setup: Setup,
-  now: Int = 19 * 3600,
+  now: Int = start_time,
   connections: List<Connection> = [],
   loggers: List<Logger> = [],
   next_id: Int = 0,
@@ -207,6 +211,13 @@ fn Network.free_nick(edit self, side: Int) -> Text? {
 fn Network.keepers_on(self, side: Int) -> List<Int> {
   @given_keepers()
     .filter(keeper => keeper < @connections.size and @connections[keeper].side == side)
+}
+
+// Those who log it when this connection joins, quits or is renamed.
+fn Network.keepers_told_of(self, at: Int, side: Int) -> List<Int> {
+  keepers = @keepers_on(side)
+  if keepers.size == 1 or @now == start_time { return keepers }
+  keepers.filter(keeper => keeper != @setup.hides_notices or keeper == at)
 }
 
 fn Network.members_on(self, side: Int) -> Set<Int> {
@@ -339,6 +350,7 @@ fn Network.last_line(self, keeper: Int) -> Text {
 }
 
 fn Network.change_links(edit self, side: Int) {
+  if @setup.max_sides == 1 { return }
   if @sides.size == 1 or (@sides.size < @setup.max_sides and @rng.below(2) == 0) {
     @split(side)
   } else if @is_noticed {
@@ -569,7 +581,7 @@ fn Network.join(edit self, member: Int?, nick: Str, address: Str, side: Int) {
 
 fn Network.announce(edit self, at: Int) {
   who = copy @connections[at]
-  for keeper in @keepers_on(who.side) {
+  for keeper in @keepers_told_of(at, who.side) {
     @write_join(keeper, who)
     if keeper == at {
       present = @nicks_on(who.side)
@@ -617,7 +629,7 @@ fn Network.write_join(edit self, keeper: Int, who: Connection) {
 
 fn Network.quit(edit self, at: Int) {
   who = @connections.remove(at)
-  for keeper in @keepers_on(who.side) { @write_quit(keeper, who, "bye") }
+  for keeper in @keepers_told_of(at, who.side) { @write_quit(keeper, who, "bye") }
 }
 
 fn Network.write_quit(edit self, keeper: Int, who: Connection, reason: Str) {
@@ -632,7 +644,7 @@ fn Network.write_quit(edit self, keeper: Int, who: Connection, reason: Str) {
 fn Network.rename(edit self, at: Int, nick: Str) {
   notice = "{@connections[at].nick} is now known as {nick}"
   @connections[at].nick = nick
-  for keeper in @keepers_on(@connections[at].side) {
+  for keeper in @keepers_told_of(at, @connections[at].side) {
     if keeper == at {
       @write(
         keeper,

@@ -35,6 +35,10 @@ pub spec fn Timeline.line_of(self, log: Int, entry: Int) -> Int? {
   (try @positions.get(log)).get(entry)
 }
 
+pub spec fn Timeline.time_of(self, log: Int, entry: Int) -> Int {
+  (@logs.get(log)?.entries.get(entry)?.time else 0) + (@fits.get(log)?.offset else 0)
+}
+
 pub spec fn Timeline.places_on(self, line: Int) -> [Place] {
   if @lines.get(line) is some(found) { found.places } else { [] }
 }
