@@ -143,6 +143,11 @@
   between its records, unless up to 30 seconds of lag explains it.
 - For the minutes, a voting word with an addressee, such as `ada: +1`, is a single word too.
   `timeline` isn't given the rules, so it takes that for a sentence.
+- A join, quit, rename or split that one log lacks is taken from another that was with it then. They
+  were together from a shared sentence or keeper's entrance until a gap, a split or differing talk,
+  and before it back to the last sign that they were apart. Otherwise only a quit or a rename is
+  taken, of someone whom both had, and whom the log goes on to hear or keep. The minutes cite the log
+  that has the line, and `timeline` shows the logs as they are.
 - If the other side's log lacks lines from before a split was noticed, the split began at the first
   of them. If two splits are noticed together, each person is dated by a log from their own part of
   the room, or failing that, by the earliest that any other log allows.

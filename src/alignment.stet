@@ -32,11 +32,58 @@ pub fn align(take logs: List<ChatLog>) -> Timeline {
   for position, line in order { position_of[line] = position }
   lines = order.map(line => draft.lines[line])
   positions = draft.line_of.map(of_log => of_log.map(line => position_of[line]))
+  assemble(logs, fits, lines, positions)
+}
+
+fn assemble(
+  take logs: List<ChatLog>,
+  take fits: List<Fit>,
+  take lines: List<Line>,
+  take positions: List<List<Int>>,
+) -> Timeline {
   partings = List.filled_by(logs.size, log => {
     List.filled_by(logs.size, other => find_partings(logs, lines, positions[log], log, other))
   })
 
-  Timeline { logs, fits, lines, positions, partings, upheavals: draft.upheavals }
+  upheavals = List.filled_by(logs.size, log => upheavals_in(logs[log], fits[log].offset))
+  Timeline { logs, fits, lines, positions, partings, upheavals }
+}
+
+// Gives each log a copy of these entries of the others, which are in order.
+pub fn fill_in(timeline: Timeline, omissions: [List<Place>]) -> Timeline {
+  var logs = List<ChatLog>(), positions = List<List<Int>>()
+  var fits = copy timeline.fits, lines = copy timeline.lines
+  for number, log in timeline.logs {
+    by_slot = omissions[number].group_by(place => timeline.slot_in(number, place))
+    var entries = List<Entry>(), own_lines = List<Int>()
+    for at, entry in log.entries {
+      for place in by_slot.get(at) else [] {
+        time =
+          (timeline.time(place) - fits[number].offset).clamp(log.entries[at - 1].time, entry.time)
+        lines[timeline.position(place)].places.push(Place { log: number, entry: entries.size })
+        own_lines.push(timeline.position(place))
+        entries.push(Entry {
+          ..timeline.entry(place),
+          time,
+          copied_from: timeline.logs[place.log].name,
+        })
+      }
+
+      line = timeline.positions[number][at]
+      for edit place in lines[line].places {
+        if place.log == number { place.entry = entries.size }
+      }
+
+      if timeline.fits[number].disagrees_from == at { fits[number].disagrees_from = entries.size }
+      own_lines.push(line)
+      entries.push(entry)
+    }
+
+    logs.push(ChatLog { ..log, entries })
+    positions.push(own_lines)
+  }
+
+  assemble(logs, fits, lines, positions)
 }
 
 // A log parts from another at a split that the other lacks, or where its keeper reconnects unseen.

@@ -22,11 +22,17 @@ pub data Entry {
   time: Int,  // Seconds since the start of the log's first day, by the log's own clock.
   event: Event,
   is_addressed_vote: Bool = false,  // Such as "ada: +1", which only the meeting's rules can tell.
+  copied_from: Text? = none,        // The log whose line it is, if this one lacked it.
 }
 
 // A sentence is seldom said twice, as a single word may well be, with or without an addressee.
 pub fn Entry.is_sentence(self) -> Bool {
   @event is :said(_, message) and message.has(' ') and not @is_addressed_vote
+}
+
+// Whether it's from this line of its own log's file.
+pub fn Entry.is_on_line(self, number: Int) -> Bool {
+  @line_number == number and @copied_from is none
 }
 
 pub data ChatLog {
@@ -41,9 +47,19 @@ pub fn ChatLog.enters_at(self, entry: Size) -> Bool {
   @entries[entry].event is :joined(_, _) and @entries.get(entry + 1)?.event is some(:listed(_))
 }
 
+// The entry after which the log only closes.
+pub fn ChatLog.last_event(self) -> Size {
+  @entries.find_last_where(entry => entry.event is not :interrupted) else panic("a log has chat")
+}
+
 // Whether an entry's line holds others too, as irssi's notice of a split may.
 pub fn ChatLog.shares_line(self, entry: Size) -> Bool {
-  [entry - 1, entry + 1].any(next => @entries.get(next)?.line_number == @entries[entry].line_number)
+  own = @entries[entry]
+  [entry - 1, entry + 1].any(at => {
+    @entries.get(at) is some(next)
+      and next.line_number == own.line_number
+      and next.copied_from == own.copied_from
+  })
 }
 
 // An entry of one of the logs.

@@ -34,6 +34,24 @@ pub fn Event.is_join(self) -> Bool { self is :joined(_, _) | :rejoined(_) }
 
 pub fn Event.is_split(self) -> Bool { self is :split_off(_, _) | :unnamed_split }
 
+// The nickname that comes, goes or is changed, if this is a notice of that.
+pub fn Event.subject(self) -> Str? {
+  match self {
+    :joined(nick, _) | :rejoined(nick) | :renamed(some(nick), _) => nick
+    :left(nick, _) | :timed_out(nick, _) | :split_off(nick, _) => nick
+    else => none
+  }
+}
+
+pub fn Event.is_about(self, nick: Str) -> Bool {
+  @subject() is some(subject) and nicks.are_same(subject, nick)
+}
+
+// The nickname that someone comes under, or takes.
+pub fn Event.arrival(self) -> Str? {
+  if self is :joined(nick, _) | :rejoined(nick) | :renamed(_, nick) { nick } else { none }
+}
+
 pub fn Event.describe(self) -> Text {
   match self {
     :said(nick, message) => "<{nick}> {message}"

@@ -411,8 +411,8 @@ fn vouched_visitors(
 // A line can bring several people into view, as a list of names does. So look for the member's
 // nickname first, and then for the one person whom the line is about.
 fn vouched_stay(log: ChatLog, view: Presence, voucher: Voucher, roll: Roll) -> Size? {
-  from = log.entries.partition_point(entry => entry.line_number < voucher.log_line)
-  until = log.entries.partition_point(entry => entry.line_number <= voucher.log_line)
+  from = try log.entries.find_where(entry => entry.is_on_line(voucher.log_line))
+  until = from + log.entries.count(entry => entry.is_on_line(voucher.log_line))
   named = view.stays.find_where(stay => {
     from <= stay.from < until and roll.nick_owner(stay.nick) == voucher.member
   })

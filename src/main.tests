@@ -1511,6 +1511,19 @@ test "a stranger can't change a vote in a log that lacks the quit and the join" 
   expect_whole_minutes("chair: Ada\nquorum: 3\n", [("ada.log", ada), ("cy.log", cy)], expected)
 }
 
+test "a log's own lines can be vouched for, though it's given another's" with scenarios {
+  vote = "19:02 <ada> #motion Adjourn\n19:05 <bob> +1\n19:06 <ada> #close"
+  swap = "19:03 *** Quits: bob (b@b) (bye)\n19:04 *** Joins: bob (b@phone)\n19:05"
+  voucher = each("ada.log:2", "cy.log:3")
+  with_tool(() => {
+    write_file("members.txt", "Ada: ada\nBob: bob, {voucher}\nCy: cy")
+    write_file("rules.txt", "chair: Ada\nquorum: 2")
+    write_file("ada.log", vote)
+    write_file("cy.log", vote.replace("19:05", swap))
+    expect run_command("{minutes_command} ada.log cy.log").stdout.contains("For (1): Bob")
+  })
+}
+
 test "a member whom the chair saw quit makes no quorum, though another log lacks the quit"
     with scenarios {
   ada = """

@@ -4,6 +4,7 @@ import ./chat_log { ChatLog, Place }
 import ./handovers { FailedAttempt }
 import ./identity
 import ./nicks
+import ./omissions
 import ./presence { Presence, Stay }
 import ./roll { Roll }
 import ./rules { Meaning, Rules }
@@ -32,8 +33,13 @@ pub fn rebuild(take roll: Roll, take rules: Rules, take logs: List<ChatLog>) -> 
   }
 
   for edit log in logs { mark_addressed_votes(edit log, rules) }
-  merged = alignment.align(logs)
-  var views = merged.logs.map(log => presence.replay(log))
+  var merged = alignment.align(logs), views = merged.logs.map(log => presence.replay(log))
+  missing = omissions.find(merged, views)
+  if missing.any(places => not places.is_empty()) {
+    merged = alignment.fill_in(merged, missing)
+    views = merged.logs.map(log => presence.replay(log))
+  }
+
   traced = visitors.trace_visitors(merged, views)
   identities = identity.identify(merged, views, traced, roll)
   splits.backdate(merged, edit views, traced)

@@ -50,6 +50,19 @@ pub fn Timeline.entry_in(self, log: Int, position: Int) -> Size? {
   @lines[position].places.first_where(place => place.log == log)?.entry
 }
 
+// Whether a log has the line that this is a record of.
+pub fn Timeline.is_in(self, log: Int, place: Place) -> Bool {
+  @entry_in(log, @position(place)) is not none
+}
+
+// The entry that another log's line would come before in this one, or else its size. Nothing comes
+// between a keeper's join and their list of names.
+pub fn Timeline.slot_in(self, log: Size, place: Place) -> Size {
+  line = @position(place)
+  next = @positions[log].partition_point(position => position < line)
+  if next > 0 and @logs[log].enters_at(next - 1) { next + 1 } else { next }
+}
+
 // For each log, pairs this log's entries with that one's, for the lines that they share.
 pub fn Timeline.shared_entries(self, log: Size) -> List<List<(Size, Size)>> {
   var shared = List.filled(@logs.size, List<(Size, Size)>())
@@ -95,7 +108,8 @@ pub fn Timeline.time(self, place: Place) -> Int { @entry(place).time + @fits[pla
 
 // Says where an entry is for a person to look up, as in "ada.log:57".
 pub fn Timeline.cite(self, place: Place) -> Text {
-  "{@logs[place.log].name}:{@entry(place).line_number}"
+  entry = @entry(place)
+  "{entry.copied_from else @logs[place.log].name}:{entry.line_number}"
 }
 
 pub fn Timeline.time_and_line(self, place: Place) -> Text {

@@ -134,13 +134,13 @@ fn link_by_shared_lines(edit links: Links, timeline: Timeline, views: [Presence]
 
 // During a split, each side can have its own "bob", and both may say "+1". That line only looks
 // shared. So after a split, it takes a sentence to show that two logs are together again.
-fn is_doubtful(timeline: Timeline, ours: Place, theirs: Place) -> Bool {
+pub fn is_doubtful(timeline: Timeline, ours: Place, theirs: Place) -> Bool {
   (timeline.follows_split(ours, theirs.log) or timeline.follows_split(theirs, ours.log))
     and not timeline.entry(ours).is_sentence()
 }
 
 // Even a sentence won't do while either log has the other's keeper as split off.
-fn are_apart(views: [Presence], ours: Place, theirs: Place) -> Bool {
+pub fn are_apart(views: [Presence], ours: Place, theirs: Place) -> Bool {
   has_lost_keeper(views, ours, theirs) or has_lost_keeper(views, theirs, ours)
 }
 

@@ -1,0 +1,78 @@
+import ./polls
+import ./samples
+
+// What Ada's log is given from the others, and where each is cited.
+fn filled_in(logs: [(Str, Str)]) -> List<Text> {
+  timeline = samples.meeting_of(logs).timeline
+  log = timeline.logs.find_where(log => log.name == "ada.log") else panic("Ada keeps a log")
+  var found = List<Text>()
+  for at, entry in timeline.logs[log].entries {
+    if entry.copied_from is none { continue }
+    found.push("{entry.event.describe()} {timeline.cite(Place { log, entry: at })}")
+  }
+
+  found
+}
+
+const names = "00 [ ada] [ bob] [ cy] [ dee] [ troll]\n"
+const start = names + "01 <ada> good evening\n"
+const vote = "10 <ada> #motion A\n11 <bob> -1\n12 <ada> #close\n"
+
+test "a stranger never gets the vote of a member whose nickname another log shows them taking" {
+  swap = each(
+    "03 *** Quits: bob (b@h) (bye)\n04 *** Joins: bob (x@h)\n",
+    "03 *** Quits: bob (b@h) (Ping timeout)\n04 *** troll is now known as bob\n",
+    "03 *** bob is now known as tea\n04 *** troll is now known as bob\n",
+    "03 *** bob was kicked by cy (out)\n04 *** Joins: bob (x@h)\n",
+    "03 *** Quits: bob (b@h) (a.net b.net)\n04 *** Joins: bob (x@h)\n",
+  )
+
+  // The logs may share no line before it, or none after it, and Ada's may not know of Bob.
+  (ada, cy) = each(
+    (start + vote, start + swap + vote),
+    (names + vote, names + swap + vote),
+    ("01 <ada> good evening\n" + vote, start + swap + vote),
+    (start + vote, start + swap.replace("a.net b.net", "bye")),
+  )
+  logs = each([("ada", ada[..]), ("cy", cy[..])], [("cy", cy[..]), ("ada", ada[..])])
+  expect polls.take_all(samples.meeting_of(logs))[0].tally.votes.by_member[1] is none
+}
+
+test "nor the vote of a keeper, whose log doesn't show that she reconnected" {
+  back = "05 *** Joins: ada_ (a@h)\n10 <ada_> #motion A\n11 <ada> -1\n12 <ada_> #close"
+  cy = start + "03 *** Quits: ada (a@h) (Ping timeout)\n04 *** Joins: ada (x@h)\n" + back
+  [poll] = polls.take_all(samples.meeting_of([("ada", start + back), ("cy", cy)]))
+    else panic("Ada put a motion")
+  expect poll.tally.votes.by_member[0] is none
+}
+
+test "a member who is back is given their return as well as their quit" {
+  rest = each(vote, "")
+  cy = start + "03 *** Quits: bob (b@h) (bye)\n04 *** Joins: bob (b@h)\n" + rest
+  expect filled_in([("ada", start + vote), ("cy", cy)])
+    == ["bob leaves cy.log:3", "bob (b@h) joins cy.log:4"]
+}
+
+test "a split is filled in from the same side, and nothing from the far side but a departure" {
+  (lost, expected) = each(
+    ("dee", ["dee is split off cy.log:3", "eve (e@h) joins cy.log:4", "troll leaves cy.log:5"][..]),
+    ("ada", ["troll leaves cy.log:5"][..]),
+  )
+  rows = "03 *** Joins: eve (e@h)\n04 *** Quits: troll (t@h) (bye)\n"
+  heal = if lost == "ada" { "05 *** Joins: ada (a@h)\n" } else { "" }
+  cy = start + "02 *** Quits: {lost} (x@h) (a.net b.net)\n" + rows + heal + vote
+  expect filled_in([("ada", start + vote), ("cy", cy)]).join(", ") == expected.join(", ")
+}
+
+test "nothing is filled in while a log is disconnected, or after it may have been" {
+  (ada, cy) = each(
+    ("05 *** Joins: ada (a@h)\n" + vote, "05 *** Joins: ada (a@h)\n" + vote),
+    (vote, "05 *** Quits: ada (a@h) (Ping timeout)"),
+  )
+  expect filled_in([("ada", start + ada), ("cy", start + "03 *** Joins: eve (e@h)\n" + cy)]) == []
+}
+
+test "someone who is already in a list of names doesn't join again" {
+  cy = "00:00 [ ada] [ cy]\n00:06 *** Joins: bob (b@h)\n" + vote
+  expect filled_in([("ada", "00:05 [ ada] [ bob] [ cy]\n" + vote), ("cy", cy)]) == []
+}
