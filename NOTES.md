@@ -94,7 +94,8 @@
 - A member takes part if the chair saw their vote, or if they were with the chair from the motion to
   the close. The quorum is the most of those who were in the room at one moment.
 - A silent member whom that log doesn't know of is present if another log shows them there from the
-  motion to the close, and no split lies between the two logs or had taken that member.
+  motion to the close, and no split lies between the two logs or had taken that member. They aren't
+  if the first log saw their nickname leave or change after the other saw them come.
 - A member's last vote before the close stands. A late arrival may vote.
 - Without the chair's log, a vote that may have crossed the close counts if the log that's followed
   has it in time, with a warning if another doesn't. So the order of the logs can decide a motion.

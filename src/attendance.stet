@@ -209,6 +209,7 @@ fn overlooked_members(meeting: Meeting, motion: Motion, first_room: Room) -> Set
   var members = Set<Int>(), lost = Set<Int>()
   if not witness.is_whole() { return members }
   lost_here = split_away(meeting, witness.opening(), first_room)
+  given_up = nicks_given_up(meeting, witness)
   close = meeting.timeline.position(witness.ending())
   for at, other in motion.others {
     invariant every member in members {
@@ -240,10 +241,59 @@ fn overlooked_members(meeting: Meeting, motion: Motion, first_room: Room) -> Set
     }
 
     lost.add_all(lost_there)
-    members.add_all(stayers(rooms))
+    members.add_all(stayers(rooms).intersection(still_there(meeting, witness, other, given_up)))
   }
 
   members.difference(lost).difference(lost_here).difference(seen_to_go(meeting, witness))
+}
+
+// When the witness last saw each nickname leave or change before the motion, by its key.
+fn nicks_given_up(meeting: Meeting, witness: Witness) -> Map<Text, Int> {
+  claim has_each_leaving(meeting, witness, result)
+
+  var times = Map<Text, Int>()
+  for stay in meeting.views[witness.log].stays {
+    if stay.ending is not (:left | :renamed) or stay.until > witness.from { continue }
+    time = meeting.timeline.time(Place { log: witness.log, entry: stay.until })
+    edit last = times.get_or_insert(nicks.key(stay.nick), time)
+    last = max(last, time)
+  }
+
+  times
+}
+
+spec fn has_each_leaving(meeting: Meeting, witness: Witness, times: Map<Text, Int>) -> Bool {
+  every gone in meeting.stays_of(witness.log) {
+    if gone.ending is :left and gone.until <= witness.from {
+      times.get(nicks.key(gone.nick)) is some(time)
+        and time >= meeting.timeline.time_of(witness.log, gone.until)
+    }
+  }
+}
+
+// The members whom the other log has at the motion, unless it has only missed their going.
+fn still_there(
+  meeting: Meeting,
+  witness: Witness,
+  other: Witness,
+  given_up: Map<Text, Int>,
+) -> Set<Int> {
+  proved require has_each_leaving(meeting, witness, given_up)
+  claim every member in result { has_not_left(meeting, witness, other, member) }
+
+  Set.of(meeting.views[other.log].stays.filter_map(stay => {
+    if not stay.from <= other.from < stay.present_until() { return none }
+
+    var came = meeting.timeline.time(Place { log: other.log, entry: stay.from })
+
+    // A log that goes on without its keeper only assumes that they're back.
+    if stay.is_keeper and stay.arrival is :found {
+      came = min(came, meeting.timeline.time(Place { log: other.log, entry: 0 }))
+    }
+
+    if given_up.get(nicks.key(stay.nick)) is some(time) and time > came { return none }
+    Int(try meeting.member_in(other.log, stay))
+  }))
 }
 
 fn stayers(rooms: [Room]) -> Set<Int> {

@@ -318,3 +318,25 @@ test "a stranger at the keeper's address isn't the one whose return outlasts her
     """
   expect result_in([("ada", rows)]) == "decided(carried) with Ada Bob Cy: yes yes no - -"
 }
+
+test "a member whom the chair saw leave makes no quorum, whatever another log has missed" {
+  vote = "10 <ada> #motion A\n11 <ada> +1\n12 <ada> #close"
+  leaving = each("*** Quits: cy (c@h) (bye)", "*** cy was kicked by ada (out)", "[ ada] [ bob]")
+  ada = "00 [ ada] [ bob] [ cy]\n00 <ada> good evening\n02 {leaving}\n03 <ada> oh well\n" + vote
+  (keeper, rows) = each(
+    ("bob", "00 [ ada] [ bob] [ cy]\n00 <ada> good evening\n"),
+    ("bob", "00 [ ada] [ bob] [ cy]\n00 <ada> good evening\n03 <bob> hello?\n"),
+    ("cy", "00 [ ada] [ bob] [ cy]\n00 <ada> good evening\n03 <ada> oh well\n"),
+  )
+  expect result_in([("ada", ada), (keeper, rows + vote)]).contains(" with Ada Bob:")
+}
+
+test "a member who left is counted again if another log has them after a gap in the chair's" {
+  vote = "10 <ada> #motion A\n11 <bob> +1\n12 <ada> #close"
+  start = "00 *** Joins: cy (c@h)\n00 <bob> good evening\n02 *** Quits: cy (c@h) (bye)\n"
+  back = "05 *** Joins: ada (a@h)\n"
+  expect result_in([
+    ("ada", start + back + vote),
+    ("bob", start + "04 *** Joins: cy (c@h)\n" + back + vote),
+  ]) == "decided(carried) with Ada Bob Cy: - yes - - -"
+}
