@@ -1573,3 +1573,79 @@ test "a member whom the chair saw quit makes no quorum, though another log lacks
     """
   expect_whole_minutes("chair: Ada\nquorum: 3\n", [("ada.log", ada), ("bob.log", bob)], expected)
 }
+
+test "a sentence that's said in each of a log's two files doesn't put one on top of the other"
+    with scenarios {
+  ada = """
+    [23:40:00] <ada> #motion Adopt the charter
+    [23:40:05] <ada> Please vote now
+    [23:40:10] <bob> +1
+    [23:40:15] <cy> +1
+    [23:40:20] <ada> +1
+    [23:41:00] <ada> #close
+    [23:45:00] *** Parts: bob (b@b) (bed)
+    """
+  ada_2 = """
+    [00:09:00] *** Joins: bob (stranger@x)
+    [00:10:00] <ada> #motion Charge dues
+    [00:10:08] <ada> Please vote now
+    [00:10:20] <bob> +1
+    [00:10:25] <cy> -1
+    [00:10:30] <ada> +1
+    [00:14:10] <ada> #close
+    """
+  expected = """
+    DRAFT MINUTES: Founding meeting
+      Chair: Ada
+      Quorum: 3 of 5 members
+      Majority: more than 1/2 of the votes for and against
+
+    LOGS
+      ada.log: 23:40:00 to 23:45:00 (all times are by its clock)
+      ada.2.log: 00:09:00 to 00:14:10 (its clock agrees)
+
+    ATTENDANCE
+      Ada, as ada
+      Bob, as bob
+      Cy, as cy
+      Members not seen (2): Dee, Eve
+      Others, not counted (1): bob
+
+    MOTION 1: Adopt the charter
+      Result: CARRIED
+      Put: 23:40:00, ada.log:1
+      Closed: 23:41:00, ada.log:6
+      Could see it put (1): Ada
+      Toward the quorum of 3 (3): Ada, Bob, Cy
+      For (3): Ada, Bob, Cy
+      Against: none
+      Abstained: none
+
+    MOTION 2: Charge dues
+      Result: NOT DECIDED, for lack of a quorum
+      Put: 00:10:00, ada.2.log:2
+      Closed: 00:14:10, ada.2.log:7
+      Could see it put (1): Ada
+      Toward the quorum of 3 (2): Ada, Cy
+      For (1): Ada
+      Against (1): Cy
+      Abstained: none
+      ! Not counted: someone named bob voted for, but isn't known to be a member
+          (00:10:20, ada.2.log:4).
+      ! No log has a list of who was in the room, so members who kept silent may be
+          missing.
+
+    OTHER WARNINGS
+      ! Someone from stranger@x used Bob's nickname bob at 00:09:00. They aren't
+          counted. If it was Bob, add ada.2.log:1 to that member's line in
+          members.txt.
+      ! ada.2.log shares no sentence with the logs before it, so its clock is taken
+          as it stands.
+
+    """
+  expect_whole_minutes(
+    "chair: Ada\nquorum: 3\n",
+    [("ada.log", ada), ("ada.2.log", ada_2)],
+    expected,
+  )
+}
