@@ -118,3 +118,46 @@ test "minutes later, a sentence is a repeat if that log may have missed the firs
   lines = outline(aligned(each([prompt[..], late[..]], [late[..], prompt[..]])))
   expect lines.count(line => line.contains("next item")) == 2
 }
+
+// A vote in one file, which has a sentence of the chair's somewhere after the motion.
+data Sitting { words: List<Vote>, sentence_at: u8, pace: Pace }
+type Vote = aye | nay
+type Pace = Int where 1 <= it <= 20
+
+fn Sitting.text(self, start: Int, motion: Str, sentence: Str) -> Text {
+  var rows: List<Text> = ["<a> #motion {motion}"]
+  for at, word in @words.first_items(10) { rows.push("<m{at}> {word}") }
+  rows.push("<a> #close")
+  rows.insert(1 + Int(@sentence_at) % rows.size, "<a> {sentence}")
+  List
+    .filled_by(rows.size, at => "[{chat_log.clock_time(start + at * @pace)}] {rows[at]}")
+    .join("\n")
+}
+
+test "logs of different votes are aligned as if a sentence that each has were reworded" (
+  first: Sitting,
+  second: Sitting,
+  pause: u16,
+) {
+  start = 23 * 3600
+  early = first.text(start, "one", "please vote")
+  late = second.text(start + 300 + Int(pause) / 2, "two", "please vote")
+  (one, other) = each((early[..], late[..]), (late[..], early[..]))
+  repeated = aligned([one, other])
+  reworded = aligned([one, other.replace("please vote", "vote now")])
+  expect repeated.fits == reworded.fits and repeated.positions == reworded.positions
+}
+
+test "logs that really share one sentence are lined up by it, whatever their clocks say" (
+  sitting: Sitting,
+  error: u16,
+) {
+  // One may begin at the sentence and end at any line, or a split may follow it unnoticed.
+  whole = sitting.text(0, "one", "please vote")
+  rows = sitting.text(Int(error), "one", "please vote").lines().map(row => "{row}")
+  from = rows.find_where(row => row.ends_with("please vote")) else panic("it's there")
+  later = chat_log.clock_time(Int(error) + 280)
+  end = each("", "\n[{later}] <b> anyone there?\n[{later}] *** Quits: a (a@h) (a.net b.net)")
+  part = rows[from..each(from + 1..=rows.size)].join("\n") + end
+  expect aligned([whole, part]).fits[1] == Fit { offset: -Int(error) }
+}
