@@ -142,6 +142,11 @@
   by messages of two words or more. One of those that each log has just once may be five minutes
   late, if the later log ran undisturbed meanwhile. A single word is two lines if a heal comes
   between its records, unless up to 30 seconds of lag explains it.
+- A sentence doesn't move a clock by over a minute if, lined up by it, each log would have a message
+  that the other lacks, on the same side of it. It's then a repeat, and two lines. The comparison
+  stops at a split, a heal, a timeout or a gap, and one that follows the sentence excuses all that
+  differs after it. Several sentences that agree are only repeats if each log has at least half as
+  many that the other lacks.
 - For the minutes, a voting word with an addressee, such as `ada: +1`, is a single word too.
   `timeline` isn't given the rules, so it takes that for a sentence.
 - A join, quit, rename or split that one log lacks is taken from another that was with it then. They

@@ -3,13 +3,14 @@ import ./chat_log { ChatLog, Entry, Place, detection_time, max_lag, ordinary_lag
 import ./events { Event }
 import ./nicks
 import ./presence
+import ./repeats { Occurrence }
 import ./timeline { Fit, Line, Timeline, Upheaval }
 
 pub fn align(take logs: List<ChatLog>) -> Timeline {
   require logs.size > 0
 
   for edit log in logs { presence.name_keeper(edit log) }
-  indexes = logs.map(log => entries_by_key(log))
+  var indexes = logs.map(log => entries_by_key(log))
   var draft = Draft {
     line_of: logs.map(log => List.filled(log.entries.size, 0)),
     upheavals: List.filled(logs.size, []),
@@ -21,9 +22,12 @@ pub fn align(take logs: List<ChatLog>) -> Timeline {
 
   // A log may only overlap one that's given after it, so take whichever can be anchored next.
   while not waiting.is_empty() {
-    anchored = waiting.find_where(log => not draft.anchors(logs[log], indexes[log]).is_empty())
+    anchored = waiting.find_where(log => not draft.sift(logs, log, indexes[log]).shared.is_empty())
     next = waiting.remove(anchored else 0)
-    fits[next] = fit(draft.anchors(logs[next], indexes[next]), logs[next], logs[0])
+    sifted = draft.sift(logs, next, indexes[next])
+    fits[next] = fit(sifted.shared, logs[next], logs[0])
+    repeated = Set.of(sifted.repeated.map(anchor => Int(anchor.entry)))
+    indexes[next].retain((_, entries) => not repeated.has(entries[0]))
     draft.add(next, logs[next], indexes[next], fits[next].offset)
   }
 
@@ -166,19 +170,50 @@ fn Draft.anchors(self, log: ChatLog, index: ByKey) -> List<Anchor> {
   })
 }
 
+data Sifted { shared: List<Anchor>, repeated: List<Anchor> = [] }
+
+// Two clocks that only show minutes can be this far apart, in seconds, and still agree.
+const clock_tolerance = 60
+
+// Sets aside the anchors that would move a log's clock, if they're only sentences said twice.
+fn Draft.sift(self, logs: [ChatLog], number: Size, index: ByKey) -> Sifted {
+  log = logs[number]
+  var sifted = Sifted { shared: @anchors(log, index) }
+  while median(sifted.shared) is some(middle) {
+    if (middle.offset - standing_offset(log, logs[0])).abs() <= clock_tolerance { break }
+    alike = sifted.shared.filter(anchor => anchor.agrees_with(middle.offset))
+    upheavals = upheavals_in(log, 0)
+    Place { log: other, entry } = @lines[middle.line].places[0]
+    ours = Occurrence { log, entry: middle.entry, upheavals }
+    theirs = Occurrence { log: logs[other], entry, upheavals: @upheavals[other] }
+    if not repeats.is_repeat(ours, theirs, alike.size) { break }
+    sifted.shared.retain(anchor => not anchor.agrees_with(middle.offset))
+    sifted.repeated.append(alike)
+  }
+
+  sifted
+}
+
+fn median(anchors: [Anchor]) -> Anchor? {
+  anchors.sorted_by(anchor => anchor.offset).get(anchors.size / 2)
+}
+
+fn Anchor.agrees_with(self, offset: Int) -> Bool { (@offset - offset).abs() <= max_lag }
+
+// The offset if the log's clock is right, which only leaves the day to choose.
+fn standing_offset(log: ChatLog, first_log: ChatLog) -> Int {
+  start = log.entries[0].time
+  chat_log.nearest_time(start, first_log.entries[0].time) - start
+}
+
 // One or two sentences that don't fit are probably repeats. More in a row mean a clock has jumped.
 const misfits_in_a_row = 3
 
 fn fit(anchors: [Anchor], log: ChatLog, first_log: ChatLog) -> Fit {
-  if anchors.is_empty() {
-    start = log.entries[0].time
-    offset = chat_log.nearest_time(start, first_log.entries[0].time) - start
-    return Fit { offset, is_guess: true }
-  }
-
-  offset = anchors.map(anchor => anchor.offset).sorted()[anchors.size / 2]
+  offset = median(anchors)?.offset
+    else return Fit { offset: standing_offset(log, first_log), is_guess: true }
   for at in 0..=anchors.size - misfits_in_a_row {
-    if anchors[at..at + misfits_in_a_row].all(anchor => (anchor.offset - offset).abs() > max_lag) {
+    if anchors[at..at + misfits_in_a_row].all(anchor => not anchor.agrees_with(offset)) {
       return Fit { offset, disagrees_from: anchors[at].entry }
     }
   }

@@ -161,3 +161,18 @@ test "logs that really share one sentence are lined up by it, whatever their clo
   part = rows[from..each(from + 1..=rows.size)].join("\n") + end
   expect aligned([whole, part]).fits[1] == Fit { offset: -Int(error) }
 }
+
+test "two repeated sentences don't line up two votes, and nor does one within two minutes" {
+  (start, end) = each(("00:10", "\n00:11 <a> thank you"), ("00:00:30", ""))
+  timeline = aligned([
+    "23:59 <a> #motion one\n23:59 <a> please vote\n23:59:10 <a> thank you",
+    "{start} <a> #motion two\n{start} <a> please vote{end}",
+  ])
+  expect timeline.fits[1].is_guess and timeline.lines.all(line => line.places.size == 1)
+}
+
+test "a repeated sentence gives way to a shared one" {
+  first = "19:00 <a> #motion one\n19:01 <b> too soon\n19:02 <a> #close\n19:30 <a> good night"
+  rows = "20:20 <c> hello?\n20:21 <b> too soon\n20:25 -!- Netsplit over, joins: a"
+  expect aligned([first, rows + "\n20:30 <a> good night"]).fits[1] == Fit { offset: -3600 }
+}
