@@ -1649,3 +1649,58 @@ test "a sentence that's said in each of a log's two files doesn't put one on top
     expected,
   )
 }
+
+test "members who had looked in by phone are still cut off, and the takeover fails" with scenarios {
+  bob = """
+    19:00:00 [ ada] [ bob] [ cy] [ dee] [ eve]
+    19:01:00 -!- cy_phone [c@mobile] has joined #c
+    19:01:10 -!- dee_phone [d@mobile] has joined #c
+    19:02:00 -!- cy_phone [c@mobile] has quit [Quit: at my desk now]
+    19:02:10 -!- dee_phone [d@mobile] has quit [Quit: at my desk now]
+    19:04:00 -!- Netsplit a.net <-> b.net quits: ada, cy, dee
+    19:05:00 <bob> #chair
+    19:06:00 <bob> #motion Bob shall be treasurer
+    19:06:10 <eve> +1
+    19:07:00 <bob> #close
+    """
+  expected = """
+    DRAFT MINUTES: Founding meeting
+      Chair: Ada
+      Deputy: Bob
+      Quorum: 2 of 5 members
+      Majority: more than 1/2 of the votes for and against
+
+    LOGS
+      bob.log: 19:00:00 to 19:07:00 (all times are by its clock)
+
+    ATTENDANCE
+      Ada, as ada
+      Bob, as bob
+      Cy, as cy, cy_phone
+      Dee, as dee, dee_phone
+      Eve, as eve
+      Members not seen: none
+      Others, not counted: none
+
+    SPLITS, FROM EACH SIDE THAT HAS A LOG
+      At 19:04:00, bob.log:6
+        Lost (3): ada, cy, dee
+
+    The logs show no motion put by the chair.
+
+    OTHER WARNINGS
+      ! Not counted: Eve voted for, on a motion that the chair didn't put (19:06:10,
+          bob.log:9).
+      ! Not minuted: a motion by Bob, who isn't the chair (19:06:00, bob.log:8): Bob
+          shall be treasurer
+      ! The chair didn't change, since that side of the split wasn't the larger
+          (19:05:00, bob.log:7).
+
+    """
+  expect_whole_minutes(
+    "chair: Ada\ndeputy: Bob\nquorum: 2\n",
+    [("bob.log", bob)],
+    expected,
+    members: "Ada: ada\nBob: bob\nCy: cy, cy_phone\nDee: dee, dee_phone\nEve: eve\n",
+  )
+}
