@@ -63,13 +63,14 @@ spec fn is_larger_side(meeting: Meeting, line: Int, place: Place) -> Bool {
   }
 }
 
-// Each member whose latest connection the log had lost to a split is in one set or the other.
+// Each member who has any connection that the log had lost to a split is in one set or the other.
 spec fn covers_the_lost(meeting: Meeting, place: Place, room: Set<Int>, lost: Set<Int>) -> Bool {
   opaque
 
   stays = meeting.stays_of(place.log)
   every member: Int {
-    if attendance.was_last_split(meeting, place.log, stays, member, place.entry) {
+    if attendance.was_last_split(meeting, place.log, stays, member, place.entry)
+        or far_side.is_lost(meeting, place.log, member, place.entry, place.entry) {
       room.has(member) or lost.has(member)
     }
   }

@@ -200,3 +200,17 @@ test "a deputy who reconnects on the smaller side can't take over, if a log show
   expect rulings_in([("bob", bob), ("ada", start + split("bob, cy") + rows)])
     == ["{expected} bob.log:5"]
 }
+
+test "a phone that comes and goes, at any time, doesn't take its member off the far side" {
+  var rows: List<Text> = [
+    "*** Quits: eve (e@h) (bye)",
+    "*** Quits: cy (c@h) (a.net b.net)",
+    each("-!- Netsplit a.net <-> b.net quits: ada", "*** Quits: ada (a@h) (a.net b.net)"),
+    "<dee> where did they go?",
+  ]
+  joins_at = each(0..=4)
+  rows.insert(joins_at, "*** Joins: ada_phone (a@mobile)")
+  rows.insert(each(joins_at + 1..=5), "*** Quits: ada_phone (a@mobile) (bye)")
+  log = start + rows.map(row => "01 {row}\n").join("") + "02 <bob> #chair"
+  expect rulings_in([("bob", log)]) == ["not larger bob.log:9"]
+}
