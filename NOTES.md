@@ -54,6 +54,9 @@
 - Nicknames are compared as IRC does, without regard to case.
 
 **The chair**
+- A member who isn't in the room is cut off if a split took any connection of theirs, and none has
+  come back since under a nickname or from an address that was lost. So a visit by phone, before or
+  after, changes nothing.
 - In every rule, "the chair" is whoever is sitting. The rules' chair sits first. A change holds from
   its line of the timeline on, on every side of a split. No quit, return or heal is a change.
 - `#chair bob` names whoever is using that nickname in the room, and `#chair` alone names whoever
@@ -127,8 +130,8 @@
 - A giver who keeps silent in the room is written as by proxy. If the holder doesn't count toward
   the quorum, the giver still can in person, and is then written there without the mark.
 - A giver whom the logs show across a split at any time during a vote only counts toward its quorum
-  at a moment when they're in the room. That's anyone whom a split took and the chair's side hasn't
-  seen since, or who is in the room of a log from another side. If that log has ended, its last room
+  at a moment when they're in the room. That's anyone whom a split took and who hasn't come back,
+  or who is in the room of a log from another side. If that log has ended, its last room
   holds until a heal brings any of them back. A timeout isn't a split.
 - Proxies aren't in the attendance, or among those who could see a motion or were cut off, and play
   no part in changing the chair. A warning about a holder's vote is given once, in their name alone.

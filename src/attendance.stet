@@ -1,9 +1,9 @@
 // Who was with the chair at each moment of a vote.
 import ./chat_log { Place }
+import ./far_side
 import ./meeting { Meeting }
 import ./motions { Motion, Witness }
 import ./nicks
-import ./presence { Stay }
 import ./tally { Room }
 
 // Whether these members were all on the chair's side at one entry of the witness's log.
@@ -87,27 +87,11 @@ spec fn is_seen_to_go(meeting: Meeting, witness: Witness, member: Int) -> Bool {
   }
 }
 
-// The member isn't in the room, and their latest connection was lost in a split.
+// The member isn't in the room, and a split has taken a connection of theirs.
 spec fn is_split_off(meeting: Meeting, log: Int, member: Int, entry: Int) -> Bool {
   opaque
 
-  not meeting.has_present(log, member, entry)
-    and was_last_split(meeting, log, meeting.stays_of(log), member, entry)
-}
-
-pub spec fn was_last_split(
-  meeting: Meeting,
-  log: Int,
-  stays: [Stay],
-  member: Int,
-  entry: Int,
-) -> Bool {
-  last = stays.last() else return false
-  if last.from > entry or meeting.owner_of(log, last) != member {
-    return was_last_split(meeting, log, stays[..stays.size - 1], member, entry)
-  }
-
-  (last.cut_off else last.until) <= entry and (last.ending is :split or last.cut_off is not none)
+  not meeting.has_present(log, member, entry) and far_side.is_cut_off(meeting, log, member, entry)
 }
 
 spec fn is_room_at(meeting: Meeting, log: Int, entry: Int, room: Room) -> Bool {
@@ -319,13 +303,11 @@ fn seen_to_go(meeting: Meeting, witness: Witness) -> Set<Int> {
   }))
 }
 
-// The members who aren't in the room at this entry, and whose latest connection was lost in a
-// split.
+// The members who aren't in the room at this entry, and from whom a split has taken a connection.
 pub fn split_away(meeting: Meeting, place: Place, room: Room) -> Set<Int> {
   claim every member: Int {
     result.has(member)
-      == (not room.has(member)
-        and was_last_split(meeting, place.log, meeting.stays_of(place.log), member, place.entry))
+      == (not room.has(member) and far_side.is_cut_off(meeting, place.log, member, place.entry))
   }
 
   claim if is_room_at(meeting, place.log, place.entry, room) {
@@ -334,21 +316,5 @@ pub fn split_away(meeting: Meeting, place: Place, room: Room) -> Set<Int> {
     }
   }
 
-  stays = meeting.views[place.log].stays
-  var members = Set<Int>()
-  for at, stay in stays {
-    invariant every member: Int {
-      members.has(member) == was_last_split(meeting, place.log, stays[..at], member, place.entry)
-    }
-
-    if stay.from > place.entry { continue }
-    member = meeting.member_in(place.log, stay) else continue
-    if stay.present_until() <= place.entry and (stay.ending is :split or stay.cut_off is not none) {
-      _ = members.add(member)
-    } else {
-      _ = members.swap_remove(member)
-    }
-  }
-
-  members.difference(room)
+  far_side.cut_off_at(meeting, place).difference(room)
 }

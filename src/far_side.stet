@@ -2,21 +2,69 @@
 import ./chat_log { Place }
 import ./meeting { Meeting }
 import ./motions { Motion, Witness }
+import ./nicks
 import ./presence { Stay }
 
-// A split takes a connection of the member's from the log by the entry `through`, and they haven't
-// come again between that split and the entry `from`.
-pub spec fn is_lost(meeting: Meeting, log: Int, member: Int, from: Int, through: Int) -> Bool {
-  stays = meeting.stays_of(log)
-  any lost in stays {
-    meeting.owner_of(log, lost) == member
-      and lost.ending is :split
-      and (lost.cut_off else lost.until) <= through
-      and every stay in stays {
-        not (meeting.owner_of(log, stay) == member
-          and stay.arrival is not :renamed
-          and lost.until < stay.from <= from)
+// For each log, the arrivals by which a member is back from a split, as their connection and entry.
+// Any other is a second connection, which says nothing about the one that was lost.
+pub fn find_returns(meeting: Meeting) -> List<Set<(Size, Size)>> {
+  List.filled_by(meeting.views.size, log => {
+    var returns = Set<(Size, Size)>(), lost_visitors = Set<Size>()
+    var lost_marks = Set<(Size, Text)>()  // By member, each nickname's key and each address.
+    for stay in meeting.views[log].stays {
+      member = meeting.member_in(log, stay) else continue
+      visitor = meeting.visitors.of(log, stay)
+      marks = meeting.visitors.all[visitor].addresses + [nicks.key(stay.nick)]
+      if lost_visitors.has(visitor) or marks.any(mark => lost_marks.has((member, mark))) {
+        _ = returns.add((stay.connection, stay.from))
       }
+
+      if stay.ending is :split | :lost {
+        _ = lost_visitors.add(visitor)
+        lost_marks.extend(marks.map(mark => (member, copy mark)))
+      }
+    }
+
+    returns
+  })
+}
+
+fn is_return(meeting: Meeting, log: Int, stay: Stay) -> Bool {
+  stay.arrival is not :renamed
+    and meeting.returns.get(log) is some(returns)
+    and returns.has((stay.connection, stay.from))
+}
+
+// A split or a dead link takes this stay of the member's, and by that entry nothing has made it
+// good. For a split that takes their return, and for a dead link any connection that outlasts it.
+pub spec fn is_loss(meeting: Meeting, log: Int, member: Int, lost: Stay, entry: Int) -> Bool {
+  meeting.owner_of(log, lost) == member
+    and (lost.ending is :split or lost.cut_off is not none)
+    and every stay in meeting.stays_of(log) {
+      not (meeting.owner_of(log, stay) == member
+        and stay.from <= entry
+        and if lost.ending is :split {
+          is_return(meeting, log, stay) and stay.from > lost.until
+        } else {
+          stay.present_until() > lost.present_until()
+        })
+    }
+}
+
+// A split takes a connection of the member's from the log by the entry `through`, and they haven't
+// come back between that split and the entry `from`.
+pub spec fn is_lost(meeting: Meeting, log: Int, member: Int, from: Int, through: Int) -> Bool {
+  any lost in meeting.stays_of(log) {
+    lost.ending is :split
+      and lost.present_until() <= through
+      and is_loss(meeting, log, member, lost, from)
+  }
+}
+
+// The log has lost any connection of the member's by this entry, to a split or a dead link.
+pub spec fn is_cut_off(meeting: Meeting, log: Int, member: Int, entry: Int) -> Bool {
+  any lost in meeting.stays_of(log) {
+    lost.present_until() <= entry and is_loss(meeting, log, member, lost, entry)
   }
 }
 
@@ -34,7 +82,7 @@ pub fn during(meeting: Meeting, motion: Motion) -> Set<Int> {
   // The witness may have missed a split, but it may also have seen the member leave since.
   left_at = last_losses(meeting, witness.opening(), stay => stay.ending is :left)
   for other in motion.others {
-    lost_at = last_losses(meeting, other.opening(), stay => stay.ending is :split)
+    lost_at = last_losses(meeting, other.opening(), _ => true)
     for member in lost_to_splits(meeting, other.opening(), other.from) {
       if not (left_at.get(member) is some(line) and line > lost_at[member]) {
         _ = members.add(member)
@@ -52,29 +100,89 @@ pub fn during(meeting: Meeting, motion: Motion) -> Set<Int> {
 // The members whom a split takes from a log by the entry `through`, unless they're back by `start`.
 fn lost_to_splits(meeting: Meeting, start: Place, through: Int) -> Set<Int> {
   claim every member: Int {
-    if is_lost(meeting, start.log, member, start.entry, through) { result.has(member) }
+    result.has(member) == is_lost(meeting, start.log, member, start.entry, through)
+  }
+
+  losses(meeting, start, through, only_splits: true)
+}
+
+pub fn cut_off_at(meeting: Meeting, place: Place) -> Set<Int> {
+  claim every member: Int {
+    result.has(member) == is_cut_off(meeting, place.log, member, place.entry)
+  }
+
+  losses(meeting, place, place.entry, only_splits: false)
+}
+
+// The members with a loss by the entry `through` that nothing has made good by `start`.
+fn losses(meeting: Meeting, start: Place, through: Int, only_splits: Bool) -> Set<Int> {
+  claim every member: Int {
+    result.has(member) == any lost in meeting.stays_of(start.log) {
+      (lost.ending is :split or not only_splits)
+        and lost.present_until() <= through
+        and is_loss(meeting, start.log, member, lost, start.entry)
+    }
   }
 
   stays = meeting.views[start.log].stays
-  var arrivals = Map<Int, Int>()  // The entry at which each member last came.
-  for stay in stays {
-    invariant every member, back in arrivals {
-      back <= start.entry and any other in stays {
-        meeting.owner_of(start.log, other) == member
-          and other.arrival is not :renamed
-          and other.from == back
+  var returns = Map<Int, Int>(), ends = Map<Int, Int>()  // The latest entry of each, by member.
+  for at, stay in stays {
+    invariant every member: Int {
+      every entry: Size {
+        ((returns.get(member) else 0) > entry) == any done in stays[..at] {
+          meeting.owner_of(start.log, done) == member
+            and done.from <= start.entry
+            and is_return(meeting, start.log, done)
+            and done.from > entry
+        }
       }
     }
 
-    if stay.from > start.entry or stay.arrival is :renamed { continue }
-    arrivals[meeting.member_in(start.log, stay) else continue] = stay.from
+    invariant every member: Int {
+      every entry: Size {
+        ((ends.get(member) else 0) > entry) == any done in stays[..at] {
+          meeting.owner_of(start.log, done) == member
+            and done.from <= start.entry
+            and done.present_until() > entry
+        }
+      }
+    }
+
+    if stay.from > start.entry { continue }
+    member = meeting.member_in(start.log, stay) else continue
+    ends[member] = max(ends.get(member) else 0, stay.present_until())
+    if is_return(meeting, start.log, stay) {
+      returns[member] = max(returns.get(member) else 0, stay.from)
+    }
   }
 
-  Set.of(stays.filter_map(stay => {
-    if stay.ending is not :split or stay.present_until() > through { return none }
-    member = Int(try meeting.member_in(start.log, stay))
-    if arrivals.get(member) is some(back) and back > stay.until { none } else { member }
-  }))
+  var members = Set<Int>()
+  for at, stay in stays {
+    invariant every member: Int {
+      members.has(member) == any lost in stays[..at] {
+        (lost.ending is :split or not only_splits)
+          and lost.present_until() <= through
+          and is_loss(meeting, start.log, member, lost, start.entry)
+      }
+    }
+
+    is_split = stay.ending is :split
+    if stay.present_until() > through or (not is_split and (only_splits or stay.cut_off is none)) {
+      continue
+    }
+
+    member = meeting.member_in(start.log, stay) else continue
+    is_made_good = if is_split {
+      (returns.get(member) else 0) > stay.until
+    } else {
+      (ends.get(member) else 0) > stay.present_until()
+    }
+
+    prove is_loss(meeting, start.log, member, stay, start.entry) != is_made_good
+    if not is_made_good { _ = members.add(member) }
+  }
+
+  members
 }
 
 // The members in the last room of each log that ended across a split, unless a heal has brought any

@@ -67,10 +67,8 @@ spec fn is_larger_side(meeting: Meeting, line: Int, place: Place) -> Bool {
 spec fn covers_the_lost(meeting: Meeting, place: Place, room: Set<Int>, lost: Set<Int>) -> Bool {
   opaque
 
-  stays = meeting.stays_of(place.log)
   every member: Int {
-    if attendance.was_last_split(meeting, place.log, stays, member, place.entry)
-        or far_side.is_lost(meeting, place.log, member, place.entry, place.entry) {
+    if far_side.is_cut_off(meeting, place.log, member, place.entry) {
       room.has(member) or lost.has(member)
     }
   }

@@ -1,6 +1,7 @@
 // Everything that's known of the meeting: the aligned logs, who was in each, and who they are.
 import ./alignment
 import ./chat_log { ChatLog, Place }
+import ./far_side
 import ./handovers { FailedAttempt }
 import ./identity
 import ./nicks
@@ -20,8 +21,9 @@ pub data Meeting {
   timeline: Timeline,
   views: List<Presence>,  // For each log.
   visitors: Visitors,
-  identities: List<Size?>,            // For each visitor, the member that they are.
+  identities: List<Size?>,  // For each visitor, the member that they are.
   nick_users: Map<Text, List<Size>>,  // The members who are seen with each nickname, by its key.
+  returns: List<Set<(Size, Size)>> = [],  // For each log, the arrivals that are back from a split.
   chairs: Succession,
   failed_attempts: List<FailedAttempt> = [],  // To change the chair, in order.
 }
@@ -63,6 +65,7 @@ pub fn rebuild(take roll: Roll, take rules: Rules, take logs: List<ChatLog>) -> 
     chairs,
   }
 
+  meeting.returns = far_side.find_returns(meeting)
   (meeting.chairs, meeting.failed_attempts) = handovers.follow(meeting)
   meeting
 }
