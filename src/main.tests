@@ -1704,3 +1704,66 @@ test "members who had looked in by phone are still cut off, and the takeover fai
     members: "Ada: ada\nBob: bob\nCy: cy, cy_phone\nDee: dee, dee_phone\nEve: eve\n",
   )
 }
+
+test "the deputy can't take over from a larger side whose log has fallen quiet" with scenarios {
+  ada = """
+    19:00:00 [ ada] [ bob] [ cy]
+    19:01:00 <ada> Good evening, all
+    19:02:00 -!- Netsplit a.net <-> b.net quits: bob, cy
+    19:03:00 -!- dee [d@d] has joined #c
+    19:03:10 -!- eve [e@e] has joined #c
+    19:04:00 <ada> We will wait for them
+    --- Log closed Sat Jan 02 19:30:00 2027
+    """
+  bob = """
+    19:00:00 [ ada] [ bob] [ cy]
+    19:01:00 <ada> Good evening, all
+    19:02:00 -!- Netsplit a.net <-> b.net quits: ada
+    19:05:00 <bob> #chair
+    19:06:00 <bob> #motion Bob shall be treasurer
+    19:06:10 <cy> +1
+    19:07:00 <bob> #close
+    """
+  expected = """
+    DRAFT MINUTES: Founding meeting
+      Chair: Ada
+      Deputy: Bob
+      Quorum: 2 of 5 members
+      Majority: more than 1/2 of the votes for and against
+
+    LOGS
+      ada.log: 19:00:00 to 19:04:00 (all times are by its clock)
+      bob.log: 19:00:00 to 19:07:00 (its clock agrees)
+
+    ATTENDANCE
+      Ada, as ada
+      Bob, as bob
+      Cy, as cy
+      Dee, as dee
+      Eve, as eve
+      Members not seen: none
+      Others, not counted: none
+
+    SPLITS, FROM EACH SIDE THAT HAS A LOG
+      At 19:02:00, ada.log:3
+        Lost (2): bob, cy
+      At 19:02:00, bob.log:3
+        Lost (1): ada
+
+    The logs show no motion put by the chair.
+
+    OTHER WARNINGS
+      ! Not counted: Cy voted for, on a motion that the chair didn't put (19:06:10,
+          bob.log:6).
+      ! Not minuted: a motion by Bob, who isn't the chair (19:06:00, bob.log:5): Bob
+          shall be treasurer
+      ! The chair didn't change, since that side of the split wasn't the larger
+          (19:05:00, bob.log:4).
+
+    """
+  expect_whole_minutes(
+    "chair: Ada\ndeputy: Bob\nquorum: 2\n",
+    [("ada.log", ada), ("bob.log", bob)],
+    expected,
+  )
+}
