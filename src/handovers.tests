@@ -193,8 +193,8 @@ test "a deputy who reconnects on the smaller side can't take over, if a log show
   bob = start + "02 *** Joins: bob (b@h)\n02 [ bob] [ cy]\n03 <bob> #chair"
   (rows, expected) = each(
     ("04 <ada> shall we go on?", "not larger"),
-    ("", "Ada to Bob"),
-    ("04 *** Joins: ada (a@h)", "Ada to Bob"),
+    ("", "not larger"),
+    ("04 *** Joins: ada (a@h)", "not larger"),
     ("02 *** Quits: dee (d@h) (bye)\n02 *** Quits: eve (e@h) (bye)\n04 <ada> hello?", "Ada to Bob"),
   )
   expect rulings_in([("bob", bob), ("ada", start + split("bob, cy") + rows)])
@@ -213,4 +213,40 @@ test "a phone that comes and goes, at any time, doesn't take its member off the 
   rows.insert(each(joins_at + 1..=5), "*** Quits: ada_phone (a@mobile) (bye)")
   log = start + rows.map(row => "01 {row}\n").join("") + "02 <bob> #chair"
   expect rulings_in([("bob", log)]) == ["not larger bob.log:9"]
+}
+
+test "a far side's last room stands until the split heals, however its log stops" {
+  newcomers = ["dee", "eve"][..each(0..=2)]
+  opening = "00 [ ada] [ bob] [ cy]\n00 <ada> good evening\n"
+  joins = newcomers.map(nick => "02 *** Joins: {nick} ({nick}@h)\n").join("")
+
+  // Ada's log may have begun after the split, or have seen the heal.
+  is_healed = each(true, false)
+  far = each(opening + split("bob, cy"), "02 [ ada]\n") + joins + each("", "03 <ada> we'll wait\n")
+  sees_heal = is_healed and each(true, false)
+  heal = if sees_heal { "05 *** Joins: bob (bob@h)\n05 *** Joins: cy (cy@h)\n" } else { "" }
+  ada = far + heal + each("", "06 -!- irc: disconnected from server")
+
+  // After a heal, they all go home.
+  var bob = opening + split("ada")
+  for notice in if is_healed { ["05 *** Joins", "07 *** Quits"][..] } else { [] } {
+    for nick in ["ada"] + newcomers { bob += "{notice}: {nick} ({nick}@h) (bye)\n" }
+  }
+
+  bob += "10 <bob> #chair"
+  logs = each([("ada", ada[..]), ("bob", bob[..])], [("bob", bob[..]), ("ada", ada[..])])
+  ruling = if newcomers.size == 2 and not is_healed { "not larger" } else { "Ada to Bob" }
+  expect rulings_in(logs) == ["{ruling} bob.log:{bob.lines().size}"]
+}
+
+test "it's no heal if a newcomer crosses over, and no far side if a log ended before" {
+  opening = "00 [ ada] [ bob]\n00 <ada> good evening\n"
+  joins = "02 *** Joins: cy (c@h)\n02 *** Joins: dee (d@h)\n02 *** Joins: eve (e@h)\n"
+  bob = opening + split("ada") + "05 *** Joins: eve (e@h)\n10 <bob> #chair"
+  expect rulings_in([("ada", opening + split("bob") + joins), ("bob", bob)])
+    == ["not larger bob.log:5"]
+
+  gone = "01 *** Quits: dee (d@h) (bye)\n01 *** Quits: eve (e@h) (bye)\n"
+  expect rulings_in([("eve", start), ("bob", start + gone + split("ada") + "02 <bob> #chair")])
+    == ["Ada to Bob bob.log:6"]
 }

@@ -287,7 +287,7 @@ fn Network.attempt(edit self, at: Int, nick: Text?) {
   cut_off = @loggers[if watching.has(at) { at } else { watching[0] }].cut_off.size
   is_smaller = @sides.any(other => @members_on(other).size > room.size)
 
-  // If the far side has grown, only a log that's running there can show it.
+  // If the far side has grown, only a log from there can show it.
   is_outgrown = is_takeover and is_smaller and room.size > cut_off
   far_keepers = @given_keepers().filter(keeper => not watching.has(keeper))
   if is_outgrown and far_keepers.is_empty() { return }
@@ -320,10 +320,6 @@ fn Network.attempt(edit self, at: Int, nick: Text?) {
   }
 
   @failed_attempts.push("! The chair didn't change, since {refusal} ({cited}).")
-  if is_outgrown {
-    @now += 1
-    @say(far_keepers[0], "remark {@now}")
-  }
 }
 
 fn Network.seat(edit self, member: Int, record: Str) {
