@@ -66,8 +66,11 @@
   the room, and more members are in the room than are cut off from it by a split.
 - That room is judged as for a motion on that line, in the typist's own log or else the first that
   has the line. A member is also cut off if another log with the line lost them to a split, unless
-  the first has since seen them leave. And a takeover fails if the logs that were running elsewhere
-  had more members in their rooms than this one has.
+  the first has since seen them leave. And a takeover fails if the logs from elsewhere had more
+  members in their rooms than this one has.
+- If a log from across a split stops, for good or for a while, its last room stands until a heal
+  brings any member in it back. It's from across the split if it shows that, or if it has someone
+  whom this side lost, and lacks this log's keeper.
 - The chair, or a nickname that's named, is also in the room if the log knows nothing of them and
   another log with the line has them, or if they're later found there without having joined, and
   with no heal or gap between. So is the keeper of any log that has the line.
@@ -131,8 +134,7 @@
   the quorum, the giver still can in person, and is then written there without the mark.
 - A giver whom the logs show across a split at any time during a vote only counts toward its quorum
   at a moment when they're in the room. That's anyone whom a split took and who hasn't come back,
-  or who is in the room of a log from another side. If that log has ended, its last room
-  holds until a heal brings any of them back. A timeout isn't a split.
+  or who is in the room of a log from another side. A timeout isn't a split.
 - Proxies aren't in the attendance, or among those who could see a motion or were cut off, and play
   no part in changing the chair. A warning about a holder's vote is given once, in their name alone.
 - The totals with the votes that the chair couldn't see include proxies, and there a giver's own

@@ -91,10 +91,7 @@ pub fn during(meeting: Meeting, motion: Motion) -> Set<Int> {
   }
 
   records = meeting.timeline.lines[meeting.timeline.position(witness.opening())].places
-  members
-    .union(seen_elsewhere(meeting, records))
-    .union(left_elsewhere(meeting, witness.opening()))
-    .union(arriving_elsewhere(meeting, witness))
+  members.union(seen_elsewhere(meeting, records)).union(arriving_elsewhere(meeting, witness))
 }
 
 // The members whom a split takes from a log by the entry `through`, unless they're back by `start`.
@@ -185,26 +182,6 @@ fn losses(meeting: Meeting, start: Place, through: Int, only_splits: Bool) -> Se
   members
 }
 
-// The members in the last room of each log that ended across a split, unless a heal has brought any
-// of them to this one since. A log has no more lines once its side falls quiet.
-fn left_elsewhere(meeting: Meeting, place: Place) -> Set<Int> {
-  timeline = meeting.timeline
-  var members = Set<Int>()
-  for log in 0..meeting.views.size {
-    last = timeline.last_of(log)
-    end = timeline.position(last)
-    if end >= timeline.position(place) or not timeline.follows_split(last, place.log) { continue }
-    room = members_in(meeting, log, stay => stay.present_until() > last.entry)
-    next = timeline.positions[place.log].partition_point(position => position <= end)
-    arrivals = members_in(meeting, place.log, stay => next <= stay.from <= place.entry)
-    is_healed = timeline.heals_by(Place { ..place, entry: max(next - 1, 0) }, place.entry)
-      and room.has_any(arrivals)
-    if not is_healed { members.add_all(room) }
-  }
-
-  members
-}
-
 // The members who turn up in another log during a vote, where the witness can't see it. If the logs
 // are known to be apart, that goes by the time, since a join can be taken for the one at the heal.
 fn arriving_elsewhere(meeting: Meeting, witness: Witness) -> Set<Int> {
@@ -248,18 +225,87 @@ pub fn last_losses(meeting: Meeting, place: Place, is_wanted: fn(Stay) -> Bool) 
   lines
 }
 
-// The members in the rooms of the logs that were running, and have none of these records of a
-// message. Nothing else shows a split to someone who connects during it.
+// The members in the rooms of the logs that have none of these records of a message. Nothing else
+// shows a split to someone who connects during it.
 pub fn seen_elsewhere(meeting: Meeting, records: [Place]) -> Set<Int> {
-  line = meeting.timeline.position(records[0])
+  timeline = meeting.timeline
   var members = Set<Int>()
   for log, view in meeting.views {
     if records.any(place => place.log == log) { continue }
-    positions = meeting.timeline.positions[log]
-    next = positions.partition_point(position => position < line)
-    if next == positions.size or view.has_gap(next - 1, next) { continue }
-    members.add_all(members_in(meeting, log, stay => stay.from < next <= stay.present_until()))
+    next = timeline.slot_in(log, records[0])
+    entries = timeline.logs[log].entries
+    last = entries[..next].find_last_where(entry => entry.event is not :interrupted) else continue
+    if next < entries.size and view.keepers[last] is not none and not view.has_gap(last, next) {
+      members.add_all(members_in(meeting, log, stay => stay.from < next <= stay.present_until()))
+    } else {
+      members.add_all(left_elsewhere(meeting, Place { log, entry: last }, records))
+    }
   }
 
   members
+}
+
+// The members in the last room of a log that stopped here, if that was across a split from these
+// records, and no heal has come between. A log has no more lines once its side falls quiet.
+fn left_elsewhere(meeting: Meeting, stop: Place, records: [Place]) -> Set<Int> {
+  // A keeper's own quit ends every stay, but the others are still there.
+  has_quit = meeting.views[stop.log].keepers[stop.entry] is none
+  room = meeting.views[stop.log].stays.filter(stay => {
+    stay.from <= stop.entry
+      and (stay.present_until() > stop.entry
+        or (has_quit and stay.present_until() == stop.entry and stay.ending is :lost))
+  })
+
+  nicknames = Set.of(room.filter_map(stay => {
+    (Int(try meeting.member_in(stop.log, stay)), nicks.key(stay.nick))
+  }))
+
+  members = Set.of(nicknames.keys().map(used => used.0))
+  is_across = records.any(near => is_across(meeting, stop, members, near))
+    and not records.any(near => has_healed(meeting, stop, nicknames, near))
+  if is_across { members } else { Set() }
+}
+
+// The log that stopped had been parted from the near one, or else it had someone whom that had lost
+// to a split, and lacked its keeper. It may have begun too late to see the split.
+fn is_across(meeting: Meeting, stop: Place, members: Set<Int>, near: Place) -> Bool {
+  timeline = meeting.timeline
+  if timeline.follows_split(Place { ..stop, entry: stop.entry + 1 }, near.log) { return true }
+  entry = Size.of(timeline.slot_in(near.log, stop) - 1) else return false
+  keeper = meeting.views[near.log].keeper_at(entry) else return false
+  meeting.views[stop.log].holder(keeper.nick, stop.entry) is none
+    and lost_to_splits(meeting, Place { ..near, entry }, entry).has_any(members)
+}
+
+// Whether the near log shows a heal that brings anyone from a stopped log's last room, which has
+// these members under these nicknames. If it isn't waiting for any of them, it can't tell a heal
+// from an ordinary join.
+fn has_healed(meeting: Meeting, stop: Place, room: Set<(Int, Text)>, near: Place) -> Bool {
+  members = Set.of(room.keys().map(used => used.0))
+  from = meeting.timeline.slot_in(near.log, last_apart(meeting, stop, near.log))
+  may_be_heal = meeting.timeline.heals_by(Place { ..near, entry: max(from - 1, 0) }, near.entry)
+    or not lost_to_splits(meeting, near, near.entry).has_any(members)
+  meeting.views[near.log].stays.any(stay => {
+    member = meeting.member_in(near.log, stay) else return false
+    from <= stay.from <= near.entry
+      and if is_return(meeting, near.log, stay) {
+        members.has(member)
+      } else {
+        may_be_heal and stay.arrival is not :renamed and room.has((member, nicks.key(stay.nick)))
+      }
+  })
+}
+
+// Where a log stopped, unless it may have seen the heal first. Then it's the last entry that shows
+// it apart from the other log.
+fn last_apart(meeting: Meeting, stop: Place, other: Size) -> Place {
+  timeline = meeting.timeline
+  for at, entry in reverse timeline.logs[stop.log].entries[..stop.entry + 1] {
+    place = Place { ..stop, entry: at }
+    if (entry.event is :said(_, _) or entry.event.is_split()) and not timeline.is_in(other, place) {
+      return if timeline.heals_by(place, stop.entry) { place } else { stop }
+    }
+  }
+
+  stop
 }

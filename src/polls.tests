@@ -340,3 +340,17 @@ test "a member who left is counted again if another log has them after a gap in 
     ("bob", start + "04 *** Joins: cy (c@h)\n" + back + vote),
   ]) == "decided(carried) with Ada Bob Cy: - yes - - -"
 }
+
+test "a giver is across a split if her own log began there, and not once it has seen the heal" {
+  start = "00 [ ada] [ bob] [ cy]\n00 <ada> good evening\n"
+  ada = start + "01 *** Quits: cy (c@h) (a.net b.net)\n"
+  dee = "02 *** Joins: dee (d@h)\n02 [ cy] [ dee]\n02 <dee> where is everyone?\n"
+  expect result_in([("ada", ada + bobs_vote), ("dee", dee)], dees_proxy) == without_dee
+
+  healed = "03 *** Joins: cy (c@h)\n03 *** Joins: dee (d@h)\n"
+  rest = each("", "04 <dee> good night\n")
+  near = ada + healed + rest + "04 *** Quits: dee (d@h) (bye)\n" + bobs_vote
+  far = dee + "03 *** Joins: ada (a@h)\n03 *** Joins: bob (b@h)\n" + rest
+  expect result_in([("ada", near), ("dee", far)], dees_proxy)
+    == "decided(carried) with Ada Bob Cy Dee: - yes - yes -"
+}
