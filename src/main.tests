@@ -1767,3 +1767,70 @@ test "the deputy can't take over from a larger side whose log has fallen quiet" 
     expected,
   )
 }
+
+test "a giver who goes home from the far side counts by her holder" with scenarios {
+  ada = """
+    19:00:00 [ ada] [ bob] [ cy] [ dee]
+    19:01:00 <ada> Good evening, all
+    19:02:00 -!- Netsplit a.net <-> b.net quits: cy, dee
+    19:05:00 -!- Netsplit over, joins: cy
+    19:05:30 <cy> Back again, sorry
+    19:10:00 <ada> #motion Adopt the charter
+    19:10:10 <bob> +1
+    19:10:20 <cy> +1
+    19:11:00 <ada> #close
+    """
+  cy = """
+    19:00:00 [ ada] [ bob] [ cy] [ dee]
+    19:01:00 <ada> Good evening, all
+    19:02:00 -!- Netsplit a.net <-> b.net quits: ada, bob
+    19:03:00 -!- dee [d@d] has quit [Quit: Bob has my vote]
+    19:05:00 -!- Netsplit over, joins: ada, bob
+    19:05:30 <cy> Back again, sorry
+    19:10:00 <ada> #motion Adopt the charter
+    19:10:10 <bob> +1
+    19:10:20 <cy> +1
+    19:11:00 <ada> #close
+    """
+  expected = """
+    DRAFT MINUTES: Founding meeting
+      Chair: Ada
+      Quorum: 4 of 5 members
+      Majority: more than 1/2 of the votes for and against
+      Proxies (1): Dee (by Bob)
+
+    LOGS
+      ada.log: 19:00:00 to 19:11:00 (all times are by its clock)
+      cy.log: 19:00:00 to 19:11:00 (its clock agrees)
+
+    ATTENDANCE
+      Ada, as ada
+      Bob, as bob
+      Cy, as cy
+      Dee, as dee
+      Members not seen (1): Eve
+      Others, not counted: none
+
+    SPLITS, FROM EACH SIDE THAT HAS A LOG
+      At 19:02:00, ada.log:3
+        Lost (2): cy, dee
+      At 19:02:00, cy.log:3
+        Lost (2): ada, bob
+
+    MOTION 1: Adopt the charter
+      Result: CARRIED
+      Put: 19:10:00, ada.log:6
+      Closed: 19:11:00, ada.log:9
+      Could see it put (3): Ada, Bob, Cy
+      Toward the quorum of 4 (4): Ada, Bob, Cy, Dee (by Bob)
+      For (3): Bob, Cy, Dee (by Bob)
+      Against: none
+      Abstained: none
+
+    """
+  expect_whole_minutes(
+    "chair: Ada\nquorum: 4\nproxy: Dee -> Bob\n",
+    [("ada.log", ada), ("cy.log", cy)],
+    expected,
+  )
+}
