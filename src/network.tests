@@ -46,14 +46,16 @@ data Logger {
   // irssi remembers the last whom it lost under each nickname.
   split_nicks: Map<Text, Int> = Map(),
   awaited: Set<Text> = Set(),  // The nicknames that a split took, until anyone joins under them.
-  cut_off: Set<Int> = Set(),   // The members whom a split took, until they're seen again.
+  // The members whom a split took, until they're seen again.
+  cut_off: Set<Int> = Set(),
 }
 
 pub data TrueMotion {
   wording: Text,
   chair: Int,
-  rooms: List<Set<Int>> = [],     // The members on the chair's side, at each moment.
-  seen_across: Set<Int> = Set(),  // Those who were ever on another side, with a keeper.
+  rooms: List<Set<Int>> = [],      // The members on the chair's side, at each moment.
+  seen_across: Set<Int> = Set(),   // Those who were ever on another side, with a keeper.
+  maybe_across: Set<Int> = Set(),  // Those on any other side, or whom no log saw leave one.
   votes: Map<Int, Text> = Map(),
   saw_it_put: Set<Int>,  // The keepers who did.
   saw_it_all: Set<Int>,
@@ -111,6 +113,8 @@ pub type Network {
   is_voting: Bool = false,
   chair: Int = 0,
   logged_addresses: Set<Text> = Set(),
+  left_unseen: Set<Int> = Set(),    // The members who have quit on a side with no log.
+  seen_to_leave: Set<Int> = Set(),  // Those whom a log saw quit, until one sees them join.
   borrowed_at_gateway: Set<Text> = Set(),
   pub listings: List<(Int, Text)> = [],           // What the secretary adds to each member's line.
   pub nickname_listings: List<(Int, Text)> = [],  // And these, if their addresses aren't listed.
@@ -231,8 +235,10 @@ fn Network.observe(edit self) {
   watching = if is_offline { Set<Int>() } else { Set.of(@keepers_on(side)) }
   far_sides = @sides.filter(other => other != side and not @keepers_on(other).is_empty())
   across = far_sides.flat_map(other => @members_on(other).keys())
+  elsewhere = @connections.filter_map(other => if other.side == side { none } else { other.member })
   edit motion = @motions[@motions.size - 1]
   motion.seen_across.extend(across)
+  motion.maybe_across.extend(elsewhere + @left_unseen.keys())
   if is_offline { motion.chair_dropped_out = true }
   motion.rooms.push(room)
   motion.saw_it_all = motion.saw_it_all.intersection(watching)
@@ -284,7 +290,9 @@ fn Network.attempt(edit self, at: Int, nick: Text?) {
   room = @members_on(typist.side)
   watching = @keepers_on(typist.side)
   is_takeover = at != @chair and (at == 0 or at == deputy) and named == at
-  cut_off = @loggers[if watching.has(at) { at } else { watching[0] }].cut_off.size
+  cut_off = @loggers[if watching.has(at) { at } else { watching[0] }].cut_off.difference(
+    @seen_to_leave
+  ).size
   is_smaller = @sides.any(other => @members_on(other).size > room.size)
 
   // If the far side has grown, only a log from there can show it.
@@ -598,7 +606,11 @@ fn Network.write_interruption(edit self, keeper: Int) {
 
 fn Network.write_join(edit self, keeper: Int, who: Connection) {
   _ = @loggers[keeper].awaited.swap_remove(who.nick)
-  if who.member is some(member) { _ = @loggers[keeper].cut_off.swap_remove(member) }
+  if who.member is some(member) {
+    _ = @loggers[keeper].cut_off.swap_remove(member)
+    _ = @seen_to_leave.swap_remove(member)
+  }
+
   @write(
     keeper,
     "-!- {who.nick} [{who.address}] has joined #fork",
@@ -626,6 +638,12 @@ fn Network.write_join(edit self, keeper: Int, who: Connection) {
 fn Network.quit(edit self, at: Int) {
   who = @connections.remove(at)
   for keeper in @keepers_told_of(at, who.side) { @write_quit(keeper, who, "bye") }
+  member = who.member else return
+  if @keepers_on(who.side).is_empty() {
+    _ = @left_unseen.add(member)
+  } else {
+    _ = @seen_to_leave.add(member)
+  }
 }
 
 fn Network.write_quit(edit self, keeper: Int, who: Connection, reason: Str) {

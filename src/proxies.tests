@@ -73,10 +73,10 @@ fn expect_true_proxies(seed: u64, has_chairs_log: Bool) {
       expect section.any(line => line == "{heading}{list}")
     }
 
-    // The logs can't always show that a giver whom a split took has since left.
+    // The logs can't always show who is on another side, or that they have since left.
     toward = section.first_where(line => line.starts_with("Toward")) else panic("it's always there")
     count = toward.split(',').count()
-    expect attendance(motion, holders, Set.of([0, 1, 2, 3, 4, 5])) <= count
+    expect attendance(motion, holders, motion.maybe_across) <= count
     expect count <= attendance(motion, holders, motion.seen_across)
 
     is_won = voters(motion, holders, "+1").size > voters(motion, holders, "-1").size
