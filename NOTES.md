@@ -57,6 +57,9 @@
 - A member who isn't in the room is cut off if a split took any connection of theirs, and none has
   come back since under a nickname or from an address that was lost. So a visit by phone, before or
   after, changes nothing.
+- Someone who has left is on neither side of a split. That takes a log that shows the lost
+  connection quit, part, time out or be kicked, and no other connection of theirs left there or seen
+  to come since. From then on they aren't cut off, for a takeover, a proxy or a motion's list.
 - In every rule, "the chair" is whoever is sitting. The rules' chair sits first. A change holds from
   its line of the timeline on, on every side of a split. No quit, return or heal is a change.
 - `#chair bob` names whoever is using that nickname in the room, and `#chair` alone names whoever

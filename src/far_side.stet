@@ -1,5 +1,6 @@
 // What the logs show of members who are on another side of a split.
 import ./chat_log { Place }
+import ./exits
 import ./meeting { Meeting }
 import ./motions { Motion, Witness }
 import ./nicks
@@ -35,11 +36,19 @@ fn is_return(meeting: Meeting, log: Int, stay: Stay) -> Bool {
     and returns.has((stay.connection, stay.from))
 }
 
+spec fn has_left(meeting: Meeting, log: Int, stay: Stay, entry: Int) -> Bool {
+  Size.of(log) is some(known)
+    and meeting.timeline.line_of(log, entry) is some(line)
+    and exits.has_left(meeting, known, stay, line)
+}
+
 // A split or a dead link takes this stay of the member's, and by that entry nothing has made it
 // good. For a split that takes their return, and for a dead link any connection that outlasts it.
+// It's no loss once another log has seen them leave.
 pub spec fn is_loss(meeting: Meeting, log: Int, member: Int, lost: Stay, entry: Int) -> Bool {
   meeting.owner_of(log, lost) == member
     and (lost.ending is :split or lost.cut_off is not none)
+    and not has_left(meeting, log, lost, entry)
     and every stay in meeting.stays_of(log) {
       not (meeting.owner_of(log, stay) == member
         and stay.from <= entry
@@ -153,6 +162,7 @@ fn losses(meeting: Meeting, start: Place, through: Int, only_splits: Bool) -> Se
     }
   }
 
+  line = meeting.timeline.position(start)
   var members = Set<Int>()
   for at, stay in stays {
     invariant every member: Int {
@@ -175,8 +185,9 @@ fn losses(meeting: Meeting, start: Place, through: Int, only_splits: Bool) -> Se
       (ends.get(member) else 0) > stay.present_until()
     }
 
-    prove is_loss(meeting, start.log, member, stay, start.entry) != is_made_good
-    if not is_made_good { _ = members.add(member) }
+    is_still_lost = not is_made_good and not exits.has_left(meeting, start.log, stay, line)
+    prove is_loss(meeting, start.log, member, stay, start.entry) == is_still_lost
+    if is_still_lost { _ = members.add(member) }
   }
 
   members
@@ -263,7 +274,12 @@ fn left_elsewhere(meeting: Meeting, stop: Place, records: [Place]) -> Set<Int> {
   members = Set.of(nicknames.keys().map(used => used.0))
   is_across = records.any(near => is_across(meeting, stop, members, near))
     and not records.any(near => has_healed(meeting, stop, nicknames, near))
-  if is_across { members } else { Set() }
+  if not is_across { return Set() }
+  line = meeting.timeline.position(records[0])
+  Set.of(room.filter_map(stay => {
+    if exits.has_left(meeting, stop.log, stay, line) { return none }
+    Int(try meeting.member_in(stop.log, stay))
+  }))
 }
 
 // The log that stopped had been parted from the near one, or else it had someone whom that had lost

@@ -250,3 +250,13 @@ test "it's no heal if a newcomer crosses over, and no far side if a log ended be
   expect rulings_in([("eve", start), ("bob", start + gone + split("ada") + "02 <bob> #chair")])
     == ["Ada to Bob bob.log:6"]
 }
+
+test "whoever has left the far side doesn't count against a takeover, though its first log stopped" {
+  (rows, expected) = each(
+    ("02 *** Quits: dee (d@h) (bye)\n", "not larger"),
+    ("02 *** Quits: dee (d@h) (bye)\n03 *** Quits: eve (e@h) (bye)\n", "Ada to Bob"),
+  )
+  far = start + split("bob, cy")
+  bob = start + split("ada, dee, eve") + "05 <bob> #chair"
+  expect rulings_in([("bob", bob), ("ada", far + rows), ("dee", far)]) == ["{expected} bob.log:4"]
+}

@@ -1,6 +1,7 @@
 // Everything that's known of the meeting: the aligned logs, who was in each, and who they are.
 import ./alignment
 import ./chat_log { ChatLog, Place }
+import ./exits { Movement }
 import ./far_side
 import ./handovers { FailedAttempt }
 import ./identity
@@ -24,6 +25,7 @@ pub data Meeting {
   identities: List<Size?>,  // For each visitor, the member that they are.
   nick_users: Map<Text, List<Size>>,  // The members who are seen with each nickname, by its key.
   returns: List<Set<(Size, Size)>> = [],  // For each log, the arrivals that are back from a split.
+  movements: List<List<Movement>> = [],  // For each member.
   chairs: Succession,
   failed_attempts: List<FailedAttempt> = [],  // To change the chair, in order.
 }
@@ -65,6 +67,7 @@ pub fn rebuild(take roll: Roll, take rules: Rules, take logs: List<ChatLog>) -> 
     chairs,
   }
 
+  meeting.movements = exits.find(meeting)
   meeting.returns = far_side.find_returns(meeting)
   (meeting.chairs, meeting.failed_attempts) = handovers.follow(meeting)
   meeting

@@ -354,3 +354,24 @@ test "a giver is across a split if her own log began there, and not once it has 
   expect result_in([("ada", near), ("dee", far)], dees_proxy)
     == "decided(carried) with Ada Bob Cy Dee: - yes - yes -"
 }
+
+test "a member whom a split took is cut off until some log shows their last connection leave" {
+  quit = "02 *** Quits: bob (b@h) (bye)\n"
+  phone = "02 *** Joins: bob_phone (b@mobile)\n"
+  (rows, is_cut_off) = each(
+    ("", true),
+    (quit, false),
+    ("02 *** bob is now known as tea\n02 *** Quits: tea (b@h) (Ping timeout)\n", false),
+    (quit + "03 *** Joins: bob (b@h)\n", true),
+    (phone + quit, true),
+    (phone + "02 *** Quits: bob_phone (b@mobile) (bye)\n", true),
+    (phone + quit + "03 *** Quits: bob_phone (b@mobile) (bye)\n", false),
+    ("09 *** Quits: bob (b@h) (bye)\n", true),
+  )
+  start = "00 [ ada] [ bob] [ cy]\n00 <ada> good evening\n"
+  ada = start
+    + "01 -!- Netsplit a.net <-> b.net quits: bob, cy\n05 <ada> #motion A\n06 <ada> #close"
+  cy = start + "01 -!- Netsplit b.net <-> a.net quits: ada\n" + rows
+  poll = take_all(samples.meeting_of([("ada", ada), ("cy", cy)], "proxy: Bob -> Ada"))[0]
+  expect poll.cut_off.has(1) == is_cut_off and poll.tally.together.has(1) != is_cut_off
+}
