@@ -1834,3 +1834,63 @@ test "a giver who goes home from the far side counts by her holder" with scenari
     expected,
   )
 }
+
+test "a member who is renamed as a split heals is still that member" with scenarios {
+  ada = """
+    [19:00:00] *** Joins: ada (a@a)
+    [19:00:10] *** Joins: bob (b@b)
+    [19:00:20] *** Joins: cy (c@c)
+    [19:01:00] <ada> Good evening, all
+    [19:02:00] *** Quits: bob (b@b) (a.net b.net)
+    [19:02:00] *** Quits: cy (c@c) (a.net b.net)
+    [19:05:00] *** Joins: bob (b@b)
+    [19:05:00] *** Joins: Guest42 (c@c)
+    [19:10:00] <ada> #motion Adopt the charter
+    [19:10:10] <bob> +1
+    [19:10:20] <Guest42> +1
+    [19:11:00] <ada> #close
+    """
+  bob = """
+    [19:00:10] *** Joins: bob (b@b)
+    [19:00:20] *** Joins: cy (c@c)
+    [19:01:00] <ada> Good evening, all
+    [19:02:00] *** Quits: ada (a@a) (a.net b.net)
+    [19:05:00] *** cy is now known as Guest42
+    [19:05:00] *** Joins: ada (a@a)
+    """
+  expected = """
+    DRAFT MINUTES: Founding meeting
+      Chair: Ada
+      Quorum: 3 of 5 members
+      Majority: more than 1/2 of the votes for and against
+
+    LOGS
+      ada.log: 19:00:00 to 19:11:00 (all times are by its clock)
+      bob.log: 19:00:10 to 19:05:00 (its clock agrees)
+
+    ATTENDANCE
+      Ada, as ada
+      Bob, as bob
+      Cy, as cy, Guest42
+      Members not seen (2): Dee, Eve
+      Others, not counted: none
+
+    SPLITS, FROM EACH SIDE THAT HAS A LOG
+      At 19:02:00, ada.log:5
+        Lost (2): bob, cy
+      At 19:02:00, bob.log:4
+        Lost (1): ada
+
+    MOTION 1: Adopt the charter
+      Result: CARRIED
+      Put: 19:10:00, ada.log:9
+      Closed: 19:11:00, ada.log:12
+      Could see it put (3): Ada, Bob, Cy
+      Toward the quorum of 3 (3): Ada, Bob, Cy
+      For (2): Bob, Cy
+      Against: none
+      Abstained: none
+
+    """
+  expect_whole_minutes("chair: Ada\nquorum: 3\n", [("ada.log", ada), ("bob.log", bob)], expected)
+}
