@@ -375,3 +375,18 @@ test "a member whom a split took is cut off until some log shows their last conn
   poll = take_all(samples.meeting_of([("ada", ada), ("cy", cy)], "proxy: Bob -> Ada"))[0]
   expect poll.cut_off.has(1) == is_cut_off and poll.tally.together.has(1) != is_cut_off
 }
+
+test "whoever is renamed as a split heals comes back as themself, whichever log has it first" {
+  // A member keeps their vote, and a stranger doesn't get one with an absent member's nickname.
+  (who, nick, address, votes) =
+    each(("cy", "Guest42", "c@h", "- - yes - -"), ("troll", "eve", "t@h", "- - - - -"))
+  start = "00 [ ada] [ bob] [ troll]\n00 *** Joins: cy (c@h)\n01 <ada> good evening\n"
+  time = each("04:55", "05:00", "05:01", "05:20")
+  near = each("05:00 *** Joins: bob (b@h)\n", "") + "05:00 *** Joins: {nick} ({address})\n"
+  vote = "10 <ada> #motion A\n10 <{nick}> +1\n11 <ada> #close"
+  ada = start + "02 -!- Netsplit a.net <-> b.net quits: bob, {who}\n" + near + vote
+  far = "{time} *** {who} is now known as {nick}\n{time} *** Joins: ada (a@h)"
+  bob = start + "02 *** Quits: ada (a@h) (b.net a.net)\n" + each("", "{time} <bob> hello?\n") + far
+  logs = each([("ada", ada[..]), ("bob", bob[..])], [("bob", bob[..]), ("ada", ada[..])])
+  expect result_in(logs).ends_with(": {votes}")
+}
