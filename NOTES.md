@@ -162,6 +162,8 @@
   and before it back to the last sign that they were apart. Otherwise only a quit or a rename is
   taken, of someone whom both had, and whom the log goes on to hear or keep. The minutes cite the log
   that has the line, and `timeline` shows the logs as they are.
+- If one side of a heal sees a rename, and the other a join under the new nickname within 30
+  seconds, the rename came first. That's 90 seconds if a log only shows minutes.
 - If the other side's log lacks lines from before a split was noticed, the split began at the first
   of them. If two splits are noticed together, each person is dated by a log from their own part of
   the room, or failing that, by the earliest that any other log allows.

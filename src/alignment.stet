@@ -31,7 +31,7 @@ pub fn align(take logs: List<ChatLog>) -> Timeline {
     draft.add(next, logs[next], indexes[next], fits[next].offset)
   }
 
-  order = draft.order()
+  order = draft.order(draft.renames_before_joins(logs))
   var position_of = List.filled(order.size, 0)
   for position, line in order { position_of[line] = position }
   lines = order.map(line => draft.lines[line])
@@ -529,8 +529,50 @@ fn next_fits_better(times: [Int], others: [Int], vagueness: Int) -> Bool {
 
 fn are_near(time: Int, other: Int) -> Bool { (time - other).abs() <= ordinary_lag }
 
+// A heal renames people on their own side, and the other side then sees them join under the new
+// nickname. The clocks can't show that order, so this has the rename for each such join's line.
+fn Draft.renames_before_joins(self, logs: [ChatLog]) -> Map<Int, Place> {
+  slack = @vagueness + ordinary_lag
+  var by_join = Map<Text, List<(Int, Place)>>()  // With their times, by the key of such a join.
+  for number, log in logs {
+    for entry, record in log.entries {
+      :renamed(_, nick) = record.event else continue
+      key = Event.rejoined(nick).key() else panic("a join has a key")
+      if not @by_key.has(key) { continue }
+      time = @lines[@line_of[number][entry]].time
+      by_join.get_or_insert(key, []).push((time, Place { log: number, entry }))
+    }
+  }
+
+  var renames = Map<Int, Place>()
+  for key, found in by_join {
+    in_order = found.sorted_by(rename => rename.0)
+    for line in @by_key[key] {
+      join = @lines[line]
+      is_at_heal = @is_near_heal(join.places[0], join.time, slack)
+      for (time, place) in in_order[in_order.partition_point(it => it.0 < join.time - slack)..] {
+        if time > join.time + slack { break }
+        seen_by = @lines[@line_of[place.log][place.entry]].places
+        if seen_by.all(one => join.places.all(other => other.log != one.log))
+            and (is_at_heal or @is_near_heal(place, time, slack)) {
+          renames[line] = place
+        }
+      }
+    }
+  }
+
+  renames
+}
+
+fn Draft.is_near_heal(self, place: Place, time: Int, slack: Int) -> Bool {
+  own = @upheavals[place.log]
+  next = own.partition_point(upheaval => upheaval.entry < place.entry)
+  own[max(next - 1, 0)..].first_items(2).any(it => it.is_heal and (it.time - time).abs() <= slack)
+}
+
 // Lists the lines by time, except that none comes before a line that precedes it in some log.
-fn Draft.order(self) -> List<Int> {
+// A join also waits for its rename, if the logs' own orders allow that.
+fn Draft.order(self, renames: Map<Int, Place>) -> List<Int> {
   var order = List<Int>(), is_done = List.filled(@lines.size, false)
   var cursors = List.filled(@line_of.size, 0)
   loop {
@@ -540,6 +582,12 @@ fn Draft.order(self) -> List<Int> {
 
     heads = List.filled_by(cursors.size, log => @line_of[log].get(cursors[log]))
     var next = heads.filter_map(head => head).min_by(line => @lines[line].time) else return order
+    if renames.get(next) is some(rename)
+        and cursors[rename.log] <= rename.entry
+        and heads[rename.log] is some(head)
+        and @lines[head].places.all(place => heads[place.log] == head) {
+      next = head
+    }
 
     // Where logs disagree on the order, this would go round in a circle, and any line on it will
     // do.

@@ -616,3 +616,7 @@ test "without a split, the minutes tell what happened, whichever log lacks the n
   setup = Setup { has_chairs_log: each(true, false), hides_notices: each(0..3), max_sides: 1 }
   expect_true_meeting(seed, setup)
 }
+
+test "renames at a heal that were once taken for omissions from the other side's log" {
+  expect_true_meeting(each(2810, 3946), Setup { has_chairs_log: true, max_lag: 10 })
+}

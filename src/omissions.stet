@@ -234,9 +234,9 @@ fn Pair.last_sign_apart(self, stretch: Stretch) -> Int? {
   (ours + theirs).map(place => @timeline.time(place)).max()
 }
 
-// Lag can spread out the joins of a heal, which only one side sees.
+// Lag can spread out the joins and renames of a heal, which only one side sees.
 fn Pair.is_clear_of(self, notice: Place, time: Int) -> Bool {
-  @timeline.time(notice) > time + if @event(notice).is_join() { ordinary_lag } else { 0 }
+  @timeline.time(notice) > time + if @event(notice).arrival() is none { 0 } else { ordinary_lag }
 }
 
 // A list of names may already have someone whose arrival the source stamps a moment later.
