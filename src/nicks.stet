@@ -2,11 +2,13 @@
 import unicode
 
 const punctuation = ascii_set("[]\\`_^\{|}-")
+const upper_brackets = ascii_set("[]\\")
 const rank_marks = ascii_set("~&@%+!")
 
 // The form in which nicknames are compared. IRC ignores case, and takes {}| as the lower case
 // of []\.
 pub fn key(nick: Str) -> Text {
+  if nick.find_in(upper_brackets) is none { return nick.lower_ascii() }
   nick.lower_ascii().replace("[", "\{").replace("]", "}").replace("\\", "|")
 }
 
