@@ -6,7 +6,8 @@ echo 'Ada: ada' > members.txt
 printf 'chair: Ada\nquorum: 1\n' > rules.txt
 
 # Repeats these rows 100,000 times during a vote. In them, THIS counts the repeats, and NEXT is one
-# more. The second argument is the result, if it isn't CARRIED.
+# more. The second argument is the result, if it isn't CARRIED. Bob's log has the same lines, except
+# for those that match $lacking.
 flood() {
   awk -v rows="$1" 'BEGIN {
     print "00:00 *** Joins: ada (a@h)\n00:00 <ada> #motion Adjourn"
@@ -22,7 +23,7 @@ flood() {
     }
     print "06:00 <ada> +1\n06:00 <ada> #close"
   }' > ada.log
-  cp ada.log bob.log
+  grep -v "${lacking:-^$}" ada.log > bob.log
   timeout 30 "$PROGRAM" minutes --members members.txt --rules rules.txt ada.log bob.log > minutes.txt \
     || { echo "failed or took too long: $1"; exit 1; }
   grep -q "Result: ${2:-CARRIED}" minutes.txt
@@ -35,6 +36,7 @@ flood '*** Joins: pest (n@h)|*** Quits: pest (n@h) (a.net b.net)'
 flood '<pest> +1'
 flood '<pest> remark THIS'
 flood '*** Joins: nTHIS (a@h)|*** Quits: nTHIS (a@h) (bye)'
+flood '*** Joins: pest (n@h)|*** pest is now known as other|*** other is now known as pest|*** Quits: pest (n@h) (bye)'
 flood '<pest> ada: +1'
 flood '<pest> #chair'
 flood '*** Joins: nTHIS (n@THIS)|<ada> #chair nTHIS|*** Quits: nTHIS (n@THIS) (bye)'
@@ -48,3 +50,7 @@ echo 'Cy: cy' >> members.txt
 echo 'proxy: Cy -> Ada' >> rules.txt
 flood '*** Joins: pest (n@h)|*** Quits: pest (n@h) (a.net b.net)'
 flood '<cy> +1'
+
+lacking='[*] [JQ].*n@'
+flood '*** Joins: nTHIS (n@THIS)|<nTHIS> remark THIS|*** Quits: nTHIS (n@THIS) (bye)'
+flood '*** Joins: pest (n@h)|*** Quits: pest (n@h) (a.net b.net)'

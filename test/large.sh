@@ -74,3 +74,10 @@ expect_count 50 'Result: CARRIED'
 expect_count 50 'Result: UNKNOWN, since the chair changed'
 expect_count 25000 'when no vote was open'
 expect_count 25000 'Not counted'
+
+# One log on each side lacks every join and quit, and the results are the same.
+for log in m1.log m3.log; do grep -vF '***' $log > talk.txt && mv talk.txt $log; done
+"$PROGRAM" minutes --members members.txt --rules rules.txt m*.log > minutes.txt
+expect_count 50 'Member 2 took the chair from Member 0'
+expect_count 50 'Result: CARRIED'
+expect_count 25000 'Not counted'
