@@ -620,3 +620,10 @@ test "without a split, the minutes tell what happened, whichever log lacks the n
 test "renames at a heal that were once taken for omissions from the other side's log" {
   expect_true_meeting(each(2810, 3946), Setup { has_chairs_log: true, max_lag: 10 })
 }
+
+test "omissions that were once filled in wrongly, or missed" {
+  setup = Setup { has_chairs_log: true, keepers_disconnect: true, leaves_ghosts: true }
+  truth = Network.run(22_781, 120, setup)
+  expect_sound_results(rebuilt(truth), truth)
+  expect_true_meeting(7378, Setup { has_chairs_log: true, hides_notices: 0, max_sides: 1 })
+}

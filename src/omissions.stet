@@ -134,8 +134,10 @@ fn Pair.may_be_omitted(self, place: Place) -> Bool {
 // split, if the log shows any of its own.
 fn Pair.without_misaligned(self, notices: [Place]) -> List<Place> {
   if notices.is_empty() { return [] }
+
+  // The first entry may be the keeper's own join, from before the source began.
   last = @timeline.last_of(@log)
-  own = @unshared(Place { ..last, entry: 0 }, last, @source)
+  own = @unshared(Place { ..last, entry: 1 }, last, @source)
     .group_by(place => @event(place).key() else "")
   shows_splits = @timeline.upheavals[@log].any(upheaval => not upheaval.is_heal)
   notices.filter(notice => {
@@ -147,10 +149,12 @@ fn Pair.without_misaligned(self, notices: [Place]) -> List<Place> {
   })
 }
 
-// A word can be said on both sides of a split, so that takes a sentence, or a keeper's entrance.
+// A word can be said on both sides of a split, so that takes a sentence, or a keeper's entrance. A
+// minute is allowed for that, and no more, since it can be taken for their join at a later heal.
 fn Pair.shows_together(self, contact: Contact, last_together: Contact?) -> Bool {
   Contact { ours, theirs } = contact
   is_entrance = [ours, theirs].any(place => @timeline.logs[place.log].enters_at(place.entry))
+    and (@timeline.time(ours) - @timeline.time(theirs)).abs() <= 60
   (is_entrance or @timeline.entry(ours).is_sentence())
     and not visitors.is_doubtful(@timeline, ours, theirs)
     and not visitors.are_apart(@views, ours, theirs)
