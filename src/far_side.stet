@@ -272,9 +272,11 @@ fn left_elsewhere(meeting: Meeting, stop: Place, records: [Place]) -> Set<Int> {
   }))
 
   members = Set.of(nicknames.keys().map(used => used.0))
-  is_across = records.any(near => is_across(meeting, stop, members, near))
-    and not records.any(near => has_healed(meeting, stop, nicknames, near))
-  if not is_across { return Set() }
+  if not records.any(near => is_across(meeting, stop, members, near))
+      or records.any(near => has_healed(meeting, stop, nicknames, near)) {
+    return Set()
+  }
+
   line = meeting.timeline.position(records[0])
   Set.of(room.filter_map(stay => {
     if exits.has_left(meeting, stop.log, stay, line) { return none }

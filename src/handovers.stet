@@ -63,7 +63,7 @@ spec fn is_larger_side(meeting: Meeting, line: Int, place: Place) -> Bool {
   }
 }
 
-// Each member who has any connection that the log had lost to a split is in one set or the other.
+// Each member who is cut off from the log, by any of their connections, is in one set or the other.
 spec fn covers_the_lost(meeting: Meeting, place: Place, room: Set<Int>, lost: Set<Int>) -> Bool {
   opaque
 
