@@ -1,28 +1,27 @@
 # Notes
 
 ## Open questions about the spec
-- **What if a member who gave a proxy comes after all?** A vote of their own that the chair saw sets
-  the proxy aside for that motion, so they count once, as themself. Just being in the room doesn't,
-  since a client can idle there all night.
-- **Does a proxy count toward the quorum while its giver is across a split?** The giver is to count
-  whenever the holder does, but that would add people from opposite sides. Rule 3 comes first, so it
-  doesn't. The holder's vote still stands for them.
+- **May the deputy take over from an equal side?** A tie with those whom the split cut off fails.
+  But if the far side only draws level by newcomers, the takeover succeeds, since rule 8 only
+  forbids it on the smaller side.
 
 ## Rules that must always hold
 1. A member counts once, however many nicknames or connections they use.
 2. Someone who takes over my nickname doesn't get my vote, and can't change it. Sharing my address,
    or taking over a nickname that I've used, isn't enough to cast or change my vote, unless the
-   secretary says it's me.
+   secretary says it's me. That holds even if I keep a log, and if only one log shows the swap.
 3. People on opposite sides of a split are never added together to make a quorum.
 4. A vote that the chair couldn't see is never in the tally, and the minutes always report it.
 5. No motion is minuted as carried without its quorum and its majority.
 6. A vote addressed to the chair is counted or reported, like any other.
 7. One member alone holds the chair at any moment, and no motion is decided unless one member held
    it from the motion to the close.
-8. Nobody can take over while the chair is in the room with them, or while they're on the smaller
-   side of a split. A stranger under a member's nickname never gets the chair.
+8. Nobody can take over while the chair is in the room with them, or while they're on what the
+   logs show is the smaller side of a split. A stranger under a member's nickname never gets the
+   chair.
 9. A vote by proxy is always marked as one, and is always the same as its holder's.
 10. With no proxy in the rules, nothing in the minutes depends on proxies or mentions them.
+11. Someone whom the chair saw leave, and who hasn't come back, never makes a quorum in person.
 
 ## Other rules
 **Who is who**
@@ -133,11 +132,14 @@
   one, even their own. The chair and the deputy may give or hold one like anyone else.
 - On each motion, the giver counts toward the quorum when the holder does, and has the vote that
   stands for the holder. The quorum's moment is the one with the most members, proxies included.
+- A giver's own vote that the chair saw sets the proxy aside for that motion, so they count once, as
+  themself. Just being in the room doesn't.
 - A giver who keeps silent in the room is written as by proxy. If the holder doesn't count toward
   the quorum, the giver still can in person, and is then written there without the mark.
 - A giver whom the logs show across a split at any time during a vote only counts toward its quorum
   at a moment when they're in the room. That's anyone whom a split took and who hasn't come back,
-  or who is in the room of a log from another side. A timeout isn't a split.
+  or who is in the room of a log from another side. A timeout isn't a split. The holder's vote still
+  stands for them.
 - Proxies aren't in the attendance, or among those who could see a motion or were cut off, and play
   no part in changing the chair. A warning about a holder's vote is given once, in their name alone.
 - The totals with the votes that the chair couldn't see include proxies, and there a giver's own
@@ -160,8 +162,8 @@
 - A join, quit, rename or split that one log lacks is taken from another that was with it then. They
   were together from a shared sentence or keeper's entrance until a gap, a split or differing talk,
   and before it back to the last sign that they were apart. Otherwise only a quit or a rename is
-  taken, of someone whom both had, and whom the log goes on to hear or keep. The minutes cite the log
-  that has the line, and `timeline` shows the logs as they are.
+  taken, of someone whom both had, and whom the log goes on to hear or keep. The minutes cite the
+  log that has the line, and `timeline` shows the logs as they are.
 - If one side of a heal sees a rename, and the other a join under the new nickname within 30
   seconds, the rename came first. That's 90 seconds if a log only shows minutes.
 - If the other side's log lacks lines from before a split was noticed, the split began at the first
@@ -171,8 +173,9 @@
   before the dead connection is dropped.
 - A join is the keeper reconnecting if it's under their nickname, or a list of names follows that
   lacks it. A join from their address is too, if a list follows and it's under a form of their
-  nickname or just after a break in the log. So is one after which their old nickname is silent until
-  it's dropped and the log goes on, unless its nickname is unrelated and a later join fits as well.
+  nickname or just after a break in the log. So is one after which their old nickname is silent
+  until it's dropped and the log goes on, unless its nickname is unrelated and a later join fits as
+  well.
 - Their address never makes that the same person. Like any other arrival, it takes a nickname of the
   member's as well, or a voucher. The same goes for a return once the log has gone on without its
   keeper, or beside another form of their nickname in the list.

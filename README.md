@@ -71,9 +71,10 @@ the chair.
 ## What's proved and what's tested
 
 Each vote is followed in one log, its witness. The rules below are proved, for any logs that the
-command finishes with. They go by the program's own account of who was in each log's room, and whom
-a split had taken. **That account is only tested.** So it's proved that a quorum comes from one
-room, but not that everyone in it was really on the chair's side, or that nobody is missing.
+command finishes with. They go by the program's own account of who was in each log's room, whom a
+split had taken, and who had since come back or left. **That account is only tested.** So it's
+proved that a quorum comes from one room, but not that everyone in it was really on the chair's
+side, or that nobody is missing.
 
 - **Who typed it.** A message is put down to a connection that had its nickname at that moment in
   that log. Anyone who joins is a new connection, unless they're taken for the log's keeper or irssi
@@ -88,8 +89,9 @@ room, but not that everyone in it was really on the chair's side, or that nobody
   In the last two ways, a listed nickname won't do once someone at that address has borrowed it.
 - **The chair.** One member holds it at a time, beginning with the rules' chair. It only changes
   when the sitting chair types the handover word, or the deputy or the rules' chair types it to take
-  over. For a takeover, a log with that line must show the chair out of the room, and must have lost
-  fewer members to a split than are in the room.
+  over. For a takeover, a log with that line must show the chair out of the room, and must have
+  fewer members cut off than are in the room. An absent member is cut off if a split took any
+  connection of theirs, and they haven't come back or left.
 - **The witness.** It's the chair's own log, or had the chair in its room for the whole vote. It
   shows the chair putting the motion. If the vote is minuted as closed, the same member closed it,
   and the chair didn't change in between. No two motions share a close. If a split took one of the
@@ -101,12 +103,12 @@ room, but not that everyone in it was really on the chair's side, or that nobody
   one moment. The exception is a member whom another log has in the room for the whole vote, and
   whom neither log had lost to a split. That log must be from the witness's side: when the motion
   was put, it hadn't lost anyone in the witness's room, and the witness hadn't lost that log's
-  keeper.
+  keeper. Nor may the witness have seen the member's nickname leave since that log saw them come.
 - **Proxies.** A giver with no vote in the witness has their holder's, even if they voted otherwise
   across a split, and the list of voters marks it with the holder's name. A giver who isn't in the
   room only counts toward the quorum if their holder does. Even then they don't if the witness lost
-  them to a split during the vote, or earlier with no return by the motion. Nobody else gets a vote
-  or a place by proxy.
+  them to a split during the vote, or earlier, unless they had come back or left by the motion.
+  Nobody else gets a vote or a place by proxy.
 - **The result.** A motion is found carried if it was closed and those counts give it a quorum and a
   majority, and only then. One that wasn't closed isn't decided at all.
 - **The warnings.** Every vote in every log either gets a warning or is among those that a witness
@@ -118,10 +120,12 @@ The proofs take these as given, and they're only tested:
 - Reading the logs, the rules and the membership list, matching addresses, whom you've vouched for,
   and what's a form of a nickname.
 - Telling a vote from talk, which includes a vote that's addressed to the chair.
-- Correcting the clocks, which lines of two logs are the same line, which connections are the same
-  person, which is a log's keeper, and when a keeper changed address.
-- Who was in the room: following joins, quits, splits, heals and lists of names, and finding when a
-  split or a timeout really began.
+- Correcting the clocks, telling a repeated sentence from a shared one, which lines of two logs are
+  the same line, which connections are the same person, which is a log's keeper, and when a keeper
+  changed address.
+- Who was in the room: following joins, quits, splits, heals and lists of names, filling in those
+  that one log lacks from another, and finding when a split or a timeout really began.
+- Telling a return from a split from a second connection, and that someone has left the far side.
 - Whom a handover names, that every rightful change is made, and that a takeover fails where only
   another log, or a later line, shows the chair in the room or a larger side.
 - That a vote ends at the chair's next close or motion, or at a change of chair.
@@ -136,11 +140,13 @@ The proofs take these as given, and they're only tested:
 The tests rebuild simulated meetings from their logs, and compare the printed results and warnings
 with what really happened. All have splits, renames and takeovers. Others add lag, three-way splits,
 keepers who lose their connections or are back before those time out, logs that show only minutes,
-votes addressed to the chair, changes of chair, proxies, or a member who comes late, new addresses,
-a shared gateway and strangers at members' addresses. Few of those are tried together. Lines that
-overtake each other, stalled links and a chair with two connections only have short, written cases,
-and no log from a real client has been tried. Scripts run a meeting of 500 members with 12 logs of
-60,000 lines, with and without proxies, and floods of 100,000 joins, renames, messages or handovers.
+votes addressed to the chair, changes of chair, proxies, a log that lacks joins and quits, or a
+member who comes late, new addresses, a shared gateway and strangers at members' addresses. Few of
+those are tried together. Lines that overtake each other, stalled links, a chair with two
+connections, strangers who pass for a keeper, repeated sentences and far-side logs that stop only
+have short cases, and no log from a real client has been tried. Scripts run a meeting of 500 members
+with 12 logs of 60,000 lines, with and without proxies, and floods of 100,000 joins, renames,
+messages or handovers.
 
 ## What logs can't show
 
@@ -153,10 +159,24 @@ The minutes are a draft, for these reasons:
   in full. And if one nickname says the same on both sides of a split, the timeline can have a
   change up to two minutes out of order. That altered the minutes of about 1 simulated meeting in
   1,000. None of these gets a warning.
-- A giver whom a split took is kept out of the quorum until they're seen on the chair's side again,
+- If a log from across a split stops, its last room is taken to stand until one of its members is
+  back in a heal. So a takeover can fail for the sake of people who had gone home.
+- A giver whom a split took is kept out of the quorum until they're back or a log shows them leave,
   though they may have gone home. One who is on a far side that no log shows counts by proxy. So can
   one with the same nickname on both sides, as in 1 of 50,000 simulated meetings. None gets a
   warning.
+- A sentence that two logs each have once lines up their clocks, unless each log would then have a
+  message that the other lacks, on the same side of it, with no split or gap to explain that. So a
+  repeat still misplaces a log if nothing around it differs, as when it ends one file and begins the
+  next, or if more sentences are repeated than differ. That gets no warning, so check the clocks
+  under LOGS. And a sentence that's really shared is passed over, with a warning, if each log has
+  lost different lines beside it.
+- A log that lacks joins, quits or renames is given them from another log that was with it. Near a
+  split or a reconnection that can't always be told, and a split is never filled in from its far
+  side. In 2,000 very unruly simulated meetings where the chair's log lacked them, 41 had a wrong
+  quorum, 11 a wrong tally and 12 a motion wrongly carried. Without splits, none had.
+- A keeper who is back under a nickname that isn't theirs may not be counted until you vouch for
+  them, since a stranger at their address would look the same.
 - With no log from the other side, a split or a timeout counts from when it was noticed. The minutes
   warn if a quorum hangs on that, or if a missed quorum may be for want of a list of names.
 - Without the chair's own log, a vote counts if another log has it in time, though the chair's
@@ -189,8 +209,8 @@ motion. A wrong quorum is one that was wrongly found to be met or missed.
 | The same, and some are back before they time out | 46 (17) | 1 (1) | 8 (1) | 0 | 10 (2) | 0 |
 | Logs that show only minutes | 3 (3) | 1 (1) | 85 (85) | 0 | 0 | 0 |
 | A latecomer, new or shared addresses and a gateway | 0 | 0 | 0 | 0 | 0 | 0 |
-| Lost connections and only minutes, together | 68 (24) | 29 (9) | 214 (69) | 29 (6) | 18 (7) | 2 (0) |
-| All but the latecomer's kind, together | 99 (42) | 17 (3) | 195 (51) | 23 (3) | 21 (10) | 5 (2) |
+| Lost connections and only minutes, together | 70 (25) | 29 (9) | 213 (69) | 29 (6) | 18 (7) | 2 (0) |
+| All but the latecomer's kind, together | 103 (45) | 17 (3) | 203 (57) | 23 (3) | 24 (12) | 8 (4) |
 
 One motion was wrongly carried, in the last row but one, and it came without the warning. To count
 that row again, or another with its own `Setup`:

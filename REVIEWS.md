@@ -1,5 +1,8 @@
 # Reviews
 
+Bugs 1, 3, 4, 5, 7, 8 and 9 have since been mended, and a giver whom a log saw leave the far side
+now counts again. Bugs 2, 6 and 10 to 15 are open, as are the other gaps.
+
 ## 2027-01-09, of f14d330
 
 I read all the code, and ran the built program on:
