@@ -1,9 +1,7 @@
 # Notes
 
 ## Open questions about the spec
-- **May the deputy take over from an equal side?** A tie with those whom the split cut off fails.
-  But if the far side only draws level by newcomers, the takeover succeeds, since rule 8 only
-  forbids it on the smaller side.
+None.
 
 ## Rules that must always hold
 1. A member counts once, however many nicknames or connections they use.
@@ -70,6 +68,8 @@
   has the line. A member is also cut off if another log with the line lost them to a split, unless
   the first has since seen them leave. And a takeover fails if the logs from elsewhere had more
   members in their rooms than this one has.
+- A tie with those whom the split cut off fails. But if the far side only draws level by newcomers,
+  the takeover succeeds, since rule 8 only forbids it on the smaller side.
 - If a log from across a split stops, for good or for a while, its last room stands until a heal
   brings any member in it back. It's from across the split if it shows that, or if it has someone
   whom this side lost, and lacks this log's keeper.
