@@ -1894,3 +1894,375 @@ test "a member who is renamed as a split heals is still that member" with scenar
     """
   expect_whole_minutes("chair: Ada\nquorum: 3\n", [("ada.log", ada), ("bob.log", bob)], expected)
 }
+
+test "a member whom a second split took stays cut off, though another log has the first heal"
+    with scenarios {
+  ada = """
+    19:00 [ ada] [ bob] [ cy] [ dee] [ eve]
+    19:00 <ada> Good evening, all
+    19:02 <bob> Ready when you are
+    19:03 -!- Netsplit a.net <-> b.net quits: bob, dee
+    19:03 -!- Netsplit over, joins: bob, dee
+    19:04 <cy> Sorry about that
+    19:04 -!- Netsplit a.net <-> b.net quits: eve, bob, dee
+    19:15 <ada> #motion Adopt the charter
+    19:15 <ada> +1
+    19:15 <cy> +1
+    19:16 <ada> #close
+    19:18 -!- Netsplit over, joins: bob, dee, eve
+    19:19 <ada> Thanks, we are adjourned
+    """
+  bob = """
+    19:00:00 [ ada] [ bob] [ cy] [ dee] [ eve]
+    19:00:00 <ada> Good evening, all
+    19:02:35 <bob> Ready when you are
+    19:03:05 -!- Netsplit a.net <-> b.net quits: ada, cy, dee, eve
+    19:03:30 -!- Netsplit over, joins: ada, cy, dee, eve
+    19:04:00 <cy> Sorry about that
+    19:04:10 -!- Netsplit a.net <-> b.net quits: ada, cy
+    19:18:00 -!- Netsplit over, joins: ada, cy
+    19:19:00 <ada> Thanks, we are adjourned
+    """
+  expected = """
+    DRAFT MINUTES: Founding meeting
+      Chair: Ada
+      Quorum: 3 of 5 members
+      Majority: more than 1/2 of the votes for and against
+
+    LOGS
+      ada.log: 19:00:00 to 19:19:00 (all times are by its clock)
+      bob.log: 19:00:00 to 19:19:00 (its clock agrees)
+
+    ATTENDANCE
+      Ada, as ada
+      Bob, as bob
+      Cy, as cy
+      Dee, as dee
+      Eve, as eve
+      Members not seen: none
+      Others, not counted: none
+
+    SPLITS, FROM EACH SIDE THAT HAS A LOG
+      At 19:03:00, ada.log:4
+        Lost (2): bob, dee
+      At 19:03:05, bob.log:4
+        Lost (4): ada, cy, dee, eve
+      At 19:04:00, ada.log:7
+        Lost (3): eve, bob, dee
+      At 19:04:10, bob.log:7
+        Lost (2): ada, cy
+
+    MOTION 1: Adopt the charter
+      Result: NOT DECIDED, for lack of a quorum
+      Put: 19:15:00, ada.log:8
+      Closed: 19:16:00, ada.log:11
+      Could see it put (2): Ada, Cy
+      Cut off from the chair by the end (3): Bob, Dee, Eve
+      Toward the quorum of 3 (2): Ada, Cy
+      For (2): Ada, Cy
+      Against: none
+      Abstained: none
+
+    """
+  expect_whole_minutes("chair: Ada\nquorum: 3\n", [("ada.log", ada), ("bob.log", bob)], expected)
+}
+
+test "a member whom the chair saw quit between two splits makes no quorum" with scenarios {
+  ada = """
+    19:00 [ ada] [ bob] [ cy] [ dee] [ eve]
+    19:00 <ada> Good evening, all
+    19:02 <bob> Ready when you are
+    19:02 -!- Netsplit a.net <-> b.net quits: dee
+    19:03 -!- Netsplit over, joins: dee
+    19:03 <bob> Sorry about that
+    19:04 -!- Netsplit a.net <-> b.net quits: cy, dee
+    19:04 -!- eve [e@e] has quit [Quit: good night]
+    19:04 -!- Netsplit over, joins: cy, dee
+    19:15 <ada> #motion Adopt the charter
+    19:15 <ada> +1
+    19:15 <bob> +1
+    19:16 <ada> #close
+    19:17 <ada> Thanks, we are adjourned
+    """
+  dee = """
+    [19:00:00] [ ada] [ bob] [ cy] [ dee] [ eve]
+    [19:00:00] <ada> Good evening, all
+    [19:02:35] <bob> Ready when you are
+    [19:02:55] *** Quits: ada (a@a) (a.net b.net)
+    [19:02:55] *** Quits: bob (b@b) (a.net b.net)
+    [19:02:55] *** Quits: cy (c@c) (a.net b.net)
+    [19:02:55] *** Quits: eve (e@e) (a.net b.net)
+    [19:03:00] *** Joins: ada (a@a)
+    [19:03:00] *** Joins: bob (b@b)
+    [19:03:00] *** Joins: cy (c@c)
+    [19:03:00] *** Joins: eve (e@e)
+    [19:03:35] <bob> Sorry about that
+    [19:04:00] *** Quits: ada (a@a) (a.net b.net)
+    [19:04:00] *** Quits: bob (b@b) (a.net b.net)
+    [19:04:00] *** Quits: eve (e@e) (a.net b.net)
+    [19:04:30] *** Joins: ada (a@a)
+    [19:04:30] *** Joins: bob (b@b)
+    [19:15:00] <ada> #motion Adopt the charter
+    [19:15:10] <ada> +1
+    [19:15:20] <bob> +1
+    [19:16:00] <ada> #close
+    [19:17:00] <ada> Thanks, we are adjourned
+    """
+  expected = """
+    DRAFT MINUTES: Founding meeting
+      Chair: Ada
+      Quorum: 5 of 5 members
+      Majority: more than 1/2 of the votes for and against
+
+    LOGS
+      ada.log: 19:00:00 to 19:17:00 (all times are by its clock)
+      dee.log: 19:00:00 to 19:17:00 (its clock agrees)
+
+    ATTENDANCE
+      Ada, as ada
+      Bob, as bob
+      Cy, as cy
+      Dee, as dee
+      Eve, as eve
+      Members not seen: none
+      Others, not counted: none
+
+    SPLITS, FROM EACH SIDE THAT HAS A LOG
+      At 19:02:00, ada.log:4
+        Lost (1): dee
+      At 19:02:55, dee.log:4
+        Lost (4): ada, bob, cy, eve
+      At 19:04:00, ada.log:7
+        Lost (2): cy, dee
+      At 19:04:00, dee.log:13
+        Lost (3): ada, bob, eve
+
+    MOTION 1: Adopt the charter
+      Result: NOT DECIDED, for lack of a quorum
+      Put: 19:15:00, ada.log:10
+      Closed: 19:16:00, ada.log:13
+      Could see it put (4): Ada, Bob, Cy, Dee
+      Toward the quorum of 5 (4): Ada, Bob, Cy, Dee
+      For (2): Ada, Bob
+      Against: none
+      Abstained: none
+
+    """
+  expect_whole_minutes("chair: Ada\nquorum: 5\n", [("ada.log", ada), ("dee.log", dee)], expected)
+}
+
+test "a member who quits on the far side of a second split makes no quorum" with scenarios {
+  ada = """
+    19:00 [ ada] [ bob] [ cy] [ dee] [ eve]
+    19:00 <ada> Good evening, all
+    19:02 <bob> Ready when you are
+    19:02 -!- Netsplit a.net <-> b.net quits: eve
+    19:02 -!- Netsplit over, joins: eve
+    19:02 <eve> Sorry about that
+    19:03 -!- Netsplit a.net <-> b.net quits: bob, dee, eve
+    19:03 -!- Netsplit over, joins: bob, eve
+    19:15 <ada> #motion Adopt the charter
+    19:15 <ada> +1
+    19:15 <bob> +1
+    19:16 <ada> #close
+    19:17 <ada> Thanks, we are adjourned
+    """
+  eve = """
+    19:00 [ ada] [ bob] [ cy] [ dee] [ eve]
+    19:00 <ada> Good evening, all
+    19:02 <bob> Ready when you are
+    19:02 -!- Netsplit a.net <-> b.net quits: ada, bob, cy, dee
+    19:02 -!- Netsplit over, joins: ada, bob, cy, dee
+    19:02 <eve> Sorry about that
+    19:03 -!- Netsplit a.net <-> b.net quits: ada, cy
+    19:03 -!- dee [d@d] has quit [Quit: good night]
+    19:03 -!- Netsplit over, joins: ada, cy
+    19:15 <ada> #motion Adopt the charter
+    19:15 <ada> +1
+    19:15 <bob> +1
+    19:16 <ada> #close
+    19:17 <ada> Thanks, we are adjourned
+    """
+  expected = """
+    DRAFT MINUTES: Founding meeting
+      Chair: Ada
+      Quorum: 5 of 5 members
+      Majority: more than 1/2 of the votes for and against
+
+    LOGS
+      ada.log: 19:00:00 to 19:17:00 (all times are by its clock)
+      eve.log: 19:00:00 to 19:17:00 (its clock agrees)
+
+    ATTENDANCE
+      Ada, as ada
+      Bob, as bob
+      Cy, as cy
+      Dee, as dee
+      Eve, as eve
+      Members not seen: none
+      Others, not counted: none
+
+    SPLITS, FROM EACH SIDE THAT HAS A LOG
+      At 19:02:00, ada.log:4
+        Lost (1): eve
+      At 19:02:00, eve.log:4
+        Lost (4): ada, bob, cy, dee
+      At 19:03:00, ada.log:7
+        Lost (3): bob, dee, eve
+      At 19:03:00, eve.log:7
+        Lost (2): ada, cy
+
+    MOTION 1: Adopt the charter
+      Result: NOT DECIDED, for lack of a quorum
+      Put: 19:15:00, ada.log:9
+      Closed: 19:16:00, ada.log:12
+      Could see it put (4): Ada, Bob, Cy, Eve
+      Toward the quorum of 5 (4): Ada, Bob, Cy, Eve
+      For (2): Ada, Bob
+      Against: none
+      Abstained: none
+
+    """
+  expect_whole_minutes("chair: Ada\nquorum: 5\n", [("ada.log", ada), ("eve.log", eve)], expected)
+}
+
+test "a silent member who stayed with the chair counts, though the far side saw her join"
+    with scenarios {
+  ada = """
+    19:00:00 [ ada] [ bob] [ cy] [ dee] [ eve]
+    19:00:10 <ada> Good evening, all
+    19:01:00 -!- bob [b@b] has quit [a.net b.net]
+    19:01:00 -!- cy [c@c] has quit [a.net c.net]
+    19:05:00 <ada> #motion Adopt the charter
+    19:05:10 <ada> +1
+    19:05:20 <dee> +1
+    19:06:00 -!- bob [b@b] has joined #c
+    19:06:00 -!- cy [c@c] has joined #c
+    19:06:40 <dee> Welcome back, both
+    19:07:00 <ada> #close
+    """
+  eve = """
+    19:00:00 [ ada] [ bob] [ cy] [ dee] [ eve]
+    19:00:10 <ada> Good evening, all
+    19:01:00 -!- bob [b@b] has quit [a.net b.net]
+    19:01:00 -!- cy [c@c] has quit [a.net c.net]
+    19:05:00 <ada> #motion Adopt the charter
+    19:05:10 <ada> +1
+    19:05:20 <dee> +1
+    19:06:00 -!- bob [b@b] has joined #c
+    19:06:00 -!- cy [c@c] has joined #c
+    19:06:40 <dee> Welcome back, both
+    19:07:00 <ada> #close
+    """
+  bob = """
+    19:00:00 [ ada] [ bob] [ cy] [ dee] [ eve]
+    19:00:10 <ada> Good evening, all
+    19:01:00 -!- ada [a@a] has quit [b.net a.net]
+    19:01:00 -!- cy [c@c] has quit [b.net a.net]
+    19:01:00 -!- dee [d@d] has quit [b.net a.net]
+    19:01:00 -!- eve [e@e] has quit [b.net a.net]
+    19:06:00 -!- ada [a@a] has joined #c
+    19:06:00 -!- cy [c@c] has joined #c
+    19:06:01 -!- dee [d@d] has joined #c
+    19:06:01 -!- eve [e@e] has joined #c
+    19:06:40 <dee> Welcome back, both
+    19:07:00 <ada> #close
+    """
+  expected = """
+    DRAFT MINUTES: Founding meeting
+      Chair: Ada
+      Quorum: 3 of 5 members
+      Majority: more than 1/2 of the votes for and against
+
+    LOGS
+      ada.log: 19:00:00 to 19:07:00 (all times are by its clock)
+      eve.log: 19:00:00 to 19:07:00 (its clock agrees)
+      bob.log: 19:00:00 to 19:07:00 (its clock agrees)
+
+    ATTENDANCE
+      Ada, as ada
+      Bob, as bob
+      Cy, as cy
+      Dee, as dee
+      Eve, as eve
+      Members not seen: none
+      Others, not counted: none
+
+    SPLITS, FROM EACH SIDE THAT HAS A LOG
+      At 19:01:00, ada.log:3
+        Lost (2): bob, cy
+      At 19:01:00, bob.log:3
+        Lost (4): ada, cy, dee, eve
+
+    MOTION 1: Adopt the charter
+      Result: CARRIED
+      Put: 19:05:00, ada.log:5
+      Closed: 19:07:00, ada.log:11
+      Could see it put (3): Ada, Dee, Eve
+      Toward the quorum of 3 (3): Ada, Dee, Eve
+      For (2): Ada, Dee
+      Against: none
+      Abstained: none
+
+    """
+  expect_whole_minutes(
+    "chair: Ada\nquorum: 3\n",
+    [("ada.log", ada), ("eve.log", eve), ("bob.log", bob)],
+    expected,
+  )
+}
+
+test "a log that lacks a quit and a join is given both" with scenarios {
+  ada = """
+    19:00 [ ada] [ bob] [ cy]
+    19:01 <ada> Good evening, all
+    19:08 <bob> Ready when you are
+    19:15 <ada> #motion Adopt the charter
+    19:15 <ada> +1
+    19:15 <bob> +1
+    19:16 <ada> #close
+    19:17 <ada> Thanks, we are adjourned
+    """
+  bob = """
+    19:00 [ ada] [ bob] [ cy]
+    19:01 <ada> Good evening, all
+    19:03 -!- cy [c@c] has quit [Quit: good night]
+    19:05 -!- dee [d@d] has joined #c
+    19:08 <bob> Ready when you are
+    19:15 <ada> #motion Adopt the charter
+    19:15 <ada> +1
+    19:15 <bob> +1
+    19:16 <ada> #close
+    19:17 <ada> Thanks, we are adjourned
+    """
+  expected = """
+    DRAFT MINUTES: Founding meeting
+      Chair: Ada
+      Quorum: 3 of 5 members
+      Majority: more than 1/2 of the votes for and against
+
+    LOGS
+      ada.log: 19:00:00 to 19:17:00 (all times are by its clock)
+      bob.log: 19:00:00 to 19:17:00 (its clock agrees)
+
+    ATTENDANCE
+      Ada, as ada
+      Bob, as bob
+      Cy, as cy
+      Dee, as dee
+      Members not seen (1): Eve
+      Others, not counted: none
+
+    MOTION 1: Adopt the charter
+      Result: CARRIED
+      Put: 19:15:00, ada.log:4
+      Closed: 19:16:00, ada.log:7
+      Could see it put (3): Ada, Bob, Dee
+      Toward the quorum of 3 (3): Ada, Bob, Dee
+      For (2): Ada, Bob
+      Against: none
+      Abstained: none
+
+    """
+  expect_whole_minutes("chair: Ada\nquorum: 3\n", [("ada.log", ada), ("bob.log", bob)], expected)
+}
