@@ -90,6 +90,7 @@ pub data Setup {
   chairs_log_is_an_excerpt: Bool = false,
   max_lag: Int = 0,  // How many seconds a line may take to reach a log. None overtakes another.
   max_sides: Int = 2,
+  splits_often: Bool = false,  // Splits and heals are seconds apart, and are noticed at once.
   keepers_disconnect: Bool = false,
   leaves_ghosts: Bool = false,
   notices_in_time: Bool = false,  // No link is dead for five minutes before the servers notice.
@@ -183,6 +184,8 @@ fn Network.step(edit self) {
   match @rng.below(12) {
     _ if @connections[at].is_offline() => if @is_noticed { @reconnect(at) }
     _ if @connections[at].is_ghost => {}
+    7..=9 if @setup.splits_often => @change_links(side)
+    10 if @setup.splits_often => @say(at, "remark {@now}")
     9..=11 if @setup.chair_changes => @contend(at)
     6..=11 if @setup.leaves_ghosts and @connections[at].is_dead() => @leave_ghost(at)
     0 | 1 if @connections[@chair].is_offline() => {}
@@ -396,7 +399,7 @@ fn Network.split(edit self, side: Int) {
 
   for at, part in sides { @connections[at].side = part }
   @is_noticed = false
-  if @rng.below(2) == 0 or not is_logged { @notice_split() }
+  if @rng.below(2) == 0 or not is_logged or @setup.splits_often { @notice_split() }
 }
 
 fn Network.notice_split(edit self) {

@@ -1,3 +1,4 @@
+import ./chat_log
 import ./polls
 import ./samples
 
@@ -75,4 +76,30 @@ test "nothing is filled in while a log is disconnected, or after it may have bee
 test "someone who is already in a list of names doesn't join again" {
   cy = "00:00 [ ada] [ cy]\n00:06 *** Joins: bob (b@h)\n" + vote
   expect filled_in([("ada", "00:05 [ ada] [ bob] [ cy]\n" + vote), ("cy", cy)]) == []
+}
+
+// What Bob's log has if he and Cy are split off separately, and all meet again during a vote. It
+// sees the others join in this order, and all but the first of them `delay` seconds late.
+fn far_side_of_heal(order: [Str], delay: Int) -> Text {
+  var rows = start.replace("troll", "eve")
+  for nick in order { rows += "02 *** Quits: {nick} ({nick}@h) (b.net a.net)\n" }
+  for at, nick in order {
+    time = chat_log.clock_time(6 * 60 + if at == 0 { 0 } else { delay })
+    rows += "{time[3..]} *** Joins: {nick} ({nick}@h)\n"
+  }
+
+  rows + "08 <dee> welcome back\n09 <ada> #close"
+}
+
+test "whoever stays with the chair counts, however the far side sees them join at a heal" {
+  split = "02 *** Quits: bob (bob@h) (a.net b.net)\n02 *** Quits: cy (cy@h) (a.net c.net)\n"
+  heal = "06 *** Joins: bob (bob@h)\n06 *** Joins: cy (cy@h)\n"
+  near = start.replace("troll", "eve")
+    + "{split}05 <ada> #motion A\n{heal}08 <dee> welcome back\n09 <ada> #close"
+  var order: List<Str> = ["ada", "dee", "eve"]
+  order.insert(each(0..=3), "cy")
+  far = far_side_of_heal(order, each(0, 1, 60))
+  var logs: List<(Str, Str)> = [("ada", near), ("eve", near)]
+  logs.insert(each(0..=2), ("bob", far))
+  expect polls.take_all(samples.meeting_of(logs))[0].tally.together == [0, 3, 4]
 }
