@@ -1,6 +1,6 @@
 // Finds the joins, quits and renames that one log lacks and another has. A client can be set to
 // ignore them, and its log would then keep people in the room who have gone.
-import ./chat_log { Place, detection_time, ordinary_lag }
+import ./chat_log { Place, detection_time, max_lag, ordinary_lag }
 import ./events { Event }
 import ./nicks
 import ./presence { Presence }
@@ -14,7 +14,7 @@ pub fn find(timeline: Timeline, views: [Presence]) -> List<List<Place>> {
     for log, shared in timeline.shared_entries(source) {
       if log == source { continue }
       pair = Pair { timeline, views, log, source }
-      for place in pair.without_misaligned(pair.omissions(shared)) {
+      for place in pair.without_doubtful(pair.without_misaligned(pair.omissions(shared))) {
         _ = by_line[log].get_or_insert(timeline.position(place), place)
       }
     }
@@ -147,6 +147,59 @@ fn Pair.without_misaligned(self, notices: [Place]) -> List<Place> {
     next = alike.partition_point(place => @timeline.time(place) < time - detection_time)
     alike.get(next) is not some(place) or @timeline.time(place) > time + detection_time
   })
+}
+
+// Each side of a split has its own notices of it, and those of two splits can be taken for each
+// other. So near a split or a heal that the log shows, its own account stands. A notice is only
+// kept if it fits that account, or follows on from one that was kept, as a return does from a quit.
+fn Pair.without_doubtful(self, notices: [Place]) -> List<Place> {
+  if notices.is_empty() { return [] }
+  our_upheavals = @upheaval_times(@log)
+  var kept = List<Place>()
+  var is_held = Map<Text, Bool>()  // By its key, how those that are kept have left each nickname.
+  for notice in notices {
+    event = @event(notice)
+    nick = event.subject() else panic("a notice has a subject")
+    time = @timeline.time(notice)
+    follows_on = is_held.get(nicks.key(nick)) == not event.is_join()
+    if not follows_on and is_near(our_upheavals, time) and not @fits_account(notice, nick) {
+      continue
+    }
+
+    is_held[nicks.key(nick)] = false
+    if event.arrival() is some(taken) { is_held[nicks.key(taken)] = true }
+    kept.push(notice)
+  }
+
+  kept
+}
+
+// When a log shows a split or a heal, in order.
+fn Pair.upheaval_times(self, log: Size) -> List<Int> {
+  @timeline.upheavals[log]
+    .filter(upheaval => not upheaval.is_only_entrance)
+    .map(upheaval => upheaval.time)
+}
+
+fn is_near(times: [Int], time: Int) -> Bool {
+  times.get(times.partition_point(other => other < time - max_lag)) is some(next)
+    and next <= time + max_lag
+}
+
+// No join does, since it may be a heal's. A quit or a rename has to be of someone in the log's
+// room. And a rename was on the far side if the log loses the old nickname, or sees the new one
+// join.
+fn Pair.fits_account(self, notice: Place, nick: Str) -> Bool {
+  if @event(notice).is_join() { return false }
+  (view, slot) = (@views[@log], @timeline.slot_in(@log, notice))
+  stay = view.stays[view.holder(nick, slot - 1) else return false]
+  taken = @event(notice).arrival() else return true
+
+  var signs = view.stays_around(taken, slot)
+    .map(other => Place { log: @log, entry: view.stays[other].from })
+    .filter(place => @event(place).is_join())
+  if stay.ending is :split { signs.push(Place { log: @log, entry: stay.until }) }
+  signs.all(sign => (@timeline.time(sign) - @timeline.time(notice)).abs() > max_lag)
 }
 
 // A word can be said on both sides of a split, so that takes a sentence, or a keeper's entrance. A

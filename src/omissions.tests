@@ -78,6 +78,21 @@ test "someone who is already in a list of names doesn't join again" {
   expect filled_in([("ada", "00:05 [ ada] [ bob] [ cy]\n" + vote), ("cy", cy)]) == []
 }
 
+test "near a split that it shows, a log is given no join, unless that follows on from a quit" {
+  (rows, expected) = each(
+    ("04 *** Joins: eve (e@h)\n", ""),
+    ("04:01 *** Joins: eve (e@h)\n", "eve (e@h) joins cy.log:4"),
+    ("03 *** Quits: eve (e@h) (bye)\n", ""),
+    ("03 *** bob is now known as tea\n", "bob is now tea cy.log:4"),
+    (
+      "03 *** Quits: bob (b@h) (bye)\n03 *** Joins: bob (x@h)\n",
+      "bob leaves cy.log:4, bob (x@h) joins cy.log:5",
+    ),
+  )
+  split = start + "02 *** Quits: dee (d@h) (a.net b.net)\n"
+  expect filled_in([("ada", split + vote), ("cy", split + rows + vote)]).join(", ") == expected
+}
+
 // What Bob's log has if he and Cy are split off separately, and all meet again during a vote. It
 // sees the others join in this order, and all but the first of them `delay` seconds late.
 fn far_side_of_heal(order: [Str], delay: Int) -> Text {
