@@ -118,3 +118,11 @@ test "whoever stays with the chair counts, however the far side sees them join a
   logs.insert(each(0..=2), ("bob", far))
   expect polls.take_all(samples.meeting_of(logs))[0].tally.together == [0, 3, 4]
 }
+
+test "a log that lacks every notice isn't given the far side's heal, though it runs past a minute" {
+  near =
+    start.replace("troll", "eve") + "05 <ada> #motion A\n08 <dee> welcome back\n09 <ada> #close"
+  far = far_side_of_heal(["ada", "cy", "dee", "eve"], 60)
+  meeting = samples.meeting_of([("ada", near), ("eve", near), ("bob", far)])
+  expect polls.take_all(meeting)[0].tally.together.has(4)
+}
