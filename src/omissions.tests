@@ -114,7 +114,11 @@ test "whoever stays with the chair counts, however the far side sees them join a
   var order: List<Str> = ["ada", "dee", "eve"]
   order.insert(each(0..=3), "cy")
   far = far_side_of_heal(order, each(0, 1, 60))
-  var logs: List<(Str, Str)> = [("ada", near), ("eve", near)]
+
+  // Either of the logs on Ada's side may lack every notice, so long as one shows who was split off.
+  bare = near.replace(split, "").replace(heal, "")
+  (ada, eve) = each((near[..], near[..]), (bare[..], near[..]), (near[..], bare[..]))
+  var logs: List<(Str, Str)> = [("ada", ada), ("eve", eve)]
   logs.insert(each(0..=2), ("bob", far))
   expect polls.take_all(samples.meeting_of(logs))[0].tally.together == [0, 3, 4]
 }
