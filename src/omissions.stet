@@ -3,7 +3,7 @@
 import ./chat_log { Place, detection_time, max_lag, ordinary_lag }
 import ./events { Event }
 import ./nicks
-import ./presence { Presence }
+import ./presence { Presence, Stay }
 import ./timeline { Timeline }
 import ./visitors
 
@@ -14,13 +14,62 @@ pub fn find(timeline: Timeline, views: [Presence]) -> List<List<Place>> {
     for log, shared in timeline.shared_entries(source) {
       if log == source { continue }
       pair = Pair { timeline, views, log, source }
-      for place in pair.without_doubtful(pair.without_misaligned(pair.omissions(shared))) {
+      for place in pair.without_misaligned(pair.omissions(shared)) {
         _ = by_line[log].get_or_insert(timeline.position(place), place)
       }
     }
   }
 
-  by_line.map(places => places.keys().sorted().map(line => places[line]))
+  upheavals = timeline.upheavals.map(all => {
+    all.filter(upheaval => not upheaval.is_only_entrance).map(upheaval => upheaval.time)
+  })
+
+  List.filled_by(views.size, log => {
+    notices = by_line[log].keys().sorted().map(line => by_line[log][line])
+    without_doubtful(timeline, views, upheavals, log, notices)
+  })
+}
+
+// Each side of a split has its own notices of it, and those of two splits can be taken for each
+// other. So near a split or a heal, a log's own account stands, unless a notice follows on from one
+// that's kept, as a return does from a quit. `upheavals` has the times at which each log shows one.
+fn without_doubtful(
+  timeline: Timeline,
+  views: [Presence],
+  upheavals: [List<Int>],
+  log: Size,
+  notices: [Place],
+) -> List<Place> {
+  var kept = List<Place>()
+  var is_held = Map<Text, Bool>()  // By its key, how those that are kept have left each nickname.
+  for notice in notices {
+    pair = Pair { timeline, views, log, source: notice.log }
+    (event, time) = (pair.event(notice), timeline.time(notice))
+    nick = event.subject() else panic("a notice has a subject")
+    was_held = is_held.get(nicks.key(nick))
+    follows_on = was_held == not event.is_join()
+    if not follows_on {
+      if is_near(upheavals[log], time) and not pair.fits_account(notice, nick) { continue }
+
+      // The far side sees a heal as the joins of those who never left this one.
+      if event.is_join()
+          and is_near(upheavals[notice.log], time)
+          and (was_held else (pair.holder_at(notice, nick) is not none)) {
+        continue
+      }
+    }
+
+    is_held[nicks.key(nick)] = false
+    if event.arrival() is some(taken) { is_held[nicks.key(taken)] = true }
+    kept.push(notice)
+  }
+
+  kept
+}
+
+fn is_near(times: [Int], time: Int) -> Bool {
+  times.get(times.partition_point(other => other < time - max_lag)) is some(next)
+    and next <= time + max_lag
 }
 
 // A log, and a source that may have more.
@@ -149,53 +198,21 @@ fn Pair.without_misaligned(self, notices: [Place]) -> List<Place> {
   })
 }
 
-// Each side of a split has its own notices of it, and those of two splits can be taken for each
-// other. So near a split or a heal that the log shows, its own account stands. A notice is only
-// kept if it fits that account, or follows on from one that was kept, as a return does from a quit.
-fn Pair.without_doubtful(self, notices: [Place]) -> List<Place> {
-  if notices.is_empty() { return [] }
-  our_upheavals = @upheaval_times(@log)
-  var kept = List<Place>()
-  var is_held = Map<Text, Bool>()  // By its key, how those that are kept have left each nickname.
-  for notice in notices {
-    event = @event(notice)
-    nick = event.subject() else panic("a notice has a subject")
-    time = @timeline.time(notice)
-    follows_on = is_held.get(nicks.key(nick)) == not event.is_join()
-    if not follows_on and is_near(our_upheavals, time) and not @fits_account(notice, nick) {
-      continue
-    }
-
-    is_held[nicks.key(nick)] = false
-    if event.arrival() is some(taken) { is_held[nicks.key(taken)] = true }
-    kept.push(notice)
-  }
-
-  kept
+// Whoever the log has under this nickname just before a notice.
+fn Pair.holder_at(self, notice: Place, nick: Str) -> read Stay? {
+  @views[@log].stays[try @views[@log].holder(nick, @timeline.slot_in(@log, notice) - 1)]
 }
 
-// When a log shows a split or a heal, in order.
-fn Pair.upheaval_times(self, log: Size) -> List<Int> {
-  @timeline.upheavals[log]
-    .filter(upheaval => not upheaval.is_only_entrance)
-    .map(upheaval => upheaval.time)
-}
-
-fn is_near(times: [Int], time: Int) -> Bool {
-  times.get(times.partition_point(other => other < time - max_lag)) is some(next)
-    and next <= time + max_lag
-}
-
-// No join does, since it may be a heal's. A quit or a rename has to be of someone in the log's
-// room. And a rename was on the far side if the log loses the old nickname, or sees the new one
-// join.
+// Whether a notice from near one of the log's splits fits what it shows. No join does, since it may
+// be a heal's. A quit or a rename has to be of someone in the room, and a rename was on the far
+// side if the log loses the old nickname, or sees the new one join.
 fn Pair.fits_account(self, notice: Place, nick: Str) -> Bool {
   if @event(notice).is_join() { return false }
-  (view, slot) = (@views[@log], @timeline.slot_in(@log, notice))
-  stay = view.stays[view.holder(nick, slot - 1) else return false]
+  stay = @holder_at(notice, nick) else return false
   taken = @event(notice).arrival() else return true
 
-  var signs = view.stays_around(taken, slot)
+  view = @views[@log]
+  var signs = view.stays_around(taken, @timeline.slot_in(@log, notice))
     .map(other => Place { log: @log, entry: view.stays[other].from })
     .filter(place => @event(place).is_join())
   if stay.ending is :split { signs.push(Place { log: @log, entry: stay.until }) }
