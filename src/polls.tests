@@ -390,3 +390,13 @@ test "whoever is renamed as a split heals comes back as themself, whichever log 
   logs = each([("ada", ada[..]), ("bob", bob[..])], [("bob", bob[..]), ("ada", ada[..])])
   expect result_in(logs).ends_with(": {votes}")
 }
+
+test "a member who quit the far side isn't put back by a log that lacks the quit" {
+  start = "00 [ ada] [ bob] [ cy] [ dee]\n01 <ada> good evening\n"
+  split = "02 *** Quits: cy (c@h) (a.net b.net)\n02 *** Quits: dee (d@h) (a.net b.net)\n"
+  vote = "10 <ada> #motion A\n11 <ada> +1\n12 <ada> #close"
+  ada = start + split + "05 *** Joins: dee (d@h)\n" + vote
+  dee = start + "02 *** Quits: ada (a@h) (a.net b.net)\n03 *** Quits: cy (c@h) (bye)"
+  expect result_in([("ada", ada), ("bob", start + "04 <bob> hello?\n" + vote), ("dee", dee)])
+    .contains(" with Ada Bob Dee:")
+}
