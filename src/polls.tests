@@ -400,3 +400,38 @@ test "a member who quit the far side isn't put back by a log that lacks the quit
   expect result_in([("ada", ada), ("bob", start + "04 <bob> hello?\n" + vote), ("dee", dee)])
     .contains(" with Ada Bob Dee:")
 }
+
+test "no log puts back a member whom the chair saw go and didn't see return" {
+  start = "00 [ ada] [ bob] [ cy] [ dee]\n01 <ada> good evening\n"
+  vote = "20 <ada> #motion A\n21 <ada> +1\n22 <ada> #close"
+
+  // Ada sees Cy split off, or else sees her quit before she turns up on the far side.
+  quit = "02 *** Quits: cy (c@h) (bye)\n"
+  (before, lost, back, first) = each(
+    ("", "05 *** Quits: cy (c@h) (a.net b.net)\n", "", "cy"),
+    (quit[..], "", "06 *** Joins: cy (c@h)\n", "cy"),
+    (quit[..], "", "06 *** Joins: cy_ (c@h)\n", "cy_"),
+  )
+  nick = each(first, "tea")
+  rename = if nick == first { "" } else { "07 *** {first} is now known as {nick}\n" }
+  ada = "{start}{before}05 *** Quits: bob (b@h) (a.net b.net)\n"
+    + "05 *** Quits: dee (d@h) (a.net b.net)\n{lost}"
+    + "10 *** Joins: bob (b@h)\n10 *** Joins: dee (d@h)\n{vote}"
+
+  // She goes home from there. Dee's log may show that, or have stopped, and Bob's lacks all quits.
+  far = "{start}{before}05 *** Quits: ada (a@h) (a.net b.net)\n{back}{rename}"
+  dee = far + each("", "08 *** Quits: {nick} (c@h) (bye)")
+  heard = far + each("", "09 <bob> hello?\n") + "10 *** Joins: ada (a@h)\n" + vote
+  bob = heard.lines().filter(row => not row.contains("Quits")).join("\n")
+  var logs: List<(Str, Str)> = [("bob", bob), ("dee", dee)]
+  logs.insert(each(0..=2), ("ada", ada))
+  expect result_in(logs).contains(" with Ada Bob Dee:")
+}
+
+test "a silent member whom only another log lists still counts after a visit by phone" {
+  visit = "02 *** Joins: bob_phone (b@mobile)\n03 *** Quits: bob_phone (b@mobile) (bye)\n"
+  vote = "10 <ada> #motion A\n11 <ada> +1\n12 <ada> #close"
+  names = "[ ada] [ bob] [ cy]\n"
+  cy = each("00 " + names + visit, "05 " + names) + vote
+  expect result_in([("ada", visit + vote), ("cy", cy)]).contains(" with Ada Bob Cy:")
+}
