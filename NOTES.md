@@ -108,6 +108,9 @@ None.
 - A silent member whom that log doesn't know of is present if another log shows them there from the
   motion to the close, and no split lies between the two logs or had taken that member. They aren't
   if the first log saw their nickname leave or change after the other saw them come.
+- Nor are they if the first log's own lines last show them leave or be split off, with no gap since.
+  Then only another connection of theirs will do, which never had a nickname that went, and wasn't
+  seen to join since, except in a heal.
 - A member's last vote before the close stands. A late arrival may vote.
 - Without the chair's log, a vote that may have crossed the close counts if the log that's followed
   has it in time, with a warning if another doesn't. So the order of the logs can decide a motion.

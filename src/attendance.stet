@@ -4,6 +4,7 @@ import ./far_side
 import ./meeting { Meeting }
 import ./motions { Motion, Witness }
 import ./nicks
+import ./presence { Stay }
 import ./tally { Room }
 
 // Whether these members were all on the chair's side at one entry of the witness's log.
@@ -194,6 +195,7 @@ fn overlooked_members(meeting: Meeting, motion: Motion, first_room: Room) -> Set
   if not witness.is_whole() { return members }
   lost_here = split_away(meeting, witness.opening(), first_room)
   given_up = nicks_given_up(meeting, witness)
+  gone = last_seen_going(meeting, witness, first_room)
   close = meeting.timeline.position(witness.ending())
   for at, other in motion.others {
     invariant every member in members {
@@ -225,7 +227,8 @@ fn overlooked_members(meeting: Meeting, motion: Motion, first_room: Room) -> Set
     }
 
     lost.add_all(lost_there)
-    members.add_all(stayers(rooms).intersection(still_there(meeting, witness, other, given_up)))
+    there = still_there(meeting, witness, other, given_up, gone)
+    members.add_all(stayers(rooms).intersection(there))
   }
 
   members.difference(lost).difference(lost_here).difference(seen_to_go(meeting, witness))
@@ -255,12 +258,52 @@ spec fn has_each_leaving(meeting: Meeting, witness: Witness, times: Map<Text, In
   }
 }
 
+// The keys of the nicknames under which a member was seen to go, and the last line that shows it.
+data Going { keys: Set<Text> = Set(), line: Int = 0 }
+
+// The members outside this room whom the witness's own lines last show leaving or split off. After
+// a gap they may be back unseen, as they may in a log that had to be given their going.
+fn last_seen_going(meeting: Meeting, witness: Witness, room: Room) -> Map<Size, Going> {
+  view = meeting.views[witness.log]
+  var gone = Map<Size, Going>()
+  for stay in view.stays {
+    if stay.until > witness.from or stay.ending is :renamed { continue }
+    member = meeting.member_in(witness.log, stay) else continue
+    if room.has(member) { continue }
+    place = Place { log: witness.log, entry: stay.until }
+    if stay.ending is :lost
+        or view.has_gap(stay.until, witness.from)
+        or meeting.timeline.entry(place).copied_from is not none {
+      _ = gone.swap_remove(member)
+      continue
+    }
+
+    edit going = gone.get_or_insert(member, Going {})
+    _ = going.keys.add(nicks.key(stay.nick))
+    going.line = max(going.line, meeting.timeline.position(place))
+  }
+
+  gone
+}
+
+// Whether another log's stay is of a connection that went, or of one that came since. Any other may
+// have been in the room all along, and only seem to join at a heal.
+fn Going.rules_out(self, meeting: Meeting, log: Size, stay: Stay) -> Bool {
+  uses = meeting.visitors.all[meeting.visitors.of(log, stay)].nick_uses
+  first = uses[0].place
+  uses.any(used => @keys.has(nicks.key(used.nick)))
+    or (meeting.timeline.position(first) > @line
+      and meeting.timeline.entry(first).event.is_join()
+      and not meeting.timeline.is_heal(first))
+}
+
 // The members whom the other log has at the motion, unless it has only missed their going.
 fn still_there(
   meeting: Meeting,
   witness: Witness,
   other: Witness,
   given_up: Map<Text, Int>,
+  gone: Map<Size, Going>,
 ) -> Set<Int> {
   proved require has_each_leaving(meeting, witness, given_up)
   claim every member in result { has_not_left(meeting, witness, other, member) }
@@ -276,7 +319,9 @@ fn still_there(
     }
 
     if given_up.get(nicks.key(stay.nick)) is some(time) and time > came { return none }
-    Int(try meeting.member_in(other.log, stay))
+    member = try meeting.member_in(other.log, stay)
+    if gone.get(member) is some(going) and going.rules_out(meeting, other.log, stay) { return none }
+    Int(member)
   }))
 }
 

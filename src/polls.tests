@@ -428,6 +428,15 @@ test "no log puts back a member whom the chair saw go and didn't see return" {
   expect result_in(logs).contains(" with Ada Bob Dee:")
 }
 
+test "nor under the nickname that a split took, if she came back under another and left" {
+  start = "00 [ ada] [ bob] [ cy]\n01 <ada> good evening\n"
+  vote = "20 <ada> #motion A\n21 <ada> +1\n22 <ada> #close"
+  split = "02 *** Quits: bob (b@h) (a.net b.net)\n02 *** Quits: cy (c@h) (a.net b.net)\n"
+  heal = "05 *** Joins: bob (b@h)\n05 *** Joins: cy_ (c@h)\n06 *** Quits: cy_ (c@h) (bye)\n"
+  bob = start + "03 <bob> hello?\n" + vote
+  expect result_in([("ada", start + split + heal + vote), ("bob", bob)]).contains(" with Ada Bob:")
+}
+
 test "a silent member whom only another log lists still counts after a visit by phone" {
   visit = "02 *** Joins: bob_phone (b@mobile)\n03 *** Quits: bob_phone (b@mobile) (bye)\n"
   vote = "10 <ada> #motion A\n11 <ada> +1\n12 <ada> #close"
