@@ -176,7 +176,7 @@ None.
   loses the old nickname to a split, or sees the new one join, within two minutes. But a notice that
   follows on from one that it was given, as a return does from a quit, is given too.
 - Within two minutes of a split or a heal in the other log, a log is given no join of someone who is
-  already in its room.
+  already in its room, unless the other log had that nickname before, and not from that address.
 - If one side of a heal sees a rename, and the other a join under the new nickname within 30
   seconds, the rename came first. That's 90 seconds if a log only shows minutes.
 - If the other side's log lacks lines from before a split was noticed, the split began at the first

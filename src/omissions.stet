@@ -54,7 +54,8 @@ fn without_doubtful(
       // The far side sees a heal as the joins of those who never left this one.
       if event.is_join()
           and is_near(upheavals[notice.log], time)
-          and (was_held else (pair.holder_at(notice, nick) is not none)) {
+          and (was_held else (pair.holder_at(notice, nick) is not none))
+          and not pair.is_swap(notice) {
         continue
       }
     }
@@ -217,6 +218,15 @@ fn Pair.fits_account(self, notice: Place, nick: Str) -> Bool {
     .filter(place => @event(place).is_join())
   if stay.ending is :split { signs.push(Place { log: @log, entry: stay.until }) }
   signs.all(sign => (@timeline.time(sign) - @timeline.time(notice)).abs() > max_lag)
+}
+
+// Whether the source shows a join under a nickname that it last had from another address, or none.
+// irssi shows none in a split, but has a notice of its own for those who come back from one.
+fn Pair.is_swap(self, notice: Place) -> Bool {
+  view = @views[@source]
+  @event(notice) is :joined(nick, address)
+    and view.latest_stay(nick, notice.entry - 1) is some(before)
+    and not view.addresses[view.stays[before].connection].has(address)
 }
 
 // A word can be said on both sides of a split, so that takes a sentence, or a keeper's entrance. A

@@ -130,3 +130,15 @@ test "a log that lacks every notice isn't given the far side's heal, though it r
   meeting = samples.meeting_of([("ada", near), ("eve", near), ("bob", far)])
   expect polls.take_all(meeting)[0].tally.together.has(4)
 }
+
+test "a stranger who joins under a lost nickname is no part of a heal, and is still filled in" {
+  split = each(
+    "02 -!- Netsplit a.net <-> b.net quits: ada, bob\n",
+    "02 *** Quits: ada (a@h) (a.net b.net)\n02 *** Quits: bob (b@h) (a.net b.net)\n",
+  )
+  cy = start + split + "04 *** Joins: ada (a@h)\n05 *** Joins: bob (x@h)\n" + vote
+  meeting = samples.meeting_of([("ada", start + vote), ("cy", cy)])
+  expect filled_in([("ada", start + vote), ("cy", cy)])
+    .any(row => row.starts_with("bob (x@h) joins"))
+  expect polls.take_all(meeting)[0].tally.votes.by_member[1] is none
+}
