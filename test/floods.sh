@@ -54,3 +54,7 @@ flood '<cy> +1'
 lacking='[*] [JQ].*n@'
 flood '*** Joins: nTHIS (n@THIS)|<nTHIS> remark THIS|*** Quits: nTHIS (n@THIS) (bye)'
 flood '*** Joins: pest (n@h)|*** Quits: pest (n@h) (a.net b.net)'
+
+# Every join that Bob's log lacks is beside a split that it shows.
+lacking='Joins: n'
+flood '*** Joins: pest (p@h)|*** Quits: pest (p@h) (a.net b.net)|*** Joins: nTHIS (n@THIS)|*** Quits: nTHIS (n@THIS) (bye)'
