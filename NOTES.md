@@ -173,10 +173,13 @@ None.
   log that has the line, and `timeline` shows the logs as they are.
 - Within two minutes of a split or a heal that a log shows, inclusive, its own account stands. It's
   given no join, and a quit or a rename only of someone in its room. Nor is it given a rename if it
-  loses the old nickname to a split, or sees the new one join, within two minutes. But a notice that
-  follows on from one that it was given, as a return does from a quit, is given too.
+  loses the old nickname to a split, or sees the new one join, within two minutes. If it's found to
+  lack a notice anywhere else, only a heal's joins are kept from it there.
 - Within two minutes of a split or a heal in the other log, a log is given no join of someone who is
-  already in its room, unless the other log had that nickname before, and not from that address.
+  already in its room.
+- Those limits don't stop a notice that follows on from one that was given, as a return does from a
+  quit. And a join is no heal's, nor of someone in the room, if the other log last had its nickname
+  from another address, or from none.
 - If one side of a heal sees a rename, and the other a join under the new nickname within 30
   seconds, the rename came first. That's 90 seconds if a log only shows minutes.
 - If the other side's log lacks lines from before a split was noticed, the split began at the first

@@ -40,6 +40,8 @@ fn without_doubtful(
   log: Size,
   notices: [Place],
 ) -> List<Place> {
+  // A log that lacks notices away from its splits will lack them there too.
+  is_lacking = notices.any(notice => not is_near(upheavals[log], timeline.time(notice)))
   var kept = List<Place>()
   var is_held = Map<Text, Bool>()  // By its key, how those that are kept have left each nickname.
   for notice in notices {
@@ -48,16 +50,17 @@ fn without_doubtful(
     nick = event.subject() else panic("a notice has a subject")
     was_held = is_held.get(nicks.key(nick))
     follows_on = was_held == not event.is_join()
-    if not follows_on {
-      if is_near(upheavals[log], time) and not pair.fits_account(notice, nick) { continue }
+    may_be_return = event.is_join() and not pair.is_swap(notice)
+    if not follows_on and is_near(upheavals[log], time) {
+      if may_be_return and timeline.is_heal(notice) { continue }
+      if not is_lacking and not pair.fits_account(notice, nick) { continue }
+    }
 
-      // The far side sees a heal as the joins of those who never left this one.
-      if event.is_join()
-          and is_near(upheavals[notice.log], time)
-          and (was_held else (pair.holder_at(notice, nick) is not none))
-          and not pair.is_swap(notice) {
-        continue
-      }
+    // The far side sees a heal as the joins of those who never left this one.
+    if may_be_return
+        and is_near(upheavals[pair.source], time)
+        and (was_held else (pair.holder_at(notice, nick) is not none)) {
+      continue
     }
 
     is_held[nicks.key(nick)] = false

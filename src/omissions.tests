@@ -93,6 +93,17 @@ test "near a split that it shows, a log is given no join, unless that follows on
   expect filled_in([("ada", split + vote), ("cy", split + rows + vote)]).join(", ") == expected
 }
 
+test "a log that lacks a notice away from its split is given any near it, except a heal's join" {
+  (row, expected) = each(
+    ("03 *** Joins: eve (e@h)\n", "eve (e@h) joins cy.log:4, troll leaves cy.log:5"),
+    ("03 *** Joins: dee (x@h)\n", "dee (x@h) joins cy.log:4, troll leaves cy.log:5"),
+    ("03 *** Joins: dee (d@h)\n", "troll leaves cy.log:5"),
+  )
+  split = start + "02 *** Quits: dee (d@h) (a.net b.net)\n"
+  cy = split + row + "08 *** Quits: troll (t@h) (bye)\n" + vote
+  expect filled_in([("ada", split + vote), ("cy", cy)]).join(", ") == expected
+}
+
 // What Bob's log has if he and Cy are split off separately, and all meet again during a vote. It
 // sees the others join in this order, and all but the first of them `delay` seconds late.
 fn far_side_of_heal(order: [Str], delay: Int) -> Text {
