@@ -125,6 +125,8 @@ The proofs take these as given, and they're only tested:
   changed address.
 - Who was in the room: following joins, quits, splits, heals and lists of names, filling in those
   that one log lacks from another, and finding when a split or a timeout really began.
+- That no other log puts back someone whom the chair's saw go, or drops someone who stayed with her
+  because it saw them join at a heal.
 - Telling a return from a split from a second connection, and that someone has left the far side.
 - Whom a handover names, that every rightful change is made, and that a takeover fails where only
   another log, or a later line, shows the chair in the room or a larger side.
@@ -139,14 +141,14 @@ The proofs take these as given, and they're only tested:
 
 The tests rebuild simulated meetings from their logs, and compare the printed results and warnings
 with what really happened. All have splits, renames and takeovers. Others add lag, three-way splits,
-keepers who lose their connections or are back before those time out, logs that show only minutes,
-votes addressed to the chair, changes of chair, proxies, a log that lacks joins and quits, or a
-member who comes late, new addresses, a shared gateway and strangers at members' addresses. Few of
-those are tried together. Lines that overtake each other, stalled links, a chair with two
-connections, strangers who pass for a keeper, repeated sentences and far-side logs that stop only
-have short cases, and no log from a real client has been tried. Scripts run a meeting of 500 members
-with 12 logs of 60,000 lines, with and without proxies, and floods of 100,000 joins, renames,
-messages or handovers.
+splits that follow each other closely, keepers who lose their connections or are back before those
+time out, logs that show only minutes, votes addressed to the chair, changes of chair, proxies, a
+log that lacks joins and quits, or a member who comes late, new addresses, a shared gateway and
+strangers at members' addresses. Few of those are tried together. Lines that overtake each other,
+stalled links, a chair with two connections, strangers who pass for a keeper, repeated sentences and
+far-side logs that stop only have short cases, and no log from a real client has been tried. Scripts
+run a meeting of 500 members with 12 logs of 60,000 lines, with and without proxies, and floods of
+100,000 joins, renames, messages or handovers.
 
 ## What logs can't show
 
@@ -171,10 +173,19 @@ The minutes are a draft, for these reasons:
   next, or if more sentences are repeated than differ. That gets no warning, so check the clocks
   under LOGS. And a sentence that's really shared is passed over, with a warning, if each log has
   lost different lines beside it.
-- A log that lacks joins, quits or renames is given them from another log that was with it. Near a
-  split or a reconnection that can't always be told, and a split is never filled in from its far
-  side. In 2,000 very unruly simulated meetings where the chair's log lacked them, 41 had a wrong
-  quorum, 11 a wrong tally and 12 a motion wrongly carried. Without splits, none had.
+- A log that lacks joins, quits or renames is given them from another log that was with it. But
+  **within two minutes of a split or a heal that a log shows, its own account stands:** it's given
+  nobody's join, unless it has been found to lack such lines elsewhere, or was given that person's
+  quit. So a log that really lacks a join just there stays without it, and a silent member may be
+  missed, with no warning. Nor is a split ever filled in from its far side. In 2,000 very unruly
+  simulated meetings where the chair's log lacked those lines, 57 had a wrong quorum, 12 a wrong
+  tally and 13 a motion wrongly carried. Without splits, none had.
+- Another log can still spoil the chair's complete one, with no warning. If splits are seconds apart
+  and logs show only minutes, one can be dated too early, or two motions can swap places. Of 40,000
+  such simulated meetings with complete logs, half of them with three sides, 133 left a member out
+  of a quorum, and none added one. And a log that lacks quits can add someone who came and went on
+  the far side, unseen by the chair, or pass a stranger for the member whose nickname they took
+  there.
 - A keeper who is back under a nickname that isn't theirs may not be counted until you vouch for
   them, since a stranger at their address would look the same.
 - With no log from the other side, a split or a timeout counts from when it was noticed. The minutes
@@ -210,7 +221,7 @@ motion. A wrong quorum is one that was wrongly found to be met or missed.
 | Logs that show only minutes | 3 (3) | 1 (1) | 85 (85) | 0 | 0 | 0 |
 | A latecomer, new or shared addresses and a gateway | 0 | 0 | 0 | 0 | 0 | 0 |
 | Lost connections and only minutes, together | 70 (25) | 29 (9) | 213 (69) | 29 (6) | 18 (7) | 2 (0) |
-| All but the latecomer's kind, together | 103 (45) | 17 (3) | 203 (57) | 23 (3) | 24 (12) | 8 (4) |
+| All but the latecomer's kind, together | 101 (43) | 17 (3) | 202 (56) | 23 (3) | 22 (10) | 6 (2) |
 
 One motion was wrongly carried, in the last row but one, and it came without the warning. To count
 that row again, or another with its own `Setup`:
