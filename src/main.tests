@@ -2266,3 +2266,430 @@ test "a log that lacks a quit and a join is given both" with scenarios {
     """
   expect_whole_minutes("chair: Ada\nquorum: 3\n", [("ada.log", ada), ("bob.log", bob)], expected)
 }
+
+const late_split_ada = """
+  19:00:00 [ ada] [ bob] [ cy] [ dee]
+  19:00:30 <ada> Good evening, all
+  19:01:00 <ada> #motion Adopt the charter
+  19:01:10 <ada> +1
+  19:01:20 <dee> +1
+  19:02:00 <ada> #close
+  19:04:00 -!- Netsplit a.net <-> b.net quits: bob, cy
+  """
+
+const late_split_bob = """
+  2027-01-02 21:00:00\t--\tNicks #c: [ada bob cy dee]
+  2027-01-02 21:00:30\tada\tGood evening, all
+  2027-01-02 21:04:05\t<--\tada (a@a) has quit (b.net a.net)
+  2027-01-02 21:04:05\t<--\tdee (d@d) has quit (b.net a.net)
+  """
+
+const late_split_dee = """
+  [14:00:30] <ada> Good evening, all
+  [14:01:00] <ada> #motion Adopt the charter
+  [14:01:10] <ada> +1
+  [14:01:20] <dee> +1
+  [14:02:00] <ada> #close
+  [14:04:00] *** Quits: bob (b@b) (a.net b.net)
+  [14:04:00] *** Quits: cy (c@c) (a.net b.net)
+  """
+
+test "a log from the far side shows that a split began before the vote, in any client's format"
+    with scenarios {
+  expected = """
+    DRAFT MINUTES: Founding meeting
+      Chair: Ada
+      Quorum: 3 of 5 members
+      Majority: more than 1/2 of the votes for and against
+
+    LOGS
+      ada.log: 19:00:00 to 19:04:00 (all times are by its clock)
+      bob.log: 19:00:00 to 19:04:05 (its clock is 02:00:00 ahead)
+      dee.log: 19:00:30 to 19:04:00 (its clock is 05:00:00 behind)
+
+    ATTENDANCE
+      Ada, as ada
+      Bob, as bob
+      Cy, as cy
+      Dee, as dee
+      Members not seen (1): Eve
+      Others, not counted: none
+
+    SPLITS, FROM EACH SIDE THAT HAS A LOG
+      At 19:04:00, ada.log:7, but out of touch from 19:01:00, ada.log:3
+        Lost (2): bob, cy
+      At 19:04:05, bob.log:3
+        Lost (2): ada, dee
+
+    MOTION 1: Adopt the charter
+      Result: NOT DECIDED, for lack of a quorum
+      Put: 19:01:00, ada.log:3
+      Closed: 19:02:00, ada.log:6
+      Could see it put (2): Ada, Dee
+      Cut off from the chair by the end (2): Bob, Cy
+      Toward the quorum of 3 (2): Ada, Dee
+      For (2): Ada, Dee
+      Against: none
+      Abstained: none
+
+    """
+  expect_whole_minutes(
+    "chair: Ada\nquorum: 3\n",
+    [("ada.log", late_split_ada), ("bob.log", late_split_bob), ("dee.log", late_split_dee)],
+    expected,
+  )
+}
+
+test "a quorum that rests on members who are split off just afterward is pointed out"
+    with scenarios {
+  expected = """
+    DRAFT MINUTES: Founding meeting
+      Chair: Ada
+      Quorum: 3 of 5 members
+      Majority: more than 1/2 of the votes for and against
+
+    LOGS
+      ada.log: 19:00:00 to 19:04:00 (all times are by its clock)
+
+    ATTENDANCE
+      Ada, as ada
+      Bob, as bob
+      Cy, as cy
+      Dee, as dee
+      Members not seen (1): Eve
+      Others, not counted: none
+
+    SPLITS, FROM EACH SIDE THAT HAS A LOG
+      At 19:04:00, ada.log:7
+        Lost (2): bob, cy
+
+    MOTION 1: Adopt the charter
+      Result: CARRIED
+      Put: 19:01:00, ada.log:3
+      Closed: 19:02:00, ada.log:6
+      Could see it put (4): Ada, Bob, Cy, Dee
+      Toward the quorum of 3 (4): Ada, Bob, Cy, Dee
+      For (2): Ada, Dee
+      Against: none
+      Abstained: none
+      ! The quorum depends on Bob, Cy, who said nothing just before the log lost
+          them (19:04:00, ada.log:7). They may have been cut off already. A log from
+          one of them would settle it.
+
+    """
+  expect_whole_minutes("chair: Ada\nquorum: 3\n", [("ada.log", late_split_ada)], expected)
+}
+
+test "the timeline shows a split that was noticed late as two columns, by the first log's clock"
+    with scenarios {
+  expected = """
+    1 = ada.log
+    2 = bob.log
+    3 = dee.log
+
+    19:00:00  1 . .  in the room: ada, bob, cy, dee
+    19:00:00  . 2 .  in the room: ada, bob, cy, dee
+    19:00:30  1 2 3  <ada> Good evening, all
+    19:01:00  1 . 3  <ada> #motion Adopt the charter
+    19:01:10  1 . 3  <ada> +1
+    19:01:20  1 . 3  <dee> +1
+    19:02:00  1 . 3  <ada> #close
+    19:04:00  1 . 3  bob is split off
+    19:04:00  1 . 3  cy is split off
+    19:04:05  . 2 .  ada is split off
+    19:04:05  . 2 .  dee is split off
+
+    """
+  with_tool(() => {
+    write_file("ada.log", late_split_ada)
+    write_file("bob.log", late_split_bob)
+    write_file("dee.log", late_split_dee)
+    expect run_command("timeline ada.log bob.log dee.log") == CommandResult { stdout: expected }
+  })
+}
+
+test "the rules can give a title, and shares for the quorum and the majority" with scenarios {
+  ada = """
+    19:00:00 [ ada] [ bob] [ cy] [ dee] [ eve]
+    19:01:00 <ada> #motion Adopt the charter
+    19:01:10 <ada> +1
+    19:01:20 <bob> aye
+    19:01:30 <cy> nay
+    19:01:40 <dee> abstain
+    19:02:00 <ada> #close
+    19:03:00 <ada> #motion Charge dues
+    19:03:10 <ada> +1
+    19:03:20 <bob> +1
+    19:03:30 <cy> +1
+    19:03:40 <dee> -1
+    19:03:50 <eve> -1
+    19:04:00 <ada> #close
+    """
+  expected = """
+    DRAFT MINUTES: Charter night
+      Chair: Ada
+      Quorum: 4 of 5 members
+      Majority: at least 2/3 of the votes for and against
+
+    LOGS
+      ada.log: 19:00:00 to 19:04:00 (all times are by its clock)
+
+    ATTENDANCE
+      Ada, as ada
+      Bob, as bob
+      Cy, as cy
+      Dee, as dee
+      Eve, as eve
+      Members not seen: none
+      Others, not counted: none
+
+    MOTION 1: Adopt the charter
+      Result: CARRIED
+      Put: 19:01:00, ada.log:2
+      Closed: 19:02:00, ada.log:7
+      Could see it put (5): Ada, Bob, Cy, Dee, Eve
+      Toward the quorum of 4 (5): Ada, Bob, Cy, Dee, Eve
+      For (2): Ada, Bob
+      Against (1): Cy
+      Abstained (1): Dee
+
+    MOTION 2: Charge dues
+      Result: DEFEATED
+      Put: 19:03:00, ada.log:8
+      Closed: 19:04:00, ada.log:14
+      Could see it put (5): Ada, Bob, Cy, Dee, Eve
+      Toward the quorum of 4 (5): Ada, Bob, Cy, Dee, Eve
+      For (3): Ada, Bob, Cy
+      Against (2): Dee, Eve
+      Abstained: none
+
+    """
+  expect_whole_minutes(
+    "title: Charter night\nchair: Ada\nquorum: at least 2/3\nmajority: at least 2/3\n",
+    [("ada.log", ada)],
+    expected,
+  )
+}
+
+test "a vote has no result if it's never closed, or if no log stays with the chair" with scenarios {
+  bob = """
+    19:00:00 [ ada] [ bob] [ cy] [ dee]
+    19:01:00 <ada> #motion Adopt the charter
+    19:01:10 <bob> +1
+    19:03:00 <ada> #motion Charge dues
+    19:03:10 <dee> +1
+    19:03:30 -!- Netsplit a.net <-> b.net quits: ada
+    19:03:40 <cy> -1
+    """
+  expected = """
+    DRAFT MINUTES: Founding meeting
+      Chair: Ada
+      Quorum: 3 of 5 members
+      Majority: more than 1/2 of the votes for and against
+
+    LOGS
+      bob.log: 19:00:00 to 19:03:40 (all times are by its clock)
+
+    ATTENDANCE
+      Ada, as ada
+      Bob, as bob
+      Cy, as cy
+      Dee, as dee
+      Members not seen (1): Eve
+      Others, not counted: none
+
+    SPLITS, FROM EACH SIDE THAT HAS A LOG
+      At 19:03:30, bob.log:6
+        Lost (1): ada
+
+    MOTION 1: Adopt the charter
+      Result: UNKNOWN, since no log shows the chair closing the vote
+      Put: 19:01:00, bob.log:2
+      Followed until: 19:01:10, bob.log:3
+      As seen from the chair's side, and not in the chair's own log
+      Could see it put (4): Ada, Bob, Cy, Dee
+      Toward the quorum of 3 (4): Ada, Bob, Cy, Dee
+      For (1): Bob
+      Against: none
+      Abstained: none
+
+    MOTION 2: Charge dues
+      Result: UNKNOWN, since no log stayed with the chair until the vote was closed
+      Put: 19:03:00, bob.log:4
+      Followed until: 19:03:10, bob.log:5
+      As seen from the chair's side, and not in the chair's own log
+      Could see it put (4): Ada, Bob, Cy, Dee
+      Toward the quorum of 3 (4): Ada, Bob, Cy, Dee
+      For (1): Dee
+      Against: none
+      Abstained: none
+      ! Not counted: Cy voted against, but no log shows that the chair saw it
+          (19:03:40, bob.log:7).
+
+    """
+  expect_whole_minutes("chair: Ada\nquorum: 3\n", [("bob.log", bob)], expected)
+}
+
+test "the chair's log is followed across its gap if there's no other, with a warning"
+    with scenarios {
+  ada = """
+    19:00:00 -!- ada [a@a] has joined #c
+    19:00:00 [ ada] [ bob] [ cy] [ dee]
+    19:01:00 <ada> #motion Adopt the charter
+    19:01:10 <ada> +1
+    19:01:20 <bob> +1
+    19:01:30 <cy> -1
+    --- Log closed Sat Jan 02 19:01:40 2027
+    my laptop died here
+    --- Log opened Sat Jan 02 19:03:00 2027
+    19:03:00 -!- ada [a@a] has joined #c
+    19:03:00 [ ada] [ bob] [ cy] [ dee]
+    19:03:30 <dee> +1
+    19:04:00 <ada> #close
+    """
+  expected = """
+    DRAFT MINUTES: Founding meeting
+      Chair: Ada
+      Quorum: 3 of 5 members
+      Majority: more than 1/2 of the votes for and against
+
+    LOGS
+      ada.log: 19:00:00 to 19:04:00 (all times are by its clock)
+
+    ATTENDANCE
+      Ada, as ada
+      Bob, as bob
+      Cy, as cy
+      Dee, as dee
+      Members not seen (1): Eve
+      Others, not counted: none
+
+    MOTION 1: Adopt the charter
+      Result: CARRIED
+      Put: 19:01:00, ada.log:3
+      Closed: 19:04:00, ada.log:13
+      Could see it put (4): Ada, Bob, Cy, Dee
+      Toward the quorum of 3 (4): Ada, Bob, Cy, Dee
+      For (3): Ada, Bob, Dee
+      Against (1): Cy
+      Abstained: none
+      ! The chair's log has a gap during this vote, and no other log covers it.
+
+    OTHER WARNINGS
+      ! Skipped 1 line in no known format, from ada.log:8.
+
+    """
+  expect_whole_minutes("chair: Ada\nquorum: 3\n", [("ada.log", ada)], expected)
+}
+
+test "without the chair's log, a vote that crossed the close counts if the first log has it in time"
+    with scenarios {
+  bob = """
+    19:00:00 [ ada] [ bob] [ cy] [ dee]
+    19:01:00 <ada> #motion Adopt the charter
+    19:01:10 <bob> +1
+    19:01:20 <cy> -1
+    19:01:59 <dee> +1
+    19:02:00 <ada> #close
+    """
+  cy = """
+    19:00:00 [ ada] [ bob] [ cy] [ dee]
+    19:01:00 <ada> #motion Adopt the charter
+    19:01:10 <bob> +1
+    19:01:20 <cy> -1
+    19:02:00 <ada> #close
+    19:02:01 <dee> +1
+    """
+  expected = """
+    DRAFT MINUTES: Founding meeting
+      Chair: Ada
+      Quorum: 3 of 5 members
+      Majority: more than 1/2 of the votes for and against
+
+    LOGS
+      bob.log: 19:00:00 to 19:02:00 (all times are by its clock)
+      cy.log: 19:00:00 to 19:02:01 (its clock agrees)
+
+    ATTENDANCE
+      Ada, as ada
+      Bob, as bob
+      Cy, as cy
+      Dee, as dee
+      Members not seen (1): Eve
+      Others, not counted: none
+
+    MOTION 1: Adopt the charter
+      Result: CARRIED
+      Put: 19:01:00, bob.log:2
+      Closed: 19:02:00, bob.log:6
+      As seen from the chair's side, and not in the chair's own log
+      Could see it put (4): Ada, Bob, Cy, Dee
+      Toward the quorum of 3 (4): Ada, Bob, Cy, Dee
+      For (2): Bob, Dee
+      Against (1): Cy
+      Abstained: none
+      ! Dee's vote is counted, but another log has it outside the vote (19:02:01,
+          cy.log:6). Only the chair's log can show whether it came in time.
+
+    """
+  expect_whole_minutes("chair: Ada\nquorum: 3\n", [("bob.log", bob), ("cy.log", cy)], expected)
+}
+
+test "a vote from the far side is reported, even if it wouldn't change the result" with scenarios {
+  ada = """
+    19:00:00 [ ada] [ bob] [ cy] [ dee]
+    19:01:00 <ada> #motion Adopt the charter
+    19:01:05 -!- Netsplit a.net <-> b.net quits: dee
+    19:01:10 <ada> +1
+    19:01:20 <bob> +1
+    19:01:30 <cy> +1
+    19:02:00 <ada> #close
+    """
+  dee = """
+    19:00:00 [ ada] [ bob] [ cy] [ dee]
+    19:01:00 <ada> #motion Adopt the charter
+    19:01:05 -!- Netsplit b.net <-> a.net quits: ada, bob, cy
+    19:01:40 <dee> -1
+    """
+  expected = """
+    DRAFT MINUTES: Founding meeting
+      Chair: Ada
+      Quorum: 3 of 5 members
+      Majority: more than 1/2 of the votes for and against
+
+    LOGS
+      ada.log: 19:00:00 to 19:02:00 (all times are by its clock)
+      dee.log: 19:00:00 to 19:01:40 (its clock agrees)
+
+    ATTENDANCE
+      Ada, as ada
+      Bob, as bob
+      Cy, as cy
+      Dee, as dee
+      Members not seen (1): Eve
+      Others, not counted: none
+
+    SPLITS, FROM EACH SIDE THAT HAS A LOG
+      At 19:01:05, ada.log:3
+        Lost (1): dee
+      At 19:01:05, dee.log:3
+        Lost (3): ada, bob, cy
+
+    MOTION 1: Adopt the charter
+      Result: CARRIED
+      Put: 19:01:00, ada.log:2
+      Closed: 19:02:00, ada.log:7
+      Could see it put (4): Ada, Bob, Cy, Dee
+      Cut off from the chair by the end (1): Dee
+      Toward the quorum of 3 (3): Ada, Bob, Cy
+      For (3): Ada, Bob, Cy
+      Against: none
+      Abstained: none
+      ! Not counted: Dee voted against, where the chair couldn't see it (19:01:40,
+          dee.log:4).
+      ! With the votes that the chair couldn't see, it would be 3 for and 1 against,
+          which wouldn't change the result.
+
+    """
+  expect_whole_minutes("chair: Ada\nquorum: 3\n", [("ada.log", ada), ("dee.log", dee)], expected)
+}
