@@ -19,10 +19,10 @@ None.
    chair.
 9. A vote by proxy is always marked as one, and is always the same as its holder's.
 10. With no proxy in the rules, nothing in the minutes depends on proxies or mentions them.
-11. Someone whom the chair saw leave, and who hasn't come back, never makes a quorum in person.
-12. If the chair's log shows every join, quit and split, no other log puts someone back in her room
-    whom she saw go and didn't see return.
-13. Someone who stayed with the chair for a whole vote isn't dropped from its quorum because another
+11. Someone whom the chair saw leave, and who hasn't come back, never makes a quorum in person. If
+    her log shows every join, quit and split, no other log even puts back in her room someone whom
+    she saw go, in any way, and didn't see return.
+12. Someone who stayed with the chair for a whole vote isn't dropped from its quorum because another
     side saw them join at a heal.
 
 ## Other rules
@@ -171,15 +171,14 @@ None.
   and before it back to the last sign that they were apart. Otherwise only a quit or a rename is
   taken, of someone whom both had, and whom the log goes on to hear or keep. The minutes cite the
   log that has the line, and `timeline` shows the logs as they are.
-- Within two minutes of a split or a heal that a log shows, inclusive, its own account stands. It's
-  given no join, and a quit or a rename only of someone in its room. Nor is it given a rename if it
-  loses the old nickname to a split, or sees the new one join, within two minutes. If it's found to
-  lack a notice anywhere else, only a heal's joins are kept from it there.
-- Within two minutes of a split or a heal in the other log, a log is given no join of someone who is
-  already in its room.
-- Those limits don't stop a notice that follows on from one that was given, as a return does from a
-  quit. And a join is no heal's, nor of someone in the room, if the other log last had its nickname
-  from another address, or from none.
+- Near a split or a heal, which is within two minutes inclusive, a log's own account stands:
+  - Near one that it shows, it's given no join, and a quit or a rename only of someone in its room.
+    Nor is it given a rename if it loses the old nickname to a split, or sees the new one join,
+    within two minutes. But if it lacks a notice anywhere else, it's only refused a heal's joins.
+  - Near one that the other log shows, it's given no join of someone who is already in its room.
+  - Neither stops a notice that follows on from one that it was given, as a return does from a quit.
+    And a join is no heal's, nor of someone in the room, if the other log last had its nickname from
+    another address, or from none.
 - If one side of a heal sees a rename, and the other a join under the new nickname within 30
   seconds, the rename came first. That's 90 seconds if a log only shows minutes.
 - If the other side's log lacks lines from before a split was noticed, the split began at the first
