@@ -1,9 +1,10 @@
 // Finds the joins, quits and renames that one log lacks and another has. A client can be set to
 // ignore them, and its log would then keep people in the room who have gone.
-import ./chat_log { Place, detection_time, max_lag, ordinary_lag }
+import ./chat_log { Place, detection_time, ordinary_lag }
 import ./events { Event }
 import ./nicks
-import ./presence { Presence, Stay }
+import ./own_account
+import ./presence { Presence }
 import ./timeline { Timeline }
 import ./visitors
 
@@ -20,60 +21,8 @@ pub fn find(timeline: Timeline, views: [Presence]) -> List<List<Place>> {
     }
   }
 
-  upheavals = timeline.upheavals.map(all => {
-    all.filter(upheaval => not upheaval.is_only_entrance).map(upheaval => upheaval.time)
-  })
-
-  List.filled_by(views.size, log => {
-    notices = by_line[log].keys().sorted().map(line => by_line[log][line])
-    without_doubtful(timeline, views, upheavals, log, notices)
-  })
-}
-
-// Each side of a split has its own notices of it, and those of two splits can be taken for each
-// other. So near a split or a heal, a log's own account stands, unless a notice follows on from one
-// that's kept, as a return does from a quit. `upheavals` has the times at which each log shows one.
-fn without_doubtful(
-  timeline: Timeline,
-  views: [Presence],
-  upheavals: [List<Int>],
-  log: Size,
-  notices: [Place],
-) -> List<Place> {
-  // A log that lacks notices away from its splits will lack them there too.
-  is_lacking = notices.any(notice => not is_near(upheavals[log], timeline.time(notice)))
-  var kept = List<Place>()
-  var is_held = Map<Text, Bool>()  // By its key, how those that are kept have left each nickname.
-  for notice in notices {
-    pair = Pair { timeline, views, log, source: notice.log }
-    (event, time) = (pair.event(notice), timeline.time(notice))
-    nick = event.subject() else panic("a notice has a subject")
-    was_held = is_held.get(nicks.key(nick))
-    follows_on = was_held == not event.is_join()
-    may_be_return = event.is_join() and not pair.is_swap(notice)
-    if not follows_on and is_near(upheavals[log], time) {
-      if may_be_return and timeline.is_heal(notice) { continue }
-      if not is_lacking and not pair.fits_account(notice, nick) { continue }
-    }
-
-    // The far side sees a heal as the joins of those who never left this one.
-    if may_be_return
-        and is_near(upheavals[pair.source], time)
-        and (was_held else (pair.holder_at(notice, nick) is not none)) {
-      continue
-    }
-
-    is_held[nicks.key(nick)] = false
-    if event.arrival() is some(taken) { is_held[nicks.key(taken)] = true }
-    kept.push(notice)
-  }
-
-  kept
-}
-
-fn is_near(times: [Int], time: Int) -> Bool {
-  times.get(times.partition_point(other => other < time - max_lag)) is some(next)
-    and next <= time + max_lag
+  lacked = by_line.map(notices => notices.keys().sorted().map(line => notices[line]))
+  own_account.accepted(timeline, views, lacked)
 }
 
 // A log, and a source that may have more.
@@ -200,36 +149,6 @@ fn Pair.without_misaligned(self, notices: [Place]) -> List<Place> {
     next = alike.partition_point(place => @timeline.time(place) < time - detection_time)
     alike.get(next) is not some(place) or @timeline.time(place) > time + detection_time
   })
-}
-
-// Whoever the log has under this nickname just before a notice.
-fn Pair.holder_at(self, notice: Place, nick: Str) -> read Stay? {
-  @views[@log].stays[try @views[@log].holder(nick, @timeline.slot_in(@log, notice) - 1)]
-}
-
-// Whether a notice from near one of the log's splits fits what it shows. No join does, since it may
-// be a heal's. A quit or a rename has to be of someone in the room, and a rename was on the far
-// side if the log loses the old nickname, or sees the new one join.
-fn Pair.fits_account(self, notice: Place, nick: Str) -> Bool {
-  if @event(notice).is_join() { return false }
-  stay = @holder_at(notice, nick) else return false
-  taken = @event(notice).arrival() else return true
-
-  view = @views[@log]
-  var signs = view.stays_around(taken, @timeline.slot_in(@log, notice))
-    .map(other => Place { log: @log, entry: view.stays[other].from })
-    .filter(place => @event(place).is_join())
-  if stay.ending is :split { signs.push(Place { log: @log, entry: stay.until }) }
-  signs.all(sign => (@timeline.time(sign) - @timeline.time(notice)).abs() > max_lag)
-}
-
-// Whether the source shows a join under a nickname that it last had from another address, or none.
-// irssi shows none in a split, but has a notice of its own for those who come back from one.
-fn Pair.is_swap(self, notice: Place) -> Bool {
-  view = @views[@source]
-  @event(notice) is :joined(nick, address)
-    and view.latest_stay(nick, notice.entry - 1) is some(before)
-    and not view.addresses[view.stays[before].connection].has(address)
 }
 
 // A word can be said on both sides of a split, so that takes a sentence, or a keeper's entrance. A
