@@ -2,6 +2,7 @@
 import ./chat_log { ChatLog, Entry, Place, detection_time, max_lag, ordinary_lag }
 import ./events { Event }
 import ./nicks
+import ./partings
 import ./presence
 import ./repeats { Occurrence }
 import ./timeline { Fit, Line, Timeline, Upheaval }
@@ -46,7 +47,7 @@ fn assemble(
   take positions: List<List<Int>>,
 ) -> Timeline {
   partings = List.filled_by(logs.size, log => {
-    List.filled_by(logs.size, other => find_partings(logs, lines, positions[log], log, other))
+    List.filled_by(logs.size, other => partings.find(logs, lines, positions[log], log, other))
   })
 
   upheavals = List.filled_by(logs.size, log => upheavals_in(logs[log], fits[log].offset))
@@ -88,45 +89,6 @@ pub fn fill_in(timeline: Timeline, omissions: [List<Place>]) -> Timeline {
   }
 
   assemble(logs, fits, lines, positions)
-}
-
-// A log parts from another at a split that the other lacks, or where its keeper reconnects unseen.
-// It rejoins it at a shared sentence, or where one of them sees the other's keeper reconnect.
-fn find_partings(
-  logs: [ChatLog],
-  lines: [Line],
-  positions: [Int],
-  log: Size,
-  other: Size,
-) -> List<Size> {
-  var turns = List<Size>()
-  for at, entry in logs[log].entries {
-    is_parted = turns.size % 2 == 1
-    may_turn = if is_parted { entry.is_sentence() } else { entry.event.is_split() }
-    if not may_turn and not entry.event.is_join() { continue }
-    if not is_parted and not may_turn and (at == 0 or not logs[log].enters_at(at)) { continue }
-
-    theirs = lines[positions[at]].places.first_where(place => place.log == other)?.entry
-    if may_turn {
-      if (theirs is not none) == is_parted { turns.push(at + 1) }
-    } else {
-      is_seen = theirs is some(seen)
-        and (is_reconnection(logs[log], at, logs[other], seen)
-          or is_reconnection(logs[other], seen, logs[log], at))
-      if is_seen == is_parted { turns.push(at) }
-    }
-  }
-
-  turns
-}
-
-// Whether the watcher saw this log's keeper come in. One of several joins may just be a heal's.
-fn is_reconnection(log: ChatLog, entry: Size, watcher: ChatLog, seen: Size) -> Bool {
-  log.enters_at(entry) and [seen - 1, seen + 1].all(next => {
-    not (watcher.entries.get(next) is some(other)
-      and other.event.is_join()
-      and other.time == watcher.entries[seen].time)
-  })
 }
 
 type ByKey = Map<Text, List<Int>>

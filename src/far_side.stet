@@ -4,6 +4,7 @@ import ./exits
 import ./meeting { Meeting }
 import ./motions { Motion, Witness }
 import ./nicks
+import ./partings
 import ./presence { Stay }
 
 // For each log, the arrivals by which a member is back from a split, as their connection and entry.
@@ -104,7 +105,7 @@ pub fn during(meeting: Meeting, motion: Motion) -> Set<Int> {
 }
 
 // The members whom a split takes from a log by the entry `through`, unless they're back by `start`.
-fn lost_to_splits(meeting: Meeting, start: Place, through: Int) -> Set<Int> {
+pub fn lost_to_splits(meeting: Meeting, start: Place, through: Int) -> Set<Int> {
   claim every member: Int {
     result.has(member) == is_lost(meeting, start.log, member, start.entry, through)
   }
@@ -272,7 +273,7 @@ fn left_elsewhere(meeting: Meeting, stop: Place, records: [Place]) -> Set<Int> {
   }))
 
   members = Set.of(nicknames.keys().map(used => used.0))
-  if not records.any(near => is_across(meeting, stop, members, near))
+  if not records.any(near => partings.stopped_across_split(meeting, stop, members, near))
       or records.any(near => has_healed(meeting, stop, nicknames, near)) {
     return Set()
   }
@@ -284,23 +285,12 @@ fn left_elsewhere(meeting: Meeting, stop: Place, records: [Place]) -> Set<Int> {
   }))
 }
 
-// The log that stopped had been parted from the near one, or else it had someone whom that had lost
-// to a split, and lacked its keeper. It may have begun too late to see the split.
-fn is_across(meeting: Meeting, stop: Place, members: Set<Int>, near: Place) -> Bool {
-  timeline = meeting.timeline
-  if timeline.follows_split(Place { ..stop, entry: stop.entry + 1 }, near.log) { return true }
-  entry = Size.of(timeline.slot_in(near.log, stop) - 1) else return false
-  keeper = meeting.views[near.log].keeper_at(entry) else return false
-  meeting.views[stop.log].holder(keeper.nick, stop.entry) is none
-    and lost_to_splits(meeting, Place { ..near, entry }, entry).has_any(members)
-}
-
 // Whether the near log shows a heal that brings anyone from a stopped log's last room, which has
 // these members under these nicknames. If it isn't waiting for any of them, it can't tell a heal
 // from an ordinary join.
 fn has_healed(meeting: Meeting, stop: Place, room: Set<(Int, Text)>, near: Place) -> Bool {
   members = Set.of(room.keys().map(used => used.0))
-  from = meeting.timeline.slot_in(near.log, last_apart(meeting, stop, near.log))
+  from = meeting.timeline.slot_in(near.log, partings.last_apart(meeting, stop, near.log))
   may_be_heal = meeting.timeline.heals_by(Place { ..near, entry: max(from - 1, 0) }, near.entry)
     or not lost_to_splits(meeting, near, near.entry).has_any(members)
   meeting.views[near.log].stays.any(stay => {
@@ -312,18 +302,4 @@ fn has_healed(meeting: Meeting, stop: Place, room: Set<(Int, Text)>, near: Place
         may_be_heal and stay.arrival is not :renamed and room.has((member, nicks.key(stay.nick)))
       }
   })
-}
-
-// Where a log stopped, unless it may have seen the heal first. Then it's the last entry that shows
-// it apart from the other log.
-fn last_apart(meeting: Meeting, stop: Place, other: Size) -> Place {
-  timeline = meeting.timeline
-  for at, entry in reverse timeline.logs[stop.log].entries[..stop.entry + 1] {
-    place = Place { ..stop, entry: at }
-    if (entry.event is :said(_, _) or entry.event.is_split()) and not timeline.is_in(other, place) {
-      return if timeline.heals_by(place, stop.entry) { place } else { stop }
-    }
-  }
-
-  stop
 }

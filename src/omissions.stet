@@ -4,9 +4,9 @@ import ./chat_log { Place, detection_time, ordinary_lag }
 import ./events { Event }
 import ./nicks
 import ./own_account
+import ./partings { Contact }
 import ./presence { Presence }
 import ./timeline { Timeline }
-import ./visitors
 
 // For each log, the other logs' entries that it should have had, in order.
 pub fn find(timeline: Timeline, views: [Presence]) -> List<List<Place>> {
@@ -27,9 +27,6 @@ pub fn find(timeline: Timeline, views: [Presence]) -> List<List<Place>> {
 
 // A log, and a source that may have more.
 data Pair { timeline: read Timeline, views: [Presence], log: Size, source: Size }
-
-// The log's entry and the source's, for one moment.
-data Contact { ours: Place, theirs: Place }
 
 // What lies between two lines that the logs share, or before the first, or after the last.
 data Stretch {
@@ -158,8 +155,8 @@ fn Pair.shows_together(self, contact: Contact, last_together: Contact?) -> Bool 
   is_entrance = [ours, theirs].any(place => @timeline.logs[place.log].enters_at(place.entry))
     and (@timeline.time(ours) - @timeline.time(theirs)).abs() <= 60
   (is_entrance or @timeline.entry(ours).is_sentence())
-    and not visitors.is_doubtful(@timeline, ours, theirs)
-    and not visitors.are_apart(@views, ours, theirs)
+    and not partings.may_only_look_shared(@timeline, contact)
+    and not partings.has_lost_a_keeper(@views, contact)
     and not @is_still_split(contact, last_together?.ours.entry else 0)
 }
 

@@ -4,6 +4,7 @@
 // other side in the room. Only a log from the other side can show that it had stopped listening.
 import ./chat_log { ChatLog, Place, detection_time, max_lag, ordinary_lag }
 import ./nicks
+import ./partings { Contact }
 import ./presence { Ending, Presence, Stay }
 import ./timeline { Timeline }
 import ./visitors { Visitors }
@@ -79,7 +80,7 @@ pub fn backdate(timeline: Timeline, edit views: List<Presence>, visitors: Visito
   for log in 0..views.size {
     shared = timeline.shared_entries(log)
     for departure in departures(timeline.logs[log], views[log]) {
-      var contacts = List<Contact>()
+      var contacts = List<Contact>()  // The last line that it shares with each other log.
       for other, pairs in shared {
         if other == log { continue }
         (ours, theirs) = last_contact(timeline, log, other, pairs, departure.entry) else continue
@@ -166,9 +167,6 @@ data Cutoff {
   missed: Size,  // The first entry that it can't have seen.
   is_from_own_side: Bool,
 }
-
-// The last line that two logs share before a departure from ours.
-data Contact { ours: Place, theirs: Place }
 
 // Returns each log's entry for the last line that they share before our entry `before`.
 //

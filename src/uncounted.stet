@@ -2,6 +2,7 @@
 import ./chat_log { Place }
 import ./meeting { Meeting, Remark }
 import ./motions { Motion, Witness }
+import ./partings { Contact }
 import ./tally { Choice }
 
 pub type Reason =
@@ -29,29 +30,8 @@ fn records_of(meeting: Meeting, remark: Remark) -> List<Place> {
   ours = remark.place
   meeting.timeline.lines[meeting.timeline.position(ours)].places.filter(theirs => {
     meeting.speaker_at(theirs) == remark.member
-      and not is_split_from(meeting, ours, theirs)
-      and not is_split_from(meeting, theirs, ours)
+      and not partings.have_separate_remarks(meeting, Contact { ours, theirs })
   })
-}
-
-fn is_split_from(meeting: Meeting, ours: Place, theirs: Place) -> Bool {
-  view = meeting.views[ours.log]
-  keeper = meeting.views[theirs.log].keeper_at(theirs.entry) else panic("a message has a keeper")
-  has_keeper = view.holder(keeper.nick, ours.entry) is some(stay)
-    and meeting.member_in(ours.log, view.stays[stay]) == meeting.member_in(theirs.log, keeper)
-  meeting.timeline.follows_split(ours, theirs.log)
-    and (not has_keeper or lacks_previous_message(meeting, ours, theirs.log))
-}
-
-// A keeper's second connection can look like their return. But after a heal, both logs have every
-// message.
-fn lacks_previous_message(meeting: Meeting, ours: Place, other: Size) -> Bool {
-  timeline = meeting.timeline
-  earlier = timeline.logs[ours.log].entries[..ours.entry]
-  at = earlier.find_last_where(entry => entry.event is :said(_, _) or entry.event.is_join())
-    else return false
-  not earlier[at].event.is_join()
-    and timeline.entry_in(other, timeline.positions[ours.log][at]) is none
 }
 
 // What identifies a vote, whichever log it was read from. One line can hold a vote from each side

@@ -5,6 +5,7 @@
 import graph { UnionFind }
 import ./chat_log { Place }
 import ./nicks
+import ./partings { Contact }
 import ./presence { Presence, Stay }
 import ./timeline { Timeline }
 
@@ -104,21 +105,24 @@ fn link_by_shared_lines(edit links: Links, timeline: Timeline, views: [Presence]
     if other == log { continue }
     other_view = views[other]
     together = shared
-      .map(((ours, theirs)) => (Place { log, entry: ours }, Place { log: other, entry: theirs }))
-      .filter(((ours, theirs)) => not is_doubtful(timeline, ours, theirs))
+      .map(((ours, theirs)) => {
+        Contact { ours: Place { log, entry: ours }, theirs: Place { log: other, entry: theirs } }
+      })
+      .filter(contact => not partings.may_only_look_shared(timeline, contact))
     for number, stay in view.stays {
-      next = together.partition_point(pair => pair.0.entry < stay.from)
-      if together.get(next - 1) is some((ours, theirs))
-          and view.was_there_unnoticed(stay, ours.entry)
-          and not are_apart(views, ours, theirs)
-          and other_view.holder(stay.nick, theirs.entry) is some(twin) {
+      next = together.partition_point(contact => contact.ours.entry < stay.from)
+      if together.get(next - 1) is some(before)
+          and view.was_there_unnoticed(stay, before.ours.entry)
+          and not partings.has_lost_a_keeper(views, before)
+          and other_view.holder(stay.nick, before.theirs.entry) is some(twin) {
         links.link(log, stay, other, other_view.stays[twin])
       }
 
-      for (ours, theirs) in together[next..] {
+      for contact in together[next..] {
+        Contact { ours, theirs } = contact
         is_actor = view.actors[ours.entry] == number
         if ours.entry >= stay.until and not is_actor { break }
-        if are_apart(views, ours, theirs) { continue }
+        if partings.has_lost_a_keeper(views, contact) { continue }
         twin = if is_actor {
           other_view.actors[theirs.entry]
         } else {
@@ -130,25 +134,6 @@ fn link_by_shared_lines(edit links: Links, timeline: Timeline, views: [Presence]
       }
     }
   }
-}
-
-// During a split, each side can have its own "bob", and both may say "+1". That line only looks
-// shared. So after a split, it takes a sentence to show that two logs are together again.
-pub fn is_doubtful(timeline: Timeline, ours: Place, theirs: Place) -> Bool {
-  (timeline.follows_split(ours, theirs.log) or timeline.follows_split(theirs, ours.log))
-    and not timeline.entry(ours).is_sentence()
-}
-
-// Even a sentence won't do while either log has the other's keeper as split off.
-pub fn are_apart(views: [Presence], ours: Place, theirs: Place) -> Bool {
-  has_lost_keeper(views, ours, theirs) or has_lost_keeper(views, theirs, ours)
-}
-
-fn has_lost_keeper(views: [Presence], ours: Place, theirs: Place) -> Bool {
-  view = views[ours.log]
-  keeper = views[theirs.log].keeper_at(theirs.entry) else return false
-  stay = view.stays[view.latest_stay(keeper.nick, ours.entry) else return false]
-  stay.ending is :split and stay.until <= ours.entry and not view.has_gap(stay.until, ours.entry)
 }
 
 // A stay, and where it begins and ends in the timeline.
