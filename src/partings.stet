@@ -2,16 +2,21 @@
 // a wrong answer does each of them a different harm. Use the one for your question:
 //
 // - Has this log been parted from that one, by the aligned lines alone? `Timeline.follows_split`,
-//   which looks up what `find` found. The next three begin from that.
+//   which looks up what `find` found. The others all begin from that.
 // - May a line that both have only look shared? `may_only_look_shared`, and `has_lost_a_keeper` for
 //   a sentence too. Ask both before you take two logs' people for the same.
 // - Are two logs' records of a vote really two votes? `have_separate_remarks`. It goes by members,
 //   and takes a vote just after a heal for one, since reporting it as unseen would be wrong too.
+// - Should this log have had all that the other has here? `Pair.stretches`, in company.stet. It's
+//   the strictest: a gap or differing talk parts them too, and they're apart until shown together.
 // - Did a log stop on the far side, with no line to compare? `stopped_across_split`, and
 //   `last_apart` for where to begin looking for the heal.
 //
 // Whether a member, and not a log, was on another side is for far_side.stet to say.
+part company
+
 import ./chat_log { ChatLog, Place }
+import ./events { Event }
 import ./far_side
 import ./meeting { Meeting }
 import ./presence { Presence }
