@@ -1,10 +1,10 @@
 // Who was with the chair at each moment of a vote.
 import ./chat_log { Place }
 import ./far_side
+import ./goings { Goings }
 import ./meeting { Meeting }
 import ./motions { Motion, Witness }
 import ./nicks
-import ./presence { Stay }
 import ./tally { Room }
 
 // Whether these members were all on the chair's side at one entry of the witness's log.
@@ -33,7 +33,7 @@ pub spec fn was_overlooked(meeting: Meeting, motion: Motion, member: Int) -> Boo
         or not is_split_off(meeting, other.log, member, other.from)
     })
     and not is_split_off(meeting, witness.log, member, witness.from)
-    and not is_seen_to_go(meeting, witness, member)
+    and not goings.is_seen_to_go(meeting, witness, member)
 }
 
 // Both logs followed the vote to the same close. When it was put, the witness hadn't lost the
@@ -76,15 +76,6 @@ spec fn has_not_left(meeting: Meeting, witness: Witness, other: Witness, member:
           and meeting.timeline.time_of(witness.log, gone.until)
             > meeting.timeline.time_of(other.log, stay.from))
       }
-  }
-}
-
-spec fn is_seen_to_go(meeting: Meeting, witness: Witness, member: Int) -> Bool {
-  any stay in meeting.stays_of(witness.log) {
-    meeting.owner_of(witness.log, stay) == member
-      and stay.until > witness.from
-      and (stay.cut_off else stay.until) <= witness.through
-      and stay.ending is not :renamed
   }
 }
 
@@ -194,8 +185,7 @@ fn overlooked_members(meeting: Meeting, motion: Motion, first_room: Room) -> Set
   var members = Set<Int>(), lost = Set<Int>()
   if not witness.is_whole() { return members }
   lost_here = split_away(meeting, witness.opening(), first_room)
-  given_up = nicks_given_up(meeting, witness)
-  gone = last_seen_going(meeting, witness, first_room)
+  gone = Goings.seen_by(meeting, witness, first_room)
   close = meeting.timeline.position(witness.ending())
   for at, other in motion.others {
     invariant every member in members {
@@ -206,6 +196,7 @@ fn overlooked_members(meeting: Meeting, motion: Motion, first_room: Room) -> Set
       }
     }
 
+    invariant every member in members { not goings.is_seen_to_go(meeting, witness, member) }
     invariant every known in motion.others[..at] {
       if are_on_one_side(meeting, witness, known) {
         every member: Int {
@@ -227,101 +218,24 @@ fn overlooked_members(meeting: Meeting, motion: Motion, first_room: Room) -> Set
     }
 
     lost.add_all(lost_there)
-    there = still_there(meeting, witness, other, given_up, gone)
-    members.add_all(stayers(rooms).intersection(there))
+    members.add_all(stayers(rooms).intersection(still_there(meeting, witness, other, gone)))
   }
 
-  members.difference(lost).difference(lost_here).difference(seen_to_go(meeting, witness))
-}
-
-// When the witness last saw each nickname leave or change before the motion, by its key.
-fn nicks_given_up(meeting: Meeting, witness: Witness) -> Map<Text, Int> {
-  claim has_each_leaving(meeting, witness, result)
-
-  var times = Map<Text, Int>()
-  for stay in meeting.views[witness.log].stays {
-    if stay.ending is not (:left | :renamed) or stay.until > witness.from { continue }
-    time = meeting.timeline.time(Place { log: witness.log, entry: stay.until })
-    edit last = times.get_or_insert(nicks.key(stay.nick), time)
-    last = max(last, time)
-  }
-
-  times
-}
-
-spec fn has_each_leaving(meeting: Meeting, witness: Witness, times: Map<Text, Int>) -> Bool {
-  every gone in meeting.stays_of(witness.log) {
-    if gone.ending is :left and gone.until <= witness.from {
-      times.get(nicks.key(gone.nick)) is some(time)
-        and time >= meeting.timeline.time_of(witness.log, gone.until)
-    }
-  }
-}
-
-// The keys of the nicknames under which a member was seen to go, and the last line that shows it.
-data Going { keys: Set<Text> = Set(), line: Int = 0 }
-
-// The members outside this room whom the witness's own lines last show leaving or split off. After
-// a gap they may be back unseen, as they may in a log that had to be given their going.
-fn last_seen_going(meeting: Meeting, witness: Witness, room: Room) -> Map<Size, Going> {
-  view = meeting.views[witness.log]
-  var gone = Map<Size, Going>()
-  for stay in view.stays {
-    if stay.until > witness.from or stay.ending is :renamed { continue }
-    member = meeting.member_in(witness.log, stay) else continue
-    if room.has(member) { continue }
-    place = Place { log: witness.log, entry: stay.until }
-    if stay.ending is :lost
-        or view.has_gap(stay.until, witness.from)
-        or meeting.timeline.entry(place).copied_from is not none {
-      _ = gone.swap_remove(member)
-      continue
-    }
-
-    edit going = gone.get_or_insert(member, Going {})
-    _ = going.keys.add(nicks.key(stay.nick))
-    going.line = max(going.line, meeting.timeline.position(place))
-  }
-
-  gone
-}
-
-// Whether another log's stay is of a connection that went, or of one that came since. Any other may
-// have been in the room all along, and only seem to join at a heal.
-fn Going.rules_out(self, meeting: Meeting, log: Size, stay: Stay) -> Bool {
-  uses = meeting.visitors.all[meeting.visitors.of(log, stay)].nick_uses
-  first = uses[0].place
-  uses.any(used => @keys.has(nicks.key(used.nick)))
-    or (meeting.timeline.position(first) > @line
-      and meeting.timeline.entry(first).event.is_join()
-      and not meeting.timeline.is_heal(first))
+  members.difference(lost).difference(lost_here)
 }
 
 // The members whom the other log has at the motion, unless it has only missed their going.
-fn still_there(
-  meeting: Meeting,
-  witness: Witness,
-  other: Witness,
-  given_up: Map<Text, Int>,
-  gone: Map<Size, Going>,
-) -> Set<Int> {
-  proved require has_each_leaving(meeting, witness, given_up)
-  claim every member in result { has_not_left(meeting, witness, other, member) }
+fn still_there(meeting: Meeting, witness: Witness, other: Witness, gone: Goings) -> Set<Int> {
+  proved require gone.are_of(meeting, witness)
+  claim every member in result {
+    has_not_left(meeting, witness, other, member)
+      and not goings.is_seen_to_go(meeting, witness, member)
+  }
 
   Set.of(meeting.views[other.log].stays.filter_map(stay => {
     if not stay.from <= other.from < stay.present_until() { return none }
-
-    var came = meeting.timeline.time(Place { log: other.log, entry: stay.from })
-
-    // A log that goes on without its keeper only assumes that they're back.
-    if stay.is_keeper and stay.arrival is :found {
-      came = min(came, meeting.timeline.time(Place { log: other.log, entry: 0 }))
-    }
-
-    if given_up.get(nicks.key(stay.nick)) is some(time) and time > came { return none }
     member = try meeting.member_in(other.log, stay)
-    if gone.get(member) is some(going) and going.rules_out(meeting, other.log, stay) { return none }
-    Int(member)
+    if gone.rule_out(meeting, other.log, stay, member) { none } else { Int(member) }
   }))
 }
 
@@ -331,21 +245,6 @@ fn stayers(rooms: [Room]) -> Set<Int> {
   }
 
   rooms[0].filter(member => rooms.all(room => room.has(member)))
-}
-
-fn seen_to_go(meeting: Meeting, witness: Witness) -> Set<Int> {
-  claim every member: Int {
-    result.has(member) == is_seen_to_go(meeting, witness, member)
-  }
-
-  Set.of(meeting.views[witness.log].stays.filter_map(stay => {
-    is_in_vote = stay.until > witness.from and stay.present_until() <= witness.through
-    if is_in_vote and stay.ending is not :renamed {
-      Int(try meeting.member_in(witness.log, stay))
-    } else {
-      none
-    }
-  }))
 }
 
 // The members who aren't in the room at this entry, and from whom a split has taken a connection.
