@@ -1,5 +1,5 @@
 // Aligns the logs: corrects their clocks, and finds the lines that they share.
-import ./chat_log { ChatLog, Entry, Place, detection_time, max_lag, ordinary_lag }
+import ./chat_log { ChatLog, Entry, Place, detection_time, max_lag, minute_allowance, ordinary_lag }
 import ./events { Event }
 import ./nicks
 import ./partings
@@ -134,15 +134,12 @@ fn Draft.anchors(self, log: ChatLog, index: ByKey) -> List<Anchor> {
 
 data Sifted { shared: List<Anchor>, repeated: List<Anchor> = [] }
 
-// Two clocks that only show minutes can be this far apart, in seconds, and still agree.
-const clock_tolerance = 60
-
 // Sets aside the anchors that would move a log's clock, if they're only sentences said twice.
 fn Draft.sift(self, logs: [ChatLog], number: Size, index: ByKey) -> Sifted {
   log = logs[number]
   var sifted = Sifted { shared: @anchors(log, index) }
   while median(sifted.shared) is some(middle) {
-    if (middle.offset - standing_offset(log, logs[0])).abs() <= clock_tolerance { break }
+    if (middle.offset - standing_offset(log, logs[0])).abs() <= minute_allowance { break }
     alike = sifted.shared.filter(anchor => anchor.agrees_with(middle.offset))
     upheavals = upheavals_in(log, 0)
     Place { log: other, entry } = @lines[middle.line].places[0]
@@ -255,7 +252,7 @@ fn Draft.add(edit self, number: Size, log: ChatLog, index: ByKey, offset: Int) {
     }
   }
 
-  if log.entries.all(entry => entry.time % 60 == 0) { @vagueness = 60 }
+  if log.shows_only_minutes() { @vagueness = minute_allowance }
 
   shared = @find_shared(number, log, index, offset)
   var context = Context {}

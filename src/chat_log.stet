@@ -14,6 +14,9 @@ pub const max_lag = 120
 // The lag, in seconds, that's too common to count against two records being one event.
 pub const ordinary_lag = 30
 
+// How far out a time can be, in seconds, in a log that only shows minutes.
+pub const minute_allowance = 60
+
 // About the longest that servers take to notice a dead link, in seconds.
 pub const detection_time = 300
 
@@ -46,6 +49,8 @@ pub data ChatLog {
 pub fn ChatLog.enters_at(self, entry: Size) -> Bool {
   @entries[entry].event is :joined(_, _) and @entries.get(entry + 1)?.event is some(:listed(_))
 }
+
+pub fn ChatLog.shows_only_minutes(self) -> Bool { @entries.all(entry => entry.time % 60 == 0) }
 
 // The entry after which the log only closes.
 pub fn ChatLog.last_event(self) -> Size {
@@ -108,7 +113,7 @@ pub fn parse(name: Str, text: Str) -> ChatLog {
 fn ChatLog.add(edit self, take entry: Entry) {
   if entry.event is :listed(more) and not @entries.is_empty() {
     edit previous = @entries[@entries.size - 1]
-    if entry.time - previous.time <= 60 and previous.event is :listed(present) {
+    if entry.time - previous.time <= minute_allowance and previous.event is :listed(present) {
       previous.event = :listed(present + more)
       return
     }

@@ -103,7 +103,7 @@ pub fn Pair.unshared(self, from: Place, through: Place, other: Size) -> List<Pla
 fn Pair.shows_together(self, contact: Contact, last_together: Contact?) -> Bool {
   Contact { ours, theirs } = contact
   is_entrance = [ours, theirs].any(place => @timeline.logs[place.log].enters_at(place.entry))
-    and (@timeline.time(ours) - @timeline.time(theirs)).abs() <= 60
+    and (@timeline.time(ours) - @timeline.time(theirs)).abs() <= minute_allowance
   (is_entrance or @timeline.entry(ours).is_sentence())
     and not may_only_look_shared(@timeline, contact)
     and not has_lost_a_keeper(@views, contact)

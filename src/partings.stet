@@ -15,7 +15,7 @@
 // Whether a member, and not a log, was on another side is for far_side.stet to say.
 part company
 
-import ./chat_log { ChatLog, Place }
+import ./chat_log { ChatLog, Place, minute_allowance }
 import ./events { Event }
 import ./far_side
 import ./meeting { Meeting }

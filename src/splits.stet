@@ -2,7 +2,7 @@
 //
 // Servers take minutes to notice a dead link, and until they do, each side's log still shows the
 // other side in the room. Only a log from the other side can show that it had stopped listening.
-import ./chat_log { ChatLog, Place, detection_time, max_lag, ordinary_lag }
+import ./chat_log { ChatLog, Place, detection_time, max_lag, minute_allowance, ordinary_lag }
 import ./nicks
 import ./partings { Contact }
 import ./presence { Ending, Presence, Stay }
@@ -291,8 +291,7 @@ table is_one_break(ours: Ending, theirs: Ending) -> Bool {
 
 // The entry, after the last contact, at which the other log loses our keeper in the same split.
 // A loss from before `heard_at`, when the link still worked, belongs to an earlier one, and a loss
-// of a keeper who only rejoined them after our departure belongs to a later one. A minute is
-// allowed, for logs that show no seconds.
+// of a keeper who only rejoined them after our departure belongs to a later one.
 fn counterpart(
   timeline: Timeline,
   views: [Presence],
@@ -312,8 +311,8 @@ fn counterpart(
     if not is_loss or stay.until <= theirs.entry { return none }
     (from, to) = time_of_loss(timeline, Place { ..theirs, entry: stay.until }, stay.ending)
     met = timeline.time(Place { ..theirs, entry: stay.from })
-    is_later = stay.from > theirs.entry and met > latest + 60
-    if to < heard_at - 60 or is_later { return none }
+    is_later = stay.from > theirs.entry and met > latest + minute_allowance
+    if to < heard_at - minute_allowance or is_later { return none }
     (max(max(from - latest, earliest - to), 0), stay.until)
   })
 
