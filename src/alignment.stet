@@ -1,11 +1,10 @@
 // Aligns the logs: corrects their clocks, and finds the lines that they share.
 import ./chat_log { ChatLog, Entry, Place, detection_time, max_lag, minute_allowance, ordinary_lag }
 import ./events { Event }
-import ./nicks
-import ./partings
 import ./presence
 import ./repeats { Occurrence }
-import ./timeline { Fit, Line, Timeline, Upheaval }
+import ./timeline { Fit, Line, Timeline }
+import ./upheavals { Upheaval }
 
 pub fn align(take logs: List<ChatLog>) -> Timeline {
   require logs.size > 0
@@ -37,58 +36,7 @@ pub fn align(take logs: List<ChatLog>) -> Timeline {
   for position, line in order { position_of[line] = position }
   lines = order.map(line => draft.lines[line])
   positions = draft.line_of.map(of_log => of_log.map(line => position_of[line]))
-  assemble(logs, fits, lines, positions)
-}
-
-fn assemble(
-  take logs: List<ChatLog>,
-  take fits: List<Fit>,
-  take lines: List<Line>,
-  take positions: List<List<Int>>,
-) -> Timeline {
-  partings = List.filled_by(logs.size, log => {
-    List.filled_by(logs.size, other => partings.find(logs, lines, positions[log], log, other))
-  })
-
-  upheavals = List.filled_by(logs.size, log => upheavals_in(logs[log], fits[log].offset))
-  Timeline { logs, fits, lines, positions, partings, upheavals }
-}
-
-// Gives each log a copy of these entries of the others, which are in order.
-pub fn fill_in(timeline: Timeline, omissions: [List<Place>]) -> Timeline {
-  var logs = List<ChatLog>(), positions = List<List<Int>>()
-  var fits = copy timeline.fits, lines = copy timeline.lines
-  for number, log in timeline.logs {
-    by_slot = omissions[number].group_by(place => timeline.slot_in(number, place))
-    var entries = List<Entry>(), own_lines = List<Int>()
-    for at, entry in log.entries {
-      for place in by_slot.get(at) else [] {
-        time =
-          (timeline.time(place) - fits[number].offset).clamp(log.entries[at - 1].time, entry.time)
-        lines[timeline.position(place)].places.push(Place { log: number, entry: entries.size })
-        own_lines.push(timeline.position(place))
-        entries.push(Entry {
-          ..timeline.entry(place),
-          time,
-          copied_from: timeline.logs[place.log].name,
-        })
-      }
-
-      line = timeline.positions[number][at]
-      for edit place in lines[line].places {
-        if place.log == number { place.entry = entries.size }
-      }
-
-      if timeline.fits[number].disagrees_from == at { fits[number].disagrees_from = entries.size }
-      own_lines.push(line)
-      entries.push(entry)
-    }
-
-    logs.push(ChatLog { ..log, entries })
-    positions.push(own_lines)
-  }
-
-  assemble(logs, fits, lines, positions)
+  Timeline(logs, fits, lines, positions)
 }
 
 type ByKey = Map<Text, List<Int>>
@@ -116,9 +64,6 @@ type Draft {
   vagueness: Int = 0,               // A minute, if any of them doesn't show seconds.
 }
 
-// How far apart, in seconds, two aligned clocks can put one instant.
-const rounding_slack = 2
-
 // A sentence that occurs once in a log and once in the draft, and the gap between its two times. A
 // single word won't do, since each side of a split may have seen a different "+1" from one person.
 data Anchor { entry: Size, line: Int, offset: Int }
@@ -141,9 +86,9 @@ fn Draft.sift(self, logs: [ChatLog], number: Size, index: ByKey) -> Sifted {
   while median(sifted.shared) is some(middle) {
     if (middle.offset - standing_offset(log, logs[0])).abs() <= minute_allowance { break }
     alike = sifted.shared.filter(anchor => anchor.agrees_with(middle.offset))
-    upheavals = upheavals_in(log, 0)
+    own_upheavals = upheavals.find(log, 0)
     Place { log: other, entry } = @lines[middle.line].places[0]
-    ours = Occurrence { log, entry: middle.entry, upheavals }
+    ours = Occurrence { log, entry: middle.entry, upheavals: own_upheavals }
     theirs = Occurrence { log: logs[other], entry, upheavals: @upheavals[other] }
     if not repeats.is_repeat(ours, theirs, alike.size) { break }
     sifted.shared.retain(anchor => not anchor.agrees_with(middle.offset))
@@ -180,72 +125,8 @@ fn fit(anchors: [Anchor], log: ChatLog, first_log: ChatLog) -> Fit {
   Fit { offset }
 }
 
-// One log's record of an event, and the upheavals on either side of it in that log.
-data Record { time: Int, before: Upheaval?, after: Upheaval? }
-
-fn Draft.record(self, place: Place, time: Int) -> Record {
-  own = @upheavals[place.log]
-  next = own.partition_point(upheaval => upheaval.entry <= place.entry)
-  Record {
-    time,
-    before: own[..next].last_where(it => it.entry < place.entry),
-    after: own.get(next),
-  }
-}
-
-// Whether a split or a heal clearly comes between two records. Then a "+1" in each is two votes.
-// Times alone can't show that, since a log that lags has the upheaval late as well.
-fn Draft.has_upheaval_between(self, early: Record, late: Record) -> Bool {
-  if late.time < early.time { return @has_upheaval_between(late, early) }
-  gap = late.time - early.time
-  if gap <= @vagueness + rounding_slack { return false }
-
-  slack = @vagueness + ordinary_lag
-  late_has_one = late.before is some(last) and last.time > early.time
-  if late_has_one and not are_alike(early.before, late.before, slack) { return true }
-
-  // Whatever was sent before a split may still arrive, and each side notices in its own time.
-  early.after is some(next)
-    and next.time < late.time
-    and (next.is_heal or late_has_one)
-    and not are_alike(early.after, late.after, slack)
-}
-
-fn are_alike(one: Upheaval?, other: Upheaval?, slack: Int) -> Bool {
-  (some(ours), some(theirs)) = (one, other) else return false
-  ours.is_heal == theirs.is_heal and (ours.time - theirs.time).abs() <= slack
-}
-
-fn upheavals_in(log: ChatLog, offset: Int) -> List<Upheaval> {
-  // People may be renamed while they're away, so this has their addresses as well as their
-  // nicknames.
-  var found = List<Upheaval>(), away = Set<Text>()
-  for at, entry in log.entries {
-    var is_only_entrance = false
-    match entry.event {
-      :split_off(nick, address) => {
-        _ = away.add(nicks.key(nick))
-        if address is some(shown) { _ = away.add(shown) }
-      }
-      :joined(nick, address) => {
-        is_known = [away.swap_remove(nicks.key(nick)), away.swap_remove(address)]
-        is_only_entrance = not is_known.has(true)
-        if is_only_entrance and not log.enters_at(at) { continue }
-      }
-      :rejoined(nick) => _ = away.swap_remove(nicks.key(nick))
-      :unnamed_split => {}
-      else => continue
-    }
-
-    is_heal = entry.event.is_join()
-    found.push(Upheaval { entry: at, time: entry.time + offset, is_heal, is_only_entrance })
-  }
-
-  found
-}
-
 fn Draft.add(edit self, number: Size, log: ChatLog, index: ByKey, offset: Int) {
-  @upheavals[number] = upheavals_in(log, offset)
+  @upheavals[number] = upheavals.find(log, offset)
   for at, entry in log.entries {
     if at == 0 or log.entries[at - 1].event is :interrupted {
       @starts[number].push(entry.time + offset)
@@ -418,9 +299,10 @@ fn Draft.pair(
     if (times[ours] - time).abs() > max_lag { return false }
     place = @lines[line].places[@times[line].find(time) else panic("it's one of the line's times")]
     is_sentence
-      or not @has_upheaval_between(
-        @record(Place { log: number, entry: entries[ours] }, times[ours]),
-        @record(place, time),
+      or not upheavals.come_between(
+        upheavals.around(@upheavals[number], entries[ours], times[ours]),
+        upheavals.around(@upheavals[place.log], place.entry, time),
+        @vagueness,
       )
   })
 
@@ -524,9 +406,7 @@ fn Draft.renames_before_joins(self, logs: [ChatLog]) -> Map<Int, Place> {
 }
 
 fn Draft.is_near_heal(self, place: Place, time: Int, slack: Int) -> Bool {
-  own = @upheavals[place.log]
-  next = own.partition_point(upheaval => upheaval.entry < place.entry)
-  own[max(next - 1, 0)..].first_items(2).any(it => it.is_heal and (it.time - time).abs() <= slack)
+  upheavals.is_near_heal(@upheavals[place.log], place.entry, time, slack)
 }
 
 // Lists the lines by time, except that none comes before a line that precedes it in some log.

@@ -40,7 +40,7 @@ pub fn rebuild(take roll: Roll, take rules: Rules, take logs: List<ChatLog>) -> 
   var merged = alignment.align(logs), views = merged.logs.map(log => presence.replay(log))
   missing = omissions.find(merged, views)
   if missing.any(places => not places.is_empty()) {
-    merged = alignment.fill_in(merged, missing)
+    merged = omissions.fill_in(merged, missing)
     views = merged.logs.map(log => presence.replay(log))
   }
 

@@ -3,7 +3,7 @@
 //
 // That takes two steps. This module finds what a log lacks, by comparing it with each other log.
 // Then own_account.stet, which needs the whole list, says which of those it's given.
-import ./chat_log { Place, detection_time, ordinary_lag }
+import ./chat_log { ChatLog, Entry, Place, detection_time, ordinary_lag }
 import ./nicks
 import ./own_account
 import ./partings { Contact, Pair, Stretch }
@@ -123,4 +123,41 @@ fn OwnNotices.has_like(self, pair: Pair, notice: Place) -> Bool {
   time = timeline.time(notice)
   next = alike.partition_point(place => timeline.time(place) < time - detection_time)
   alike.get(next) is some(place) and timeline.time(place) <= time + detection_time
+}
+
+// Gives each log a copy of these entries of the others, which are in order.
+pub fn fill_in(timeline: Timeline, omissions: [List<Place>]) -> Timeline {
+  var logs = List<ChatLog>(), positions = List<List<Int>>()
+  var fits = copy timeline.fits, lines = copy timeline.lines
+  for number, log in timeline.logs {
+    by_slot = omissions[number].group_by(place => timeline.slot_in(number, place))
+    var entries = List<Entry>(), own_lines = List<Int>()
+    for at, entry in log.entries {
+      for place in by_slot.get(at) else [] {
+        time =
+          (timeline.time(place) - fits[number].offset).clamp(log.entries[at - 1].time, entry.time)
+        lines[timeline.position(place)].places.push(Place { log: number, entry: entries.size })
+        own_lines.push(timeline.position(place))
+        entries.push(Entry {
+          ..timeline.entry(place),
+          time,
+          copied_from: timeline.logs[place.log].name,
+        })
+      }
+
+      line = timeline.positions[number][at]
+      for edit place in lines[line].places {
+        if place.log == number { place.entry = entries.size }
+      }
+
+      if timeline.fits[number].disagrees_from == at { fits[number].disagrees_from = entries.size }
+      own_lines.push(line)
+      entries.push(entry)
+    }
+
+    logs.push(ChatLog { ..log, entries })
+    positions.push(own_lines)
+  }
+
+  Timeline(logs, fits, lines, positions)
 }

@@ -1,7 +1,7 @@
 // Tells a sentence that was said twice, once in each of two logs, from one that both of them heard.
 import ./chat_log { ChatLog, Entry }
 import ./nicks
-import ./timeline { Upheaval }
+import ./upheavals { Upheaval }
 
 // One log's record of the sentence.
 pub data Occurrence { log: read ChatLog, entry: Size, upheavals: [Upheaval] }

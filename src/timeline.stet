@@ -2,6 +2,8 @@
 //
 // Each log keeps its own order too, since lag can give two logs the same lines in different orders.
 import ./chat_log { ChatLog, Place }
+import ./partings
+import ./upheavals { Upheaval }
 
 // One event, and each log's record of it. Its time is by the first log's clock.
 pub data Line { time: Int, places: List<Place> }
@@ -10,14 +12,6 @@ pub data Fit {
   offset: Int = 0,               // What to add to the log's times to get the first log's.
   is_guess: Bool = false,        // The log shares no sentence with those aligned before it.
   disagrees_from: Size? = none,  // An entry from which several sentences don't fit the offset.
-}
-
-// An entry that's part of a split or a heal. Its time is by the first log's clock.
-pub data Upheaval {
-  entry: Size,
-  time: Int,
-  is_heal: Bool,
-  is_only_entrance: Bool,  // It's taken for a heal just because a list of names follows it.
 }
 
 pub data Timeline {
@@ -29,6 +23,20 @@ pub data Timeline {
   // again, alternately.
   partings: List<List<List<Size>>>,
   upheavals: List<List<Upheaval>>,  // For each log, in order.
+}
+
+pub fn Timeline.new(
+  take logs: List<ChatLog>,
+  take fits: List<Fit>,
+  take lines: List<Line>,
+  take positions: List<List<Int>>,
+) -> Timeline {
+  parted = List.filled_by(logs.size, log => {
+    List.filled_by(logs.size, other => partings.find(logs, lines, positions[log], log, other))
+  })
+
+  upset = List.filled_by(logs.size, log => upheavals.find(logs[log], fits[log].offset))
+  Timeline { logs, fits, lines, positions, partings: parted, upheavals: upset }
 }
 
 pub spec fn Timeline.line_of(self, log: Int, entry: Int) -> Int? {
