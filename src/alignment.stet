@@ -11,12 +11,7 @@ pub fn align(take logs: List<ChatLog>) -> Timeline {
 
   for edit log in logs { presence.name_keeper(edit log) }
   var indexes = logs.map(log => entries_by_key(log))
-  var draft = Draft {
-    line_of: logs.map(log => List.filled(log.entries.size, 0)),
-    upheavals: List.filled(logs.size, []),
-    starts: List.filled(logs.size, []),
-  }
-
+  var draft = Draft { logs: List.filled(logs.size, DraftLog {}) }
   var fits = List.filled(logs.size, Fit {}), waiting = List.filled_by(logs.size - 1, at => at + 1)
   draft.add(0, logs[0], indexes[0], 0)
 
@@ -34,8 +29,12 @@ pub fn align(take logs: List<ChatLog>) -> Timeline {
   order = draft.order(draft.renames_before_joins(logs))
   var position_of = List.filled(order.size, 0)
   for position, line in order { position_of[line] = position }
-  lines = order.map(line => draft.lines[line])
-  positions = draft.line_of.map(of_log => of_log.map(line => position_of[line]))
+  lines = order.map(number => {
+    line = draft.lines[number]
+    Line { time: line.time, places: line.records.map(record => record.place) }
+  })
+
+  positions = draft.logs.map(log => log.lines.map(line => position_of[line]))
   Timeline(logs, fits, lines, positions)
 }
 
@@ -50,18 +49,30 @@ fn entries_by_key(log: ChatLog) -> ByKey {
   by_key
 }
 
-// The lines of the logs that have been aligned so far, in no order.
+// The lines that have been aligned so far, before they're put in order.
 type Draft {
-  lines: List<Line> = [],
-  times: List<List<Int>> = [],          // For each line, when each log recorded it.
-  keys: List<Text?> = [],               // For each line.
-  contexts: List<Context> = [],         // For each line, in the first log that has it.
-  joined_from: Map<Int, Text> = Map(),  // The address, for each line that's a join.
+  lines: List<DraftLine> = [],
   by_key: ByKey = Map(),
-  line_of: List<List<Int>>,
-  upheavals: List<List<Upheaval>>,  // For each log, in order.
-  starts: List<List<Int>>,          // For each log, when it begins and each time that it resumes.
-  vagueness: Int = 0,               // A minute, if any of them doesn't show seconds.
+  logs: List<DraftLog>,  // For each log, and empty until it's added.
+  vagueness: Int = 0,    // How far out the times may be: a minute, if any log lacks seconds.
+}
+
+// Its time and its context are from the first log that has it.
+data DraftLine {
+  time: Int,
+  context: Context,
+  key: Text?,
+  joined_from: Text? = none,  // The address, if it's a join.
+  records: List<Record> = [],
+}
+
+// One log's record of a line. Its time is by the first log's clock, as all in a draft are.
+data Record { place: Place, time: Int }
+
+data DraftLog {
+  lines: List<Int> = [],  // For each entry.
+  upheavals: List<Upheaval> = [],
+  starts: List<Int> = [],  // When it begins, and each time that it resumes.
 }
 
 // A sentence that occurs once in a log and once in the draft, and the gap between its two times. A
@@ -87,9 +98,9 @@ fn Draft.sift(self, logs: [ChatLog], number: Size, index: ByKey) -> Sifted {
     if (middle.offset - standing_offset(log, logs[0])).abs() <= minute_allowance { break }
     alike = sifted.shared.filter(anchor => anchor.agrees_with(middle.offset))
     own_upheavals = upheavals.find(log, 0)
-    Place { log: other, entry } = @lines[middle.line].places[0]
+    Place { log: other, entry } = @lines[middle.line].records[0].place
     ours = Occurrence { log, entry: middle.entry, upheavals: own_upheavals }
-    theirs = Occurrence { log: logs[other], entry, upheavals: @upheavals[other] }
+    theirs = Occurrence { log: logs[other], entry, upheavals: @logs[other].upheavals }
     if not repeats.is_repeat(ours, theirs, alike.size) { break }
     sifted.shared.retain(anchor => not anchor.agrees_with(middle.offset))
     sifted.repeated.append(alike)
@@ -126,11 +137,10 @@ fn fit(anchors: [Anchor], log: ChatLog, first_log: ChatLog) -> Fit {
 }
 
 fn Draft.add(edit self, number: Size, log: ChatLog, index: ByKey, offset: Int) {
-  @upheavals[number] = upheavals.find(log, offset)
-  for at, entry in log.entries {
-    if at == 0 or log.entries[at - 1].event is :interrupted {
-      @starts[number].push(entry.time + offset)
-    }
+  // Pairing the log's entries takes these, so they come first.
+  @logs[number] = DraftLog {
+    upheavals: upheavals.find(log, offset),
+    starts: starts_of(log, offset),
   }
 
   if log.shows_only_minutes() { @vagueness = minute_allowance }
@@ -138,21 +148,27 @@ fn Draft.add(edit self, number: Size, log: ChatLog, index: ByKey, offset: Int) {
   shared = @find_shared(number, log, index, offset)
   var context = Context {}
   for at, entry in log.entries {
-    line = shared[at] else @lines.size
+    (line, time) = (shared[at] else @lines.size, entry.time + offset)
     if shared[at] is none {
-      @lines.push(Line { time: entry.time + offset, places: [] })
-      @times.push([])
-      @keys.push(entry.event.key())
-      @contexts.push(context)
-      if entry.event.key() is some(key) { @by_key.get_or_insert(key, []).push(line) }
+      key = entry.event.key()
+      if key is some(known) { @by_key.get_or_insert(known, []).push(line) }
+      @lines.push(DraftLine { time, context, key })
     }
 
-    @lines[line].places.push(Place { log: number, entry: at })
-    @times[line].push(entry.time + offset)
-    @line_of[number][at] = line
+    @lines[line].records.push(Record { place: Place { log: number, entry: at }, time })
+    if entry.event is :joined(_, address) { @lines[line].joined_from = address }
+    @logs[number].lines.push(line)
     context = context.after(entry, line)
-    if entry.event is :joined(_, address) { @joined_from[line] = address }
   }
+}
+
+fn starts_of(log: ChatLog, offset: Int) -> List<Int> {
+  var times = List<Int>()
+  for at, entry in log.entries {
+    if at == 0 or log.entries[at - 1].event is :interrupted { times.push(entry.time + offset) }
+  }
+
+  times
 }
 
 // Returns the line that each entry is a record of, if it's in the draft. Times alone can't tell one
@@ -177,7 +193,7 @@ fn Draft.find_shared(self, number: Size, log: ChatLog, index: ByKey, offset: Int
         taken = Set.of(entries.filter_map(at => shared[at]))
         free = lines
           .filter(line => not taken.has(line))
-          .group_by(line => @contexts[line].blurred(likeness))
+          .group_by(line => @lines[line].context.blurred(likeness))
         unpaired = entries.filter(at => shared[at] is none)
         for kind, group in unpaired.group_by(at => contexts[at].blurred(likeness)) {
           @pair(edit shared, number, log, offset, group, free.get(kind) else continue)
@@ -219,10 +235,10 @@ fn Draft.pair_stalled(
     ours = log.entries[anchor.entry].time + offset
     theirs = @lines[anchor.line]
     (early, late) = (min(ours, theirs.time), max(ours, theirs.time))
-    listener = if ours == late { number } else { theirs.places[0].log }
+    listener = if ours == late { number } else { theirs.records[0].place.log }
     if late - early <= detection_time
-        and not @starts[listener].any(time => early <= time <= late)
-        and not @upheavals[listener].any(upheaval => early <= upheaval.time <= late) {
+        and not @logs[listener].starts.any(time => early <= time <= late)
+        and not @logs[listener].upheavals.any(upheaval => early <= upheaval.time <= late) {
       shared[anchor.entry] = anchor.line
     }
   }
@@ -239,10 +255,10 @@ fn Draft.extend_runs(self, edit shared: List<Int?>, log: ChatLog, offset: Int) {
       neighbor = shared[at - step] else continue
       entry = log.entries[at]
       key = entry.event.key() else continue
-      for place in @lines[neighbor].places {
-        line = @line_of[place.log].get(place.entry + step) else continue
-        lag = (closest(@times[line], [entry.time + offset]) - entry.time - offset).abs()
-        if @keys[line] == key
+      for record in @lines[neighbor].records {
+        line = @logs[record.place.log].lines.get(record.place.entry + step) else continue
+        lag = (closest(@lines[line], [entry.time + offset]).time - entry.time - offset).abs()
+        if @lines[line].key == key
             and lag <= min(2 * @vagueness + ordinary_lag, max_lag)
             and not @is_someone_else(entry.event, line)
             and taken.add(line) {
@@ -255,7 +271,7 @@ fn Draft.extend_runs(self, edit shared: List<Int?>, log: ChatLog, offset: Int) {
 }
 
 fn Draft.is_someone_else(self, event: Event, line: Int) -> Bool {
-  event is :joined(_, address) and @joined_from.get(line) is some(other) and other != address
+  event is :joined(_, address) and @lines[line].joined_from is some(other) and other != address
 }
 
 // What came before an entry in its log.
@@ -293,15 +309,15 @@ fn Draft.pair(
   first = entries.first() else return
   is_sentence = log.entries[first].is_sentence()
   times = entries.map(at => log.entries[at].time + offset)
-  known = lines.map(line => (closest(@times[line], times), line)).sorted()
-  pairs = pair_up(times, known.map(pair => pair.0), @vagueness, (ours, theirs) => {
-    (time, line) = known[theirs]
+  var known = lines.map(line => (closest(@lines[line], times), line))
+  known.sort_by(((record, line)) => (record.time, line))
+  pairs = pair_up(times, known.map(pair => pair.0.time), @vagueness, (ours, theirs) => {
+    Record { place, time } = known[theirs].0
     if (times[ours] - time).abs() > max_lag { return false }
-    place = @lines[line].places[@times[line].find(time) else panic("it's one of the line's times")]
     is_sentence
       or not upheavals.come_between(
-        upheavals.around(@upheavals[number], entries[ours], times[ours]),
-        upheavals.around(@upheavals[place.log], place.entry, time),
+        upheavals.around(@logs[number].upheavals, entries[ours], times[ours]),
+        upheavals.around(@logs[place.log].upheavals, place.entry, time),
         @vagueness,
       )
   })
@@ -312,16 +328,16 @@ fn Draft.pair(
   }
 }
 
-// Of the times that the logs give a line, the one that's closest to any of `ours`, which are
-// sorted.
-fn closest(times: [Int], ours: [Int]) -> Int {
-  best = times.min_by(time => {
+// The record of a line that's closest to any of our times, which are sorted.
+fn closest(line: DraftLine, ours: [Int]) -> Record {
+  best = line.records.min_by(record => {
+    time = record.time
     next = ours.partition_point(our => our < time)
     ours[max(next - 1, 0)..].first_items(2).map(our => (our - time).abs()).min()
       else panic("ours isn't empty")
   })
 
-  best else panic("a line has a time")
+  best else panic("a line has a record")
 }
 
 // Given the times at which two records show the same words, in order, pairs the indexes of those
@@ -380,7 +396,7 @@ fn Draft.renames_before_joins(self, logs: [ChatLog]) -> Map<Int, Place> {
       :renamed(_, nick) = record.event else continue
       key = Event.rejoined(nick).key() else panic("a join has a key")
       if not @by_key.has(key) { continue }
-      time = @lines[@line_of[number][entry]].time
+      time = @lines[@logs[number].lines[entry]].time
       by_join.get_or_insert(key, []).push((time, Place { log: number, entry }))
     }
   }
@@ -390,11 +406,11 @@ fn Draft.renames_before_joins(self, logs: [ChatLog]) -> Map<Int, Place> {
     in_order = found.sorted_by(rename => rename.0)
     for line in @by_key[key] {
       join = @lines[line]
-      is_at_heal = @is_near_heal(join.places[0], join.time, slack)
+      is_at_heal = @is_near_heal(join.records[0].place, join.time, slack)
       for (time, place) in in_order[in_order.partition_point(it => it.0 < join.time - slack)..] {
         if time > join.time + slack { break }
-        seen_by = @lines[@line_of[place.log][place.entry]].places
-        if seen_by.all(one => join.places.all(other => other.log != one.log))
+        seen_by = @lines[@logs[place.log].lines[place.entry]].records
+        if seen_by.all(one => join.records.all(other => other.place.log != one.place.log))
             and (is_at_heal or @is_near_heal(place, time, slack)) {
           renames[line] = place
         }
@@ -406,33 +422,35 @@ fn Draft.renames_before_joins(self, logs: [ChatLog]) -> Map<Int, Place> {
 }
 
 fn Draft.is_near_heal(self, place: Place, time: Int, slack: Int) -> Bool {
-  upheavals.is_near_heal(@upheavals[place.log], place.entry, time, slack)
+  upheavals.is_near_heal(@logs[place.log].upheavals, place.entry, time, slack)
 }
 
 // Lists the lines by time, except that none comes before a line that precedes it in some log.
 // A join also waits for its rename, if the logs' own orders allow that.
 fn Draft.order(self, renames: Map<Int, Place>) -> List<Int> {
   var order = List<Int>(), is_done = List.filled(@lines.size, false)
-  var cursors = List.filled(@line_of.size, 0)
+  var cursors = List.filled(@logs.size, 0)
   loop {
-    for log, lines in @line_of {
+    for log, drafted in @logs {
+      lines = drafted.lines
       while cursors[log] < lines.size and is_done[lines[cursors[log]]] { cursors[log] += 1 }
     }
 
-    heads = List.filled_by(cursors.size, log => @line_of[log].get(cursors[log]))
+    heads = List.filled_by(cursors.size, log => @logs[log].lines.get(cursors[log]))
     var next = heads.filter_map(head => head).min_by(line => @lines[line].time) else return order
     if renames.get(next) is some(rename)
         and cursors[rename.log] <= rename.entry
         and heads[rename.log] is some(head)
-        and @lines[head].places.all(place => heads[place.log] == head) {
+        and @lines[head].records.all(record => heads[record.place.log] == head) {
       next = head
     }
 
     // Where logs disagree on the order, this would go round in a circle, and any line on it will
     // do.
     for _ in 0..heads.size {
-      behind = @lines[next].places.first_where(place => heads[place.log] != next) else break
-      next = heads[behind.log] else panic("a log with an unlisted line has a head")
+      behind =
+        @lines[next].records.first_where(record => heads[record.place.log] != next) else break
+      next = heads[behind.place.log] else panic("a log with an unlisted line has a head")
     }
 
     order.push(next)
