@@ -2,8 +2,16 @@
 import ./chat_log { ChatLog, Entry, detection_time, max_lag, ordinary_lag }
 import ./clocks
 import ./draft { ByKey, Context, Draft, DraftLine, Record }
-import ./events { Event }
 import ./upheavals
+
+// A log that's being added to a draft.
+data Pairing {
+  draft: read Draft,
+  number: Size,
+  log: read ChatLog,
+  offset: Int,
+  shared: List<Int?>,  // For each entry, its line in the draft, as far as they've been paired.
+}
 
 // Returns the line that each entry is a record of, if it's in the draft. Times alone can't tell one
 // motion's "+1" from the next one's, given lag or a log that only shows minutes. So the sentences
@@ -16,36 +24,14 @@ pub fn find_shared(
   index: ByKey,
   offset: Int,
 ) -> List<Int?> {
-  var shared = List<Int?>.filled(log.entries.size, none)
+  var pairing = Pairing { draft, number, log, offset, shared: List.filled(log.entries.size, none) }
   for round in Round.all {
-    var contexts = List<Context>(), context = Context {}
-    for at, entry in log.entries {
-      contexts.push(context)
-      context = context.after(entry, shared[at])
-    }
-
-    for key, entries in index {
-      if round_of(log.entries[entries[0]]) != round { continue }
-      lines = draft.by_key.get(key) else continue
-      for likeness in Likeness.all {
-        // A sentence needs no context, and with seconds to go by, the times are better evidence.
-        if (round is :sentences or draft.vagueness == 0) and likeness is not :anything { continue }
-        taken = Set.of(entries.filter_map(at => shared[at]))
-        free = lines
-          .filter(line => not taken.has(line))
-          .group_by(line => blurred(draft.lines[line].context, likeness))
-        unpaired = entries.filter(at => shared[at] is none)
-        for kind, group in unpaired.group_by(at => blurred(contexts[at], likeness)) {
-          pair(draft, edit shared, number, log, offset, group, free.get(kind) else continue)
-        }
-      }
-    }
-
-    if round is :sentences { pair_stalled(draft, edit shared, number, log, index, offset) }
-    extend_runs(draft, edit shared, log, offset)
+    pairing.pair_round(round, index)
+    if round is :sentences { pairing.pair_stalled(index) }
+    pairing.extend_runs()
   }
 
-  shared
+  take pairing.shared
 }
 
 type Round = sentences | notices | words
@@ -60,49 +46,69 @@ fn round_of(entry: Entry) -> Round {
   }
 }
 
+// By the first log's clock.
+fn Pairing.time(self, entry: Int) -> Int { @log.entries[entry].time + @offset }
+
+fn Pairing.pair_round(edit self, round: Round, index: ByKey) {
+  var contexts = List<Context>(), context = Context {}
+  for at, entry in @log.entries {
+    contexts.push(context)
+    context = context.after(entry, @shared[at])
+  }
+
+  for key, entries in index {
+    if round_of(@log.entries[entries[0]]) != round { continue }
+    lines = @draft.by_key.get(key) else continue
+    for likeness in Likeness.all {
+      // A sentence needs no context, and with seconds to go by, the times are better evidence.
+      if (round is :sentences or @draft.vagueness == 0) and likeness is not :anything { continue }
+      taken = Set.of(entries.filter_map(at => @shared[at]))
+      free = lines
+        .filter(line => not taken.has(line))
+        .group_by(line => blurred(@draft.lines[line].context, likeness))
+      unpaired = entries.filter(at => @shared[at] is none)
+      for kind, group in unpaired.group_by(at => blurred(contexts[at], likeness)) {
+        @pair_by_time(group, free.get(kind) else continue)
+      }
+    }
+  }
+}
+
 // A link can stall for minutes and then recover. If a sentence had been said twice, a log that was
 // listening all along would have both.
-fn pair_stalled(
-  draft: Draft,
-  edit shared: List<Int?>,
-  number: Size,
-  log: ChatLog,
-  index: ByKey,
-  offset: Int,
-) {
-  for anchor in clocks.find_anchors(draft, log, index) {
-    if shared[anchor.entry] is not none { continue }
-    ours = log.entries[anchor.entry].time + offset
-    theirs = draft.lines[anchor.line]
+fn Pairing.pair_stalled(edit self, index: ByKey) {
+  for anchor in clocks.find_anchors(@draft, @log, index) {
+    if @shared[anchor.entry] is not none { continue }
+    ours = @time(anchor.entry)
+    theirs = @draft.lines[anchor.line]
     (early, late) = (min(ours, theirs.time), max(ours, theirs.time))
-    listener = if ours == late { number } else { theirs.records[0].place.log }
+    listener = if ours == late { @number } else { theirs.records[0].place.log }
     if late - early <= detection_time
-        and not draft.logs[listener].starts.any(time => early <= time <= late)
-        and not draft.logs[listener].upheavals.any(upheaval => early <= upheaval.time <= late) {
-      shared[anchor.entry] = anchor.line
+        and not @draft.logs[listener].starts.any(time => early <= time <= late)
+        and not @draft.logs[listener].upheavals.any(upheaval => early <= upheaval.time <= late) {
+      @shared[anchor.entry] = anchor.line
     }
   }
 }
 
 // Two logs that share a line can't have met or parted without an entry that differs. So if the
 // entries next to that line are alike, they're one event too.
-fn extend_runs(draft: Draft, edit shared: List<Int?>, log: ChatLog, offset: Int) {
-  var taken = Set.of(shared.filter_map(line => line))
+fn Pairing.extend_runs(edit self) {
+  var taken = Set.of(@shared.filter_map(line => line))
   for step in [1, -1] {
-    for count in 1..shared.size {
-      at = if step == 1 { count } else { shared.size - 1 - count }
-      if shared[at] is not none { continue }
-      neighbor = shared[at - step] else continue
-      entry = log.entries[at]
-      key = entry.event.key() else continue
-      for record in draft.lines[neighbor].records {
-        line = draft.logs[record.place.log].lines.get(record.place.entry + step) else continue
-        lag = (closest(draft.lines[line], [entry.time + offset]).time - entry.time - offset).abs()
-        if draft.lines[line].key == key
-            and lag <= min(2 * draft.vagueness + ordinary_lag, max_lag)
-            and not is_someone_else(draft, entry.event, line)
+    for count in 1..@shared.size {
+      at = if step == 1 { count } else { @shared.size - 1 - count }
+      if @shared[at] is not none { continue }
+      neighbor = @shared[at - step] else continue
+      key = @log.entries[at].event.key() else continue
+      for record in @draft.lines[neighbor].records {
+        line = @draft.logs[record.place.log].lines.get(record.place.entry + step) else continue
+        lag = (closest(@draft.lines[line], [@time(at)]).time - @time(at)).abs()
+        if @draft.lines[line].key == key
+            and lag <= min(2 * @draft.vagueness + ordinary_lag, max_lag)
+            and not @is_someone_else(at, line)
             and taken.add(line) {
-          shared[at] = line
+          @shared[at] = line
           break
         }
       }
@@ -110,8 +116,10 @@ fn extend_runs(draft: Draft, edit shared: List<Int?>, log: ChatLog, offset: Int)
   }
 }
 
-fn is_someone_else(draft: Draft, event: Event, line: Int) -> Bool {
-  event is :joined(_, address) and draft.lines[line].joined_from is some(other) and other != address
+fn Pairing.is_someone_else(self, entry: Int, line: Int) -> Bool {
+  @log.entries[entry].event is :joined(_, address)
+    and @draft.lines[line].joined_from is some(other)
+    and other != address
 }
 
 // How alike two contexts have to be, from the strictest on.
@@ -126,36 +134,26 @@ fn blurred(context: Context, likeness: Likeness) -> Context {
 }
 
 // Pairs these entries with these lines, which all have the same words, by their times.
-fn pair(
-  draft: Draft,
-  edit shared: List<Int?>,
-  number: Size,
-  log: ChatLog,
-  offset: Int,
-  entries: [Int],
-  lines: [Int],
-) {
+fn Pairing.pair_by_time(edit self, entries: [Int], lines: [Int]) {
   first = entries.first() else return
-  is_sentence = log.entries[first].is_sentence()
-  times = entries.map(at => log.entries[at].time + offset)
-  var known = lines.map(line => (closest(draft.lines[line], times), line))
+  is_sentence = @log.entries[first].is_sentence()
+  times = entries.map(at => @time(at))
+  var known = lines.map(line => (closest(@draft.lines[line], times), line))
   known.sort_by(((record, line)) => (record.time, line))
-  pairs = pair_up(times, known.map(nearest => nearest.0.time), draft.vagueness, (ours, theirs) => {
+  pairs = pair_up(times, known.map(nearest => nearest.0.time), @draft.vagueness, (ours, theirs) => {
     Record { place, time } = known[theirs].0
     if (times[ours] - time).abs() > max_lag { return false }
     is_sentence
       or not upheavals.come_between(
-        upheavals.around(draft.logs[number].upheavals, entries[ours], times[ours]),
-        upheavals.around(draft.logs[place.log].upheavals, place.entry, time),
-        draft.vagueness,
+        upheavals.around(@draft.logs[@number].upheavals, entries[ours], times[ours]),
+        upheavals.around(@draft.logs[place.log].upheavals, place.entry, time),
+        @draft.vagueness,
       )
   })
 
   for (ours, theirs) in pairs {
     line = known[theirs].1
-    if not is_someone_else(draft, log.entries[entries[ours]].event, line) {
-      shared[entries[ours]] = line
-    }
+    if not @is_someone_else(entries[ours], line) { @shared[entries[ours]] = line }
   }
 }
 
