@@ -1,7 +1,7 @@
 // Who was with the chair at each moment of a vote.
 import ./chat_log { Place }
-import ./far_side
 import ./goings { Goings }
+import ./losses
 import ./meeting { Meeting }
 import ./motions { Motion, Witness }
 import ./nicks
@@ -18,7 +18,7 @@ pub spec fn is_one_side(meeting: Meeting, motion: Motion, room: Room) -> Bool {
 }
 
 // A log from the witness's side has the member in the room throughout. No log from that side had
-// lost them to a split, and the witness didn't see them go, during the vote or before it.
+// them as cut off, and the witness didn't see them go, during the vote or before it.
 pub spec fn was_overlooked(meeting: Meeting, motion: Motion, member: Int) -> Bool {
   opaque
 
@@ -30,14 +30,14 @@ pub spec fn was_overlooked(meeting: Meeting, motion: Motion, member: Int) -> Boo
   })
     and (every other in others {
       not are_on_one_side(meeting, witness, other)
-        or not is_split_off(meeting, other.log, member, other.from)
+        or not is_cut_off_from_room(meeting, other.log, member, other.from)
     })
-    and not is_split_off(meeting, witness.log, member, witness.from)
+    and not is_cut_off_from_room(meeting, witness.log, member, witness.from)
     and not goings.is_seen_to_go(meeting, witness, member)
 }
 
-// Both logs followed the vote to the same close. When it was put, the witness hadn't lost the
-// other's keeper to a split, and the other hadn't lost anyone whom the witness had.
+// Both logs followed the vote to the same close. When it was put, the other's keeper wasn't cut off
+// from the witness, and nobody whom the witness had was cut off from the other.
 spec fn are_on_one_side(meeting: Meeting, witness: Witness, other: Witness) -> Bool {
   opaque
 
@@ -46,9 +46,9 @@ spec fn are_on_one_side(meeting: Meeting, witness: Witness, other: Witness) -> B
     and meeting.timeline.line_of(other.log, other.through)
       == meeting.timeline.line_of(witness.log, witness.through)
     and not (meeting.keeper_of(other.log, other.from) is some(keeper)
-      and is_split_off(meeting, witness.log, keeper, witness.from))
+      and is_cut_off_from_room(meeting, witness.log, keeper, witness.from))
     and every member: Int {
-      not (is_split_off(meeting, other.log, member, other.from)
+      not (is_cut_off_from_room(meeting, other.log, member, other.from)
         and meeting.has_present(witness.log, member, witness.from))
     }
 }
@@ -79,11 +79,11 @@ spec fn has_not_left(meeting: Meeting, witness: Witness, other: Witness, member:
   }
 }
 
-// The member isn't in the room, and a split has taken a connection of theirs.
-spec fn is_split_off(meeting: Meeting, log: Int, member: Int, entry: Int) -> Bool {
+// The member isn't in the room, and a split or a dead link has taken a connection of theirs.
+spec fn is_cut_off_from_room(meeting: Meeting, log: Int, member: Int, entry: Int) -> Bool {
   opaque
 
-  not meeting.has_present(log, member, entry) and far_side.is_cut_off(meeting, log, member, entry)
+  not meeting.has_present(log, member, entry) and losses.is_cut_off(meeting, log, member, entry)
 }
 
 spec fn is_room_at(meeting: Meeting, log: Int, entry: Int, room: Room) -> Bool {
@@ -184,7 +184,7 @@ fn overlooked_members(meeting: Meeting, motion: Motion, first_room: Room) -> Set
   witness = motion.witness
   var members = Set<Int>(), lost = Set<Int>()
   if not witness.is_whole() { return members }
-  lost_here = split_away(meeting, witness.opening(), first_room)
+  lost_here = cut_off_from(meeting, witness.opening(), first_room)
   gone = Goings.seen_by(meeting, witness, first_room)
   close = meeting.timeline.position(witness.ending())
   for at, other in motion.others {
@@ -200,7 +200,7 @@ fn overlooked_members(meeting: Meeting, motion: Motion, first_room: Room) -> Set
     invariant every known in motion.others[..at] {
       if are_on_one_side(meeting, witness, known) {
         every member: Int {
-          if is_split_off(meeting, known.log, member, known.from) { lost.has(member) }
+          if is_cut_off_from_room(meeting, known.log, member, known.from) { lost.has(member) }
         }
       }
     }
@@ -209,7 +209,7 @@ fn overlooked_members(meeting: Meeting, motion: Motion, first_room: Room) -> Set
     rooms = rooms_during(meeting, other)
 
     // A chair with a connection on each side of a split can put and close a motion on both.
-    lost_there = split_away(meeting, other.opening(), rooms[0])
+    lost_there = cut_off_from(meeting, other.opening(), rooms[0])
     if lost_there.has_any(first_room) { continue }
     if meeting.keeper_at(other.opening()) is some(keeper) and lost_here.has(keeper) { continue }
     prove are_on_one_side(meeting, witness, other)
@@ -247,18 +247,18 @@ fn stayers(rooms: [Room]) -> Set<Int> {
   rooms[0].filter(member => rooms.all(room => room.has(member)))
 }
 
-// The members who aren't in the room at this entry, and from whom a split has taken a connection.
-pub fn split_away(meeting: Meeting, place: Place, room: Room) -> Set<Int> {
+// The members who aren't in this room, and whom the log has lost to a split or a dead link.
+pub fn cut_off_from(meeting: Meeting, place: Place, room: Room) -> Set<Int> {
   claim every member: Int {
     result.has(member)
-      == (not room.has(member) and far_side.is_cut_off(meeting, place.log, member, place.entry))
+      == (not room.has(member) and losses.is_cut_off(meeting, place.log, member, place.entry))
   }
 
   claim if is_room_at(meeting, place.log, place.entry, room) {
     every member: Int {
-      result.has(member) == is_split_off(meeting, place.log, member, place.entry)
+      result.has(member) == is_cut_off_from_room(meeting, place.log, member, place.entry)
     }
   }
 
-  far_side.cut_off_at(meeting, place).difference(room)
+  losses.cut_off_at(meeting, place).difference(room)
 }

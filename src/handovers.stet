@@ -2,6 +2,7 @@
 import ./attendance
 import ./chat_log { Place }
 import ./far_side
+import ./losses
 import ./meeting { Meeting, Remark }
 import ./motions { Motion, Witness }
 import ./presence { Stay }
@@ -46,7 +47,7 @@ spec fn may_take_over(meeting: Meeting, line: Int, taker: Int, chair: Int) -> Bo
     }
 }
 
-// The logs with the line have more members in the room than this one has lost to a split.
+// The logs with the line have more members in the room than are cut off from this one.
 spec fn is_larger_side(meeting: Meeting, line: Int, place: Place) -> Bool {
   opaque
 
@@ -68,7 +69,7 @@ spec fn covers_the_lost(meeting: Meeting, place: Place, room: Set<Int>, lost: Se
   opaque
 
   every member: Int {
-    if far_side.is_cut_off(meeting, place.log, member, place.entry) {
+    if losses.is_cut_off(meeting, place.log, member, place.entry) {
       room.has(member) or lost.has(member)
     }
   }
@@ -189,23 +190,15 @@ fn instant_at(place: Place) -> Witness {
   Witness { log, from: entry, through: entry, end: :closed, is_chairs: false, is_unbroken: true }
 }
 
-// The members whom a split has taken from the room. The witness may have missed that split, so the
-// other logs with the line count too, unless the witness has seen the member leave since.
+// The members whom a split or a dead link has taken from the room, in any log with the line.
 fn cut_off(meeting: Meeting, attempt: Attempt, room: Room) -> Set<Int> {
   claim covers_the_lost(meeting, attempt.witness, room, result)
 
-  var members = attendance.split_away(meeting, attempt.witness, room)
-  left_at = far_side.last_losses(meeting, attempt.witness, stay => stay.ending is :left)
-  for place in attempt.records {
-    lost_at = far_side.last_losses(meeting, place, _ => true)
-    for member in attendance.split_away(meeting, place, room) {
-      if not (left_at.get(member) is some(line) and line > lost_at[member]) {
-        _ = members.add(member)
-      }
-    }
-  }
+  lost_there = losses.lost_by_others(meeting, attempt.witness, attempt.records, place => {
+    attendance.cut_off_from(meeting, place, room)
+  })
 
-  members
+  attendance.cut_off_from(meeting, attempt.witness, room).union(lost_there)
 }
 
 fn member_using(meeting: Meeting, attempt: Attempt, nick: Str) -> Size? {

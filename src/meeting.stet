@@ -2,9 +2,9 @@
 import ./alignment
 import ./chat_log { ChatLog, Place }
 import ./exits { Movement }
-import ./far_side
 import ./handovers { FailedAttempt }
 import ./identity
+import ./losses
 import ./nicks
 import ./omissions
 import ./presence { Presence, Stay }
@@ -68,7 +68,7 @@ pub fn rebuild(take roll: Roll, take rules: Rules, take logs: List<ChatLog>) -> 
   }
 
   meeting.movements = exits.find(meeting)
-  meeting.returns = far_side.find_returns(meeting)
+  meeting.returns = losses.find_returns(meeting)
   (meeting.chairs, meeting.failed_attempts) = handovers.follow(meeting)
   meeting
 }

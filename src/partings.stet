@@ -12,12 +12,12 @@
 // - Did a log stop on the far side, with no line to compare? `stopped_across_split`, and
 //   `last_apart` for where to begin looking for the heal.
 //
-// Whether a member, and not a log, was on another side is for far_side.stet to say.
+// Whether a member, and not a log, was on another side is for losses.stet and far_side.stet.
 part company
 
 import ./chat_log { ChatLog, Place, minute_allowance }
 import ./events { Event }
-import ./far_side
+import ./losses
 import ./meeting { Meeting }
 import ./presence { Presence }
 import ./timeline { Line, Timeline }
@@ -124,7 +124,7 @@ pub fn stopped_across_split(meeting: Meeting, stop: Place, members: Set<Int>, ne
   entry = Size.of(timeline.slot_in(near.log, stop) - 1) else return false
   keeper = meeting.views[near.log].keeper_at(entry) else return false
   meeting.views[stop.log].holder(keeper.nick, stop.entry) is none
-    and far_side.lost_to_splits(meeting, Place { ..near, entry }, entry).has_any(members)
+    and losses.lost_to_splits(meeting, Place { ..near, entry }, entry).has_any(members)
 }
 
 // Where a log stopped, unless it may have seen the heal first. Then it's the last entry that shows

@@ -1,6 +1,7 @@
 // Reads the attendance and the votes for a motion out of its witness's log, and counts them.
 import ./attendance
 import ./far_side
+import ./losses
 import ./meeting { Meeting, Remark }
 import ./motions { Motion, Witness }
 import ./tally { Ballot, Choice, Room, Tally }
@@ -10,7 +11,7 @@ pub type Outcome = decided(tally.Verdict) | left_open | out_of_sight | chair_cha
 pub data Poll {
   motion: Motion,
   saw_it_put: Room,
-  cut_off: Set<Int>,  // The members whom a split had taken from the chair when the vote ended.
+  cut_off: Set<Int>,  // The members whom a split or a dead link had taken, when the vote ended.
   across: Set<Int>,   // If there are proxies, those who were across a split at any time in it.
   tally: Tally,
   outcome: Outcome,
@@ -66,7 +67,7 @@ fn take_poll(meeting: Meeting, take motion: Motion) -> Poll {
       room.has(member)
         or (result.tally.counted_through(member) is some(holder)
           and room.has(holder)
-          and not far_side.is_lost(meeting, log, member, from, through))
+          and not losses.is_lost_to_split(meeting, log, member, from, through))
     }
   }
 
@@ -100,7 +101,7 @@ fn take_poll(meeting: Meeting, take motion: Motion) -> Poll {
     :chair_changed => :chair_changed
   }
 
-  cut_off = attendance.split_away(meeting, motion.witness.ending(), rooms[rooms.size - 1])
+  cut_off = attendance.cut_off_from(meeting, motion.witness.ending(), rooms[rooms.size - 1])
   Poll { motion, saw_it_put: rooms[0], cut_off, across, tally: counted, outcome }
 }
 
