@@ -2,7 +2,9 @@
 import ./chat_log { Place }
 import ./meeting { Meeting }
 import ./nicks
-import ./presence { Stay }
+import ./presence { Presence, Stay }
+import ./timeline { Timeline }
+import ./visitors { Visitors }
 
 // A log's record of one of a member's connections coming, or quitting.
 pub data Movement {
@@ -14,15 +16,21 @@ pub data Movement {
 }
 
 // Each member's movements, in order.
-pub fn find(meeting: Meeting) -> List<List<Movement>> {
-  var found = List.filled(meeting.roll.members.size, List<Movement>())
-  for log, view in meeting.views {
-    positions = meeting.timeline.positions[log]
+pub fn find(
+  timeline: Timeline,
+  views: [Presence],
+  visitors: Visitors,
+  identities: [Size?],
+  member_count: Size,
+) -> List<List<Movement>> {
+  var found = List.filled(member_count, List<Movement>())
+  for log, view in views {
+    positions = timeline.positions[log]
     var connections = Map<Size, Int>(), next = 0  // How many each member has in the room.
     var endings = Map<Size, List<Size>>()         // Their stays, by the entry that ends them.
-    for entry, record in meeting.timeline.logs[log].entries {
+    for entry, record in timeline.logs[log].entries {
       while view.stays.get(next) is some(stay) and stay.from == entry {
-        if meeting.member_in(log, stay) is some(member) {
+        if identities[visitors.of(log, stay)] is some(member) {
           connections.increment(member)
           endings.get_or_insert(stay.until, []).push(next)
           if stay.arrival is not :renamed and stay.until > entry {
@@ -34,7 +42,7 @@ pub fn find(meeting: Meeting) -> List<List<Movement>> {
       }
 
       for stay in endings.get(entry) else continue {
-        member = meeting.member_in(log, view.stays[stay]) else panic("it's a member's")
+        member = identities[visitors.of(log, view.stays[stay])] else panic("it's a member's")
         connections[member] -= 1
         if record.event is :left(_, _) | :timed_out(_, _) and view.actors[entry] == stay {
           is_last_out = connections[member] == 0

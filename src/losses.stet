@@ -10,18 +10,23 @@ import ./chat_log { Place }
 import ./exits
 import ./meeting { Meeting }
 import ./nicks
-import ./presence { Stay }
+import ./presence { Presence, Stay }
+import ./visitors { Visitors }
 
 // For each log, the arrivals by which a member is back from a split, as their connection and entry.
 // Any other is a second connection, which says nothing about the one that was lost.
-pub fn find_returns(meeting: Meeting) -> List<Set<(Size, Size)>> {
-  List.filled_by(meeting.views.size, log => {
+pub fn find_returns(
+  views: [Presence],
+  visitors: Visitors,
+  identities: [Size?],
+) -> List<Set<(Size, Size)>> {
+  List.filled_by(views.size, log => {
     var returns = Set<(Size, Size)>(), lost_visitors = Set<Size>()
     var lost_marks = Set<(Size, Text)>()  // By member, each nickname's key and each address.
-    for stay in meeting.views[log].stays {
-      member = meeting.member_in(log, stay) else continue
-      visitor = meeting.visitors.of(log, stay)
-      marks = meeting.visitors.all[visitor].addresses + [nicks.key(stay.nick)]
+    for stay in views[log].stays {
+      visitor = visitors.of(log, stay)
+      member = identities[visitor] else continue
+      marks = visitors.all[visitor].addresses + [nicks.key(stay.nick)]
       if lost_visitors.has(visitor) or marks.any(mark => lost_marks.has((member, mark))) {
         _ = returns.add((stay.connection, stay.from))
       }

@@ -22,12 +22,12 @@ pub data Meeting {
   timeline: Timeline,
   views: List<Presence>,  // For each log.
   visitors: Visitors,
-  identities: List<Size?>,  // For each visitor, the member that they are.
+  identities: List<Size?>,            // For each visitor, the member that they are.
   nick_users: Map<Text, List<Size>>,  // The members who are seen with each nickname, by its key.
-  returns: List<Set<(Size, Size)>> = [],  // For each log, the arrivals that are back from a split.
-  movements: List<List<Movement>> = [],  // For each member.
+  returns: List<Set<(Size, Size)>>,   // For each log, the arrivals that are back from a split.
+  movements: List<List<Movement>>,    // For each member.
   chairs: Succession,
-  failed_attempts: List<FailedAttempt> = [],  // To change the chair, in order.
+  failed_attempts: List<FailedAttempt>,  // To change the chair, in order.
 }
 
 pub fn rebuild(take roll: Roll, take rules: Rules, take logs: List<ChatLog>) -> Meeting {
@@ -47,16 +47,14 @@ pub fn rebuild(take roll: Roll, take rules: Rules, take logs: List<ChatLog>) -> 
   traced = visitors.trace_visitors(merged, views)
   identities = identity.identify(merged, views, traced, roll)
   splits.backdate(merged, edit views, traced)
-  var nick_users = Map<Text, List<Size>>()
-  for number, visitor in traced.all {
-    member = identities[number] else continue
-    for used in visitor.nick_uses {
-      _ = nick_users.get_or_insert(nicks.key(used.nick), []).push_unique(member)
-    }
-  }
+  movements = exits.find(merged, views, traced, identities, roll.members.size)
+  returns = losses.find_returns(views, traced, identities)
+  nick_users = users_by_nick(traced, identities)
+  first_chair = rules.chair
 
-  chairs = Succession(rules.chair)
-  var meeting = Meeting {
+  // A change of chair is judged by all the rest, so that comes last. Until then, this is the
+  // meeting as if nobody had tried one. `follow` keeps its own track of who is sitting.
+  unchanged = Meeting {
     roll,
     rules,
     timeline: merged,
@@ -64,13 +62,26 @@ pub fn rebuild(take roll: Roll, take rules: Rules, take logs: List<ChatLog>) -> 
     visitors: traced,
     identities,
     nick_users,
-    chairs,
+    returns,
+    movements,
+    chairs: Succession(first_chair),
+    failed_attempts: [],
   }
 
-  meeting.movements = exits.find(meeting)
-  meeting.returns = losses.find_returns(meeting)
-  (meeting.chairs, meeting.failed_attempts) = handovers.follow(meeting)
-  meeting
+  (chairs, failed_attempts) = handovers.follow(unchanged)
+  Meeting { ..unchanged, chairs, failed_attempts }
+}
+
+fn users_by_nick(traced: Visitors, identities: [Size?]) -> Map<Text, List<Size>> {
+  var users = Map<Text, List<Size>>()
+  for number, visitor in traced.all {
+    member = identities[number] else continue
+    for used in visitor.nick_uses {
+      _ = users.get_or_insert(nicks.key(used.nick), []).push_unique(member)
+    }
+  }
+
+  users
 }
 
 // The chair's nicknames aren't known until the logs are aligned, so any addressee will do.
