@@ -1,5 +1,6 @@
 // These tests run the real main on a simulated machine.
 import server/scenarios { CommandResult, read_file, run_command, start_command, write_file }
+import ./printed
 
 const ada_log = """
   19:00 <@ada> good evening
@@ -120,7 +121,7 @@ fn motions_from(ada: [u8], bob: [u8]) -> List<Text> {
   write_file("rules.txt", "chair: Ada\nquorum: 1")
   write_file("ada.log", ada)
   write_file("bob.log", bob)
-  page = run_command("{minutes_command} ada.log bob.log").stdout.replace("\n      ", " ")
+  page = printed.unwrapped(run_command("{minutes_command} ada.log bob.log").stdout)
   page.lines().filter_map(line => if line.starts_with("MOTION") { "{line}" } else { none })
 }
 

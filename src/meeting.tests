@@ -3,6 +3,7 @@ import ./chat_log
 import ./minutes
 import ./network { Network, Setup, TrueMotion }
 import ./polls { Poll }
+import ./printed
 import ./samples
 import ./tally { Choice, Verdict }
 
@@ -81,12 +82,11 @@ fn true_verdict(motion: TrueMotion) -> Verdict {
 // What a reader sees under each motion that some log followed to its close, and that no other is
 // given a result.
 fn expect_true_printing(found: Meeting, truth: Network) {
-  page = minutes.write(found).replace("\n      ", " ")
+  page = printed.unwrapped(minutes.write(found))
   expect untimed_lines(page, [" the chair to ", " the chair from "]) == truth.changes
   expect untimed_lines(page, ["The chair didn't change"]) == truth.failed_attempts
   for motion in truth.motions {
-    rest = page.cut_text(": {motion.wording}\n").1 else continue
-    section = rest.cut_text("\n\n").0.lines().map(line => line.trim())
+    section = printed.motion_section(page, motion.wording) else continue
     expect (section[1] == "Chair: {network.member_nicks[motion.chair]}") != truth.changes.is_empty()
     if motion.is_overtaken {
       expect section[0] == "Result: UNKNOWN, since the chair changed before it was closed"
@@ -101,12 +101,10 @@ fn expect_true_printing(found: Meeting, truth: Network) {
     expect section[0] == "Result: {printed_result(true_verdict(motion))}"
     toward = "Toward the quorum of {network.quorum} ({true_attendance(motion)}):"
     expect section.any(line => line.starts_with(toward))
-    for (heading, word) in [("For", "+1"), ("Against", "-1"), ("Abstained", "+0")] {
+    printed.expect_voters(section, word => {
       voters = motion.votes.keys().sorted().filter(member => motion.votes[member] == word)
-      names = voters.map(member => network.member_nicks[member]).join(", ")
-      list = if voters.is_empty() { ": none" } else { " ({voters.size}): {names}" }
-      expect section.any(line => line == "{heading}{list}")
-    }
+      voters.map(member => network.member_nicks[member])
+    })
   }
 }
 
@@ -128,7 +126,7 @@ table printed_result(verdict: Verdict) -> Str {
 // The printed warnings of votes that weren't counted, each under the line that it cites.
 fn reports_in(found: Meeting) -> Map<Text, Text> {
   var reports = Map<Text, Text>()
-  for item in minutes.write(found).replace("\n      ", " ").lines() {
+  for item in printed.unwrapped(minutes.write(found)).lines() {
     report = item.strip_prefix("  ! Not counted: ") else continue
     line = (report.cut_last(' ').1 else panic("a report cites a line")).trim_suffix(").")
     expect not reports.has(line)
@@ -391,10 +389,9 @@ fn expect_doubts(seed: u64, setup: Setup) {
     if found.views[0].has_gap(0, poll.motion.witness.through) { break }
     motion = truth.motions[at]
     if true_verdict(motion) is not :no_quorum { continue }
-    section = (page.cut_text(": {motion.wording}\n").1
-      else panic("the chair logs every motion")).cut_text("\n\n").0
-    if section.contains("Result: CARRIED") or section.contains("Result: DEFEATED") {
-      expect section.contains("! The quorum depends on")
+    section = printed.motion_section(page, motion.wording) else panic("the chair logs every motion")
+    if section.has("Result: CARRIED") or section.has("Result: DEFEATED") {
+      expect section.any(line => line.starts_with("! The quorum depends on"))
     }
   }
 }
@@ -488,9 +485,9 @@ test "a vote may be addressed to a chair from when they first sit" {
 
 // The lines that a motion's warnings cite as reconnections to check.
 fn reconnections_under(page: Str, motion: TrueMotion) -> List<Text> {
-  rest = page.replace("\n      ", " ").cut_text(": {motion.wording}\n").1 else return []
-  rest.cut_text("\n\n").0.lines().filter_map(line => {
-    cited = try line.strip_prefix("  ! Check this vote against the timeline")
+  section = printed.motion_section(page, motion.wording) else return []
+  section.filter_map(line => {
+    cited = try line.strip_prefix("! Check this vote against the timeline")
     "{(try cited.cut_last(' ').1).trim_suffix(").")}"
   })
 }

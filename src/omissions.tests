@@ -39,7 +39,7 @@ test "a stranger never gets the vote of a member whose nickname another log show
   expect polls.take_all(samples.meeting_of(logs))[0].tally.votes.by_member[1] is none
 }
 
-test "nor the vote of a keeper, whose log doesn't show that she reconnected" {
+test "a stranger never gets the vote of a keeper whose log doesn't show that she reconnected" {
   back = "05 *** Joins: ada_ (a@h)\n10 <ada_> #motion A\n11 <ada> -1\n12 <ada_> #close"
   cy = start + "03 *** Quits: ada (a@h) (Ping timeout)\n04 *** Joins: ada (x@h)\n" + back
   [poll] = polls.take_all(samples.meeting_of([("ada", start + back), ("cy", cy)]))

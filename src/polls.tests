@@ -428,7 +428,7 @@ test "no log puts back a member whom the chair saw go and didn't see return" {
   expect result_in(logs).contains(" with Ada Bob Dee:")
 }
 
-test "nor under the nickname that a split took, if she came back under another and left" {
+test "no log puts back a member who returned from a split under another nickname, and then left" {
   start = "00 [ ada] [ bob] [ cy]\n01 <ada> good evening\n"
   vote = "20 <ada> #motion A\n21 <ada> +1\n22 <ada> #close"
   split = "02 *** Quits: bob (b@h) (a.net b.net)\n02 *** Quits: cy (c@h) (a.net b.net)\n"

@@ -3,6 +3,7 @@ import ./chat_log
 import ./meeting
 import ./minutes
 import ./network { Network, Setup, TrueMotion }
+import ./printed
 import ./roll
 import ./rules
 
@@ -16,8 +17,9 @@ fn minutes_of(truth: Network, holders: Map<Int, Int>) -> Text {
   var agreed = "chair: ada\ndeputy: {names[network.deputy]}\nquorum: {network.quorum}\n"
   for giver, holder in holders { agreed.add("proxy: {names[giver]} -> {names[holder]}\n") }
   logs = truth.logs().map(((name, text)) => chat_log.parse(name, text))
-  minutes.write(meeting.rebuild(members, rules.parse("rules", agreed, members), logs))
-    .replace("\n      ", " ")
+  printed.unwrapped(
+    minutes.write(meeting.rebuild(members, rules.parse("rules", agreed, members), logs))
+  )
 }
 
 // The absentee gives a proxy, and so does one of those who come.
@@ -65,13 +67,8 @@ fn expect_true_proxies(seed: u64, has_chairs_log: Bool) {
   page = minutes_of(truth, holders)
   for motion in truth.motions {
     if motion.saw_it_all.is_empty() { continue }
-    rest = page.cut_text(": {motion.wording}\n").1 else panic("a log has the motion")
-    section = rest.cut_text("\n\n").0.lines().map(line => line.trim())
-    for (heading, word) in [("For", "+1"), ("Against", "-1"), ("Abstained", "+0")] {
-      found = voters(motion, holders, word)
-      list = if found.is_empty() { ": none" } else { " ({found.size}): {found.join(", ")}" }
-      expect section.any(line => line == "{heading}{list}")
-    }
+    section = printed.motion_section(page, motion.wording) else panic("a log has the motion")
+    printed.expect_voters(section, word => voters(motion, holders, word))
 
     // The logs can't always show who is on another side, or that they have since left.
     toward = section.first_where(line => line.starts_with("Toward")) else panic("it's always there")

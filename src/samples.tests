@@ -2,9 +2,11 @@
 import ./alignment
 import ./chat_log { ChatLog }
 import ./meeting { Meeting }
+import ./polls { Poll }
 import ./roll
 import ./rules
 import ./timeline { Timeline }
+import ./vote_warnings { Warning }
 
 // Each log is its keeper's nickname and its rows. A row begins with its minute after 19:00.
 fn parsed(logs: [(Str, Str)]) -> List<ChatLog> {
@@ -24,4 +26,14 @@ pub fn meeting_of(logs: [(Str, Str)], more_rules: Str = "") -> Meeting {
     rules.parse("rules", "chair: Ada\ndeputy: Bob\nquorum: 3\n{more_rules}", members),
     parsed(logs),
   )
+}
+
+// The warnings that a module's `find` gives for that meeting.
+pub fn warnings_in(
+  find: fn(Meeting, [Poll]) -> List<Warning>,
+  logs: [(Str, Str)],
+  more_rules: Str = "",
+) -> List<Text> {
+  found = meeting_of(logs, more_rules)
+  find(found, polls.take_all(found)).map(warning => warning.text)
 }
