@@ -1,186 +1,9 @@
 // Rebuilds simulated meetings from their logs, and compares them with what really happened.
-import ./chat_log
 import ./minutes
-import ./network { Network, Setup, TrueMotion }
 import ./polls { Poll }
-import ./printed
 import ./samples
-import ./tally { Choice, Verdict }
-
-fn rebuilt(truth: Network, lists_addresses: Bool = true, only_log: Str? = none) -> Meeting {
-  var lines = network.member_nicks.map(nick => if lists_addresses {
-    "{nick}: {nick}, {nick}@home"
-  } else {
-    "{nick}: {nick}"
-  })
-
-  listings = if lists_addresses { truth.listings } else { truth.listings + truth.nickname_listings }
-  for (member, item) in listings { lines[member].add(", {item}") }
-  members = roll.parse("members", lines.join("\n"))
-  deputy = network.member_nicks[network.deputy]
-  agreed = rules.parse("rules", "chair: ada\ndeputy: {deputy}\nquorum: {network.quorum}", members)
-  given = truth.logs().filter(((name, _)) => only_log is not some(wanted) or name == wanted)
-  rebuild(members, agreed, given.map(((name, text)) => chat_log.parse(name, text)))
-}
-
-table word_for(choice: Choice) -> Str {
-  :yes     => "+1"
-  :no      => "-1"
-  :abstain => "+0"
-}
-
-fn expect_true_tally(poll: Poll, motion: TrueMotion) {
-  for member, vote in poll.tally.votes.by_member {
-    expect (vote.map(choice => word_for(choice)) else "") == (motion.votes.get(member) else "")
-  }
-
-  expect motion.rooms.any(room => poll.tally.together.all(member => room.has(member)))
-}
-
-fn expect_true_account(poll: Poll, motion: TrueMotion) {
-  expect poll.motion.wording == motion.wording
-  if motion.is_overtaken {
-    expect poll.outcome is :chair_changed
-    if not motion.saw_it_all.is_empty() { expect_true_tally(poll, motion) }
-    return
-  }
-
-  if motion.chair_dropped_out and poll.outcome is :decided(_) {
-    // The chair's log resumes after its gap, and can't show who stayed through that.
-    expect poll.motion.witness.is_chairs and not poll.motion.witness.is_unbroken
-    expect_true_tally(poll, motion)
-    expect poll.tally.together.size <= true_attendance(motion)
-    return
-  }
-
-  if motion.saw_it_all.is_empty() {
-    expect poll.outcome is not :decided(_)
-    return
-  }
-
-  expect poll.saw_it_put == motion.rooms[0]
-  expect_true_tally(poll, motion)
-  expect poll.tally.together.size == true_attendance(motion)
-  expect poll.outcome == :decided(true_verdict(motion))
-}
-
-fn true_attendance(motion: TrueMotion) -> Int {
-  gathered = motion.rooms.map(room => {
-    room.count(member => motion.votes.has(member) or motion.rooms.all(other => other.has(member)))
-  })
-
-  gathered.max() else panic("a motion has a room")
-}
-
-fn true_verdict(motion: TrueMotion) -> Verdict {
-  if true_attendance(motion) < network.quorum { return :no_quorum }
-  is_won =
-    motion.votes.count((_, word) => word == "+1") > motion.votes.count((_, word) => word == "-1")
-  if is_won { :carried } else { :defeated }
-}
-
-// What a reader sees under each motion that some log followed to its close, and that no other is
-// given a result.
-fn expect_true_printing(found: Meeting, truth: Network) {
-  page = printed.unwrapped(minutes.write(found))
-  expect untimed_lines(page, [" the chair to ", " the chair from "]) == truth.changes
-  expect untimed_lines(page, ["The chair didn't change"]) == truth.failed_attempts
-  for motion in truth.motions {
-    section = printed.motion_section(page, motion.wording) else continue
-    expect (section[1] == "Chair: {network.member_nicks[motion.chair]}") != truth.changes.is_empty()
-    if motion.is_overtaken {
-      expect section[0] == "Result: UNKNOWN, since the chair changed before it was closed"
-      continue
-    }
-
-    if motion.saw_it_all.is_empty() {
-      expect motion.chair_dropped_out or section[0].starts_with("Result: UNKNOWN")
-      continue
-    }
-
-    expect section[0] == "Result: {printed_result(true_verdict(motion))}"
-    toward = "Toward the quorum of {network.quorum} ({true_attendance(motion)}):"
-    expect section.any(line => line.starts_with(toward))
-    printed.expect_voters(section, word => {
-      voters = motion.votes.keys().sorted().filter(member => motion.votes[member] == word)
-      voters.map(member => network.member_nicks[member])
-    })
-  }
-}
-
-// The lines that have any of these phrases, without the times in what they cite.
-fn untimed_lines(page: Str, phrases: [Str]) -> List<Text> {
-  page.lines().filter_map(line => {
-    if not phrases.any(phrase => line.contains(phrase)) { return none }
-    (text, cited) = line.trim().cut_last('(')
-    "{text}({try (try cited).cut(' ').1}"
-  })
-}
-
-table printed_result(verdict: Verdict) -> Str {
-  :carried   => "CARRIED"
-  :defeated  => "DEFEATED"
-  :no_quorum => "NOT DECIDED, for lack of a quorum"
-}
-
-// The printed warnings of votes that weren't counted, each under the line that it cites.
-fn reports_in(found: Meeting) -> Map<Text, Text> {
-  var reports = Map<Text, Text>()
-  for item in printed.unwrapped(minutes.write(found)).lines() {
-    report = item.strip_prefix("  ! Not counted: ") else continue
-    line = (report.cut_last(' ').1 else panic("a report cites a line")).trim_suffix(").")
-    expect not reports.has(line)
-    reports[line] = report
-  }
-
-  reports
-}
-
-table stance(word: Str) -> Str {
-  "+1" => "voted for"
-  "-1" => "voted against"
-  else => "abstained"
-}
-
-type Misreport = missing | repeated | needless | misworded
-
-// The minutes should report each logged vote that the chair didn't count, once. They should report
-// no other, unless no log followed its motion.
-fn misreports(found: Meeting, truth: Network) -> List<(Misreport, Text)> {
-  var reports = reports_in(found), faults = List<(Misreport, Text)>()
-  for vote in truth.votes {
-    line = vote.records.first() else continue
-    var own = List<Text>()
-    for record in vote.records {
-      if reports.swap_remove(record) is some(report) { own.push(report) }
-    }
-
-    speaker = if vote.member is some(member) { network.member_nicks[member] } else { "someone" }
-    if not own.all(text => text.starts_with("{speaker} ") and text.contains(stance(vote.word))) {
-      faults.push((:misworded, line))
-    }
-
-    if own.size > 1 { faults.push((:repeated, line)) }
-    if vote.member is none or vote.motion is none {
-      if own.is_empty() { faults.push((:missing, line)) }
-    } else if vote.motion is some(open) and not truth.motions[open].saw_it_all.is_empty() {
-      if not own.is_empty() { faults.push((:needless, line)) }
-    }
-  }
-
-  faults + reports.keys().map(line => (Misreport.needless, line))
-}
-
-fn expect_true_meeting(seed: u64, setup: Setup) {
-  truth = Network.run(seed, 120, setup)
-  found = rebuilt(truth, lists_addresses: not setup.addresses_vary)
-  all = polls.take_all(found)
-  logged = truth.motions.filter(motion => not motion.saw_it_put.is_empty())
-  expect all.size == logged.size
-  for at, poll in all { expect_true_account(poll, logged[at]) }
-  expect_true_printing(found, truth)
-  expect misreports(found, truth) == []
-}
+import ./simulation/comparison { expect_true_meeting, rebuilt, stormy }
+import ./simulation/network { Network, Setup, TrueMotion }
 
 test "the minutes tell what happened, through splits, renames and takeovers" (
   seed: u64,
@@ -202,23 +25,11 @@ test "attempts that were once out of order" {
   expect_true_meeting(each(281, 361, 581, 590), Setup { has_chairs_log: true, chair_changes: true })
 }
 
-fn expect_rightful_chairs(seed: u64, setup: Setup) {
-  truth = Network.run(seed, 120, setup)
-  found = rebuilt(truth)
-  for change in found.chairs.changes {
-    attempt = truth.attempts.first_where(
-      attempt => attempt.records.has(found.timeline.cite(change.place))
-    ) else panic("nobody typed this")
-    expect attempt.named == change.to
-    expect not change.is_takeover or not (attempt.room.has(change.from) or attempt.is_smaller)
-  }
-}
-
 test "no stranger gets the chair, and nobody takes it beside the chair or on the smaller side" (
   seed: u64,
   has_chairs_log: Bool,
 ) {
-  expect_rightful_chairs(seed, Setup { has_chairs_log, chair_changes: true })
+  comparison.expect_rightful_chairs(seed, Setup { has_chairs_log, chair_changes: true })
 }
 
 test "meetings that were once told wrongly" {
@@ -288,23 +99,11 @@ test "nobody gets a member's vote by their nickname, though some come late or sh
   expect_true_meeting(seed, Setup { has_chairs_log: true, addresses_vary: true })
 }
 
-// No result rests on a vote or a member that the chair didn't have. That has to hold even where the
-// logs can't show every detail.
-fn expect_sound_results(found: Meeting, truth: Network) {
-  for poll in polls.take_all(found) {
-    if poll.outcome is not :decided(_) { continue }
-    motion = truth.motions.first_where(motion => motion.wording == poll.motion.wording)
-      else panic("nobody put this motion")
-    expect_true_tally(poll, motion)
-    if poll.outcome is :decided(:carried) { expect true_verdict(motion) == :carried }
-  }
-}
-
 test "no rule is broken by lag and three-way splits" (seed: u64, has_chairs_log: Bool) {
   truth = Network.run(seed, 120, Setup { has_chairs_log, max_lag: 10, max_sides: 3 })
   found = rebuilt(truth)
-  expect_sound_results(found, truth)
-  expect misreports(found, truth).filter(fault => fault.0 is :missing | :misworded) == []
+  comparison.expect_sound_results(found, truth)
+  expect comparison.misreports(found, truth).filter(fault => fault.0 is :missing | :misworded) == []
 }
 
 test "no result is unsound when the keepers lose their connections" (
@@ -312,54 +111,31 @@ test "no result is unsound when the keepers lose their connections" (
   has_chairs_log: Bool,
 ) {
   truth = Network.run(seed, 120, Setup { has_chairs_log, keepers_disconnect: true })
-  expect_sound_results(rebuilt(truth), truth)
-}
-
-// The harder case: irssi shows only minutes, and the membership list has only nicknames.
-fn expect_true_motions(seed: u64) {
-  truth = Network.run(seed, 120, Setup { has_chairs_log: true, irssi_shows_seconds: false })
-  found = rebuilt(truth, lists_addresses: false)
-  all = polls.take_all(found)
-  expect all.size == truth.motions.size
-  for at, poll in all { expect_true_account(poll, truth.motions[at]) }
-  expect misreports(found, truth) == []
+  comparison.expect_sound_results(rebuilt(truth), truth)
 }
 
 // The seeds are fixed, since without seconds some meetings can't be aligned exactly.
 test "the motions and the warnings are right from logs that only show minutes" {
-  expect_true_motions(u64(each(0..100)))
+  comparison.expect_true_motions(u64(each(0..100)))
 }
 
 test "the warnings are right from logs that only show minutes, without the chair's" {
   setup = Setup { has_chairs_log: false, irssi_shows_seconds: false }
   truth = Network.run(u64(each(0..100)), 120, setup)
-  expect misreports(rebuilt(truth), truth) == []
+  expect comparison.misreports(rebuilt(truth), truth) == []
 }
 
 test "meetings without seconds that were once told wrongly" {
-  expect_true_motions(each(118, 648, 1741, 2024, 2492, 3105, 4632, 7540, 9394, 12_613, 19_238))
-}
-
-// Without its joins and its list of names, the chair's log may miss silent members, but no more.
-fn expect_true_votes(seed: u64) {
-  truth = Network.run(seed, 120, Setup { has_chairs_log: true, chairs_log_is_an_excerpt: true })
-  found = rebuilt(truth)
-  all = polls.take_all(found)
-  expect all.size == truth.motions.size
-  for at, poll in all {
-    motion = truth.motions[at]
-    expect_true_tally(poll, motion)
-    expect motion.rooms[0].has_all(poll.saw_it_put)
-  }
-
-  expect misreports(found, truth) == []
+  comparison.expect_true_motions(
+    each(118, 648, 1741, 2024, 2492, 3105, 4632, 7540, 9394, 12_613, 19_238)
+  )
 }
 
 test "the votes are right if the chair's log begins after everyone has arrived" (seed: u64) {
-  expect_true_votes(seed)
+  comparison.expect_true_votes(seed)
 }
 
-test "excerpts that were once told wrongly" { expect_true_votes(each(9, 9506)) }
+test "excerpts that were once told wrongly" { comparison.expect_true_votes(each(9, 9506)) }
 
 // The seeds are fixed, as for other lost connections.
 test "the minutes tell what happened, though keepers are back before their connections time out" {
@@ -370,30 +146,18 @@ test "the minutes tell what happened, though keepers are back before their conne
 test "no result is unsound when keepers are back before their connections time out" (seed: u64) {
   setup = Setup { has_chairs_log: true, keepers_disconnect: true, leaves_ghosts: true }
   truth = Network.run(seed, 120, setup)
-  expect_sound_results(rebuilt(truth), truth)
+  comparison.expect_sound_results(rebuilt(truth), truth)
 }
 
 test "from the chair's log alone, a motion that had no quorum gets no result without a warning" (
   seed: u64,
   keepers_disconnect: Bool,
 ) {
-  expect_doubts(seed, Setup { has_chairs_log: true, keepers_disconnect, notices_in_time: true })
-}
-
-fn expect_doubts(seed: u64, setup: Setup) {
-  truth = Network.run(seed, 120, setup)
-  found = rebuilt(truth, only_log: "ada.log")
-  page = minutes.write(found)
-  for at, poll in polls.take_all(found) {
-    // Once the only log has had a gap, nicknames may have changed hands unseen.
-    if found.views[0].has_gap(0, poll.motion.witness.through) { break }
-    motion = truth.motions[at]
-    if true_verdict(motion) is not :no_quorum { continue }
-    section = printed.motion_section(page, motion.wording) else panic("the chair logs every motion")
-    if section.has("Result: CARRIED") or section.has("Result: DEFEATED") {
-      expect section.any(line => line.starts_with("! The quorum depends on"))
-    }
-  }
+  comparison.expect_doubts(seed, Setup {
+    has_chairs_log: true,
+    keepers_disconnect,
+    notices_in_time: true,
+  })
 }
 
 test "early returns that were once told wrongly" {
@@ -483,46 +247,16 @@ test "a vote may be addressed to a chair from when they first sit" {
   expect votes.map(vote => vote.place.entry) == [4, 5, 7]
 }
 
-// The lines that a motion's warnings cite as reconnections to check.
-fn reconnections_under(page: Str, motion: TrueMotion) -> List<Text> {
-  section = printed.motion_section(page, motion.wording) else return []
-  section.filter_map(line => {
-    cited = try line.strip_prefix("! Check this vote against the timeline")
-    "{(try cited.cut_last(' ').1).trim_suffix(").")}"
-  })
-}
-
 test "every motion near a reconnection beside a split or a heal is pointed out" (
   seed: u64,
   leaves_ghosts: Bool,
 ) {
-  expect_reconnections(seed, leaves_ghosts)
+  comparison.expect_reconnections(seed, leaves_ghosts)
 }
 
 test "heals that no log shows, since others had joined under the lost nicknames" {
   seed = each(88, 6887, 9016, 9200, 9306, 16_408, 19_301)
-  expect_reconnections(u64(seed), leaves_ghosts: seed % 2 == 0)
-}
-
-fn expect_reconnections(seed: u64, leaves_ghosts: Bool) {
-  setup = Setup { has_chairs_log: true, keepers_disconnect: true, leaves_ghosts }
-  truth = Network.run(seed, 120, setup)
-  page = minutes.write(rebuilt(truth))
-  for motion in truth.motions {
-    near = truth.reconnections.filter(back => {
-      motion.put_at - 300 <= back.time
-        and (motion.closed_at is not some(closed) or back.time <= closed + 300)
-    })
-
-    // A log may take other joins for a heal too, but only a real reconnection is ever cited.
-    cited = reconnections_under(page, motion)
-    expect cited == near.map(back => back.record).filter(record => cited.has(record))
-    for back in near {
-      if truth.upheavals.any(time => (time - back.time).abs() <= 120) {
-        expect cited.has(back.record)
-      }
-    }
-  }
+  comparison.expect_reconnections(u64(seed), leaves_ghosts: seed % 2 == 0)
 }
 
 // The columns of README.md's table, and a wrong CARRIED.
@@ -533,21 +267,24 @@ fn faults_of_poll(poll: Poll, motion: TrueMotion) -> List<Fault> {
   var faults = List<Fault>()
   together = poll.tally.together
   is_followed = not motion.saw_it_all.is_empty()
-  if together.size > true_attendance(motion)
+  if together.size > comparison.true_attendance(motion)
       or (is_followed
-        and (together.size < true_attendance(motion) or poll.saw_it_put != motion.rooms[0])) {
+        and (together.size < comparison.true_attendance(motion)
+          or poll.saw_it_put != motion.rooms[0])) {
     faults.push(:attendance)
   }
 
   for member, vote in poll.tally.votes.by_member {
-    if (vote.map(choice => word_for(choice)) else "") != (motion.votes.get(member) else "") {
+    if (vote.map(choice => comparison.word_for(choice)) else "")
+        != (motion.votes.get(member) else "") {
       faults.push(:tally)
     }
   }
 
   // After a gap in the chair's log, which has its own warning, a quorum may well be missed.
   has_quorum = verdict is not :no_quorum
-  if has_quorum != (true_verdict(motion) is not :no_quorum) and (has_quorum or is_followed) {
+  if has_quorum != (comparison.true_verdict(motion) is not :no_quorum)
+      and (has_quorum or is_followed) {
     faults.push(:quorum)
   }
 
@@ -555,7 +292,10 @@ fn faults_of_poll(poll: Poll, motion: TrueMotion) -> List<Fault> {
     faults.push(:two_sides)
   }
 
-  if verdict is :carried and true_verdict(motion) is not :carried { faults.push(:carried) }
+  if verdict is :carried and comparison.true_verdict(motion) is not :carried {
+    faults.push(:carried)
+  }
+
   faults
 }
 
@@ -571,14 +311,18 @@ fn faults_in(seed: u64, setup: Setup) -> List<(Fault, Bool)> {
     for fault in faults_of_poll(poll, motion) { faults.push((fault, motion)) }
   }
 
-  for (kind, line) in misreports(found, truth) {
+  for (kind, line) in comparison.misreports(found, truth) {
     time = truth.votes.first_where(vote => vote.records.has(line))?.time
     motion = truth.motions.last_where(motion => time is some(cast) and motion.put_at <= cast)
     faults.push((if kind is :missing { :unreported } else { :other_warning }, motion))
   }
 
   faults.map(((fault, motion)) => {
-    (fault, motion is some(put) and not reconnections_under(minutes.write(found), put).is_empty())
+    (
+      fault,
+      motion is some(put)
+        and not comparison.reconnections_under(minutes.write(found), put).is_empty(),
+    )
   })
 }
 
@@ -621,70 +365,25 @@ test "renames at a heal that were once taken for omissions from the other side's
 test "omissions that were once filled in wrongly, or missed" {
   setup = Setup { has_chairs_log: true, keepers_disconnect: true, leaves_ghosts: true }
   truth = Network.run(22_781, 120, setup)
-  expect_sound_results(rebuilt(truth), truth)
+  comparison.expect_sound_results(rebuilt(truth), truth)
   expect_true_meeting(7378, Setup { has_chairs_log: true, hides_notices: 0, max_sides: 1 })
 }
 
-// Every log is complete, irssi's show only minutes, and lag spreads out the joins of a heal.
-fn stormy(max_sides: Int) -> Setup {
-  Setup {
-    has_chairs_log: true,
-    irssi_shows_seconds: false,
-    max_lag: 2,
-    max_sides,
-    splits_often: true,
-  }
-}
-
-// The joins and renames that any log is given from another.
-fn given_arrivals(seed: u64, setup: Setup) -> List<Text> {
-  rebuilt(Network.run(seed, 120, setup)).timeline.logs.flat_map(log => {
-    log.entries.filter_map(entry => {
-      if entry.copied_from is none or entry.event.arrival() is none { return none }
-      "{log.name}: {entry.event.describe()}"
-    })
-  })
-}
-
-// How a motion's room or quorum can be wrong about one member.
-type Miscount = added | dropped
-
-fn miscounts(seed: u64, setup: Setup, only_log: Str? = none) -> List<Miscount> {
-  truth = Network.run(seed, 120, setup)
-  var found = List<Miscount>()
-  for poll in polls.take_all(rebuilt(truth, only_log: only_log)) {
-    motion = truth.motions.first_where(motion => motion.wording == poll.motion.wording)
-      else panic("nobody put this motion")
-    together = Set.of(poll.tally.together)
-    if not motion.rooms[0].has_all(poll.saw_it_put)
-        or not motion.rooms.any(room => room.has_all(together)) {
-      _ = found.push_unique(:added)
-    }
-
-    stayers = motion.rooms[0].filter(member => motion.rooms.all(room => room.has(member)))
-    if poll.outcome is :decided(_) and not together.has_all(stayers) {
-      _ = found.push_unique(:dropped)
-    }
-  }
-
-  found
-}
-
 test "a log that lacks nothing is given nobody, however closely the splits follow each other" {
-  expect given_arrivals(u64(each(0..100)), stormy(each(2, 3))) == []
+  expect comparison.given_arrivals(u64(each(0..100)), stormy(each(2, 3))) == []
 }
 
 test "however closely the splits follow each other, no log adds to the chair's room" (seed: u64) {
-  expect not miscounts(seed, stormy(each(2, 3))).has(:added)
+  expect not comparison.miscounts(seed, stormy(each(2, 3))).has(:added)
 }
 
 // The seeds are fixed, since in about one such meeting in 300 a split is dated too early.
 test "however closely the splits follow each other, whoever stays with the chair counts" {
-  expect miscounts(u64(each(0..100)), stormy(each(2, 3))) == []
+  expect comparison.miscounts(u64(each(0..100)), stormy(each(2, 3))) == []
 }
 
 test "close splits that were once told wrongly" {
   (seed, sides) = each((394, 2), (843, 2), (1249, 2), (1398, 2), (1445, 2), (665, 3))
-  expect miscounts(u64(seed), stormy(sides)) == []
-  expect given_arrivals(u64(seed), stormy(sides)) == []
+  expect comparison.miscounts(u64(seed), stormy(sides)) == []
+  expect comparison.given_arrivals(u64(seed), stormy(sides)) == []
 }

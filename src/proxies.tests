@@ -1,25 +1,18 @@
 // Counts simulated meetings with proxies, and compares their minutes with what really happened.
-import ./chat_log
-import ./meeting
 import ./minutes
-import ./network { Network, Setup, TrueMotion }
 import ./printed
-import ./roll
-import ./rules
+import ./simulation/comparison
+import ./simulation/network { Network, Setup, TrueMotion }
 
 // The last member never comes.
 const names: List<Text> = network.member_nicks + ["gus"]
 const absentee = 6
 
-// `holders` is by giver. Long lines are joined again.
+// `holders` is by giver.
 fn minutes_of(truth: Network, holders: Map<Int, Int>) -> Text {
-  members = roll.parse("members", names.map(nick => "{nick}: {nick}, {nick}@home").join("\n"))
-  var agreed = "chair: ada\ndeputy: {names[network.deputy]}\nquorum: {network.quorum}\n"
-  for giver, holder in holders { agreed.add("proxy: {names[giver]} -> {names[holder]}\n") }
-  logs = truth.logs().map(((name, text)) => chat_log.parse(name, text))
-  printed.unwrapped(
-    minutes.write(meeting.rebuild(members, rules.parse("rules", agreed, members), logs))
-  )
+  more_rules = holders.map((giver, holder) => "proxy: {names[giver]} -> {names[holder]}\n").join("")
+  found = comparison.rebuilt(truth, absentees: names[absentee..], more_rules: more_rules)
+  printed.unwrapped(minutes.write(found))
 }
 
 // The absentee gives a proxy, and so does one of those who come.
