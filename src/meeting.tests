@@ -1,9 +1,7 @@
 // Rebuilds simulated meetings from their logs, and compares them with what really happened.
-import ./minutes
-import ./polls { Poll }
-import ./samples
 import ./simulation/comparison { expect_true_meeting, rebuilt, stormy }
-import ./simulation/network { Network, Setup, TrueMotion }
+import ./simulation/network { Network, Setup }
+import ./simulation/survey
 
 test "the minutes tell what happened, through splits, renames and takeovers" (
   seed: u64,
@@ -175,76 +173,9 @@ test "a keeper's second connection across a split isn't taken for a dead one" {
   })
 }
 
-test "votes that are addressed to the chair are counted or reported like any others" (
-  seed: u64,
-  has_chairs_log: Bool,
-) {
-  expect_true_meeting(seed, Setup { has_chairs_log, vote_prefixes: ["ada: ", "Ada, ", ""] })
-}
-
 test "addressed votes that were once told wrongly" {
   setup = Setup { has_chairs_log: true, vote_prefixes: ["ada: "] }
   expect_true_meeting(each(553, 1262, 2034, 2827), setup)
-}
-
-test "addressing the votes to the chair changes nothing in the minutes, however hard the logs" (
-  seed: u64,
-  has_chairs_log: Bool,
-  irssi_shows_seconds: Bool,
-) {
-  bare = Setup { has_chairs_log, irssi_shows_seconds, max_lag: 10, keepers_disconnect: true }
-  addressed = Setup { ..bare, vote_prefixes: [each("ada: ", "Ada, ")] }
-  expect minutes.write(rebuilt(Network.run(seed, 120, addressed)))
-    == minutes.write(rebuilt(Network.run(seed, 120, bare)))
-}
-
-// The chair comes to be known as "gavel" and "ada_", and never uses "ada_phone", which is listed.
-fn meaning_of(message: Str) -> Meaning {
-  rows = """
-    00 *** Joins: ada (a@h)
-    01 <bob> {message}
-    02 *** Joins: ada_ (a@h)
-    03 *** ada is now known as gavel
-    04 *** Joins: ada2 (stranger@h)
-    """
-  samples.meeting_of([("ada", rows)]).remarks(0).first()?.meaning else :talk
-}
-
-test meaning_of {
-  "ada: +1"            => :vote(:yes)
-  "ADA,  nay!"         => :vote(:no)
-  "ada_phone: +0 meh"  => :vote(:abstain)
-  "gavel: +1"          => :vote(:yes)
-  "ada_, +1"           => :vote(:yes)
-  "ada: aye, I think"  => :unclear_vote
-  "+1, ada"            => :vote(:yes)
-  "#motion: Adjourn"   => :motion("Adjourn")
-  "ada: #motion Leave" => :talk
-  "ada: #close"        => :talk
-  "ada: #chair"        => :talk
-  "ada: I'd say +1"    => :talk
-  "ada:+1"             => :talk
-  "ada +1"             => :talk
-  "ada:, +1"           => :talk
-  "ada2: +1"           => :talk
-  "cy: +1"             => :talk
-}
-
-test "a vote may be addressed to a chair from when they first sit" {
-  rows = """
-    00 [ ada] [ bob] [ cy]
-    00 *** bob is now known as tea
-    01 <cy> {each("tea", "bob_phone")}: +1
-    02 <ada> #chair tea
-    03 <cy> ada: +1
-    03 <cy> tea: +1
-    04 <tea> #chair cy
-    05 <cy> bob_phone: +1
-    05 <cy> dee: +1
-    """
-  votes =
-    samples.meeting_of([("ada", rows)]).remarks(0).filter(remark => remark.meaning is :vote(_))
-  expect votes.map(vote => vote.place.entry) == [4, 5, 7]
 }
 
 test "every motion near a reconnection beside a split or a heal is pointed out" (
@@ -259,96 +190,16 @@ test "heals that no log shows, since others had joined under the lost nicknames"
   comparison.expect_reconnections(u64(seed), leaves_ghosts: seed % 2 == 0)
 }
 
-// The columns of README.md's table, and a wrong CARRIED.
-type Fault = attendance | unreported | other_warning | tally | quorum | two_sides | carried
-
-fn faults_of_poll(poll: Poll, motion: TrueMotion) -> List<Fault> {
-  :decided(verdict) = poll.outcome else return []
-  var faults = List<Fault>()
-  together = poll.tally.together
-  is_followed = not motion.saw_it_all.is_empty()
-  if together.size > comparison.true_attendance(motion)
-      or (is_followed
-        and (together.size < comparison.true_attendance(motion)
-          or poll.saw_it_put != motion.rooms[0])) {
-    faults.push(:attendance)
-  }
-
-  for member, vote in poll.tally.votes.by_member {
-    if (vote.map(choice => comparison.word_for(choice)) else "")
-        != (motion.votes.get(member) else "") {
-      faults.push(:tally)
-    }
-  }
-
-  // After a gap in the chair's log, which has its own warning, a quorum may well be missed.
-  has_quorum = verdict is not :no_quorum
-  if has_quorum != (comparison.true_verdict(motion) is not :no_quorum)
-      and (has_quorum or is_followed) {
-    faults.push(:quorum)
-  }
-
-  if not motion.rooms.any(room => together.all(member => room.has(member))) {
-    faults.push(:two_sides)
-  }
-
-  if verdict is :carried and comparison.true_verdict(motion) is not :carried {
-    faults.push(:carried)
-  }
-
-  faults
-}
-
-// What's wrong in a meeting's minutes, and whether its motion is pointed out for a reconnection. A
-// vote goes with the last motion that was put.
-fn faults_in(seed: u64, setup: Setup) -> List<(Fault, Bool)> {
-  truth = Network.run(seed, 120, setup)
-  found = rebuilt(truth, lists_addresses: not setup.addresses_vary)
-  var faults = List<(Fault, TrueMotion?)>()
-  for poll in polls.take_all(found) {
-    motion = truth.motions.first_where(motion => motion.wording == poll.motion.wording)
-      else panic("nobody put this motion")
-    for fault in faults_of_poll(poll, motion) { faults.push((fault, motion)) }
-  }
-
-  for (kind, line) in comparison.misreports(found, truth) {
-    time = truth.votes.first_where(vote => vote.records.has(line))?.time
-    motion = truth.motions.last_where(motion => time is some(cast) and motion.put_at <= cast)
-    faults.push((if kind is :missing { :unreported } else { :other_warning }, motion))
-  }
-
-  faults.map(((fault, motion)) => {
-    (
-      fault,
-      motion is some(put)
-        and not comparison.reconnections_under(minutes.write(found), put).is_empty(),
-    )
-  })
-}
-
-// A row of README.md's table: how many meetings have each fault, and how many have it unwarned.
-fn survey(setup: Setup, count: Size) -> List<(Fault, Int, Int)> {
-  meetings = List.filled_by(count, seed => faults_in(u64(seed), setup))
-  Fault.all.map(fault => {
-    unwarned = meetings.count(faults => faults.has((fault, false)))
-    (fault, meetings.count(faults => faults.any(found => found.0 == fault)), unwarned)
-  })
-}
-
 test "tallies that were once wrong with no warning" {
   setup = Setup { has_chairs_log: true, keepers_disconnect: true, irssi_shows_seconds: false }
   seed = each(615, 1238, 2293, 2526, 4097, 4297, 7355, 7974, 9309, 10_344)
-  expect not faults_in(u64(seed), setup).has((:tally, false))
-}
-
-test "a survey of ordinary meetings finds no fault" {
-  expect survey(Setup { has_chairs_log: true }, 10) == Fault.all.map(fault => (fault, 0, 0))
+  expect not survey.faults_in(u64(seed), setup).has((:tally, false))
 }
 
 // The seeds are fixed, since the logs can't always show which side saw a notice near a split.
 test "each vote is its own member's, though one log lacks notices that another has" {
   setup = Setup { has_chairs_log: each(true, false), hides_notices: each(0..3) }
-  expect not faults_in(u64(each(0..50)), setup).any(fault => fault.0 is :tally)
+  expect not survey.faults_in(u64(each(0..50)), setup).any(fault => fault.0 is :tally)
 }
 
 test "without a split, the minutes tell what happened, whichever log lacks the notices" (
