@@ -157,25 +157,6 @@ test "a motion is minuted once and in full, however it reached the other log" wi
 
 const four_members = "Ada: ada\nBob: bob\nCy: cy\nDee: dee\n"
 
-const preamble = """
-  DRAFT MINUTES: Founding meeting
-    Chair: Ada
-    Quorum: 3 of 4 members
-    Majority: more than 1/2 of the votes for and against
-
-  """
-
-// `expected` is all that follows the preamble.
-fn expect_minutes(members: Str, logs: [(Str, Str)], expected: Str) {
-  with_tool(() => {
-    write_file("members.txt", members)
-    write_file("rules.txt", "chair: Ada\nquorum: 3\n")
-    for (name, rows) in logs { write_file(name, "{rows}\n") }
-    expect run_command("{minutes_command} {logs.map(log => log.0).join(" ")}")
-      == CommandResult { stdout: "{preamble}\n{expected}" }
-  })
-}
-
 const bobcat_at_bobs_address = """
   [19:00:00] *** Joins: ada (ada@a.example)
   [19:00:10] *** Joins: bob (znc@bouncer.example)
@@ -191,6 +172,8 @@ const bobcat_at_bobs_address = """
 
 test "a stranger at a member's address can't change their vote" with scenarios {
   expected = """
+    {heading(quorum: "3 of 4")}
+
     LOGS
       ada.log: 19:00:00 to 19:02:00 (all times are by its clock)
 
@@ -219,11 +202,18 @@ test "a stranger at a member's address can't change their vote" with scenarios {
           member's line in members.txt.
 
     """
-  expect_minutes(four_members, [("ada.log", bobcat_at_bobs_address)], expected)
+  expect_minutes(
+    "chair: Ada\nquorum: 3\n",
+    [("ada.log", bobcat_at_bobs_address)],
+    expected,
+    members: four_members,
+  )
 }
 
 test "the secretary can vouch for a new nickname at a member's address" with scenarios {
   expected = """
+    {heading(quorum: "3 of 4")}
+
     LOGS
       ada.log: 19:00:00 to 19:02:00 (all times are by its clock)
 
@@ -247,7 +237,12 @@ test "the secretary can vouch for a new nickname at a member's address" with sce
 
     """
   members = four_members.replace("bob", "bob, ada.log:4")
-  expect_minutes(members, [("ada.log", bobcat_at_bobs_address)], expected)
+  expect_minutes(
+    "chair: Ada\nquorum: 3\n",
+    [("ada.log", bobcat_at_bobs_address)],
+    expected,
+    members: members,
+  )
 }
 
 test "a second member at an address can't change the first one's vote" with scenarios {
@@ -266,6 +261,8 @@ test "a second member at an address can't change the first one's vote" with scen
     [19:02:00] <ada> #close
     """
   expected = """
+    {heading(quorum: "3 of 4")}
+
     LOGS
       ada.log: 19:00:00 to 19:02:00 (all times are by its clock)
 
@@ -295,7 +292,7 @@ test "a second member at an address can't change the first one's vote" with scen
           members.txt.
 
     """
-  expect_minutes(four_members, [("ada.log", ada)], expected)
+  expect_minutes("chair: Ada\nquorum: 3\n", [("ada.log", ada)], expected, members: four_members)
 }
 
 test "whoever takes a member's nickname at a gateway can't change their vote" with scenarios {
@@ -316,6 +313,8 @@ test "whoever takes a member's nickname at a gateway can't change their vote" wi
     [19:02:00] <ada> #close
     """
   expected = """
+    {heading(quorum: "3 of 4")}
+
     LOGS
       ada.log: 19:00:00 to 19:02:00 (all times are by its clock)
 
@@ -344,7 +343,7 @@ test "whoever takes a member's nickname at a gateway can't change their vote" wi
           members.txt.
 
     """
-  expect_minutes(members, [("ada.log", ada)], expected)
+  expect_minutes("chair: Ada\nquorum: 3\n", [("ada.log", ada)], expected, members: members)
 }
 
 test "a vote that's addressed to the chair counts" with scenarios {
@@ -362,6 +361,8 @@ test "a vote that's addressed to the chair counts" with scenarios {
     [19:02:00] <ada> #close
     """
   expected = """
+    {heading(quorum: "3 of 4")}
+
     LOGS
       ada.log: 19:00:00 to 19:02:00 (all times are by its clock)
 
@@ -385,7 +386,7 @@ test "a vote that's addressed to the chair counts" with scenarios {
       ! Not counted: Bob began a sentence with a voting word (19:01:50, ada.log:10).
 
     """
-  expect_minutes(four_members, [("ada.log", ada)], expected)
+  expect_minutes("chair: Ada\nquorum: 3\n", [("ada.log", ada)], expected, members: four_members)
 }
 
 test "a vote that's addressed to the chair from the far side is reported" with scenarios {
@@ -409,6 +410,8 @@ test "a vote that's addressed to the chair from the far side is reported" with s
     [19:01:40] <dee> ada: -1
     """
   expected = """
+    {heading(quorum: "3 of 4")}
+
     LOGS
       ada.log: 19:00:00 to 19:02:00 (all times are by its clock)
       dee.log: 19:00:30 to 19:01:40 (its clock agrees)
@@ -443,7 +446,12 @@ test "a vote that's addressed to the chair from the far side is reported" with s
           which WOULD CHANGE THE RESULT.
 
     """
-  expect_minutes(four_members, [("ada.log", ada), ("dee.log", dee)], expected)
+  expect_minutes(
+    "chair: Ada\nquorum: 3\n",
+    [("ada.log", ada), ("dee.log", dee)],
+    expected,
+    members: four_members,
+  )
 }
 
 test "a vote near a keeper's reconnection beside a split is pointed out" with scenarios {
@@ -486,6 +494,8 @@ test "a vote near a keeper's reconnection beside a split is pointed out" with sc
     19:16:00 < ada> #close
     """
   expected = """
+    {heading(quorum: "3 of 4")}
+
     LOGS
       ada.log: 19:00:00 to 19:16:00 (all times are by its clock)
       bob.log: 19:00:10 to 19:16:00 (its clock agrees)
@@ -527,7 +537,12 @@ test "a vote near a keeper's reconnection beside a split is pointed out" with sc
       Abstained: none
 
     """
-  expect_minutes(four_members, [("ada.log", ada), ("bob.log", bob)], expected)
+  expect_minutes(
+    "chair: Ada\nquorum: 3\n",
+    [("ada.log", ada), ("bob.log", bob)],
+    expected,
+    members: four_members,
+  )
 }
 
 const five_joins = """
@@ -541,12 +556,39 @@ const five_joins = """
 
 const five_members = "Ada: ada\nBob: bob\nCy: cy\nDee: dee\nEve: eve\n"
 
-fn expect_whole_minutes(
-  agreed: Str,
-  logs: [(Str, Str)],
-  expected: Str,
-  members: Str = five_members,
-) {
+// The parts that most pages of minutes have in common.
+fn heading(quorum: Str, has_deputy: Bool = false) -> Text {
+  """
+    DRAFT MINUTES: Founding meeting
+      Chair: Ada{if has_deputy { "\n  Deputy: Bob" } else { "" }}
+      Quorum: {quorum} members
+      Majority: more than 1/2 of the votes for and against
+    """
+}
+
+const all_five_attend = """
+  ATTENDANCE
+    Ada, as ada
+    Bob, as bob
+    Cy, as cy
+    Dee, as dee
+    Eve, as eve
+    Members not seen: none
+    Others, not counted: none
+  """
+
+const all_but_eve_attend = """
+  ATTENDANCE
+    Ada, as ada
+    Bob, as bob
+    Cy, as cy
+    Dee, as dee
+    Members not seen (1): Eve
+    Others, not counted: none
+  """
+
+// Runs `minutes` on these files, and compares all that it prints. `agreed` is the rules.
+fn expect_minutes(agreed: Str, logs: [(Str, Str)], expected: Str, members: Str = five_members) {
   with_tool(() => {
     write_file("members.txt", members)
     write_file("rules.txt", agreed)
@@ -574,22 +616,12 @@ test "the chair hands over, and becomes an ordinary member" with scenarios {
     [19:05:10] <cy> +1
     """
   expected = """
-    DRAFT MINUTES: Founding meeting
-      Chair: Ada
-      Quorum: 3 of 5 members
-      Majority: more than 1/2 of the votes for and against
+    {heading(quorum: "3 of 5")}
 
     LOGS
       ada.log: 19:00:00 to 19:05:10 (all times are by its clock)
 
-    ATTENDANCE
-      Ada, as ada
-      Bob, as bob
-      Cy, as cy
-      Dee, as dee
-      Eve, as eve
-      Members not seen: none
-      Others, not counted: none
+    {all_five_attend}
 
     CHANGES OF CHAIR
       Ada handed the chair to Bob (19:02:30, ada.log:11).
@@ -624,7 +656,7 @@ test "the chair hands over, and becomes an ordinary member" with scenarios {
           Adopt the logo
 
     """
-  expect_whole_minutes("chair: Ada\nquorum: 3\n", [("ada.log", ada)], expected)
+  expect_minutes("chair: Ada\nquorum: 3\n", [("ada.log", ada)], expected)
 }
 
 test "a handover ends the open vote, and a stranger never gets the chair" with scenarios {
@@ -641,10 +673,7 @@ test "a handover ends the open vote, and a stranger never gets the chair" with s
     [19:02:00] <tea> #close
     """
   expected = """
-    DRAFT MINUTES: Founding meeting
-      Chair: Ada
-      Quorum: 3 of 5 members
-      Majority: more than 1/2 of the votes for and against
+    {heading(quorum: "3 of 5")}
 
     LOGS
       ada.log: 19:00:00 to 19:02:00 (all times are by its clock)
@@ -683,7 +712,7 @@ test "a handover ends the open vote, and a stranger never gets the chair" with s
           (19:01:15, ada.log:11).
 
     """
-  expect_whole_minutes("chair: Ada\nquorum: 3\n", [("ada.log", ada)], expected)
+  expect_minutes("chair: Ada\nquorum: 3\n", [("ada.log", ada)], expected)
 }
 
 test "the deputy takes over on the larger side, and hands back after the heal" with scenarios {
@@ -729,24 +758,13 @@ test "the deputy takes over on the larger side, and hands back after the heal" w
     [19:08:00] <ada> #close
     """
   expected = """
-    DRAFT MINUTES: Founding meeting
-      Chair: Ada
-      Deputy: Bob
-      Quorum: 2 of 5 members
-      Majority: more than 1/2 of the votes for and against
+    {heading(quorum: "2 of 5", has_deputy: true)}
 
     LOGS
       ada.log: 19:00:00 to 19:08:00 (all times are by its clock)
       bob.log: 19:00:10 to 19:08:00 (its clock agrees)
 
-    ATTENDANCE
-      Ada, as ada
-      Bob, as bob
-      Cy, as cy
-      Dee, as dee
-      Eve, as eve
-      Members not seen: none
-      Others, not counted: none
+    {all_five_attend}
 
     CHANGES OF CHAIR
       Bob took the chair from Ada (19:02:00, bob.log:8).
@@ -790,7 +808,7 @@ test "the deputy takes over on the larger side, and hands back after the heal" w
           Adopt the name Larkspur
 
     """
-  expect_whole_minutes(
+  expect_minutes(
     "chair: Ada\ndeputy: Bob\nquorum: 2\n",
     [("ada.log", ada), ("bob.log", bob)],
     expected,
@@ -829,24 +847,13 @@ test "each attempt that fails is reported once, with its reason" with scenarios 
     [19:03:30] <bob> #motion Adopt the name Foxglove
     """
   expected = """
-    DRAFT MINUTES: Founding meeting
-      Chair: Ada
-      Deputy: Bob
-      Quorum: 2 of 5 members
-      Majority: more than 1/2 of the votes for and against
+    {heading(quorum: "2 of 5", has_deputy: true)}
 
     LOGS
       ada.log: 19:00:00 to 19:05:00 (all times are by its clock)
       bob.log: 19:00:10 to 19:03:30 (its clock agrees)
 
-    ATTENDANCE
-      Ada, as ada
-      Bob, as bob
-      Cy, as cy
-      Dee, as dee
-      Eve, as eve
-      Members not seen: none
-      Others, not counted: none
+    {all_five_attend}
 
     SPLITS, FROM EACH SIDE THAT HAS A LOG
       At 19:02:00, ada.log:12
@@ -877,7 +884,7 @@ test "each attempt that fails is reported once, with its reason" with scenarios 
           (19:03:00, bob.log:13).
 
     """
-  expect_whole_minutes(
+  expect_minutes(
     "chair: Ada\ndeputy: Bob\nquorum: 2\n",
     [("ada.log", ada), ("bob.log", bob)],
     expected,
@@ -906,23 +913,12 @@ test "a takeover ends the vote that the chair left open" with scenarios {
     [19:03:30] <bob> #close
     """
   expected = """
-    DRAFT MINUTES: Founding meeting
-      Chair: Ada
-      Deputy: Bob
-      Quorum: 3 of 5 members
-      Majority: more than 1/2 of the votes for and against
+    {heading(quorum: "3 of 5", has_deputy: true)}
 
     LOGS
       bob.log: 19:00:00 to 19:03:30 (all times are by its clock)
 
-    ATTENDANCE
-      Ada, as ada
-      Bob, as bob
-      Cy, as cy
-      Dee, as dee
-      Eve, as eve
-      Members not seen: none
-      Others, not counted: none
+    {all_five_attend}
 
     CHANGES OF CHAIR
       Bob took the chair from Ada (19:02:00, bob.log:11).
@@ -951,7 +947,7 @@ test "a takeover ends the vote that the chair left open" with scenarios {
       Abstained: none
 
     """
-  expect_whole_minutes("chair: Ada\ndeputy: Bob\nquorum: 3\n", [("bob.log", bob)], expected)
+  expect_minutes("chair: Ada\ndeputy: Bob\nquorum: 3\n", [("bob.log", bob)], expected)
 }
 
 test "a chair who has been replaced across a split can't close their vote" with scenarios {
@@ -981,24 +977,13 @@ test "a chair who has been replaced across a split can't close their vote" with 
     [19:02:00] <bob> #chair
     """
   expected = """
-    DRAFT MINUTES: Founding meeting
-      Chair: Ada
-      Deputy: Bob
-      Quorum: 3 of 5 members
-      Majority: more than 1/2 of the votes for and against
+    {heading(quorum: "3 of 5", has_deputy: true)}
 
     LOGS
       ada.log: 19:00:00 to 19:03:00 (all times are by its clock)
       bob.log: 19:00:10 to 19:02:00 (its clock agrees)
 
-    ATTENDANCE
-      Ada, as ada
-      Bob, as bob
-      Cy, as cy
-      Dee, as dee
-      Eve, as eve
-      Members not seen: none
-      Others, not counted: none
+    {all_five_attend}
 
     CHANGES OF CHAIR
       Bob took the chair from Ada (19:02:00, bob.log:12).
@@ -1022,7 +1007,7 @@ test "a chair who has been replaced across a split can't close their vote" with 
       Abstained: none
 
     """
-  expect_whole_minutes(
+  expect_minutes(
     "chair: Ada\ndeputy: Bob\nquorum: 3\n",
     [("ada.log", ada), ("bob.log", bob)],
     expected,
@@ -1041,22 +1026,12 @@ test "the rules' chair takes the chair back, by the rules' own word" with scenar
     [19:04:00] <ada> #close
     """
   expected = """
-    DRAFT MINUTES: Founding meeting
-      Chair: Ada
-      Quorum: 3 of 5 members
-      Majority: more than 1/2 of the votes for and against
+    {heading(quorum: "3 of 5")}
 
     LOGS
       ada.log: 19:00:00 to 19:04:00 (all times are by its clock)
 
-    ATTENDANCE
-      Ada, as ada
-      Bob, as bob
-      Cy, as cy
-      Dee, as dee
-      Eve, as eve
-      Members not seen: none
-      Others, not counted: none
+    {all_five_attend}
 
     CHANGES OF CHAIR
       Ada handed the chair to Cy (19:01:10, ada.log:7).
@@ -1078,7 +1053,7 @@ test "the rules' chair takes the chair back, by the rules' own word" with scenar
           ada.log:9).
 
     """
-  expect_whole_minutes("chair: Ada\nquorum: 3\nhandover: !gavel\n", [("ada.log", ada)], expected)
+  expect_minutes("chair: Ada\nquorum: 3\nhandover: !gavel\n", [("ada.log", ada)], expected)
 }
 
 test "proxies that can't be used are refused" with scenarios {
@@ -1134,7 +1109,7 @@ test "a proxy is in the giver's place, and its name is never broken" with scenar
       Abstained: none
 
     """
-  expect_whole_minutes(
+  expect_minutes(
     "chair: Ada Okafor\nquorum: 4\nproxy: Dee Ray -> Bob Lindqvist\n",
     [("ada.log", ada)],
     expected,
@@ -1156,10 +1131,7 @@ test "a holder's changed or late vote gets one warning" with scenarios {
     [19:02:30] <bob> +1
     """
   expected = """
-    DRAFT MINUTES: Founding meeting
-      Chair: Ada
-      Quorum: 3 of 5 members
-      Majority: more than 1/2 of the votes for and against
+    {heading(quorum: "3 of 5")}
       Proxies (2): Dee (by Bob), Eve (by Bob)
 
     LOGS
@@ -1185,7 +1157,7 @@ test "a holder's changed or late vote gets one warning" with scenarios {
       ! Bob changed their vote, and the last one stands (19:01:40, ada.log:8).
 
     """
-  expect_whole_minutes(
+  expect_minutes(
     "chair: Ada\nquorum: 3\nproxy: Eve -> Bob\nproxy: Dee -> Bob\n",
     [("ada.log", ada)],
     expected,
@@ -1212,10 +1184,7 @@ test "a proxy follows a holder who keeps silent, abstains or leaves" with scenar
     [19:06:00] <ada> #close
     """
   expected = """
-    DRAFT MINUTES: Founding meeting
-      Chair: Ada
-      Quorum: 4 of 5 members
-      Majority: more than 1/2 of the votes for and against
+    {heading(quorum: "4 of 5")}
       Proxies (1): Dee (by Bob)
 
     LOGS
@@ -1262,7 +1231,7 @@ test "a proxy follows a holder who keeps silent, abstains or leaves" with scenar
           missing.
 
     """
-  expect_whole_minutes("chair: Ada\nquorum: 4\nproxy: Dee -> Bob\n", [("ada.log", ada)], expected)
+  expect_minutes("chair: Ada\nquorum: 4\nproxy: Dee -> Bob\n", [("ada.log", ada)], expected)
 }
 
 test "a holder who is cut off takes the proxy along" with scenarios {
@@ -1291,10 +1260,7 @@ test "a holder who is cut off takes the proxy along" with scenarios {
     [19:01:50] <bob> -1
     """
   expected = """
-    DRAFT MINUTES: Founding meeting
-      Chair: Ada
-      Quorum: 3 of 5 members
-      Majority: more than 1/2 of the votes for and against
+    {heading(quorum: "3 of 5")}
       Proxies (1): Dee (by Bob)
 
     LOGS
@@ -1331,7 +1297,7 @@ test "a holder who is cut off takes the proxy along" with scenarios {
           which WOULD CHANGE THE RESULT.
 
     """
-  expect_whole_minutes(
+  expect_minutes(
     "chair: Ada\nquorum: 3\nproxy: Dee -> Bob\n",
     [("ada.log", ada), ("bob.log", bob)],
     expected,
@@ -1355,11 +1321,7 @@ test "proxies play no part in a takeover" with scenarios {
     [19:04:00] <bob> #chair
     """
   expected = """
-    DRAFT MINUTES: Founding meeting
-      Chair: Ada
-      Deputy: Bob
-      Quorum: 3 of 6 members
-      Majority: more than 1/2 of the votes for and against
+    {heading(quorum: "3 of 6", has_deputy: true)}
       Proxies (2): Dee (by Bob), Fay (by Cy)
 
     LOGS
@@ -1393,7 +1355,7 @@ test "proxies play no part in a takeover" with scenarios {
           (19:04:00, bob.log:13).
 
     """
-  expect_whole_minutes(
+  expect_minutes(
     "chair: Ada\ndeputy: Bob\nquorum: 3\nproxy: Dee -> Bob\nproxy: Fay -> Cy\n",
     [("bob.log", bob)],
     expected,
@@ -1416,10 +1378,7 @@ test "a stranger at the keeper's address can't change her vote, though she asks 
     19:03:00 <ada> #close
     """
   expected = """
-    DRAFT MINUTES: Founding meeting
-      Chair: Ada
-      Quorum: 3 of 5 members
-      Majority: more than 1/2 of the votes for and against
+    {heading(quorum: "3 of 5")}
 
     LOGS
       ada.log: 19:00:00 to 19:03:00 (all times are by its clock)
@@ -1449,7 +1408,7 @@ test "a stranger at the keeper's address can't change her vote, though she asks 
           members.txt.
 
     """
-  expect_whole_minutes("chair: Ada\nquorum: 3\n", [("ada.log", ada)], expected)
+  expect_minutes("chair: Ada\nquorum: 3\n", [("ada.log", ada)], expected)
 }
 
 test "a stranger can't change a vote in a log that lacks the quit and the join" with scenarios {
@@ -1476,10 +1435,7 @@ test "a stranger can't change a vote in a log that lacks the quit and the join" 
     19:03:00 <ada> #close
     """
   expected = """
-    DRAFT MINUTES: Founding meeting
-      Chair: Ada
-      Quorum: 3 of 5 members
-      Majority: more than 1/2 of the votes for and against
+    {heading(quorum: "3 of 5")}
 
     LOGS
       ada.log: 19:00:00 to 19:03:00 (all times are by its clock)
@@ -1509,7 +1465,7 @@ test "a stranger can't change a vote in a log that lacks the quit and the join" 
           counted. If it was Bob, add cy.log:8 to that member's line in members.txt.
 
     """
-  expect_whole_minutes("chair: Ada\nquorum: 3\n", [("ada.log", ada), ("cy.log", cy)], expected)
+  expect_minutes("chair: Ada\nquorum: 3\n", [("ada.log", ada), ("cy.log", cy)], expected)
 }
 
 test "a log's own lines can be vouched for, though it's given another's" with scenarios {
@@ -1545,10 +1501,7 @@ test "a member whom the chair saw quit makes no quorum, though another log lacks
     19:31:00 <ada> #close
     """
   expected = """
-    DRAFT MINUTES: Founding meeting
-      Chair: Ada
-      Quorum: 3 of 5 members
-      Majority: more than 1/2 of the votes for and against
+    {heading(quorum: "3 of 5")}
 
     LOGS
       ada.log: 19:00:00 to 19:31:00 (all times are by its clock)
@@ -1572,7 +1525,7 @@ test "a member whom the chair saw quit makes no quorum, though another log lacks
       Abstained: none
 
     """
-  expect_whole_minutes("chair: Ada\nquorum: 3\n", [("ada.log", ada), ("bob.log", bob)], expected)
+  expect_minutes("chair: Ada\nquorum: 3\n", [("ada.log", ada), ("bob.log", bob)], expected)
 }
 
 test "a sentence that's said in each of a log's two files doesn't put one on top of the other"
@@ -1596,10 +1549,7 @@ test "a sentence that's said in each of a log's two files doesn't put one on top
     [00:14:10] <ada> #close
     """
   expected = """
-    DRAFT MINUTES: Founding meeting
-      Chair: Ada
-      Quorum: 3 of 5 members
-      Majority: more than 1/2 of the votes for and against
+    {heading(quorum: "3 of 5")}
 
     LOGS
       ada.log: 23:40:00 to 23:45:00 (all times are by its clock)
@@ -1644,11 +1594,7 @@ test "a sentence that's said in each of a log's two files doesn't put one on top
           as it stands.
 
     """
-  expect_whole_minutes(
-    "chair: Ada\nquorum: 3\n",
-    [("ada.log", ada), ("ada.2.log", ada_2)],
-    expected,
-  )
+  expect_minutes("chair: Ada\nquorum: 3\n", [("ada.log", ada), ("ada.2.log", ada_2)], expected)
 }
 
 test "members who had looked in by phone are still cut off, and the takeover fails" with scenarios {
@@ -1665,11 +1611,7 @@ test "members who had looked in by phone are still cut off, and the takeover fai
     19:07:00 <bob> #close
     """
   expected = """
-    DRAFT MINUTES: Founding meeting
-      Chair: Ada
-      Deputy: Bob
-      Quorum: 2 of 5 members
-      Majority: more than 1/2 of the votes for and against
+    {heading(quorum: "2 of 5", has_deputy: true)}
 
     LOGS
       bob.log: 19:00:00 to 19:07:00 (all times are by its clock)
@@ -1698,7 +1640,7 @@ test "members who had looked in by phone are still cut off, and the takeover fai
           (19:05:00, bob.log:7).
 
     """
-  expect_whole_minutes(
+  expect_minutes(
     "chair: Ada\ndeputy: Bob\nquorum: 2\n",
     [("bob.log", bob)],
     expected,
@@ -1726,24 +1668,13 @@ test "the deputy can't take over from a larger side whose log has fallen quiet" 
     19:07:00 <bob> #close
     """
   expected = """
-    DRAFT MINUTES: Founding meeting
-      Chair: Ada
-      Deputy: Bob
-      Quorum: 2 of 5 members
-      Majority: more than 1/2 of the votes for and against
+    {heading(quorum: "2 of 5", has_deputy: true)}
 
     LOGS
       ada.log: 19:00:00 to 19:04:00 (all times are by its clock)
       bob.log: 19:00:00 to 19:07:00 (its clock agrees)
 
-    ATTENDANCE
-      Ada, as ada
-      Bob, as bob
-      Cy, as cy
-      Dee, as dee
-      Eve, as eve
-      Members not seen: none
-      Others, not counted: none
+    {all_five_attend}
 
     SPLITS, FROM EACH SIDE THAT HAS A LOG
       At 19:02:00, ada.log:3
@@ -1762,7 +1693,7 @@ test "the deputy can't take over from a larger side whose log has fallen quiet" 
           (19:05:00, bob.log:4).
 
     """
-  expect_whole_minutes(
+  expect_minutes(
     "chair: Ada\ndeputy: Bob\nquorum: 2\n",
     [("ada.log", ada), ("bob.log", bob)],
     expected,
@@ -1794,23 +1725,14 @@ test "a giver who goes home from the far side counts by her holder" with scenari
     19:11:00 <ada> #close
     """
   expected = """
-    DRAFT MINUTES: Founding meeting
-      Chair: Ada
-      Quorum: 4 of 5 members
-      Majority: more than 1/2 of the votes for and against
+    {heading(quorum: "4 of 5")}
       Proxies (1): Dee (by Bob)
 
     LOGS
       ada.log: 19:00:00 to 19:11:00 (all times are by its clock)
       cy.log: 19:00:00 to 19:11:00 (its clock agrees)
 
-    ATTENDANCE
-      Ada, as ada
-      Bob, as bob
-      Cy, as cy
-      Dee, as dee
-      Members not seen (1): Eve
-      Others, not counted: none
+    {all_but_eve_attend}
 
     SPLITS, FROM EACH SIDE THAT HAS A LOG
       At 19:02:00, ada.log:3
@@ -1829,7 +1751,7 @@ test "a giver who goes home from the far side counts by her holder" with scenari
       Abstained: none
 
     """
-  expect_whole_minutes(
+  expect_minutes(
     "chair: Ada\nquorum: 4\nproxy: Dee -> Bob\n",
     [("ada.log", ada), ("cy.log", cy)],
     expected,
@@ -1860,10 +1782,7 @@ test "a member who is renamed as a split heals is still that member" with scenar
     [19:05:00] *** Joins: ada (a@a)
     """
   expected = """
-    DRAFT MINUTES: Founding meeting
-      Chair: Ada
-      Quorum: 3 of 5 members
-      Majority: more than 1/2 of the votes for and against
+    {heading(quorum: "3 of 5")}
 
     LOGS
       ada.log: 19:00:00 to 19:11:00 (all times are by its clock)
@@ -1893,7 +1812,7 @@ test "a member who is renamed as a split heals is still that member" with scenar
       Abstained: none
 
     """
-  expect_whole_minutes("chair: Ada\nquorum: 3\n", [("ada.log", ada), ("bob.log", bob)], expected)
+  expect_minutes("chair: Ada\nquorum: 3\n", [("ada.log", ada), ("bob.log", bob)], expected)
 }
 
 test "a member whom a second split took stays cut off, though another log has the first heal"
@@ -1925,23 +1844,13 @@ test "a member whom a second split took stays cut off, though another log has th
     19:19:00 <ada> Thanks, we are adjourned
     """
   expected = """
-    DRAFT MINUTES: Founding meeting
-      Chair: Ada
-      Quorum: 3 of 5 members
-      Majority: more than 1/2 of the votes for and against
+    {heading(quorum: "3 of 5")}
 
     LOGS
       ada.log: 19:00:00 to 19:19:00 (all times are by its clock)
       bob.log: 19:00:00 to 19:19:00 (its clock agrees)
 
-    ATTENDANCE
-      Ada, as ada
-      Bob, as bob
-      Cy, as cy
-      Dee, as dee
-      Eve, as eve
-      Members not seen: none
-      Others, not counted: none
+    {all_five_attend}
 
     SPLITS, FROM EACH SIDE THAT HAS A LOG
       At 19:03:00, ada.log:4
@@ -1965,7 +1874,7 @@ test "a member whom a second split took stays cut off, though another log has th
       Abstained: none
 
     """
-  expect_whole_minutes("chair: Ada\nquorum: 3\n", [("ada.log", ada), ("bob.log", bob)], expected)
+  expect_minutes("chair: Ada\nquorum: 3\n", [("ada.log", ada), ("bob.log", bob)], expected)
 }
 
 test "a member whom the chair saw quit between two splits makes no quorum" with scenarios {
@@ -2010,23 +1919,13 @@ test "a member whom the chair saw quit between two splits makes no quorum" with 
     [19:17:00] <ada> Thanks, we are adjourned
     """
   expected = """
-    DRAFT MINUTES: Founding meeting
-      Chair: Ada
-      Quorum: 5 of 5 members
-      Majority: more than 1/2 of the votes for and against
+    {heading(quorum: "5 of 5")}
 
     LOGS
       ada.log: 19:00:00 to 19:17:00 (all times are by its clock)
       dee.log: 19:00:00 to 19:17:00 (its clock agrees)
 
-    ATTENDANCE
-      Ada, as ada
-      Bob, as bob
-      Cy, as cy
-      Dee, as dee
-      Eve, as eve
-      Members not seen: none
-      Others, not counted: none
+    {all_five_attend}
 
     SPLITS, FROM EACH SIDE THAT HAS A LOG
       At 19:02:00, ada.log:4
@@ -2049,7 +1948,7 @@ test "a member whom the chair saw quit between two splits makes no quorum" with 
       Abstained: none
 
     """
-  expect_whole_minutes("chair: Ada\nquorum: 5\n", [("ada.log", ada), ("dee.log", dee)], expected)
+  expect_minutes("chair: Ada\nquorum: 5\n", [("ada.log", ada), ("dee.log", dee)], expected)
 }
 
 test "a member who quits on the far side of a second split makes no quorum" with scenarios {
@@ -2085,23 +1984,13 @@ test "a member who quits on the far side of a second split makes no quorum" with
     19:17 <ada> Thanks, we are adjourned
     """
   expected = """
-    DRAFT MINUTES: Founding meeting
-      Chair: Ada
-      Quorum: 5 of 5 members
-      Majority: more than 1/2 of the votes for and against
+    {heading(quorum: "5 of 5")}
 
     LOGS
       ada.log: 19:00:00 to 19:17:00 (all times are by its clock)
       eve.log: 19:00:00 to 19:17:00 (its clock agrees)
 
-    ATTENDANCE
-      Ada, as ada
-      Bob, as bob
-      Cy, as cy
-      Dee, as dee
-      Eve, as eve
-      Members not seen: none
-      Others, not counted: none
+    {all_five_attend}
 
     SPLITS, FROM EACH SIDE THAT HAS A LOG
       At 19:02:00, ada.log:4
@@ -2124,7 +2013,7 @@ test "a member who quits on the far side of a second split makes no quorum" with
       Abstained: none
 
     """
-  expect_whole_minutes("chair: Ada\nquorum: 5\n", [("ada.log", ada), ("eve.log", eve)], expected)
+  expect_minutes("chair: Ada\nquorum: 5\n", [("ada.log", ada), ("eve.log", eve)], expected)
 }
 
 test "a silent member who stayed with the chair counts, though the far side saw her join"
@@ -2170,24 +2059,14 @@ test "a silent member who stayed with the chair counts, though the far side saw 
     19:07:00 <ada> #close
     """
   expected = """
-    DRAFT MINUTES: Founding meeting
-      Chair: Ada
-      Quorum: 3 of 5 members
-      Majority: more than 1/2 of the votes for and against
+    {heading(quorum: "3 of 5")}
 
     LOGS
       ada.log: 19:00:00 to 19:07:00 (all times are by its clock)
       eve.log: 19:00:00 to 19:07:00 (its clock agrees)
       bob.log: 19:00:00 to 19:07:00 (its clock agrees)
 
-    ATTENDANCE
-      Ada, as ada
-      Bob, as bob
-      Cy, as cy
-      Dee, as dee
-      Eve, as eve
-      Members not seen: none
-      Others, not counted: none
+    {all_five_attend}
 
     SPLITS, FROM EACH SIDE THAT HAS A LOG
       At 19:01:00, ada.log:3
@@ -2206,7 +2085,7 @@ test "a silent member who stayed with the chair counts, though the far side saw 
       Abstained: none
 
     """
-  expect_whole_minutes(
+  expect_minutes(
     "chair: Ada\nquorum: 3\n",
     [("ada.log", ada), ("eve.log", eve), ("bob.log", bob)],
     expected,
@@ -2237,22 +2116,13 @@ test "a log that lacks a quit and a join is given both" with scenarios {
     19:17 <ada> Thanks, we are adjourned
     """
   expected = """
-    DRAFT MINUTES: Founding meeting
-      Chair: Ada
-      Quorum: 3 of 5 members
-      Majority: more than 1/2 of the votes for and against
+    {heading(quorum: "3 of 5")}
 
     LOGS
       ada.log: 19:00:00 to 19:17:00 (all times are by its clock)
       bob.log: 19:00:00 to 19:17:00 (its clock agrees)
 
-    ATTENDANCE
-      Ada, as ada
-      Bob, as bob
-      Cy, as cy
-      Dee, as dee
-      Members not seen (1): Eve
-      Others, not counted: none
+    {all_but_eve_attend}
 
     MOTION 1: Adopt the charter
       Result: CARRIED
@@ -2265,7 +2135,7 @@ test "a log that lacks a quit and a join is given both" with scenarios {
       Abstained: none
 
     """
-  expect_whole_minutes("chair: Ada\nquorum: 3\n", [("ada.log", ada), ("bob.log", bob)], expected)
+  expect_minutes("chair: Ada\nquorum: 3\n", [("ada.log", ada), ("bob.log", bob)], expected)
 }
 
 const late_split_ada = """
@@ -2298,23 +2168,14 @@ const late_split_dee = """
 test "a log from the far side shows that a split began before the vote, in any client's format"
     with scenarios {
   expected = """
-    DRAFT MINUTES: Founding meeting
-      Chair: Ada
-      Quorum: 3 of 5 members
-      Majority: more than 1/2 of the votes for and against
+    {heading(quorum: "3 of 5")}
 
     LOGS
       ada.log: 19:00:00 to 19:04:00 (all times are by its clock)
       bob.log: 19:00:00 to 19:04:05 (its clock is 02:00:00 ahead)
       dee.log: 19:00:30 to 19:04:00 (its clock is 05:00:00 behind)
 
-    ATTENDANCE
-      Ada, as ada
-      Bob, as bob
-      Cy, as cy
-      Dee, as dee
-      Members not seen (1): Eve
-      Others, not counted: none
+    {all_but_eve_attend}
 
     SPLITS, FROM EACH SIDE THAT HAS A LOG
       At 19:04:00, ada.log:7, but out of touch from 19:01:00, ada.log:3
@@ -2334,7 +2195,7 @@ test "a log from the far side shows that a split began before the vote, in any c
       Abstained: none
 
     """
-  expect_whole_minutes(
+  expect_minutes(
     "chair: Ada\nquorum: 3\n",
     [("ada.log", late_split_ada), ("bob.log", late_split_bob), ("dee.log", late_split_dee)],
     expected,
@@ -2344,21 +2205,12 @@ test "a log from the far side shows that a split began before the vote, in any c
 test "a quorum that rests on members who are split off just afterward is pointed out"
     with scenarios {
   expected = """
-    DRAFT MINUTES: Founding meeting
-      Chair: Ada
-      Quorum: 3 of 5 members
-      Majority: more than 1/2 of the votes for and against
+    {heading(quorum: "3 of 5")}
 
     LOGS
       ada.log: 19:00:00 to 19:04:00 (all times are by its clock)
 
-    ATTENDANCE
-      Ada, as ada
-      Bob, as bob
-      Cy, as cy
-      Dee, as dee
-      Members not seen (1): Eve
-      Others, not counted: none
+    {all_but_eve_attend}
 
     SPLITS, FROM EACH SIDE THAT HAS A LOG
       At 19:04:00, ada.log:7
@@ -2378,7 +2230,7 @@ test "a quorum that rests on members who are split off just afterward is pointed
           one of them would settle it.
 
     """
-  expect_whole_minutes("chair: Ada\nquorum: 3\n", [("ada.log", late_split_ada)], expected)
+  expect_minutes("chair: Ada\nquorum: 3\n", [("ada.log", late_split_ada)], expected)
 }
 
 test "the timeline shows a split that was noticed late as two columns, by the first log's clock"
@@ -2435,14 +2287,7 @@ test "the rules can give a title, and shares for the quorum and the majority" wi
     LOGS
       ada.log: 19:00:00 to 19:04:00 (all times are by its clock)
 
-    ATTENDANCE
-      Ada, as ada
-      Bob, as bob
-      Cy, as cy
-      Dee, as dee
-      Eve, as eve
-      Members not seen: none
-      Others, not counted: none
+    {all_five_attend}
 
     MOTION 1: Adopt the charter
       Result: CARRIED
@@ -2465,7 +2310,7 @@ test "the rules can give a title, and shares for the quorum and the majority" wi
       Abstained: none
 
     """
-  expect_whole_minutes(
+  expect_minutes(
     "title: Charter night\nchair: Ada\nquorum: at least 2/3\nmajority: at least 2/3\n",
     [("ada.log", ada)],
     expected,
@@ -2483,21 +2328,12 @@ test "a vote has no result if it's never closed, or if no log stays with the cha
     19:03:40 <cy> -1
     """
   expected = """
-    DRAFT MINUTES: Founding meeting
-      Chair: Ada
-      Quorum: 3 of 5 members
-      Majority: more than 1/2 of the votes for and against
+    {heading(quorum: "3 of 5")}
 
     LOGS
       bob.log: 19:00:00 to 19:03:40 (all times are by its clock)
 
-    ATTENDANCE
-      Ada, as ada
-      Bob, as bob
-      Cy, as cy
-      Dee, as dee
-      Members not seen (1): Eve
-      Others, not counted: none
+    {all_but_eve_attend}
 
     SPLITS, FROM EACH SIDE THAT HAS A LOG
       At 19:03:30, bob.log:6
@@ -2528,7 +2364,7 @@ test "a vote has no result if it's never closed, or if no log stays with the cha
           (19:03:40, bob.log:7).
 
     """
-  expect_whole_minutes("chair: Ada\nquorum: 3\n", [("bob.log", bob)], expected)
+  expect_minutes("chair: Ada\nquorum: 3\n", [("bob.log", bob)], expected)
 }
 
 test "the chair's log is followed across its gap if there's no other, with a warning"
@@ -2549,21 +2385,12 @@ test "the chair's log is followed across its gap if there's no other, with a war
     19:04:00 <ada> #close
     """
   expected = """
-    DRAFT MINUTES: Founding meeting
-      Chair: Ada
-      Quorum: 3 of 5 members
-      Majority: more than 1/2 of the votes for and against
+    {heading(quorum: "3 of 5")}
 
     LOGS
       ada.log: 19:00:00 to 19:04:00 (all times are by its clock)
 
-    ATTENDANCE
-      Ada, as ada
-      Bob, as bob
-      Cy, as cy
-      Dee, as dee
-      Members not seen (1): Eve
-      Others, not counted: none
+    {all_but_eve_attend}
 
     MOTION 1: Adopt the charter
       Result: CARRIED
@@ -2580,7 +2407,7 @@ test "the chair's log is followed across its gap if there's no other, with a war
       ! Skipped 1 line in no known format, from ada.log:8.
 
     """
-  expect_whole_minutes("chair: Ada\nquorum: 3\n", [("ada.log", ada)], expected)
+  expect_minutes("chair: Ada\nquorum: 3\n", [("ada.log", ada)], expected)
 }
 
 test "without the chair's log, a vote that crossed the close counts if the first log has it in time"
@@ -2602,22 +2429,13 @@ test "without the chair's log, a vote that crossed the close counts if the first
     19:02:01 <dee> +1
     """
   expected = """
-    DRAFT MINUTES: Founding meeting
-      Chair: Ada
-      Quorum: 3 of 5 members
-      Majority: more than 1/2 of the votes for and against
+    {heading(quorum: "3 of 5")}
 
     LOGS
       bob.log: 19:00:00 to 19:02:00 (all times are by its clock)
       cy.log: 19:00:00 to 19:02:01 (its clock agrees)
 
-    ATTENDANCE
-      Ada, as ada
-      Bob, as bob
-      Cy, as cy
-      Dee, as dee
-      Members not seen (1): Eve
-      Others, not counted: none
+    {all_but_eve_attend}
 
     MOTION 1: Adopt the charter
       Result: CARRIED
@@ -2633,7 +2451,7 @@ test "without the chair's log, a vote that crossed the close counts if the first
           cy.log:6). Only the chair's log can show whether it came in time.
 
     """
-  expect_whole_minutes("chair: Ada\nquorum: 3\n", [("bob.log", bob), ("cy.log", cy)], expected)
+  expect_minutes("chair: Ada\nquorum: 3\n", [("bob.log", bob), ("cy.log", cy)], expected)
 }
 
 test "a vote from the far side is reported, even if it wouldn't change the result" with scenarios {
@@ -2653,22 +2471,13 @@ test "a vote from the far side is reported, even if it wouldn't change the resul
     19:01:40 <dee> -1
     """
   expected = """
-    DRAFT MINUTES: Founding meeting
-      Chair: Ada
-      Quorum: 3 of 5 members
-      Majority: more than 1/2 of the votes for and against
+    {heading(quorum: "3 of 5")}
 
     LOGS
       ada.log: 19:00:00 to 19:02:00 (all times are by its clock)
       dee.log: 19:00:00 to 19:01:40 (its clock agrees)
 
-    ATTENDANCE
-      Ada, as ada
-      Bob, as bob
-      Cy, as cy
-      Dee, as dee
-      Members not seen (1): Eve
-      Others, not counted: none
+    {all_but_eve_attend}
 
     SPLITS, FROM EACH SIDE THAT HAS A LOG
       At 19:01:05, ada.log:3
@@ -2692,5 +2501,5 @@ test "a vote from the far side is reported, even if it wouldn't change the resul
           which wouldn't change the result.
 
     """
-  expect_whole_minutes("chair: Ada\nquorum: 3\n", [("ada.log", ada), ("dee.log", dee)], expected)
+  expect_minutes("chair: Ada\nquorum: 3\n", [("ada.log", ada), ("dee.log", dee)], expected)
 }
