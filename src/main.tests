@@ -1,4 +1,5 @@
-// These tests run the real main on a simulated machine.
+// These tests run the real main on a simulated machine. Those of the meeting's rules are in cases/,
+// by subject, and use the helpers at the end of this file.
 import server/scenarios { CommandResult, read_file, run_command, start_command, write_file }
 import ./printed
 
@@ -14,7 +15,7 @@ const bob_log = """
   [14:02:00] <bob> Ada?\u{1b}[2J
   """
 
-fn with_tool(scene: fn()) {
+pub fn with_tool(scene: fn()) {
   scenarios.run(
     main,
     autostart: false,
@@ -23,7 +24,7 @@ fn with_tool(scene: fn()) {
   )
 }
 
-fn refusal(message: Str) -> CommandResult {
+pub fn refusal(message: Str) -> CommandResult {
   CommandResult { exit_code: 2, stderr: "who-was-there: {message}\n" }
 }
 
@@ -67,7 +68,7 @@ const example = embed "../example/"
 
 fn with_example(scene: fn()) { scenarios.run(main, autostart: false, files: example, scene) }
 
-const minutes_command = "minutes --members members.txt --rules rules.txt"
+pub const minutes_command = "minutes --members members.txt --rules rules.txt"
 
 test "the example's minutes" with scenarios {
   with_example(() => {
@@ -115,6 +116,61 @@ test "a fault in the membership list or the rules is reported at its line" with 
   })
 }
 
+pub const four_members = "Ada: ada\nBob: bob\nCy: cy\nDee: dee\n"
+
+const five_members = "Ada: ada\nBob: bob\nCy: cy\nDee: dee\nEve: eve\n"
+
+pub const five_joins = """
+  [19:00:00] *** Joins: ada (ada@a.example)
+  [19:00:10] *** Joins: bob (bob@b.example)
+  [19:00:20] *** Joins: cy (cy@c.example)
+  [19:00:30] *** Joins: dee (dee@d.example)
+  [19:00:40] *** Joins: eve (eve@e.example)
+
+  """
+
+// The parts that most pages of minutes have in common.
+pub fn heading(quorum: Str, has_deputy: Bool = false) -> Text {
+  """
+    DRAFT MINUTES: Founding meeting
+      Chair: Ada{if has_deputy { "\n  Deputy: Bob" } else { "" }}
+      Quorum: {quorum} members
+      Majority: more than 1/2 of the votes for and against
+    """
+}
+
+pub const all_five_attend = """
+  ATTENDANCE
+    Ada, as ada
+    Bob, as bob
+    Cy, as cy
+    Dee, as dee
+    Eve, as eve
+    Members not seen: none
+    Others, not counted: none
+  """
+
+pub const all_but_eve_attend = """
+  ATTENDANCE
+    Ada, as ada
+    Bob, as bob
+    Cy, as cy
+    Dee, as dee
+    Members not seen (1): Eve
+    Others, not counted: none
+  """
+
+// Runs `minutes` on these files, and compares all that it prints. `agreed` is the rules.
+pub fn expect_minutes(agreed: Str, logs: [(Str, Str)], expected: Str, members: Str = five_members) {
+  with_tool(() => {
+    write_file("members.txt", members)
+    write_file("rules.txt", agreed)
+    for (name, rows) in logs { write_file(name, "{rows}\n") }
+    expect run_command("{minutes_command} {logs.map(log => log.0).join(" ")}")
+      == CommandResult { stdout: expected }
+  })
+}
+
 // Runs `minutes` on Ada's log and Bob's, and returns each motion's heading.
 fn motions_from(ada: [u8], bob: [u8]) -> List<Text> {
   write_file("members.txt", "Ada: ada\nBob: bob")
@@ -153,305 +209,6 @@ test "a motion is minuted once and in full, however it reached the other log" wi
     expect motions_from(log_of_motion(wording), log_of_motion(received)) == ["MOTION 1: {wording}"]
     expect motions_from(log_of_motion(received), log_of_motion(wording)) == ["MOTION 1: {wording}"]
   })
-}
-
-const four_members = "Ada: ada\nBob: bob\nCy: cy\nDee: dee\n"
-
-const bobcat_at_bobs_address = """
-  [19:00:00] *** Joins: ada (ada@a.example)
-  [19:00:10] *** Joins: bob (znc@bouncer.example)
-  [19:00:20] *** Joins: cy (cy@c.example)
-  [19:00:30] *** Joins: bobcat (znc@bouncer.example)
-  [19:01:00] <ada> #motion Adopt the name
-  [19:01:10] <ada> +1
-  [19:01:20] <bob> +1
-  [19:01:30] <cy> -1
-  [19:01:40] <bobcat> -1
-  [19:02:00] <ada> #close
-  """
-
-test "a stranger at a member's address can't change their vote" with scenarios {
-  expected = """
-    {heading(quorum: "3 of 4")}
-
-    LOGS
-      ada.log: 19:00:00 to 19:02:00 (all times are by its clock)
-
-    ATTENDANCE
-      Ada, as ada
-      Bob, as bob
-      Cy, as cy
-      Members not seen (1): Dee
-      Others, not counted (1): bobcat
-
-    MOTION 1: Adopt the name
-      Result: CARRIED
-      Put: 19:01:00, ada.log:5
-      Closed: 19:02:00, ada.log:10
-      Could see it put (3): Ada, Bob, Cy
-      Toward the quorum of 3 (3): Ada, Bob, Cy
-      For (2): Ada, Bob
-      Against (1): Cy
-      Abstained: none
-      ! Not counted: someone named bobcat voted against, but isn't known to be a
-          member (19:01:40, ada.log:9).
-
-    OTHER WARNINGS
-      ! Someone arrived as bobcat from Bob's address znc@bouncer.example at
-          19:00:30. They aren't counted. If it was Bob, add ada.log:4 to that
-          member's line in members.txt.
-
-    """
-  expect_minutes(
-    "chair: Ada\nquorum: 3\n",
-    [("ada.log", bobcat_at_bobs_address)],
-    expected,
-    members: four_members,
-  )
-}
-
-test "the secretary can vouch for a new nickname at a member's address" with scenarios {
-  expected = """
-    {heading(quorum: "3 of 4")}
-
-    LOGS
-      ada.log: 19:00:00 to 19:02:00 (all times are by its clock)
-
-    ATTENDANCE
-      Ada, as ada
-      Bob, as bob, bobcat
-      Cy, as cy
-      Members not seen (1): Dee
-      Others, not counted: none
-
-    MOTION 1: Adopt the name
-      Result: DEFEATED
-      Put: 19:01:00, ada.log:5
-      Closed: 19:02:00, ada.log:10
-      Could see it put (3): Ada, Bob, Cy
-      Toward the quorum of 3 (3): Ada, Bob, Cy
-      For (1): Ada
-      Against (2): Bob, Cy
-      Abstained: none
-      ! Bob changed their vote, and the last one stands (19:01:40, ada.log:9).
-
-    """
-  members = four_members.replace("bob", "bob, ada.log:4")
-  expect_minutes(
-    "chair: Ada\nquorum: 3\n",
-    [("ada.log", bobcat_at_bobs_address)],
-    expected,
-    members: members,
-  )
-}
-
-test "a second member at an address can't change the first one's vote" with scenarios {
-  ada = """
-    [19:00:00] *** Joins: ada (ada@a.example)
-    [19:00:10] *** Joins: bob (znc@bouncer.example)
-    [19:00:20] *** Joins: cy (znc@bouncer.example)
-    [19:00:30] *** Joins: dee (dee@d.example)
-    [19:01:00] <ada> #motion Adopt the name
-    [19:01:10] <ada> +1
-    [19:01:20] <bob> +1
-    [19:01:30] <cy> -1
-    [19:01:35] <dee> +1
-    [19:01:40] *** Joins: dee|laptop (dee@d.example)
-    [19:01:50] <dee|laptop> -1
-    [19:02:00] <ada> #close
-    """
-  expected = """
-    {heading(quorum: "3 of 4")}
-
-    LOGS
-      ada.log: 19:00:00 to 19:02:00 (all times are by its clock)
-
-    ATTENDANCE
-      Ada, as ada
-      Bob, as bob
-      Dee, as dee, dee|laptop
-      Members not seen (1): Cy
-      Others, not counted (1): cy
-
-    MOTION 1: Adopt the name
-      Result: CARRIED
-      Put: 19:01:00, ada.log:5
-      Closed: 19:02:00, ada.log:12
-      Could see it put (3): Ada, Bob, Dee
-      Toward the quorum of 3 (3): Ada, Bob, Dee
-      For (2): Ada, Bob
-      Against (1): Dee
-      Abstained: none
-      ! Not counted: someone named cy voted against, but isn't known to be a member
-          (19:01:30, ada.log:8).
-      ! Dee changed their vote, and the last one stands (19:01:50, ada.log:11).
-
-    OTHER WARNINGS
-      ! Someone from znc@bouncer.example used Cy's nickname cy at 19:00:20. They
-          aren't counted. If it was Cy, add ada.log:3 to that member's line in
-          members.txt.
-
-    """
-  expect_minutes("chair: Ada\nquorum: 3\n", [("ada.log", ada)], expected, members: four_members)
-}
-
-test "whoever takes a member's nickname at a gateway can't change their vote" with scenarios {
-  members = "Ada: ada\nBob: bob, *@gateway.example\nCy: cy, *@gateway.example\nDee: dee\n"
-  ada = """
-    [19:00:00] *** Joins: ada (ada@a.example)
-    [19:00:10] *** Joins: bob (u1@gateway.example)
-    [19:00:20] *** Joins: cy (u2@gateway.example)
-    [19:00:30] *** Quits: cy (u2@gateway.example) (Quit: back soon)
-    [19:00:40] *** Joins: cy (u2@gateway.example)
-    [19:01:00] <ada> #motion Adopt the name
-    [19:01:10] <ada> +1
-    [19:01:20] <bob> +1
-    [19:01:30] <cy> -1
-    [19:01:35] *** Quits: bob (u1@gateway.example) (Quit: bye)
-    [19:01:40] *** Joins: bob (u3@gateway.example)
-    [19:01:45] <bob> -1
-    [19:02:00] <ada> #close
-    """
-  expected = """
-    {heading(quorum: "3 of 4")}
-
-    LOGS
-      ada.log: 19:00:00 to 19:02:00 (all times are by its clock)
-
-    ATTENDANCE
-      Ada, as ada
-      Bob, as bob
-      Cy, as cy
-      Members not seen (1): Dee
-      Others, not counted (1): bob
-
-    MOTION 1: Adopt the name
-      Result: CARRIED
-      Put: 19:01:00, ada.log:6
-      Closed: 19:02:00, ada.log:13
-      Could see it put (3): Ada, Bob, Cy
-      Toward the quorum of 3 (3): Ada, Bob, Cy
-      For (2): Ada, Bob
-      Against (1): Cy
-      Abstained: none
-      ! Not counted: someone named bob voted against, but isn't known to be a member
-          (19:01:45, ada.log:12).
-
-    OTHER WARNINGS
-      ! Someone from u3@gateway.example used Bob's nickname bob at 19:01:40. They
-          aren't counted. If it was Bob, add ada.log:11 to that member's line in
-          members.txt.
-
-    """
-  expect_minutes("chair: Ada\nquorum: 3\n", [("ada.log", ada)], expected, members: members)
-}
-
-test "a vote that's addressed to the chair counts" with scenarios {
-  ada = """
-    [19:00:00] *** Joins: ada (ada@a.example)
-    [19:00:10] *** Joins: bob (bob@b.example)
-    [19:00:20] *** Joins: cy (cy@c.example)
-    [19:00:30] *** Joins: dee (dee@d.example)
-    [19:01:00] <ada> #motion Adopt the name
-    [19:01:20] <bob> ada: +1 gladly
-    [19:01:30] <cy> -1
-    [19:01:40] <dee> Ada, aye
-    [19:01:45] <cy> bob: +1
-    [19:01:50] <bob> ada: nay is what Cy meant
-    [19:02:00] <ada> #close
-    """
-  expected = """
-    {heading(quorum: "3 of 4")}
-
-    LOGS
-      ada.log: 19:00:00 to 19:02:00 (all times are by its clock)
-
-    ATTENDANCE
-      Ada, as ada
-      Bob, as bob
-      Cy, as cy
-      Dee, as dee
-      Members not seen: none
-      Others, not counted: none
-
-    MOTION 1: Adopt the name
-      Result: CARRIED
-      Put: 19:01:00, ada.log:5
-      Closed: 19:02:00, ada.log:11
-      Could see it put (4): Ada, Bob, Cy, Dee
-      Toward the quorum of 3 (4): Ada, Bob, Cy, Dee
-      For (2): Bob, Dee
-      Against (1): Cy
-      Abstained: none
-      ! Not counted: Bob began a sentence with a voting word (19:01:50, ada.log:10).
-
-    """
-  expect_minutes("chair: Ada\nquorum: 3\n", [("ada.log", ada)], expected, members: four_members)
-}
-
-test "a vote that's addressed to the chair from the far side is reported" with scenarios {
-  ada = """
-    [19:00:00] *** Joins: ada (ada@a.example)
-    [19:00:10] *** Joins: bob (bob@b.example)
-    [19:00:20] *** Joins: cy (cy@c.example)
-    [19:00:30] *** Joins: dee (dee@d.example)
-    [19:01:00] <ada> #motion Adopt the name
-    [19:01:10] *** Quits: dee (dee@d.example) (*.net *.split)
-    [19:01:20] <bob> ada: +1
-    [19:01:30] <cy> +0
-    [19:02:00] <ada> #close
-    """
-  dee = """
-    [19:00:30] *** Joins: dee (dee@d.example)
-    [19:01:00] <ada> #motion Adopt the name
-    [19:01:10] *** Quits: ada (ada@a.example) (*.net *.split)
-    [19:01:10] *** Quits: bob (bob@b.example) (*.net *.split)
-    [19:01:10] *** Quits: cy (cy@c.example) (*.net *.split)
-    [19:01:40] <dee> ada: -1
-    """
-  expected = """
-    {heading(quorum: "3 of 4")}
-
-    LOGS
-      ada.log: 19:00:00 to 19:02:00 (all times are by its clock)
-      dee.log: 19:00:30 to 19:01:40 (its clock agrees)
-
-    ATTENDANCE
-      Ada, as ada
-      Bob, as bob
-      Cy, as cy
-      Dee, as dee
-      Members not seen: none
-      Others, not counted: none
-
-    SPLITS, FROM EACH SIDE THAT HAS A LOG
-      At 19:01:10, ada.log:6
-        Lost (1): dee
-      At 19:01:10, dee.log:3
-        Lost (3): ada, bob, cy
-
-    MOTION 1: Adopt the name
-      Result: CARRIED
-      Put: 19:01:00, ada.log:5
-      Closed: 19:02:00, ada.log:9
-      Could see it put (4): Ada, Bob, Cy, Dee
-      Cut off from the chair by the end (1): Dee
-      Toward the quorum of 3 (3): Ada, Bob, Cy
-      For (1): Bob
-      Against: none
-      Abstained (1): Cy
-      ! Not counted: Dee voted against, where the chair couldn't see it (19:01:40,
-          dee.log:6).
-      ! With the votes that the chair couldn't see, it would be 1 for and 1 against,
-          which WOULD CHANGE THE RESULT.
-
-    """
-  expect_minutes(
-    "chair: Ada\nquorum: 3\n",
-    [("ada.log", ada), ("dee.log", dee)],
-    expected,
-    members: four_members,
-  )
 }
 
 test "a vote near a keeper's reconnection beside a split is pointed out" with scenarios {
@@ -543,59 +300,6 @@ test "a vote near a keeper's reconnection beside a split is pointed out" with sc
     expected,
     members: four_members,
   )
-}
-
-const five_joins = """
-  [19:00:00] *** Joins: ada (ada@a.example)
-  [19:00:10] *** Joins: bob (bob@b.example)
-  [19:00:20] *** Joins: cy (cy@c.example)
-  [19:00:30] *** Joins: dee (dee@d.example)
-  [19:00:40] *** Joins: eve (eve@e.example)
-
-  """
-
-const five_members = "Ada: ada\nBob: bob\nCy: cy\nDee: dee\nEve: eve\n"
-
-// The parts that most pages of minutes have in common.
-fn heading(quorum: Str, has_deputy: Bool = false) -> Text {
-  """
-    DRAFT MINUTES: Founding meeting
-      Chair: Ada{if has_deputy { "\n  Deputy: Bob" } else { "" }}
-      Quorum: {quorum} members
-      Majority: more than 1/2 of the votes for and against
-    """
-}
-
-const all_five_attend = """
-  ATTENDANCE
-    Ada, as ada
-    Bob, as bob
-    Cy, as cy
-    Dee, as dee
-    Eve, as eve
-    Members not seen: none
-    Others, not counted: none
-  """
-
-const all_but_eve_attend = """
-  ATTENDANCE
-    Ada, as ada
-    Bob, as bob
-    Cy, as cy
-    Dee, as dee
-    Members not seen (1): Eve
-    Others, not counted: none
-  """
-
-// Runs `minutes` on these files, and compares all that it prints. `agreed` is the rules.
-fn expect_minutes(agreed: Str, logs: [(Str, Str)], expected: Str, members: Str = five_members) {
-  with_tool(() => {
-    write_file("members.txt", members)
-    write_file("rules.txt", agreed)
-    for (name, rows) in logs { write_file(name, "{rows}\n") }
-    expect run_command("{minutes_command} {logs.map(log => log.0).join(" ")}")
-      == CommandResult { stdout: expected }
-  })
 }
 
 test "the chair hands over, and becomes an ordinary member" with scenarios {
@@ -1363,54 +1067,6 @@ test "proxies play no part in a takeover" with scenarios {
   )
 }
 
-test "a stranger at the keeper's address can't change her vote, though she asks for names"
-    with scenarios {
-  ada = """
-    19:00:00 -!- ada [web@gateway] has joined #c
-    19:00:00 [ ada] [ bob] [ cy]
-    19:01:00 -!- mallory [web@gateway] has joined #c
-    19:01:30 [ ada] [ bob] [ cy] [ mallory]
-    19:02:00 <ada> #motion Adopt the charter
-    19:02:10 <ada> +1
-    19:02:20 <bob> +1
-    19:02:30 <cy> -1
-    19:02:40 <mallory> -1
-    19:03:00 <ada> #close
-    """
-  expected = """
-    {heading(quorum: "3 of 5")}
-
-    LOGS
-      ada.log: 19:00:00 to 19:03:00 (all times are by its clock)
-
-    ATTENDANCE
-      Ada, as ada
-      Bob, as bob
-      Cy, as cy
-      Members not seen (2): Dee, Eve
-      Others, not counted (1): mallory
-
-    MOTION 1: Adopt the charter
-      Result: CARRIED
-      Put: 19:02:00, ada.log:5
-      Closed: 19:03:00, ada.log:10
-      Could see it put (3): Ada, Bob, Cy
-      Toward the quorum of 3 (3): Ada, Bob, Cy
-      For (2): Ada, Bob
-      Against (1): Cy
-      Abstained: none
-      ! Not counted: someone named mallory voted against, but isn't known to be a
-          member (19:02:40, ada.log:9).
-
-    OTHER WARNINGS
-      ! Someone arrived as mallory from Ada's address web@gateway at 19:01:00. They
-          aren't counted. If it was Ada, add ada.log:3 to that member's line in
-          members.txt.
-
-    """
-  expect_minutes("chair: Ada\nquorum: 3\n", [("ada.log", ada)], expected)
-}
-
 test "a stranger can't change a vote in a log that lacks the quit and the join" with scenarios {
   ada = """
     19:00:00 [ ada] [ bob] [ cy]
@@ -1756,63 +1412,6 @@ test "a giver who goes home from the far side counts by her holder" with scenari
     [("ada.log", ada), ("cy.log", cy)],
     expected,
   )
-}
-
-test "a member who is renamed as a split heals is still that member" with scenarios {
-  ada = """
-    [19:00:00] *** Joins: ada (a@a)
-    [19:00:10] *** Joins: bob (b@b)
-    [19:00:20] *** Joins: cy (c@c)
-    [19:01:00] <ada> Good evening, all
-    [19:02:00] *** Quits: bob (b@b) (a.net b.net)
-    [19:02:00] *** Quits: cy (c@c) (a.net b.net)
-    [19:05:00] *** Joins: bob (b@b)
-    [19:05:00] *** Joins: Guest42 (c@c)
-    [19:10:00] <ada> #motion Adopt the charter
-    [19:10:10] <bob> +1
-    [19:10:20] <Guest42> +1
-    [19:11:00] <ada> #close
-    """
-  bob = """
-    [19:00:10] *** Joins: bob (b@b)
-    [19:00:20] *** Joins: cy (c@c)
-    [19:01:00] <ada> Good evening, all
-    [19:02:00] *** Quits: ada (a@a) (a.net b.net)
-    [19:05:00] *** cy is now known as Guest42
-    [19:05:00] *** Joins: ada (a@a)
-    """
-  expected = """
-    {heading(quorum: "3 of 5")}
-
-    LOGS
-      ada.log: 19:00:00 to 19:11:00 (all times are by its clock)
-      bob.log: 19:00:10 to 19:05:00 (its clock agrees)
-
-    ATTENDANCE
-      Ada, as ada
-      Bob, as bob
-      Cy, as cy, Guest42
-      Members not seen (2): Dee, Eve
-      Others, not counted: none
-
-    SPLITS, FROM EACH SIDE THAT HAS A LOG
-      At 19:02:00, ada.log:5
-        Lost (2): bob, cy
-      At 19:02:00, bob.log:4
-        Lost (1): ada
-
-    MOTION 1: Adopt the charter
-      Result: CARRIED
-      Put: 19:10:00, ada.log:9
-      Closed: 19:11:00, ada.log:12
-      Could see it put (3): Ada, Bob, Cy
-      Toward the quorum of 3 (3): Ada, Bob, Cy
-      For (2): Bob, Cy
-      Against: none
-      Abstained: none
-
-    """
-  expect_minutes("chair: Ada\nquorum: 3\n", [("ada.log", ada), ("bob.log", bob)], expected)
 }
 
 test "a member whom a second split took stays cut off, though another log has the first heal"
@@ -2259,247 +1858,4 @@ test "the timeline shows a split that was noticed late as two columns, by the fi
     write_file("dee.log", late_split_dee)
     expect run_command("timeline ada.log bob.log dee.log") == CommandResult { stdout: expected }
   })
-}
-
-test "the rules can give a title, and shares for the quorum and the majority" with scenarios {
-  ada = """
-    19:00:00 [ ada] [ bob] [ cy] [ dee] [ eve]
-    19:01:00 <ada> #motion Adopt the charter
-    19:01:10 <ada> +1
-    19:01:20 <bob> aye
-    19:01:30 <cy> nay
-    19:01:40 <dee> abstain
-    19:02:00 <ada> #close
-    19:03:00 <ada> #motion Charge dues
-    19:03:10 <ada> +1
-    19:03:20 <bob> +1
-    19:03:30 <cy> +1
-    19:03:40 <dee> -1
-    19:03:50 <eve> -1
-    19:04:00 <ada> #close
-    """
-  expected = """
-    DRAFT MINUTES: Charter night
-      Chair: Ada
-      Quorum: 4 of 5 members
-      Majority: at least 2/3 of the votes for and against
-
-    LOGS
-      ada.log: 19:00:00 to 19:04:00 (all times are by its clock)
-
-    {all_five_attend}
-
-    MOTION 1: Adopt the charter
-      Result: CARRIED
-      Put: 19:01:00, ada.log:2
-      Closed: 19:02:00, ada.log:7
-      Could see it put (5): Ada, Bob, Cy, Dee, Eve
-      Toward the quorum of 4 (5): Ada, Bob, Cy, Dee, Eve
-      For (2): Ada, Bob
-      Against (1): Cy
-      Abstained (1): Dee
-
-    MOTION 2: Charge dues
-      Result: DEFEATED
-      Put: 19:03:00, ada.log:8
-      Closed: 19:04:00, ada.log:14
-      Could see it put (5): Ada, Bob, Cy, Dee, Eve
-      Toward the quorum of 4 (5): Ada, Bob, Cy, Dee, Eve
-      For (3): Ada, Bob, Cy
-      Against (2): Dee, Eve
-      Abstained: none
-
-    """
-  expect_minutes(
-    "title: Charter night\nchair: Ada\nquorum: at least 2/3\nmajority: at least 2/3\n",
-    [("ada.log", ada)],
-    expected,
-  )
-}
-
-test "a vote has no result if it's never closed, or if no log stays with the chair" with scenarios {
-  bob = """
-    19:00:00 [ ada] [ bob] [ cy] [ dee]
-    19:01:00 <ada> #motion Adopt the charter
-    19:01:10 <bob> +1
-    19:03:00 <ada> #motion Charge dues
-    19:03:10 <dee> +1
-    19:03:30 -!- Netsplit a.net <-> b.net quits: ada
-    19:03:40 <cy> -1
-    """
-  expected = """
-    {heading(quorum: "3 of 5")}
-
-    LOGS
-      bob.log: 19:00:00 to 19:03:40 (all times are by its clock)
-
-    {all_but_eve_attend}
-
-    SPLITS, FROM EACH SIDE THAT HAS A LOG
-      At 19:03:30, bob.log:6
-        Lost (1): ada
-
-    MOTION 1: Adopt the charter
-      Result: UNKNOWN, since no log shows the chair closing the vote
-      Put: 19:01:00, bob.log:2
-      Followed until: 19:01:10, bob.log:3
-      As seen from the chair's side, and not in the chair's own log
-      Could see it put (4): Ada, Bob, Cy, Dee
-      Toward the quorum of 3 (4): Ada, Bob, Cy, Dee
-      For (1): Bob
-      Against: none
-      Abstained: none
-
-    MOTION 2: Charge dues
-      Result: UNKNOWN, since no log stayed with the chair until the vote was closed
-      Put: 19:03:00, bob.log:4
-      Followed until: 19:03:10, bob.log:5
-      As seen from the chair's side, and not in the chair's own log
-      Could see it put (4): Ada, Bob, Cy, Dee
-      Toward the quorum of 3 (4): Ada, Bob, Cy, Dee
-      For (1): Dee
-      Against: none
-      Abstained: none
-      ! Not counted: Cy voted against, but no log shows that the chair saw it
-          (19:03:40, bob.log:7).
-
-    """
-  expect_minutes("chair: Ada\nquorum: 3\n", [("bob.log", bob)], expected)
-}
-
-test "the chair's log is followed across its gap if there's no other, with a warning"
-    with scenarios {
-  ada = """
-    19:00:00 -!- ada [a@a] has joined #c
-    19:00:00 [ ada] [ bob] [ cy] [ dee]
-    19:01:00 <ada> #motion Adopt the charter
-    19:01:10 <ada> +1
-    19:01:20 <bob> +1
-    19:01:30 <cy> -1
-    --- Log closed Sat Jan 02 19:01:40 2027
-    my laptop died here
-    --- Log opened Sat Jan 02 19:03:00 2027
-    19:03:00 -!- ada [a@a] has joined #c
-    19:03:00 [ ada] [ bob] [ cy] [ dee]
-    19:03:30 <dee> +1
-    19:04:00 <ada> #close
-    """
-  expected = """
-    {heading(quorum: "3 of 5")}
-
-    LOGS
-      ada.log: 19:00:00 to 19:04:00 (all times are by its clock)
-
-    {all_but_eve_attend}
-
-    MOTION 1: Adopt the charter
-      Result: CARRIED
-      Put: 19:01:00, ada.log:3
-      Closed: 19:04:00, ada.log:13
-      Could see it put (4): Ada, Bob, Cy, Dee
-      Toward the quorum of 3 (4): Ada, Bob, Cy, Dee
-      For (3): Ada, Bob, Dee
-      Against (1): Cy
-      Abstained: none
-      ! The chair's log has a gap during this vote, and no other log covers it.
-
-    OTHER WARNINGS
-      ! Skipped 1 line in no known format, from ada.log:8.
-
-    """
-  expect_minutes("chair: Ada\nquorum: 3\n", [("ada.log", ada)], expected)
-}
-
-test "without the chair's log, a vote that crossed the close counts if the first log has it in time"
-    with scenarios {
-  bob = """
-    19:00:00 [ ada] [ bob] [ cy] [ dee]
-    19:01:00 <ada> #motion Adopt the charter
-    19:01:10 <bob> +1
-    19:01:20 <cy> -1
-    19:01:59 <dee> +1
-    19:02:00 <ada> #close
-    """
-  cy = """
-    19:00:00 [ ada] [ bob] [ cy] [ dee]
-    19:01:00 <ada> #motion Adopt the charter
-    19:01:10 <bob> +1
-    19:01:20 <cy> -1
-    19:02:00 <ada> #close
-    19:02:01 <dee> +1
-    """
-  expected = """
-    {heading(quorum: "3 of 5")}
-
-    LOGS
-      bob.log: 19:00:00 to 19:02:00 (all times are by its clock)
-      cy.log: 19:00:00 to 19:02:01 (its clock agrees)
-
-    {all_but_eve_attend}
-
-    MOTION 1: Adopt the charter
-      Result: CARRIED
-      Put: 19:01:00, bob.log:2
-      Closed: 19:02:00, bob.log:6
-      As seen from the chair's side, and not in the chair's own log
-      Could see it put (4): Ada, Bob, Cy, Dee
-      Toward the quorum of 3 (4): Ada, Bob, Cy, Dee
-      For (2): Bob, Dee
-      Against (1): Cy
-      Abstained: none
-      ! Dee's vote is counted, but another log has it outside the vote (19:02:01,
-          cy.log:6). Only the chair's log can show whether it came in time.
-
-    """
-  expect_minutes("chair: Ada\nquorum: 3\n", [("bob.log", bob), ("cy.log", cy)], expected)
-}
-
-test "a vote from the far side is reported, even if it wouldn't change the result" with scenarios {
-  ada = """
-    19:00:00 [ ada] [ bob] [ cy] [ dee]
-    19:01:00 <ada> #motion Adopt the charter
-    19:01:05 -!- Netsplit a.net <-> b.net quits: dee
-    19:01:10 <ada> +1
-    19:01:20 <bob> +1
-    19:01:30 <cy> +1
-    19:02:00 <ada> #close
-    """
-  dee = """
-    19:00:00 [ ada] [ bob] [ cy] [ dee]
-    19:01:00 <ada> #motion Adopt the charter
-    19:01:05 -!- Netsplit b.net <-> a.net quits: ada, bob, cy
-    19:01:40 <dee> -1
-    """
-  expected = """
-    {heading(quorum: "3 of 5")}
-
-    LOGS
-      ada.log: 19:00:00 to 19:02:00 (all times are by its clock)
-      dee.log: 19:00:00 to 19:01:40 (its clock agrees)
-
-    {all_but_eve_attend}
-
-    SPLITS, FROM EACH SIDE THAT HAS A LOG
-      At 19:01:05, ada.log:3
-        Lost (1): dee
-      At 19:01:05, dee.log:3
-        Lost (3): ada, bob, cy
-
-    MOTION 1: Adopt the charter
-      Result: CARRIED
-      Put: 19:01:00, ada.log:2
-      Closed: 19:02:00, ada.log:7
-      Could see it put (4): Ada, Bob, Cy, Dee
-      Cut off from the chair by the end (1): Dee
-      Toward the quorum of 3 (3): Ada, Bob, Cy
-      For (3): Ada, Bob, Cy
-      Against: none
-      Abstained: none
-      ! Not counted: Dee voted against, where the chair couldn't see it (19:01:40,
-          dee.log:4).
-      ! With the votes that the chair couldn't see, it would be 3 for and 1 against,
-          which wouldn't change the result.
-
-    """
-  expect_minutes("chair: Ada\nquorum: 3\n", [("ada.log", ada), ("dee.log", dee)], expected)
 }
