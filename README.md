@@ -1,38 +1,72 @@
 # Who Was There to Vote
 
-Rebuilds a meeting that was held in an IRC channel from several members' logs. It aligns the logs,
-follows nickname changes and network splits, and prints draft minutes: who could see each motion,
-whether it had a quorum, the tally, and warnings about votes that the chair couldn't see.
+This command helps the secretary of a meeting that was held in an IRC channel. It reads several
+members' chat logs and prints draft minutes, which say who could see each motion, whether it had a
+quorum, and how the vote went.
+
+That's hard to do by hand because of **splits**. IRC runs on linked servers, and when a link breaks,
+the room falls into sides that can't hear each other until the split **heals**. Servers can take
+five minutes to notice, so people may seem to be present after they've stopped hearing the chair.
+The command follows the splits so as not to add two sides together, and reports the votes that the
+chair couldn't see. It counts a member once, whatever nicknames or connections they use.
+
+## Try it
+
+Run these from the project's folder:
 
     stet build -o who-was-there
     cd example
     ../who-was-there minutes --members members.txt --rules rules.txt ada.log dmitri.log farah.log
+
+That prints [example/minutes.txt](example/minutes.txt). This is part of it, and `!` marks a warning:
+
+    MOTION 2: New code shall be under the MPL
+      Result: CARRIED
+      ...
+      Cut off from the chair by the end (3): Dmitri Volkov, Gus Tanaka, Hana Novak
+      ...
+      For (3): Ada Okafor, Bob Lindqvist, Carmen Ruiz
+      Against (2): Dmitri Volkov, Esi Mensah
+      Abstained: none
+      ! Not counted: Gus Tanaka voted against, where the chair couldn't see it
+          (19:09:05, dmitri.log:32).
+
+To check them, print the logs merged into one, showing which logs had each line:
+
     ../who-was-there timeline ada.log dmitri.log farah.log
 
-The first prints [example/minutes.txt](example/minutes.txt). The second prints the merged log, with
-which logs saw each line. The exit code is 2 for a file or an option that can't be used.
+If a file or an option can't be used, the command says why and exits with code 2.
 
-## The files
+## Prepare the files
 
-**Logs** may come from irssi, WeeChat or ZNC, in English, in UTF-8 or Latin-1, and in any time zones.
-Name each after the nickname that its keeper had when it begins, as in `ada.log` or `ada.phone.log`.
-Cut it down to the one meeting, but keep the five minutes after the last vote, when a split may
-still come to light. Times are shown by the first log's clock. The chair's own log is the best
-evidence, and a log from the other side of a split shows when it began and what was said there.
+### The logs
 
-**The membership list** has a line for each member:
+Collect the chair's log, which is the best evidence, and one from each other side of any split. They
+may come from irssi, WeeChat or ZNC, in English, in UTF-8 or Latin-1, and in any time zone. The
+minutes show times by the clock of the first log that you give.
+
+The person who recorded a log is its **keeper**. Name each file after the nickname that its keeper
+had when it begins, as in `ada.log` or `ada.phone.log`. Cut it down to the one meeting, but keep the
+five minutes after the last vote, when a split may still come to light.
+
+### The membership list
+
+Write a line for each member, with their name, their nicknames and any `user@host` addresses. In an
+address, `*` matches anything.
 
     Carmen Ruiz: carmen, carmen_phone
     Esi Mensah: esi, *@esi.example.org
     Bob Lindqvist: bob, ada.log:38
 
-After the name come their nicknames, and any `user@host` addresses, where `*` matches anything. An
-item such as `ada.log:38` is your word that the person on that line is this member. A warning gives
-you that line when it can't tell. Everyone at an address that's listed for one member alone counts
-as that member, so don't list a shared one that way.
+An item such as `ada.log:38` **vouches** that the person on that line of that log is this member.
+When the command can't tell who someone is, a warning gives you the item to add. Everyone at an
+address that's listed for one member alone counts as that member, so don't list a shared one that
+way.
 
-**The rules** need a chair and a quorum, and may name a deputy. The rest are shown with their
-defaults:
+### The rules
+
+The rules must give a chair and a quorum, and may name a deputy. The other lines here show the
+defaults.
 
     chair: Ada Okafor
     deputy: Bob Lindqvist
@@ -47,170 +81,171 @@ defaults:
     abstain: +0, abstain
 
 The quorum is a number, or a share of the members such as `at least 2/3`. The majority is a share of
-the votes for and against. The last six rules list single words, so `open: I move` would make both
-`I` and `move` put a motion. The chair types `#motion` and its wording, members vote, and the chair
-types `#close`. A vote may be addressed to the chair, as in `ada: +1` or `Ada, aye`.
+the votes for and against. The last six lines list single words, so `open: I move` would make both
+`I` and `move` put a motion.
 
-The chair hands over to another member with `#chair bob`. The deputy or the rules' chair takes over
-with `#chair`, if the sitting chair isn't in the room, and more members are than a split has cut
-off. A vote that's open at a change gets no result. The minutes list each change, and each attempt
-that failed. Everywhere else, "the chair" is whoever is sitting.
+The chair types `#motion` and its wording, members vote, and the chair types `#close`. A vote may be
+addressed to the chair, as in `ada: +1` or `Ada, aye`.
 
-A member who can't attend may leave their vote with another, on a line for each:
+The chair hands over to another member with `#chair bob`. The deputy, or the chair whom the rules
+name, takes over with `#chair`. That works if the sitting chair isn't in the room, and more members
+are in it than are cut off from it. A vote that's open at a change gets no result. The minutes list
+each change, and each attempt that failed. "The chair" always means whoever is sitting.
+
+A member who can't attend may leave their vote with another, if you add a line like this:
 
     proxy: Dee Ray -> Bob Lindqvist
 
-Dee then counts toward the quorum when Bob does, and his vote stands for her too, as
-`Dee Ray (by Bob Lindqvist)`. A member may hold several proxies, but can't give two, or both give
-and hold one. If Dee comes after all, a vote of her own sets the proxy aside for that motion, if the
-chair saw it. She isn't added to the quorum from across a split. Proxies play no part in changing
-the chair.
+Dee then counts toward the quorum when Bob does, unless she's across a split, and his vote also
+appears as `Dee Ray (by Bob Lindqvist)`. If the chair sees a vote of Dee's own, that sets the proxy
+aside for that motion. A member may hold several proxies, but can't give two, or both give and hold
+one. Proxies play no part in changing the chair, and the minutes only mention them if the rules do.
 
 [NOTES.md](NOTES.md) says how the harder cases are decided.
 
-## What's proved and what's tested
+## What's proved and what's only tested
 
-Each vote is followed in one log, its witness. The rules below are proved, for any logs that the
-command finishes with. They go by the program's own account of who was in each log's room, whom a
-split had taken, and who had since come back or left. **That account is only tested.** So it's
-proved that a quorum comes from one room, but not that everyone in it was really on the chair's
-side, or that nobody is missing.
+The command first works out from the logs who was in each room, and who was cut off, came back or
+left. **That account is only tested.** It then follows each vote in one log, and counts by that
+account. These rules of the counting are proved, for any logs that the command finishes with:
 
-- **Who typed it.** A message is put down to a connection that had its nickname at that moment in
-  that log. Anyone who joins is a new connection, unless they're taken for the log's keeper or irssi
-  lists them as back from a split. A rename keeps the connection.
-- **Who is a member.** Unless you vouch for them, a person only counts as a member if:
-  - they come from an address that's listed for that member alone, or
-  - they arrive under a listed nickname that the member hasn't used yet, from an address that's
-    listed for the member or that nobody is known to have used, or
-  - they have both an address that the member has already used and one of the member's nicknames.
-    That's one that's listed or that they've used, or an unlisted form of it such as `bob_`.
+- A message is credited to a connection that had its nickname at that moment in that log.
+- Unless you vouch for them, a person only counts as a member by an address that's listed for that
+  member alone, by a listed nickname that the member hasn't used yet, or by both an address and a
+  nickname of the member's. A form such as `bob_` will do for the last.
+- One member holds the chair at a time. That only changes when the chair hands over, or when someone
+  with the right takes over. Then a log with that line shows the chair out of the room, and fewer
+  members cut off than present.
+- The log that's followed shows the chair putting the motion, and is the chair's own or had the
+  chair in the room throughout. If the vote is minuted as closed, the same member closed it with no
+  change of chair between, and no other motion shares that close.
+- Each member has at most one vote. If they voted in that log while the vote was open, it's the last
+  that they typed then.
+- Nobody counts twice toward a quorum, and all who count in person were in that log's room at one
+  moment. The exception is a member whom a second log has in the room for the whole vote. When the
+  motion was put, neither log had that member cut off, and the second had lost nobody in the first's
+  room.
+- A proxy is only used if that log has no vote of the giver's own. It's the same as the holder's
+  vote, and is marked in the list of voters. An absent giver only counts toward the quorum if the
+  holder does, and not if that log has lost them to a split.
+- A motion is found carried just when it was closed, and those counts give it a quorum and a
+  majority. One that wasn't closed isn't decided.
+- Every vote in every log is among those that were followed or gets a warning, unless it's taken for
+  another log's record of one that is or does.
 
-  In the last two ways, a listed nickname won't do once someone at that address has borrowed it.
-- **The chair.** One member holds it at a time, beginning with the rules' chair. It only changes
-  when the sitting chair types the handover word, or the deputy or the rules' chair types it to take
-  over. For a takeover, a log with that line must show the chair out of the room, and must have
-  fewer members cut off than are in the room. An absent member is cut off if a split took any
-  connection of theirs, and they haven't come back or left.
-- **The witness.** It's the chair's own log, or had the chair in its room for the whole vote. It
-  shows the chair putting the motion. If the vote is minuted as closed, the same member closed it,
-  and the chair didn't change in between. No two motions share a close. If a split took one of the
-  chair's connections during the vote, the close came from one that stayed, unless the witness has a
-  gap.
-- **The tally.** Each member has at most one vote. If they voted in the witness while the vote was
-  open, it's the last that they typed there.
-- **The quorum.** Nobody is counted twice, and all who count in person were in the witness's room at
-  one moment. The exception is a member whom another log has in the room for the whole vote, and
-  whom neither log had lost to a split. That log must be from the witness's side: when the motion
-  was put, it hadn't lost anyone in the witness's room, and the witness hadn't lost that log's
-  keeper. Nor may the witness have seen the member's nickname leave since that log saw them come.
-- **Proxies.** A giver with no vote in the witness has their holder's, even if they voted otherwise
-  across a split, and the list of voters marks it with the holder's name. A giver who isn't in the
-  room only counts toward the quorum if their holder does. Even then they don't if the witness lost
-  them to a split during the vote, or earlier, unless they had come back or left by the motion.
-  Nobody else gets a vote or a place by proxy.
-- **The result.** A motion is found carried if it was closed and those counts give it a quorum and a
-  majority, and only then. One that wasn't closed isn't decided at all.
-- **The warnings.** Every vote in every log either gets a warning or is among those that a witness
-  has for its motion. Two logs' votes are one if they're the same line of the merged log, from the
-  same member and with the same choice.
+Everything else is only tested, including:
 
-The proofs take these as given, and they're only tested:
+- Reading the files, matching addresses and nicknames, and telling a vote from talk.
+- Correcting the clocks, and finding which lines and people of two logs are the same.
+- Following joins, quits, splits and heals. So it's not proved that everyone in a quorum was really
+  on the chair's side, or that nobody is missing.
+- Finding every motion, where its vote ends and the best log to follow, and recognizing every member
+  and every rightful change of chair.
+- What other logs show against a takeover or a proxy, the other warnings, and the printing.
 
-- Reading the logs, the rules and the membership list, matching addresses, whom you've vouched for,
-  and what's a form of a nickname.
-- Telling a vote from talk, which includes a vote that's addressed to the chair.
-- Correcting the clocks, telling a repeated sentence from a shared one, which lines of two logs are
-  the same line, which connections are the same person, which is a log's keeper, and when a keeper
-  changed address.
-- Who was in the room: following joins, quits, splits, heals and lists of names, filling in those
-  that one log lacks from another, and finding when a split or a timeout really began.
-- That no other log puts back someone whom the chair's saw go, or drops someone who stayed with her
-  because it saw them join at a heal.
-- Telling a return from a split from a second connection, and that someone has left the far side.
-- Whom a handover names, that every rightful change is made, and that a takeover fails where only
-  another log, or a later line, shows the chair in the room or a larger side.
-- That a vote ends at the chair's next close or motion, or at a change of chair.
-- That a giver is kept out of the quorum when only another log shows them across a split, and isn't
-  kept out when they're not across one.
-- The proxy's mark in the quorum's list, and that without proxies the minutes are as they were.
-- Finding every motion, choosing its best witness, and recognizing every member who should be.
-- The reason that a warning gives, the other warnings, and printing the minutes.
+No log from a real client has been tried yet.
 
-[REVIEWS.md](REVIEWS.md) has cases where these tested parts give a wrong result.
+## What to check by hand
 
-The tests rebuild simulated meetings from their logs, and compare the printed results and warnings
-with what really happened. All have splits, renames and takeovers. Others add lag, three-way splits,
-splits that follow each other closely, keepers who lose their connections or are back before those
-time out, logs that show only minutes, votes addressed to the chair, changes of chair, proxies, a
-log that lacks joins and quits, or a member who comes late, new addresses, a shared gateway and
-strangers at members' addresses. Few of those are tried together. Lines that overtake each other,
-stalled links, a chair with two connections, strangers who pass for a keeper, repeated sentences and
-far-side logs that stop only have short cases, and no log from a real client has been tried. Scripts
-run a meeting of 500 members with 12 logs of 60,000 lines, with and without proxies, and floods of
-100,000 joins, renames, messages or handovers.
+The minutes are a draft. Read their warnings, and look for these cases in the `timeline`.
 
-## What logs can't show
+### A motion can be wrongly carried, with no warning
 
-The minutes are a draft, for these reasons:
-
-- A change of chair is only known if a given log shows it. If none does, the minutes go on treating
-  the old chair as sitting, and the successor's motions get no result.
-- An attempt to change the chair is judged by the room that the logs show. So it can wrongly succeed
-  if it was typed into a connection that had already died, or in a split that no log shows or names
-  in full. And if one nickname says the same on both sides of a split, the timeline can have a
-  change up to two minutes out of order. That altered the minutes of about 1 simulated meeting in
-  1,000. None of these gets a warning.
-- If a log from across a split stops, its last room is taken to stand until one of its members is
-  back in a heal. So a takeover can fail for the sake of people who had gone home.
-- A giver whom a split took is kept out of the quorum until they're back or a log shows them leave,
-  though they may have gone home. One who is on a far side that no log shows counts by proxy. So can
-  one with the same nickname on both sides, as in 1 of 50,000 simulated meetings. None gets a
-  warning.
-- A sentence that two logs each have once lines up their clocks, unless each log would then have a
-  message that the other lacks, on the same side of it, with no split or gap to explain that. So a
-  repeat still misplaces a log if nothing around it differs, as when it ends one file and begins the
-  next, or if more sentences are repeated than differ. That gets no warning, so check the clocks
-  under LOGS. And a sentence that's really shared is passed over, with a warning, if each log has
-  lost different lines beside it.
-- A log that lacks joins, quits or renames is given them from another log that was with it. But
-  **within two minutes of a split or a heal that a log shows, its own account stands:** it's given
-  nobody's join, unless it has been found to lack such lines elsewhere, or was given that person's
-  quit. So a log that really lacks a join just there stays without it, and a silent member may be
-  missed, with no warning. Nor is a split ever filled in from its far side. In 2,000 very unruly
-  simulated meetings where the chair's log lacked those lines, 57 had a wrong quorum, 12 a wrong
-  tally and 13 a motion wrongly carried. Without splits, none had.
-- Another log can still spoil the chair's complete one, with no warning. If splits are seconds apart
-  and logs show only minutes, one can be dated too early, or two motions can swap places. Of 40,000
-  such simulated meetings with complete logs, half of them with three sides, 133 left a member out
-  of a quorum, and none added one. And a log that lacks quits can add someone who came and went on
-  the far side, unseen by the chair, or pass a stranger for the member whose nickname they took
-  there.
-- A keeper who is back under a nickname that isn't theirs may not be counted until you vouch for
-  them, since a stranger at their address would look the same.
-- With no log from the other side, a split or a timeout counts from when it was noticed. The minutes
-  warn if a quorum hangs on that, or if a missed quorum may be for want of a list of names.
-- Without the chair's own log, a vote counts if another log has it in time, though the chair's
-  connection may have been dead or slow. The minutes warn if the logs disagree on whether it was.
 - The first person to arrive under a member's nickname is believed, unless you list that member's
   addresses and a log shows another.
-- Someone with both a member's exact address and their nickname, or a form of it such as `bob_`,
-  can't be told from that member. The minutes point out every vote that was changed.
+- Someone with both a member's address and a form of their nickname passes for that member. Check
+  each vote that the minutes say was changed.
 - If a nickname changes hands while no log is running, its new holder is taken for the old one,
-  unless their addresses show otherwise. That includes the keeper's own in a ZNC log, unless the log
-  shows their old connection being dropped.
-- A motion can be minuted twice if it reached one log over five minutes late, or over two if its
-  wording was used more than once.
-- `timeline` isn't given the rules, so it takes `ada: +1` for a sentence. If that's repeated across
-  a split, it can show as one line what the minutes rightly take for two.
-- The logs can be misaligned where one nickname says the same word on both sides of a heal, or a
-  keeper reconnects just after one. A keeper's second connection can be taken for the keeper. If a
-  keeper reconnects within two minutes of a split or a heal, the minutes ask you to check each
-  motion within five minutes of that against the `timeline`. The other cases get no warning.
+  unless their addresses differ. In a ZNC log, that includes the keeper's.
+- A dead connection that's killed by GHOST can make a quorum. Look for one just after each vote.
+- `ada:+1`, `ada +1` and `@ada +1` are talk, and aren't reported. Count them yourself.
+- Joins and quits that a log lacks can't always be supplied from the others near a split. A silent
+  member can then be missed, someone absent counted, or a stranger taken for a member. Use complete
+  logs where you can.
+- A proxy's giver can make the quorum from across a split, if no log names them there or they have
+  one nickname on both sides.
+- A sentence that was said twice can put two logs on top of each other. Check the clocks under LOGS.
+- Logs can be lined up wrongly where one nickname says the same word on both sides of a heal, or a
+  keeper has a second connection. You're only warned where a keeper reconnects near a split.
+- Without the chair's log, a vote that the chair's dead or slow connection missed can count. You're
+  only warned if the logs disagree.
 
-This is how often that last point mattered, in 20,000 very unruly simulated meetings of each kind,
-with the chair's log given. In brackets is how many still came **without that warning** on the
-motion. A wrong quorum is one that was wrongly found to be met or missed.
+### The wrong person can be in the chair, with no warning
+
+- A deputy whose ZNC log shows him reconnect can take over from a silent chair who is in the room.
+  Give the chair's log too.
+- A takeover can succeed if it was typed into a dead connection, or during a split that no log shows
+  in full, as when irssi writes `(+2 more)`.
+- If no log shows a change of chair, the old chair stays, and the new one's motions get no result.
+- If one nickname says the same on both sides of a split, a change can be two minutes out of order.
+
+### A quorum can be wrongly missed, or a takeover refused
+
+Most of these get no warning either.
+
+- If one keeper's connection dies, and the chair's log ends before it times out, everyone else is
+  taken to be cut off. Leave out that keeper's log.
+- Members whom irssi doesn't name at a heal stay cut off. Write their nicknames in place of
+  `(+2 more)`.
+- Silent members are missed if the only list of names is in a log that stops during the vote. Count
+  them from that list yourself.
+- A list of names just after the motion doesn't count silent members. Ask for one before it.
+- A keeper whose log is in two files can be cut off from a vote that the second has in full. Join
+  the files, without the `Log closed` and `Log opened` lines between.
+- Members who timed out can count as the other side of a split, and block a takeover. Leave out
+  their logs.
+- A proxy's giver who goes home during a vote can lose their place in the quorum, if a latecomer
+  kept a log. Leave out that log.
+- A member can be taken for a stranger because a keeper later uses the same address. Vouch for them.
+- A keeper who comes back under a new nickname may not be counted until you vouch for them.
+- Someone who goes home from across a split stays cut off unless a log shows them leave. That can
+  block a takeover, or keep their proxy out of the quorum.
+- If splits are seconds apart and logs show only minutes, a split can be dated too early, or two
+  motions can swap places.
+
+### Other limits
+
+- With no log from the other side, a split or a timeout counts from when it was noticed. You're
+  warned if a quorum depends on that.
+- A proxy stands even if its giver voted the other way across a split. That vote is reported.
+- With `close: close`, the chair's "close to a majority" ends the vote. Choose a word like `#close`.
+- A vote that runs from one of the chair's files into the next is UNKNOWN. Join the files.
+- A clock that jumps just before the last motion minutes it twice. Cut that log in two at the jump.
+- A motion is also minuted twice if it reached one log over five minutes late, or over two if its
+  wording was used again.
+- An irssi log that's adjourned to the next evening is refused, and cutting it in two can swap the
+  evenings. Minute each evening separately, with its first chair in the rules.
+- If two logs lost different lines beside their only shared sentence, you're warned that a clock is
+  uncorrected.
+- `timeline` can show as one line an `ada: +1` that was typed on both sides of a split.
+
+## For programmers
+
+Start at `rebuild` in src/meeting.stet, which calls each step in order. Check a change with
+`stet prove --thorough`, and then `stet test --thorough --scripts`.
+
+Short cases are beside each module, and whole pages of minutes are in src/cases/, by subject. The
+scripts in test/ run very large logs. src/meeting.tests compares the minutes of simulated meetings,
+from src/simulation/, with what really happened. It tries few kinds of trouble together, and some,
+such as stalled links and a chair with two connections, only have short cases.
+
+**A test with a drawn seed can fail by chance,** if it meets one of the limits above. Seed 33611
+does, since a keeper's second connection is taken for the keeper:
+
+    stet eval src/meeting.stet 'expect_true_meeting(33611, Setup { has_chairs_log: true })'
+
+The simulated meetings are very unruly. This is how often the limits mattered in them:
+
+- With the chair's log lacking joins and quits, 57 of 2,000 had a wrong quorum, 12 a wrong tally and
+  13 a motion wrongly carried. Without splits, none had.
+- With complete logs, splits seconds apart and only minutes, 133 of 40,000 left a member out of a
+  quorum, and none added one.
+- About 1 in 1,000 with changes of chair had a change out of order.
+- A giver with one nickname on both sides made a quorum in 1 of 50,000.
+
+The table is for logs that were lined up wrongly, in 20,000 meetings of each kind, with the chair's
+log given. In brackets is how many came without the warning about a keeper's reconnection. A wrong
+quorum was wrongly found to be met or missed.
 
 | Meetings with | Attendance off | Unseen vote not reported | Other wrong warning | Wrong tally | Wrong quorum | Quorum from two sides |
 |-|-:|-:|-:|-:|-:|-:|
@@ -226,4 +261,4 @@ motion. A wrong quorum is one that was wrongly found to be met or missed.
 One motion was wrongly carried, in the last row but one, and it came without the warning. To count
 that row again, or another with its own `Setup`:
 
-    stet eval src/meeting.stet --for 5m 'survey(Setup { has_chairs_log: true, keepers_disconnect: true, irssi_shows_seconds: false }, 20_000)'
+    stet eval src/simulation/survey.tests --for 5m 'survey(Setup { has_chairs_log: true, keepers_disconnect: true, irssi_shows_seconds: false }, 20_000)'
