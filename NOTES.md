@@ -11,8 +11,8 @@ README.md has the known cases in which the program falls short of these.
    or taking over a nickname that I've used, isn't enough to cast or change my vote, unless the
    secretary says it's me. That holds even if I keep a log, and if only one log shows the swap.
 3. People on opposite sides of a split are never added together to make a quorum.
-4. A vote that the chair couldn't see is never in the tally. Every vote is counted or reported, even
-   one that's addressed to the chair.
+4. A vote that the chair couldn't see is never in the tally, and the minutes always report it. One
+   that's addressed to the chair is counted or reported like any other.
 5. No motion is minuted as carried without its quorum and its majority.
 6. One member alone holds the chair at any moment, and no motion is decided unless one member held
    it from the motion to the close.

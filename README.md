@@ -213,8 +213,8 @@ Most of these get no warning either.
 - A clock that jumps just before the last motion minutes it twice. Cut that log in two at the jump.
 - A motion is also minuted twice if it reached one log over five minutes late, or over two if its
   wording was used again.
-- An irssi log that's adjourned to the next evening is refused, and cutting it in two can swap the
-  evenings. Minute each evening separately, with its first chair in the rules.
+- An irssi log of a meeting that's adjourned to the next evening is refused, and cutting it in two
+  can swap the evenings. Minute each evening separately, with its first chair in the rules.
 - If two logs lost different lines beside their only shared sentence, you're warned that a clock is
   uncorrected.
 - `timeline` can show as one line an `ada: +1` that was typed on both sides of a split.

@@ -2,7 +2,7 @@
 // a wrong answer does each of them a different harm. Use the one for your question:
 //
 // - Has this log been parted from that one, by the aligned lines alone? `Timeline.follows_split`,
-//   which looks up what `find` found. The others all begin from that.
+//   which looks up what `find` found. Most of the others begin from that.
 // - May a line that both have only look shared? `may_only_look_shared`, and `has_lost_a_keeper` for
 //   a sentence too. Ask both before you take two logs' people for the same.
 // - Are two logs' records of a vote really two votes? `have_separate_remarks`. It goes by members,
